@@ -1,0 +1,100 @@
+// A pattern piece, as it's drawn: upright, with the grain running down it. Its outline is the
+// stitching line, and the seam allowance is added round that.
+import ./geometry { Bounds, Point }
+
+pub const max_side = 3000
+pub const min_side = 20
+pub const max_corners = 60
+pub const max_copies = 6
+
+// A curve is drawn as this many straight edges.
+const curve_steps = 8
+
+pub table Cutting | label: Str {
+  single          | "Just as drawn"
+  pair            | "Left and right"
+  on_fold         | "On the fold"
+}
+
+// The outline passes through a sharp corner, and bends toward a curved one.
+pub data Corner { at: Point, is_curved: Bool = false }
+
+pub type Copies = Int where 1 <= it <= max_copies
+
+// `copies` counts pairs, for a piece that's cut as a pair.
+pub data Piece { name: Text, corners: List<Corner>, cutting: Cutting = :pair, copies: Copies = 1 }
+
+pub table Flaw     | advice: Str {
+  too_few_corners  | "A piece needs at least three corners."
+  too_many_corners | "A piece can have up to 60 corners."
+  too_large        | "A piece can be up to 3 m each way."
+  too_small        | "A piece has to be at least 2 cm each way."
+  crossed          | "The outline can't cross itself."
+  no_fold_edge     | "A piece on the fold needs a straight, upright edge on its left."
+}
+
+// Says why this piece couldn't be cut, if there's a reason.
+pub fn Piece.flaw(self) -> Flaw? {
+  if @corners.size < 3 { return :too_few_corners }
+  if @corners.size > max_corners { return :too_many_corners }
+  if not @corners.all(corner => is_on_paper(corner.at)) { return :too_large }
+
+  outline = @outline()
+  bounds = Bounds.of(outline)
+  if geometry.crosses_itself(outline) { return :crossed }
+  if min(bounds.width(), bounds.length()) < min_side { return :too_small }
+  if geometry.area(outline) < min_side * min_side / 2 { return :too_small }
+  if @cutting == :on_fold and not has_fold_edge(outline) { return :no_fold_edge }
+  none
+}
+
+pub fn is_on_paper(point: Point) -> Bool {
+  0 <= point.across <= max_side and 0 <= point.along <= max_side
+}
+
+// The fold is the left edge of the paper.
+fn has_fold_edge(outline: [Point]) -> Bool {
+  geometry.edges(outline).any(edge => {
+    edge.from.across == 0 and edge.to.across == 0 and edge.from != edge.to
+  })
+}
+
+pub fn Piece.outline(self) -> List<Point> { outline_of(@corners) }
+pub fn Piece.bounds(self) -> Bounds { Bounds.of(@outline()) }
+
+pub fn outline_of(corners: [Corner]) -> List<Point> {
+  var points = List<Point>()
+  for i, corner in corners {
+    if not corner.is_curved {
+      points.push(corner.at)
+      continue
+    }
+
+    start = curve_end(corner, corners[(i + corners.size - 1) % corners.size])
+    end = curve_end(corner, corners[(i + 1) % corners.size])
+    for step in 1..=curve_steps {
+      share = F64(step) / F64(curve_steps)
+      points.push(start.toward(corner.at, share).toward(corner.at.toward(end, share), share))
+    }
+  }
+
+  points
+}
+
+// Two curves in a row meet halfway between their corners, which makes the join smooth.
+fn curve_end(corner: Corner, neighbor: Corner) -> Point {
+  if neighbor.is_curved { corner.at.toward(neighbor.at, 0.5) } else { neighbor.at }
+}
+
+// How far the piece is from the top left corner of its paper.
+pub fn Piece.margin(self) -> Point { Bounds.of(@corners.map(corner => corner.at)).low }
+
+pub fn Piece.move_corners(edit self, to: fn(Point) -> Point) {
+  for edit corner in @corners { corner.at = to(corner.at) }
+}
+
+// The point itself if it's on the piece, and otherwise the nearest that is.
+pub fn Piece.nearest_point(self, point: Point) -> Point {
+  outline = @outline()
+  if geometry.encloses(outline, point) { point } else { geometry.nearest_on(outline, point) }
+}
