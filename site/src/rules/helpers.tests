@@ -1,5 +1,9 @@
 // Small pieces and cloths with round numbers, for answers that can be worked out by hand.
+import ./cloth { Cloth }
+import ./cuts { Spot, cuts_of }
 import ./geometry { Point }
+import ./layout { Layout, Placed }
+import ./pattern { Pattern, Seam }
 import ./piece { Corner, Cutting, Piece }
 
 pub fn at(across: Int, along: Int) -> Point { Point { across, along } }
@@ -11,4 +15,28 @@ pub fn polygon(points: [(Int, Int)], cutting: Cutting = :single) -> Piece {
 
 pub fn rectangle(width: Int, length: Int, cutting: Cutting = :single) -> Piece {
   polygon([(0, 0), (width, 0), (width, length), (0, length)], cutting: cutting)
+}
+
+// It's a metre wide and doesn't shrink. Its repeat is 100 mm along and 80 mm across.
+pub fn plaid(is_one_way: Bool = false) -> Cloth {
+  Cloth { width: 1000, repeat_along: 100, repeat_across: 80, is_one_way }
+}
+
+// The pieces' ids count from 1, and there's 10 mm of seam allowance.
+pub fn pattern_of(pieces: [Piece], seams: [Seam] = []) -> Pattern {
+  var pattern = Pattern { seams, allowance: 10 }
+  for i, piece in pieces { pattern.pieces[i + 1] = piece }
+  pattern
+}
+
+pub fn spot(across: Int, along: Int, is_turned: Bool = false) -> Spot {
+  Spot { at: at(across, along), is_turned }
+}
+
+pub fn laid_at(cloth: Cloth, pattern: Pattern, spots: [Spot]) -> Layout {
+  required = cuts_of(pattern.pieces)
+  Layout(cloth, pattern, List.filled_by(spots.size, i => Placed {
+    cut: required[i],
+    spot: spots[i],
+  }))
 }

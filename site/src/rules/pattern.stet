@@ -1,0 +1,36 @@
+// A costume's pattern: its pieces, and the points that have to match across their seams.
+import ./cuts { PieceId }
+import ./geometry { Point }
+import ./piece { Piece }
+
+pub type Allowance = Int where 0 <= it <= 50
+
+// A point on a piece, in the measurements of its paper.
+pub data Notch { piece: PieceId, at: Point }
+
+// Cross stripes run from selvage to selvage, and so round the body. Long stripes follow the grain.
+pub table Stripes | label: Str           | matches_along: Bool | matches_across: Bool {
+  both            | "Both ways"          | true                | true
+  cross           | "Cross stripes only" | true                | false
+  long            | "Long stripes only"  | false               | true
+}
+
+// Two points that are sewn together. A seam joins left to left and right to right, unless it
+// `joins_opposites`, as one down the centre back does.
+pub data Seam {
+  first: Notch,
+  second: Notch,
+  stripes: Stripes = :both,
+  joins_opposites: Bool = false,
+}
+
+// If two seams can't both match, the earlier one does.
+pub data Pattern {
+  pieces: Map<PieceId, Piece> = Map(),
+  seams: List<Seam> = [],
+  allowance: Allowance = 15,
+}
+
+pub fn Pattern.piece(self, id: PieceId) -> read Piece {
+  @pieces.get(id) else panic("no piece has this id")
+}
