@@ -3,7 +3,7 @@ import ./cloth { Cloth }
 import ./cuts { Spot, cuts_of }
 import ./geometry { Point }
 import ./layout { Layout, Placed }
-import ./pattern { Pattern, Seam }
+import ./pattern { Notch, Pattern, Seam }
 import ./piece { Corner, Cutting, Piece }
 
 pub fn at(across: Int, along: Int) -> Point { Point { across, along } }
@@ -39,4 +39,11 @@ pub fn laid_at(cloth: Cloth, pattern: Pattern, spots: [Spot]) -> Layout {
     cut: required[i],
     spot: spots[i],
   }))
+}
+
+pub fn seam(first: Int, first_at: Point, second: Int, second_at: Point) -> Seam {
+  Seam {
+    first: Notch { piece: first, at: first_at },
+    second: Notch { piece: second, at: second_at },
+  }
 }
