@@ -78,6 +78,11 @@ fn stops_for(place: Int?, repeat: Int, is_turned: Bool) -> Stops {
   Stops { through: if is_turned { -tied } else { tied }, step: repeat }
 }
 
+// Whether a cut is turned, for each way that it may lie, with the preferred one first.
+pub fn Freedom.ways_up(self, prefers_turned: Bool) -> List<Bool> {
+  if @is_one_way { [false] } else { [prefers_turned, not prefers_turned] }
+}
+
 // The room that a cut takes round its spot.
 pub fn Freedom.bounds(self, position: Size, is_turned: Bool) -> Bounds {
   upright = @upright_bounds[position]

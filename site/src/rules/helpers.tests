@@ -47,3 +47,24 @@ pub fn seam(first: Int, first_at: Point, second: Int, second_at: Point) -> Seam 
     second: Notch { piece: second, at: second_at },
   }
 }
+
+// The slow and plain way to find how far apart two outlines are. It's 0 if they overlap.
+pub fn gap_between(first: [Point], second: [Point]) -> F64 {
+  if geometry.encloses(first, second[0]) or geometry.encloses(second, first[0]) { return 0.0 }
+  var gap = F64.infinity()
+  for a in geometry.edges(first) {
+    for b in geometry.edges(second) {
+      if a.crosses(b) { return 0.0 }
+      gap = min(gap, min(distance_from(a, b.from), distance_from(b, a.from)))
+    }
+  }
+
+  gap
+}
+
+fn distance_from(edge: geometry.Edge, point: Point) -> F64 {
+  (run, reach) = (edge.to.minus(edge.from), point.minus(edge.from))
+  (x, y) = (F64(run.across), F64(run.along))
+  share = ((F64(reach.across) * x + F64(reach.along) * y) / max(x * x + y * y, 1.0)).clamp(0.0, 1.0)
+  (F64(reach.across) - share * x).hypot(F64(reach.along) - share * y)
+}

@@ -1,0 +1,179 @@
+// Lays cuts on the cloth one at a time, each on its stripes and clear of those before it.
+import ./cuts { Hand, PieceId, Spot }
+import ./freedom { Freedom }
+import ./geometry { Point }
+import ./layout { Layout, Placed }
+import ./silhouette { Clearance, Silhouette, Span }
+import ./stops { Stops }
+
+// How each cut of a layout clears each other, either way up. Copies share a shape.
+pub type Shapes { shape_of: List<Size>, count: Size, clearances: List<Clearance> }
+
+pub fn Shapes.new(layout: Layout) -> Shapes {
+  var known = Map<(PieceId, Hand), Size>()
+  var shape_of = List<Size>()
+  var silhouettes = List<Silhouette>()
+  for it in layout.placed {
+    shape = (it.cut.piece, it.cut.hand)
+    if not known.has(shape) {
+      known[shape] = silhouettes.size
+      for is_turned in [false, true] {
+        at_origin = Placed { ..it, spot: Spot { at: Point { across: 0, along: 0 }, is_turned } }
+        silhouettes.push(Silhouette(layout.outlines(at_origin), layout.pattern.allowance))
+      }
+    }
+
+    shape_of.push(known.get(shape) else panic("it was just added"))
+  }
+
+  clearances = silhouettes.flat_map(fixed => silhouettes.map(moving => Clearance(fixed, moving)))
+  Shapes { shape_of, count: silhouettes.size, clearances }
+}
+
+fn Shapes.index(self, position: Size, is_turned: Bool) -> Size {
+  @shape_of[position] + if is_turned { 1 } else { 0 }
+}
+
+// A cut to lay, and which way it goes when several spots are equally good.
+pub data Step { position: Size, prefers_turned: Bool = false, prefers_far_side: Bool = false }
+
+data Laid { position: Size, spot: Spot }
+
+// A layout that's partly made. `misses` counts the cuts that couldn't reach their stripes, and
+// `sprawl` adds up how far along each cut ends.
+pub type Draft {
+  freedom: Freedom,
+  laid: List<Laid> = [],
+  pub readonly misses: Int = 0,
+  pub readonly length: Int = 0,
+  pub readonly sprawl: Int = 0,
+}
+
+// Begins with the layout's pinned cuts, each as near as it can be to where it is. The one at `last`
+// gives way to the others.
+pub fn Draft.of_pins(layout: Layout, shapes: Shapes, last: Size? = none) -> Draft {
+  var draft = Draft { freedom: Freedom(layout) }
+  for position, it in layout.placed {
+    if it.is_pinned and position != last { draft.lay_near(shapes, position, it.spot) }
+  }
+
+  if last is some(position) {
+    draft.lay_near(shapes, position, layout.placed[position].spot)
+  }
+
+  draft
+}
+
+fn Draft.lay(edit self, position: Size, spot: Spot) {
+  if not @freedom.fix(position, spot) { @misses += 1 }
+  end = @end_of(position, spot)
+  @length = max(@length, end)
+  @sprawl += end
+  @laid.push(Laid { position, spot })
+}
+
+fn Draft.end_of(self, position: Size, spot: Spot) -> Int {
+  spot.at.along + @freedom.bounds(position, spot.is_turned).high.along
+}
+
+// The stretches of one line down the cloth where this cut's spot can't be.
+fn Draft.blocked(self, shapes: Shapes, position: Size, is_turned: Bool, across: Int) -> List<Span> {
+  moving = shapes.index(position, is_turned)
+  @laid.filter_map(it => {
+    fixed = shapes.index(it.position, it.spot.is_turned)
+    shapes.clearances[fixed * shapes.count + moving].blocked(it.spot.at, across)
+  })
+}
+
+fn first_clear(blocked: [Span], stops: Stops, from: Int) -> Int {
+  claim stops.has(result) and result >= from and not blocked.any(span => span.holds(result))
+
+  var along = stops.at_or_after(from)
+  while blocked.first_where(span => span.holds(along)) is some(span) {
+    along = stops.at_or_after(span.to)
+  }
+
+  along
+}
+
+fn last_clear(blocked: [Span], stops: Stops, from: Int) -> Int {
+  claim stops.has(result) and result <= from and not blocked.any(span => span.holds(result))
+
+  var along = stops.at_or_before(from)
+  while blocked.first_where(span => span.holds(along)) is some(span) {
+    along = stops.at_or_before(span.from)
+  }
+
+  along
+}
+
+// Lays a cut where it ends soonest.
+pub fn Draft.lay_first(edit self, shapes: Shapes, step: Step) {
+  position = step.position
+  var best: Spot? = none, best_end = Int.max_value()
+  for is_turned in @freedom.ways_up(step.prefers_turned) {
+    stops = @freedom.stops_along(position, is_turned)
+    start = @freedom.first_along(position, is_turned)
+    reach = @freedom.bounds(position, is_turned).high.along
+    var choices = @freedom.choices_across(position, is_turned)
+    if step.prefers_far_side { choices.reverse() }
+    for across in choices {
+      along = first_clear(@blocked(shapes, position, is_turned, across), stops, start)
+      if along + reach < best_end {
+        (best, best_end) = (Spot { at: Point { across, along }, is_turned }, along + reach)
+      }
+    }
+  }
+
+  @lay(position, best else panic("there's always a choice"))
+}
+
+// Lays a cut at the nearest clear spot to `wish`.
+fn Draft.lay_near(edit self, shapes: Shapes, position: Size, wish: Spot) {
+  if @lay_if_clear(shapes, position, wish) { return }
+  Spot { at: aim, is_turned } = @freedom.snap(position, wish)
+  stops = @freedom.stops_along(position, is_turned)
+  var clear = List<Point>()
+  for across in [aim.across] + @freedom.choices_across(position, is_turned) {
+    blocked = @blocked(shapes, position, is_turned, across)
+    before = last_clear(blocked, stops, aim.along)
+    if before >= @freedom.first_along(position, is_turned) {
+      clear.push(Point { across, along: before })
+    }
+
+    clear.push(Point { across, along: first_clear(blocked, stops, aim.along) })
+  }
+
+  at = clear.min_by(it => it.distance_to(aim).ordered_bits()) else panic("the far end is clear")
+  @lay(position, Spot { at, is_turned })
+}
+
+// Lays a cut on its nearest stripes to `wish`, unless something is in the way there.
+fn Draft.lay_if_clear(edit self, shapes: Shapes, position: Size, wish: Spot) -> Bool {
+  spot = @freedom.snap(position, wish)
+  blocked = @blocked(shapes, position, spot.is_turned, spot.at.across)
+  if blocked.any(span => span.holds(spot.at.along)) { return false }
+  @lay(position, spot)
+  true
+}
+
+// Moves the layout's cuts to where this draft has laid them.
+pub fn Draft.applied_to(self, layout: Layout) -> Layout {
+  var placed = layout.placed
+  for it in @laid { placed[it.position].spot = it.spot }
+  Layout(layout.cloth, layout.pattern, placed)
+}
+
+// Clears up any overlaps, and disturbs as little as it can. `moved` is the cut that was just put
+// down, which gives way to other pinned cuts, and pushes loose ones aside.
+pub fn settle(layout: Layout, moved: Size? = none) -> Layout {
+  shapes = Shapes(layout)
+  var draft = Draft.of_pins(layout, shapes, last: moved), displaced = List<Step>()
+  for position, it in layout.placed {
+    if it.is_pinned or position == moved { continue }
+    if not draft.lay_if_clear(shapes, position, it.spot) { displaced.push(Step { position }) }
+  }
+
+  for step in displaced { draft.lay_first(shapes, step) }
+  draft.applied_to(layout)
+}
