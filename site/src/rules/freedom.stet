@@ -9,7 +9,7 @@ import ./stops { Stops }
 import ./ties { Ties }
 
 // A cut that may go anywhere across the cloth is tried at steps of this size.
-const search_step = 10
+const search_step = 20
 
 // Cuts are known by their positions in the layout. The ties hold each one's place in the plaid, and
 // have one more entry, for the cloth itself.
@@ -78,10 +78,7 @@ fn stops_for(place: Int?, repeat: Int, is_turned: Bool) -> Stops {
   Stops { through: if is_turned { -tied } else { tied }, step: repeat }
 }
 
-// Whether a cut is turned, for each way that it may lie, with the preferred one first.
-pub fn Freedom.ways_up(self, prefers_turned: Bool) -> List<Bool> {
-  if @is_one_way { [false] } else { [prefers_turned, not prefers_turned] }
-}
+pub fn Freedom.allows_turning(self) -> Bool { not @is_one_way }
 
 // The room that a cut takes round its spot.
 pub fn Freedom.bounds(self, position: Size, is_turned: Bool) -> Bounds {

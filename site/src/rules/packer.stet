@@ -34,8 +34,8 @@ fn Shapes.index(self, position: Size, is_turned: Bool) -> Size {
   @shape_of[position] + if is_turned { 1 } else { 0 }
 }
 
-// A cut to lay, and which way it goes when several spots are equally good.
-pub data Step { position: Size, prefers_turned: Bool = false, prefers_far_side: Bool = false }
+// A cut to lay, which way up, and which selvage it goes toward when several spots are as good.
+pub data Step { position: Size, is_turned: Bool = false, prefers_far_side: Bool = false }
 
 data Laid { position: Size, spot: Spot }
 
@@ -107,25 +107,22 @@ fn last_clear(blocked: [Span], stops: Stops, from: Int) -> Int {
   along
 }
 
-// Lays a cut where it ends soonest.
+// Lays a cut as near to the cut end as it will go.
 pub fn Draft.lay_first(edit self, shapes: Shapes, step: Step) {
-  position = step.position
-  var best: Spot? = none, best_end = Int.max_value()
-  for is_turned in @freedom.ways_up(step.prefers_turned) {
-    stops = @freedom.stops_along(position, is_turned)
-    start = @freedom.first_along(position, is_turned)
-    reach = @freedom.bounds(position, is_turned).high.along
-    var choices = @freedom.choices_across(position, is_turned)
-    if step.prefers_far_side { choices.reverse() }
-    for across in choices {
-      along = first_clear(@blocked(shapes, position, is_turned, across), stops, start)
-      if along + reach < best_end {
-        (best, best_end) = (Spot { at: Point { across, along }, is_turned }, along + reach)
-      }
-    }
+  (position, is_turned) = (step.position, step.is_turned and @freedom.allows_turning())
+  stops = @freedom.stops_along(position, is_turned)
+  start = @freedom.first_along(position, is_turned)
+  var choices = @freedom.choices_across(position, is_turned)
+  if step.prefers_far_side { choices.reverse() }
+
+  var best = Point { across: choices[0], along: Int.max_value() }
+  for across in choices {
+    along = first_clear(@blocked(shapes, position, is_turned, across), stops, start)
+    if along < best.along { best = Point { across, along } }
+    if along == start { break }
   }
 
-  @lay(position, best else panic("there's always a choice"))
+  @lay(position, Spot { at: best, is_turned })
 }
 
 // Lays a cut at the nearest clear spot to `wish`.
@@ -171,7 +168,9 @@ pub fn settle(layout: Layout, moved: Size? = none) -> Layout {
   var draft = Draft.of_pins(layout, shapes, last: moved), displaced = List<Step>()
   for position, it in layout.placed {
     if it.is_pinned or position == moved { continue }
-    if not draft.lay_if_clear(shapes, position, it.spot) { displaced.push(Step { position }) }
+    if not draft.lay_if_clear(shapes, position, it.spot) {
+      displaced.push(Step { position, is_turned: it.spot.is_turned })
+    }
   }
 
   for step in displaced { draft.lay_first(shapes, step) }

@@ -1,0 +1,95 @@
+import ./helpers { at, gap_between, pattern_of, plaid, polygon, rectangle, seam }
+import ./freedom
+import ./pattern { Seam, Stripes }
+import ./piece { Cutting, Piece }
+import ./sample_patterns
+
+// Checks the layout against its outlines, with none of the packer's shortcuts.
+fn expect_can_be_cut(layout: Layout) {
+  allowance = layout.pattern.allowance
+  for i, it in layout.placed {
+    for outline in layout.outlines(it) {
+      expect outline.all(point => point.along >= allowance)
+      expect outline.all(point => point.across.abs() + allowance <= layout.cloth.half_width())
+      for other in layout.placed[..i].flat_map(earlier => layout.outlines(earlier)) {
+        expect gap_between(outline, other) >= F64(2 * allowance)
+      }
+    }
+  }
+}
+
+test "matching pushes the second of two panels on to the next repeat" {
+  panels = [rectangle(980, 200), rectangle(980, 200)]
+  hems = Seam { ..seam(1, at(0, 200), 2, at(0, 200)), stripes: :cross }
+  cloth = plaid(is_one_way: true)
+  expect lay_out(cloth, pattern_of(panels)).length() == 440
+  expect lay_out(cloth, pattern_of(panels, seams: [hems])).length() == 520
+}
+
+test "gores are laid head to foot, unless the cloth is one-way" {
+  gore = polygon([(230, 0), (330, 0), (560, 500), (0, 500)])
+  pattern = pattern_of([gore, gore])
+  expect lay_out(plaid(), pattern).length() == 520
+  expect lay_out(plaid(is_one_way: true), pattern).length() > 700
+}
+
+test "of two seams that can't both match, the later is flagged" {
+  seams = [seam(1, at(100, 50), 2, at(0, 50)), seam(1, at(100, 150), 2, at(0, 120))]
+  layout = lay_out(plaid(), pattern_of([rectangle(100, 200), rectangle(100, 200)], seams: seams))
+  expect seams.map(it => matching.verdict(layout, it) is :matched(_)) == [true, false]
+}
+
+test "the samples can be cut, with every seam matched" {
+  for pattern in [sample_patterns.gown(), sample_patterns.waistcoat_and_trews()] {
+    expect pattern.pieces.all((_, piece) => piece.flaw() is none)
+    layout = lay_out(Cloth { width: 1500, repeat_along: 160, repeat_across: 140 }, pattern)
+    expect_can_be_cut(layout)
+    expect matching.flag_count(layout) == 0
+  }
+}
+
+// A four-sided piece, which is sewn to the one before it.
+type Panel { top: u8, hem: u8, length: u8, cutting: Cutting, notch: u8, stripes: Stripes }
+type Drag { cut: u8, across: i16, along: u16, is_turned: Bool }
+
+fn Panel.piece(self) -> Piece {
+  length = 40 + 2 * Int(@length)
+  polygon([(0, 0), (30 + Int(@top), 0), (30 + Int(@hem), length), (0, length)], cutting: @cutting)
+}
+
+// Any copy can reach its stripes on this cloth, and the seams make no loop. Only cross stripes are
+// asked of a piece on the fold, since it can't move sideways.
+fn chain_of(panels: [Panel]) -> Pattern {
+  has_fold = panels.any(panel => panel.cutting == :on_fold)
+  seams = List.filled_by(panels.size - 1, i => {
+    panel = panels[i + 1]
+    joined = seam(i + 1, at(30, panel.notch % 40), i + 2, at(0, 20))
+    Seam { ..joined, stripes: if has_fold { :cross } else { panel.stripes } }
+  })
+
+  pattern_of(panels.map(panel => panel.piece()), seams: seams)
+}
+
+test "after any drags, the layout can be cut, its seams match, and pins hold" (
+  panels: [Panel; 3],
+  is_one_way: Bool,
+  drags: [Drag; 3],
+) {
+  var layout = lay_out(plaid(is_one_way: is_one_way), chain_of(panels))
+  for drag in drags {
+    position = Int(drag.cut) % layout.placed.size
+    wish = Spot { at: at(drag.across % 600, drag.along % 1500), is_turned: drag.is_turned }
+    moved = packer.settle(freedom.slide(layout, position, wish), moved: position)
+    expect_can_be_cut(moved)
+    expect matching.flag_count(moved) == 0
+    for i, it in layout.placed {
+      expect i == position or not it.is_pinned or moved.placed[i] == it
+    }
+
+    layout = moved
+  }
+
+  tightened = tighten(layout, 1, effort: :quick)
+  expect_can_be_cut(tightened)
+  expect tightened.placed.filter(it => it.is_pinned) == layout.placed.filter(it => it.is_pinned)
+}
