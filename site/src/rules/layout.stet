@@ -1,4 +1,5 @@
 // A cutting layout. Only this file can make one, so no layout anywhere breaks the claims below.
+import json { Json }
 import ./cloth { Cloth }
 import ./cuts { Cut, Spot, cuts_of }
 import ./geometry { Bounds, Point }
@@ -18,6 +19,9 @@ pub type Layout {
   claim every it in @placed { not (@cloth.is_one_way and it.spot.is_turned) }
   // What's cut on the fold is against it.
   claim every it in @placed { it.cut.hand != :both or it.spot.at.across == 0 }
+
+// A saved layout that breaks a claim isn't read.
+pub Layout is Json
 
 // `proposed` has a spot for each of the pattern's cuts, in order. It can come from anywhere, since
 // a spot that breaks a rule is put right.

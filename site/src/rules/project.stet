@@ -1,0 +1,61 @@
+// All that's kept about one costume.
+import json { Json }
+import ./cloth { Cloth }
+import ./cuts { Spot }
+import ./geometry { Point }
+import ./layout { Layout, Placed }
+import ./matching
+import ./packer
+import ./purchase { Costumes, Price }
+import ./sample_patterns
+import ./tartan { Tartan }
+import ./units { Units }
+
+pub data Project {
+  title: Text,
+  layout: Layout,
+  costumes: Costumes = 1,
+  price: Price? = none,
+  units: Units = :metric,
+  tartan: Tartan = :lammermoor,
+}
+
+pub Project is Json { is_saved = true }
+
+const wool = Cloth {
+  width: 1500,
+  repeat_along: 160,
+  repeat_across: 140,
+  shrinkage_along: 30,
+  shrinkage_across: 20,
+}
+
+pub fn womens_chorus() -> Project {
+  Project {
+    title: "Lucia di Lammermoor, women's chorus",
+    layout: gown_layout(),
+    costumes: 24,
+    price: Price { cents: 6800, per: :metric },
+  }
+}
+
+// A long search found these spots. They're written out so that a first visit needn't wait for one.
+fn gown_layout() -> Layout {
+  spots = [
+    (0, 2200, true), (480, 2510, true), (-479, 2510, true), (-20, 1680, true), (20, 1680, true),
+    (0, 1035, true), (-720, 50, false), (720, 50, false), (720, 2120, true), (-720, 2120, true),
+    (443, 2055, true),
+  ]
+  gown = sample_patterns.gown()
+  var placed = List<Placed>()
+  for i, cut in cuts.cuts_of(gown.pieces) {
+    (across, along, is_turned) = spots[i]
+    placed.push(Placed { cut, spot: Spot { at: Point { across, along }, is_turned } })
+  }
+
+  Layout(wool, gown, placed)
+}
+
+test "the first sample has no overlaps, and no flags" {
+  expect packer.settle(gown_layout()) == gown_layout() and matching.flag_count(gown_layout()) == 0
+}

@@ -1,0 +1,68 @@
+// The cloth on the table, with its selvages, its fold, a ruler, and the line where a costume ends.
+import ../rules/layout { Layout }
+import ../rules/units { Units }
+import ./drawing { Frame }
+
+// The table has room past the end of the layout, to move cuts into.
+pub fn frame_for(layout: Layout) -> Frame {
+  half = layout.cloth.half_width()
+  length = max(layout.length() + layout.cloth.repeat().along + 350, 4 * half)
+  margin = length / 28
+  Frame {
+    x: -margin / 2,
+    y: -half - margin,
+    width: length + margin / 2,
+    height: 2 * (half + margin),
+  }
+}
+
+pub view Bolt(layout: Layout, frame: Frame, units: Units) {
+  half = layout.cloth.half_width()
+  end = frame.x + frame.width
+
+  <rect y={-half} width={end} height={2 * half} fill="url(#plaid-on-table)"/>
+  <rect class="offcut" y={-half} width={end} height={2 * half}/>
+  <path class="selvage" d="M0,{-half}H{end}M0,{half}H{end}"/>
+  <path class="fold" d="M{frame.x},0H{end}"/>
+  <text class="note" x={F64(end) - frame.hundredth()} y={-frame.hundredth()} text-anchor="end">
+    "fold"
+  </text>
+  <Ruler top={-half} frame={frame} units={units}/>
+  <text class="note" y={F64(half) + 2.0 * frame.hundredth()}>
+    if layout.cloth.is_one_way { "One-way cloth: every hem points right →" } else { "Grain ↔" }
+  </text>
+}
+
+view Ruler(top: Int, frame: Frame, units: Units) {
+  // A long layout has a mark only at each whole unit, or at every few.
+  stride = if frame.width < 9000 { 1 } else { units.parts * (1 + frame.width / 16_000) }
+  tick = frame.hundredth() / 2.0
+
+  for part in 0..(frame.x + frame.width) * 10 / units.part_size by stride {
+    x = part * units.part_size / 10
+    is_whole = part % units.parts == 0
+    <path class="tick" d="M{x},{F64(top) - tick}v{if is_whole { -4.0 * tick } else { -tick }}"/>
+    if is_whole {
+      <text class="note" x={F64(x) + tick} y={F64(top) - 4.0 * tick}>
+        "{part / units.parts} {units.long}"
+      </text>
+    }
+  }
+}
+
+// Where the next costume begins, after this many repeats.
+pub view EndLine(layout: Layout, repeats: Int, frame: Frame, units: Units) {
+  half = layout.cloth.half_width()
+  end = repeats * layout.cloth.repeat().along
+
+  <rect class="beyond" x={end} y={-half} width={frame.x + frame.width - end} height={2 * half}/>
+  <path class="end-line" d="M{end},{-half}V{F64(half) + 3.0 * frame.hundredth()}"/>
+  <text
+    class="end-note"
+    x={F64(end) - frame.hundredth()}
+    y={F64(half) + 2.0 * frame.hundredth()}
+    text-anchor="end"
+  >
+    "One costume: {repeats.with_noun("repeat", "repeats")}, {units.long_text(end)} once shrunk"
+  </text>
+}

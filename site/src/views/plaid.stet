@@ -1,0 +1,53 @@
+// The plaid, as fills for any drawing on the page.
+import ../rules/tartan { Tartan }
+import ../workroom
+
+// "url(#plaid-on-table)" has the grain running to the right, and "url(#plaid-upright)" has it
+// running down. Both have the middle of a main stripe on each axis.
+pub view PlaidFills() {
+  live repeat = workroom.cloth.repeat()
+  live tartan = workroom.current.tartan
+
+  <svg class="fills" aria-hidden="true">
+    <pattern
+      id="plaid-on-table"
+      patternUnits="userSpaceOnUse"
+      width={@repeat.along}
+      height={@repeat.across}
+    >
+      <Weave tartan={@tartan} width={F64(@repeat.along)} height={F64(@repeat.across)}/>
+    </pattern>
+    <pattern
+      id="plaid-upright"
+      patternUnits="userSpaceOnUse"
+      width={@repeat.across}
+      height={@repeat.along}
+    >
+      <Weave tartan={@tartan} width={F64(@repeat.across)} height={F64(@repeat.along)}/>
+    </pattern>
+  </svg>
+}
+
+// One repeat. In a twill, half the threads that show run each way, so the colours mix evenly.
+pub view Weave(tartan: Tartan, width: F64, height: F64) {
+  <g shape-rendering="crispEdges">
+    for i, band in tartan.bands() key i {
+      <rect
+        y={band.start * height}
+        width={width}
+        height={band.width * height}
+        fill={band.yarn.color}
+      />
+    }
+    <g opacity="0.5">
+      for i, band in tartan.bands() key i {
+        <rect
+          x={band.start * width}
+          width={band.width * width}
+          height={height}
+          fill={band.yarn.color}
+        />
+      }
+    </g>
+  </g>
+}

@@ -1,0 +1,10 @@
+// Names and sentences that several views use.
+import ../rules/cuts { Cut }
+import ../rules/pattern { Pattern }
+
+// For example, "Sleeve, left" or "Cuff 2, right".
+pub fn cut_name(pattern: Pattern, cut: Cut) -> Text {
+  piece = pattern.piece(cut.piece)
+  name = if piece.copies > 1 { "{piece.name} {cut.number + 1}" } else { piece.name }
+  if piece.cutting == :pair { "{name}, {cut.hand.name}" } else { name }
+}
