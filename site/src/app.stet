@@ -1,22 +1,45 @@
 // A cutting table for plaid, which tells a costume buyer how much cloth matched seams will take.
 import site
+import widgets/shortcuts { Command }
+import widgets/tooltips { Tooltips }
+import ./views/cloth_form { ClothForm, OrderForm }
 import ./views/cutting_table { CuttingTable }
+import ./views/masthead { Masthead }
 import ./views/plaid { PlaidFills }
 import ./views/summary { Summary }
 import ./workroom
 
 const config = site.Config { base: "./" }
 
+type Shortcut = undo | redo
+
+const commands = [
+  Command { id: Shortcut.undo, label: "Undo", keys: "mod+z" },
+  Command { id: Shortcut.redo, label: "Redo", keys: "mod+shift+z" },
+]
+
 view Page() {
-  <div class="app">
+  var listener = shortcuts.Listener()
+
+  fn press(key: KeyEvent) {
+    shortcut = @listener.press(key, commands) else return
+    match shortcut {
+      :undo => workroom.step_back()
+      :redo => workroom.step_forward()
+    }
+  }
+
+  <div class="app" on.keydown={press(event)}>
     <PlaidFills/>
-    <header class="masthead">
-      <h1>"On the Stripe"</h1>
-      <p>{workroom.current.title}</p>
-    </header>
+    <Masthead/>
     <main>
       <Summary/>
       <CuttingTable/>
     </main>
+    <aside>
+      <ClothForm/>
+      <OrderForm/>
+    </aside>
+    <Tooltips/>
   </div>
 }

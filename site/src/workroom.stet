@@ -1,12 +1,22 @@
 // The open project, which is saved in the browser. Other files read it here, and change it only
 // through the functions here.
 import storage
+import worker
+import extra/undo { History }
+import ./rules/cloth { Cloth }
+import ./rules/layout { Layout }
+import ./rules/pattern { Pattern }
 import ./rules/project { Project }
 import ./rules/purchase
+import ./rules/search
+
+// A long search waits this long after an edit, in case another follows.
+const pause = 400ms
 
 const first_project = project.womens_chorus()
 
-live store = storage.slot("project", first_project)
+live store = storage.slot("project", first_project, on.outside_change: @history.clear())
+var history = History<Project>.new(max_steps: 200)
 
 pub live current: Project = @store.value
 pub live layout = @current.layout
@@ -14,3 +24,61 @@ pub live cloth = @layout.cloth
 pub live pattern = @layout.pattern
 pub live units = @current.units
 pub live order = purchase.purchase(@layout, @current.costumes, @units)
+pub live can_undo = @history.can_undo()
+pub live can_redo = @history.can_redo()
+
+// Makes a change as one step that can be undone.
+pub fn change(make_change: fn(edit Project)) {
+  var changed = copy @current
+  make_change(edit changed)
+  if changed == @current { return }
+  @history.record(@current)
+  @store.set(changed)
+}
+
+pub fn step_back() {
+  var shown = copy @current
+  if @history.undo(edit shown) { @store.set(shown) }
+}
+
+pub fn step_forward() {
+  var shown = copy @current
+  if @history.redo(edit shown) { @store.set(shown) }
+}
+
+pub fn change_cloth(make_change: fn(edit Cloth)) {
+  var changed = copy @cloth
+  make_change(edit changed)
+  revise(changed, @pattern)
+}
+
+// Lays out a changed cloth or pattern quickly, and then looks for something better at leisure.
+pub fn revise(new_cloth: Cloth, new_pattern: Pattern) {
+  if new_cloth == @cloth and new_pattern == @pattern { return }
+  laid = search.lay_out(new_cloth, new_pattern, earlier: @layout.placed)
+  change(it => it.layout = laid)
+  refine()
+}
+
+// What this finds is part of the edit that led to it, so it isn't a step of its own.
+pub action refine() {
+  restart if running
+
+  start = @layout
+  await sleep(pause)
+  found = await worker.run(() => search.tighten(start, 1)) else return
+  if @layout == start and found != start { @store.set(Project { ..@current, layout: found }) }
+}
+
+// How long the layout could be if no seam had to match. It's none while that's being worked out.
+pub var unmatched_length: Int? = none
+
+task estimate_unmatched {
+  restart on @cloth, @pattern.pieces, @pattern.allowance
+
+  @unmatched_length = none
+  await sleep(pause)
+  (same_cloth, seamless) = (@cloth, Pattern { ..@pattern, seams: [] })
+  @unmatched_length =
+    await worker.run(() => search.lay_out(same_cloth, seamless, effort: :thorough).length())
+}

@@ -1,11 +1,17 @@
 // The cloth, as it comes off the bolt and as it is once it has been shrunk.
 import ./geometry { Point }
 
-pub type Width = Int where 300 <= it <= 3200
-pub type Repeat = Int where 10 <= it <= 1000
+pub const min_width = 300
+pub const max_width = 3200
+pub const min_repeat = 10
+pub const max_repeat = 1000
+pub const max_shrinkage = 300
+
+pub type Width = Int where min_width <= it <= max_width
+pub type Repeat = Int where min_repeat <= it <= max_repeat
 
 // Shrinkage is in thousandths, so 35 is 3.5%.
-pub type Shrinkage = Int where 0 <= it <= 300
+pub type Shrinkage = Int where 0 <= it <= max_shrinkage
 
 // The measurements are those on the bolt. Cloth that isn't one-way has no nap, and a plaid that
 // looks the same when it's turned end for end.

@@ -3,7 +3,9 @@ import ./cuts { PieceId }
 import ./geometry { Point }
 import ./piece { Piece }
 
-pub type Allowance = Int where 0 <= it <= 50
+pub const max_allowance = 51
+
+pub type Allowance = Int where 0 <= it <= max_allowance
 
 // A point on a piece, in the measurements of its paper.
 pub data Notch { piece: PieceId, at: Point }

@@ -1,9 +1,11 @@
 // How much cloth to buy.
-import ./cloth { Cloth }
 import ./layout { Layout }
 import ./units { Units }
 
-pub type Costumes = Int where 1 <= it <= 500
+pub const max_costumes = 500
+pub const max_cents = 100_000_000
+
+pub type Costumes = Int where 1 <= it <= max_costumes
 
 // These lengths are measured on the bolt, before it shrinks.
 pub data Purchase {
@@ -47,12 +49,15 @@ spec fn is_thrifty(bought: Purchase, layout: Layout, costumes: Int, units: Units
       < 10 * (costumes * bought.per_costume + layout.cloth.repeat_along)
 }
 
-// What a costume would take off the bolt if its layout were this long, and repeats didn't matter.
-pub fn before_shrinking(length: Int, cloth: Cloth) -> Int {
-  (length * 1000).ceil_div(1000 - cloth.shrinkage_along)
+// How much more a costume takes off the bolt than it would in plain cloth that shrinks as much.
+// `unmatched` is the length of a layout that ignores the seams. Plain cloth could use this layout
+// too, if that search did worse.
+pub fn extra_for_matching(bought: Purchase, layout: Layout, unmatched: Int) -> Int {
+  plain = min(unmatched, layout.length())
+  bought.per_costume - (plain * 1000).ceil_div(1000 - layout.cloth.shrinkage_along)
 }
 
-pub type Cents = Int where 0 <= it <= 100_000_000
+pub type Cents = Int where 0 <= it <= max_cents
 
 // A price keeps the unit that it was given in, so that switching units and back doesn't change it.
 pub data Price { cents: Cents, per: Units }

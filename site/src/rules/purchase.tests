@@ -1,3 +1,4 @@
+import ./cloth { Cloth }
 import ./helpers { laid_at, pattern_of, plaid, rectangle, spot }
 
 // One panel, in a layout of exactly this length.
@@ -14,7 +15,12 @@ test "a costume takes whole repeats, and the order has one more" {
 
 test "cloth that shrinks by a tenth needs more than a tenth more" {
   expect purchase(layout_of(1800, 100), 1, :metric)?.per_costume == 2000
-  expect before_shrinking(1800, Cloth { ..plaid(), shrinkage_along: 100 }) == 2000
+}
+
+test "the extra for matching compares lengths on the bolt, and is never negative" {
+  bought = purchase(layout_of(1800, 100), 1, :metric) else panic("it fits")
+  expect extra_for_matching(bought, layout_of(1800, 100), 1350) == 2000 - 1500
+  expect extra_for_matching(bought, layout_of(1800, 100), 1900) == 0
 }
 
 test "yards are rounded up to an eighth" {

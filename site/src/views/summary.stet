@@ -1,30 +1,82 @@
 // The figures that the buyer came for.
+import ../rules/matching
 import ../rules/purchase { Purchase }
 import ../workroom
 
 pub view Summary() {
-  if workroom.order is some(order) { <Figures order={order}/> }
+  if workroom.order is some(order) {
+    <dl class="figures">
+      <ToBuy order={order}/>
+      <div id="per-costume">
+        <dt>"Each costume"</dt>
+        <dd>{workroom.units.long_text(order.per_costume)}</dd>
+        <dd>"{order.repeats.with_noun("repeat", "repeats")}, before shrinking"</dd>
+      </div>
+      <MatchingCost order={order}/>
+      <SeamCount/>
+    </dl>
+  } else if workroom.layout.placed.is_empty() {
+    <p class="alert">
+      "There's nothing to cut yet. Draw a piece, and the length to buy appears here."
+    </p>
+  } else {
+    <TooWide/>
+  }
 }
 
-view Figures(order: Purchase) {
-  live units = workroom.units
-  live costumes = workroom.current.costumes
+view ToBuy(order: Purchase) {
+  <div id="to-buy" class="lead">
+    <dt>"Length to buy"</dt>
+    <dd>{workroom.units.order_text(order.parts)}</dd>
+    <dd>
+      "for {workroom.current.costumes.with_noun("costume", "costumes")}"
+      if workroom.current.price is some(price) {
+        ", costing {purchase.money_text(price.cost_of(order.parts, workroom.units))}"
+      }
+    </dd>
+  </div>
+}
 
-  <dl class="figures">
-    <div id="to-buy" class="lead">
-      <dt>"Length to buy"</dt>
-      <dd>{@units.order_text(order.parts)}</dd>
-      <dd>
-        "for {@costumes.with_noun("costume", "costumes")}"
-        if workroom.current.price is some(price) {
-          ", costing {purchase.money_text(price.cost_of(order.parts, @units))}"
-        }
-      </dd>
-    </div>
-    <div id="per-costume">
-      <dt>"Each costume"</dt>
-      <dd>{@units.long_text(order.per_costume)}</dd>
-      <dd>"{order.repeats.with_noun("repeat", "repeats")}, before shrinking"</dd>
-    </div>
-  </dl>
+view MatchingCost(order: Purchase) {
+  <div id="matching-cost">
+    <dt>"Extra over plain cloth"</dt>
+    if workroom.unmatched_length is some(unmatched) {
+      extra = purchase.extra_for_matching(order, workroom.layout, unmatched)
+      <dd>"+{workroom.units.long_text(extra)}"</dd>
+      <dd>"a costume, {workroom.units.long_text(extra * workroom.current.costumes)} in all"</dd>
+    } else {
+      <dd>"…"</dd>
+      <dd>"trying it unmatched"</dd>
+    }
+  </div>
+}
+
+view SeamCount() {
+  live count = workroom.pattern.seams.size
+  live flagged = matching.flag_count(workroom.layout)
+
+  <div id="seam-count" class.flagged={@flagged > 0}>
+    <dt>"Seams matched"</dt>
+    <dd>"{@count - @flagged} of {@count}"</dd>
+    <dd>
+      if @count == 0 {
+        "no points are paired"
+      } else if @flagged == 0 {
+        "none flagged"
+      } else {
+        "{@flagged} flagged"
+      }
+    </dd>
+  </div>
+}
+
+view TooWide() {
+  live layout = workroom.layout
+  live widest = @layout.placed.max_by(it => @layout.bounds(it).width())
+
+  if @widest is some(placed) {
+    <p class="alert danger" role="alert">
+      "{@layout.pattern.piece(placed.cut.piece).name} needs {workroom.units.short_text(@layout.bounds(placed).width())} with its seam allowance, and the cloth is {workroom.units.short_text(2 * @layout.cloth.half_width())} wide once shrunk. There's no length to buy until it fits."
+    </p>
+  }
 }

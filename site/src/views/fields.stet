@@ -1,0 +1,99 @@
+// Fields for numbers. Each takes its entry at Enter or when it's left, and if it can't use the
+// entry, it goes back to what it had and says why.
+import ../rules/geometry
+import ../rules/units
+import ../workroom
+
+pub view Field(
+  label: Str,
+  unit: Str,
+  text: Str,
+  advice: Str,
+  read: fn(Str) -> Int?,
+  on.enter: Int,
+) {
+  var is_refused = false
+
+  fn enter(typed: Str) {
+    number = read(typed)
+    @is_refused = number is none
+    on.enter(number else return)
+  }
+
+  task forget_refusal {
+    restart on text
+
+    @is_refused = false
+  }
+
+  <label class="field">
+    {label}
+    <span class="input">
+      <input
+        aria-label={label}
+        inputmode="decimal"
+        autocomplete="off"
+        value={text}
+        on.change={enter(value)}
+      />
+      <span>{unit}</span>
+    </span>
+    if @is_refused { <small class="danger" role="alert">{advice}</small> }
+  </label>
+}
+
+fn within(number: Int?, low: Int, high: Int) -> Int? {
+  if low <= (try number) <= high { number } else { none }
+}
+
+pub view LengthField(label: Str, length: Int, low: Int, high: Int, on.enter: Int) {
+  live shown = workroom.units
+
+  <Field
+    label={label}
+    unit={@shown.short}
+    text={@shown.number(length)}
+    advice="Enter {@shown.number(low)} to {@shown.short_text(high)}."
+    read={typed => within(@shown.read(typed), low, high)}
+    on.enter={on.enter(value)}
+  />
+}
+
+// Reads a number, and counts it in tenths or hundredths.
+fn read_in(parts: F64, typed: Str) -> Int? {
+  geometry.rounded(parts * (try units.read_number(typed)))
+}
+
+pub view PercentField(label: Str, thousandths: Int, high: Int, on.enter: Int) {
+  <Field
+    label={label}
+    unit="%"
+    text={units.tenths(thousandths)}
+    advice="Enter 0 to {units.tenths(high)}%."
+    read={typed => within(read_in(10.0, typed.replace("%", "")), 0, high)}
+    on.enter={on.enter(value)}
+  />
+}
+
+pub view CountField(label: Str, unit: Str = "", count: Int, high: Int, on.enter: Int) {
+  <Field
+    label={label}
+    unit={unit}
+    text="{count}"
+    advice="Enter a whole number from 1 to {high}."
+    read={typed => within(typed.trim().to_int(), 1, high)}
+    on.enter={on.enter(value)}
+  />
+}
+
+// A blank field stands for 0.
+pub view MoneyField(label: Str, cents: Int, high: Int, on.enter: Int) {
+  <Field
+    label={label}
+    unit=""
+    text={if cents == 0 { "" } else { "{cents / 100}.{(cents % 100).zero_pad(2)}" }}
+    advice="Enter an amount such as 48.50."
+    read={typed => if typed.is_blank() { 0 } else { within(read_in(100.0, typed), 0, high) }}
+    on.enter={on.enter(value)}
+  />
+}

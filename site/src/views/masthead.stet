@@ -1,0 +1,45 @@
+// The bar along the top.
+import icons { Icon }
+import ../workroom
+
+pub view Masthead() {
+  <header class="masthead">
+    <svg
+      class="mark"
+      viewBox="0 0 {workroom.cloth.repeat().across} {workroom.cloth.repeat().along}"
+      preserveAspectRatio="none"
+      aria-hidden="true"
+    >
+      <rect width="100%" height="100%" fill="url(#plaid-upright)"/>
+    </svg>
+    <h1>"On the Stripe"</h1>
+    <input
+      class="title"
+      aria-label="Costume's name"
+      placeholder="Name this costume"
+      maxlength="80"
+      value={workroom.current.title}
+      on.change={workroom.change(it => it.title = value.trim())}
+    />
+    <div class="row">
+      <button
+        class="ghost icon"
+        aria-label="Undo"
+        data-tip="Undo"
+        disabled={not workroom.can_undo}
+        on.click={workroom.step_back()}
+      >
+        <Icon name={icons.undo_2}/>
+      </button>
+      <button
+        class="ghost icon"
+        aria-label="Redo"
+        data-tip="Redo"
+        disabled={not workroom.can_redo}
+        on.click={workroom.step_forward()}
+      >
+        <Icon name={icons.redo_2}/>
+      </button>
+    </div>
+  </header>
+}
