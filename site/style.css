@@ -85,8 +85,14 @@ aside header { display: flex; align-items: center; justify-content: space-betwee
 
 /* The cutting table */
 
-.mat { border-radius: var(--radius); background: var(--mat); overflow: hidden }
-.mat svg { display: block; width: 100%; user-select: none }
+.tools { display: flex; flex-wrap: wrap; align-items: center; gap: 0.4rem }
+.tools p { flex: 1 1 14rem; display: block; margin: 0; font-size: 0.9rem; line-height: 1.2 }
+
+.mat { position: relative; container-type: size; height: clamp(16rem, 37vw, 70dvh); border-radius: var(--radius); background: var(--mat); overflow: hidden }
+.mat .zoomable { width: 100%; height: 100% }
+.mat .zoomable-frame { background: none }
+
+#table { display: block; width: 100cqw; height: 100cqh; user-select: none; touch-action: none }
 .mat text { dominant-baseline: central }
 
 .offcut { fill: #101817; opacity: 0.52 }
@@ -102,6 +108,16 @@ aside header { display: flex; align-items: center; justify-content: space-betwee
 .allowance { fill: none; stroke: #efe5cd; stroke-linejoin: round; opacity: 0.62 }
 .stitching { stroke: var(--chalk); stroke-linejoin: round }
 .overhanging .allowance { stroke: var(--flag); opacity: 1 }
+
+.cut { cursor: grab; outline: none }
+.cut:hover .allowance { opacity: 0.9 }
+.cut[aria-pressed="true"] .allowance { stroke: var(--thread); opacity: 1 }
+.dragging, .dragging .cut { cursor: grabbing }
+
+@media (prefers-reduced-motion: no-preference) {
+  #table:not(.dragging) .cut path { transition: d 0.35s ease }
+  #table:not(.dragging) .tag { transition: translate 0.35s ease }
+}
 
 .tag { pointer-events: none }
 .tag rect { fill: var(--chalk); opacity: 0.94 }

@@ -1,6 +1,7 @@
 // A cutting table for plaid, which tells a costume buyer how much cloth matched seams will take.
 import site
 import widgets/shortcuts { Command }
+import widgets/toasts { ToastList }
 import widgets/tooltips { Tooltips }
 import ./views/cloth_form { ClothForm, OrderForm }
 import ./views/cutting_table { CuttingTable }
@@ -41,5 +42,6 @@ view Page() {
       <OrderForm/>
     </aside>
     <Tooltips/>
+    <ToastList/>
   </div>
 }

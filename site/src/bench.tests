@@ -33,3 +33,10 @@ pub fn figure(tab: BrowserTab, id: Str) -> List<Text> { tab.texts(css("#{id} dd"
 pub fn stitching_of(tab: BrowserTab, cut: Str) -> Text {
   tab.attribute(css(".cut[aria-label='{cut}'] .stitching"), "d") else panic("a path has a d")
 }
+
+// Presses at one point of a drawing and pulls to another, without letting go.
+pub fn pull(tab: BrowserTab, drawing: Str, from: (Int, Int), to: (Int, Int)) {
+  tab.point_at(css(drawing), F64(from.0), F64(from.1))
+  tab.pointer_down()
+  tab.point_at(css(drawing), F64(to.0), F64(to.1))
+}

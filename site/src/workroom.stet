@@ -79,6 +79,8 @@ task estimate_unmatched {
   @unmatched_length = none
   await sleep(pause)
   (same_cloth, seamless) = (@cloth, Pattern { ..@pattern, seams: [] })
-  @unmatched_length =
-    await worker.run(() => search.lay_out(same_cloth, seamless, effort: :thorough).length())
+  found = await worker.run(() => search.lay_out(same_cloth, seamless, effort: :thorough))
+
+  // If no worker could be started, a quick search here has to do.
+  @unmatched_length = (found else search.lay_out(same_cloth, seamless)).length()
 }

@@ -73,6 +73,14 @@ pub fn Freedom.stops_across(self, position: Size, is_turned: Bool) -> Stops {
   stops_for(@across.gap(@cloth_entry(), position), @repeat.across, is_turned)
 }
 
+// Whether the cut is held to stripes along the cloth, and whether it is across.
+pub fn Freedom.is_tied(self, position: Size) -> (Bool, Bool) {
+  (
+    @along.gap(@cloth_entry(), position) is not none,
+    @across.gap(@cloth_entry(), position) is not none,
+  )
+}
+
 fn stops_for(place: Int?, repeat: Int, is_turned: Bool) -> Stops {
   tied = place else return stops.anywhere
   Stops { through: if is_turned { -tied } else { tied }, step: repeat }

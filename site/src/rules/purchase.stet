@@ -54,7 +54,10 @@ spec fn is_thrifty(bought: Purchase, layout: Layout, costumes: Int, units: Units
 // too, if that search did worse.
 pub fn extra_for_matching(bought: Purchase, layout: Layout, unmatched: Int) -> Int {
   plain = min(unmatched, layout.length())
-  bought.per_costume - (plain * 1000).ceil_div(1000 - layout.cloth.shrinkage_along)
+  extra = bought.per_costume - (plain * 1000).ceil_div(1000 - layout.cloth.shrinkage_along)
+
+  // It's only an estimate, so it's given to the nearest centimetre.
+  (extra + 5) / 10 * 10
 }
 
 pub type Cents = Int where 0 <= it <= max_cents

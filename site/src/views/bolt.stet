@@ -6,7 +6,7 @@ import ./drawing { Frame }
 // The table has room past the end of the layout, to move cuts into.
 pub fn frame_for(layout: Layout) -> Frame {
   half = layout.cloth.half_width()
-  length = max(layout.length() + layout.cloth.repeat().along + 350, 4 * half)
+  length = max(layout.length() + layout.cloth.repeat().along + 350, 9 * half / 2)
   margin = length / 28
   Frame {
     x: -margin / 2,
@@ -23,13 +23,18 @@ pub view Bolt(layout: Layout, frame: Frame, units: Units) {
   <rect y={-half} width={end} height={2 * half} fill="url(#plaid-on-table)"/>
   <rect class="offcut" y={-half} width={end} height={2 * half}/>
   <path class="selvage" d="M0,{-half}H{end}M0,{half}H{end}"/>
-  <path class="fold" d="M{frame.x},0H{end}"/>
-  <text class="note" x={F64(end) - frame.hundredth()} y={-frame.hundredth()} text-anchor="end">
-    "fold"
-  </text>
   <Ruler top={-half} frame={frame} units={units}/>
   <text class="note" y={F64(half) + 2.0 * frame.hundredth()}>
     if layout.cloth.is_one_way { "One-way cloth: every hem points right →" } else { "Grain ↔" }
+  </text>
+}
+
+pub view Fold(frame: Frame) {
+  end = frame.x + frame.width
+
+  <path class="fold" d="M{frame.x},0H{end}"/>
+  <text class="note" x={F64(end) - frame.hundredth()} y={-frame.hundredth()} text-anchor="end">
+    "fold"
   </text>
 }
 

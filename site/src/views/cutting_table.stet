@@ -1,28 +1,100 @@
-// The cutting table.
+// The cutting table, where cuts are dragged with the pointer or moved with the keys.
+import extra/zoomable { Zoomable }
+import ../handling
+import ../rules/cuts { Cut }
+import ../rules/geometry { Point }
 import ../workroom
-import ./bolt { Bolt, EndLine }
+import ./bolt { Bolt, EndLine, Fold }
 import ./cut_shape { CutShape, CutTag }
+import ./drawing
+import ./table_tools { TableTools }
 
 pub view CuttingTable() {
-  live layout = workroom.layout
-  live frame = bolt.frame_for(@layout)
-
+  <TableTools/>
   <div class="mat">
-    <svg
-      id="table"
-      viewBox={@frame.view_box()}
-      font-size={1.3 * @frame.hundredth()}
-      role="group"
-      aria-label="Cutting layout"
-    >
-      <Bolt layout={@layout} frame={@frame} units={workroom.units}/>
-      if workroom.order is some(order) {
-        <EndLine layout={@layout} repeats={order.repeats} frame={@frame} units={workroom.units}/>
-      }
-      for placed in @layout.placed key placed.cut { <CutShape layout={@layout} placed={placed}/> }
-      for placed in @layout.placed key placed.cut {
-        <CutTag layout={@layout} placed={placed} size={1.2 * @frame.hundredth()}/>
-      }
-    </svg>
+    <Zoomable label="Cutting table" fills><Marker/></Zoomable>
   </div>
+}
+
+view Marker() {
+  // The frame ignores a drag's preview, or the table would change scale under the pointer.
+  live frame = bolt.frame_for(workroom.layout)
+  live layout = handling.shown
+
+  // A cut hears a press first, but only the drawing as a whole can tell where that was.
+  var pressed: Cut? = none
+
+  fn on_cloth(pointer: PointerEvent) -> Point {
+    (x, y) = @frame.pointer(pointer)
+    Point { across: -y, along: x }
+  }
+
+  fn press(pointer: PointerEvent) {
+    cut = @pressed.take() else return handling.select(none)
+    if pointer.button != 0 { return }
+    pointer.stop_propagation()
+    handling.pick_up(cut, pointer.id, on_cloth(pointer))
+  }
+
+  <svg
+    id="table"
+    class.dragging={handling.is_dragging}
+    viewBox={@frame.view_box()}
+    font-size={1.3 * @frame.hundredth()}
+    role="group"
+    aria-label="Cutting layout"
+    on.pointerdown={press(event)}
+    on.pointermove={handling.pull(event.id, on_cloth(event))}
+    on.pointerup={handling.let_go(event.id)}
+    on.pointercancel={handling.cancel_drag()}
+  >
+    <Bolt layout={workroom.layout} frame={@frame} units={workroom.units}/>
+    if workroom.order is some(order) {
+      <EndLine
+        layout={workroom.layout}
+        repeats={order.repeats}
+        frame={@frame}
+        units={workroom.units}
+      />
+    }
+    <Fold frame={@frame}/>
+    for position, placed in @layout.placed key placed.cut {
+      <CutShape
+        layout={@layout}
+        placed={placed}
+        role="button"
+        tabindex="0"
+        aria-pressed={handling.selected == position}
+        on.pointerdown={@pressed = placed.cut}
+        on.focus={handling.select(placed.cut)}
+        on.keydown={press_key(placed.cut, event)}
+      />
+    }
+    for placed in @layout.placed key placed.cut {
+      <CutTag layout={@layout} placed={placed} size={1.2 * @frame.hundredth()}/>
+    }
+  </svg>
+}
+
+fn press_key(cut: Cut, key: KeyEvent) {
+  if key.ctrl or key.meta or key.alt { return }
+  if key.key == "Escape" {
+    if not handling.is_dragging { handling.select(none) }
+    return handling.cancel_drag()
+  }
+
+  handling.select(cut)
+  if drawing.arrow(key) is some((right, down)) {
+    handling.nudge(Point { across: -down, along: right }, if key.shift { 100 } else { 10 })
+  } else if key.key == "t" {
+    handling.turn()
+  } else if key.key == "p" {
+    handling.toggle_pin()
+  } else {
+    return
+  }
+
+  // The frame round the table would otherwise pan with the arrows.
+  key.prevent_default()
+  key.stop_propagation()
 }

@@ -28,10 +28,14 @@ pub fn Frame.view_box(self) -> Text { "{@x} {@y} {@width} {@height}" }
 // Text and handles are sized in these, so that they look the same at any scale.
 pub fn Frame.hundredth(self) -> F64 { F64(@width) / 100.0 }
 
-// Where a pointer is in the drawing, given an event that its SVG heard.
+// Where a pointer is in the drawing, given an event that its SVG heard. An SVG of another shape
+// shows the frame as large as will fit, in its middle.
 pub fn Frame.pointer(self, event: PointerEvent) -> (Int, Int) {
-  scale = F64(@width) / max(event.width, 1.0)
-  (@x + geometry.rounded(event.x * scale), @y + geometry.rounded(event.y * scale))
+  scale = max(F64(@width) / max(event.width, 1.0), F64(@height) / max(event.height, 1.0))
+  (
+    @x + geometry.rounded(F64(@width) / 2.0 + (event.x - event.width / 2.0) * scale),
+    @y + geometry.rounded(F64(@height) / 2.0 + (event.y - event.height / 2.0) * scale),
+  )
 }
 
 pub fn frame_round(bounds: Bounds, margin: Int) -> Frame {
@@ -40,5 +44,16 @@ pub fn frame_round(bounds: Bounds, margin: Int) -> Frame {
     y: bounds.low.along - margin,
     width: bounds.width() + 2 * margin,
     height: bounds.length() + 2 * margin,
+  }
+}
+
+// The way that an arrow key points on the screen, to the right and down.
+pub fn arrow(key: KeyEvent) -> (Int, Int)? {
+  match key.key {
+    "ArrowLeft" => (-1, 0)
+    "ArrowRight" => (1, 0)
+    "ArrowUp" => (0, -1)
+    "ArrowDown" => (0, 1)
+    else => none
   }
 }

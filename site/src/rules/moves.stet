@@ -1,0 +1,43 @@
+// What can be done to a cut by hand. Each move pins it, and leaves a layout with no overlaps.
+import ./cuts { Spot }
+import ./freedom
+import ./geometry { Point }
+import ./layout { Layout, Placed }
+import ./packer
+
+pub fn put_down(layout: Layout, position: Size, wish: Spot) -> Layout {
+  packer.settle(freedom.slide(layout, position, wish), moved: position)
+}
+
+// Turns a cut end for end, about its middle.
+pub fn turn(layout: Layout, position: Size) -> Layout {
+  placed = layout.placed[position]
+  bounds = layout.bounds(placed)
+  at = bounds.low.plus(bounds.high).minus(placed.spot.at)
+  put_down(layout, position, Spot { at, is_turned: not placed.spot.is_turned })
+}
+
+// Moves a cut by `distance` in `direction`, or by a whole repeat if it's held to a stripe that way.
+pub fn nudge(layout: Layout, position: Size, direction: Point, distance: Int) -> Layout {
+  spot = layout.placed[position].spot
+  left = freedom.among_pins(layout, position)
+  shift = Point {
+    across: direction.across * max(distance, left.stops_across(position, spot.is_turned).step),
+    along: direction.along * max(distance, left.stops_along(position, spot.is_turned).step),
+  }
+
+  put_down(layout, position, Spot { ..spot, at: spot.at.plus(shift) })
+}
+
+// Whether a pinned partner, however distant, holds this cut to certain stripes.
+pub fn is_held_by_pin(layout: Layout, position: Size) -> Bool {
+  left = freedom.among_pins(layout, position)
+  left.is_tied(position) != freedom.Freedom(layout).is_tied(position)
+}
+
+pub fn with_pins(layout: Layout, is_pinned: fn(Placed) -> Bool) -> Layout {
+  Layout(layout.cloth, layout.pattern, layout.placed.map(it => Placed {
+    ..it,
+    is_pinned: is_pinned(it),
+  }))
+}
