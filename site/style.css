@@ -115,8 +115,8 @@ aside header { display: flex; align-items: center; justify-content: space-betwee
 .dragging, .dragging .cut { cursor: grabbing }
 
 @media (prefers-reduced-motion: no-preference) {
-  #table:not(.dragging) .cut path { transition: d 0.35s ease }
-  #table:not(.dragging) .tag { transition: translate 0.35s ease }
+  #table:not(.dragging) :is(.cut path, .thread) { transition: d 0.35s ease }
+  #table:not(.dragging) :is(.tag, .dot) { transition: translate 0.35s ease }
 }
 
 .tag { pointer-events: none }
@@ -124,3 +124,56 @@ aside header { display: flex; align-items: center; justify-content: space-betwee
 .tag text { fill: var(--ink); font-size: 10px; font-weight: 600; text-anchor: middle }
 .pin path { stroke: #4a4a4a; stroke-width: 1.5 }
 .pin circle { fill: var(--thread); stroke: var(--ink); stroke-width: 0.8 }
+
+/* Seams */
+
+.seam-marks, .guide, .dot { pointer-events: none }
+.guide, .thread, .stitches { vector-effect: non-scaling-stroke; fill: none }
+.guide { stroke: #8ee7ff; opacity: 0.45 }
+.thread { stroke: var(--thread); stroke-width: 2; stroke-dasharray: 5 4 }
+.flagged .thread { stroke: var(--flag) }
+.dot circle { fill: #14201e; stroke: var(--chalk); stroke-width: 1.2 }
+.dot text { fill: var(--chalk); font-size: 10px; font-weight: 700; text-anchor: middle; dominant-baseline: central }
+.flagged .dot circle { fill: #fff; stroke: var(--flag); stroke-width: 2.5 }
+.flagged .dot text { fill: #b3140a }
+
+.seam-cards { display: grid; grid-template-columns: repeat(auto-fill, minmax(7.9rem, 1fr)); gap: 0.6rem; margin: 0; padding: 0; list-style: none }
+.seam-cards li { display: grid; margin: 0 }
+
+.seam-card {
+  position: relative;
+  display: grid;
+  grid-template: auto 1fr auto / minmax(0, 1fr);
+  align-items: start;
+  gap: 0.2rem;
+  padding: 0 0 0.35rem;
+  border: 1px solid var(--border);
+  border-radius: var(--radius);
+  background: var(--card);
+  overflow: hidden;
+  font-size: 0.8rem;
+  line-height: 1.2;
+  text-align: start;
+  white-space: normal;
+}
+
+.seam-card :is(.names, .verdict) { padding-inline: 0.5rem; overflow-wrap: anywhere }
+.seam-card .verdict { display: flex; gap: 0.25rem; color: light-dark(#1d6b45, #7fd4a6); font-weight: 600 }
+.flagged .seam-card { border-color: var(--destructive) }
+.flagged .seam-card .verdict { color: var(--destructive) }
+
+.swatch { display: block; width: 100%; height: 3.9rem; background: var(--muted) }
+.stitches { stroke: #fff; stroke-width: 1.5; stroke-dasharray: 4 3 }
+
+.number-badge {
+  position: absolute;
+  inset: 0.3rem auto auto 0.3rem;
+  min-width: 1.3rem;
+  border: 1px solid var(--chalk);
+  border-radius: 1rem;
+  background: #14201e;
+  color: var(--chalk);
+  font-weight: 700;
+  line-height: 1.2rem;
+  text-align: center;
+}

@@ -42,8 +42,8 @@ pub fn womens_chorus() -> Project {
 // A long search found these spots. They're written out so that a first visit needn't wait for one.
 fn gown_layout() -> Layout {
   spots = [
-    (0, 2200, true), (480, 2510, true), (-479, 2510, true), (-20, 1680, true), (20, 1680, true),
-    (0, 1035, true), (-720, 50, false), (720, 50, false), (720, 2120, true), (-720, 2120, true),
+    (0, 2200, true), (-244, 2510, true), (245, 2510, true), (-20, 1680, true), (20, 1680, true),
+    (0, 1035, true), (-720, 50, false), (720, 50, false), (-380, 2120, true), (380, 2120, true),
     (443, 2055, true),
   ]
   gown = sample_patterns.gown()

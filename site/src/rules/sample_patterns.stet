@@ -1,4 +1,5 @@
-// Two costumes to start from, drawn to the stitching line for one middling size.
+// Two costumes to start from, drawn to the stitching line for one middling size. A pair is drawn as
+// the wearer's left, seen from outside.
 import ./cuts { PieceId }
 import ./geometry { Point }
 import ./pattern { Notch, Pattern, Seam, Stripes }
@@ -30,8 +31,8 @@ pub fn gown() -> Pattern {
     sharp(190, 390), sharp(0, 460),
   ])
   back = add(edit gown, "Bodice back", :pair, [
-    sharp(0, 40), curve(75, 40), sharp(90, 0), sharp(195, 35), curve(165, 195), sharp(235, 205),
-    sharp(180, 390), sharp(0, 390),
+    sharp(235, 40), curve(160, 40), sharp(145, 0), sharp(40, 35), curve(70, 195), sharp(0, 205),
+    sharp(55, 390), sharp(235, 390),
   ])
   sleeve = add(edit gown, "Sleeve", :pair, [
     sharp(0, 150), curve(70, 140), curve(110, 0), curve(260, 0), curve(300, 140), sharp(370, 150),
@@ -44,7 +45,7 @@ pub fn gown() -> Pattern {
     sharp(140, 0), sharp(300, 0), sharp(440, 990), curve(220, 1030), sharp(0, 990),
   ])
   tail = add(edit gown, "Skirt back", :pair, [
-    sharp(0, 0), sharp(200, 0), sharp(340, 990), curve(180, 1020), sharp(0, 1020),
+    sharp(340, 0), sharp(140, 0), sharp(0, 990), curve(160, 1020), sharp(340, 1020),
   ])
   pocket = add(edit gown, "Pocket", :single, [
     sharp(0, 0), sharp(160, 0), sharp(160, 110), curve(160, 180), curve(0, 180), sharp(0, 110),
@@ -52,12 +53,12 @@ pub fn gown() -> Pattern {
 
   gown.seams = [
     seam(notch(front, 0, 460), notch(skirt, 0, 70), :both),
-    seam(notch(front, 190, 390), notch(back, 180, 390), :cross),
-    centre_seam(notch(back, 0, 200)),
+    seam(notch(front, 190, 390), notch(back, 55, 390), :cross),
+    centre_seam(notch(back, 235, 200)),
     seam(notch(front, 245, 205), notch(sleeve, 0, 150), :cross),
     seam(notch(skirt, 260, 495), notch(gore, 70, 495), :cross),
-    seam(notch(gore, 370, 495), notch(tail, 270, 495), :cross),
-    seam(notch(pocket, 80, 0), notch(gore, 220, 220), :both),
+    seam(notch(gore, 370, 495), notch(tail, 70, 495), :cross),
+    seam(notch(pocket, 0, 0), notch(gore, 140, 220), :both),
   ]
 
   gown
@@ -79,8 +80,8 @@ pub fn waistcoat_and_trews() -> Pattern {
     sharp(0, 270), curve(60, 250),
   ])
   seat = add(edit suit, "Trews back", :pair, [
-    sharp(140, 0), sharp(375, 40), curve(405, 240), sharp(345, 1090), sharp(105, 1090),
-    curve(90, 520), sharp(0, 320), curve(105, 300),
+    sharp(265, 0), sharp(30, 40), curve(0, 240), sharp(60, 1090), sharp(300, 1090),
+    curve(315, 520), sharp(405, 320), curve(300, 300),
   ])
   _ = add(edit suit, "Waistband", :single, [
     sharp(0, 0), sharp(90, 0), sharp(90, 940), sharp(0, 940),
@@ -88,11 +89,11 @@ pub fn waistcoat_and_trews() -> Pattern {
 
   suit.seams = [
     centre_seam(notch(front, 0, 400)),
-    seam(notch(front, 285, 270), notch(back, 265, 270), :cross),
+    Seam { ..seam(notch(front, 285, 270), notch(back, 265, 270), :cross), joins_opposites: true },
     seam(notch(welt, 65, 0), notch(front, 160, 400), :both),
     centre_seam(notch(leg, 60, 0)),
-    seam(notch(leg, 275, 1050), notch(seat, 345, 1090), :cross),
-    centre_seam(notch(seat, 140, 0)),
+    seam(notch(leg, 275, 1050), notch(seat, 60, 1090), :cross),
+    centre_seam(notch(seat, 265, 0)),
   ]
 
   suit

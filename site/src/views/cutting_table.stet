@@ -7,6 +7,8 @@ import ../workroom
 import ./bolt { Bolt, EndLine, Fold }
 import ./cut_shape { CutShape, CutTag }
 import ./drawing
+import ./seam_cards { SeamCards }
+import ./seam_marks { SeamMarks, StripeGuides }
 import ./table_tools { TableTools }
 
 pub view CuttingTable() {
@@ -14,6 +16,7 @@ pub view CuttingTable() {
   <div class="mat">
     <Zoomable label="Cutting table" fills><Marker/></Zoomable>
   </div>
+  <SeamCards layout={handling.shown}/>
 }
 
 view Marker() {
@@ -70,9 +73,13 @@ view Marker() {
         on.keydown={press_key(placed.cut, event)}
       />
     }
+    if handling.selected is some(position) {
+      <StripeGuides layout={@layout} selected={position} frame={@frame}/>
+    }
     for placed in @layout.placed key placed.cut {
       <CutTag layout={@layout} placed={placed} size={1.2 * @frame.hundredth()}/>
     }
+    <SeamMarks layout={@layout} selected={handling.selected} size={@frame.hundredth()}/>
   </svg>
 }
 

@@ -1,0 +1,74 @@
+// A card for each seam, with a swatch of how it will look once it's sewn.
+import icons { Icon }
+import ../rules/geometry { Point }
+import ../rules/layout { Layout }
+import ../rules/matching
+import ../rules/pattern { Seam, Stripes }
+import ../workroom
+import ./drawing
+import ./words
+
+pub view SeamCards(layout: Layout) {
+  <ol class="seam-cards" aria-label="Seams as sewn">
+    for index, seam in layout.pattern.seams key index {
+      is_matched = matching.verdict(layout, seam) is :matched(_)
+      <li class.flagged={not is_matched}>
+        <div class="seam-card">
+          <Swatch layout={layout} seam={seam}/>
+          <span class="number-badge">"{index + 1}"</span>
+          <span class="names">{words.seam_name(layout.pattern, seam)}</span>
+          <span class="verdict">
+            <Icon name={if is_matched { icons.check } else { icons.flag }}/>
+            {words.verdict(layout, seam, workroom.units)}
+          </span>
+        </div>
+      </li>
+    }
+  </ol>
+}
+
+// The cloth round each of the two points, as it's cut in this layout, with the points together in
+// the middle. The join slants if the seam matches both ways, so that a jump in either would show.
+pub view Swatch(layout: Layout, seam: Seam) {
+  repeat = layout.cloth.repeat()
+  reach = max(60, 2 * max(repeat.across, repeat.along) / 3)
+  stitches = stitch_direction(seam.stripes, 2 * reach)
+
+  <svg
+    class="swatch"
+    viewBox="{-reach} {-reach} {2 * reach} {2 * reach}"
+    preserveAspectRatio="xMidYMid slice"
+    aria-hidden="true"
+  >
+    if matching.verdict(layout, seam) is :matched(join) | :off(join) {
+      (first, second) = matching.places(layout, seam, join)
+      <SwatchHalf place={first} stitches={stitches}/>
+      <SwatchHalf
+        place={second}
+        stitches={Point { across: -stitches.across, along: -stitches.along }}
+      />
+      <path
+        class="stitches"
+        d="M{-stitches.across},{-stitches.along}L{stitches.across},{stitches.along}"
+      />
+    }
+  </svg>
+}
+
+table stitch_direction(stripes: Stripes, size: Int) -> Point {
+  :cross | _ => Point { across: 0, along: size }
+  :long  | _ => Point { across: size, along: 0 }
+  :both  | _ => Point { across: -size, along: size }
+}
+
+// A triangle of cloth to one side of the stitches, which is cut from round `place`.
+view SwatchHalf(place: Point, stitches: Point) {
+  aside = Point { across: -stitches.along, along: stitches.across }
+  corners = [place.minus(stitches), place.plus(stitches), place.plus(aside)]
+
+  <path
+    transform="translate({-place.across} {-place.along})"
+    d={drawing.upright_path(corners)}
+    fill="url(#plaid-upright)"
+  />
+}
