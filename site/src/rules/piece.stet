@@ -98,3 +98,27 @@ pub fn Piece.nearest_point(self, point: Point) -> Point {
   outline = @outline()
   if geometry.encloses(outline, point) { point } else { geometry.nearest_on(outline, point) }
 }
+
+// A piece on the fold can't cross it, and keeps an edge against it.
+pub fn Piece.with_corner_at(self, index: Size, to: Point) -> Piece {
+  var moved = self
+  moved.corners[index].at = to
+  if @cutting == :on_fold and (to.across < 0 or not has_fold_edge(moved.outline())) {
+    moved.corners[index].at.across = 0
+  }
+
+  moved
+}
+
+// Halfway from one corner to the next.
+pub fn Piece.midpoint_after(self, index: Size) -> Point {
+  @corners[index].at.toward(@corners[(index + 1) % @corners.size].at, 0.5)
+}
+
+// The new corner comes just after `index`. One that's added between two curves is a curve too.
+pub fn Piece.with_corner_after(self, index: Size) -> Piece {
+  is_curved = @corners[index].is_curved and @corners[(index + 1) % @corners.size].is_curved
+  var grown = self
+  grown.corners.insert(index + 1, Corner { at: @midpoint_after(index), is_curved })
+  grown
+}

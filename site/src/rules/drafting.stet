@@ -1,0 +1,133 @@
+// Changes to a pattern. Each keeps every notch on its piece, or fails and says why.
+import ./cuts { PieceId, cuts_of }
+import ./geometry { Point }
+import ./pattern { Pattern }
+import ./piece { Corner, Flaw, Piece }
+
+// Past these, a search would keep the page waiting.
+pub const max_pieces = 24
+pub const max_cuts = 80
+pub const max_seams = 60
+
+// A notch that's this many millimetres from an outline, or nearer, is on it.
+const on_the_line = 2.0
+
+pub type Refusal = flawed(Flaw) | too_many_pieces | too_many_cuts | too_many_seams | stray_notch
+
+pub fn Refusal.advice(self) -> Text {
+  match self {
+    :flawed(flaw) => flaw.advice
+    :too_many_pieces => "A costume can have up to {max_pieces} pieces."
+    :too_many_cuts => "A costume can have up to {max_cuts} shapes to cut."
+    :too_many_seams => "A costume can have up to {max_seams} matched seams."
+    :stray_notch => "A paired point has to be on its piece."
+  }
+}
+
+// Fails unless the pattern is one that can be laid out.
+pub fn check(pattern: Pattern) {
+  if pattern.pieces.size > max_pieces { fail Refusal.too_many_pieces }
+  if cuts_of(pattern.pieces).size > max_cuts { fail Refusal.too_many_cuts }
+  if pattern.seams.size > max_seams { fail Refusal.too_many_seams }
+  for _, piece in pattern.pieces {
+    if piece.flaw() is some(flaw) { fail Refusal.flawed(flaw) }
+  }
+
+  for notch in pattern.seams.flat_map(seam => [seam.first, seam.second]) {
+    if not pattern.pieces.has(notch.piece) or not piece.is_on_paper(notch.at) {
+      fail Refusal.stray_notch
+    }
+  }
+}
+
+fn checked(take pattern: Pattern) -> Pattern {
+  check(pattern)
+  pattern
+}
+
+// The lowest id that's free.
+pub fn next_id(pattern: Pattern) -> PieceId {
+  var id = 1
+  while pattern.pieces.has(id) { id += 1 }
+  id
+}
+
+// The new piece has the `next_id`.
+pub fn add_piece(take pattern: Pattern, take added: Piece) -> Pattern {
+  id = next_id(pattern)
+  pattern.pieces[id] = added
+  checked(squared_up(pattern, id))
+}
+
+// The piece's seams go with it.
+pub fn remove_piece(take pattern: Pattern, id: PieceId) -> Pattern {
+  pattern.pieces.retain((other, _) => other != id)
+  pattern.seams.retain(seam => seam.first.piece != id and seam.second.piece != id)
+  pattern
+}
+
+// A notch on a corner goes where the corner does, and one on an edge stays on the outline.
+pub fn replace_piece(take pattern: Pattern, id: PieceId, changed: Piece) -> Pattern {
+  before = copy pattern.piece(id)
+  pattern.pieces[id] = changed
+  move_notches(edit pattern, id, at => carried(at, before, changed))
+  checked(squared_up(pattern, id))
+}
+
+fn carried(notch: Point, before: Piece, after: Piece) -> Point {
+  corner = before.corners.find(Corner { at: notch })
+  if corner is some(index) and before.corners.size == after.corners.size {
+    return after.nearest_point(after.corners[index].at)
+  }
+
+  if is_on_outline(after, notch) { return notch }
+  if is_on_outline(before, notch) { return geometry.nearest_on(after.outline(), notch) }
+  after.nearest_point(notch)
+}
+
+pub fn is_on_outline(piece: Piece, point: Point) -> Bool {
+  geometry.nearest_on(piece.outline(), point).distance_to(point) <= on_the_line
+}
+
+// Stretches a piece, with its notches, to a new size.
+pub fn resize(take pattern: Pattern, id: PieceId, width: Int, length: Int) -> Pattern {
+  bounds = pattern.piece(id).bounds()
+  transform(edit pattern, id, at => Point {
+    across: geometry.rounded(F64(at.across * width) / F64(bounds.width())),
+    along: geometry.rounded(F64(at.along * length) / F64(bounds.length())),
+  })
+
+  checked(pattern)
+}
+
+// Swaps a piece's left and right. Each of its seams to another piece swaps sides too, so that the
+// same edges are still sewn together.
+pub fn flip(take pattern: Pattern, id: PieceId) -> Pattern {
+  transform(edit pattern, id, at => cuts.on_side(at, :right))
+  for edit seam in pattern.seams {
+    if (seam.first.piece == id) != (seam.second.piece == id) {
+      seam.joins_opposites = not seam.joins_opposites
+    }
+  }
+
+  checked(squared_up(pattern, id))
+}
+
+// Pushes a piece into the top left corner of its paper.
+fn squared_up(take pattern: Pattern, id: PieceId) -> Pattern {
+  margin = pattern.piece(id).margin()
+  transform(edit pattern, id, at => at.minus(margin))
+  pattern
+}
+
+fn transform(edit pattern: Pattern, id: PieceId, to: fn(Point) -> Point) {
+  if edit pattern.pieces.get(id) is some(moved) { moved.move_corners(to) }
+  move_notches(edit pattern, id, to)
+}
+
+fn move_notches(edit pattern: Pattern, id: PieceId, to: fn(Point) -> Point) {
+  for edit seam in pattern.seams {
+    if seam.first.piece == id { seam.first.at = to(seam.first.at) }
+    if seam.second.piece == id { seam.second.at = to(seam.second.at) }
+  }
+}
