@@ -42,11 +42,14 @@ body { background: var(--bench) }
 
 .masthead h1 { margin: 0; font-size: 1.45rem; white-space: nowrap }
 .masthead .mark { flex: none; width: 2rem; height: 2rem; border-radius: 6px }
+.masthead [role="tablist"] { flex: none; margin: 0; border: 0; box-shadow: none }
 .masthead .row { --gap: 0.15rem; flex-wrap: nowrap }
 .masthead .title { flex: 1; min-width: 0; font: italic 1.1rem var(--font-heading); text-overflow: ellipsis }
 .masthead .title:not(:hover, :focus) { border-color: transparent; background: none; box-shadow: none }
 
 main { grid-area: main; display: grid; grid-template-columns: minmax(0, 1fr); gap: 0.75rem; align-content: start; padding: 1rem 1.25rem 2rem; min-width: 0 }
+
+.screen { display: grid; grid-template-columns: minmax(0, 1fr); gap: 0.75rem; margin: 0; padding: 0 }
 
 /* The cloth and the order */
 
@@ -177,3 +180,16 @@ aside header { display: flex; align-items: center; justify-content: space-betwee
   line-height: 1.2rem;
   text-align: center;
 }
+
+/* Pieces */
+
+.piece-shape { stroke: var(--foreground); stroke-width: 1.5; stroke-linejoin: round; vector-effect: non-scaling-stroke }
+
+.rack { display: flex; gap: 0.5rem; padding: 2px; overflow-x: auto }
+.rack button { flex: none; display: flex; align-items: center; gap: 0.45rem; padding: 0.35rem 0.6rem 0.35rem 0.4rem; border: 1px solid var(--border); border-radius: var(--radius); background: var(--card); font-size: 0.82rem; text-align: start }
+.rack button[aria-pressed="true"] { border-color: var(--primary); box-shadow: 0 0 0 1px var(--primary) }
+.rack svg { width: 1.7rem; height: 2.5rem }
+.rack .piece-shape { stroke-width: 0.75 }
+.rack small { display: block; font-size: 0.72rem; color: var(--muted-foreground) }
+
+.pairs.uneven { grid-template-columns: minmax(0, 2fr) minmax(0, 1fr) }

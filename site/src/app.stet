@@ -1,11 +1,14 @@
 // A cutting table for plaid, which tells a costume buyer how much cloth matched seams will take.
 import site
 import widgets/shortcuts { Command }
+import widgets/tabs
 import widgets/toasts { ToastList }
 import widgets/tooltips { Tooltips }
+import ./screens
 import ./views/cloth_form { ClothForm, OrderForm }
 import ./views/cutting_table { CuttingTable }
 import ./views/masthead { Masthead }
+import ./views/pieces_screen { PiecesScreen }
 import ./views/plaid { PlaidFills }
 import ./views/summary { Summary }
 import ./workroom
@@ -35,7 +38,12 @@ view Page() {
     <Masthead/>
     <main>
       <Summary/>
-      <CuttingTable/>
+      <tabs.Panel id="screens" class="screen">
+        match screens.current {
+          :cutting => <CuttingTable/>
+          :pieces => <PiecesScreen/>
+        }
+      </tabs.Panel>
     </main>
     <aside>
       <ClothForm/>

@@ -1,5 +1,7 @@
 // The bar along the top.
 import icons { Icon }
+import widgets/tabs
+import ../screens { Screen }
 import ../workroom
 
 pub view Masthead() {
@@ -21,6 +23,15 @@ pub view Masthead() {
       value={workroom.current.title}
       on.change={workroom.change(it => it.title = value.trim())}
     />
+    <tabs.Tabs
+      id="screens"
+      aria-label="Screens"
+      items={Screen.all}
+      selected={screens.current}
+      on.select={screens.show(value)}
+    >
+      view label(screen) { {screen.label} }
+    </tabs.Tabs>
     <div class="row">
       <button
         class="ghost icon"

@@ -3,6 +3,7 @@ import ../rules/cuts { Cut }
 import ../rules/layout { Layout }
 import ../rules/matching
 import ../rules/pattern { Pattern, Seam }
+import ../rules/piece { Piece }
 import ../rules/units { Units }
 
 // For example, "Sleeve, left" or "Cuff 2, right".
@@ -29,5 +30,14 @@ pub fn verdict(layout: Layout, seam: Seam, units: Units) -> Text {
       if jump.across > 0 { ways.push("{units.short_text(jump.across)} across") }
       "Off by {ways.join(" and ")}"
     }
+  }
+}
+
+// What's printed on a paper pattern.
+pub fn instruction(piece: Piece) -> Text {
+  match piece.cutting {
+    :single => "Cut {piece.copies}"
+    :pair => "Cut {piece.copies} left, {piece.copies} right"
+    :on_fold => "Cut {piece.copies} on the fold"
   }
 }

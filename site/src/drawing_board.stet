@@ -1,0 +1,59 @@
+// The piece that's being worked on, and the changes that can be made to it.
+import widgets/toasts
+import ./rules/cuts { PieceId }
+import ./rules/drafting { Refusal }
+import ./rules/layout { Layout }
+import ./rules/pattern { Pattern }
+import ./rules/piece { Corner, Piece }
+import ./workroom
+
+var chosen: PieceId? = none
+
+// If the chosen piece has gone, the first takes its place.
+pub live selected: PieceId? = if @chosen is some(id) and workroom.pattern.pieces.has(id) {
+  id
+} else {
+  workroom.pattern.pieces.keys().first()
+}
+
+pub fn select(id: PieceId) { @chosen = id }
+
+// Lays out the changed pattern, or says why it's refused and returns false.
+pub fn apply(changed: fn(Pattern) -> Pattern fails Refusal) -> ignorable Bool {
+  new_pattern = changed(workroom.pattern) catch refusal {
+    toasts.show(refusal.advice(), kind: :warning)
+    return false
+  }
+
+  workroom.revise(workroom.cloth, new_pattern)
+  true
+}
+
+pub fn add(added: Piece) -> ignorable Bool {
+  id = drafting.next_id(workroom.pattern)
+  is_added = apply(it => drafting.add_piece(it, added))
+  if is_added { @chosen = id }
+  is_added
+}
+
+pub fn add_outline(corners: [Corner]) -> ignorable Bool {
+  add(Piece { name: "Piece {drafting.next_id(workroom.pattern)}", corners })
+}
+
+pub fn replace(id: PieceId, changed: Piece) -> ignorable Bool {
+  apply(it => drafting.replace_piece(it, id, changed))
+}
+
+// A new name moves nothing on the table. A blank one is ignored.
+pub fn rename(id: PieceId, name: Str) {
+  if name.is_blank() { return }
+  var renamed = copy workroom.pattern
+  renamed.pieces[id] = Piece { ..renamed.piece(id), name: name.trim() }
+  workroom.change(it => it.layout = Layout(it.layout.cloth, renamed, it.layout.placed))
+}
+
+pub fn remove(id: PieceId) {
+  name = copy workroom.pattern.piece(id).name
+  apply(it => drafting.remove_piece(it, id))
+  toasts.show("Deleted {name}, with any seams that it had. Undo brings it back.")
+}

@@ -1,0 +1,10 @@
+// Which part of the page is showing.
+
+pub table Screen | label: Str {
+  cutting        | "Cutting table"
+  pieces         | "Pieces"
+}
+
+pub var current = Screen.cutting
+
+pub fn show(screen: Screen) { @current = screen }

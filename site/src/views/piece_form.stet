@@ -1,0 +1,78 @@
+// A piece's name, how it's cut, and its size.
+import icons { Icon }
+import ../drawing_board { apply }
+import ../rules/cuts { PieceId }
+import ../rules/drafting
+import ../rules/piece { Cutting, Piece, max_copies, max_side, min_side }
+import ./fields { CountField, LengthField }
+import ./words
+
+pub view PieceForm(id: PieceId, piece: Piece) {
+  live bounds = piece.bounds()
+
+  <section aria-label="This piece">
+    <label class="field">
+      "Name"
+      <input
+        id="piece-name"
+        maxlength="40"
+        autocomplete="off"
+        value={piece.name}
+        on.change={drawing_board.rename(id, value)}
+      />
+    </label>
+    <div class="pairs uneven">
+      <label class="field">
+        "Cut"
+        <select
+          aria-label="Cut"
+          value={piece.cutting}
+          on.change={drawing_board.replace(id, Piece { ..piece, cutting: value })}
+        >
+          for choice in Cutting.all { <option value={choice.name}>{choice.label}</option> }
+        </select>
+      </label>
+      <CountField
+        label={if piece.cutting == :pair { "Pairs" } else { "Copies" }}
+        count={piece.copies}
+        high={max_copies}
+        on.enter={drawing_board.replace(id, Piece { ..piece, copies: value })}
+      />
+    </div>
+    <p class="hint" id="instruction">"{words.instruction(piece)}, for each costume."</p>
+    <div class="pairs">
+      <LengthField
+        label="Width"
+        length={@bounds.width()}
+        low={min_side}
+        high={max_side}
+        on.enter={apply(it => drafting.resize(it, id, value, @bounds.length()))}
+      />
+      <LengthField
+        label="Length"
+        length={@bounds.length()}
+        low={min_side}
+        high={max_side}
+        on.enter={apply(it => drafting.resize(it, id, @bounds.width(), value))}
+      />
+    </div>
+    <div class="row">
+      <button
+        class="small"
+        disabled={piece.cutting == :on_fold}
+        on.click={apply(it => drafting.flip(it, id))}
+      >
+        <Icon name={icons.flip_horizontal_2}/>"Flip"
+      </button>
+      <button
+        class="small"
+        on.click={drawing_board.add(Piece { ..piece, name: "{piece.name.first_bytes(35)} copy" })}
+      >
+        <Icon name={icons.copy_plus}/>"Duplicate"
+      </button>
+      <button class="small" on.click={drawing_board.remove(id)}>
+        <Icon name={icons.trash_2}/>"Delete"
+      </button>
+    </div>
+  </section>
+}
