@@ -27,16 +27,11 @@ view Marker() {
   // A cut hears a press first, but only the drawing as a whole can tell where that was.
   var pressed: Cut? = none
 
-  fn on_cloth(pointer: PointerEvent) -> Point {
-    (x, y) = @frame.pointer(pointer)
-    Point { across: -y, along: x }
-  }
-
   fn press(pointer: PointerEvent) {
     cut = @pressed.take() else return handling.select(none)
     if pointer.button != 0 { return }
     pointer.stop_propagation()
-    handling.pick_up(cut, pointer.id, on_cloth(pointer))
+    handling.pick_up(cut, pointer.id, @frame.table_pointer(pointer))
   }
 
   <svg
@@ -47,7 +42,7 @@ view Marker() {
     role="group"
     aria-label="Cutting layout"
     on.pointerdown={press(event)}
-    on.pointermove={handling.pull(event.id, on_cloth(event))}
+    on.pointermove={handling.pull(event.id, @frame.table_pointer(event))}
     on.pointerup={handling.let_go(event.id)}
     on.pointercancel={handling.cancel_drag()}
   >

@@ -30,12 +30,17 @@ pub fn Frame.hundredth(self) -> F64 { F64(@width) / 100.0 }
 
 // Where a pointer is in the drawing, given an event that its SVG heard. An SVG of another shape
 // shows the frame as large as will fit, in its middle.
-pub fn Frame.pointer(self, event: PointerEvent) -> (Int, Int) {
+pub fn Frame.upright_pointer(self, event: PointerEvent) -> Point {
   scale = max(F64(@width) / max(event.width, 1.0), F64(@height) / max(event.height, 1.0))
-  (
-    @x + geometry.rounded(F64(@width) / 2.0 + (event.x - event.width / 2.0) * scale),
-    @y + geometry.rounded(F64(@height) / 2.0 + (event.y - event.height / 2.0) * scale),
-  )
+  Point {
+    across: @x + geometry.rounded(F64(@width) / 2.0 + (event.x - event.width / 2.0) * scale),
+    along: @y + geometry.rounded(F64(@height) / 2.0 + (event.y - event.height / 2.0) * scale),
+  }
+}
+
+pub fn Frame.table_pointer(self, event: PointerEvent) -> Point {
+  seen = @upright_pointer(event)
+  Point { across: -seen.along, along: seen.across }
 }
 
 pub fn frame_round(bounds: Bounds, margin: Int) -> Frame {

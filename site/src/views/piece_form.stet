@@ -3,6 +3,7 @@ import icons { Icon }
 import ../drawing_board { apply }
 import ../rules/cuts { PieceId }
 import ../rules/drafting
+import ../rules/geometry { Point }
 import ../rules/piece { Cutting, Piece, max_copies, max_side, min_side }
 import ./fields { CountField, LengthField }
 import ./words
@@ -62,7 +63,7 @@ pub view PieceForm(id: PieceId, piece: Piece) {
         disabled={piece.cutting == :on_fold}
         on.click={apply(it => drafting.flip(it, id))}
       >
-        <Icon name={icons.flip_horizontal_2}/>"Flip"
+        <Icon name={icons.arrow_left_right}/>"Flip"
       </button>
       <button
         class="small"
@@ -73,6 +74,56 @@ pub view PieceForm(id: PieceId, piece: Piece) {
       <button class="small" on.click={drawing_board.remove(id)}>
         <Icon name={icons.trash_2}/>"Delete"
       </button>
+    </div>
+  </section>
+}
+
+// `on.choose` says which corner to select after one is added or removed.
+pub view CornerForm(id: PieceId, piece: Piece, index: Size, on.choose: Size?) {
+  fn move(to: Point) { drawing_board.replace(id, piece.with_corner_at(index, to)) }
+
+  fn curve(is_curved: Bool) {
+    var changed = copy piece
+    changed.corners[index].is_curved = is_curved
+    drawing_board.replace(id, changed)
+  }
+
+  fn remove() {
+    var changed = copy piece
+    changed.corners.remove(index)
+    if drawing_board.replace(id, changed) { on.choose(none) }
+  }
+
+  fn add() {
+    if drawing_board.replace(id, piece.with_corner_after(index)) { on.choose(index + 1) }
+  }
+
+  corner = piece.corners.get(index) else return
+
+  <section aria-label="This corner">
+    <h2>"Corner {index + 1}"</h2>
+    <div class="pairs">
+      <LengthField
+        label="From the left"
+        length={corner.at.across}
+        low={0}
+        high={max_side}
+        on.enter={move(Point { ..corner.at, across: value })}
+      />
+      <LengthField
+        label="From the top"
+        length={corner.at.along}
+        low={0}
+        high={max_side}
+        on.enter={move(Point { ..corner.at, along: value })}
+      />
+    </div>
+    <div class="row">
+      <label>
+        <input type="checkbox" checked={corner.is_curved} on.change={curve(checked)}/>"Curved"
+      </label>
+      <button class="small" on.click={add()}>"Add next"</button>
+      <button class="small" on.click={remove()}>"Remove"</button>
     </div>
   </section>
 }

@@ -6,22 +6,37 @@ import ../rules/geometry { Point }
 import ../rules/piece { Corner, Piece }
 import ../workroom
 import ./drawing
-import ./piece_form { PieceForm }
+import ./outline_editor { OutlineEditor }
 import ./piece_shape { PieceShape }
+import ./sketch { Sketch }
 import ./words
 
 pub view PiecesScreen() {
+  var is_sketching = false
+
   <div class="tools">
     <p>"Draw each piece upright, to its stitching line. For a pair, draw the left one."</p>
-    <button class="small" on.click={add_rectangle()}>
+    <button class="small" disabled={@is_sketching} on.click={add_rectangle()}>
       <Icon name={icons.square}/>"Add a rectangle"
     </button>
+    <button class="small primary" disabled={@is_sketching} on.click={@is_sketching = true}>
+      <Icon name={icons.pencil}/>"Draw a piece"
+    </button>
   </div>
-  <div class="rack" role="group" aria-label="Pieces">
-    for id, piece in workroom.pattern.pieces key id { <PieceButton id={id} piece={piece}/> }
-  </div>
-  if drawing_board.selected is some(id) and workroom.pattern.pieces.get(id) is some(piece) {
-    <PieceForm key={id} id={id} piece={piece}/>
+  if @is_sketching {
+    <Sketch on.close={@is_sketching = false}/>
+  } else if drawing_board.selected is some(id) and workroom.pattern.pieces.get(id) is some(piece) {
+    <div class="rack" role="group" aria-label="Pieces">
+      for other_id, other in workroom.pattern.pieces key other_id {
+        <PieceButton id={other_id} piece={other}/>
+      }
+    </div>
+    <OutlineEditor key={id} id={id} piece={piece}/>
+  } else {
+    <div class="empty">
+      <Icon name={icons.pencil_ruler}/>
+      <p>"This costume has no pieces. Draw one, or start from a rectangle."</p>
+    </div>
   }
 }
 

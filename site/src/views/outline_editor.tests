@@ -1,0 +1,89 @@
+import test_tabs { BrowserTab, css, role }
+import ../bench { enter, figure, open_on, pull, waistcoat }
+
+with test_tabs
+
+fn open_piece(name: Str) -> BrowserTab {
+  tab = open_on(waistcoat())
+  tab.click(role(:tab, "Pieces"))
+  tab.click(name)
+  tab
+}
+
+fn corners(tab: BrowserTab) -> Text { tab.attribute(css(".guide-lines"), "d") else "" }
+
+fn sketch(tab: BrowserTab, points: [(Int, Int)]) {
+  for (x, y) in points {
+    tab.point_at(css("#paper"), F64(x), F64(y))
+    tab.pointer_down()
+    tab.pointer_up()
+  }
+}
+
+test "a dragged corner snaps to the grid, and its seam still matches" {
+  tab = open_piece("Front")
+  pull(tab, "#paper", (150, 300), (201, 329))
+  tab.pointer_up()
+  expect corners(tab) == "M0,0 150,0 200,330 0,300Z" and tab.value("Width") == "20"
+  expect figure(tab, "seam-count")[0] == "1 of 1"
+}
+
+test "a corner can be added, curved, placed by typing and removed" {
+  tab = open_piece("Front")
+  pull(tab, "#paper", (150, 150), (200, 150))
+  tab.pointer_up()
+  expect corners(tab) == "M0,0 150,0 200,150 150,300 0,300Z"
+  tab.click("Curved")
+  expect tab.value("Width") == "17.5"
+  enter(tab, "From the left", "25")
+  expect tab.value("Width") == "20"
+  tab.click("Remove")
+  expect corners(tab) == "M0,0 150,0 150,300 0,300Z"
+}
+
+test "a drag that's canceled, or that crosses the outline, changes nothing" {
+  tab = open_piece("Front")
+  pull(tab, "#paper", (150, 300), (200, 330))
+  tab.press("escape")
+  tab.pointer_up()
+  pull(tab, "#paper", (150, 150), (200, 150))
+  tab.press("escape")
+  tab.pointer_up()
+  pull(tab, "#paper", (150, 300), (-60, 100))
+  tab.pointer_up()
+  expect tab.is_visible("The outline can't cross itself.")
+  expect corners(tab) == "M0,0 150,0 150,300 0,300Z" and tab.is_disabled("Undo")
+}
+
+test "the arrows move a corner, but not off the fold" {
+  tab = open_piece("Back")
+  tab.press_in("Corner 1", "right")
+  tab.press_in("Corner 1", "down")
+  tab.press_in("Corner 3", "shift+right")
+  expect corners(tab) == "M0,5 200,0 250,400 0,400Z"
+}
+
+test "a new piece is drawn a corner at a time, and is cut as a pair" {
+  tab = open_piece("Back")
+  tab.click("Draw a piece")
+  sketch(tab, [(300, 200), (600, 300), (900, 900)])
+  tab.click("Back a corner")
+  sketch(tab, [(450, 700), (305, 205)])
+  expect corners(tab) == "M0,0 300,100 150,500Z" and tab.is_focused("Name")
+
+  tab.type("Cut", "On the fold")
+  expect tab.is_visible("A piece on the fold needs a straight, upright edge on its left.")
+  expect tab.value("Cut") == "pair"
+  tab.click("Cutting table")
+  expect tab.count(css(".cut[aria-label^='Piece 3']")) == 2
+}
+
+test "a sketch that can't be cut is kept to be mended, and Escape drops it" {
+  tab = open_piece("Back")
+  tab.click("Draw a piece")
+  sketch(tab, [(300, 300), (600, 600), (600, 300), (300, 600)])
+  tab.click("Finish")
+  expect tab.is_visible("The outline can't cross itself.") and tab.count(css(".corner")) == 4
+  tab.press("escape")
+  expect tab.count(css(".rack button")) == 2 and tab.is_disabled("Undo")
+}

@@ -1,0 +1,90 @@
+// Draws a new piece, a click for each corner.
+import ../drawing_board
+import ../rules/geometry { Point }
+import ../rules/piece { Corner }
+import ../workroom
+import ./drawing { Frame }
+import ./paper { Paper }
+
+const sheet = Frame { x: 0, y: 0, width: 1600, height: 1200 }
+
+// A click this near to a corner is a click on it.
+const reach = 22.0
+
+pub view Sketch(on.close) {
+  var corners = List<Corner>()
+  var pointer: Point? = none
+
+  fn click(click: PointerEvent) {
+    at = paper.snapped_point(sheet.upright_pointer(click))
+    if @corners.size >= 3 and @corners[0].at.distance_to(at) < reach { return finish() }
+
+    // A double click makes one corner.
+    if @corners.last()?.at != at { @corners.push(Corner { at, is_curved: click.shift }) }
+  }
+
+  fn finish() {
+    if drawing_board.add_outline(@corners) {
+      on.close()
+      Window.focus("piece-name")
+    }
+  }
+
+  <div class="drafting" on.keydown.escape={on.close()}>
+    <svg
+      id="paper"
+      class="paper sketch"
+      viewBox={sheet.view_box()}
+      role="group"
+      aria-label="Blank paper"
+      tabindex="-1"
+      autofocus
+      on.click={click(event)}
+      on.pointermove={@pointer = paper.snapped_point(sheet.upright_pointer(event))}
+      on.pointerleave={@pointer = none}
+      on.keydown.enter={finish()}
+    >
+      <Paper frame={sheet}/>
+      if not @corners.is_empty() {
+        <path class="pencil" d={drawing.upright_path(piece.outline_of(@corners))}/>
+      }
+      if @corners.last() is some(last) and @pointer is some(next) and next != last.at {
+        <NextEdge from={last.at} to={next}/>
+      }
+      for index, corner in @corners key index {
+        <circle
+          class="corner"
+          class.curved={corner.is_curved}
+          cx={corner.at.across}
+          cy={corner.at.along}
+          r={if index == 0 { reach } else { 12.0 }}
+        />
+      }
+    </svg>
+    <div class="panel">
+      <section aria-label="New piece">
+        <h2>"A new piece"</h2>
+        <p>"Click each corner in turn, and then the first one again. Hold Shift for a curve."</p>
+        <p class="hint">
+          "It needn't be exact, since you can type its size afterward. If it goes on the fold, give it an upright edge on the left."
+        </p>
+        <div class="row">
+          <button class="small primary" disabled={@corners.size < 3} on.click={finish()}>
+            "Finish"
+          </button>
+          <button class="small" disabled={@corners.is_empty()} on.click={@corners.pop()}>
+            "Back a corner"
+          </button>
+          <button class="small" on.click={on.close()}>"Cancel"</button>
+        </div>
+      </section>
+    </div>
+  </div>
+}
+
+view NextEdge(from: Point, to: Point) {
+  <path class="guide-lines" d={drawing.upright_path([from, to])}/>
+  <text class="paper-note" x={to.across + 30} y={to.along - 20} font-size="34">
+    {workroom.units.short_text(geometry.rounded(from.distance_to(to)))}
+  </text>
+}
