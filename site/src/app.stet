@@ -10,6 +10,7 @@ import ./views/cutting_table { CuttingTable }
 import ./views/masthead { Masthead }
 import ./views/pieces_screen { PiecesScreen }
 import ./views/plaid { PlaidFills }
+import ./views/seams_screen { SeamsScreen }
 import ./views/summary { Summary }
 import ./workroom
 
@@ -42,6 +43,7 @@ view Page() {
         match screens.current {
           :cutting => <CuttingTable/>
           :pieces => <PiecesScreen/>
+          :seams => <SeamsScreen/>
         }
       </tabs.Panel>
     </main>

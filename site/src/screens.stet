@@ -3,6 +3,7 @@
 pub table Screen | label: Str {
   cutting        | "Cutting table"
   pieces         | "Pieces"
+  seams          | "Seams"
 }
 
 pub var current = Screen.cutting

@@ -12,7 +12,14 @@ pub const max_seams = 60
 // A notch that's this many millimetres from an outline, or nearer, is on it.
 const on_the_line = 2.0
 
-pub type Refusal = flawed(Flaw) | too_many_pieces | too_many_cuts | too_many_seams | stray_notch
+pub type Refusal =
+  | flawed(Flaw)
+  | too_many_pieces
+  | too_many_cuts
+  | too_many_seams
+  | stray_notch
+  | no_mirror_image
+  | already_paired
 
 pub fn Refusal.advice(self) -> Text {
   match self {
@@ -21,6 +28,8 @@ pub fn Refusal.advice(self) -> Text {
     :too_many_cuts => "A costume can have up to {max_cuts} shapes to cut."
     :too_many_seams => "A costume can have up to {max_seams} matched seams."
     :stray_notch => "A paired point has to be on its piece."
+    :no_mirror_image => "That piece is cut just as drawn, so it has no mirror image to meet."
+    :already_paired => "Those two points are paired already."
   }
 }
 

@@ -66,6 +66,13 @@ pub fn Edge.nearest_to(self, point: Point) -> Point {
   @from.toward(@to, share.clamp(0.0, 1.0))
 }
 
+// Where the edge passes this far along the grain, if it does.
+pub fn Edge.at_level(self, along: Int) -> Point? {
+  if @from.along == @to.along { return none }
+  share = F64(along - @from.along) / F64(@to.along - @from.along)
+  if 0.0 <= share <= 1.0 { @from.toward(@to, share) } else { none }
+}
+
 // This is positive on one side of the edge's line, negative on the other, and zero on it.
 fn Edge.side_of(self, point: Point) -> Int {
   (run, reach) = (@to.minus(@from), point.minus(@from))

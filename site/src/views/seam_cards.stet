@@ -4,16 +4,21 @@ import ../rules/geometry { Point }
 import ../rules/layout { Layout }
 import ../rules/matching
 import ../rules/pattern { Seam, Stripes }
+import ../seam_board
 import ../workroom
 import ./drawing
 import ./words
 
-pub view SeamCards(layout: Layout) {
+pub view SeamCards(layout: Layout, selected: Size? = none) {
   <ol class="seam-cards" aria-label="Seams as sewn">
     for index, seam in layout.pattern.seams key index {
       is_matched = matching.verdict(layout, seam) is :matched(_)
       <li class.flagged={not is_matched}>
-        <div class="seam-card">
+        <button
+          class="plain seam-card"
+          aria-pressed={selected == index}
+          on.click={seam_board.select(index)}
+        >
           <Swatch layout={layout} seam={seam}/>
           <span class="number-badge">"{index + 1}"</span>
           <span class="names">{words.seam_name(layout.pattern, seam)}</span>
@@ -21,7 +26,7 @@ pub view SeamCards(layout: Layout) {
             <Icon name={if is_matched { icons.check } else { icons.flag }}/>
             {words.verdict(layout, seam, workroom.units)}
           </span>
-        </div>
+        </button>
       </li>
     }
   </ol>

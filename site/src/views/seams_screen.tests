@@ -1,0 +1,90 @@
+import test_tabs { BrowserTab, css, role }
+import ../bench { enter, figure, open_on, waistcoat }
+
+with test_tabs
+
+fn open_seams() -> BrowserTab {
+  tab = open_on(waistcoat())
+  tab.click(role(:tab, "Seams"))
+  tab
+}
+
+fn pick(tab: BrowserTab, piece: Str, across: Int, along: Int) {
+  tab.point_at("Pick a point on {piece}", F64(across), F64(along))
+  tab.pointer_down()
+  tab.pointer_up()
+}
+
+fn field(point: Str, label: Str) -> Text {
+  css("[aria-label='{point} point'] input[aria-label='{label}']")
+}
+
+fn verdicts(tab: BrowserTab) -> List<Text> { tab.texts(css(".verdict")) }
+
+// The waistcoat's own seam holds the front 3 cm lower than the back, and this asks for 5 cm.
+fn pair_in_conflict(tab: BrowserTab) {
+  pick(tab, "Back", 197, 250)
+  pick(tab, "Front", 3, 200)
+}
+
+test "two clicks pair two points, and a seam that can't match is flagged" {
+  tab = open_seams()
+  pair_in_conflict(tab)
+  expect tab.value(field("First", "From the left")) == "20"
+  expect tab.value(field("Second", "From the top")) == "20"
+  expect verdicts(tab) == ["Matched", "Off by 2 cm along"]
+  expect figure(tab, "seam-count") == ["1 of 2", "1 flagged"]
+}
+
+test "a flag is cleared by moving a point, or by matching fewer stripes" {
+  tab = open_seams()
+  pair_in_conflict(tab)
+  enter(tab, field("Second", "From the top"), "22")
+  expect verdicts(tab) == ["Matched", "Matched"]
+  tab.click("Undo")
+  expect verdicts(tab) == ["Matched", "Off by 2 cm along"]
+  tab.type("Match", "Long stripes only")
+  expect verdicts(tab) == ["Matched", "Matched"]
+}
+
+test "a seam that's matched first passes its flag to the other" {
+  tab = open_seams()
+  pair_in_conflict(tab)
+  tab.click("Match this first")
+  expect tab.value(field("First", "From the top")) == "25"
+  expect verdicts(tab) == ["Matched", "Off by 2 cm along"]
+  tab.click("Unpair")
+  expect verdicts(tab) == ["Matched"]
+}
+
+test "the same point twice makes a centre seam, which can be done from the keyboard" {
+  tab = open_seams()
+  tab.press_in("Pick a point on Front", "right")
+  tab.press("enter")
+  tab.press("enter")
+  expect tab.texts(css(".names")) == ["Back to Front", "Front, left to right"]
+
+  // The side seams put the two front edges 70 cm apart in the plaid, and 9 repeats are 72 cm.
+  expect verdicts(tab) == ["Matched", "Off by 2 cm across"]
+}
+
+test "a half-made pair is dropped by Escape, or by leaving" {
+  tab = open_seams()
+  pick(tab, "Back", 200, 250)
+  expect tab.count(css(".started")) == 1
+  tab.press("escape")
+  expect tab.count(css(".started")) == 0
+  pick(tab, "Back", 200, 250)
+  tab.click("Cutting table")
+  tab.click(role(:tab, "Seams"))
+  expect tab.count(css(".started")) == 0 and tab.is_disabled("Undo")
+}
+
+test "a swatch on the cutting table opens its seam, and its points aren't paired twice" {
+  tab = open_on(waistcoat())
+  tab.click(css(".seam-card"))
+  expect tab.is_visible("1. Back to Front")
+  pick(tab, "Front", 2, 23)
+  pick(tab, "Back", 198, 53)
+  expect tab.is_visible("Those two points are paired already.") and verdicts(tab) == ["Matched"]
+}
