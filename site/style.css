@@ -96,7 +96,7 @@ aside header { display: flex; align-items: center; justify-content: space-betwee
 .mat .zoomable-frame { background: none }
 
 #table { display: block; width: 100cqw; height: 100cqh; user-select: none; touch-action: none }
-.mat text { dominant-baseline: central }
+:is(.mat, .diagram) text { dominant-baseline: central }
 
 .offcut { fill: #101817; opacity: 0.52 }
 .beyond { fill: var(--mat); opacity: 0.6 }
@@ -237,3 +237,34 @@ aside header { display: flex; align-items: center; justify-content: space-betwee
 .aimed { fill: none; stroke: var(--thread) }
 .pairs > strong { grid-column: 1 / -1; margin-bottom: -0.5rem; font-size: 0.9rem }
 #verdict { font-size: 0.85rem; line-height: 1.35 }
+
+/* The order sheet */
+
+.sheet { display: grid; grid-template-columns: minmax(0, 1fr); gap: 0.9rem; max-width: none; padding: 1.25rem 1.5rem; border: 1px solid var(--border); border-radius: var(--radius); background: var(--card) }
+.sheet > header { display: flex; align-items: start; justify-content: space-between; gap: 1rem }
+.sheet h2 { font-size: 1.6rem; font-variant-numeric: lining-nums }
+.sheet h2 small { display: block; font-size: 1rem; font-style: italic; font-weight: 400 }
+.sheet p { margin: 0 }
+
+.sums { display: block; max-width: 40rem; margin: 0 }
+.sums div { display: flex; justify-content: space-between; gap: 1rem; padding: 0.3rem 0; border-top: 1px solid var(--border) }
+.sums :is(dt, dd) { margin: 0; color: inherit; font: inherit }
+.sums dd { white-space: nowrap; font-variant-numeric: tabular-nums }
+.sums .total { border-top: 2px solid var(--foreground); font-weight: 700 }
+
+.diagram { display: block; width: 100%; height: auto; border-radius: var(--radius); background: var(--mat); pointer-events: none }
+
+@media print {
+  body { background: none }
+  .app { display: block }
+  .masthead, aside, .tools, .sheet > header button, main:has(.sheet) .figures { display: none }
+  main, .sheet { padding: 0; border: 0 }
+  .mat, .diagram, .seam-card { print-color-adjust: exact; break-inside: avoid }
+
+  /* The offcuts are pale on paper, to spare the ink. */
+  .diagram { --mat: #fff; --thread: #8a1f2b }
+  .diagram .offcut { fill: #fff; opacity: 0.82 }
+  .diagram :is(.selvage, .fold, .tick, .stitching, .allowance) { stroke: var(--ink) }
+  .diagram .allowance { opacity: 0.3 }
+  .diagram .note { fill: var(--ink) }
+}

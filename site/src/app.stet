@@ -8,6 +8,7 @@ import ./screens
 import ./views/cloth_form { ClothForm, OrderForm }
 import ./views/cutting_table { CuttingTable }
 import ./views/masthead { Masthead }
+import ./views/order_sheet { OrderSheet }
 import ./views/pieces_screen { PiecesScreen }
 import ./views/plaid { PlaidFills }
 import ./views/seams_screen { SeamsScreen }
@@ -44,6 +45,7 @@ view Page() {
           :cutting => <CuttingTable/>
           :pieces => <PiecesScreen/>
           :seams => <SeamsScreen/>
+          :order => <OrderSheet/>
         }
       </tabs.Panel>
     </main>

@@ -4,6 +4,7 @@ pub table Screen | label: Str {
   cutting        | "Cutting table"
   pieces         | "Pieces"
   seams          | "Seams"
+  order | "Order"
 }
 
 pub var current = Screen.cutting
