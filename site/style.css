@@ -64,6 +64,7 @@ aside {
 }
 
 aside section { display: grid; gap: 0.65rem; align-content: start }
+aside .row { --gap: 0.35rem }
 aside header { display: flex; align-items: center; justify-content: space-between }
 
 .pairs { display: grid; grid-template-columns: repeat(2, minmax(0, 1fr)); gap: 0.6rem; align-items: start }

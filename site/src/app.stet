@@ -1,11 +1,13 @@
 // A cutting table for plaid, which tells a costume buyer how much cloth matched seams will take.
 import site
+import widgets/dialog { ConfirmDialog }
 import widgets/shortcuts { Command }
 import widgets/tabs
 import widgets/toasts { ToastList }
 import widgets/tooltips { Tooltips }
 import ./screens
 import ./views/cloth_form { ClothForm, OrderForm }
+import ./views/costume_files { CostumeFiles }
 import ./views/cutting_table { CuttingTable }
 import ./views/masthead { Masthead }
 import ./views/order_sheet { OrderSheet }
@@ -39,6 +41,11 @@ view Page() {
     <PlaidFills/>
     <Masthead/>
     <main>
+      if workroom.is_unreadable {
+        <p class="alert warning" role="alert">
+          "The costume that this browser kept couldn't be read, so this is the sample."
+        </p>
+      }
       <Summary/>
       <tabs.Panel id="screens" class="screen">
         match screens.current {
@@ -52,7 +59,9 @@ view Page() {
     <aside>
       <ClothForm/>
       <OrderForm/>
+      <CostumeFiles/>
     </aside>
+    <ConfirmDialog/>
     <Tooltips/>
     <ToastList/>
   </div>

@@ -4,7 +4,7 @@ pub table Screen | label: Str {
   cutting        | "Cutting table"
   pieces         | "Pieces"
   seams          | "Seams"
-  order | "Order"
+  order          | "Order"
 }
 
 pub var current = Screen.cutting

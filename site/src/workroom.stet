@@ -8,14 +8,21 @@ import ./rules/layout { Layout }
 import ./rules/pattern { Pattern }
 import ./rules/project { Project }
 import ./rules/purchase
+import ./rules/samples
 import ./rules/search
 
 // A long search waits this long after an edit, in case another follows.
 const pause = 400ms
 
-const first_project = project.womens_chorus()
+const first_project = samples.womens_chorus()
 
-live store = storage.slot("project", first_project, on.outside_change: @history.clear())
+live store = storage.slot(
+  "project",
+  first_project,
+  from_text: project.read_saved,
+  on.outside_change: @history.clear(),
+)
+
 var history = History<Project>.new(max_steps: 200)
 
 pub live current: Project = @store.value
@@ -24,6 +31,7 @@ pub live cloth = @layout.cloth
 pub live pattern = @layout.pattern
 pub live units = @current.units
 pub live order = purchase.purchase(@layout, @current.costumes, @units)
+pub live is_unreadable = @store.is_unreadable
 pub live can_undo = @history.can_undo()
 pub live can_redo = @history.can_redo()
 

@@ -1,15 +1,16 @@
 // All that's kept about one costume.
 import json { Json }
-import ./cloth { Cloth }
-import ./cuts { Spot }
-import ./geometry { Point }
-import ./layout { Layout, Placed }
-import ./matching
+import ./drafting
+import ./layout { Layout }
 import ./packer
+import ./pattern { Pattern }
 import ./purchase { Costumes, Price }
 import ./sample_patterns
 import ./tartan { Tartan }
 import ./units { Units }
+
+// No cut is ever a kilometre from the start.
+const farthest_spot = 1_000_000
 
 pub data Project {
   title: Text,
@@ -22,40 +23,34 @@ pub data Project {
 
 pub Project is Json { is_saved = true }
 
-const wool = Cloth {
-  width: 1500,
-  repeat_along: 160,
-  repeat_across: 140,
-  shrinkage_along: 30,
-  shrinkage_across: 20,
+// The same cloth and chorus, with no pieces.
+pub fn Project.emptied(self) -> Project {
+  blank = Pattern { allowance: @layout.pattern.allowance }
+  Project { ..self, title: "", layout: Layout(@layout.cloth, blank, []) }
 }
 
-pub fn womens_chorus() -> Project {
-  Project {
-    title: "Lucia di Lammermoor, women's chorus",
-    layout: gown_layout(),
-    costumes: 24,
-    price: Price { cents: 6800, per: :metric },
-  }
+// Whether it has pieces or seams that aren't just a sample's.
+pub fn Project.has_own_pattern(self) -> Bool {
+  own = @layout.pattern
+  [Pattern {}, sample_patterns.gown(), sample_patterns.waistcoat_and_trews()].all(sample => {
+    own.pieces != sample.pieces or own.seams != sample.seams
+  })
 }
 
-// A long search found these spots. They're written out so that a first visit needn't wait for one.
-fn gown_layout() -> Layout {
-  spots = [
-    (0, 2200, true), (-244, 2510, true), (245, 2510, true), (-20, 1680, true), (20, 1680, true),
-    (0, 1035, true), (-720, 50, false), (720, 50, false), (-380, 2120, true), (380, 2120, true),
-    (443, 2055, true),
-  ]
-  gown = sample_patterns.gown()
-  var placed = List<Placed>()
-  for i, cut in cuts.cuts_of(gown.pieces) {
-    (across, along, is_turned) = spots[i]
-    placed.push(Placed { cut, spot: Spot { at: Point { across, along }, is_turned } })
-  }
+// Reads a project that this page saved. It's none if the text is damaged or breaks a rule.
+pub fn read_saved(text: Str) -> Project? {
+  project = try json.try_decode<Project>(text)
+  drafting.check(project.layout.pattern) catch _ { return none }
+  are_spots_near = project.layout.placed.all(it => {
+    -farthest_spot <= it.spot.at.across <= farthest_spot
+      and -farthest_spot <= it.spot.at.along <= farthest_spot
+  })
 
-  Layout(wool, gown, placed)
+  if are_spots_near { project } else { none }
 }
 
-test "the first sample has no overlaps, and no flags" {
-  expect packer.settle(gown_layout()) == gown_layout() and matching.flag_count(gown_layout()) == 0
+// A file may have been edited by hand, so its cuts are also moved clear of each other.
+pub fn read_file(text: Str) -> Project? {
+  project = try read_saved(text)
+  Project { ..project, layout: packer.settle(project.layout) }
 }

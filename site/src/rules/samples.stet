@@ -1,0 +1,62 @@
+// The sample costumes, with their cloth.
+import ./cloth { Cloth }
+import ./cuts { Spot }
+import ./geometry { Point }
+import ./layout { Layout, Placed }
+import ./project { Project }
+import ./purchase { Price }
+import ./sample_patterns
+import ./search
+
+const wool = Cloth {
+  width: 1500,
+  repeat_along: 160,
+  repeat_across: 140,
+  shrinkage_along: 30,
+  shrinkage_across: 20,
+}
+
+pub fn womens_chorus() -> Project {
+  Project {
+    title: "Lucia di Lammermoor, women's chorus",
+    layout: gown_layout(),
+    costumes: 24,
+    price: Price { cents: 6800, per: :metric },
+  }
+}
+
+pub fn mens_chorus() -> Project {
+  cloth = Cloth {
+    width: 1400,
+    repeat_along: 120,
+    repeat_across: 120,
+    shrinkage_along: 40,
+    shrinkage_across: 20,
+    is_one_way: true,
+  }
+
+  Project {
+    title: "Lucia di Lammermoor, men's chorus",
+    layout: search.lay_out(cloth, sample_patterns.waistcoat_and_trews()),
+    costumes: 20,
+    price: Price { cents: 7400, per: :metric },
+    tartan: :hunting,
+  }
+}
+
+// A long search found these spots. They're written out so that a first visit needn't wait for one.
+fn gown_layout() -> Layout {
+  spots = [
+    (0, 2200, true), (-244, 2510, true), (245, 2510, true), (-20, 1680, true), (20, 1680, true),
+    (0, 1035, true), (-720, 50, false), (720, 50, false), (-380, 2120, true), (380, 2120, true),
+    (443, 2055, true),
+  ]
+  gown = sample_patterns.gown()
+  var placed = List<Placed>()
+  for i, cut in cuts.cuts_of(gown.pieces) {
+    (across, along, is_turned) = spots[i]
+    placed.push(Placed { cut, spot: Spot { at: Point { across, along }, is_turned } })
+  }
+
+  Layout(wool, gown, placed)
+}
