@@ -7,7 +7,7 @@
   --font-size: 15px;
   --radius: 8px;
 
-  --bench: light-dark(#f6f1e7, #1b1917);
+  --bench: light-dark(#f6f1e7, #100e0d);
   --mat: #1f2e2b;
   --chalk: #fbf6e9;
   --ink: #2a2320;
@@ -84,12 +84,15 @@ aside header { display: flex; align-items: center; justify-content: space-betwee
 .figures dt + dd { font: 600 1.9rem/1.2 var(--font-heading); font-variant-numeric: lining-nums; color: var(--foreground) }
 .figures .lead { border-color: transparent; background: #8a1f2b }
 .figures .lead :is(dt, dd) { color: var(--chalk) }
+/* This is as tall as the figures, so that nothing jumps when it takes their place. */
+.no-figures { min-height: 6.05rem; margin: 0; align-items: center; align-content: center }
+
 .figures .flagged { border-color: var(--destructive) }
 .figures .flagged dd { color: var(--destructive) }
 
 /* The cutting table */
 
-.tools { display: flex; flex-wrap: wrap; align-items: center; gap: 0.4rem }
+.tools { display: flex; flex-wrap: wrap; align-items: center; gap: 0.4rem; min-height: 2.2rem; margin-block: -0.25rem }
 .tools p { flex: 1 1 14rem; display: block; margin: 0; font-size: 0.9rem; line-height: 1.2 }
 
 .mat { position: relative; container-type: size; height: clamp(16rem, 37vw, 70dvh); border-radius: var(--radius); background: var(--mat); overflow: hidden }
@@ -133,7 +136,7 @@ aside header { display: flex; align-items: center; justify-content: space-betwee
 
 .seam-marks, .guide, .dot { pointer-events: none }
 .guide, .thread, .stitches { vector-effect: non-scaling-stroke; fill: none }
-.guide { stroke: #8ee7ff; opacity: 0.45 }
+.guide { stroke: #8ee7ff; opacity: 0.7 }
 .thread { stroke: var(--thread); stroke-width: 2; stroke-dasharray: 5 4 }
 .flagged .thread { stroke: var(--flag) }
 .dot circle { fill: #14201e; stroke: var(--chalk); stroke-width: 1.2 }
@@ -255,6 +258,35 @@ aside header { display: flex; align-items: center; justify-content: space-betwee
 
 .diagram { display: block; width: 100%; height: auto; border-radius: var(--radius); background: var(--mat); pointer-events: none }
 
+/* On a narrow screen the cloth's form goes below the table, and the tabs get a row of their own. */
+
+@media screen and (width < 70rem) {
+  .figures { grid-template-columns: repeat(2, minmax(0, 1fr)); gap: 0.5rem }
+  .drafting { grid-template-columns: minmax(0, 1fr) }
+
+  /* The tools wrap when a piece is picked up, which mustn't move the table under the pointer. */
+  .mat { order: -1 }
+}
+
+@media screen and (width < 54rem) {
+  .app { grid-template: "top" auto "main" auto "side" 1fr / minmax(0, 1fr) }
+  .masthead { flex-wrap: wrap; gap: 0.15rem 0.6rem; padding: 0.5rem 0.75rem 0.15rem }
+  .masthead h1 { flex: 1 }
+  .masthead .title { order: 1; flex-basis: 100%; font-size: 1rem }
+  .masthead [role="tablist"] { order: 2; flex-basis: 100%; justify-content: space-around }
+  main { padding: 0.75rem }
+  aside { grid-template-columns: repeat(auto-fit, minmax(15rem, 1fr)); border: 0; border-top: 1px solid var(--border) }
+  .figures > div { padding: 0.45rem 0.65rem }
+  .figures dt, .figures dd { font-size: 0.78rem; line-height: 1.25 }
+  .figures dt + dd { font-size: 1.5rem }
+  .mat { height: clamp(16rem, 52vw, 80dvh) }
+  .sheet { padding: 0.9rem }
+}
+
+@media (pointer: coarse) {
+  .corner, .add-corner > * { transform-box: fill-box; transform-origin: center; scale: 2 }
+}
+
 @media print {
   body { background: none }
   .app { display: block }
@@ -268,4 +300,5 @@ aside header { display: flex; align-items: center; justify-content: space-betwee
   .diagram :is(.selvage, .fold, .tick, .stitching, .allowance) { stroke: var(--ink) }
   .diagram .allowance { opacity: 0.3 }
   .diagram .note { fill: var(--ink) }
+  .diagram .pin { display: none }
 }

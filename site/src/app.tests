@@ -1,4 +1,12 @@
-import test_tabs { css, open_tab }
+import test_tabs { css, open_tab, role }
+import ./bench { enter, open_on, waistcoat }
+import ./rules/cloth { Cloth }
+import ./rules/drafting
+import ./rules/geometry
+import ./rules/helpers { at, pattern_of, plaid, seam }
+import ./rules/pattern { Pattern }
+import ./rules/piece { Corner, Piece }
+import ./rules/search
 
 with test_tabs
 
@@ -9,4 +17,50 @@ test "the first visit shows a sample costume, laid out and costed" {
 
   // That's 24 × 2.72 m, and one more repeat of 16 cm, rounded up, at 68.00 a metre.
   expect tab.texts(css("#to-buy dd")) == ["65.5 m", "for 24 costumes, costing 4,454.00"]
+}
+
+test "every screen fits a phone" {
+  tab = open_tab("/")
+  tab.resize(375, 750)
+  for screen in ["Cutting table", "Pieces", "Seams", "Order"] {
+    tab.click(role(:tab, screen))
+    expect not tab.overflows_horizontally(css("html"))
+  }
+}
+
+test "random clicks, keys and reloads never panic" {
+  set_time_limit(120s)
+  open_on(waistcoat()).run_random_steps(80)
+}
+
+test "the largest costume that's allowed can be laid out and dragged" {
+  set_time_limit(120s)
+  tab = open_on(search.lay_out(Cloth { ..plaid(), width: 1500 }, largest_pattern()))
+  enter(tab, "Repeat along", "12")
+  tab.focus(css(".cut[aria-label='Panel 1, left']:nth-of-type(1)"))
+  tab.press("right")
+  expect tab.count(css(".cut")) == drafting.max_cuts and tab.count(css(".pin")) == 1
+  expect tab.count(css(".seam-card")) == drafting.max_seams
+}
+
+// It has as many pieces, cuts, corners and seams as the limits allow.
+fn largest_pattern() -> Pattern {
+  pieces = List.filled_by(drafting.max_pieces, i => {
+    corners = List.filled_by(piece.max_corners, step => {
+      angle = F64(step * 6).to_radians()
+      across = geometry.rounded(F64(100 + 8 * i) * (1.0 + angle.cos()))
+      Corner {
+        at: at(across, geometry.rounded(400.0 * (1.0 + angle.sin()))),
+        is_curved: step % 2 == 0,
+      }
+    })
+
+    Piece { name: "Panel", corners, copies: if i < 16 { 2 } else { 1 } }
+  })
+
+  seams = List.filled_by(
+    drafting.max_seams,
+    i => seam(1 + i % 24, at(100, 300 + i), 1 + (i + 1) % 24, at(100, 400)),
+  )
+  pattern_of(pieces, seams: seams)
 }

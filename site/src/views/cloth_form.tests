@@ -40,7 +40,7 @@ test "the page says how much more the plaid takes than plain cloth" {
   wait(1s)
 
   // Two panels take 44 cm end to end, and 6 repeats when they're matched.
-  expect figure(tab, "matching-cost") == ["+0.16 m", "a costume, 1.60 m in all"]
+  expect figure(tab, "matching-cost") == ["+0.16 m", "each, about 1.60 m in all"]
 }
 
 test "inches and yards can be used instead" {
@@ -58,13 +58,14 @@ test "an entry that can't be used is put back, with advice" {
   tab = open_on(waistcoat())
   for typed in ["0", "wide", "", "321"] {
     enter(tab, "Usable width", typed)
-    expect tab.value("Usable width") == "100" and tab.texts(role(:alert)) == ["Enter 30 to 320 cm."]
+    expect tab.value("Usable width") == "100"
+    expect tab.texts(css(".toast")) == ["Usable width: enter 30 to 320 cm. ×"]
+    wait(6s)
   }
 
   enter(tab, "Costumes", "2.5")
   expect tab.value("Costumes") == "10" and tab.is_disabled("Undo")
-  enter(tab, "Usable width", "120")
-  expect tab.texts(role(:alert)) == ["Enter a whole number from 1 to 500."]
+  expect tab.texts(css(".toast")) == ["Costumes: enter a whole number from 1 to 500. ×"]
 }
 
 test "no length is given while a piece is wider than the cloth" {

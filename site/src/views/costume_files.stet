@@ -49,7 +49,9 @@ pub view CostumeFiles() {
 action begin(take fresh: Project, screen: Screen) {
   skip if running
 
-  if await replace_with(Project { ..fresh, units: workroom.units }) { screens.show(screen) }
+  if not await replace_with(Project { ..fresh, units: workroom.units }) { return }
+  screens.show(screen)
+  workroom.refine()
 }
 
 action open(file: File) {

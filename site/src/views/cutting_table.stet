@@ -55,6 +55,9 @@ view Marker() {
         units={workroom.units}
       />
     }
+    if handling.selected is some(position) {
+      <StripeGuides layout={@layout} selected={position} frame={@frame}/>
+    }
     <Fold frame={@frame}/>
     for position, placed in @layout.placed key placed.cut {
       <CutShape
@@ -67,9 +70,6 @@ view Marker() {
         on.focus={handling.select(placed.cut)}
         on.keydown={press_key(placed.cut, event)}
       />
-    }
-    if handling.selected is some(position) {
-      <StripeGuides layout={@layout} selected={position} frame={@frame}/>
     }
     for placed in @layout.placed key placed.cut {
       <CutTag layout={@layout} placed={placed} size={1.2 * @frame.hundredth()}/>

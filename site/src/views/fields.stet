@@ -1,5 +1,6 @@
 // Fields for numbers. Each takes its entry at Enter or when it's left, and if it can't use the
 // entry, it goes back to what it had and says why.
+import widgets/toasts
 import ../rules/geometry
 import ../rules/units
 import ../workroom
@@ -12,18 +13,10 @@ pub view Field(
   read: fn(Str) -> Int?,
   on.enter: Int,
 ) {
-  var is_refused = false
-
+  // The advice is a toast, since a line under the field would move whatever is being clicked next.
   fn enter(typed: Str) {
-    number = read(typed)
-    @is_refused = number is none
-    on.enter(number else return)
-  }
-
-  task forget_refusal {
-    restart on text
-
-    @is_refused = false
+    number = read(typed) else return toasts.show("{label}: {advice}", kind: :warning)
+    on.enter(number)
   }
 
   <label class="field">
@@ -38,7 +31,6 @@ pub view Field(
       />
       <span>{unit}</span>
     </span>
-    if @is_refused { <small class="danger" role="alert">{advice}</small> }
   </label>
 }
 
@@ -53,7 +45,7 @@ pub view LengthField(label: Str, length: Int, low: Int, high: Int, on.enter: Int
     label={label}
     unit={@shown.short}
     text={@shown.number(length)}
-    advice="Enter {@shown.number(low)} to {@shown.short_text(high)}."
+    advice="enter {@shown.number(low)} to {@shown.short_text(high)}."
     read={typed => within(@shown.read(typed), low, high)}
     on.enter={on.enter(value)}
   />
@@ -69,7 +61,7 @@ pub view PercentField(label: Str, thousandths: Int, high: Int, on.enter: Int) {
     label={label}
     unit="%"
     text={units.tenths(thousandths)}
-    advice="Enter 0 to {units.tenths(high)}%."
+    advice="enter 0 to {units.tenths(high)}%."
     read={typed => within(read_in(10.0, typed.replace("%", "")), 0, high)}
     on.enter={on.enter(value)}
   />
@@ -80,7 +72,7 @@ pub view CountField(label: Str, unit: Str = "", count: Int, high: Int, on.enter:
     label={label}
     unit={unit}
     text="{count}"
-    advice="Enter a whole number from 1 to {high}."
+    advice="enter a whole number from 1 to {high}."
     read={typed => within(typed.trim().to_int(), 1, high)}
     on.enter={on.enter(value)}
   />
@@ -92,7 +84,7 @@ pub view MoneyField(label: Str, cents: Int, high: Int, on.enter: Int) {
     label={label}
     unit=""
     text={if cents == 0 { "" } else { "{cents / 100}.{(cents % 100).zero_pad(2)}" }}
-    advice="Enter an amount such as 48.50."
+    advice="enter an amount such as 48.50."
     read={typed => if typed.is_blank() { 0 } else { within(read_in(100.0, typed), 0, high) }}
     on.enter={on.enter(value)}
   />

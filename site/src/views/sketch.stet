@@ -15,7 +15,7 @@ pub view Sketch(on.close) {
   var corners = List<Corner>()
   var pointer: Point? = none
 
-  fn click(click: PointerEvent) {
+  fn add_corner(click: PointerEvent) {
     at = paper.snapped_point(sheet.upright_pointer(click))
     if @corners.size >= 3 and @corners[0].at.distance_to(at) < reach { return finish() }
 
@@ -39,7 +39,7 @@ pub view Sketch(on.close) {
       aria-label="Blank paper"
       tabindex="-1"
       autofocus
-      on.click={click(event)}
+      on.pointerup={if event.button == 0 { add_corner(event) }}
       on.pointermove={@pointer = paper.snapped_point(sheet.upright_pointer(event))}
       on.pointerleave={@pointer = none}
       on.keydown.enter={finish()}

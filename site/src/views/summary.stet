@@ -16,7 +16,7 @@ pub view Summary() {
       <SeamCount/>
     </dl>
   } else if workroom.layout.placed.is_empty() {
-    <p class="alert">
+    <p class="alert no-figures">
       "There's nothing to cut yet. Draw a piece, and the length to buy appears here."
     </p>
   } else {
@@ -43,7 +43,7 @@ view MatchingCost(order: Purchase) {
     if workroom.unmatched_length is some(unmatched) {
       extra = purchase.extra_for_matching(order, workroom.layout, unmatched)
       <dd>"+{workroom.units.long_text(extra)}"</dd>
-      <dd>"a costume, {workroom.units.long_text(extra * workroom.current.costumes)} in all"</dd>
+      <dd>"each, about {workroom.units.long_text(extra * workroom.current.costumes)} in all"</dd>
     } else {
       <dd>"…"</dd>
       <dd>"trying it unmatched"</dd>
@@ -75,7 +75,7 @@ view TooWide() {
   live widest = @layout.placed.max_by(it => @layout.bounds(it).width())
 
   if @widest is some(placed) {
-    <p class="alert danger" role="alert">
+    <p class="alert danger no-figures" role="alert">
       "{@layout.pattern.piece(placed.cut.piece).name} needs {workroom.units.short_text(@layout.bounds(placed).width())} with its seam allowance, and the cloth is {workroom.units.short_text(2 * @layout.cloth.half_width())} wide once shrunk. There's no length to buy until it fits."
     </p>
   }
