@@ -4,9 +4,14 @@ import ./freedom
 import ./geometry { Point }
 import ./layout { Layout, Placed }
 import ./packer
+import ./search
 
+// The loose cuts stay where they were if they can. If the ones that were pushed aside have made the
+// layout longer, they're all rearranged round the pins.
 pub fn put_down(layout: Layout, position: Size, wish: Spot) -> Layout {
-  packer.settle(freedom.slide(layout, position, wish), moved: position)
+  settled = packer.settle(freedom.slide(layout, position, wish), moved: position)
+  if settled.length() <= layout.length() { return settled }
+  search.tighten(settled, 0, effort: :quick)
 }
 
 // Turns a cut end for end, about its middle.

@@ -1,5 +1,5 @@
 import ./helpers { at, gap_between, pattern_of, plaid, polygon, rectangle, seam }
-import ./freedom
+import ./moves
 import ./pattern { Seam, Stripes }
 import ./piece { Cutting, Piece }
 import ./sample_patterns
@@ -79,7 +79,7 @@ test "after any drags, the layout can be cut, its seams match, and pins hold" (
   for drag in drags {
     position = Int(drag.cut) % layout.placed.size
     wish = Spot { at: at(drag.across % 600, drag.along % 1500), is_turned: drag.is_turned }
-    moved = packer.settle(freedom.slide(layout, position, wish), moved: position)
+    moved = moves.put_down(layout, position, wish)
     expect_can_be_cut(moved)
     expect matching.flag_count(moved) == 0
     for i, it in layout.placed {

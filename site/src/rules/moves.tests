@@ -1,0 +1,23 @@
+import ./helpers { at, laid_at, pattern_of, plaid, rectangle, spot }
+
+// The panels fill the cloth's width. With their allowances, they're 12, 42 and 12 cm long.
+fn row_of_three() -> Layout {
+  pattern = pattern_of([rectangle(980, 100), rectangle(980, 400), rectangle(980, 100)])
+  laid_at(plaid(is_one_way: true), pattern, [spot(-490, 10), spot(-490, 130), spot(-490, 550)])
+}
+
+test "a small move doesn't send a large cut to the far end" {
+  // Settling alone would leave the last panel where it is, and put the long one after it.
+  moved = put_down(row_of_three(), 0, spot(-490, 30))
+  expect moved.placed[0].spot == spot(-490, 30) and moved.length() == 680
+}
+
+test "a cut that's taken to the far end leaves the others where they were" {
+  moved = put_down(row_of_three(), 0, spot(-490, 900))
+  expect moved.placed.map(it => it.spot.at.along) == [900, 130, 550]
+}
+
+test "a turned cut stays in its place" {
+  layout = laid_at(plaid(), pattern_of([rectangle(100, 200)]), [spot(50, 300)])
+  expect turn(layout, 0).placed[0].spot == Spot { at: at(150, 500), is_turned: true }
+}
