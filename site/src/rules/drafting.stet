@@ -126,6 +126,9 @@ pub fn flip(take pattern: Pattern, id: PieceId) -> Pattern {
 fn squared_up(take pattern: Pattern, id: PieceId) -> Pattern {
   margin = pattern.piece(id).margin()
   transform(edit pattern, id, at => at.minus(margin))
+
+  // A notch may be a hair outside its outline, and so off the paper.
+  move_notches(edit pattern, id, at => Point { across: max(at.across, 0), along: max(at.along, 0) })
   pattern
 }
 

@@ -55,3 +55,9 @@ test "a change that can't be cut is refused" {
   dozen = Piece { ..rectangle(50, 50, cutting: :pair), copies: 6 }
   expect add_piece(pattern_of(List.filled(6, dozen)), dozen) fails Refusal.too_many_cuts
 }
+
+test "a notch that's left a millimetre outside its piece doesn't stop the change" {
+  pattern = pattern_of([rectangle(100, 200)], seams: [seam(1, at(0, 100), 1, at(100, 100))])
+  narrower = replace_piece(pattern, 1, polygon([(1, 0), (100, 0), (100, 200), (1, 200)]))
+  expect notches(narrower) == [at(0, 100)]
+}
