@@ -36,7 +36,7 @@ pub fn Layout.new(take cloth: Cloth, take pattern: Pattern, proposed: [Placed]) 
   Layout { cloth, pattern, placed }
 }
 
-pub fn lawful_spot(cloth: Cloth, cut: Cut, spot: Spot) -> Spot {
+fn lawful_spot(cloth: Cloth, cut: Cut, spot: Spot) -> Spot {
   across = if cut.hand == :both { 0 } else { spot.at.across }
   Spot { at: Point { ..spot.at, across }, is_turned: spot.is_turned and not cloth.is_one_way }
 }
@@ -49,6 +49,17 @@ pub fn Layout.outlines(self, placed: Placed) -> List<List<Point>> {
 
 // The room that a cut takes on the cloth, with its seam allowance.
 pub fn Layout.bounds(self, placed: Placed) -> Bounds {
+  claim every outline in @outlines(placed) {
+    every point in outline {
+      result.low.across + @pattern.allowance
+          <= point.across
+          <= result.high.across - @pattern.allowance
+        and result.low.along + @pattern.allowance
+          <= point.along
+          <= result.high.along - @pattern.allowance
+    }
+  }
+
   stitched = Bounds.of(@outlines(placed).flat_map(outline => outline))
   allowance = Point { across: @pattern.allowance, along: @pattern.allowance }
   Bounds { low: stitched.low.minus(allowance), high: stitched.high.plus(allowance) }

@@ -118,3 +118,14 @@ test "a search that began before a move doesn't overwrite it" {
   wait(2s)
   expect corners(tab) == moved and tab.count(css(".pin")) == 1
 }
+
+test "a piece follows the pointer when the table is zoomed in" {
+  tab = open_on(waistcoat())
+  pull(tab, "#table", (200, 50), (1000, 50))
+  tab.pointer_up()
+  tab.click("Zoom in")
+  wait(1s)
+  pull(tab, "#table", (1000, 50), (1130, 50))
+  tab.pointer_up()
+  expect corners(tab)[0] == "M940,0"
+}
