@@ -1,0 +1,40 @@
+/* The order sheet */
+
+.sheet {
+  display: grid;
+  grid-template-columns: minmax(0, 1fr);
+  gap: 0.9rem;
+  max-width: none;
+  padding: 1.25rem 1.5rem;
+  border: 1px solid var(--border);
+  border-radius: var(--radius);
+  background: var(--card);
+}
+
+.sheet > header { display: flex; align-items: start; justify-content: space-between; gap: 1rem }
+.sheet h2 { font-size: 1.6rem; font-variant-numeric: lining-nums }
+.sheet h2 small { display: block; font-size: 1rem; font-style: italic; font-weight: 400 }
+.sheet p { margin: 0 }
+
+.sums { display: block; max-width: 40rem; margin: 0 }
+
+.sums div {
+  display: flex;
+  justify-content: space-between;
+  gap: 1rem;
+  padding: 0.3rem 0;
+  border-top: 1px solid var(--border);
+}
+
+.sums :is(dt, dd) { margin: 0; color: inherit; font: inherit }
+.sums dd { white-space: nowrap; font-variant-numeric: tabular-nums }
+.sums .total { border-top: 2px solid var(--foreground); font-weight: 700 }
+
+.diagram {
+  display: block;
+  width: 100%;
+  height: auto;
+  border-radius: var(--radius);
+  background: var(--mat);
+  pointer-events: none;
+}
