@@ -87,3 +87,12 @@ test "a sketch that can't be cut is kept to be mended, and Escape drops it" {
   tab.press("escape")
   expect tab.count(css(".rack button")) == 2 and tab.is_disabled("Undo")
 }
+
+test "an edge that's drawn nearly upright can go on the fold" {
+  tab = open_piece("Back")
+  tab.click("Draw a piece")
+  sketch(tab, [(300, 200), (500, 190), (600, 700), (310, 750)])
+  tab.press("enter")
+  tab.type("Cut", "On the fold")
+  expect corners(tab) == "M0,0 200,0 300,500 0,550Z" and tab.value("Cut") == "on_fold"
+}

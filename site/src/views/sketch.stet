@@ -10,13 +10,24 @@ const sheet = Frame { x: 0, y: 0, width: 1600, height: 1200 }
 
 // A click this near to a corner is a click on it.
 const reach = 22.0
+const alignment = 13
 
 pub view Sketch(on.close) {
   var corners = List<Corner>()
   var pointer: Point? = none
 
+  // An edge that's nearly upright or level is made exactly so, as a fold has to be.
+  fn aim(pointer: PointerEvent) -> Point {
+    at = paper.snapped_point(sheet.upright_pointer(pointer))
+    ends = [@corners.first(), @corners.last()].filter_map(corner => corner?.at)
+    Point {
+      across: lined_up(at.across, ends.map(it => it.across)),
+      along: lined_up(at.along, ends.map(it => it.along)),
+    }
+  }
+
   fn add_corner(click: PointerEvent) {
-    at = paper.snapped_point(sheet.upright_pointer(click))
+    at = aim(click)
     if @corners.size >= 3 and @corners[0].at.distance_to(at) < reach { return finish() }
 
     // A double click makes one corner.
@@ -40,7 +51,7 @@ pub view Sketch(on.close) {
       tabindex="-1"
       autofocus
       on.pointerup={if event.button == 0 { add_corner(event) }}
-      on.pointermove={@pointer = paper.snapped_point(sheet.upright_pointer(event))}
+      on.pointermove={@pointer = aim(event)}
       on.pointerleave={@pointer = none}
       on.keydown.enter={finish()}
     >
@@ -80,6 +91,10 @@ pub view Sketch(on.close) {
       </section>
     </div>
   </div>
+}
+
+fn lined_up(length: Int, others: [Int]) -> Int {
+  others.first_where(other => (other - length).abs() <= alignment) else length
 }
 
 view NextEdge(from: Point, to: Point) {
