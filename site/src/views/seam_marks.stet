@@ -6,6 +6,9 @@ import ../rules/pattern { Seam }
 import ../rules/stops { Stops }
 import ./drawing { Frame, table_x, table_y }
 
+// On a long layout the dots stop growing at this size, or they'd hide the cuts.
+const largest_dot = 42.0
+
 // A numbered dot on each paired point, and a thread from the selected cut's to their partners.
 pub view SeamMarks(layout: Layout, selected: Size?, size: F64) {
   for index, seam in layout.pattern.seams key index {
@@ -20,7 +23,7 @@ pub view SeamMarks(layout: Layout, selected: Size?, size: F64) {
         <Dot
           x={table_x(point)}
           y={table_y(point)}
-          size={size}
+          size={min(size, largest_dot)}
           label={dot_label(index, is_flagged)}
         />
       }
