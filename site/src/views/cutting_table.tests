@@ -84,6 +84,11 @@ test "an arrow moves a piece a centimetre, or a repeat if it's held" {
   expect corners(tab) == ["M20,0", "M50,-280", "M50,280"]
   tab.press_in(css(left_front), "right")
   expect corners(tab) == ["M20,0", "M150,-280", "M50,280"]
+  tab.press("right")
+  tab.press("right")
+  tab.press("right")
+  tab.press("down")
+  expect corners(tab) == ["M20,0", "M450,-200", "M50,280"]
 }
 
 test "a piece can be turned, but not on one-way cloth" {
@@ -128,4 +133,11 @@ test "a piece follows the pointer when the table is zoomed in" {
   pull(tab, "#table", (1000, 50), (1130, 50))
   tab.pointer_up()
   expect corners(tab)[0] == "M940,0"
+}
+
+test "a pinned piece stays put when the cloth is changed" {
+  tab = open_on(waistcoat())
+  tab.press_in(css(back), "shift+right")
+  enter(tab, "Repeat along", "15")
+  expect corners(tab)[0] == "M110,0" and figure(tab, "seam-count")[0] == "1 of 1"
 }

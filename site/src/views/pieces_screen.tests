@@ -1,5 +1,6 @@
 import test_tabs { BrowserTab, css, role }
 import ../bench { enter, figure, open_on, stitching_of, waistcoat }
+import ../rules/helpers { laid_at, spot }
 
 with test_tabs
 
@@ -57,4 +58,15 @@ test "deleting every piece leaves nothing to buy, and Undo brings back the seams
   tab.click("Undo")
   tab.click("Undo")
   expect figure(tab, "seam-count")[0] == "1 of 1" and tab.count(css(".cut")) == 3
+}
+
+test "a piece is shown in the plaid that it's cut from, even if it's turned" {
+  spots = [spot(0, 10), spot(280, 860, is_turned: true), spot(-280, 40)]
+  tab = open_on(laid_at(waistcoat().cloth, waistcoat().pattern, spots))
+  tab.click(role(:tab, "Pieces"))
+  tab.click("Front")
+  expect tab.attribute(css("#paper .piece-shape"), "d")
+    == "M-280,-860 -130,-860 -130,-560 -280,-560Z"
+  expect tab.attribute(css("#plaid-upright"), "width") == "80"
+  expect tab.attribute(css("#plaid-upright"), "height") == "100"
 }

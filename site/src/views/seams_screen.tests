@@ -88,3 +88,10 @@ test "a swatch on the cutting table opens its seam, and its points aren't paired
   pick(tab, "Back", 198, 53)
   expect tab.is_visible("Those two points are paired already.") and verdicts(tab) == ["Matched"]
 }
+
+test "a seam can be switched to join left to right" {
+  tab = open_seams()
+  tab.click(css(".seam-card"))
+  tab.click("One side is the mirror image")
+  expect tab.is_checked("One side is the mirror image") and verdicts(tab) == ["Matched"]
+}
