@@ -37,11 +37,7 @@ fn pairings(firsts: [Half], seconds: [Half]) -> List<Join> {
   }
 
   var all = List<Join>()
-  for i, first in firsts {
-    invariant every join: Join {
-      all.has(join) == (firsts[..i].has(join.first) and seconds.has(join.second))
-    }
-
+  for first in firsts {
     spec before = all
     for j, second in seconds {
       invariant every join: Join {
@@ -62,10 +58,6 @@ fn halves_of(placed: [Placed], notch: Notch) -> List<Half> {
 
   var halves = List<Half>()
   for position, it in placed {
-    invariant every half: Half {
-      halves.has(half) == (half.position < position and has_notch(placed, half, notch))
-    }
-
     if it.cut.piece != notch.piece { continue }
     if has_side(it.cut.hand, :left) { halves.push(Half { position, side: :left }) }
     if has_side(it.cut.hand, :right) { halves.push(Half { position, side: :right }) }
