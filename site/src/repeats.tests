@@ -6,7 +6,9 @@ import ./rules/cloth { Cloth }
 import ./rules/helpers { pattern_of, rectangle }
 import ./rules/pattern { Pattern, Seam }
 import ./rules/piece { Piece }
+import ./rules/purchase { Costumes }
 import ./rules/search
+import ./rules/units { Units }
 
 with test_tabs
 
@@ -75,4 +77,57 @@ test "shrinkage isn't rounded in the cloth's favour" {
   tab = open_with([rectangle(500, 1956)])
   enter_along(tab, "100", "2.24")
   expect figure(tab, "to-buy")[0] == "31 m" and tab.value("Shrinks along") == "2.24"
+}
+
+// Any repeat in whole millimetres or sixteenths of an inch, and any shrinkage in hundredths of a
+// percent.
+type Millimetres = Int where 10 <= it <= 1000
+type Sixteenths = Int where 7 <= it <= 629
+type Measured = millimetres(Millimetres) | sixteenths(Sixteenths)
+type Hundredths = Int where 0 <= it <= 3000
+type Typed { repeat: Measured, shrinkage: Hundredths }
+
+// The model counts in parts of a millimetre that make every such repeat whole, even once shrunk.
+const millimetre = 80 * 10_000
+
+fn Typed.on_bolt(self) -> Int {
+  match @repeat {
+    :millimetres(count) => count * millimetre
+    :sixteenths(count) => count * millimetre * 254 / 160
+  }
+}
+
+fn Typed.shrunk(self) -> Int { @on_bolt() / 10_000 * (10_000 - @shrinkage) }
+
+// `way` is "along" or "across".
+fn Typed.enter_in(self, tab: BrowserTab, way: Str) {
+  (unit, text) = match @repeat {
+    :millimetres(count) => ("cm", "{count / 10}.{count % 10}")
+    :sixteenths(count) => ("in", "{count / 16} {count % 16}/16")
+  }
+
+  tab.click(unit)
+  enter(tab, "Repeat {way}", text)
+  enter(tab, "Shrinks {way}", "{@shrinkage / 100}.{(@shrinkage % 100).zero_pad(2)}")
+}
+
+type Side = Int where 20 <= it <= 3000
+
+test "the order is just what the typed cloth calls for, in both units" (
+  typed: Typed,
+  length: Side,
+  costumes: Costumes,
+) {
+  set_time_limit(120s)
+  tab = open_with([rectangle(500, length)])
+  typed.enter_in(tab, "along")
+  enter(tab, "Costumes", "{costumes}")
+  tab.reload()
+
+  repeats = (length * millimetre).ceil_div(typed.shrunk())
+  needed = (repeats * costumes + 1) * typed.on_bolt()
+  for (units, part) in [(Units.metric, 100 * millimetre), (:imperial, 1143 * millimetre / 10)] {
+    tab.click(units.short)
+    expect figure(tab, "to-buy")[0] == units.order_text(needed.ceil_div(part))
+  }
 }
