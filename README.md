@@ -30,11 +30,17 @@ It opens on a sample gown. **New** starts a blank costume.
   stripes in the opposite order, so "the same part of the repeat" is judged with each piece held upright.
 - **A seam matches both ways,** unless it's set to cross stripes or long stripes only. There's no
   tolerance, so a millimetre is flagged. If two seams can't both match, the earlier one does.
-- **The cloth is shrunk before it's cut,** and its width and repeat shrink too. They're rounded down to
-  a millimetre, which can over-order by a millimetre a repeat. That matters only for a tiny check.
-- **Each costume takes whole repeats,** and the order has one more, to find the first stripe in. It's
-  rounded up to 10 cm or an eighth of a yard. All the costumes are one size, and they aren't nested
-  into each other. There's no bias cutting.
+- **The repeat is the one that you typed,** kept to the nearest 0.00001 mm. That's exact for any whole
+  number of millimetres, any sixteenth or thirty-second of an inch, and inches to four decimals.
+  Switching units, reloading, saving and opening never change it. It's shown exactly in centimetres, and
+  in inches as a fraction or to four decimals, so 15.2 cm reads as 5.9843 in.
+- **Shrinkage is kept to a hundredth of a percent.** A finer entry is refused, and not rounded.
+- **The cloth is shrunk before it's cut.** The *true repeat* is the typed one less its shrinkage, with no
+  rounding. The shrunk width is rounded down to a millimetre on each side of the fold.
+- **Each costume takes the fewest true repeats that cover its layout.** The order is that many typed
+  repeats for each costume, and one more, to find the first stripe in. It's rounded up to 10 cm or an
+  eighth of a yard. All the costumes are one size, and they aren't nested into each other. There's no
+  bias cutting.
 - **A costume can have** 24 pieces, 80 shapes to cut and 60 seams.
 
 ## The rules that it keeps
@@ -51,8 +57,9 @@ These are proved, in site/src/rules, for every call that returns:
 - **A piece on the fold has the left edge of its paper on the fold** (layout.stet). That its outline has
   an edge there is checked at each change to it, and that check is only tested.
 - **The order is never short.** After a repeat is lost at the start and the rest has shrunk, every
-  costume has the length of the layout. No length is given while a piece overhangs a selvage
-  (purchase.stet).
+  costume has the length of the layout. Nor could it do with a repeat less, or with a tenth of a metre
+  or an eighth of a yard less. No length is given while a piece overhangs a selvage (purchase.stet).
+  That the cloth has the repeat and shrinkage that were typed is only tested.
 
 These are only tested:
 

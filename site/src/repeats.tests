@@ -82,7 +82,7 @@ test "shrinkage isn't rounded in the cloth's favour" {
 // Any repeat in whole millimetres or sixteenths of an inch, and any shrinkage in hundredths of a
 // percent.
 type Millimetres = Int where 10 <= it <= 1000
-type Sixteenths = Int where 7 <= it <= 629
+type Sixteenths = Int where 6 <= it <= 630
 type Measured = millimetres(Millimetres) | sixteenths(Sixteenths)
 type Hundredths = Int where 0 <= it <= 3000
 type Typed { repeat: Measured, shrinkage: Hundredths }

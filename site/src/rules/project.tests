@@ -1,3 +1,4 @@
+import ./cloth { Cloth }
 import ./helpers { at, laid_at, pattern_of, plaid, rectangle, seam, spot }
 import ./samples
 
@@ -35,4 +36,20 @@ test "a file that breaks a rule isn't read" {
 test "cuts that overlap in a file are moved apart" {
   read = read_edited(`"along":490`, `"along":90`) else panic("it breaks no rule")
   expect read.layout.placed[2].spot == spot(0, 290, is_turned: true)
+}
+
+test "a cloth that was saved in whole millimetres and thousandths reads as it was" {
+  saved = `{"title":"Old","layout":{"cloth":{"width":1500,"repeat_along":152,"repeat_across":70,`
+    + `"shrinkage_along":35,"shrinkage_across":300,"is_one_way":true},"pattern":{},"placed":[]}}`
+  opened = read_saved(saved) else panic("it breaks no rule")
+  expect opened.layout.cloth == Cloth {
+    width: 1500,
+    repeat_along: 152,
+    repeat_across: 70,
+    shrinkage_along: 3.5,
+    shrinkage_across: 30,
+    is_one_way: true,
+  }
+
+  expect read_saved(json.encode(opened)) == opened
 }

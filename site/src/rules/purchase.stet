@@ -1,4 +1,6 @@
 // How much cloth to buy.
+import ./cloth
+import ./exact { Exact, count_to_cover }
 import ./layout { Layout }
 import ./units { Units }
 
@@ -11,9 +13,9 @@ pub type Costumes = Int where 1 <= it <= max_costumes
 pub data Purchase {
   // Each costume takes whole repeats, so that the next starts on the same stripe.
   repeats: Int,
-  per_costume: Int,
+  per_costume: Exact,
   // The shop may cut anywhere in the plaid, so this has one more repeat, to find that stripe in.
-  needed: Int,
+  needed: Exact,
   // This is what's ordered, in the parts of a metre or a yard that cloth is sold in.
   parts: Int,
 }
@@ -27,37 +29,50 @@ pub fn purchase(layout: Layout, costumes: Costumes, units: Units) -> Purchase? {
   }
 
   if layout.placed.is_empty() or layout.placed.any(it => layout.overhangs(it)) { return none }
-  repeats = layout.length().ceil_div(layout.cloth.repeat().along)
-  per_costume = repeats * layout.cloth.repeat_along
-  needed = per_costume * costumes + layout.cloth.repeat_along
-  Purchase { repeats, per_costume, needed, parts: (needed * 10).ceil_div(units.part_size) }
+  repeat = cloth.unshrunk(layout.cloth.repeat_along)
+  repeats = count_to_cover(Exact(layout.length()), layout.cloth.true_along())
+  per_costume = repeat * repeats
+  needed = per_costume * costumes + repeat
+  Purchase { repeats, per_costume, needed, parts: count_to_cover(needed, units.part()) }
+}
+
+// The claims work from the cloth's own fields, in billionths of a millimetre, so that they'd notice
+// any rounding on the way to the order.
+const millimetre = 1_000_000_000
+
+spec fn typed_repeat(layout: Layout) -> Int { layout.cloth.repeat_along.units * 10_000 }
+spec fn ordered(parts: Int, units: Units) -> Int { parts * units.part_size * (millimetre / 10) }
+
+// Whether this much cloth off the bolt is as long as the layout, once it has shrunk.
+spec fn is_enough(length: Int, layout: Layout) -> Bool {
+  length * (10_000 - layout.cloth.shrinkage_along.units) >= layout.length() * millimetre * 10_000
 }
 
 // The chorus is never short. Even after a repeat is lost at the start and the rest has shrunk,
 // every costume has the length of the layout.
 spec fn covers(bought: Purchase, layout: Layout, costumes: Int, units: Units) -> Bool {
-  usable_tenths = bought.parts * units.part_size - 10 * layout.cloth.repeat_along
-  usable_tenths >= 10 * costumes * bought.per_costume
-    and bought.per_costume * (1000 - layout.cloth.shrinkage_along) >= layout.length() * 1000
+  ordered(bought.parts, units) - typed_repeat(layout) >= costumes * bought.per_costume.units
+    and is_enough(bought.per_costume.units, layout)
 }
 
 // No costume could do with a repeat less, and the order couldn't do with a part less.
 spec fn is_thrifty(bought: Purchase, layout: Layout, costumes: Int, units: Units) -> Bool {
-  (bought.repeats - 1) * layout.cloth.repeat().along < layout.length()
-    and bought.per_costume == bought.repeats * layout.cloth.repeat_along
-    and (bought.parts - 1) * units.part_size
-      < 10 * (costumes * bought.per_costume + layout.cloth.repeat_along)
+  not is_enough((bought.repeats - 1) * typed_repeat(layout), layout)
+    and bought.per_costume.units == bought.repeats * typed_repeat(layout)
+    and ordered(bought.parts - 1, units)
+      < costumes * bought.per_costume.units + typed_repeat(layout)
 }
 
 // How much more a costume takes off the bolt than it would in plain cloth that shrinks as much.
 // `unmatched` is the length of a layout that ignores the seams. Plain cloth could use this layout
 // too, if that search did worse.
-pub fn extra_for_matching(bought: Purchase, layout: Layout, unmatched: Int) -> Int {
+pub fn extra_for_matching(bought: Purchase, layout: Layout, unmatched: Int) -> Exact {
   plain = min(unmatched, layout.length())
-  extra = bought.per_costume - (plain * 1000).ceil_div(1000 - layout.cloth.shrinkage_along)
+  plain_on_bolt = (plain * 10_000).ceil_div(cloth.share_left(layout.cloth.shrinkage_along))
+  extra = bought.per_costume.to_int(:ceiling) - plain_on_bolt
 
   // It's only an estimate, so it's given to the nearest centimetre.
-  (extra + 5) / 10 * 10
+  Exact((extra + 5) / 10 * 10)
 }
 
 pub type Cents = Int where 0 <= it <= max_cents

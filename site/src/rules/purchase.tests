@@ -1,8 +1,8 @@
-import ./cloth { Cloth }
+import ./cloth { Cloth, Shrinkage }
 import ./helpers { laid_at, pattern_of, plaid, rectangle, spot }
 
 // One panel, in a layout of exactly this length.
-fn layout_of(length: Int, shrinkage: Int) -> Layout {
+fn layout_of(length: Int, shrinkage: Shrinkage) -> Layout {
   cloth = Cloth { ..plaid(), shrinkage_along: shrinkage }
   laid_at(cloth, pattern_of([rectangle(100, length - 20)]), [spot(0, 10)])
 }
@@ -14,13 +14,13 @@ test "a costume takes whole repeats, and the order has one more" {
 }
 
 test "cloth that shrinks by a tenth needs more than a tenth more" {
-  expect purchase(layout_of(1800, 100), 1, :metric)?.per_costume == 2000
+  expect purchase(layout_of(1800, 10), 1, :metric)?.per_costume == 2000
 }
 
 test "the extra for matching compares lengths on the bolt, and is never negative" {
-  bought = purchase(layout_of(1800, 100), 1, :metric) else panic("it fits")
-  expect extra_for_matching(bought, layout_of(1800, 100), 1350) == 2000 - 1500
-  expect extra_for_matching(bought, layout_of(1800, 100), 1900) == 0
+  bought = purchase(layout_of(1800, 10), 1, :metric) else panic("it fits")
+  expect extra_for_matching(bought, layout_of(1800, 10), 1350) == 2000 - 1500
+  expect extra_for_matching(bought, layout_of(1800, 10), 1900) == 0
 }
 
 test "yards are rounded up to an eighth" {

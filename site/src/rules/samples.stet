@@ -12,8 +12,8 @@ const wool = Cloth {
   width: 1500,
   repeat_along: 160,
   repeat_across: 140,
-  shrinkage_along: 30,
-  shrinkage_across: 20,
+  shrinkage_along: 3,
+  shrinkage_across: 2,
 }
 
 pub fn womens_chorus() -> Project {
@@ -30,8 +30,8 @@ pub fn mens_chorus() -> Project {
     width: 1400,
     repeat_along: 120,
     repeat_across: 120,
-    shrinkage_along: 40,
-    shrinkage_across: 20,
+    shrinkage_along: 4,
+    shrinkage_across: 2,
     is_one_way: true,
   }
 

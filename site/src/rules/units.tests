@@ -2,7 +2,8 @@ test "lengths are written as a cutter would" {
   expect [1500, 155, 0, -5].map(it => Units.metric.number(it)) == ["150", "15.5", "0", "-0.5"]
   expect [1524, 108, 16, 76].map(it => Units.imperial.number(it)) == ["60", "4 1/4", "5/8", "3"]
   expect Units.metric.long_text(2720) == "2.72 m" and Units.metric.long_text(2005) == "2.005 m"
-  expect Units.imperial.long_text(914) == "1.00 yd" and Units.imperial.long_text(915) == "1.01 yd"
+  expect Units.imperial.long_text(914.4) == "1.00 yd"
+    and Units.imperial.long_text(914.5) == "1.01 yd"
   expect Units.metric.order_text(655) == "65.5 m" and Units.imperial.order_text(22) == "2 3/4 yd"
 }
 
@@ -20,4 +21,34 @@ test "what's typed is what's shown" (count: u16) {
   expect Units.metric.read(Units.metric.number(count)) == Int(count)
   typed = fraction(count, 16)
   expect Units.imperial.read(typed).map(it => Units.imperial.number(it)) == typed
+}
+
+fn repeat_in(shown: Units, typed: Str, units: Units) -> Text? {
+  units.read_repeat(typed).map(it => shown.repeat_number(it))
+}
+
+test "every repeat in millimetres or thirty-seconds is kept, and shown as it was typed" {
+  for count in 10..=1000 {
+    expect Units.metric.read_repeat(tenths(count))?.units == count * 100_000
+    expect repeat_in(:metric, tenths(count), :metric) == tenths(count)
+  }
+
+  for count in 12..=1260 {
+    expect Units.imperial.read_repeat(fraction(count, 32))?.units == count * 79_375
+    expect repeat_in(:imperial, fraction(count, 32), :imperial) == fraction(count, 32)
+  }
+}
+
+test "a repeat has decimals where it needs them, and keeps to its limits" {
+  expect repeat_in(:imperial, "15.2", :metric) == "5.9843"
+  expect repeat_in(:imperial, "6.1", :imperial) == "6.1"
+  expect repeat_in(:metric, "6 1/16", :imperial) == "15.39875"
+  expect repeat_in(:metric, "4 1/3", :imperial) == "11.006667"
+  expect ["0", "0.9", "100.1", "999999999"].all(it => Units.metric.read_repeat(it) is none)
+}
+
+test "a shrinkage is kept as it's typed, or refused" {
+  expect ["2.25", "2 1/4%", "2,25 %"].all(it => read_shrinkage(it) == 2.25)
+  expect ["2.245", "3 1/3", "30.01", ""].all(it => read_shrinkage(it) is none)
+  expect shrinkage_number(0) == "0" and shrinkage_number(30) == "30"
 }

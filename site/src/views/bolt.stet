@@ -58,7 +58,8 @@ view Ruler(top: Int, frame: Frame, units: Units) {
 // Where the next costume begins, after this many repeats.
 pub view EndLine(layout: Layout, repeats: Int, frame: Frame, units: Units) {
   half = layout.cloth.half_width()
-  end = repeats * layout.cloth.repeat().along
+  length = layout.cloth.true_along() * repeats
+  end = length.to_int(:half_up)
 
   <rect class="beyond" x={end} y={-half} width={frame.x + frame.width - end} height={2 * half}/>
   <path class="end-line" d="M{end},{-half}V{F64(half) + 3.0 * frame.hundredth()}"/>
@@ -68,6 +69,6 @@ pub view EndLine(layout: Layout, repeats: Int, frame: Frame, units: Units) {
     y={F64(half) + 2.0 * frame.hundredth()}
     text-anchor="end"
   >
-    "One costume: {repeats.with_noun("repeat", "repeats")}, {units.long_text(end)} once shrunk"
+    "One costume: {repeats.with_noun("repeat", "repeats")}, {units.long_text(length)} once shrunk"
   </text>
 }

@@ -1,11 +1,11 @@
 // What the buyer knows about the cloth and the order.
-import ../rules/cloth { max_repeat, max_shrinkage, max_width, min_repeat, min_width }
+import ../rules/cloth { max_width, min_width }
 import ../rules/pattern { Pattern, max_allowance }
 import ../rules/purchase { Price, max_cents, max_costumes }
 import ../rules/tartan { Tartan }
 import ../rules/units { Units }
 import ../workroom { change, change_cloth }
-import ./fields { CountField, LengthField, MoneyField, PercentField }
+import ./fields { CountField, LengthField, MoneyField, RepeatField, ShrinkageField }
 import ./plaid { Weave }
 
 pub view ClothForm() {
@@ -29,30 +29,24 @@ pub view ClothForm() {
         high={max_allowance}
         on.enter={workroom.revise(@bolt, Pattern { ..workroom.pattern, allowance: value })}
       />
-      <LengthField
+      <RepeatField
         label="Repeat along"
-        length={@bolt.repeat_along}
-        low={min_repeat}
-        high={max_repeat}
+        repeat={@bolt.repeat_along}
         on.enter={change_cloth(it => it.repeat_along = value)}
       />
-      <LengthField
+      <RepeatField
         label="Repeat across"
-        length={@bolt.repeat_across}
-        low={min_repeat}
-        high={max_repeat}
+        repeat={@bolt.repeat_across}
         on.enter={change_cloth(it => it.repeat_across = value)}
       />
-      <PercentField
+      <ShrinkageField
         label="Shrinks along"
-        thousandths={@bolt.shrinkage_along}
-        high={max_shrinkage}
+        shrinkage={@bolt.shrinkage_along}
         on.enter={change_cloth(it => it.shrinkage_along = value)}
       />
-      <PercentField
+      <ShrinkageField
         label="Shrinks across"
-        thousandths={@bolt.shrinkage_across}
-        high={max_shrinkage}
+        shrinkage={@bolt.shrinkage_across}
         on.enter={change_cloth(it => it.shrinkage_across = value)}
       />
     </div>

@@ -1,17 +1,18 @@
 // Fields for numbers. Each takes its entry at Enter or when it's left, and if it can't use the
 // entry, it goes back to what it had and says why.
 import widgets/toasts
+import ../rules/cloth { Repeat, Shrinkage, max_repeat, max_shrinkage, min_repeat }
 import ../rules/geometry
 import ../rules/units
 import ../workroom
 
-pub view Field(
+pub view Field<T: Copy + Owned>(
   label: Str,
   unit: Str,
   text: Str,
   advice: Str,
-  read: fn(Str) -> Int?,
-  on.enter: Int,
+  read: fn(Str) -> T?,
+  on.enter: T,
 ) {
   // The advice is a toast, since a line under the field would move whatever is being clicked next.
   fn enter(typed: Str) {
@@ -51,18 +52,26 @@ pub view LengthField(label: Str, length: Int, low: Int, high: Int, on.enter: Int
   />
 }
 
-// Reads a number, and counts it in tenths or hundredths.
-fn read_in(parts: F64, typed: Str) -> Int? {
-  geometry.rounded(parts * (try units.read_number(typed)))
+pub view RepeatField(label: Str, repeat: Repeat, on.enter: Repeat) {
+  live shown = workroom.units
+
+  <Field
+    label={label}
+    unit={@shown.short}
+    text={@shown.repeat_number(repeat)}
+    advice="enter {@shown.number(min_repeat)} to {@shown.short_text(max_repeat)}."
+    read={typed => @shown.read_repeat(typed)}
+    on.enter={on.enter(value)}
+  />
 }
 
-pub view PercentField(label: Str, thousandths: Int, high: Int, on.enter: Int) {
+pub view ShrinkageField(label: Str, shrinkage: Shrinkage, on.enter: Shrinkage) {
   <Field
     label={label}
     unit="%"
-    text={units.tenths(thousandths)}
-    advice="enter 0 to {units.tenths(high)}%."
-    read={typed => within(read_in(10.0, typed.replace("%", "")), 0, high)}
+    text={units.shrinkage_number(shrinkage)}
+    advice="enter 0 to {max_shrinkage}%, with up to two decimals."
+    read={typed => units.read_shrinkage(typed)}
     on.enter={on.enter(value)}
   />
 }
@@ -78,6 +87,8 @@ pub view CountField(label: Str, unit: Str = "", count: Int, high: Int, on.enter:
   />
 }
 
+fn read_cents(typed: Str) -> Int? { geometry.rounded(100.0 * (try units.read_number(typed))) }
+
 // A blank field stands for 0.
 pub view MoneyField(label: Str, cents: Int, high: Int, on.enter: Int) {
   <Field
@@ -85,7 +96,7 @@ pub view MoneyField(label: Str, cents: Int, high: Int, on.enter: Int) {
     unit=""
     text={if cents == 0 { "" } else { "{cents / 100}.{(cents % 100).zero_pad(2)}" }}
     advice="enter an amount such as 48.50."
-    read={typed => if typed.is_blank() { 0 } else { within(read_in(100.0, typed), 0, high) }}
+    read={typed => if typed.is_blank() { 0 } else { within(read_cents(typed), 0, high) }}
     on.enter={on.enter(value)}
   />
 }

@@ -2,6 +2,7 @@
 import fields
 import icons { Icon }
 import extra/data_table
+import ../rules/exact { Exact }
 import ../rules/layout { Layout, Placed }
 import ../rules/matching
 import ../rules/purchase { Purchase }
@@ -52,7 +53,7 @@ view Sheet(order: Purchase) {
 fn describe_cloth() -> Text {
   (cloth, shown) = (workroom.cloth, workroom.units)
   kind = if cloth.is_one_way { "One-way plaid" } else { "Two-way plaid" }
-  repeat = "{shown.short_text(cloth.repeat_along)} along and {shown.short_text(cloth.repeat_across)} across"
+  repeat = "{shown.repeat_text(cloth.repeat_along)} along and {shown.repeat_text(cloth.repeat_across)} across"
   "{kind}, {shown.short_text(cloth.width)} wide, with a repeat of {repeat}."
 }
 
@@ -60,13 +61,16 @@ view Sums(order: Purchase) {
   (cloth, shown, costumes) = (workroom.cloth, workroom.units, workroom.current.costumes)
 
   <dl class="sums">
-    <Line label="The layout, on shrunk cloth" amount={shown.long_text(workroom.layout.length())}/>
     <Line
-      label="Up to {order.repeats.with_noun("whole repeat", "whole repeats")}, so that every costume is cut alike"
-      amount={shown.long_text(order.repeats * cloth.repeat().along)}
+      label="The layout, on shrunk cloth"
+      amount={shown.long_text(Exact(workroom.layout.length()))}
     />
     <Line
-      label="The same repeats on the bolt, before {units.tenths(cloth.shrinkage_along)}% shrinkage"
+      label="Up to {order.repeats.with_noun("whole repeat", "whole repeats")}, so that every costume is cut alike"
+      amount={shown.long_text(cloth.true_along() * order.repeats)}
+    />
+    <Line
+      label="The same repeats on the bolt, before {units.shrinkage_number(cloth.shrinkage_along)}% shrinkage"
       amount={shown.long_text(order.per_costume)}
     />
     <Line

@@ -10,9 +10,9 @@ test "the sheet shows each step from the layout to the order" {
   expect tab.texts(css("#cloth-ordered"))
     == ["Two-way plaid, 150 cm wide, with a repeat of 16 cm along and 14 cm across."]
 
-  // A repeat of 16 cm shrinks to 15.5 cm.
+  // A repeat of 16 cm shrinks to 15.52 cm.
   expect tab.texts(css(".sums dd"))
-    == ["2.525 m", "2.635 m", "2.72 m", "65.28 m", "65.44 m", "65.5 m", "4,454.00"]
+    == ["2.525 m", "2.639 m", "2.72 m", "65.28 m", "65.44 m", "65.5 m", "4,454.00"]
   expect tab.count(css(".diagram .cut")) == 11 and tab.count(css(".sheet .alert")) == 0
 }
 
