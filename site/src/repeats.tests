@@ -1,9 +1,9 @@
 // The page against the repeat and the shrinkage as they're typed. Nothing here asks the program
 // what the repeat is.
-import test_tabs { BrowserTab, css, open_tab }
+import test_tabs { BrowserTab, css, open_blank_tab, open_tab, wait }
 import ./bench { enter, figure, open_on }
 import ./rules/cloth { Cloth }
-import ./rules/helpers { pattern_of, rectangle }
+import ./rules/helpers { at, pattern_of, rectangle, seam }
 import ./rules/pattern { Pattern, Seam }
 import ./rules/piece { Piece }
 import ./rules/purchase { Costumes }
@@ -77,6 +77,68 @@ test "shrinkage isn't rounded in the cloth's favour" {
   tab = open_with([rectangle(500, 1956)])
   enter_along(tab, "100", "2.24")
   expect figure(tab, "to-buy")[0] == "31 m" and tab.value("Shrinks along") == "2.24"
+}
+
+fn verdicts(tab: BrowserTab) -> List<Text> { tab.texts(css(".verdict")) }
+
+// The cut list's distances from the end, in any order that the pieces lie.
+fn from_the_end(tab: BrowserTab) -> Set<Text> {
+  tab.click("Order")
+  Set.of(tab.texts(css("tbody td:nth-last-child(2)")))
+}
+
+test "a partner far down the cloth is on the true stripe" {
+  tops = Seam { ..seam(1, at(0, 0), 2, at(0, 0)), stripes: :cross }
+  tab = open_with([rectangle(800, 2000), rectangle(800, 2000)], seams: [tops])
+  enter(tab, "Costumes", "1")
+  enter_along(tab, "7", "3")
+  expect from_the_end(tab) == Set.of(["0 cm", "203.7 cm"]) and verdicts(tab) == ["Matched"]
+  expect figure(tab, "per-costume")[1] == "60 repeats, before shrinking"
+  expect figure(tab, "to-buy")[0] == "4.3 m"
+}
+
+// A piece on the fold, whose top right corner meets its own mirror image.
+fn verdict_on_fold(width: Int, unit: Str, repeat: Str, shrinkage: Str) -> Text {
+  corners = Seam { ..seam(1, at(width, 0), 1, at(width, 0)), joins_opposites: true }
+  tab = open_with([rectangle(width, 300, cutting: :on_fold)], seams: [corners])
+  tab.click(unit)
+  enter(tab, "Repeat across", repeat)
+  enter(tab, "Shrinks across", shrinkage)
+  verdict = verdicts(tab)[0]
+  tab.close()
+  verdict
+}
+
+test "a seam across the cloth goes by a repeat in inches" {
+  expect verdict_on_fold(254, "in", "1", "0") == "Matched"
+  expect verdict_on_fold(250, "in", "1", "0") == "Off by 5/16 in across"
+}
+
+test "a seam is matched under a millimetre, and flagged at one" {
+  expect verdict_on_fold(238, "cm", "7", "3") == "Matched"
+  expect verdict_on_fold(340, "cm", "7", "3") == "Off by 0.1 cm across"
+}
+
+// Two panels at 0 and 201 cm on a 7 cm repeat that shrinks 3%, as the first version saved them.
+const first_version: Str = embed "saved_by_version_1.json"
+
+test "an older costume in the browser is flagged, until a search puts it right" {
+  tab = open_blank_tab()
+  tab.store(:local, "project", first_version)
+  tab.visit("/")
+  expect tab.value("Repeat along") == "7" and tab.value("Shrinks along") == "3"
+  expect verdicts(tab) == ["Off by 2.7 cm along"]
+  tab.click("Find a shorter layout")
+  wait(1s)
+  expect verdicts(tab) == ["Matched"] and from_the_end(tab) == Set.of(["0 cm", "203.7 cm"])
+}
+
+test "an older costume in a file moves onto the true stripes" {
+  tab = open_tab("/")
+  tab.add_file("panels.json", "application/json", first_version.bytes)
+  tab.type("Open", "panels.json")
+  expect tab.value("Repeat along") == "7" and tab.value("Shrinks along") == "3"
+  expect verdicts(tab) == ["Matched"] and from_the_end(tab) == Set.of(["0 cm", "203.7 cm"])
 }
 
 // Any repeat in whole millimetres or sixteenths of an inch, and any shrinkage in hundredths of a

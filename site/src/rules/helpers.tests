@@ -1,6 +1,6 @@
 // Small pieces and cloths with round numbers, for answers that can be worked out by hand.
-import ./cloth { Cloth }
-import ./cuts { Spot, cuts_of }
+import ./cloth { Cloth, Repeat, Shrinkage }
+import ./cuts { Side, Spot, cuts_of }
 import ./geometry { Point }
 import ./layout { Layout, Placed }
 import ./pattern { Notch, Pattern, Seam }
@@ -67,4 +67,36 @@ fn distance_from(edge: geometry.Edge, point: Point) -> F64 {
   (x, y) = (F64(run.across), F64(run.along))
   share = ((F64(reach.across) * x + F64(reach.along) * y) / max(x * x + y * y, 1.0)).clamp(0.0, 1.0)
   (F64(reach.across) - share * x).hypot(F64(reach.along) - share * y)
+}
+
+// Whether every copy and side of a seam is under a millimetre from the same part of the repeat. This
+// is the slow and plain way, which goes by the cloth's own fields.
+pub fn is_on_stripes(layout: Layout, joined: Seam) -> Bool {
+  cloth = layout.cloth
+  for (first, first_side) in places_of(layout, joined.first) {
+    for (second, second_side) in places_of(layout, joined.second) {
+      if (first_side != second_side) != joined.joins_opposites { continue }
+      apart = first.minus(second)
+      along = is_whole_repeats(apart.along, cloth.repeat_along, cloth.shrinkage_along)
+      across = is_whole_repeats(apart.across, cloth.repeat_across, cloth.shrinkage_across)
+      if (joined.stripes != :long and not along) or (joined.stripes != :cross and not across) {
+        return false
+      }
+    }
+  }
+
+  true
+}
+
+fn places_of(layout: Layout, notch: Notch) -> List<(Point, Side)> {
+  layout.placed.filter(it => it.cut.piece == notch.piece).flat_map(it => {
+    it.cut.sides().map(side => (cuts.turned_if(it.spot.locate(notch.at, side), it.spot.is_turned), side))
+  })
+}
+
+fn is_whole_repeats(distance: Int, repeat: Repeat, shrinkage: Shrinkage) -> Bool {
+  (step, millimetre) = (repeat.units * (10_000 - shrinkage.units), 1_000_000_000)
+  var rest = distance.abs() * millimetre
+  while rest >= millimetre { rest -= step }
+  rest > -millimetre
 }
