@@ -1,5 +1,6 @@
 // Whether a seam's points land on the same part of the repeat. This judges a finished layout, and
 // takes nothing on trust from the code that arranged it.
+import ./cloth { Repeat, Shrinkage }
 import ./cuts { Side, Spot, has_side }
 import ./geometry { Point }
 import ./layout { Layout, Placed }
@@ -112,14 +113,23 @@ pub fn jump_at(layout: Layout, seam: Seam, join: Join) -> Point {
   }
 }
 
-// The rule, as the brief gives it: the two points are a whole number of repeats apart.
+// The rule: the two points are a whole number of repeats apart, to less than a millimetre.
 pub spec fn lands_on_same_part(layout: Layout, seam: Seam, join: Join) -> Bool {
   first = place_in_plaid(layout.placed[join.first.position].spot, seam.first.at, join.first.side)
   second =
     place_in_plaid(layout.placed[join.second.position].spot, seam.second.at, join.second.side)
-  repeat = layout.cloth.repeat()
-  (seam.stripes == :long or (first.along - second.along) % repeat.along == 0)
-    and (seam.stripes == :cross or (first.across - second.across) % repeat.across == 0)
+  bolt = layout.cloth
+  along = is_whole_repeats(first.along - second.along, bolt.repeat_along, bolt.shrinkage_along)
+  across = is_whole_repeats(first.across - second.across, bolt.repeat_across, bolt.shrinkage_across)
+  (seam.stripes == :long or along) and (seam.stripes == :cross or across)
+}
+
+// This works from the cloth's own fields, in billionths of a millimetre, so that it would notice any
+// rounding of the repeat.
+spec fn is_whole_repeats(distance: Int, repeat: Repeat, shrinkage: Shrinkage) -> Bool {
+  (millimetre, step) = (1_000_000_000, repeat.units * (10_000 - shrinkage.units))
+  rest = (distance * millimetre).floor_mod(step)
+  rest < millimetre or step - rest < millimetre
 }
 
 // A seam is `unjoined` if it needs a right side, and neither of its pieces has one. Every verdict

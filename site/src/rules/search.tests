@@ -1,4 +1,5 @@
-import ./helpers { at, gap_between, pattern_of, plaid, polygon, rectangle, seam }
+import ./cloth { Millimetres, Percent }
+import ./helpers { at, gap_between, is_on_stripes, pattern_of, plaid, polygon, rectangle, seam }
 import ./moves
 import ./pattern { Seam, Stripes }
 import ./piece { Cutting, Piece }
@@ -75,13 +76,46 @@ test "after any drags, the layout can be cut, its seams match, and pins hold" (
   is_one_way: Bool,
   drags: [Drag; 3],
 ) {
-  var layout = lay_out(plaid(is_one_way: is_one_way), chain_of(panels))
+  expect_drags_hold(plaid(is_one_way: is_one_way), panels, drags)
+}
+
+// Repeats in half millimetres put stripes midway between two places. Up to 30 cm, any copy can
+// still reach its stripes.
+type Halves = Int where 20 <= it <= 600
+type Hundredths = Int where 0 <= it <= 3000
+type Way { repeat: Halves, shrinkage: Hundredths? }
+
+test "drags keep to the true stripes, when the repeat isn't whole millimetres" (
+  along: Way,
+  across: Way,
+  panels: [Panel; 3],
+  drags: [Drag; 6],
+) {
+  cloth = Cloth {
+    width: 1000,
+    repeat_along: Millimetres.units(along.repeat * 50_000),
+    repeat_across: Millimetres.units(across.repeat * 50_000),
+    shrinkage_along: Percent.units(along.shrinkage else 0),
+    shrinkage_across: Percent.units(across.shrinkage else 0),
+  }
+
+  expect_drags_hold(cloth, panels, drags)
+}
+
+fn expect_matched(layout: Layout) {
+  expect matching.flag_count(layout) == 0
+  expect layout.pattern.seams.all(it => is_on_stripes(layout, it))
+}
+
+fn expect_drags_hold(cloth: Cloth, panels: [Panel], drags: [Drag]) {
+  var layout = lay_out(cloth, chain_of(panels))
+  expect_matched(layout)
   for drag in drags {
     position = Int(drag.cut) % layout.placed.size
     wish = Spot { at: at(drag.across % 600, drag.along % 1500), is_turned: drag.is_turned }
     moved = moves.put_down(layout, position, wish)
     expect_can_be_cut(moved)
-    expect matching.flag_count(moved) == 0
+    expect_matched(moved)
     for i, it in layout.placed {
       expect i == position or not it.is_pinned or moved.placed[i] == it
     }
@@ -91,5 +125,6 @@ test "after any drags, the layout can be cut, its seams match, and pins hold" (
 
   tightened = tighten(layout, 1, effort: :quick)
   expect_can_be_cut(tightened)
+  expect_matched(tightened)
   expect tightened.placed.filter(it => it.is_pinned) == layout.placed.filter(it => it.is_pinned)
 }
