@@ -28,8 +28,13 @@ It opens on a sample gown. **New** starts a blank costume.
   nearer selvage as the width.
 - **Cloth that isn't one-way is taken to look the same upside down.** A turned piece then meets the
   stripes in the opposite order, so "the same part of the repeat" is judged with each piece held upright.
-- **A seam matches both ways,** unless it's set to cross stripes or long stripes only. There's no
-  tolerance, so a millimetre is flagged. If two seams can't both match, the earlier one does.
+- **A seam matches both ways,** unless it's set to cross stripes or long stripes only. Pieces and their
+  places are in whole millimetres, so a seam is matched when its points are less than 1 mm from the same
+  part of the true repeat, for every copy and side, in each direction that it matches. At 1 mm or more
+  it's flagged, with the distance. If two seams can't both match, the earlier one does.
+- **Rounding alone never flags a seam whose pieces are free to move onto their stripes.** The layout,
+  dragging, the arrow keys, the plaid that's drawn, the swatches and the cut list all go by the true
+  repeat, however far down the cloth a piece lies.
 - **The repeat is the one that you typed,** kept to the nearest 0.00001 mm. That's exact for any whole
   number of millimetres, any sixteenth or thirty-second of an inch, and inches to four decimals.
   Switching units, reloading, saving and opening never change it. It's shown exactly in centimetres, and
@@ -41,6 +46,9 @@ It opens on a sample gown. **New** starts a blank costume.
   repeats for each costume, and one more, to find the first stripe in. It's rounded up to 10 cm or an
   eighth of a yard. All the costumes are one size, and they aren't nested into each other. There's no
   bias cutting.
+- **A costume that was saved when repeats were whole millimetres** opens with the repeat that was saved,
+  so enter one in inches again. From a file, its pieces move onto the true stripes. In the browser they
+  stay put, and a seam that's off is flagged until a piece is moved or **Find a shorter layout** is pressed.
 - **A costume can have** 24 pieces, 80 shapes to cut and 60 seams.
 
 ## The rules that it keeps
@@ -48,8 +56,8 @@ It opens on a sample gown. **New** starts a blank costume.
 These are proved, in site/src/rules, for every call that returns:
 
 - **Paired points land on the same part of the repeat, or the seam is flagged.** A seam is called
-  matched only if that's so for every copy of its pieces, left and right. One that's called off really
-  is off (matching.stet).
+  matched only if they're less than 1 mm from it on the true repeat, for every copy of its pieces, left
+  and right. One that's called off really is 1 mm or more off (matching.stet).
 - **Each piece is cut exactly as many times as required,** with a left and a right for each pair, and
   the right's points are the mirror image of the left's (cuts.stet, layout.stet).
 - **On one-way cloth, no piece is ever turned upside down** (layout.stet). On any cloth, the type has
@@ -59,12 +67,14 @@ These are proved, in site/src/rules, for every call that returns:
 - **The order is never short.** After a repeat is lost at the start and the rest has shrunk, every
   costume has the length of the layout. Nor could it do with a repeat less, or with a tenth of a metre
   or an eighth of a yard less. No length is given while a piece overhangs a selvage (purchase.stet).
-  That the cloth has the repeat and shrinkage that were typed is only tested.
 
 These are only tested:
 
 - Pieces and their seam allowances don't overlap, pinned pieces stay put, and partners follow onto
-  their stripes. Generated patterns and drags are checked against a slow, exact measure of the gaps.
+  their stripes, with no flag from rounding. Generated cloths, patterns and drags are checked against
+  slow, exact measures of the gaps and the seams.
+- A typed repeat and shrinkage are kept, and older costumes open. Generated ones are typed into the page,
+  and its order is checked in both units.
 - Curves, the changes to a pattern, units, prices, files and undo.
 - All that the page shows. Page tests read back its figures, flags, outlines and cut list.
 
@@ -75,8 +85,9 @@ own cloth's repeat.
 
 ## The code
 
-- site/src/rules has the types and plain functions. The search (search, packer, freedom and silhouette)
-  only proposes spots. layout.stet decides what's allowed, and matching.stet judges the result.
+- site/src/rules has the types and plain functions. The search (search, packer, freedom, alignment
+  and silhouette) only proposes spots. layout.stet decides what's allowed, and matching.stet judges the
+  result.
 - The other files in site/src hold the state, and site/src/views draws it.
 
 It uses Stet's look, tabs, menus, dialog, toasts, tooltips, shortcuts, uploads, icons, undo, zoomable and

@@ -87,14 +87,32 @@ fn from_the_end(tab: BrowserTab) -> Set<Text> {
   Set.of(tab.texts(css("tbody td:nth-last-child(2)")))
 }
 
-test "a partner far down the cloth is on the true stripe" {
+// The stripes are 6.79 cm apart, and the panels can only go end to end.
+fn open_two_panels() -> BrowserTab {
   tops = Seam { ..seam(1, at(0, 0), 2, at(0, 0)), stripes: :cross }
   tab = open_with([rectangle(800, 2000), rectangle(800, 2000)], seams: [tops])
   enter(tab, "Costumes", "1")
   enter_along(tab, "7", "3")
+  tab
+}
+
+test "a partner far down the cloth is on the true stripe" {
+  tab = open_two_panels()
   expect from_the_end(tab) == Set.of(["0 cm", "203.7 cm"]) and verdicts(tab) == ["Matched"]
   expect figure(tab, "per-costume")[1] == "60 repeats, before shrinking"
   expect figure(tab, "to-buy")[0] == "4.3 m"
+}
+
+test "the plaid, the guides and the arrow keys go by the true repeat" {
+  tab = open_two_panels()
+  expect tab.attribute(css("#plaid-on-table"), "width") == "67.9"
+  expect tab.attribute(css("#plaid-upright"), "height") == "67.9"
+  tab.press_in(css(".cut:nth-of-type(1)"), "p")
+  expect (tab.attribute(css(".guide.cross"), "d") else "").contains("M2037,-750V750M2105,-750V750")
+
+  // Forty repeats are 271.6 cm.
+  for _ in 0..10 { tab.press_in(css(".cut:nth-of-type(2)"), "right") }
+  expect from_the_end(tab) == Set.of(["0 cm", "271.6 cm"]) and verdicts(tab) == ["Matched"]
 }
 
 // A piece on the fold, whose top right corner meets its own mirror image.

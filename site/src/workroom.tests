@@ -31,5 +31,5 @@ test "a long search is dropped if its edit has been undone" {
   tab = open_after_edit()
   tab.click("Undo")
   wait(1s)
-  expect tab.value("Usable width") == "150" and layout_metres(tab) == 2.525
+  expect tab.value("Usable width") == "150" and layout_metres(tab) == 2.526
 }

@@ -1,7 +1,6 @@
 // The cloth, as it comes off the bolt and as it is once it has been shrunk.
 import json { Json }
 import ./exact { Exact }
-import ./geometry { Point }
 
 pub const min_width = 300
 pub const max_width = 3200
@@ -65,21 +64,15 @@ pub ClothV1 is Json
 pub fn share_left(shrinkage: Shrinkage) -> Int { 10_000 - shrinkage.units }
 
 // This never rounds, since an Exact has four more places than a Repeat.
-pub fn shrunk(repeat: Repeat, shrinkage: Shrinkage) -> Exact {
+fn shrunk(repeat: Repeat, shrinkage: Shrinkage) -> Exact {
   Exact.units(repeat.units * share_left(shrinkage))
 }
 
 pub fn unshrunk(repeat: Repeat) -> Exact { shrunk(repeat, 0) }
 
+// The cloth is shrunk before it's cut, and its plaid shrinks with it. So a layout uses these two.
 pub fn Cloth.true_along(self) -> Exact { shrunk(@repeat_along, @shrinkage_along) }
 pub fn Cloth.true_across(self) -> Exact { shrunk(@repeat_across, @shrinkage_across) }
-
-// The cloth is shrunk before it's cut, and its plaid shrinks with it. So a layout uses these two.
-pub fn Cloth.repeat(self) -> Point {
-  claim result.across > 0 and result.along > 0
-
-  Point { across: @true_across().to_int(:floor), along: @true_along().to_int(:floor) }
-}
 
 // How far each selvage is from the fold, which runs down the middle of the cloth. Rounding down is
 // the safe way, since a layout never counts on cloth that isn't there.
@@ -99,5 +92,5 @@ test "the width and the repeat shrink, each by its own rate" {
   }
 
   expect cloth.true_along() == 116.4 and cloth.true_across() == 98
-  expect cloth.repeat() == Point { across: 98, along: 116 } and cloth.half_width() == 735
+  expect cloth.half_width() == 735
 }

@@ -1,3 +1,4 @@
+import ./cloth { Cloth }
 import ./helpers { at, laid_at, pattern_of, plaid, rectangle, seam, spot }
 
 // The first panel is sewn to the second, and the second to the third.
@@ -38,4 +39,12 @@ test "a cut that's too wide to reach its stripe stays on the cloth, and its seam
   pattern = pattern_of(pieces, seams: [seam(1, at(100, 0), 2, at(0, 0))])
   moved = slide(laid_at(plaid(), pattern, [spot(0, 10), spot(-485, 310)]), 1, spot(0, 310))
   expect moved.placed[1].spot == spot(-480, 310) and matching.flag_count(moved) == 1
+}
+
+test "a cut that's under a millimetre from its stripe stays there, even by the cut end" {
+  cloth = Cloth { ..plaid(), repeat_along: 100.7 }
+  pattern =
+    pattern_of([rectangle(100, 200), rectangle(100, 200)], seams: [seam(1, at(0, 0), 2, at(0, 0))])
+  layout = laid_at(cloth, pattern, [spot(0, 213), spot(160, 11)])
+  expect spots_of(slide(layout, 0, spot(0, 213))) == spots_of(layout)
 }

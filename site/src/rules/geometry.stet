@@ -1,5 +1,5 @@
-// Points and outlines. Every length in this program is a whole number of millimetres, so that
-// "on the same stripe" can be exact.
+// Points and outlines. Pieces and their places are in whole millimetres. Only the repeat, and
+// what's counted in repeats, is finer (exact.stet).
 
 // `along` runs with the grain, from the top of a garment toward its hem. `across` runs from selvage
 // to selvage.

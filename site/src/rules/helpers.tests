@@ -69,8 +69,8 @@ fn distance_from(edge: geometry.Edge, point: Point) -> F64 {
   (F64(reach.across) - share * x).hypot(F64(reach.along) - share * y)
 }
 
-// Whether every copy and side of a seam is under a millimetre from the same part of the repeat. This
-// is the slow and plain way, which goes by the cloth's own fields.
+// Whether every copy and side of a seam is under a millimetre from the same part of the repeat.
+// This is the slow and plain way, which goes by the cloth's own fields.
 pub fn is_on_stripes(layout: Layout, joined: Seam) -> Bool {
   cloth = layout.cloth
   for (first, first_side) in places_of(layout, joined.first) {
@@ -90,7 +90,8 @@ pub fn is_on_stripes(layout: Layout, joined: Seam) -> Bool {
 
 fn places_of(layout: Layout, notch: Notch) -> List<(Point, Side)> {
   layout.placed.filter(it => it.cut.piece == notch.piece).flat_map(it => {
-    it.cut.sides().map(side => (cuts.turned_if(it.spot.locate(notch.at, side), it.spot.is_turned), side))
+    it.cut.sides()
+      .map(side => (cuts.turned_if(it.spot.locate(notch.at, side), it.spot.is_turned), side))
   })
 }
 

@@ -2,6 +2,7 @@
 // takes nothing on trust from the code that arranged it.
 import ./cloth { Repeat, Shrinkage }
 import ./cuts { Side, Spot, has_side }
+import ./exact { Exact, millimetre }
 import ./geometry { Point }
 import ./layout { Layout, Placed }
 import ./pattern { Notch, Seam }
@@ -91,25 +92,36 @@ pub fn places(layout: Layout, seam: Seam, join: Join) -> (Point, Point) {
   )
 }
 
-// How far a distance is from a whole number of repeats.
-fn step_between(distance: Int, repeat: Int) -> Int {
+// How far a distance is from a whole number of repeats. Under a millimetre counts as no distance,
+// since that's as near as a cut can be placed.
+fn step_between(distance: Int, repeat: Exact) -> Exact {
   require repeat > 0
-  claim (result == 0) == (distance % repeat == 0)
-  claim 0 <= 2 * result <= repeat
+  claim 0 <= 2 * result.units <= repeat.units
 
-  rest = distance.floor_mod(repeat)
-  min(rest, repeat - rest)
+  rest = exact.remainder(Exact(distance), repeat)
+  step = min(rest, repeat - rest)
+  if step < 1 { 0 } else { step }
 }
 
+pub data Jump { across: Exact, along: Exact }
+
 // How far the stripes jump at a join, in the directions that the seam cares about.
-pub fn jump_at(layout: Layout, seam: Seam, join: Join) -> Point {
+pub fn jump_at(layout: Layout, seam: Seam, join: Join) -> Jump {
   claim (result.across == 0 and result.along == 0) == lands_on_same_part(layout, seam, join)
 
   (first, second) = places(layout, seam, join)
-  (apart, repeat) = (first.minus(second), layout.cloth.repeat())
-  Point {
-    across: if seam.stripes.matches_across { step_between(apart.across, repeat.across) } else { 0 },
-    along: if seam.stripes.matches_along { step_between(apart.along, repeat.along) } else { 0 },
+  (apart, bolt) = (first.minus(second), layout.cloth)
+  Jump {
+    across: if seam.stripes.matches_across {
+      step_between(apart.across, bolt.true_across())
+    } else {
+      0
+    },
+    along: if seam.stripes.matches_along {
+      step_between(apart.along, bolt.true_along())
+    } else {
+      0
+    },
   }
 }
 
@@ -124,10 +136,10 @@ pub spec fn lands_on_same_part(layout: Layout, seam: Seam, join: Join) -> Bool {
   (seam.stripes == :long or along) and (seam.stripes == :cross or across)
 }
 
-// This works from the cloth's own fields, in billionths of a millimetre, so that it would notice any
-// rounding of the repeat.
+// This works from the cloth's own fields, in billionths of a millimetre, so that it would notice
+// any rounding of the repeat.
 spec fn is_whole_repeats(distance: Int, repeat: Repeat, shrinkage: Shrinkage) -> Bool {
-  (millimetre, step) = (1_000_000_000, repeat.units * (10_000 - shrinkage.units))
+  step = repeat.units * (10_000 - shrinkage.units)
   rest = (distance * millimetre).floor_mod(step)
   rest < millimetre or step - rest < millimetre
 }
@@ -148,7 +160,7 @@ pub fn verdict(layout: Layout, seam: Seam) -> Verdict {
 
   all = joins(layout.placed, seam)
   for join in all {
-    if jump_at(layout, seam, join) != Point { across: 0, along: 0 } { return :off(join) }
+    if jump_at(layout, seam, join) != Jump { across: 0, along: 0 } { return :off(join) }
   }
 
   :matched(all.first() else return :unjoined)

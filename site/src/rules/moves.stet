@@ -27,8 +27,10 @@ pub fn nudge(layout: Layout, position: Size, direction: Point, distance: Int) ->
   spot = layout.placed[position].spot
   left = freedom.among_pins(layout, position)
   shift = Point {
-    across: direction.across * max(distance, left.stops_across(position, spot.is_turned).step),
-    along: direction.along * max(distance, left.stops_along(position, spot.is_turned).step),
+    across: direction.across
+      * max(distance, left.stops_across(position, spot.is_turned).step.to_int(:half_up)),
+    along: direction.along
+      * max(distance, left.stops_along(position, spot.is_turned).step.to_int(:half_up)),
   }
 
   put_down(layout, position, Spot { ..spot, at: spot.at.plus(shift) })

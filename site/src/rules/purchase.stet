@@ -1,6 +1,6 @@
 // How much cloth to buy.
 import ./cloth
-import ./exact { Exact, count_to_cover }
+import ./exact { Exact, count_to_cover, millimetre }
 import ./layout { Layout }
 import ./units { Units }
 
@@ -38,8 +38,6 @@ pub fn purchase(layout: Layout, costumes: Costumes, units: Units) -> Purchase? {
 
 // The claims work from the cloth's own fields, in billionths of a millimetre, so that they'd notice
 // any rounding on the way to the order.
-const millimetre = 1_000_000_000
-
 spec fn typed_repeat(layout: Layout) -> Int { layout.cloth.repeat_along.units * 10_000 }
 spec fn ordered(parts: Int, units: Units) -> Int { parts * units.part_size * (millimetre / 10) }
 

@@ -47,9 +47,9 @@ pub fn mens_chorus() -> Project {
 // A long search found these spots. They're written out so that a first visit needn't wait for one.
 fn gown_layout() -> Layout {
   spots = [
-    (0, 2200, true), (-244, 2510, true), (245, 2510, true), (-20, 1680, true), (20, 1680, true),
-    (0, 1035, true), (-720, 50, false), (720, 50, false), (-380, 2120, true), (380, 2120, true),
-    (443, 2055, true),
+    (0, 2201, true), (-244, 2511, true), (246, 2511, true), (-20, 1680, true), (20, 1680, true),
+    (0, 1035, true), (-720, 52, false), (720, 52, false), (-380, 2121, true), (380, 2121, true),
+    (443, 2056, true),
   ]
   gown = sample_patterns.gown()
   var placed = List<Placed>()

@@ -1,33 +1,102 @@
-// Evenly spaced positions, one of which is `through`. With a step of 1, that's anywhere.
-pub data Stops { through: Int, step: Int } where step > 0
+// The whole millimetres at which a cut is on evenly spaced stripes.
+import ./exact { Exact, millimetre, remainder }
+
+// The cut's partners are at whole millimetres too, so they disagree a little about where a stripe
+// is. They put one between `through` and `spread` past it, and a stop is under a millimetre from
+// all that they say. As they're under a millimetre apart themselves, every stripe has a stop.
+pub data Stops { through: Exact, spread: Exact = 0, step: Exact }
+  where 0 <= spread < 1 and step >= 1
 
 pub const anywhere = Stops { through: 0, step: 1 }
 
-pub fn Stops.has(self, position: Int) -> Bool { (position - @through).floor_mod(@step) == 0 }
+// How far a position is past the stripe that it's on, or else short of the next, which is negative.
+fn Stops.error_at(self, position: Int) -> Exact {
+  rest = remainder(Exact(position) - @through, @step)
+  if rest < 1 { rest } else { rest - @step }
+}
 
+fn Stops.allows(self, error: Exact) -> Bool { error > @spread - 1 }
+
+pub fn Stops.has(self, position: Int) -> Bool { @allows(@error_at(position)) }
+
+// The stops that are left once a partner has taken this one.
+pub fn Stops.agreeing_with(self, position: Int) -> Stops {
+  require @has(position)
+
+  off = @error_at(position)
+  if off < 0 {
+    Stops { ..self, through: @through + off, spread: @spread - off }
+  } else {
+    Stops { ..self, spread: max(@spread, off) }
+  }
+}
+
+pub fn Stops.shifted(self, distance: Int) -> Stops {
+  Stops { ..self, through: @through + Exact(distance) }
+}
+
+pub fn Stops.reversed(self) -> Stops { Stops { ..self, through: -@through - @spread } }
+
+// The best stop on the stripe that's this far on from a position.
+fn Stops.best_stop(self, position: Int, distance: Exact) -> Int {
+  position + (distance.units + @spread.units / 2 + millimetre / 2).floor_div(millimetre)
+}
+
+// A position that's a stop stays as it is. Any other goes to the best stop on the next stripe.
 pub fn Stops.at_or_after(self, position: Int) -> Int {
-  claim @has(result) and position <= result < position + @step
+  claim @has(result) and position <= result and (result - position - 1) * millimetre < @step.units
 
-  position + (@through - position).floor_mod(@step)
+  error = @error_at(position)
+  if @allows(error) { position } else { @best_stop(position, -error) }
 }
 
 pub fn Stops.at_or_before(self, position: Int) -> Int {
-  claim @has(result) and position - @step < result <= position
+  claim @has(result) and result <= position and (position - result - 1) * millimetre < @step.units
 
-  position - (position - @through).floor_mod(@step)
+  error = @error_at(position)
+  if @allows(error) { position } else { @best_stop(position, -error - @step) }
 }
 
-pub fn Stops.nearest(self, position: Int) -> Int { @at_or_before(position + @step / 2) }
+// It's none if there's no stop from `low` to `high`.
+pub fn Stops.nearest(self, position: Int, low: Int, high: Int) -> Int? {
+  near = position.clamp(low, high)
+  around = [min(@at_or_after(near), high), max(@at_or_before(near), low)]
+  around.filter(it => @has(it)).min_by(it => (it - near).abs())
+}
 
-// Both ends are included.
+// One stop on each stripe. Both ends are included.
 pub fn Stops.between(self, low: Int, high: Int) -> List<Int> {
   first = @at_or_after(low)
-  count = max(0, (high - first).floor_div(@step) + 1)
-  List.filled_by(count, i => first + i * @step)
+  if first > high { return [] }
+  var found: List<Int> = [first], distance = -@error_at(first)
+  loop {
+    distance += @step
+    next = @best_stop(first, distance)
+    if next > high { return found }
+    found.push(next)
+  }
 }
 
 test "stops run both ways from the one that's given" {
   stops = Stops { through: 230, step: 100 }
   expect stops.between(-170, 130) == [-170, -70, 30, 130] and stops.between(31, 129).is_empty()
-  expect stops.nearest(79) == 30 and stops.nearest(81) == 130
+  expect stops.nearest(79, 0, 999) == 30 and stops.nearest(81, 0, 999) == 130
+}
+
+test "each stop is rounded by itself, so the error doesn't add up" {
+  stops = Stops { through: 0, step: 67.9 }
+  expect stops.between(-70, 350) == [-68, 0, 68, 136, 204, 272, 340]
+    and stops.nearest(2010, 0, 9999) == 2037
+}
+
+test "a stripe's other millimetre will do, if the best one is out of reach" {
+  stops = Stops { through: 0, step: 67.9 }
+  expect stops.nearest(0, 1, 67) == 67 and stops.nearest(0, 1, 66) is none
+}
+
+test "a partner that's half a millimetre past a stripe rules out half a millimetre short of it" {
+  stops = Stops { through: 0, step: 12.5 }
+  expect stops.has(37) and stops.has(38)
+  expect not stops.agreeing_with(13).has(37) and stops.agreeing_with(13).has(38)
+  expect stops.agreeing_with(13).reversed().nearest(-37, -99, 0) == -38
 }

@@ -2,13 +2,16 @@
 // be. If A is tied to B, and B to C, it knows the gap from A to C.
 
 // Things in one group move together, and each has a fixed offset within it.
-data Knot { group: Int, offset: Int }
+pub data Knot { group: Size, offset: Int }
 
 pub type Ties { knots: List<Knot> }
 
 pub fn Ties.new(count: Size) -> Ties {
   Ties { knots: List.filled_by(count, group => Knot { group, offset: 0 }) }
 }
+
+pub fn Ties.count(self) -> Size { @knots.size }
+pub fn Ties.knot(self, thing: Size) -> Knot { @knots[thing] }
 
 // How far `to` has to be past `from`, or none if nothing ties them.
 pub fn Ties.gap(self, from: Size, to: Size) -> Int? {

@@ -17,15 +17,18 @@ const thirty_second: Millimetres = 0.79375
 type Centimetres = Decimal(6)
 
 // A length in centimetres, or in inches to the nearest sixteenth, without the unit.
-pub fn Units.number(self, length: Int) -> Text {
-  if length < 0 { return "-{@number(-length)}" }
+pub fn Units.number(self, length: Int) -> Text { @rounded_number(F64(length)) }
+
+fn Units.rounded_number(self, length: F64) -> Text {
+  if length < 0.0 { return "-{@rounded_number(-length)}" }
   match self {
-    :metric => tenths(length)
-    :imperial => fraction(geometry.rounded(F64(length) * 16.0 / inch), 16)
+    :metric => tenths(geometry.rounded(length))
+    :imperial => fraction(geometry.rounded(length * 16.0 / inch), 16)
   }
 }
 
 pub fn Units.short_text(self, length: Int) -> Text { "{@number(length)} {@short}" }
+pub fn Units.jump_text(self, jump: Exact) -> Text { "{@rounded_number(F64(jump))} {@short}" }
 
 // A repeat is exact in centimetres. In inches it's a fraction if that's exact, and otherwise has up
 // to four decimals.

@@ -6,7 +6,7 @@ import ./drawing { Frame }
 // The table has room past the end of the layout, to move cuts into.
 pub fn frame_for(layout: Layout) -> Frame {
   half = layout.cloth.half_width()
-  length = max(layout.length() + layout.cloth.repeat().along + 350, 9 * half / 2)
+  length = max(layout.length() + layout.cloth.true_along().to_int(:floor) + 350, 9 * half / 2)
   margin = length / 28
   Frame {
     x: -margin / 2,

@@ -8,7 +8,7 @@ pub view Masthead() {
   <header class="masthead">
     <svg
       class="mark"
-      viewBox="0 0 {workroom.cloth.repeat().across} {workroom.cloth.repeat().along}"
+      viewBox="0 0 {workroom.cloth.true_across()} {workroom.cloth.true_along()}"
       preserveAspectRatio="none"
       aria-hidden="true"
     >

@@ -12,7 +12,7 @@ test "the sheet shows each step from the layout to the order" {
 
   // A repeat of 16 cm shrinks to 15.52 cm.
   expect tab.texts(css(".sums dd"))
-    == ["2.525 m", "2.639 m", "2.72 m", "65.28 m", "65.44 m", "65.5 m", "4,454.00"]
+    == ["2.526 m", "2.639 m", "2.72 m", "65.28 m", "65.44 m", "65.5 m", "4,454.00"]
   expect tab.count(css(".diagram .cut")) == 11 and tab.count(css(".sheet .alert")) == 0
 }
 

@@ -5,25 +5,16 @@ import ../workroom
 // "url(#plaid-on-table)" has the grain running to the right, and "url(#plaid-upright)" has it
 // running down. Both have the middle of a main stripe on each axis.
 pub view PlaidFills() {
-  live repeat = workroom.cloth.repeat()
+  live along = F64(workroom.cloth.true_along())
+  live across = F64(workroom.cloth.true_across())
   live tartan = workroom.current.tartan
 
   <svg class="fills" aria-hidden="true">
-    <pattern
-      id="plaid-on-table"
-      patternUnits="userSpaceOnUse"
-      width={@repeat.along}
-      height={@repeat.across}
-    >
-      <Weave tartan={@tartan} width={F64(@repeat.along)} height={F64(@repeat.across)}/>
+    <pattern id="plaid-on-table" patternUnits="userSpaceOnUse" width={@along} height={@across}>
+      <Weave tartan={@tartan} width={@along} height={@across}/>
     </pattern>
-    <pattern
-      id="plaid-upright"
-      patternUnits="userSpaceOnUse"
-      width={@repeat.across}
-      height={@repeat.along}
-    >
-      <Weave tartan={@tartan} width={F64(@repeat.across)} height={F64(@repeat.along)}/>
+    <pattern id="plaid-upright" patternUnits="userSpaceOnUse" width={@across} height={@along}>
+      <Weave tartan={@tartan} width={@across} height={@along}/>
     </pattern>
   </svg>
 }

@@ -35,8 +35,8 @@ pub view SeamCards(layout: Layout, selected: Size? = none) {
 // The cloth round each of the two points, as it's cut in this layout, with the points together in
 // the middle. The join slants if the seam matches both ways, so that a jump in either would show.
 pub view Swatch(layout: Layout, seam: Seam) {
-  repeat = layout.cloth.repeat()
-  reach = max(60, 2 * max(repeat.across, repeat.along) / 3)
+  repeat = max(layout.cloth.true_across(), layout.cloth.true_along())
+  reach = max(60, 2 * repeat.to_int(:floor) / 3)
   stitches = stitch_direction(seam.stripes, 2 * reach)
 
   <svg

@@ -1,4 +1,5 @@
 // What the table shows of the seams: their points, and the stripes that hold the selected cut.
+import ../rules/exact { Exact }
 import ../rules/geometry { Point }
 import ../rules/layout { Layout }
 import ../rules/matching { Join }
@@ -68,15 +69,17 @@ fn points_of(layout: Layout, seam: Seam, joins: [Join]) -> List<Point> {
 
 // Lines along every stripe that's the same as the one under the selected cut's first paired point.
 pub view StripeGuides(layout: Layout, selected: Size, frame: Frame) {
-  (repeat, half) = (layout.cloth.repeat(), layout.cloth.half_width())
+  (cloth, half) = (layout.cloth, layout.cloth.half_width())
   end = frame.x + frame.width
 
   if first_ends(layout, selected, seam => seam.stripes.matches_along) is some((from, to)) {
-    lines = stripes(from.along, to.along, repeat.along, 0, end).map(x => "M{x},{-half}V{half}")
+    lines =
+      stripes(from.along, to.along, cloth.true_along(), 0, end).map(x => "M{x},{-half}V{half}")
     <path class="guide cross" d={lines.join("")}/>
   }
   if first_ends(layout, selected, seam => seam.stripes.matches_across) is some((from, to)) {
-    lines = stripes(from.across, to.across, repeat.across, -half, half).map(y => "M0,{-y}H{end}")
+    lines =
+      stripes(from.across, to.across, cloth.true_across(), -half, half).map(y => "M0,{-y}H{end}")
     <path class="guide long" d={lines.join("")}/>
   }
 }
@@ -92,8 +95,8 @@ fn first_ends(layout: Layout, cut: Size, is_wanted: fn(Seam) -> Bool) -> (Point,
 }
 
 // A partner that's turned the other way is on the stripe's twin, so both ends get their lines.
-fn stripes(first: Int, second: Int, repeat: Int, low: Int, high: Int) -> List<Int> {
-  stops = Stops { through: first, step: repeat }
+fn stripes(first: Int, second: Int, repeat: Exact, low: Int, high: Int) -> List<Int> {
+  stops = Stops { through: Exact(first), step: repeat }
   if stops.has(second) { return stops.between(low, high) }
-  stops.between(low, high) + Stops { through: second, step: repeat }.between(low, high)
+  stops.between(low, high) + Stops { through: Exact(second), step: repeat }.between(low, high)
 }

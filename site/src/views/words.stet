@@ -26,8 +26,8 @@ pub fn verdict(layout: Layout, seam: Seam, units: Units) -> Text {
     :off(join) => {
       jump = matching.jump_at(layout, seam, join)
       var ways = List<Text>()
-      if jump.along > 0 { ways.push("{units.short_text(jump.along)} along") }
-      if jump.across > 0 { ways.push("{units.short_text(jump.across)} across") }
+      if jump.along > 0 { ways.push("{units.jump_text(jump.along)} along") }
+      if jump.across > 0 { ways.push("{units.jump_text(jump.across)} across") }
       "Off by {ways.join(" and ")}"
     }
   }
