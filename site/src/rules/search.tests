@@ -76,7 +76,7 @@ test "after any drags, the layout can be cut, its seams match, and pins hold" (
   is_one_way: Bool,
   drags: [Drag; 3],
 ) {
-  expect_drags_hold(plaid(is_one_way: is_one_way), panels, drags)
+  expect_drags_hold(plaid(is_one_way: is_one_way), chain_of(panels), drags)
 }
 
 // Repeats in half millimetres put stripes midway between two places. Up to 30 cm, any copy can
@@ -91,15 +91,40 @@ test "drags keep to the true stripes, when the repeat isn't whole millimetres" (
   panels: [Panel; 3],
   drags: [Drag; 6],
 ) {
-  cloth = Cloth {
+  expect_drags_hold(cloth_of(along, across), chain_of(panels), drags)
+}
+
+// The last seam closes a loop, and asks for a shift of whole repeats, as nearly as it can be drawn.
+test "a loop of seams isn't flagged for being drawn in whole millimetres" (
+  along: Way,
+  across: Way,
+  panels: [Panel; 3],
+  is_short_loop: Bool,
+  drags: [Drag; 3],
+) {
+  cloth = cloth_of(along, across)
+  panel_count = if is_short_loop { 2 } else { 3 }
+  var pattern = chain_of(panels)
+  links = pattern.seams[..panel_count - 1]
+  stripes: Stripes = if links.all(it => it.stripes == :both) { :both } else { :cross }
+  if links.any(it => it.stripes == :long) { return }
+  gap = at(
+    links.sum(it => it.first.at.across - it.second.at.across),
+    links.sum(it => it.first.at.along - it.second.at.along),
+  )
+  repeat = at(cloth.true_across().to_int(:half_up), cloth.true_along().to_int(:half_up))
+  pattern.seams.push(Seam { ..seam(1, gap.plus(repeat), panel_count, at(0, 0)), stripes })
+  expect_drags_hold(cloth, pattern, drags)
+}
+
+fn cloth_of(along: Way, across: Way) -> Cloth {
+  Cloth {
     width: 1000,
     repeat_along: Millimetres.units(along.repeat * 50_000),
     repeat_across: Millimetres.units(across.repeat * 50_000),
     shrinkage_along: Percent.units(along.shrinkage else 0),
     shrinkage_across: Percent.units(across.shrinkage else 0),
   }
-
-  expect_drags_hold(cloth, panels, drags)
 }
 
 fn expect_matched(layout: Layout) {
@@ -107,8 +132,8 @@ fn expect_matched(layout: Layout) {
   expect layout.pattern.seams.all(it => is_on_stripes(layout, it))
 }
 
-fn expect_drags_hold(cloth: Cloth, panels: [Panel], drags: [Drag]) {
-  var layout = lay_out(cloth, chain_of(panels))
+fn expect_drags_hold(cloth: Cloth, pattern: Pattern, drags: [Drag]) {
+  var layout = lay_out(cloth, pattern)
   expect_matched(layout)
   for drag in drags {
     position = Int(drag.cut) % layout.placed.size
@@ -127,4 +152,15 @@ fn expect_drags_hold(cloth: Cloth, panels: [Panel], drags: [Drag]) {
   expect_can_be_cut(tightened)
   expect_matched(tightened)
   expect tightened.placed.filter(it => it.is_pinned) == layout.placed.filter(it => it.is_pinned)
+}
+
+test "two seams that are half a millimetre apart on the repeat both match" {
+  cloth = Cloth { ..plaid(is_one_way: true), repeat_along: 62.5 }
+  seams = [seam(1, at(0, 0), 2, at(0, 0)), seam(1, at(0, 0), 2, at(0, 63))]
+  layout = lay_out(cloth, pattern_of([rectangle(100, 200), rectangle(100, 200)], seams: seams))
+  for along in 500..700 {
+    expect_matched(moves.put_down(moves.with_pins(layout, it => it.cut.piece == 1), 1, Spot {
+      at: at(0, along),
+    }))
+  }
 }
