@@ -34,7 +34,10 @@ It opens on a sample gown. **New** starts a blank costume.
   it's flagged, with the distance. If two seams can't both match, the earlier one does.
 - **Rounding alone never flags a seam whose pieces are free to move onto their stripes.** The layout,
   dragging, the arrow keys, the plaid that's drawn, the swatches and the cut list all go by the true
-  repeat, however far down the cloth a piece lies.
+  repeat, however far down the cloth a piece lies. In inches, the cut list is to the nearest sixteenth.
+- **Seams that make a loop may disagree by a fraction of a millimetre,** and then only some stripes suit
+  them all. A piece goes up to 8 stripes out of its way to reach one. If there's none that near, as when
+  they disagree by almost a millimetre, the later seam is flagged.
 - **The repeat is the one that you typed,** kept to the nearest 0.00001 mm. That's exact for any whole
   number of millimetres, any sixteenth or thirty-second of an inch, and inches to four decimals.
   Switching units, reloading, saving and opening never change it. It's shown exactly in centimetres, and

@@ -3,14 +3,41 @@ import ./exact { Exact }
 import ./stops { Stops }
 import ./ties { Ties }
 
+// A tie that closes a loop, and agrees with the earlier ones only to under a millimetre. Its cut
+// has to be `gap` past `partner`.
+data Loop { partner: Size, gap: Int }
+
 // `origins` has the stops for each group of tied cuts, once one of them is fixed. All of a group
 // agree to under a millimetre, and not just the cuts that meet, so that a cut between two pinned
 // partners can always match both.
-pub type Alignment { repeat: Exact, ties: Ties, origins: List<Stops?> }
+pub type Alignment {
+  repeat: Exact,
+  ties: Ties,
+  origins: List<Stops?>,
+  loops: Map<Size, List<Loop>> = Map(),
+  places: List<Int?>,
+}
 
-pub fn Alignment.new(repeat: Exact, take ties: Ties) -> Alignment {
-  origins = List.filled_by<Stops?>(ties.count(), _ => none)
-  Alignment { repeat, ties, origins }
+pub fn Alignment.new(repeat: Exact, count: Size) -> Alignment {
+  Alignment {
+    repeat,
+    ties: Ties(count),
+    origins: List.filled_by<Stops?>(count, _ => none),
+    places: List.filled_by<Int?>(count, _ => none),
+  }
+}
+
+fn Alignment.stripes_through(self, place: Int) -> Stops {
+  Stops { through: Exact(place), step: @repeat }
+}
+
+// Cuts are all tied before any is fixed. A tie that's at odds with the earlier ones does nothing.
+pub fn Alignment.tie(edit self, from: Size, to: Size, gap: Int) {
+  earlier = @ties.gap(from, to) else return @ties.tie(from, to, gap)
+  if from != to and gap != earlier and @stripes_through(earlier).has(gap) {
+    @loops.get_or_insert(to, []).push(Loop { partner: from, gap })
+    @loops.get_or_insert(from, []).push(Loop { partner: to, gap: -gap })
+  }
 }
 
 pub fn Alignment.is_held(self, cut: Size) -> Bool { @origins[@ties.knot(cut).group] is not none }
@@ -22,12 +49,21 @@ pub fn Alignment.stops(self, cut: Size, is_turned: Bool) -> Stops {
   if is_turned { upright.reversed() } else { upright }
 }
 
+// Whether a cut that's here matches the fixed cuts round its loops, as only some stops do.
+pub fn Alignment.closes_loops(self, cut: Size, is_turned: Bool, at: Int) -> Bool {
+  loops = @loops.get(cut) else return true
+  place = if is_turned { -at } else { at }
+  loops.all(it => @stripes_through((@places[it.partner] else return true) + it.gap).has(place))
+}
+
 // Says whether the cut is on its stripes. If it isn't, its partners take no notice of it.
-pub fn Alignment.fix(edit self, cut: Size, place: Int) -> ignorable Bool {
+pub fn Alignment.fix(edit self, cut: Size, is_turned: Bool, at: Int) -> ignorable Bool {
   knot = @ties.knot(cut)
+  place = if is_turned { -at } else { at }
   origin = place - knot.offset
-  allowed = @origins[knot.group] else Stops { through: Exact(origin), step: @repeat }
+  allowed = @origins[knot.group] else @stripes_through(origin)
   if not allowed.has(origin) { return false }
   @origins[knot.group] = allowed.agreeing_with(origin)
-  true
+  @places[cut] = place
+  @closes_loops(cut, is_turned, at)
 }

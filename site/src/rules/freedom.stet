@@ -6,11 +6,14 @@ import ./exact { Exact }
 import ./geometry { Bounds, Point }
 import ./layout { Layout, Placed }
 import ./matching
+import ./pattern { Seam }
 import ./stops { Stops }
-import ./ties { Ties }
 
 // A cut that may go anywhere across the cloth is tried at steps of this size.
 const search_step: Exact = 20
+
+// A cut goes this many stripes out of its way, at most, to close a loop of seams.
+pub const loop_reach = 8
 
 // Cuts are known by their positions in the layout.
 pub type Freedom {
@@ -24,41 +27,40 @@ pub type Freedom {
 
 // This ignores where the layout's cuts are now.
 pub fn Freedom.new(layout: Layout) -> Freedom {
-  var along = Ties(layout.placed.size), across = Ties(layout.placed.size)
-  is_on_fold = layout.placed.map(it => it.cut.hand == :both)
-  first_on_fold = is_on_fold.find(true)
-  for position, it in is_on_fold {
-    if it and first_on_fold is some(first) { across.tie(first, position, 0) }
-  }
-
-  for seam in layout.pattern.seams {
-    for join in matching.joins(layout.placed, seam) {
-      (first, second) = (join.first, join.second)
-      gap = on_side(seam.first.at, first.side).minus(on_side(seam.second.at, second.side))
-      if seam.stripes.matches_along { along.tie(first.position, second.position, gap.along) }
-      if seam.stripes.matches_across { across.tie(first.position, second.position, gap.across) }
-    }
-  }
-
   origin = Spot { at: Point { across: 0, along: 0 } }
   var freedom = Freedom {
     half_width: layout.cloth.half_width(),
     is_one_way: layout.cloth.is_one_way,
-    is_on_fold,
+    is_on_fold: layout.placed.map(it => it.cut.hand == :both),
     upright_bounds: layout.placed.map(it => layout.bounds(Placed { ..it, spot: origin })),
-    along: Alignment(layout.cloth.true_along(), along),
-    across: Alignment(layout.cloth.true_across(), across),
+    along: Alignment(layout.cloth.true_along(), layout.placed.size),
+    across: Alignment(layout.cloth.true_across(), layout.placed.size),
   }
 
-  if first_on_fold is some(first) { freedom.across.fix(first, 0) }
+  var on_fold = List<Size>()
+  for position, it in layout.placed {
+    if it.cut.hand == :both { on_fold.push(position) }
+  }
+
+  for position in on_fold { freedom.across.tie(on_fold[0], position, 0) }
+  for seam in layout.pattern.seams { freedom.tie_seam(layout.placed, seam) }
+  for position in on_fold { freedom.across.fix(position, false, 0) }
   freedom
+}
+
+fn Freedom.tie_seam(edit self, placed: [Placed], seam: Seam) {
+  for join in matching.joins(placed, seam) {
+    (first, second) = (join.first, join.second)
+    gap = on_side(seam.first.at, first.side).minus(on_side(seam.second.at, second.side))
+    if seam.stripes.matches_along { @along.tie(first.position, second.position, gap.along) }
+    if seam.stripes.matches_across { @across.tie(first.position, second.position, gap.across) }
+  }
 }
 
 // Fixes a cut at a spot, and says whether that was on its stripes.
 pub fn Freedom.fix(edit self, position: Size, spot: Spot) -> ignorable Bool {
-  place = turned_if(spot.at, spot.is_turned)
-  is_on_cross_stripe = @along.fix(position, place.along)
-  is_on_long_stripe = @across.fix(position, place.across)
+  is_on_cross_stripe = @along.fix(position, spot.is_turned, spot.at.along)
+  is_on_long_stripe = @across.fix(position, spot.is_turned, spot.at.across)
   is_on_cross_stripe and is_on_long_stripe
 }
 
@@ -118,11 +120,31 @@ fn Range.nearest(self, position: Int) -> Int {
   @stops.nearest(position, @low, @high) else panic("a range has a stop")
 }
 
+// The stops on the same stripes as `best` that close the cut's loops of seams.
+fn Range.closing(self, best: [Int], closes_loops: fn(Int) -> Bool) -> List<Int> {
+  best.filter_map(stop => {
+    [stop, stop + 1, stop - 1].first_where(
+      it => @low <= it <= @high and @stops.has(it) and closes_loops(it)
+    )
+  })
+}
+
+// The nearest stop that closes the cut's loops, or just the nearest if there's none in reach.
+fn Range.nearest_closing(self, position: Int, closes_loops: fn(Int) -> Bool) -> Int {
+  nearest = @nearest(position)
+  if closes_loops(nearest) { return nearest }
+  reach = (@stops.step * loop_reach).to_int(:ceiling)
+  around = @stops.between(nearest - reach, nearest + reach)
+  @closing(around, closes_loops).min_by(it => (it - position).abs()) else nearest
+}
+
 // The places across the cloth that are worth trying, in order.
 pub fn Freedom.choices_across(self, position: Size, is_turned: Bool) -> List<Int> {
   range = @range_across(position, is_turned)
   if range.stops != stops.anywhere or range.low == range.high {
-    return range.stops.between(range.nearest(range.low), range.high)
+    best = range.stops.between(range.nearest(range.low), range.high)
+    closing = range.closing(best, it => @across.closes_loops(position, is_turned, it))
+    return if closing.is_empty() { best } else { closing }
   }
 
   steps = Stops { through: 0, step: search_step }
@@ -132,9 +154,15 @@ pub fn Freedom.choices_across(self, position: Size, is_turned: Bool) -> List<Int
 // The nearest spot to `wish` that the cut may take, whether or not another is in the way.
 pub fn Freedom.snap(self, position: Size, wish: Spot) -> Spot {
   is_turned = wish.is_turned and not @is_one_way
-  across = @range_across(position, is_turned).nearest(wish.at.across)
-  along = @range_along(position, is_turned).nearest(wish.at.along)
+  across = @range_across(position, is_turned)
+    .nearest_closing(wish.at.across, it => @across.closes_loops(position, is_turned, it))
+  along = @range_along(position, is_turned)
+    .nearest_closing(wish.at.along, it => @closes_loops_along(position, is_turned, it))
   Spot { at: Point { across, along }, is_turned }
+}
+
+pub fn Freedom.closes_loops_along(self, position: Size, is_turned: Bool, along: Int) -> Bool {
+  @along.closes_loops(position, is_turned, along)
 }
 
 // The freedom that's left to one cut by the others that are pinned.

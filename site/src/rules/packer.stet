@@ -107,6 +107,23 @@ fn last_clear(blocked: [Span], stops: Stops, from: Int) -> Int {
   along
 }
 
+// The first clear stop that closes the cut's loops of seams, or just the first if there's none in
+// reach.
+fn first_closing(blocked: [Span], stops: Stops, from: Int, closes_loops: fn(Int) -> Bool) -> Int {
+  first = first_clear(blocked, stops, from)
+  if closes_loops(first) { return first }
+  var along = first
+  for _ in 0..=freedom.loop_reach {
+    closing = [along, along + 1, along - 1].first_where(
+      it => it >= from and first_clear(blocked, stops, it) == it and closes_loops(it)
+    )
+    if closing is some(found) { return found }
+    along = first_clear(blocked, stops, along + 2)
+  }
+
+  first
+}
+
 // Lays a cut as near to the cut end as it will go.
 pub fn Draft.lay_first(edit self, shapes: Shapes, step: Step) {
   (position, is_turned) = (step.position, step.is_turned and @freedom.allows_turning())
@@ -117,7 +134,13 @@ pub fn Draft.lay_first(edit self, shapes: Shapes, step: Step) {
 
   var best = Point { across: choices[0], along: Int.max_value() }
   for across in choices {
-    along = first_clear(@blocked(shapes, position, is_turned, across), stops, start)
+    blocked = @blocked(shapes, position, is_turned, across)
+    along = first_closing(
+      blocked,
+      stops,
+      start,
+      it => @freedom.closes_loops_along(position, is_turned, it),
+    )
     if along < best.along { best = Point { across, along } }
     if along == start { break }
   }
@@ -134,11 +157,18 @@ fn Draft.lay_near(edit self, shapes: Shapes, position: Size, wish: Spot) {
   for across in [aim.across] + @freedom.choices_across(position, is_turned) {
     blocked = @blocked(shapes, position, is_turned, across)
     before = last_clear(blocked, stops, aim.along)
-    if before >= @freedom.first_along(position, is_turned) {
+    if before >= @freedom.first_along(position, is_turned)
+        and @freedom.closes_loops_along(position, is_turned, before) {
       clear.push(Point { across, along: before })
     }
 
-    clear.push(Point { across, along: first_clear(blocked, stops, aim.along) })
+    after = first_closing(
+      blocked,
+      stops,
+      aim.along,
+      it => @freedom.closes_loops_along(position, is_turned, it),
+    )
+    clear.push(Point { across, along: after })
   }
 
   at = clear.min_by(it => it.distance_to(aim).ordered_bits()) else panic("the far end is clear")

@@ -106,8 +106,8 @@ test "a loop of seams isn't flagged for being drawn in whole millimetres" (
   panel_count = if is_short_loop { 2 } else { 3 }
   var pattern = chain_of(panels)
   links = pattern.seams[..panel_count - 1]
-  stripes: Stripes = if links.all(it => it.stripes == :both) { :both } else { :cross }
   if links.any(it => it.stripes == :long) { return }
+  stripes: Stripes = if links.all(it => it.stripes == :both) { :both } else { :cross }
   gap = at(
     links.sum(it => it.first.at.across - it.second.at.across),
     links.sum(it => it.first.at.along - it.second.at.along),

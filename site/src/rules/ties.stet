@@ -10,7 +10,6 @@ pub fn Ties.new(count: Size) -> Ties {
   Ties { knots: List.filled_by(count, group => Knot { group, offset: 0 }) }
 }
 
-pub fn Ties.count(self) -> Size { @knots.size }
 pub fn Ties.knot(self, thing: Size) -> Knot { @knots[thing] }
 
 // How far `to` has to be past `from`, or none if nothing ties them.
