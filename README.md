@@ -76,8 +76,9 @@ These are only tested:
 - Pieces and their seam allowances don't overlap, pinned pieces stay put, and partners follow onto
   their stripes, with no flag from rounding. Generated cloths, patterns and drags are checked against
   slow, exact measures of the gaps and the seams.
-- A typed repeat and shrinkage are kept, and older costumes open. Generated ones are typed into the page,
-  and its order is checked in both units.
+- The cloth that those proofs are about has the repeat and shrinkage that were typed. Generated ones are
+  typed into the page, and its order is checked in both units.
+- Older costumes open, from a file or from the browser.
 - Curves, the changes to a pattern, units, prices, files and undo.
 - All that the page shows. Page tests read back its figures, flags, outlines and cut list.
 
