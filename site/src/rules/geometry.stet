@@ -32,6 +32,7 @@ pub data Bounds { low: Point, high: Point }
 
 pub fn Bounds.of(points: [Point]) -> Bounds {
   claim every point in points { result.holds(point) }
+  claim points.is_empty() or result.is_touched_by(points)
 
   first = points.first() else Point { across: 0, along: 0 }
   var low = first, high = first
@@ -45,6 +46,14 @@ pub fn Bounds.of(points: [Point]) -> Bounds {
 
 pub fn Bounds.holds(self, point: Point) -> Bool {
   @low.across <= point.across <= @high.across and @low.along <= point.along <= @high.along
+}
+
+// Each of its four sides has a point on it.
+pub spec fn Bounds.is_touched_by(self, points: [Point]) -> Bool {
+  (any it in points { it.across == @low.across })
+    and (any it in points { it.across == @high.across })
+    and (any it in points { it.along == @low.along })
+    and (any it in points { it.along == @high.along })
 }
 
 pub fn Bounds.width(self) -> Int { @high.across - @low.across }

@@ -47,6 +47,19 @@ pub fn Layout.outlines(self, placed: Placed) -> List<List<Point>> {
   cuts.outlines_at(@pattern.piece(placed.cut.piece).outline(), placed.cut, placed.spot)
 }
 
+// Every point of those outlines.
+pub fn Layout.stitches(self, placed: Placed) -> List<Point> {
+  claim every outline in @outlines(placed) {
+    every point in outline { result.has(point) }
+  }
+
+  claim every point in result {
+    any outline in @outlines(placed) { outline.has(point) }
+  }
+
+  @outlines(placed).flat_map(outline => outline)
+}
+
 // The room that a cut takes on the cloth, with its seam allowance.
 pub fn Layout.bounds(self, placed: Placed) -> Bounds {
   claim every outline in @outlines(placed) {
@@ -60,23 +73,42 @@ pub fn Layout.bounds(self, placed: Placed) -> Bounds {
     }
   }
 
-  stitched = Bounds.of(@outlines(placed).flat_map(outline => outline))
+  claim @stitches(placed).is_empty()
+    or any point in @stitches(placed) { point.along + @pattern.allowance == result.high.along }
+
+  stitched = Bounds.of(@stitches(placed))
   allowance = Point { across: @pattern.allowance, along: @pattern.allowance }
   Bounds { low: stitched.low.minus(allowance), high: stitched.high.plus(allowance) }
 }
 
-// How much shrunk cloth the layout covers.
+// How much shrunk cloth the layout covers, from the cut end.
 pub fn Layout.length(self) -> Int {
   claim result >= 0
   claim every it in @placed { @bounds(it).high.along <= result }
+  claim result == 0 or any it in @placed { @bounds(it).high.along == result }
 
   var length = 0
   for it in @placed { length = max(length, @bounds(it).high.along) }
   length
 }
 
-// Whether a cut reaches past a selvage.
+// Whether a cut reaches past a selvage, or back past the cut end.
 pub fn Layout.overhangs(self, placed: Placed) -> Bool {
-  bounds = @bounds(placed)
-  bounds.low.across < -@cloth.half_width() or bounds.high.across > @cloth.half_width()
+  claim result or every outline in @outlines(placed) {
+    every point in outline { @has_room_round(point) }
+  }
+
+  claim if result and not @stitches(placed).is_empty() {
+    any point in @stitches(placed) { not @has_room_round(point) }
+  }
+
+  (bounds, half) = (@bounds(placed), @cloth.half_width())
+  bounds.low.across < -half or bounds.high.across > half or bounds.low.along < 0
+}
+
+// A point of a stitching line has its seam allowance between the selvages, and after the cut end.
+pub spec fn Layout.has_room_round(self, point: Point) -> Bool {
+  shrunk_width = @cloth.width * (10_000 - @cloth.shrinkage_across.units)
+  2 * (point.across.abs() + @pattern.allowance) * 10_000 <= shrunk_width
+    and point.along >= @pattern.allowance
 }

@@ -18,3 +18,9 @@ test "a seam allowance may reach a selvage, but not pass it" {
   layout = laid_at(plaid(), pattern, [spot(390, 10), spot(-391, 10)])
   expect layout.placed.map(it => layout.overhangs(it)) == [false, true]
 }
+
+test "a seam allowance may reach the cut end, but not pass it" {
+  pattern = pattern_of([rectangle(100, 200, cutting: :pair)])
+  layout = laid_at(plaid(), pattern, [spot(100, 10), spot(-100, 209, is_turned: true)])
+  expect layout.placed.map(it => layout.overhangs(it)) == [false, true]
+}

@@ -1,6 +1,7 @@
 // How much cloth to buy.
 import ./cloth
 import ./exact { Exact, count_to_cover, millimetre }
+import ./geometry { Point }
 import ./layout { Layout }
 import ./units { Units }
 
@@ -28,6 +29,13 @@ pub fn purchase(layout: Layout, costumes: Costumes, units: Units) -> Purchase? {
     covers(bought, layout, costumes, units) and is_thrifty(bought, layout, costumes, units)
   }
 
+  // Every stitch, with its seam allowance, is on the cloth that's bought for its costume.
+  claim if result is some(bought) {
+    every it in layout.placed {
+      every point in layout.stitches(it) { is_on_bought_cloth(point, bought, layout) }
+    }
+  }
+
   if layout.placed.is_empty() or layout.placed.any(it => layout.overhangs(it)) { return none }
   repeat = cloth.unshrunk(layout.cloth.repeat_along)
   repeats = count_to_cover(Exact(layout.length()), layout.cloth.true_along())
@@ -51,6 +59,12 @@ spec fn is_enough(length: Int, layout: Layout) -> Bool {
 spec fn covers(bought: Purchase, layout: Layout, costumes: Int, units: Units) -> Bool {
   ordered(bought.parts, units) - typed_repeat(layout) >= costumes * bought.per_costume.units
     and is_enough(bought.per_costume.units, layout)
+}
+
+spec fn is_on_bought_cloth(point: Point, bought: Purchase, layout: Layout) -> Bool {
+  shrunk_length = bought.per_costume.units * (10_000 - layout.cloth.shrinkage_along.units)
+  layout.has_room_round(point)
+    and (point.along + layout.pattern.allowance) * millimetre * 10_000 <= shrunk_length
 }
 
 // No costume could do with a repeat less, and the order couldn't do with a part less.

@@ -34,6 +34,11 @@ test "there's no length to buy for nothing, or for a piece that's too wide" {
   expect purchase(too_wide, 1, :metric) is none
 }
 
+test "there's no length to buy for a piece that begins before the cut end" {
+  early = laid_at(plaid(), pattern_of([rectangle(100, 900)]), [spot(0, -500)])
+  expect purchase(early, 1, :metric) is none
+}
+
 test "a price follows the units" {
   price = Price { cents: 5000, per: :metric }
   expect price.cents_per(:metric) == 5000 and price.cents_per(:imperial) == 4572
