@@ -64,6 +64,11 @@ pub data Edge { from: Point, to: Point }
 
 // An outline is closed, so its last edge leads back to its first point.
 pub fn edges(outline: [Point]) -> List<Edge> {
+  claim result.size == outline.size
+  claim every i, edge in result {
+    edge.from == outline[i] and edge.to == outline[if i + 1 < outline.size { i + 1 } else { 0 }]
+  }
+
   List.filled_by(outline.size, i => Edge { from: outline[i], to: outline[(i + 1) % outline.size] })
 }
 

@@ -2,7 +2,7 @@
 import json { Json }
 import ./cloth { Cloth }
 import ./cuts { Cut, Spot, cuts_of }
-import ./geometry { Bounds, Point }
+import ./geometry { Bounds, Edge, Point }
 import ./pattern { Pattern }
 
 // A pinned cut was put there by hand, and the others are arranged round it.
@@ -58,6 +58,15 @@ pub fn Layout.stitches(self, placed: Placed) -> List<Point> {
   }
 
   @outlines(placed).flat_map(outline => outline)
+}
+
+// Every edge of those outlines.
+pub fn Layout.edges(self, placed: Placed) -> List<Edge> {
+  claim every outline in @outlines(placed) {
+    every edge in geometry.edges(outline) { result.has(edge) }
+  }
+
+  @outlines(placed).flat_map(outline => geometry.edges(outline))
 }
 
 // The room that a cut takes on the cloth, with its seam allowance.

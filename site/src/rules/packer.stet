@@ -19,7 +19,7 @@ pub fn Shapes.new(layout: Layout) -> Shapes {
       known[shape] = silhouettes.size
       for is_turned in [false, true] {
         at_origin = Placed { ..it, spot: Spot { at: Point { across: 0, along: 0 }, is_turned } }
-        silhouettes.push(Silhouette(layout.outlines(at_origin), layout.pattern.allowance))
+        silhouettes.push(Silhouette(layout.edges(at_origin), layout.pattern.allowance))
       }
     }
 

@@ -3,6 +3,7 @@ import ./cloth
 import ./exact { Exact, count_to_cover, millimetre }
 import ./geometry { Point }
 import ./layout { Layout }
+import ./overlap { has_overlap }
 import ./units { Units }
 
 pub const max_costumes = 500
@@ -21,13 +22,18 @@ pub data Purchase {
   parts: Int,
 }
 
-// There's no answer if there's nothing to cut, or if something doesn't fit on the cloth.
+// There's no answer if there's nothing to cut, or if the layout can't be cut as it is.
 pub fn purchase(layout: Layout, costumes: Costumes, units: Units) -> Purchase? {
   claim (result is none)
-    == (layout.placed.is_empty() or layout.placed.any(it => layout.overhangs(it)))
+    == (layout.placed.is_empty()
+      or layout.placed.any(it => layout.overhangs(it))
+      or has_overlap(layout))
   claim if result is some(bought) {
     covers(bought, layout, costumes, units) and is_thrifty(bought, layout, costumes, units)
   }
+
+  // No cloth is counted on for two cuts.
+  claim result is none or overlap.has_clear_cuts(layout)
 
   // Every stitch, with its seam allowance, is on the cloth that's bought for its costume.
   claim if result is some(bought) {
@@ -37,6 +43,7 @@ pub fn purchase(layout: Layout, costumes: Costumes, units: Units) -> Purchase? {
   }
 
   if layout.placed.is_empty() or layout.placed.any(it => layout.overhangs(it)) { return none }
+  if has_overlap(layout) { return none }
   repeat = cloth.unshrunk(layout.cloth.repeat_along)
   repeats = count_to_cover(Exact(layout.length()), layout.cloth.true_along())
   per_costume = repeat * repeats

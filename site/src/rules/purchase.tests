@@ -39,6 +39,12 @@ test "there's no length to buy for a piece that begins before the cut end" {
   expect purchase(early, 1, :metric) is none
 }
 
+test "there's no length to buy while two cuts overlap" {
+  pair = pattern_of([rectangle(100, 900, cutting: :pair)])
+  expect purchase(laid_at(plaid(), pair, [spot(10, 10), spot(-10, 10)]), 1, :metric) is not none
+  expect purchase(laid_at(plaid(), pair, [spot(10, 10), spot(-9, 10)]), 1, :metric) is none
+}
+
 test "a price follows the units" {
   price = Price { cents: 5000, per: :metric }
   expect price.cents_per(:metric) == 5000 and price.cents_per(:imperial) == 4572

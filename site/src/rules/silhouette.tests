@@ -1,7 +1,8 @@
+import ./geometry { edges }
 import ./helpers { at, gap_between, rectangle }
 
 test "two rectangles may come within two seam allowances of each other" {
-  shape = Silhouette([rectangle(100, 200).outline()], 10)
+  shape = Silhouette(edges(rectangle(100, 200).outline()), 10)
   clearance = Clearance(shape, shape)
   expect clearance.blocked(at(30, 1000), 149) == Span { from: 780, to: 1220 }
   expect clearance.blocked(at(30, 1000), 150) is none
@@ -10,8 +11,8 @@ test "two rectangles may come within two seam allowances of each other" {
 }
 
 test "two triangles nest along their long edges" {
-  lower = Silhouette([[at(0, 0), at(200, 0), at(0, 200)]], 0)
-  upper = Silhouette([[at(200, 0), at(200, 200), at(0, 200)]], 0)
+  lower = Silhouette(edges([at(0, 0), at(200, 0), at(0, 200)]), 0)
+  upper = Silhouette(edges([at(200, 0), at(200, 200), at(0, 200)]), 0)
   expect Clearance(lower, upper).blocked(at(0, 0), 0)?.to == 10
 }
 
@@ -29,8 +30,8 @@ test "cuts that just clear each other really are two allowances apart" (
 ) {
   allowance = 1 + Int(extra) % 50
   clearance = Clearance(
-    Silhouette([fixed.outline(at(0, 0))], allowance),
-    Silhouette([moving.outline(at(0, 0))], allowance),
+    Silhouette(edges(fixed.outline(at(0, 0))), allowance),
+    Silhouette(edges(moving.outline(at(0, 0))), allowance),
   )
 
   span = clearance.blocked(at(0, 0), across) else Span { from: 0, to: 0 }
