@@ -115,6 +115,11 @@ pub fn Layout.overhangs(self, placed: Placed) -> Bool {
   bounds.low.across < -half or bounds.high.across > half or bounds.low.along < 0
 }
 
+// Whether a cut would overhang wherever it was put.
+pub fn Layout.is_too_wide(self, placed: Placed) -> Bool {
+  @bounds(placed).width() > 2 * @cloth.half_width()
+}
+
 // A point of a stitching line has its seam allowance between the selvages, and after the cut end.
 pub spec fn Layout.has_room_round(self, point: Point) -> Bool {
   shrunk_width = @cloth.width * (10_000 - @cloth.shrinkage_across.units)

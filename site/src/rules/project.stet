@@ -2,6 +2,7 @@
 import json { Json }
 import ./drafting
 import ./layout { Layout }
+import ./overlap
 import ./packer
 import ./pattern { Pattern }
 import ./purchase { Costumes, Price }
@@ -37,8 +38,8 @@ pub fn Project.has_own_pattern(self) -> Bool {
   })
 }
 
-// Reads a project that this page saved. It's none if the text is damaged or breaks a rule.
-pub fn read_saved(text: Str) -> Project? {
+// It's none if the text is damaged or breaks a rule.
+fn decode(text: Str) -> Project? {
   project = try json.try_decode<Project>(text)
   drafting.check(project.layout.pattern) catch _ { return none }
   are_spots_near = project.layout.placed.all(it => {
@@ -49,8 +50,15 @@ pub fn read_saved(text: Str) -> Project? {
   if are_spots_near { project } else { none }
 }
 
-// A file may have been edited by hand, so its cuts are also moved clear of each other.
-pub fn read_file(text: Str) -> Project? {
-  project = try read_saved(text)
-  Project { ..project, layout: packer.settle(project.layout) }
+fn Project.settled(self) -> Project { Project { ..self, layout: packer.settle(@layout) } }
+
+// Reads what the browser kept. Its cuts stay where they were, unless they couldn't be cut there.
+pub fn read_saved(text: Str) -> Project? {
+  project = try decode(text)
+  laid = project.layout
+  has_stray_cut = laid.placed.any(it => laid.overhangs(it) and not laid.is_too_wide(it))
+  if has_stray_cut or overlap.has_overlap(laid) { project.settled() } else { project }
 }
+
+// A file's cuts are always moved onto their stripes, and clear of each other.
+pub fn read_file(text: Str) -> Project? { (try decode(text)).settled() }

@@ -38,6 +38,44 @@ test "cuts that overlap in a file are moved apart" {
   expect read.layout.placed[2].spot == spot(0, 290, is_turned: true)
 }
 
+test "a costume in the browser is only moved if it can't be cut as it lies" {
+  for (from, to) in [
+    (`"along":490`, `"along":90`),
+    (`"along":10}`, `"along":-500}`),
+    (`"across":180`, `"across":480`),
+  ] {
+    expect read_saved(saved_pair().replace(from, to)) == read_edited(from, to)
+    expect can_be_ordered(read_saved(saved_pair().replace(from, to)))
+  }
+
+  off_its_stripe = saved_pair().replace(`"along":490`, `"along":495`)
+  expect read_saved(off_its_stripe)?.layout.placed[2].spot.at.along == 495
+  too_wide =
+    off_its_stripe.replace(`"width":1000`, `"width":600`).replace(`"across":100`, `"across":300`)
+  expect read_saved(too_wide) is not none and not can_be_ordered(read_saved(too_wide))
+}
+
+fn can_be_ordered(read: Project?) -> Bool {
+  project = read else panic("it breaks no rule")
+  purchase.purchase(project.layout, 1, :metric) is not none
+}
+
+test "the gown can be ordered, wherever its cuts were said to be" (
+  spots: [(i16, i16, Bool); 11],
+  pins: u16,
+) {
+  gown = samples.womens_chorus()
+  var placed = copy gown.layout.placed
+  for i, (across, along, is_turned) in spots {
+    placed[i].spot = spot(across, along, is_turned: is_turned)
+    placed[i].is_pinned = (pins >> i) % 2 == 1
+  }
+
+  text =
+    json.encode(Project { ..gown, layout: Layout(gown.layout.cloth, gown.layout.pattern, placed) })
+  expect can_be_ordered(read_saved(text)) and can_be_ordered(read_file(text))
+}
+
 test "a cloth that was saved in whole millimetres and thousandths reads as it was" {
   saved = `{"title":"Old","layout":{"cloth":{"width":1500,"repeat_along":152,"repeat_across":70,`
     + `"shrinkage_along":35,"shrinkage_across":300,"is_one_way":true},"pattern":{},"placed":[]}}`

@@ -1,5 +1,7 @@
 import test_tabs { css, open_blank_tab, open_tab, role }
 import ../bench { enter, figure, open_on, stitching_of, waistcoat }
+import ../rules/helpers { laid_at, spot }
+import ../rules/samples
 
 with test_tabs
 
@@ -46,6 +48,18 @@ test "a sample replaces a sample without asking, in the chosen units" {
   tab.click("Sample waistcoat and trews")
   expect tab.count(role(:dialog)) == 0 and tab.value("Usable width") == "55 1/8"
   expect figure(tab, "seam-count") == ["6 of 6", "none flagged"]
+}
+
+test "a stored gown with every piece before the cut end is laid out, and then priced" {
+  gown = samples.womens_chorus().layout
+  spots = gown.placed.map(it => spot(it.spot.at.across, -500))
+  tab = open_on(laid_at(gown.cloth, gown.pattern, spots))
+  enter(tab, "Costumes", "25")
+
+  // As it was stored, it came to 16.2 m. Settled, each costume takes 19 repeats of 16 cm.
+  expect figure(tab, "to-buy")[0] == "76.2 m" and figure(tab, "seam-count")[0] == "7 of 7"
+  tab.click("Order")
+  expect tab.texts(css("tbody td:nth-last-child(2)")).all(it => not it.starts_with("-"))
 }
 
 test "damaged storage gives the sample, and says so" {

@@ -20,7 +20,7 @@ pub view Summary() {
       "There's nothing to cut yet. Draw a piece, and the length to buy appears here."
     </p>
   } else {
-    <TooWide/>
+    <NoFit/>
   }
 }
 
@@ -70,13 +70,18 @@ view SeamCount() {
   </div>
 }
 
-view TooWide() {
+view NoFit() {
   live layout = workroom.layout
   live widest = @layout.placed.max_by(it => @layout.bounds(it).width())
 
-  if @widest is some(placed) {
+  if @widest is some(placed) and @layout.is_too_wide(placed) {
     <p class="alert danger no-figures" role="alert">
       "{@layout.pattern.piece(placed.cut.piece).name} needs {workroom.units.short_text(@layout.bounds(placed).width())} with its seam allowance, and the cloth is {workroom.units.short_text(2 * @layout.cloth.half_width())} wide once shrunk. There's no length to buy until it fits."
+    </p>
+  } else {
+    // Only a fault in the packer could lead here.
+    <p class="alert danger no-figures" role="alert">
+      "Some pieces overlap, or are off the cloth. There's no length to buy until they're moved."
     </p>
   }
 }
