@@ -1,7 +1,7 @@
 // Whether a seam's points land on the same part of the repeat. This judges a finished layout, and
 // takes nothing on trust from the code that arranged it.
 import ./cloth { Repeat, Shrinkage }
-import ./cuts { Side, Spot, has_side }
+import ./cuts { Hand, Side, Spot, has_side }
 import ./exact { Exact, millimetre }
 import ./geometry { Point }
 import ./layout { Layout, Placed }
@@ -16,7 +16,8 @@ pub data Join { first: Half, second: Half }
 
 spec fn has_notch(placed: [Placed], half: Half, notch: Notch) -> Bool {
   it = placed.get(half.position) else return false
-  it.cut.piece == notch.piece and has_side(it.cut.hand, half.side)
+  lacking: Hand = if half.side == :left { :right } else { :left }
+  it.cut.piece == notch.piece and it.cut.hand != lacking
 }
 
 pub spec fn is_joined(placed: [Placed], seam: Seam, join: Join) -> Bool {
@@ -108,6 +109,8 @@ pub data Jump { across: Exact, along: Exact }
 // How far the stripes jump at a join, in the directions that the seam cares about.
 pub fn jump_at(layout: Layout, seam: Seam, join: Join) -> Jump {
   claim (result.across == 0 and result.along == 0) == lands_on_same_part(layout, seam, join)
+  claim result.along.units == off_along(layout, seam, join)
+  claim result.across.units == off_across(layout, seam, join)
 
   (first, second) = places(layout, seam, join)
   (apart, bolt) = (first.minus(second), layout.cloth)
@@ -125,14 +128,31 @@ pub fn jump_at(layout: Layout, seam: Seam, join: Join) -> Jump {
   }
 }
 
+// The claims' own account of where a notch is in the plaid, which shares nothing with the code.
+spec data Place { across: Int, along: Int }
+
+spec fn place_of(layout: Layout, half: Half, notch: Notch) -> Place {
+  spot = layout.placed[half.position].spot
+  across = if half.side == :left { notch.at.across } else { -notch.at.across }
+  if spot.is_turned {
+    Place { across: across - spot.at.across, along: notch.at.along - spot.at.along }
+  } else {
+    Place { across: across + spot.at.across, along: notch.at.along + spot.at.along }
+  }
+}
+
+spec fn apart_at(layout: Layout, seam: Seam, join: Join) -> Place {
+  (first, second) =
+    (place_of(layout, join.first, seam.first), place_of(layout, join.second, seam.second))
+  Place { across: first.across - second.across, along: first.along - second.along }
+}
+
 // The rule: the two points are a whole number of repeats apart, to less than a millimetre.
 pub spec fn lands_on_same_part(layout: Layout, seam: Seam, join: Join) -> Bool {
-  first = place_in_plaid(layout.placed[join.first.position].spot, seam.first.at, join.first.side)
-  second =
-    place_in_plaid(layout.placed[join.second.position].spot, seam.second.at, join.second.side)
-  bolt = layout.cloth
-  along = is_whole_repeats(first.along - second.along, bolt.repeat_along, bolt.shrinkage_along)
-  across = is_whole_repeats(first.across - second.across, bolt.repeat_across, bolt.shrinkage_across)
+  opaque
+  (apart, bolt) = (apart_at(layout, seam, join), layout.cloth)
+  along = is_whole_repeats(apart.along, bolt.repeat_along, bolt.shrinkage_along)
+  across = is_whole_repeats(apart.across, bolt.repeat_across, bolt.shrinkage_across)
   (seam.stripes == :long or along) and (seam.stripes == :cross or across)
 }
 
@@ -144,28 +164,139 @@ spec fn is_whole_repeats(distance: Int, repeat: Repeat, shrinkage: Shrinkage) ->
   rest < millimetre or step - rest < millimetre
 }
 
+// The distances that a flag stands for, in the same billionths.
+pub spec fn off_along(layout: Layout, seam: Seam, join: Join) -> Int {
+  opaque
+  (apart, bolt) = (apart_at(layout, seam, join), layout.cloth)
+  if seam.stripes == :long {
+    0
+  } else {
+    off_by(apart.along, bolt.repeat_along, bolt.shrinkage_along)
+  }
+}
+
+pub spec fn off_across(layout: Layout, seam: Seam, join: Join) -> Int {
+  opaque
+  (apart, bolt) = (apart_at(layout, seam, join), layout.cloth)
+  if seam.stripes == :cross {
+    0
+  } else {
+    off_by(apart.across, bolt.repeat_across, bolt.shrinkage_across)
+  }
+}
+
+spec fn off_by(distance: Int, repeat: Repeat, shrinkage: Shrinkage) -> Int {
+  if is_whole_repeats(distance, repeat, shrinkage) { return 0 }
+  step = repeat.units * (10_000 - shrinkage.units)
+  rest = (distance * millimetre).floor_mod(step)
+  min(rest, step - rest)
+}
+
+// A flag's distance is the least that one point would have to move: that far would do, and no
+// whole number of repeats is any nearer.
+pub proof fn off_by_is_the_least_move(
+  distance: Int,
+  repeat: Repeat,
+  shrinkage: Shrinkage,
+  repeats: Int,
+) {
+  spec step = repeat.units * (10_000 - shrinkage.units)
+  spec off = off_by(distance, repeat, shrinkage)
+  claim off <= (distance * millimetre - repeats * step).abs()
+  claim off == 0
+    or (distance * millimetre - off).floor_mod(step) == 0
+    or (distance * millimetre + off).floor_mod(step) == 0
+}
+
 // A seam is `unjoined` if it needs a right side, and neither of its pieces has one. Every verdict
-// but `matched` is a flag.
-pub type Verdict = matched(Join) | off(Join) | unjoined
+// but `matched` is a flag. `worst` is the most that any of its joins is off each way, and `shown`
+// is the join with the largest jump.
+pub type Verdict = matched(Join) | off(shown: Join, worst: Jump) | unjoined
+
+// It has something to join, and every copy and side of it is on the same part of the repeat.
+pub spec fn is_matched(layout: Layout, seam: Seam) -> Bool {
+  opaque
+  (any join: Join { is_joined(layout.placed, seam, join) }) and every join: Join {
+    if is_joined(layout.placed, seam, join) { lands_on_same_part(layout, seam, join) }
+  }
+}
+
+// No join is further off than this either way, and each way there's one that's just that far off.
+pub spec fn is_worst(layout: Layout, seam: Seam, worst: Jump) -> Bool {
+  (every join: Join {
+    if is_joined(layout.placed, seam, join) {
+      off_along(layout, seam, join) <= worst.along.units
+        and off_across(layout, seam, join) <= worst.across.units
+    }
+  })
+    and (any join: Join {
+      is_joined(layout.placed, seam, join) and off_along(layout, seam, join) == worst.along.units
+    })
+    and (any join: Join {
+      is_joined(layout.placed, seam, join) and off_across(layout, seam, join) == worst.across.units
+    })
+}
 
 pub fn verdict(layout: Layout, seam: Seam) -> Verdict {
   claim match result {
     :matched(shown) => is_joined(layout.placed, seam, shown) and every join: Join {
       if is_joined(layout.placed, seam, join) { lands_on_same_part(layout, seam, join) }
     }
-    :off(join) =>
+    :off(join, _) =>
       is_joined(layout.placed, seam, join) and not lands_on_same_part(layout, seam, join)
     :unjoined => every join: Join { not is_joined(layout.placed, seam, join) }
   }
 
-  all = joins(layout.placed, seam)
-  for join in all {
-    if jump_at(layout, seam, join) != Jump { across: 0, along: 0 } { return :off(join) }
+  claim if result is :off(shown, worst) {
+    is_worst(layout, seam, worst)
+      and max(off_along(layout, seam, shown), off_across(layout, seam, shown))
+        == max(worst.along.units, worst.across.units)
   }
 
-  :matched(all.first() else return :unjoined)
+  all = joins(layout.placed, seam)
+  first = all.first() else return :unjoined
+  var worst = jump_at(layout, seam, first), worst_along = first, worst_across = first
+  for i, join in all {
+    invariant all.has(worst_along) and off_along(layout, seam, worst_along) == worst.along.units
+    invariant all.has(worst_across) and off_across(layout, seam, worst_across) == worst.across.units
+    invariant every done in all[..i] {
+      off_along(layout, seam, done) <= worst.along.units
+        and off_across(layout, seam, done) <= worst.across.units
+    }
+
+    jump = jump_at(layout, seam, join)
+    if jump.along > worst.along { (worst.along, worst_along) = (jump.along, join) }
+    if jump.across > worst.across { (worst.across, worst_across) = (jump.across, join) }
+  }
+
+  prove every join in all { has_distance_if_off(layout, seam, join) } by {
+    off_joins_have_a_distance(layout, seam, join)
+  }
+
+  if worst.along == 0 and worst.across == 0 { return :matched(first) }
+  :off(if worst.along >= worst.across { worst_along } else { worst_across }, worst)
+}
+
+spec fn has_distance_if_off(layout: Layout, seam: Seam, join: Join) -> Bool {
+  (along, across) = (off_along(layout, seam, join), off_across(layout, seam, join))
+  (along == 0 or along >= millimetre)
+    and (across == 0 or across >= millimetre)
+    and (along == 0 and across == 0) == lands_on_same_part(layout, seam, join)
+}
+
+proof fn off_joins_have_a_distance(layout: Layout, seam: Seam, join: Join) {
+  require join.first.position < layout.placed.size and join.second.position < layout.placed.size
+  claim has_distance_if_off(layout, seam, join)
+}
+
+pub fn is_flagged(layout: Layout, seam: Seam) -> Bool {
+  claim result == not is_matched(layout, seam)
+
+  verdict(layout, seam) is not :matched(_)
 }
 
 pub fn flag_count(layout: Layout) -> Int {
-  layout.pattern.seams.count(seam => verdict(layout, seam) is not :matched(_))
+  claim result == layout.pattern.seams.count(seam => not is_matched(layout, seam))
+
+  layout.pattern.seams.count(seam => is_flagged(layout, seam))
 }

@@ -6,7 +6,7 @@ fn jump(pieces: [Piece], joined: Seam, spots: [Spot]) -> Jump? {
   layout = laid_at(plaid(), pattern_of(pieces, seams: [joined]), spots)
   match verdict(layout, joined) {
     :matched(_) => none
-    :off(join) => jump_at(layout, joined, join)
+    :off(_, worst) => worst
     :unjoined => panic("the seam joins nothing")
   }
 }
@@ -38,6 +38,12 @@ test "a seam is flagged if only its right side is off" {
   pieces = [rectangle(100, 200, cutting: :on_fold), rectangle(100, 200, cutting: :pair)]
   expect jump(pieces, side_seam(), [spot(0, 10), spot(180, 40), spot(-180, 40)]) is none
   expect jump(pieces, side_seam(), [spot(0, 10), spot(180, 40), spot(-180, 45)]) == off(0, 5)
+}
+
+test "a flag gives the worst of its copies each way, and not the first that's off" {
+  pieces = [rectangle(100, 200), Piece { ..rectangle(100, 200), copies: 3 }]
+  spots = [spot(0, 10), spot(-140, 350), spot(-140, 680), spot(-110, 1040)]
+  expect jump(pieces, side_seam(), spots) == off(30, 40)
 }
 
 test "a centre seam joins a piece to its mirror image, which a single piece hasn't got" {

@@ -12,7 +12,7 @@ import ./words
 pub view SeamCards(layout: Layout, selected: Size? = none) {
   <ol class="seam-cards" aria-label="Seams as sewn">
     for index, seam in layout.pattern.seams key index {
-      is_matched = matching.verdict(layout, seam) is :matched(_)
+      is_matched = not matching.is_flagged(layout, seam)
       <li class.flagged={not is_matched}>
         <button
           class="plain seam-card"
@@ -45,7 +45,7 @@ pub view Swatch(layout: Layout, seam: Seam) {
     preserveAspectRatio="xMidYMid slice"
     aria-hidden="true"
   >
-    if matching.verdict(layout, seam) is :matched(join) | :off(join) {
+    if matching.verdict(layout, seam) is :matched(join) | :off(join, _) {
       (first, second) = matching.places(layout, seam, join)
       <SwatchHalf place={first} stitches={stitches}/>
       <SwatchHalf

@@ -31,6 +31,13 @@ test "a flagged seam's swatch is cut from the side that's off" {
   expect tab.attribute(css(".swatch path:nth-child(2)"), "transform") == "translate(290 -80)"
 }
 
+test "where both sides are off, the card and its swatch give the worse" {
+  spots = [spot(0, 10), spot(280, 50), spot(-280, 80)]
+  tab = open_on(laid_at(waistcoat().cloth, waistcoat().pattern, spots))
+  expect tab.texts(css(".verdict")) == ["Off by 4 cm along"]
+  expect tab.attribute(css(".swatch path:nth-child(2)"), "transform") == "translate(280 -100)"
+}
+
 test "selecting a piece shows its thread, and every stripe that its point could be on" {
   tab = open_on(waistcoat())
   expect tab.count(css(".thread")) == 0 and tab.count(css(".guide")) == 0

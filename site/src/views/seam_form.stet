@@ -23,7 +23,7 @@ pub view SeamForm(index: Size, seam: Seam) {
       match @verdict {
         :matched(_) => "Both points are on the same part of the repeat."
         :off(
-          _
+          _, _,
         ) => "An earlier seam, the fold, a selvage or the piece's own shape keeps these points apart. Move one, or match fewer stripes."
         :unjoined => "Both pieces are cut just as drawn."
       }

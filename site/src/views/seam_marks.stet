@@ -14,7 +14,7 @@ const largest_dot = 42.0
 pub view SeamMarks(layout: Layout, selected: Size?, size: F64) {
   for index, seam in layout.pattern.seams key index {
     joins = matching.joins(layout.placed, seam)
-    is_flagged = matching.verdict(layout, seam) is not :matched(_)
+    is_flagged = matching.is_flagged(layout, seam)
     <g class="seam-marks" class.flagged={is_flagged}>
       for i, join in joins.filter(it => touches(it, selected)) key i {
         (from, to) = ends(layout, seam, join)

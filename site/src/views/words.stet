@@ -23,8 +23,7 @@ pub fn verdict(layout: Layout, seam: Seam, units: Units) -> Text {
   match matching.verdict(layout, seam) {
     :matched(_) => "Matched"
     :unjoined => "No mirror image to join"
-    :off(join) => {
-      jump = matching.jump_at(layout, seam, join)
+    :off(_, jump) => {
       var ways = List<Text>()
       if jump.along > 0 { ways.push("{units.jump_text(jump.along)} along") }
       if jump.across > 0 { ways.push("{units.jump_text(jump.across)} across") }
