@@ -3,6 +3,7 @@ import ./cloth
 import ./exact { Exact, count_to_cover, millimetre }
 import ./geometry { Point }
 import ./layout { Layout }
+import ./numbers
 import ./overlap { has_overlap }
 import ./units { Units }
 
@@ -95,6 +96,17 @@ pub fn extra_for_matching(bought: Purchase, layout: Layout, unmatched: Int) -> E
 }
 
 pub type Cents = Int where 0 <= it <= max_cents
+
+// Reads an amount of money, to the nearest cent.
+pub fn read_cents(text: Str) -> Int? {
+  claim if numbers.value_of(text) is some(typed) {
+    result is some(cents) and typed.rounds_to(cents, 100, 1)
+  } else {
+    result is none
+  }
+
+  (try numbers.read(text)).rounded(100)
+}
 
 // A price keeps the unit that it was given in, so that switching units and back doesn't change it.
 pub data Price { cents: Cents, per: Units }

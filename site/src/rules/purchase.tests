@@ -45,6 +45,10 @@ test "there's no length to buy while two cuts overlap" {
   expect purchase(laid_at(plaid(), pair, [spot(10, 10), spot(-9, 10)]), 1, :metric) is none
 }
 
+test "a price is read to the nearest cent" {
+  expect ["48.50", "48,5", "1.005", "1,200"].map(it => read_cents(it)) == [4850, 4850, 101, none]
+}
+
 test "a price follows the units" {
   price = Price { cents: 5000, per: :metric }
   expect price.cents_per(:metric) == 5000 and price.cents_per(:imperial) == 4572

@@ -2,6 +2,7 @@
 import ./cloth { Millimetres, Percent, Repeat, Shrinkage }
 import ./exact { Exact }
 import ./geometry
+import ./numbers { value_in }
 
 // Cloth is sold in parts of a metre or a yard. A part's size is in tenths of a millimetre, since an
 // eighth of a yard isn't a whole number of millimetres.
@@ -71,46 +72,57 @@ fn fraction(count: Int, per_whole: Int) -> Text {
   if whole == 0 { "{top}/{bottom}" } else { "{whole} {top}/{bottom}" }
 }
 
-// Reads centimetres or inches, to the nearest millimetre.
-pub fn Units.read(self, text: Str) -> Int? { geometry.rounded(try @read_millimetres(text)) }
+// A centimetre or an inch, in tenths of a millimetre.
+fn Units.size(self) -> Size {
+  claim result == unit_size(self)
 
-pub fn Units.read_repeat(self, text: Str) -> Repeat? {
-  Repeat.of(try Millimetres.from_float(try @read_millimetres(text), :half_up))
+  if self == :metric { 100 } else { 254 }
 }
 
-fn Units.read_millimetres(self, text: Str) -> F64? {
-  number = try read_number(text.trim().strip_suffix(@short) else text)
-  number * if self == :metric { 10.0 } else { inch }
+// The claims have their own figures: an inch is 25.4 mm.
+spec fn unit_size(units: Units) -> Int {
+  match units {
+    :metric => 100
+    :imperial => 254
+  }
+}
+
+// Reads centimetres or inches, to the nearest millimetre.
+pub fn Units.read(self, text: Str) -> Int? {
+  claim if value_in(@short, text) is some(typed) {
+    result is some(length) and typed.rounds_to(length, unit_size(self), 10)
+  } else {
+    result is none
+  }
+
+  (try numbers.read_in(@short, text)).rounded(@size(), per: 10)
+}
+
+pub fn Units.read_repeat(self, text: Str) -> Repeat? {
+  // It's what was typed, to the nearest 0.00001 mm.
+  claim if result is some(repeat) {
+    value_in(@short, text) is some(typed)
+      and typed.rounds_to(repeat.units, unit_size(self) * 10_000, 1)
+  }
+
+  // None from 9.5 mm to a metre is refused.
+  claim if value_in(@short, text) is some(typed)
+      and 95 * typed.bottom <= typed.top * unit_size(self) <= 10_000 * typed.bottom {
+    result is not none
+  }
+
+  Repeat.of(Millimetres.units((try numbers.read_in(@short, text)).rounded(@size() * 10_000)))
 }
 
 // One that's finer than a Shrinkage is refused. Rounded either way, it would move the stripes.
 pub fn read_shrinkage(text: Str) -> Shrinkage? {
-  number = try read_number(text.replace("%", ""))
-  kept = try Percent.from_float(number, :half_up)
-  if F64(kept).is_near(number, 1e-9) { Shrinkage.of(kept) } else { none }
+  // It gives a shrinkage just when that's exactly what was typed.
+  claim every kept: Shrinkage {
+    (result == kept)
+      == (value_in("%", text) is some(typed) and kept.units * typed.bottom == 100 * typed.top)
+  }
+
+  Shrinkage.of(Percent.units(try (try numbers.read_in("%", text)).exactly(100)))
 }
 
 pub fn shrinkage_number(shrinkage: Shrinkage) -> Text { shrinkage.text().without_trailing_zeros() }
-
-// Reads a number such as "4", "4.25", "4,25", "1/4" or "4 1/4", which can't be negative.
-pub fn read_number(text: Str) -> F64? {
-  match text.words().list() {
-    [only] => if only.has('/') { read_fraction(only) } else { read_decimal(only) }
-    [whole, part] => (try read_decimal(whole)) + (try read_fraction(part))
-    else => none
-  }
-}
-
-fn read_decimal(text: Str) -> F64? {
-  if text.size > 9 or not text.bytes.all(c => c is '0'..='9' | '.' | ',') { return none }
-
-  // "1,200" could be either of two numbers.
-  if text.cut(',') is (_, some(decimals)) and decimals.size == 3 { return none }
-  text.replace(",", ".").to_float()
-}
-
-fn read_fraction(text: Str) -> F64? {
-  (top, some(bottom)) = text.cut('/') else return none
-  divisor = try read_decimal(bottom)
-  if divisor < 1.0 { none } else { (try read_decimal(top)) / divisor }
-}

@@ -52,3 +52,23 @@ test "a shrinkage is kept as it's typed, or refused" {
   expect ["2.245", "3 1/3", "30.01", ""].all(it => read_shrinkage(it) is none)
   expect shrinkage_number(0) == "0" and shrinkage_number(30) == "30"
 }
+
+test "a sign in the middle of a shrinkage doesn't run its digits together" {
+  expect read_shrinkage("1%5") is none
+}
+
+test "a length that's halfway between two millimetres goes up" {
+  expect ["7.5", "7 1/2", "22.5", "32.5"].map(it => Units.imperial.read(it)) == [191, 191, 572, 826]
+  expect ["1.05", "1.15", "16.15", "1.1499999"].map(it => Units.metric.read(it))
+    == [11, 12, 162, 11]
+}
+
+// Each part of a number has nine characters at most, and these make the largest products.
+const longest_parts = ["999999999", ".00000001", "9.9999999", "1.0000000"]
+
+test "the longest numbers are read without overflow" {
+  (whole, top, bottom) = (each(longest_parts), each(longest_parts), each(longest_parts))
+  text = "{whole} {top}/{bottom}"
+  expect (Units.imperial.read(text) is none) == (bottom == ".00000001")
+  _ = (Units.imperial.read_repeat(text), read_shrinkage(text))
+}

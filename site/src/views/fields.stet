@@ -2,7 +2,8 @@
 // entry, it goes back to what it had and says why.
 import widgets/toasts
 import ../rules/cloth { Repeat, Shrinkage, max_repeat, max_shrinkage, min_repeat }
-import ../rules/geometry
+import ../rules/numbers { within }
+import ../rules/purchase { read_cents }
 import ../rules/units
 import ../workroom
 
@@ -33,10 +34,6 @@ pub view Field<T: Copy + Owned>(
       <span>{unit}</span>
     </span>
   </label>
-}
-
-fn within(number: Int?, low: Int, high: Int) -> Int? {
-  if low <= (try number) <= high { number } else { none }
 }
 
 pub view LengthField(label: Str, length: Int, low: Int, high: Int, on.enter: Int) {
@@ -86,8 +83,6 @@ pub view CountField(label: Str, unit: Str = "", count: Int, high: Int, on.enter:
     on.enter={on.enter(value)}
   />
 }
-
-fn read_cents(typed: Str) -> Int? { geometry.rounded(100.0 * (try units.read_number(typed))) }
 
 // A blank field stands for 0.
 pub view MoneyField(label: Str, cents: Int, high: Int, on.enter: Int) {
