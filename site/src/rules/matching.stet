@@ -247,6 +247,7 @@ pub fn verdict(layout: Layout, seam: Seam) -> Verdict {
     :unjoined => every join: Join { not is_joined(layout.placed, seam, join) }
   }
 
+  claim if result is :off(_, worst) { 0 <= worst.along < 501 and 0 <= worst.across < 501 }
   claim if result is :off(shown, worst) {
     is_worst(layout, seam, worst)
       and max(off_along(layout, seam, shown), off_across(layout, seam, shown))

@@ -33,6 +33,8 @@ spec fn fraction_value(text: [u8]) -> Value? {
 }
 
 spec fn decimal_value(text: [u8]) -> Value? {
+  opaque
+
   claim if result is some(value) { value.top >= 0 and value.bottom > 0 }
 
   (whole, after) = if text.has(',') { text.cut(',') } else { text.cut('.') }
@@ -143,4 +145,98 @@ pub fn within(number: Int?, low: Int, high: Int) -> Int? {
   claim result == if number is some(it) and low <= it <= high { number } else { none }
 
   if low <= (try number) <= high { number } else { none }
+}
+
+// Larger numbers have too many digits to be typed back in.
+const most_written = 10_000_000
+
+// Whether the text, if it's typed, stands for `count` over `per`.
+pub spec fn stands_for(text: [u8], count: Int, per: Int) -> Bool {
+  value_of(text) is some(value) and value.top * per == count * value.bottom
+}
+
+pub fn tenths(count: Int) -> Text {
+  claim if 0 <= count < most_written { stands_for(result, count, 10) }
+
+  if count % 10 == 0 { "{count / 10}" } else { "{count / 10}.{count % 10}" }
+}
+
+pub fn fraction(count: Int, per_whole: Int) -> Text {
+  claim if 0 <= count < most_written and 0 < per_whole < most_written {
+    stands_for(result, count, per_whole)
+  }
+
+  whole = count / per_whole
+  var top = count % per_whole, bottom = per_whole
+  if top == 0 { return "{whole}" }
+  while top % 2 == 0 and bottom % 2 == 0 {
+    invariant if count >= 0 and per_whole > 0 {
+      0 < top < bottom <= per_whole and top * per_whole == (count % per_whole) * bottom
+    }
+
+    (top, bottom) = (top / 2, bottom / 2)
+  }
+
+  proof fractions_read_back(whole, top, bottom)
+  if whole == 0 { "{top}/{bottom}" } else { "{whole} {top}/{bottom}" }
+}
+
+proof fn fractions_read_back(whole: Int, top: Int, bottom: Int) {
+  claim if 0 <= whole < most_written and 0 <= top < bottom < most_written {
+    value_of("{top}/{bottom}") == Value { top, bottom }
+      and value_of("{whole} {top}/{bottom}") == Value { top: whole * bottom + top, bottom }
+  }
+
+  if 0 <= whole < most_written and 0 <= top < bottom < most_written {
+    whole_number_reads_back(whole)
+    whole_number_reads_back(top)
+    whole_number_reads_back(bottom)
+    parts_read_back(decimal(whole), decimal(top), decimal(bottom), whole, top, bottom)
+  }
+}
+
+proof fn whole_number_reads_back(count: Int) {
+  require 0 <= count < most_written
+  claim spells(decimal(count), count)
+}
+
+spec fn spells(digits: [u8], count: Int) -> Bool {
+  digits.size > 0
+    and are_digits(digits)
+    and decimal_value(digits) == Value { top: count, bottom: 1 }
+}
+
+proof fn parts_read_back(first: [u8], above: [u8], below: [u8], whole: Int, top: Int, bottom: Int) {
+  require spells(first, whole) and spells(above, top) and spells(below, bottom) and bottom > 0
+
+  spec part = above + "/" + below
+  claim value_of(part) == Value { top, bottom }
+  claim value_of(first + " " + part) == Value { top: whole * bottom + top, bottom }
+
+  prove part[above.size] == '/' and part.find('/') == above.size
+  prove part[..above.size] == above and part[above.size + 1..] == below
+  prove fraction_value(part) == Value { top, bottom }
+  prove every c in part { c > ' ' }
+  one_word(part)
+  two_words(first, part)
+}
+
+proof fn one_word(text: [u8]) {
+  require text.size > 0 and every c in text { c > ' ' }
+  claim text.word_list().size == 1 and text.word_list()[0] == text
+}
+
+proof fn two_words(first: [u8], second: [u8]) {
+  require first.size > 0 and second.size > 0
+  require (every c in first { c > ' ' }) and every c in second { c > ' ' }
+
+  spec text = first + " " + second
+  claim text.word_list().size == 2
+    and text.word_list()[0] == first
+    and text.word_list()[1] == second
+
+  prove text.word_start(0) == 0 and text[first.size] == ' ' and text.word_end(1) == first.size
+  spec rest = text[first.size..]
+  prove rest[1] == second[0] and rest.word_start(0) == 1 and rest.word_end(2) == rest.size
+  prove rest[1..] == second
 }

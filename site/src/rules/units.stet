@@ -1,8 +1,7 @@
 // Lengths as people read and type them.
 import ./cloth { Millimetres, Percent, Repeat, Shrinkage }
-import ./exact { Exact }
-import ./geometry
-import ./numbers { value_in }
+import ./exact { Exact, millimetre }
+import ./numbers { fraction, tenths, value_in, value_of }
 
 // Cloth is sold in parts of a metre or a yard. A part's size is in tenths of a millimetre, since an
 // eighth of a yard isn't a whole number of millimetres.
@@ -12,24 +11,36 @@ pub table Units | short: Str | long: Str | word: Str | parts: Int | part_size: I
 }
 
 const inch = 25.4
+const sixteenth = 254 * millimetre / 160
 const thirty_second: Millimetres = 0.79375
 
 // These have one more place than a Repeat.
 type Centimetres = Decimal(6)
 
 // A length in centimetres, or in inches to the nearest sixteenth, without the unit.
-pub fn Units.number(self, length: Int) -> Text { @rounded_number(F64(length)) }
+pub fn Units.number(self, length: Int) -> Text {
+  if length < 0 { "-{@rounded_number(Exact(-length))}" } else { @rounded_number(Exact(length)) }
+}
 
-fn Units.rounded_number(self, length: F64) -> Text {
-  if length < 0.0 { return "-{@rounded_number(-length)}" }
+// Read as a number, the text is this length to the nearest millimetre or sixteenth of an inch.
+pub spec fn Units.shows(self, text: [u8], length: Int) -> Bool {
+  shown = value_of(text) else return false
+  slack = if self == :metric { millimetre / 2 } else { 254 * millimetre / 320 }
+  (shown.top * unit_size(self) * (millimetre / 10) - length * shown.bottom).abs()
+    <= slack * shown.bottom
+}
+
+pub fn Units.rounded_number(self, length: Exact) -> Text {
+  require length >= 0
+  claim if length < 1_000_000 { @shows(result, length.units) }
+
   match self {
-    :metric => tenths(geometry.rounded(length))
-    :imperial => fraction(geometry.rounded(length * 16.0 / inch), 16)
+    :metric => tenths((length.units + millimetre / 2) / millimetre)
+    :imperial => fraction((length.units + sixteenth / 2) / sixteenth, 16)
   }
 }
 
 pub fn Units.short_text(self, length: Int) -> Text { "{@number(length)} {@short}" }
-pub fn Units.jump_text(self, jump: Exact) -> Text { "{@rounded_number(F64(jump))} {@short}" }
 
 // A repeat is exact in centimetres. In inches it's a fraction if that's exact, and otherwise has up
 // to four decimals.
@@ -57,19 +68,15 @@ pub fn Units.long_text(self, length: Exact) -> Text {
 
 // A length as it's ordered, given a number of parts.
 pub fn Units.order_text(self, parts: Int) -> Text {
+  // It's a number of metres or yards that comes to just that many parts.
+  spec unit = if self == :metric { " m" } else { " yd" }
+  claim @parts * @part_size == if self == :metric { 10_000 } else { 9144 }
+  claim if 0 <= parts < 10_000_000 {
+    result.ends_with(unit)
+      and numbers.stands_for(result.bytes[..result.size - unit.size], parts, @parts)
+  }
+
   if self == :metric { "{tenths(parts)} m" } else { "{fraction(parts, 8)} yd" }
-}
-
-fn tenths(count: Int) -> Text {
-  if count % 10 == 0 { "{count / 10}" } else { "{count / 10}.{count % 10}" }
-}
-
-fn fraction(count: Int, per_whole: Int) -> Text {
-  whole = count / per_whole
-  var top = count % per_whole, bottom = per_whole
-  if top == 0 { return "{whole}" }
-  while top % 2 == 0 { (top, bottom) = (top / 2, bottom / 2) }
-  if whole == 0 { "{top}/{bottom}" } else { "{whole} {top}/{bottom}" }
 }
 
 // A centimetre or an inch, in tenths of a millimetre.

@@ -4,6 +4,7 @@ import ../rules/geometry { Point }
 import ../rules/layout { Layout }
 import ../rules/matching
 import ../rules/pattern { Seam, Stripes }
+import ../rules/verdict_text
 import ../seam_board
 import ../workroom
 import ./drawing
@@ -24,7 +25,7 @@ pub view SeamCards(layout: Layout, selected: Size? = none) {
           <span class="names">{words.seam_name(layout.pattern, seam)}</span>
           <span class="verdict">
             <Icon name={if is_matched { icons.check } else { icons.flag }}/>
-            {words.verdict(layout, seam, workroom.units)}
+            {verdict_text.describe(layout, seam, workroom.units)}
           </span>
         </button>
       </li>

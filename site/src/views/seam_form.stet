@@ -4,6 +4,7 @@ import ../rules/matching
 import ../rules/pairing
 import ../rules/pattern { Notch, Seam, Stripes }
 import ../rules/piece { max_side }
+import ../rules/verdict_text
 import ../seam_board
 import ../workroom
 import ./fields { LengthField }
@@ -19,7 +20,7 @@ pub view SeamForm(index: Size, seam: Seam) {
       role="status"
       class={if @verdict is :matched(_) { "success" } else { "danger" }}
     >
-      <strong>"{words.verdict(workroom.layout, seam, workroom.units)}. "</strong>
+      <strong>"{verdict_text.describe(workroom.layout, seam, workroom.units)}. "</strong>
       match @verdict {
         :matched(_) => "Both points are on the same part of the repeat."
         :off(

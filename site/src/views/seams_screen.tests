@@ -1,5 +1,7 @@
 import test_tabs { BrowserTab, css, role }
 import ../bench { enter, figure, open_on, waistcoat }
+import ../rules/helpers { at, laid_at, pattern_of, plaid, rectangle, seam, spot }
+import ../rules/pattern { Seam }
 
 with test_tabs
 
@@ -94,4 +96,24 @@ test "a seam can be switched to join left to right" {
   tab.click(css(".seam-card"))
   tab.click("One side is the mirror image")
   expect tab.is_checked("One side is the mirror image") and verdicts(tab) == ["Matched"]
+}
+
+fn explanation(tab: BrowserTab) -> List<Text> { tab.texts(css("#verdict")) }
+
+test "a seam's form explains the verdict that it has" {
+  tab = open_seams()
+  tab.click(css(".seam-card"))
+  expect explanation(tab) == ["Matched. Both points are on the same part of the repeat."]
+  expect tab.count(css("#verdict.success")) == 1
+  pair_in_conflict(tab)
+  expect explanation(tab)[0].starts_with("Off by 2 cm along. An earlier seam, the fold,")
+  expect tab.count(css("#verdict.danger")) == 1
+}
+
+test "a seam with no mirror image to join is flagged, and says why" {
+  centre = Seam { ..seam(1, at(0, 50), 1, at(0, 50)), joins_opposites: true }
+  tab = open_on(laid_at(plaid(), pattern_of([rectangle(100, 200)], seams: [centre]), [spot(0, 10)]))
+  tab.click(css(".flagged .seam-card"))
+  expect explanation(tab) == ["No mirror image to join. Both pieces are cut just as drawn."]
+  expect figure(tab, "seam-count") == ["0 of 1", "1 flagged"]
 }

@@ -1,10 +1,7 @@
 // Names and sentences that several views use.
 import ../rules/cuts { Cut }
-import ../rules/layout { Layout }
-import ../rules/matching
 import ../rules/pattern { Pattern, Seam }
 import ../rules/piece { Piece }
-import ../rules/units { Units }
 
 // For example, "Sleeve, left" or "Cuff 2, right".
 pub fn cut_name(pattern: Pattern, cut: Cut) -> Text {
@@ -17,19 +14,6 @@ pub fn seam_name(pattern: Pattern, seam: Seam) -> Text {
   (first, second) = (pattern.piece(seam.first.piece).name, pattern.piece(seam.second.piece).name)
   if seam.first.piece != seam.second.piece { return "{first} to {second}" }
   if seam.joins_opposites { "{first}, left to right" } else { "{first} to itself" }
-}
-
-pub fn verdict(layout: Layout, seam: Seam, units: Units) -> Text {
-  match matching.verdict(layout, seam) {
-    :matched(_) => "Matched"
-    :unjoined => "No mirror image to join"
-    :off(_, jump) => {
-      var ways = List<Text>()
-      if jump.along > 0 { ways.push("{units.jump_text(jump.along)} along") }
-      if jump.across > 0 { ways.push("{units.jump_text(jump.across)} across") }
-      "Off by {ways.join(" and ")}"
-    }
-  }
 }
 
 // What's printed on a paper pattern.
