@@ -1,16 +1,13 @@
 // Changes to a pattern. Each keeps every notch on its piece, or fails and says why.
 import ./cuts { PieceId, cuts_of }
 import ./geometry { Point }
-import ./pattern { Pattern }
+import ./pattern { Notch, Pattern, is_on_its_piece }
 import ./piece { Corner, Flaw, Piece }
 
 // Past these, a search would keep the page waiting.
 pub const max_pieces = 24
 pub const max_cuts = 80
 pub const max_seams = 60
-
-// A notch that's this many millimetres from an outline, or nearer, is on it.
-const on_the_line = 2.0
 
 pub type Refusal =
   | flawed(Flaw)
@@ -35,23 +32,78 @@ pub fn Refusal.advice(self) -> Text {
 
 // Fails unless the pattern is one that can be laid out.
 pub fn check(pattern: Pattern) {
+  claim if succeeds { pattern.is_sound() }
+
+  check_pieces(pattern)
+  check_sound(pattern)
+}
+
+fn check_pieces(pattern: Pattern) {
   if pattern.pieces.size > max_pieces { fail Refusal.too_many_pieces }
   if cuts_of(pattern.pieces).size > max_cuts { fail Refusal.too_many_cuts }
   if pattern.seams.size > max_seams { fail Refusal.too_many_seams }
   for _, piece in pattern.pieces {
     if piece.flaw() is some(flaw) { fail Refusal.flawed(flaw) }
   }
+}
 
-  for notch in pattern.seams.flat_map(seam => [seam.first, seam.second]) {
-    if not pattern.pieces.has(notch.piece) or not piece.is_on_paper(notch.at) {
+// The quick part of the check, which is all that a Layout's claims need.
+pub fn check_sound(pattern: Pattern) {
+  claim if succeeds { pattern.is_sound() }
+
+  for _, it in pattern.pieces {
+    if it.cutting == :on_fold and not piece.has_fold_edge(it.outline()) {
+      fail Refusal.flawed(:no_fold_edge)
+    }
+  }
+
+  for seam in pattern.seams {
+    if not has_notch(pattern, seam.first) or not has_notch(pattern, seam.second) {
       fail Refusal.stray_notch
     }
   }
 }
 
+fn has_notch(pattern: Pattern, notch: Notch) -> Bool {
+  claim if result { is_on_its_piece(pattern.pieces, notch) }
+
+  pattern.pieces.get(notch.piece) is some(it)
+    and piece.is_on_paper(notch.at)
+    and it.has_point(notch.at)
+}
+
+// A notch may be a hair outside its outline, which a stretch can turn into a long way. So any that
+// has left its piece, or the paper, is brought back to the outline.
 fn checked(take pattern: Pattern) -> Pattern {
-  check(pattern)
+  claim if succeeds { result.is_sound() }
+
+  check_pieces(pattern)
+  for id, it in copy pattern.pieces {
+    move_notches(edit pattern, id, at => {
+      if piece.is_on_paper(at) and it.has_point(at) {
+        at
+      } else {
+        geometry.nearest_on(it.outline(), at)
+      }
+    })
+  }
+
+  check_sound(pattern)
   pattern
+}
+
+// A pattern that was saved. Earlier versions could leave a notch beside its piece, so that's put
+// right, and not refused.
+pub fn reopened(take pattern: Pattern) -> Pattern {
+  claim if succeeds { result.is_sound() }
+
+  if not pattern.seams.all(
+    it => piece.is_on_paper(it.first.at) and piece.is_on_paper(it.second.at)
+  ) {
+    fail Refusal.stray_notch
+  }
+
+  checked(pattern)
 }
 
 // The lowest id that's free.
@@ -89,13 +141,9 @@ fn carried(notch: Point, before: Piece, after: Piece) -> Point {
     return after.nearest_point(after.corners[index].at)
   }
 
-  if is_on_outline(after, notch) { return notch }
-  if is_on_outline(before, notch) { return geometry.nearest_on(after.outline(), notch) }
+  if after.has_on_outline(notch) { return notch }
+  if before.has_on_outline(notch) { return geometry.nearest_on(after.outline(), notch) }
   after.nearest_point(notch)
-}
-
-pub fn is_on_outline(piece: Piece, point: Point) -> Bool {
-  geometry.nearest_on(piece.outline(), point).distance_to(point) <= on_the_line
 }
 
 // Stretches a piece, with its notches, to a new size.
@@ -126,9 +174,6 @@ pub fn flip(take pattern: Pattern, id: PieceId) -> Pattern {
 fn squared_up(take pattern: Pattern, id: PieceId) -> Pattern {
   margin = pattern.piece(id).margin()
   transform(edit pattern, id, at => at.minus(margin))
-
-  // A notch may be a hair outside its outline, and so off the paper.
-  move_notches(edit pattern, id, at => Point { across: max(at.across, 0), along: max(at.along, 0) })
   pattern
 }
 

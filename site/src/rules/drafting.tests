@@ -1,4 +1,6 @@
-import ./helpers { at, pattern_of, polygon, rectangle, seam }
+import ./helpers { at, distance_outside, pattern_of, polygon, rectangle, seam }
+import ./pairing
+import ./piece { Cutting }
 
 // The first panel has a notch on a corner, one on an edge, and one in its middle.
 fn notched() -> Pattern {
@@ -60,4 +62,76 @@ test "a notch that's left a millimetre outside its piece doesn't stop the change
   pattern = pattern_of([rectangle(100, 200)], seams: [seam(1, at(0, 100), 1, at(100, 100))])
   narrower = replace_piece(pattern, 1, polygon([(1, 0), (100, 0), (100, 200), (1, 200)]))
   expect notches(narrower) == [at(0, 100)]
+}
+
+test "stretching a piece doesn't take a notch off it" {
+  pattern = pattern_of([rectangle(20, 200)], seams: [seam(1, at(22, 100), 1, at(0, 100))])
+  expect notches(resize(pattern, 1, 1000, 200)) == [at(1000, 100)]
+}
+
+test "a notch has to be on its piece, and not just on the paper" {
+  hollow = polygon([(0, 0), (50, 0), (50, 50), (100, 50), (100, 100), (0, 100)])
+  notch = each(at(25, 25), at(52, 25), at(53, 25), at(101, 101), at(102, 102), at(2000, 2000))
+  for joined in [seam(1, notch, 1, at(0, 0)), seam(1, at(0, 0), 1, notch)] {
+    if [at(25, 25), at(52, 25), at(101, 101)].has(notch) {
+      expect check(pattern_of([hollow], seams: [joined])) succeeds
+    } else {
+      expect check(pattern_of([hollow], seams: [joined])) fails Refusal.stray_notch
+    }
+  }
+}
+
+type Side = Int where 20 <= it <= 3000
+
+type Change =
+  | move_corner(u8, i8, i8)
+  | curve_corner(u8)
+  | add_corner(u8)
+  | remove_corner(u8)
+  | stretch(Side, Side)
+  | mirror
+  | cut_as(Cutting)
+  | pair_at(u8, u8)
+  | slide_notch(u8)
+
+fn changed(take pattern: Pattern, change: Change) -> Pattern {
+  var drawn = copy pattern.piece(1)
+  (count, bounds) = (drawn.corners.size, drawn.bounds())
+  match change {
+    :move_corner(i, right, down) =>
+      drawn = drawn.with_corner_at(i % count, drawn.corners[i % count].at.plus(at(right, down)))
+    :curve_corner(i) => drawn.corners[i % count].is_curved = not drawn.corners[i % count].is_curved
+    :add_corner(i) => drawn = drawn.with_corner_after(i % count)
+    :remove_corner(i) => _ = drawn.corners.remove(i % count)
+    :cut_as(cutting) => drawn.cutting = cutting
+    :stretch(width, length) => return resize(pattern, 1, width, length)
+    :mirror => return flip(pattern, 1)
+    :pair_at(across, along) => {
+      near = at(bounds.width() * across / 200, bounds.length() * along / 200)
+      notch = Notch { piece: 1, at: pairing.aim(drawn, [], near, 10.0) }
+      return pairing.add_seam(pattern, notch, Notch { piece: 2, at: at(0, 0) })
+    }
+    :slide_notch(along) => {
+      pattern.seams[1].first.at = pairing.moved_along(drawn, pattern.seams[1].first.at, along)
+      check(pattern)
+      return pattern
+    }
+  }
+
+  replace_piece(pattern, 1, drawn)
+}
+
+test "any changes keep each notch on its piece, and none is refused for a notch" (
+  changes: [Change; 12],
+) {
+  var pattern = notched()
+  for change in changes {
+    pattern = changed(pattern, change) catch refusal {
+      expect refusal != :stray_notch
+      continue
+    }
+
+    outline = pattern.piece(1).outline()
+    expect notches(pattern).all(it => distance_outside(outline, it) <= 2.000001)
+  }
 }

@@ -13,6 +13,8 @@ pub fn Point.minus(self, other: Point) -> Point {
   Point { across: @across - other.across, along: @along - other.along }
 }
 
+fn Point.dot(self, other: Point) -> Int { @across * other.across + @along * other.along }
+
 pub fn Point.distance_to(self, other: Point) -> F64 {
   F64(@across - other.across).hypot(F64(@along - other.along))
 }
@@ -78,6 +80,63 @@ pub fn Edge.nearest_to(self, point: Point) -> Point {
   if length_squared == 0 { return @from }
   share = F64(reach.across * run.across + reach.along * run.along) / F64(length_squared)
   @from.toward(@to, share.clamp(0.0, 1.0))
+}
+
+// A place on an edge, which is `top` over `bottom` of the way along it.
+pub spec data Share { top: Int, bottom: Int }
+
+pub spec fn Edge.is_within_at(self, share: Share, reach: Int, point: Point) -> Bool {
+  across = (point.across - @from.across) * share.bottom - (@to.across - @from.across) * share.top
+  along = (point.along - @from.along) * share.bottom - (@to.along - @from.along) * share.top
+  0 <= share.top <= share.bottom
+    and share.bottom > 0
+    and across * across + along * along <= reach * reach * share.bottom * share.bottom
+}
+
+// Whether some place on the edge is no further than `reach` from the point.
+pub fn Edge.is_within(self, reach: Int, point: Point) -> Bool {
+  claim if result {
+    any share: Share { @is_within_at(share, reach, point) }
+  }
+
+  (run, offset) = (@to.minus(@from), point.minus(@from))
+  (progress, whole) = (offset.dot(run), run.dot(run))
+  if progress <= 0 {
+    prove @is_within_at(Share { top: 0, bottom: 1 }, reach, point)
+      == (offset.dot(offset) <= reach * reach)
+    return offset.dot(offset) <= reach * reach
+  }
+
+  if progress >= whole {
+    past = point.minus(@to)
+    prove @is_within_at(Share { top: 1, bottom: 1 }, reach, point)
+      == (past.dot(past) <= reach * reach)
+    return past.dot(past) <= reach * reach
+  }
+
+  aside = @side_of(point)
+  proof foot_is_as_near(run.across, run.along, offset.across, offset.along, reach)
+  prove if aside * aside <= reach * reach * whole {
+    @is_within_at(Share { top: progress, bottom: whole }, reach, point)
+  }
+
+  aside * aside <= reach * reach * whole
+}
+
+// The foot of the perpendicular from (x, y) to the line through (a, b).
+proof fn foot_is_as_near(a: Int, b: Int, x: Int, y: Int, reach: Int) {
+  spec whole = a * a + b * b
+  spec aside = a * y - b * x
+  spec across = x * whole - a * (x * a + y * b)
+  spec along = y * whole - b * (x * a + y * b)
+  claim if aside * aside <= reach * reach * whole {
+    across * across + along * along <= reach * reach * whole * whole
+  }
+
+  prove across * across + along * along == aside * aside * whole
+  if aside * aside <= reach * reach * whole {
+    mul_monotonic(aside * aside, reach * reach * whole, whole)
+  }
 }
 
 // Where the edge passes this far along the grain, if it does.

@@ -62,6 +62,19 @@ pub fn gap_between(first: [Point], second: [Point]) -> F64 {
   gap
 }
 
+// How far a point is from a piece, which is 0 if the outline winds round it an odd number of times.
+pub fn distance_outside(outline: [Point], point: Point) -> F64 {
+  var angle = 0.0, distance = F64.infinity()
+  for edge in geometry.edges(outline) {
+    (a, b) = (edge.from.minus(point), edge.to.minus(point))
+    angle += F64(a.across * b.along - a.along * b.across)
+      .atan2(F64(a.across * b.across + a.along * b.along))
+    distance = min(distance, distance_from(edge, point))
+  }
+
+  if geometry.rounded(angle.to_degrees() / 360.0) % 2 == 0 { distance } else { 0.0 }
+}
+
 fn distance_from(edge: geometry.Edge, point: Point) -> F64 {
   (run, reach) = (edge.to.minus(edge.from), point.minus(edge.from))
   (x, y) = (F64(run.across), F64(run.along))

@@ -23,7 +23,7 @@ fn nearest_within(points: [Point], near: Point, reach: F64) -> Point? {
 // Moves a notch up or down its piece. One that's on the outline follows the nearest edge.
 pub fn moved_along(piece: Piece, notch: Point, along: Int) -> Point {
   wanted = Point { ..notch, along }
-  if not drafting.is_on_outline(piece, notch) { return piece.nearest_point(wanted) }
+  if not piece.has_on_outline(notch) { return piece.nearest_point(wanted) }
   crossings = geometry.edges(piece.outline()).filter_map(edge => edge.at_level(along))
   crossings.min_by(it => (it.across - notch.across).abs()) else piece.nearest_point(wanted)
 }
@@ -36,7 +36,7 @@ pub fn seam_between(pattern: Pattern, first: Notch, second: Notch) -> Seam {
   if first == second and not has_mirror { fail Refusal.no_mirror_image }
 
   (a, b) = (bearing(one, first.at), bearing(other, second.at))
-  are_on_edges = drafting.is_on_outline(one, first.at) and drafting.is_on_outline(other, second.at)
+  are_on_edges = one.has_on_outline(first.at) and other.has_on_outline(second.at)
   is_hem_to_top = a.along * b.along < 0
   face_the_same_way = are_on_edges and a.across == b.across and not is_hem_to_top
   Seam { first, second, joins_opposites: first == second or (has_mirror and face_the_same_way) }

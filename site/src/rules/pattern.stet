@@ -36,3 +36,17 @@ pub data Pattern {
 pub fn Pattern.piece(self, id: PieceId) -> read Piece {
   @pieces.get(id) else panic("no piece has this id")
 }
+
+// Each piece on the fold has an edge there, and each paired point is on its piece.
+pub spec fn Pattern.is_sound(self) -> Bool {
+  (every _, it in @pieces {
+    it.cutting != :on_fold or piece.lies_against_fold(it.outline())
+  })
+    and every seam in @seams {
+      is_on_its_piece(@pieces, seam.first) and is_on_its_piece(@pieces, seam.second)
+    }
+}
+
+pub spec fn is_on_its_piece(pieces: Map<PieceId, Piece>, notch: Notch) -> Bool {
+  pieces.get(notch.piece) is some(it) and piece.is_on_piece(it.outline(), notch.at)
+}

@@ -1,6 +1,6 @@
 // A pattern piece, as it's drawn: upright, with the grain running down it. Its outline is the
 // stitching line, and the seam allowance is added round that.
-import ./geometry { Bounds, Point }
+import ./geometry { Bounds, Point, Share }
 
 pub const max_side = 3000
 pub const min_side = 20
@@ -9,6 +9,9 @@ pub const max_copies = 6
 
 // A curve is drawn as this many straight edges.
 const curve_steps = 8
+
+// A point that's this many millimetres from an outline, or nearer, is on it.
+const on_the_line = 2
 
 pub table Cutting | label: Str {
   single          | "Just as drawn"
@@ -35,6 +38,8 @@ pub table Flaw     | advice: Str {
 
 // Says why this piece couldn't be cut, if there's a reason.
 pub fn Piece.flaw(self) -> Flaw? {
+  claim if result is none and @cutting == :on_fold { lies_against_fold(@outline()) }
+
   if @corners.size < 3 { return :too_few_corners }
   if @corners.size > max_corners { return :too_many_corners }
   if not @corners.all(corner => is_on_paper(corner.at)) { return :too_large }
@@ -52,11 +57,38 @@ pub fn is_on_paper(point: Point) -> Bool {
   0 <= point.across <= max_side and 0 <= point.along <= max_side
 }
 
-// The fold is the left edge of the paper.
-fn has_fold_edge(outline: [Point]) -> Bool {
-  geometry.edges(outline).any(edge => {
+// The fold is the left edge of the paper. The outline has a whole edge on it, and doesn't cross it.
+pub spec fn lies_against_fold(outline: [Point]) -> Bool {
+  (every point in outline { point.across >= 0 }) and any i in 0..outline.size {
+    next = outline[if i + 1 < outline.size { i + 1 } else { 0 }]
+    outline[i].across == 0 and next.across == 0 and outline[i].along != next.along
+  }
+}
+
+pub fn has_fold_edge(outline: [Point]) -> Bool {
+  claim result == lies_against_fold(outline)
+
+  outline.all(point => point.across >= 0) and geometry.edges(outline).any(edge => {
     edge.from.across == 0 and edge.to.across == 0 and edge.from != edge.to
   })
+}
+
+// The point is inside the outline, or within 2 mm of it.
+pub spec fn is_on_piece(outline: [Point], point: Point) -> Bool {
+  opaque
+  geometry.encloses(outline, point) or any edge in geometry.edges(outline) {
+    any share: Share { edge.is_within_at(share, 2, point) }
+  }
+}
+
+pub fn Piece.has_point(self, point: Point) -> Bool {
+  claim if result { is_on_piece(@outline(), point) }
+
+  geometry.encloses(@outline(), point) or @has_on_outline(point)
+}
+
+pub fn Piece.has_on_outline(self, point: Point) -> Bool {
+  geometry.edges(@outline()).any(edge => edge.is_within(on_the_line, point))
 }
 
 pub fn Piece.outline(self) -> List<Point> { outline_of(@corners) }

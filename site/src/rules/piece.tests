@@ -1,4 +1,4 @@
-import ./helpers { at, polygon, rectangle }
+import ./helpers { at, distance_outside, polygon, rectangle }
 
 test "a curve bends toward its corner, and ends at the next" {
   var piece = rectangle(400, 400)
@@ -24,4 +24,18 @@ test "a piece on the fold needs a whole edge there, and not just a corner" {
 test "a point beside a piece is brought onto it" {
   expect rectangle(100, 200).nearest_point(at(130, 80)) == at(100, 80)
   expect rectangle(100, 200).nearest_point(at(30, 80)) == at(30, 80)
+}
+
+test "a piece has the points that are inside it or within 2 mm, and no others" (
+  corners: [(u8, u8, Bool); 5],
+  near: (u8, u8),
+) {
+  piece = Piece {
+    name: "Panel",
+    corners: corners.map(it => Corner { at: at(it.0 % 40, it.1 % 40), is_curved: it.2 }),
+  }
+
+  point = at(Int(near.0) % 50 - 5, Int(near.1) % 50 - 5)
+  expect piece.has_point(point) == (distance_outside(piece.outline(), point) <= 2.000001)
+  expect piece.has_point(piece.nearest_point(point))
 }

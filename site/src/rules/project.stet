@@ -40,8 +40,9 @@ pub fn Project.has_own_pattern(self) -> Bool {
 
 // It's none if the text is damaged or breaks a rule.
 fn decode(text: Str) -> Project? {
-  project = try json.try_decode<Project>(text)
-  drafting.check(project.layout.pattern) catch _ { return none }
+  var project = try json.try_decode<Project>(text)
+  pattern = drafting.reopened(project.layout.pattern) catch _ { return none }
+  project.layout = Layout(project.layout.cloth, pattern, project.layout.placed)
   are_spots_near = project.layout.placed.all(it => {
     -farthest_spot <= it.spot.at.across <= farthest_spot
       and -farthest_spot <= it.spot.at.along <= farthest_spot

@@ -38,6 +38,18 @@ test "cuts that overlap in a file are moved apart" {
   expect read.layout.placed[2].spot == spot(0, 290, is_turned: true)
 }
 
+test "a paired point that was saved beside its piece is brought onto it" {
+  (from, to) =
+    (`"piece":2,"at":{"across":100,"along":0}`, `"piece":2,"at":{"across":900,"along":50}`)
+  for read in [read_edited(from, to), read_saved(saved_pair().replace(from, to))] {
+    expect read?.layout.pattern.seams[0].second.at == at(100, 50)
+  }
+}
+
+test "a file's piece on the fold has to have an edge there" {
+  expect read_edited(`"at":{"across":0,"along":200}`, `"at":{"across":5,"along":200}`) is none
+}
+
 test "a costume in the browser is only moved if it can't be cut as it lies" {
   for (from, to) in [
     (`"along":490`, `"along":90`),
