@@ -19,6 +19,9 @@ import ./workroom
 
 const config = site.Config { base: "./" }
 
+// Every change goes through the one function that checks it.
+claim never uses Storage.set except [workroom.keep]
+
 type Shortcut = undo | redo
 
 const commands = [

@@ -4,6 +4,7 @@ import storage
 import worker
 import extra/undo { History }
 import ./rules/cloth { Cloth }
+import ./rules/drafting
 import ./rules/layout { Layout }
 import ./rules/pattern { Pattern }
 import ./rules/project { Project }
@@ -35,23 +36,34 @@ pub live is_unreadable = @store.is_unreadable
 pub live can_undo = @history.can_undo()
 pub live can_redo = @history.can_redo()
 
+// Nothing is saved any other way, so no slip in a view can leave an unsound pattern open.
+fn keep(changed: Project) {
+  claim changed.layout.pattern.is_sound()
+
+  drafting.check_sound(changed.layout.pattern) catch _ {
+    panic("a change left the pattern unsound")
+  }
+
+  @store.set(changed)
+}
+
 // Makes a change as one step that can be undone.
 pub fn change(make_change: fn(edit Project)) {
   var changed = copy @current
   make_change(edit changed)
   if changed == @current { return }
   @history.record(@current)
-  @store.set(changed)
+  keep(changed)
 }
 
 pub fn step_back() {
   var shown = copy @current
-  if @history.undo(edit shown) { @store.set(shown) }
+  if @history.undo(edit shown) { keep(shown) }
 }
 
 pub fn step_forward() {
   var shown = copy @current
-  if @history.redo(edit shown) { @store.set(shown) }
+  if @history.redo(edit shown) { keep(shown) }
 }
 
 pub fn change_cloth(make_change: fn(edit Cloth)) {
@@ -75,7 +87,7 @@ pub action refine() {
   start = @layout
   await sleep(pause)
   found = await worker.run(() => search.tighten(start, 1)) else return
-  if @layout == start and found != start { @store.set(Project { ..@current, layout: found }) }
+  if @layout == start and found != start { keep(Project { ..@current, layout: found }) }
 }
 
 // How long the layout could be if no seam had to match. It's none while that's being worked out.

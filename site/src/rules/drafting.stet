@@ -47,7 +47,7 @@ fn check_pieces(pattern: Pattern) {
   }
 }
 
-// The quick part of the check, which is all that a Layout's claims need.
+// The quick part of the check, which is all that's run again at each save.
 pub fn check_sound(pattern: Pattern) {
   claim if succeeds { pattern.is_sound() }
 

@@ -27,6 +27,7 @@ pub Layout is Json
 // a spot that breaks a rule is put right.
 pub fn Layout.new(take cloth: Cloth, take pattern: Pattern, proposed: [Placed]) -> Layout {
   require proposed.size == cuts_of(pattern.pieces).size
+  claim result.is_of(cloth, pattern)
 
   var placed = List<Placed>()
   for i, cut in cuts_of(pattern.pieces) {
@@ -34,6 +35,10 @@ pub fn Layout.new(take cloth: Cloth, take pattern: Pattern, proposed: [Placed]) 
   }
 
   Layout { cloth, pattern, placed }
+}
+
+pub spec fn Layout.is_of(self, cloth: Cloth, pattern: Pattern) -> Bool {
+  @cloth == cloth and identical(@pattern, pattern)
 }
 
 fn lawful_spot(cloth: Cloth, cut: Cut, spot: Spot) -> Spot {

@@ -9,6 +9,8 @@ import ./search
 // The loose cuts stay where they were if they can. If the ones that were pushed aside have made the
 // layout longer, they're all rearranged round the pins.
 pub fn put_down(layout: Layout, position: Size, wish: Spot) -> Layout {
+  claim result.is_of(layout.cloth, layout.pattern)
+
   settled = packer.settle(freedom.slide(layout, position, wish), moved: position)
   if settled.length() <= layout.length() { return settled }
   search.tighten(settled, 0, effort: :quick)
@@ -16,6 +18,8 @@ pub fn put_down(layout: Layout, position: Size, wish: Spot) -> Layout {
 
 // Turns a cut end for end, about its middle.
 pub fn turn(layout: Layout, position: Size) -> Layout {
+  claim result.is_of(layout.cloth, layout.pattern)
+
   placed = layout.placed[position]
   bounds = layout.bounds(placed)
   at = bounds.low.plus(bounds.high).minus(placed.spot.at)
@@ -24,6 +28,8 @@ pub fn turn(layout: Layout, position: Size) -> Layout {
 
 // Moves a cut by `distance` in `direction`, or by a whole repeat if it's held to a stripe that way.
 pub fn nudge(layout: Layout, position: Size, direction: Point, distance: Int) -> Layout {
+  claim result.is_of(layout.cloth, layout.pattern)
+
   spot = layout.placed[position].spot
   left = freedom.among_pins(layout, position)
   shift = Point {
@@ -43,6 +49,8 @@ pub fn is_held_by_pin(layout: Layout, position: Size) -> Bool {
 }
 
 pub fn with_pins(layout: Layout, is_pinned: fn(Placed) -> Bool) -> Layout {
+  claim result.is_of(layout.cloth, layout.pattern)
+
   Layout(layout.cloth, layout.pattern, layout.placed.map(it => Placed {
     ..it,
     is_pinned: is_pinned(it),

@@ -194,6 +194,8 @@ pub fn Draft.applied_to(self, layout: Layout) -> Layout {
 // Clears up any overlaps, and disturbs as little as it can. `moved` is the cut that was just put
 // down, which gives way to other pinned cuts, and pushes loose ones aside.
 pub fn settle(layout: Layout, moved: Size? = none) -> Layout {
+  claim result.is_of(layout.cloth, layout.pattern)
+
   shapes = Shapes(layout)
   var draft = Draft.of_pins(layout, shapes, last: moved), displaced = List<Step>()
   for position, it in layout.placed {

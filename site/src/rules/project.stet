@@ -55,6 +55,8 @@ fn Project.settled(self) -> Project { Project { ..self, layout: packer.settle(@l
 
 // Reads what the browser kept. Its cuts stay where they were, unless they couldn't be cut there.
 pub fn read_saved(text: Str) -> Project? {
+  claim if result is some(read) { read.layout.pattern.is_sound() }
+
   project = try decode(text)
   laid = project.layout
   has_stray_cut = laid.placed.any(it => laid.overhangs(it) and not laid.is_too_wide(it))
@@ -62,4 +64,8 @@ pub fn read_saved(text: Str) -> Project? {
 }
 
 // A file's cuts are always moved onto their stripes, and clear of each other.
-pub fn read_file(text: Str) -> Project? { (try decode(text)).settled() }
+pub fn read_file(text: Str) -> Project? {
+  claim if result is some(read) { read.layout.pattern.is_sound() }
+
+  (try decode(text)).settled()
+}

@@ -26,6 +26,8 @@ pub fn lay_out(
   earlier: [Placed] = [],
   effort: Effort = :quick,
 ) -> Layout {
+  claim result.is_of(cloth, pattern)
+
   wishes = cuts_of(pattern.pieces).map(cut => {
     pinned = earlier.first_where(it => it.cut == cut and it.is_pinned)
     pinned else Placed { cut, spot: Spot { at: Point { across: 0, along: 0 } } }
@@ -36,6 +38,7 @@ pub fn lay_out(
 
 // Rearranges the loose cuts, if that gives a better layout than this one.
 pub fn tighten(layout: Layout, seed: Int, effort: Effort = :thorough) -> Layout {
+  claim result.is_of(layout.cloth, layout.pattern)
   claim matching.flag_count(result) <= matching.flag_count(layout)
   claim if matching.flag_count(result) == matching.flag_count(layout) {
     result.length() <= layout.length()
