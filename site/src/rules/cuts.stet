@@ -90,7 +90,25 @@ pub proof fn sides_are_mirror_images(spot: Spot, point: Point) {
   claim (left.along - spot.at.along).abs() == point.along.abs()
 }
 
+// The line on the cloth is the drawn one, point for point, or else its mirror image. Turning it end
+// for end reverses it both ways.
+pub spec fn is_traced(line: [Point], drawn: [Point], spot: Spot, is_mirrored: Bool) -> Bool {
+  line.size == drawn.size and every i, point in drawn {
+    line[i].across - spot.at.across
+        == (if is_mirrored == spot.is_turned { point.across } else { -point.across })
+      and line[i].along - spot.at.along == if spot.is_turned { -point.along } else { point.along }
+  }
+}
+
 // The stitching lines of a cut at this spot, of which there's one for each of its sides.
 pub fn outlines_at(outline: [Point], cut: Cut, spot: Spot) -> List<List<Point>> {
+  claim match cut.hand {
+    :left => result.size == 1 and is_traced(result[0], outline, spot, false)
+    :right => result.size == 1 and is_traced(result[0], outline, spot, true)
+    :both => result.size == 2
+      and is_traced(result[0], outline, spot, false)
+      and is_traced(result[1], outline, spot, true)
+  }
+
   cut.sides().map(side => outline.map(point => spot.locate(point, side)))
 }

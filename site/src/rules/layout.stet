@@ -4,6 +4,7 @@ import ./cloth { Cloth }
 import ./cuts { Cut, Spot, cuts_of }
 import ./geometry { Bounds, Edge, Point }
 import ./pattern { Pattern }
+import ./piece
 
 // A pinned cut was put there by hand, and the others are arranged round it.
 pub data Placed { cut: Cut, spot: Spot, is_pinned: Bool = false }
@@ -49,7 +50,36 @@ fn lawful_spot(cloth: Cloth, cut: Cut, spot: Spot) -> Spot {
 pub fn Layout.position_of(self, cut: Cut) -> Size? { @placed.find_where(it => it.cut == cut) }
 
 pub fn Layout.outlines(self, placed: Placed) -> List<List<Point>> {
+  spec drawn = @pattern.piece(placed.cut.piece).outline()
+  claim result.size == if placed.cut.hand == :both { 2 } else { 1 }
+  claim every i, line in result {
+    cuts.is_traced(line, drawn, placed.spot, placed.cut.hand == :right or i == 1)
+  }
+
+  // On one-way cloth, what's nearer the hem on the paper is further from the cut end.
+  claim if @placed.has(placed) and @cloth.is_one_way {
+    every line in result {
+      every i, point in drawn { line[i].along == placed.spot.at.along + point.along }
+    }
+  }
+
+  // Both halves of a piece on the fold have an edge on the cloth's fold, and lie on either side.
+  claim if @placed.has(placed)
+      and @pattern.is_sound()
+      and @pattern.piece(placed.cut.piece).cutting == :on_fold {
+    result.size == 2 and meet_at_fold(result[0], result[1])
+  }
+
   cuts.outlines_at(@pattern.piece(placed.cut.piece).outline(), placed.cut, placed.spot)
+}
+
+spec fn meet_at_fold(one: [Point], other: [Point]) -> Bool {
+  one.size == other.size
+    and (every i, point in one {
+      other[i].across == -point.across and other[i].along == point.along
+    })
+    and ((every point in one { point.across >= 0 }) or (every point in one { point.across <= 0 }))
+    and piece.has_edge_on_fold(one)
 }
 
 // Every point of those outlines.

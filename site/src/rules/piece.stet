@@ -59,7 +59,11 @@ pub fn is_on_paper(point: Point) -> Bool {
 
 // The fold is the left edge of the paper. The outline has a whole edge on it, and doesn't cross it.
 pub spec fn lies_against_fold(outline: [Point]) -> Bool {
-  (every point in outline { point.across >= 0 }) and any i in 0..outline.size {
+  (every point in outline { point.across >= 0 }) and has_edge_on_fold(outline)
+}
+
+pub spec fn has_edge_on_fold(outline: [Point]) -> Bool {
+  any i in 0..outline.size {
     next = outline[if i + 1 < outline.size { i + 1 } else { 0 }]
     outline[i].across == 0 and next.across == 0 and outline[i].along != next.along
   }
