@@ -31,7 +31,38 @@ fn Alignment.stripes_through(self, place: Int) -> Stops {
   Stops { through: Exact(place), step: @repeat }
 }
 
-// Cuts are all tied before any is fixed. A tie that's at odds with the earlier ones does nothing.
+// For a join to match, the cut `to` has to be `gap` past the cut `from`.
+pub data Link { from: Size, to: Size, gap: Int }
+
+// Ties the links of each seam, before any cut is fixed. An earlier seam wins, unless it can't match
+// for all its copies and sides anyway. Then it waits for the others, and has what they leave.
+pub fn Alignment.tie_seams(edit self, seams: [List<Link>]) {
+  var waiting = List<Link>()
+  for links in seams {
+    if @agrees_with_all(links) {
+      for link in links { @tie(link.from, link.to, link.gap) }
+    } else {
+      waiting.extend(links)
+    }
+  }
+
+  for link in waiting { @tie(link.from, link.to, link.gap) }
+}
+
+fn Alignment.agrees_with_all(self, links: [Link]) -> Bool {
+  var tried = copy @ties
+  for link in links {
+    if tried.gap(link.from, link.to) is some(earlier) {
+      if not @stripes_through(earlier).has(link.gap) { return false }
+    } else {
+      tried.tie(link.from, link.to, link.gap)
+    }
+  }
+
+  true
+}
+
+// A tie that's at odds with the earlier ones does nothing.
 pub fn Alignment.tie(edit self, from: Size, to: Size, gap: Int) {
   earlier = @ties.gap(from, to) else return @ties.tie(from, to, gap)
   if from != to and gap != earlier and @stripes_through(earlier).has(gap) {

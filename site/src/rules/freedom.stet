@@ -1,11 +1,11 @@
 // Where each cut may still go. At first that's anywhere between the selvages. Once a cut is fixed,
 // its partners, and theirs in turn, are held to the spots where their seams match.
-import ./alignment { Alignment }
+import ./alignment { Alignment, Link }
 import ./cuts { Spot, on_side, turned_if }
 import ./exact { Exact }
 import ./geometry { Bounds, Point }
 import ./layout { Layout, Placed }
-import ./matching
+import ./matching { Join }
 import ./pattern { Seam }
 import ./stops { Stops }
 
@@ -43,18 +43,28 @@ pub fn Freedom.new(layout: Layout) -> Freedom {
   }
 
   for position in on_fold { freedom.across.tie(on_fold[0], position, 0) }
-  for seam in layout.pattern.seams { freedom.tie_seam(layout.placed, seam) }
+  freedom.tie_seams(layout)
   for position in on_fold { freedom.across.fix(position, false, 0) }
   freedom
 }
 
-fn Freedom.tie_seam(edit self, placed: [Placed], seam: Seam) {
-  for join in matching.joins(placed, seam) {
-    (first, second) = (join.first, join.second)
-    gap = on_side(seam.first.at, first.side).minus(on_side(seam.second.at, second.side))
-    if seam.stripes.matches_along { @along.tie(first.position, second.position, gap.along) }
-    if seam.stripes.matches_across { @across.tie(first.position, second.position, gap.across) }
+fn Freedom.tie_seams(edit self, layout: Layout) {
+  var along = List<List<Link>>(), across = List<List<Link>>()
+  for seam in layout.pattern.seams {
+    joins = matching.joins(layout.placed, seam)
+    if seam.stripes.matches_along { along.push(links_of(seam, joins, gap => gap.along)) }
+    if seam.stripes.matches_across { across.push(links_of(seam, joins, gap => gap.across)) }
   }
+
+  @along.tie_seams(along)
+  @across.tie_seams(across)
+}
+
+fn links_of(seam: Seam, joins: [Join], one_way: fn(Point) -> Int) -> List<Link> {
+  joins.map(join => {
+    gap = on_side(seam.first.at, join.first.side).minus(on_side(seam.second.at, join.second.side))
+    Link { from: join.first.position, to: join.second.position, gap: one_way(gap) }
+  })
 }
 
 // Fixes a cut at a spot, and says whether that was on its stripes.

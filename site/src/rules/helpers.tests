@@ -101,7 +101,7 @@ pub fn is_on_stripes(layout: Layout, joined: Seam) -> Bool {
   true
 }
 
-fn places_of(layout: Layout, notch: Notch) -> List<(Point, Side)> {
+pub fn places_of(layout: Layout, notch: Notch) -> List<(Point, Side)> {
   layout.placed.filter(it => it.cut.piece == notch.piece).flat_map(it => {
     it.cut.sides()
       .map(side => (cuts.turned_if(it.spot.locate(notch.at, side), it.spot.is_turned), side))

@@ -40,6 +40,23 @@ test "of two seams that can't both match, the later is flagged" {
   expect seams.map(it => matching.verdict(layout, it) is :matched(_)) == [true, false]
 }
 
+test "a seam that can't match anyway doesn't spoil a later one that can" {
+  // The left front would have to be 3 cm below the right, and the right 3 cm below the left.
+  crossover = Seam { ..seam(1, at(0, 50), 1, at(0, 80)), stripes: :cross, joins_opposites: true }
+  side = Seam { ..seam(1, at(100, 50), 2, at(100, 50)), stripes: :cross }
+  pieces = [rectangle(100, 200, cutting: :pair), rectangle(100, 200, cutting: :on_fold)]
+  layout = lay_out(plaid(), pattern_of(pieces, seams: [crossover, side]))
+  expect [crossover, side].map(it => matching.is_flagged(layout, it)) == [true, false]
+}
+
+test "a seam that can't match on both sides still matches on one" {
+  crossover = Seam { ..seam(1, at(0, 50), 1, at(0, 80)), stripes: :cross, joins_opposites: true }
+  layout = lay_out(plaid(), pattern_of([rectangle(100, 200, cutting: :pair)], seams: [crossover]))
+  jumps = matching.joins(layout.placed, crossover)
+    .map(it => matching.jump_at(layout, crossover, it).along)
+  expect jumps.sorted() == [0, 40]
+}
+
 test "the samples can be cut, with every seam matched" {
   for pattern in [sample_patterns.gown(), sample_patterns.waistcoat_and_trews()] {
     expect pattern.pieces.all((_, piece) => piece.flaw() is none)
