@@ -188,11 +188,18 @@ pub fn among_pins(layout: Layout, position: Size) -> Freedom {
 // Moves one cut as near to `wish` as its pinned partners allow, pins it, and slides its loose
 // partners onto the same stripes. Cuts may overlap afterward, until the packer has settled them.
 pub fn slide(layout: Layout, position: Size, wish: Spot) -> Layout {
+  claim result.is_of(layout.cloth, layout.pattern) and result.keeps_pins_of(layout, position)
+
   var freedom = among_pins(layout, position), placed = layout.placed
   placed[position].spot = freedom.snap(position, wish)
   placed[position].is_pinned = true
   freedom.fix(position, placed[position].spot)
   for other, it in layout.placed {
+    invariant placed.size == layout.placed.size
+    invariant every i, was in layout.placed {
+      not was.is_pinned or i == position or placed[i] == was
+    }
+
     if it.is_pinned or other == position { continue }
     placed[other].spot = freedom.snap(other, it.spot)
     freedom.fix(other, placed[other].spot)

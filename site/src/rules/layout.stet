@@ -29,6 +29,10 @@ pub Layout is Json
 pub fn Layout.new(take cloth: Cloth, take pattern: Pattern, proposed: [Placed]) -> Layout {
   require proposed.size == cuts_of(pattern.pieces).size
   claim result.is_of(cloth, pattern)
+  claim result.placed.size == proposed.size and every i, it in result.placed {
+    it.is_pinned == proposed[i].is_pinned
+      and it.spot == lawful_spot(cloth, it.cut, proposed[i].spot)
+  }
 
   var placed = List<Placed>()
   for i, cut in cuts_of(pattern.pieces) {
@@ -40,6 +44,12 @@ pub fn Layout.new(take cloth: Cloth, take pattern: Pattern, proposed: [Placed]) 
 
 pub spec fn Layout.is_of(self, cloth: Cloth, pattern: Pattern) -> Bool {
   @cloth == cloth and identical(@pattern, pattern)
+}
+
+// Each cut that was pinned is just as it was, unless it's the one in hand.
+pub spec fn Layout.keeps_pins_of(self, before: Layout, in_hand: Size?) -> Bool {
+  @placed.size == before.placed.size
+    and every i, it in before.placed { not it.is_pinned or i == in_hand or @placed[i] == it }
 }
 
 fn lawful_spot(cloth: Cloth, cut: Cut, spot: Spot) -> Spot {

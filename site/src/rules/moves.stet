@@ -9,7 +9,7 @@ import ./search
 // The loose cuts stay where they were if they can. If the ones that were pushed aside have made the
 // layout longer, they're all rearranged round the pins.
 pub fn put_down(layout: Layout, position: Size, wish: Spot) -> Layout {
-  claim result.is_of(layout.cloth, layout.pattern)
+  claim result.is_of(layout.cloth, layout.pattern) and result.keeps_pins_of(layout, position)
 
   settled = packer.settle(freedom.slide(layout, position, wish), moved: position)
   if settled.length() <= layout.length() { return settled }
@@ -18,7 +18,7 @@ pub fn put_down(layout: Layout, position: Size, wish: Spot) -> Layout {
 
 // Turns a cut end for end, about its middle.
 pub fn turn(layout: Layout, position: Size) -> Layout {
-  claim result.is_of(layout.cloth, layout.pattern)
+  claim result.is_of(layout.cloth, layout.pattern) and result.keeps_pins_of(layout, position)
 
   placed = layout.placed[position]
   bounds = layout.bounds(placed)
@@ -28,7 +28,7 @@ pub fn turn(layout: Layout, position: Size) -> Layout {
 
 // Moves a cut by `distance` in `direction`, or by a whole repeat if it's held to a stripe that way.
 pub fn nudge(layout: Layout, position: Size, direction: Point, distance: Int) -> Layout {
-  claim result.is_of(layout.cloth, layout.pattern)
+  claim result.is_of(layout.cloth, layout.pattern) and result.keeps_pins_of(layout, position)
 
   spot = layout.placed[position].spot
   left = freedom.among_pins(layout, position)

@@ -1,4 +1,5 @@
-import ./helpers { at, laid_at, pattern_of, plaid, rectangle, spot }
+import ./helpers { at, laid_at, pattern_of, plaid, rectangle, seam, spot }
+import ./matching
 
 // The panels fill the cloth's width. With their allowances, they're 12, 42 and 12 cm long.
 fn row_of_three() -> Layout {
@@ -15,6 +16,18 @@ test "a small move doesn't send a large cut to the far end" {
 test "a cut that's taken to the far end leaves the others where they were" {
   moved = put_down(row_of_three(), 0, spot(-490, 900))
   expect moved.placed.map(it => it.spot.at.along) == [900, 130, 550]
+}
+
+test "a pin holds even if its partner was too wide to reach its stripe" {
+  pattern = pattern_of([rectangle(970, 200), rectangle(100, 200), rectangle(100, 200)], seams: [
+    seam(1, at(0, 0), 2, at(0, 0)),
+  ])
+  var layout = laid_at(plaid(), pattern, [spot(-485, 10), spot(-485, 310), spot(300, 310)])
+  layout = put_down(put_down(layout, 1, spot(35, 310)), 0, spot(-485, 10))
+  expect matching.flag_count(layout) == 1
+  for after in [put_down(layout, 2, spot(300, 400)), search.tighten(layout, 1, effort: :quick)] {
+    expect after.placed[..2] == layout.placed[..2]
+  }
 }
 
 test "a turned cut stays in its place" {

@@ -37,6 +37,12 @@ fn Shapes.index(self, position: Size, is_turned: Bool) -> Size {
 // A cut to lay, which way up, and which selvage it goes toward when several spots are as good.
 pub data Step { position: Size, is_turned: Bool = false, prefers_far_side: Bool = false }
 
+pub spec fn are_loose(steps: [Step], layout: Layout) -> Bool {
+  every step in steps {
+    step.position < layout.placed.size and not layout.placed[step.position].is_pinned
+  }
+}
+
 data Laid { position: Size, spot: Spot }
 
 // A layout that's partly made. `misses` counts the cuts that couldn't reach their stripes, and
@@ -49,16 +55,46 @@ pub type Draft {
   pub readonly sprawl: Int = 0,
 }
 
-// Begins with the layout's pinned cuts, each as near as it can be to where it is. The one at `last`
-// gives way to the others.
-pub fn Draft.of_pins(layout: Layout, shapes: Shapes, last: Size? = none) -> Draft {
+// It has laid no pinned cut but where it already is, unless that's the one in hand.
+pub spec fn Draft.keeps_pins_of(self, layout: Layout, in_hand: Size?) -> Bool {
+  every it in @laid {
+    it.position < layout.placed.size
+      and (not layout.placed[it.position].is_pinned
+        or it.position == in_hand
+        or it.spot == layout.placed[it.position].spot)
+  }
+}
+
+pub spec fn Draft.has_added(self, before: Draft, position: Size) -> Bool {
+  @laid.size == before.laid.size + 1
+    and @laid[..before.laid.size] == before.laid
+    and @laid[before.laid.size].position == position
+}
+
+// Begins with the layout's pinned cuts just where they are, even one that couldn't reach its
+// stripes. The one `in_hand` gives way to the others.
+pub fn Draft.of_pins(layout: Layout, shapes: Shapes, in_hand: Size? = none) -> Draft {
+  claim result.keeps_pins_of(layout, in_hand)
+
   var draft = Draft { freedom: Freedom(layout) }
   for position, it in layout.placed {
-    if it.is_pinned and position != last { draft.lay_near(shapes, position, it.spot) }
+    invariant draft.keeps_pins_of(layout, in_hand)
+
+    if it.is_pinned and position != in_hand { draft.lay(position, it.spot) }
   }
 
-  if last is some(position) {
+  if in_hand is some(position) {
     draft.lay_near(shapes, position, layout.placed[position].spot)
+  }
+
+  draft
+}
+
+// The same for pins that were put in another cloth or pattern. Each goes as near as it can.
+pub fn Draft.near_pins(layout: Layout, shapes: Shapes) -> Draft {
+  var draft = Draft { freedom: Freedom(layout) }
+  for position, it in layout.placed {
+    if it.is_pinned { draft.lay_near(shapes, position, it.spot) }
   }
 
   draft
@@ -126,6 +162,8 @@ fn first_closing(blocked: [Span], stops: Stops, from: Int, closes_loops: fn(Int)
 
 // Lays a cut as near to the cut end as it will go.
 pub fn Draft.lay_first(edit self, shapes: Shapes, step: Step) {
+  claim @has_added(old self, step.position)
+
   (position, is_turned) = (step.position, step.is_turned and @freedom.allows_turning())
   stops = @freedom.stops_along(position, is_turned)
   start = @freedom.first_along(position, is_turned)
@@ -150,6 +188,8 @@ pub fn Draft.lay_first(edit self, shapes: Shapes, step: Step) {
 
 // Lays a cut at the nearest clear spot to `wish`.
 fn Draft.lay_near(edit self, shapes: Shapes, position: Size, wish: Spot) {
+  claim @has_added(old self, position)
+
   if @lay_if_clear(shapes, position, wish) { return }
   Spot { at: aim, is_turned } = @freedom.snap(position, wish)
   stops = @freedom.stops_along(position, is_turned)
@@ -177,6 +217,8 @@ fn Draft.lay_near(edit self, shapes: Shapes, position: Size, wish: Spot) {
 
 // Lays a cut on its nearest stripes to `wish`, unless something is in the way there.
 fn Draft.lay_if_clear(edit self, shapes: Shapes, position: Size, wish: Spot) -> Bool {
+  claim if result { @has_added(old self, position) } else { @laid == old @laid }
+
   spot = @freedom.snap(position, wish)
   blocked = @blocked(shapes, position, spot.is_turned, spot.at.across)
   if blocked.any(span => span.holds(spot.at.along)) { return false }
@@ -186,25 +228,53 @@ fn Draft.lay_if_clear(edit self, shapes: Shapes, position: Size, wish: Spot) -> 
 
 // Moves the layout's cuts to where this draft has laid them.
 pub fn Draft.applied_to(self, layout: Layout) -> Layout {
+  claim result.is_of(layout.cloth, layout.pattern)
+  claim every in_hand: Size? {
+    if @keeps_pins_of(layout, in_hand) { result.keeps_pins_of(layout, in_hand) }
+  }
+
   var placed = layout.placed
-  for it in @laid { placed[it.position].spot = it.spot }
+  for it in @laid {
+    invariant placed.size == layout.placed.size and every i, now in placed {
+      now.is_pinned == layout.placed[i].is_pinned
+        and (now.spot == layout.placed[i].spot or @laid.has(Laid { position: i, spot: now.spot }))
+    }
+
+    placed[it.position].spot = it.spot
+  }
+
   Layout(layout.cloth, layout.pattern, placed)
 }
 
 // Clears up any overlaps, and disturbs as little as it can. `moved` is the cut that was just put
-// down, which gives way to other pinned cuts, and pushes loose ones aside.
+// down, which gives way to other pinned cuts, and pushes loose ones aside. Without one, the layout
+// may have come from anywhere, so even its pins may have to move.
 pub fn settle(layout: Layout, moved: Size? = none) -> Layout {
   claim result.is_of(layout.cloth, layout.pattern)
+  claim moved is none or result.keeps_pins_of(layout, moved)
 
   shapes = Shapes(layout)
-  var draft = Draft.of_pins(layout, shapes, last: moved), displaced = List<Step>()
+  var draft = if moved is none {
+    Draft.near_pins(layout, shapes)
+  } else {
+    Draft.of_pins(layout, shapes, in_hand: moved)
+  }
+
+  var displaced = List<Step>()
   for position, it in layout.placed {
+    invariant are_loose(displaced, layout) and (moved is none or draft.keeps_pins_of(layout, moved))
+
     if it.is_pinned or position == moved { continue }
     if not draft.lay_if_clear(shapes, position, it.spot) {
       displaced.push(Step { position, is_turned: it.spot.is_turned })
     }
   }
 
-  for step in displaced { draft.lay_first(shapes, step) }
+  for step in displaced {
+    invariant moved is none or draft.keeps_pins_of(layout, moved)
+
+    draft.lay_first(shapes, step)
+  }
+
   draft.applied_to(layout)
 }

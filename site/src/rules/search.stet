@@ -6,7 +6,7 @@ import ./cuts { Spot, cuts_of }
 import ./geometry { Point }
 import ./layout { Layout, Placed }
 import ./matching
-import ./packer { Draft, Shapes, Step }
+import ./packer { Draft, Shapes, Step, are_loose }
 import ./pattern { Pattern }
 
 // A try takes time in proportion to the square of the number of cuts, so a large pattern gets
@@ -33,27 +33,33 @@ pub fn lay_out(
     pinned else Placed { cut, spot: Spot { at: Point { across: 0, along: 0 } } }
   })
 
-  arrange(Layout(cloth, pattern, wishes), effort, 0)
+  wished = Layout(cloth, pattern, wishes)
+  shapes = Shapes(wished)
+  arrange(wished, shapes, Draft.near_pins(wished, shapes), effort, 0)
 }
 
 // Rearranges the loose cuts, if that gives a better layout than this one.
 pub fn tighten(layout: Layout, seed: Int, effort: Effort = :thorough) -> Layout {
   claim result.is_of(layout.cloth, layout.pattern)
+  claim result.keeps_pins_of(layout, none)
   claim matching.flag_count(result) <= matching.flag_count(layout)
   claim if matching.flag_count(result) == matching.flag_count(layout) {
     result.length() <= layout.length()
   }
 
-  found = arrange(layout, effort, seed)
+  shapes = Shapes(layout)
+  found = arrange(layout, shapes, Draft.of_pins(layout, shapes), effort, seed)
   (flags_now, flags_found) = (matching.flag_count(layout), matching.flag_count(found))
   is_better =
     flags_found < flags_now or (flags_found == flags_now and found.length() < layout.length())
   if is_better { found } else { layout }
 }
 
-fn arrange(layout: Layout, effort: Effort, seed: Int) -> Layout {
-  shapes = Shapes(layout)
-  start = Draft.of_pins(layout, shapes)
+// `start` has the pinned cuts.
+fn arrange(layout: Layout, shapes: Shapes, start: Draft, effort: Effort, seed: Int) -> Layout {
+  claim result.is_of(layout.cloth, layout.pattern)
+  claim if start.keeps_pins_of(layout, none) { result.keeps_pins_of(layout, none) }
+
   var steps = largest_first(layout), rng = random.new(seed)
   var current = follow(start, shapes, steps)
   var best = current
@@ -62,6 +68,9 @@ fn arrange(layout: Layout, effort: Effort, seed: Int) -> Layout {
   affordable = effort.work / (layout.placed.size * layout.placed.size)
   tries = min(affordable, useful_tries * steps.size * steps.size)
   for tried in 0..tries {
+    invariant are_loose(steps, layout)
+    invariant if start.keeps_pins_of(layout, none) { best.keeps_pins_of(layout, none) }
+
     changed = vary(steps, edit rng)
     draft = follow(start, shapes, changed)
     if (draft.misses, draft.length) < (best.misses, best.length) { best = draft }
@@ -77,6 +86,8 @@ fn arrange(layout: Layout, effort: Effort, seed: Int) -> Layout {
 }
 
 fn largest_first(layout: Layout) -> List<Step> {
+  claim are_loose(result, layout)
+
   var steps = List<Step>()
   for position, it in layout.placed {
     if not it.is_pinned { steps.push(Step { position }) }
@@ -89,14 +100,37 @@ fn largest_first(layout: Layout) -> List<Step> {
 }
 
 fn follow(start: Draft, shapes: Shapes, steps: [Step]) -> Draft {
+  claim every layout: Layout {
+    if start.keeps_pins_of(layout, none) and are_loose(steps, layout) {
+      result.keeps_pins_of(layout, none)
+    }
+  }
+
   var draft = start
-  for step in steps { draft.lay_first(shapes, step) }
+  for step in steps {
+    invariant every layout: Layout {
+      if start.keeps_pins_of(layout, none) and are_loose(steps, layout) {
+        draft.keeps_pins_of(layout, none)
+      }
+    }
+
+    draft.lay_first(shapes, step)
+  }
+
   draft
 }
 
 fn vary(steps: [Step], edit rng: random.Rng) -> List<Step> {
+  claim every step in result {
+    any other in steps { other.position == step.position }
+  }
+
   var changed: List<Step> = steps
-  for _ in 0..=rng.below(3) {
+  for _ in 0..rng.below(3) + 1 {
+    invariant every step in changed {
+      any other in steps { other.position == step.position }
+    }
+
     chosen = rng.below(changed.size)
     match rng.below(4) {
       0 => changed[chosen].is_turned = not changed[chosen].is_turned
