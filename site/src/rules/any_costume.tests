@@ -1,0 +1,220 @@
+// Generated costumes, with curves, hollows, copies and any seams, on cloth that may be too narrow.
+// After each move, the layout is checked against slow measures of its own.
+import ./cloth { Cloth, Repeat, Shrinkage }
+import ./drafting
+import ./exact { millimetre }
+import ./geometry { Bounds }
+import ./helpers { at, gap_between, places_of, spot }
+import ./layout { Layout, Placed }
+import ./matching
+import ./moves
+import ./pattern { Allowance, Notch, Pattern, Seam, Stripes }
+import ./piece { Corner, Cutting, Piece }
+import ./purchase
+import ./search
+
+type Side = Int where 60 <= it <= 600
+type Copies = Int where 1 <= it <= 3
+
+// Its corners are on spokes round its middle, so it may be hollow but never crosses itself.
+type Spoke { is_short: Bool, is_curved: Bool }
+type Shape { width: Side, length: Side, spokes: [Spoke; 6], cutting: Cutting, copies: Copies }
+
+fn Shape.piece(self) -> Piece {
+  var corners = List<Corner>()
+  for i, (right, down) in [(0, 0), (3, 1), (6, 0), (6, 6), (3, 5), (0, 6)] {
+    (spoke, far) = (@spokes[i], at(@width * right / 6, @length * down / 6))
+    is_on_fold = @cutting == :on_fold and right == 0
+    corners.push(Corner {
+      at: if spoke.is_short and not is_on_fold {
+        far.toward(at(@width / 2, @length / 2), 0.6)
+      } else {
+        far
+      },
+      is_curved: spoke.is_curved and not is_on_fold,
+    })
+  }
+
+  Piece { name: "Panel", corners, cutting: @cutting, copies: @copies }
+}
+
+// Each end of a seam is one of the pieces, and one of the points of its outline.
+type End { piece: u8, point: u8 }
+type Pairing { first: End, second: End, stripes: Stripes, joins_opposites: Bool }
+
+fn End.notch(self, pattern: Pattern) -> Notch {
+  id = 1 + Int(@piece) % pattern.pieces.size
+  outline = pattern.piece(id).outline()
+  Notch { piece: id, at: outline[Int(@point) % outline.size] }
+}
+
+type Costume { shapes: [Shape; 3], pairings: [Pairing; 3], allowance: Allowance }
+
+fn Costume.pattern(self) -> Pattern {
+  var pattern = Pattern { allowance: @allowance }
+  for shape in @shapes { pattern = drafting.add_piece(pattern, shape.piece()) }
+  for it in @pairings {
+    (first, second) = (it.first.notch(pattern), it.second.notch(pattern))
+    pattern.seams.push(Seam {
+      first,
+      second,
+      stripes: it.stripes,
+      joins_opposites: it.joins_opposites,
+    })
+  }
+
+  drafting.check(pattern)
+  pattern
+}
+
+type Move =
+  | drag(cut: u8, across: i16, along: u16, is_turned: Bool)
+  | turn(cut: u8)
+  | nudge(cut: u8, is_across: Bool, is_forward: Bool)
+  | pin(cut: u8)
+  | shorten
+
+// Makes the move, and says which cut was in hand.
+fn make(edit layout: Layout, move: Move) -> Size? {
+  count = layout.placed.size
+  match move {
+    :drag(cut, across, along, is_turned) => {
+      layout =
+        moves.put_down(layout, cut % count, spot(across % 1700, along % 3000, is_turned: is_turned))
+      cut % count
+    }
+    :turn(cut) => {
+      layout = moves.turn(layout, cut % count)
+      cut % count
+    }
+    :nudge(cut, is_across, is_forward) => {
+      step = if is_forward { 1 } else { -1 }
+      layout =
+        moves.nudge(layout, cut % count, if is_across { at(step, 0) } else { at(0, step) }, 10)
+      cut % count
+    }
+    :pin(cut) => {
+      chosen = layout.placed[cut % count].cut
+      layout = moves.with_pins(layout, it => it.is_pinned != (it.cut == chosen))
+      cut % count
+    }
+    :shorten => {
+      layout = search.tighten(layout, 1, effort: :quick)
+      none
+    }
+  }
+}
+
+// How much of the cloth's width a cut leaves, which is negative if it's too wide.
+fn spare_width(layout: Layout, placed: Placed) -> Int {
+  drawn = layout.pattern.piece(placed.cut.piece).bounds()
+  width = if placed.cut.hand == :both { 2 * drawn.high.across } else { drawn.width() }
+  2 * layout.cloth.half_width() - width - 2 * layout.pattern.allowance
+}
+
+fn expect_can_be_cut(layout: Layout) {
+  allowance = layout.pattern.allowance
+  for i, it in layout.placed {
+    for outline in layout.outlines(it) {
+      expect outline.all(point => point.along >= allowance)
+      expect spare_width(layout, it) < 0
+        or outline.all(point => point.across.abs() + allowance <= layout.cloth.half_width())
+      for other in layout.placed[..i].flat_map(earlier => layout.outlines(earlier)) {
+        expect are_far_apart(outline, other) or gap_between(outline, other) >= F64(2 * allowance)
+      }
+    }
+  }
+
+  does_fit = layout.placed.all(it => spare_width(layout, it) >= 0)
+  expect (purchase.purchase(layout, 1, :metric) is not none) == does_fit
+}
+
+// This only saves time. No two allowances come to 11 cm.
+fn are_far_apart(one: [geometry.Point], other: [geometry.Point]) -> Bool {
+  (a, b) = (Bounds.of(one), Bounds.of(other))
+  max(a.low.along - b.high.along, b.low.along - a.high.along) > 110
+}
+
+// How far a distance is from a stripe, found by stepping toward it, in billionths of a millimetre.
+fn off_by(distance: Int, repeat: Repeat, shrinkage: Shrinkage) -> Int {
+  step = repeat.units * (10_000 - shrinkage.units)
+  var rest = distance.abs() * millimetre
+  while (rest - step).abs() < rest.abs() { rest -= step }
+  if rest.abs() < millimetre { 0 } else { rest.abs() }
+}
+
+// The most that any copy is off, across and along. It's none if there's nothing to join.
+fn worst_of(layout: Layout, seam: Seam) -> (Int, Int)? {
+  var across = List<Int>(), along = List<Int>()
+  cloth = layout.cloth
+  for (first, first_side) in places_of(layout, seam.first) {
+    for (second, second_side) in places_of(layout, seam.second) {
+      if (first_side != second_side) != seam.joins_opposites { continue }
+      across.push(off_by(first.across - second.across, cloth.repeat_across, cloth.shrinkage_across))
+      along.push(off_by(first.along - second.along, cloth.repeat_along, cloth.shrinkage_along))
+    }
+  }
+
+  (most_across, most_along) = (try across.max(), try along.max())
+  (
+    if seam.stripes == :cross { 0 } else { most_across },
+    if seam.stripes == :long { 0 } else { most_along },
+  )
+}
+
+// Each verdict is true, and a seam is only off for a reason. It may be if it closes a loop. Across
+// the cloth, two pieces on the fold make a loop too, and a wide piece may not reach its stripe.
+fn expect_fair_verdicts(layout: Layout) {
+  folds = layout.pattern.pieces.count((_, piece) => piece.cutting == :on_fold)
+  has_room = layout.placed.all(
+    it => it.cut.hand == :both
+      or spare_width(layout, it) >= layout.cloth.true_across().to_int(:ceiling)
+  )
+  var groups = [0, 1, 2, 3], has_loop = false
+  for seam in layout.pattern.seams {
+    (one, other) = (groups[seam.first.piece], groups[seam.second.piece])
+    for edit group in groups {
+      if group == other { group = one }
+    }
+
+    has_loop = has_loop or one == other
+    verdict = matching.verdict(layout, seam)
+    (across, along) = worst_of(layout, seam) else {
+      expect verdict == :unjoined
+      continue
+    }
+
+    if verdict is :off(_, worst) {
+      expect (worst.across.units, worst.along.units) == (across, along)
+    } else {
+      expect verdict is :matched(_) and (across, along) == (0, 0)
+    }
+
+    expect along == 0 or one == other
+    expect across == 0 or has_loop or folds > 1 or not has_room
+  }
+}
+
+fn expect_moves_hold(cloth: Cloth, pattern: Pattern, made: [Move]) {
+  var layout = search.lay_out(cloth, pattern)
+  expect_can_be_cut(layout)
+  expect_fair_verdicts(layout)
+  for move in made {
+    before = copy layout
+    in_hand = make(edit layout, move)
+    expect_can_be_cut(layout)
+    expect_fair_verdicts(layout)
+    for i, it in before.placed {
+      expect i == in_hand or not it.is_pinned or layout.placed[i] == it
+    }
+  }
+}
+
+test "any costume on any cloth can be cut, is fairly flagged, and keeps its pins" (
+  cloth: Cloth,
+  costume: Costume,
+  made: [Move; 6],
+) {
+  set_time_limit(120s)
+  expect_moves_hold(cloth, costume.pattern(), made)
+}
