@@ -195,7 +195,6 @@ pub fn slide(layout: Layout, position: Size, wish: Spot) -> Layout {
   placed[position].is_pinned = true
   freedom.fix(position, placed[position].spot)
   for other, it in layout.placed {
-    invariant placed.size == layout.placed.size
     invariant every i, was in layout.placed {
       not was.is_pinned or i == position or placed[i] == was
     }

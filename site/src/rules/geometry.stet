@@ -133,10 +133,8 @@ proof fn foot_is_as_near(a: Int, b: Int, x: Int, y: Int, reach: Int) {
     across * across + along * along <= reach * reach * whole * whole
   }
 
+  // The point's offset from the foot is all to one side of the line.
   prove across * across + along * along == aside * aside * whole
-  if aside * aside <= reach * reach * whole {
-    mul_monotonic(aside * aside, reach * reach * whole, whole)
-  }
 }
 
 // Where the edge passes this far along the grain, if it does.

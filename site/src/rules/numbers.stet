@@ -189,8 +189,6 @@ proof fn fractions_read_back(whole: Int, top: Int, bottom: Int) {
 
   if 0 <= whole < most_written and 0 <= top < bottom < most_written {
     whole_number_reads_back(whole)
-    whole_number_reads_back(top)
-    whole_number_reads_back(bottom)
     parts_read_back(decimal(whole), decimal(top), decimal(bottom), whole, top, bottom)
   }
 }
@@ -213,30 +211,10 @@ proof fn parts_read_back(first: [u8], above: [u8], below: [u8], whole: Int, top:
   claim value_of(part) == Value { top, bottom }
   claim value_of(first + " " + part) == Value { top: whole * bottom + top, bottom }
 
-  prove part[above.size] == '/' and part.find('/') == above.size
-  prove part[..above.size] == above and part[above.size + 1..] == below
-  prove fraction_value(part) == Value { top, bottom }
-  prove every c in part { c > ' ' }
   one_word(part)
-  two_words(first, part)
 }
 
 proof fn one_word(text: [u8]) {
   require text.size > 0 and every c in text { c > ' ' }
   claim text.word_list().size == 1 and text.word_list()[0] == text
-}
-
-proof fn two_words(first: [u8], second: [u8]) {
-  require first.size > 0 and second.size > 0
-  require (every c in first { c > ' ' }) and every c in second { c > ' ' }
-
-  spec text = first + " " + second
-  claim text.word_list().size == 2
-    and text.word_list()[0] == first
-    and text.word_list()[1] == second
-
-  prove text.word_start(0) == 0 and text[first.size] == ' ' and text.word_end(1) == first.size
-  spec rest = text[first.size..]
-  prove rest[1] == second[0] and rest.word_start(0) == 1 and rest.word_end(2) == rest.size
-  prove rest[1..] == second
 }

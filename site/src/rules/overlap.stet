@@ -25,13 +25,9 @@ pub fn has_overlap(layout: Layout) -> Bool {
   allowance = layout.pattern.allowance
   var shadows = List<Shadow>()
   for later, it in layout.placed {
+    // Each earlier cut has a shadow, which hides all of it.
     invariant shadows.size == later
     invariant every i, shadow in shadows { shadow.hides(layout.edges(layout.placed[i]), allowance) }
-    invariant every j in 0..later {
-      every i in 0..j {
-        are_clear(layout.edges(layout.placed[i]), layout.edges(layout.placed[j]), allowance)
-      }
-    }
 
     edges = layout.edges(it)
     shadow = Shadow(edges, it.spot.at, allowance)
@@ -82,9 +78,7 @@ fn Shadow.new(edges: [Edge], at: Point, allowance: Int) -> Shadow {
       silhouette.fills_round(square.across - at.across, square.along - at.along, allowance)
     }
   } by {
-    spec moved = Square { across: square.across - at.across, along: square.along - at.along }
     covers_when_moved(edges, from_spot, at, square)
-    prove covers(from_spot, moved.across, moved.along)
   }
 
   Shadow { silhouette, at }
@@ -122,16 +116,7 @@ spec fn Shadow.is_apart_from(self, other: Shadow) -> Bool {
 fn Shadow.meets(self, other: Shadow) -> Bool {
   claim result or @is_apart_from(other)
 
-  does_meet = @silhouette.meets(other.silhouette, other.at.minus(@at))
-  prove every square: Square {
-    does_meet
-      or not (@fills(square.across, square.along) and other.fills(square.across, square.along))
-  } by {
-    spec own = Square { across: square.across - @at.across, along: square.along - @at.along }
-    prove @fills(square.across, square.along) == @silhouette.fills(own.across, own.along)
-  }
-
-  does_meet
+  @silhouette.meets(other.silhouette, other.at.minus(@at))
 }
 
 // If two squares were too close, both shadows would fill one that's between them.

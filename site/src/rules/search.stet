@@ -107,16 +107,7 @@ fn follow(start: Draft, shapes: Shapes, steps: [Step]) -> Draft {
   }
 
   var draft = start
-  for step in steps {
-    invariant every layout: Layout {
-      if start.keeps_pins_of(layout, none) and are_loose(steps, layout) {
-        draft.keeps_pins_of(layout, none)
-      }
-    }
-
-    draft.lay_first(shapes, step)
-  }
-
+  for step in steps { draft.lay_first(shapes, step) }
   draft
 }
 
@@ -126,11 +117,7 @@ fn vary(steps: [Step], edit rng: random.Rng) -> List<Step> {
   }
 
   var changed: List<Step> = steps
-  for _ in 0..rng.below(3) + 1 {
-    invariant every step in changed {
-      any other in steps { other.position == step.position }
-    }
-
+  for _ in 0..=rng.below(3) {
     chosen = rng.below(changed.size)
     match rng.below(4) {
       0 => changed[chosen].is_turned = not changed[chosen].is_turned

@@ -47,13 +47,6 @@ pub fn Silhouette.new(edges: [Edge], allowance: Int) -> Silhouette {
   first_lane = (bounds.low.across - allowance).floor_div(lane_width)
   end_lane = (bounds.high.across + allowance).ceil_div(lane_width)
   lanes = List.filled_by(end_lane - first_lane, i => lane_of(edges, first_lane + i, allowance))
-  prove every square: Square {
-    if covers(edges, square.across, square.along) {
-      bounds.low.across <= square.across < bounds.high.across
-    }
-  }
-
-  prove every i, lane in lanes { lane.is_lane_of(edges, first_lane + i, allowance) }
   Silhouette { first_lane, lanes }
 }
 
@@ -136,11 +129,8 @@ fn span_of(edge: Edge, low: Int, high: Int) -> Span? {
         and (square.along < span.to or not passes_after(edge, square.across, square.along))
     }
   } by {
-    prove span.bounds(edge, square.across) and span.bounds(edge, square.across + 1)
     falls_with_distance(edge, square.across, square.along + 1, span.from)
-    falls_with_distance(edge, square.across + 1, square.along + 1, span.from)
     falls_with_distance(edge, square.across, span.to, square.along)
-    falls_with_distance(edge, square.across + 1, span.to, square.along)
   }
 
   span

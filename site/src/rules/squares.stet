@@ -77,11 +77,6 @@ pub proof fn is_straight(edge: Edge, start: Int, across: Int, end: Int, along: I
     edge.from.along - edge.to.along
   }
 
-  prove excess(edge, across, along) == first + rise * (across - start) by {
-    cases edge.from.across <= edge.to.across
-  }
-
-  prove last == excess(edge, across, along) + rise * (end - across) by {
-    cases edge.from.across <= edge.to.across
-  }
+  prove excess(edge, across, along) == first + rise * (across - start)
+  prove last == excess(edge, across, along) + rise * (end - across)
 }
