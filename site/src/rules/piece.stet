@@ -99,6 +99,11 @@ pub fn Piece.outline(self) -> List<Point> { outline_of(@corners) }
 pub fn Piece.bounds(self) -> Bounds { Bounds.of(@outline()) }
 
 pub fn outline_of(corners: [Corner]) -> List<Point> {
+  claim every corner in corners { corner.is_curved or result.has(corner.at) }
+  claim if every corner in corners { not corner.is_curved } {
+    result.size == corners.size and every i, corner in corners { result[i] == corner.at }
+  }
+
   var points = List<Point>()
   for i, corner in corners {
     if not corner.is_curved {

@@ -8,6 +8,40 @@ test "a curve bends toward its corner, and ends at the next" {
   expect piece.flaw() is none
 }
 
+// Every claim about a piece goes by its outline, so this checks a curve against its formula.
+test "a curve keeps to its parabola, between sharp corners or other curves" (
+  points: [(u8, u8); 3],
+  curves: (Bool, Bool),
+) {
+  [before, middle, after] = points.map(it => at(8 * Int(it.0), 8 * Int(it.1))) else return
+  outline = outline_of([
+    Corner { at: middle, is_curved: true },
+    Corner { at: after, is_curved: curves.1 },
+    Corner { at: before, is_curved: curves.0 },
+  ])
+
+  // Beside another curve, it ends halfway there.
+  start = if curves.0 {
+    at((before.across + middle.across) / 2, (before.along + middle.along) / 2)
+  } else {
+    before
+  }
+
+  end = if curves.1 {
+    at((after.across + middle.across) / 2, (after.along + middle.along) / 2)
+  } else {
+    after
+  }
+
+  for step in 1..=8 {
+    (a, b, c) = ((8 - step) * (8 - step), 2 * step * (8 - step), step * step)
+    across = a * start.across + b * middle.across + c * end.across
+    along = a * start.along + b * middle.along + c * end.along
+    point = outline[step - 1]
+    expect (64 * point.across - across).abs() <= 64 and (64 * point.along - along).abs() <= 64
+  }
+}
+
 test "each flaw is named" {
   expect polygon([(0, 0), (100, 100)]).flaw() == :too_few_corners
   expect rectangle(100, 3001).flaw() == :too_large and rectangle(100, 3000).flaw() is none

@@ -10,6 +10,11 @@ pub table Units | short: Str | long: Str | word: Str | parts: Int | part_size: I
   imperial      | "in"       | "yd"      | "yard"    | 8          | 1143
 }
 
+// The parts make up a metre, or a yard of 914.4 mm.
+claim every units: Units {
+  units.parts * units.part_size == if units == :metric { 10_000 } else { 9144 }
+}
+
 const inch = 25.4
 const sixteenth = 254 * millimetre / 160
 const thirty_second: Millimetres = 0.79375
@@ -70,7 +75,6 @@ pub fn Units.long_text(self, length: Exact) -> Text {
 pub fn Units.order_text(self, parts: Int) -> Text {
   // It's a number of metres or yards that comes to just that many parts.
   spec unit = if self == :metric { " m" } else { " yd" }
-  claim @parts * @part_size == if self == :metric { 10_000 } else { 9144 }
   claim if 0 <= parts < 10_000_000 {
     result.ends_with(unit)
       and numbers.stands_for(result.bytes[..result.size - unit.size], parts, @parts)
