@@ -31,7 +31,13 @@ It opens on a sample gown. **New** starts a blank costume.
 - **A seam matches both ways,** unless it's set to cross stripes or long stripes only. Pieces and their
   places are in whole millimetres, so a seam is matched when its points are less than 1 mm from the same
   part of the true repeat, for every copy and side, in each direction that it matches. At 1 mm or more
-  it's flagged, with the distance. If two seams can't both match, the earlier one does.
+  it's flagged, with the most that any copy or side is off each way, and its swatch shows the worst.
+  If two seams can't both match, the earlier one does. But one that can't match that way for all its
+  copies and sides gives way to the later ones.
+- **A paired point is inside its piece, or within 2 mm of the stitching line.** If a change or a saved
+  costume leaves one further out, it's moved to the nearest place on that line.
+- **A pinned piece stays put** while others are moved or a shorter layout is sought, even if its seam is
+  flagged. It may shift when the cloth or the pattern changes, or as a costume is opened.
 - **Rounding alone never flags a seam whose pieces are free to move onto their stripes.** The layout,
   dragging, the arrow keys, the plaid that's drawn, the swatches and the cut list all go by the true
   repeat, however far down the cloth a piece lies. In inches, the cut list is to the nearest sixteenth.
@@ -42,7 +48,8 @@ It opens on a sample gown. **New** starts a blank costume.
   number of millimetres, any sixteenth or thirty-second of an inch, and inches to four decimals.
   Switching units, reloading, saving and opening never change it. It's shown exactly in centimetres, and
   in inches as a fraction or to four decimals, so 15.2 cm reads as 5.9843 in.
-- **Shrinkage is kept to a hundredth of a percent.** A finer entry is refused, and not rounded.
+- **Shrinkage is kept to a hundredth of a percent.** A finer entry is refused, and not rounded. Other
+  lengths, such as the width, are kept to the nearest millimetre.
 - **The cloth is shrunk before it's cut.** The *true repeat* is the typed one less its shrinkage, with no
   rounding. The shrunk width is rounded down to a millimetre on each side of the fold.
 - **Each costume takes the fewest true repeats that cover its layout.** The order is that many typed
@@ -52,6 +59,9 @@ It opens on a sample gown. **New** starts a blank costume.
 - **A costume that was saved when repeats were whole millimetres** opens with the repeat that was saved,
   so enter one in inches again. From a file, its pieces move onto the true stripes. In the browser they
   stay put, and a seam that's off is flagged until a piece is moved or **Find a shorter layout** is pressed.
+  If both of its pieces are pinned, one of them has to be moved or unpinned.
+- **A costume that's been edited by hand** has its pieces moved clear of each other and onto the cloth as
+  it opens, from a file or from the browser.
 - **A costume can have** 24 pieces, 80 shapes to cut and 60 seams.
 
 ## The rules that it keeps
@@ -59,27 +69,50 @@ It opens on a sample gown. **New** starts a blank costume.
 These are proved, in site/src/rules, for every call that returns:
 
 - **Paired points land on the same part of the repeat, or the seam is flagged.** A seam is called
-  matched only if they're less than 1 mm from it on the true repeat, for every copy of its pieces, left
-  and right. One that's called off really is 1 mm or more off (matching.stet).
-- **Each piece is cut exactly as many times as required,** with a left and a right for each pair, and
-  the right's points are the mirror image of the left's (cuts.stet, layout.stet).
+  matched just when they're less than 1 mm from it on the true repeat, for every copy of its pieces, left
+  and right. The count of flags is the number of the others (matching.stet).
+- **A flag tells the truth.** Its distance each way is the most that any copy or side is from its stripe.
+  The words are "Matched" just when the seam is, and otherwise give those distances to the nearest
+  millimetre or sixteenth of an inch, or say that there's nothing to join (verdict_text.stet).
+- **Each piece is cut exactly as many times as required,** with a left and a right for each pair. The
+  left's outline is the drawn one, and the right's is its mirror image (cuts.stet, layout.stet).
 - **On one-way cloth, no piece is ever turned upside down** (layout.stet). On any cloth, the type has
   no way to put a piece off the grain.
-- **A piece on the fold has the left edge of its paper on the fold** (layout.stet). That its outline has
-  an edge there is checked at each change to it, and that check is only tested.
 - **The order is never short.** After a repeat is lost at the start and the rest has shrunk, every
-  costume has the length of the layout. Nor could it do with a repeat less, or with a tenth of a metre
-  or an eighth of a yard less. No length is given while a piece overhangs a selvage (purchase.stet).
+  costume has the length of the layout, which ends where its last seam allowance does. Nor could it do
+  with a repeat less, or with a tenth of a metre or an eighth of a yard less (purchase.stet). The figure
+  that's written for it is that same length (units.stet).
+- **What's typed is what's read:** a length to the nearest millimetre, a repeat to the nearest 0.00001 mm,
+  a price to the nearest cent, and a shrinkage exactly. numbers.stet says what counts as a number, and
+  units.stet and purchase.stet have the claims. Laying out and moving pieces never change the cloth or
+  the pattern.
+- **Dragging, turning or nudging a piece moves no other that's pinned,** and a search for a shorter layout
+  moves none (moves.stet, search.stet).
+
+These are checked as the page runs, and it's proved that the check lets nothing wrong through:
+
+- **No length is given while a piece overlaps another, overhangs a selvage or begins before the cut
+  end,** counting seam allowances (purchase.stet). squares.stet says what it means for two pieces to be
+  clear, and overlap.stet checks that for each layout.
+- **A piece on the fold has an edge on the fold, and each paired point is on its piece.** That's checked
+  whenever a costume is opened or saved, and the compiler allows no other way to save (drafting.stet,
+  workroom.stet). Given that, both halves of such a piece are proved to meet along the cloth's fold.
+
+Those proofs take two things as they come: the straight edges that a curve is drawn with, and whether a
+point is inside an outline. Both are tested against plain formulas, on generated pieces.
 
 These are only tested:
 
-- Pieces and their seam allowances don't overlap, pinned pieces stay put, and partners follow onto
-  their stripes, with no flag from rounding. Generated cloths, patterns and drags are checked against
-  slow, exact measures of the gaps and the seams.
-- The cloth that those proofs are about has the repeat and shrinkage that were typed. Generated ones are
-  typed into the page, and its order is checked in both units.
+- The checks above don't refuse good work. Every layout that the page makes or opens gets a length, unless
+  a piece is too wide, and no change to a piece is refused on account of a paired point.
+- Partners follow onto their stripes, with no flag from rounding. A seam is only off where a loop of seams,
+  a second piece on the fold or the cloth's width explains it. Generated costumes have curves, hollows,
+  copies and left-to-right seams, on cloth that may be too narrow. After each move they're checked against
+  slow measures of the gaps and the seams.
+- Each field passes what it read to the right measurement, and that survives a reload. Generated repeats
+  and shrinkages are typed into the page, and its order is checked in both units.
 - Older costumes open, from a file or from the browser.
-- Curves, the changes to a pattern, units, prices, files and undo.
+- The changes to a pattern, costs, files, undo, and how the repeat and other lengths are written.
 - All that the page shows. Page tests read back its figures, flags, outlines and cut list.
 
 The search finds a short layout, which needn't be the shortest. **Find a shorter layout** may save more,
@@ -90,8 +123,8 @@ own cloth's repeat.
 ## The code
 
 - site/src/rules has the types and plain functions. The search (search, packer, freedom, alignment
-  and silhouette) only proposes spots. layout.stet decides what's allowed, and matching.stet judges the
-  result.
+  and silhouette) only proposes spots. layout.stet decides what's allowed, and matching.stet and
+  overlap.stet judge the result.
 - The other files in site/src hold the state, and site/src/views draws it.
 
 It uses Stet's look, tabs, menus, dialog, toasts, tooltips, shortcuts, uploads, icons, undo, zoomable and
