@@ -141,3 +141,13 @@ test "a pinned piece stays put when the cloth is changed" {
   enter(tab, "Repeat along", "15")
   expect corners(tab)[0] == "M110,0" and figure(tab, "seam-count")[0] == "1 of 1"
 }
+
+test "a pinned piece that's turned keeps its place when the cloth becomes one-way" {
+  panel = pattern_of([rectangle(300, 900)])
+  tab = open_on(laid_at(plaid(), panel, [spot(0, 910, is_turned: true)]))
+  tab.press_in(css(".cut"), "p")
+  expect figure(tab, "to-buy")[0] == "10.1 m"
+  tab.click("One-way cloth")
+  expect figure(tab, "to-buy")[0] == "10.1 m"
+  expect stitching_of(tab, "Panel") == "M10,300 10,0 910,0 910,300Z"
+}
