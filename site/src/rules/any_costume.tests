@@ -218,3 +218,19 @@ test "any costume on any cloth can be cut, is fairly flagged, and keeps its pins
   set_time_limit(120s)
   expect_moves_hold(cloth, costume.pattern(), made)
 }
+
+test "on any other cloth, a lone pin keeps to the same stretch of it" (
+  cloth: Cloth,
+  other: Cloth,
+  costume: Costume,
+  cut: u8,
+  is_turned: Bool,
+) {
+  set_time_limit(120s)
+  var before = search.lay_out(cloth, costume.pattern())
+  position = cut % before.placed.size
+  before = moves.put_down(before, position, spot(0, 2000, is_turned: is_turned))
+  after = search.lay_out(other, before.pattern, earlier: before.placed)
+  (was, now) = (before.bounds(before.placed[position]), after.bounds(after.placed[position]))
+  expect after.placed[position].is_pinned and now.low.along == was.low.along
+}
