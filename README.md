@@ -37,7 +37,8 @@ It opens on a sample gown. **New** starts a blank costume.
 - **A paired point is inside its piece, or within 2 mm of the stitching line.** If a change or a saved
   costume leaves one further out, it's moved to the nearest place on that line.
 - **A pinned piece stays put** while others are moved or a shorter layout is sought, even if its seam is
-  flagged. It may shift when the cloth or the pattern changes, or as a costume is opened.
+  flagged. It may shift when the cloth or the pattern changes, or as a costume is opened. If it's
+  turned, and the cloth becomes one-way, it's turned back where it lies.
 - **Rounding alone never flags a seam whose pieces are free to move onto their stripes.** The layout,
   dragging, the arrow keys, the plaid that's drawn, the swatches and the cut list all go by the true
   repeat, however far down the cloth a piece lies. In inches, the cut list is to the nearest sixteenth.

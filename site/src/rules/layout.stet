@@ -57,6 +57,13 @@ fn lawful_spot(cloth: Cloth, cut: Cut, spot: Spot) -> Spot {
   Spot { at: Point { ..spot.at, across }, is_turned: spot.is_turned and not cloth.is_one_way }
 }
 
+// The spot at which a cut lies the other way up, in the same room.
+pub fn turned_in_place(pattern: Pattern, placed: Placed) -> Spot {
+  outlines = cuts.outlines_at(pattern.piece(placed.cut.piece).outline(), placed.cut, placed.spot)
+  bounds = Bounds.of(outlines.flat_map(outline => outline))
+  Spot { at: bounds.low.plus(bounds.high).minus(placed.spot.at), is_turned: not placed.spot.is_turned }
+}
+
 pub fn Layout.position_of(self, cut: Cut) -> Size? { @placed.find_where(it => it.cut == cut) }
 
 pub fn Layout.outlines(self, placed: Placed) -> List<List<Point>> {

@@ -2,7 +2,7 @@
 import ./cuts { Spot }
 import ./freedom
 import ./geometry { Point }
-import ./layout { Layout, Placed }
+import ./layout { Layout, Placed, turned_in_place }
 import ./packer
 import ./search
 
@@ -20,10 +20,7 @@ pub fn put_down(layout: Layout, position: Size, wish: Spot) -> Layout {
 pub fn turn(layout: Layout, position: Size) -> Layout {
   claim result.is_of(layout.cloth, layout.pattern) and result.keeps_pins_of(layout, position)
 
-  placed = layout.placed[position]
-  bounds = layout.bounds(placed)
-  at = bounds.low.plus(bounds.high).minus(placed.spot.at)
-  put_down(layout, position, Spot { at, is_turned: not placed.spot.is_turned })
+  put_down(layout, position, turned_in_place(layout.pattern, layout.placed[position]))
 }
 
 // Moves a cut by `distance` in `direction`, or by a whole repeat if it's held to a stripe that way.

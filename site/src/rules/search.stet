@@ -4,7 +4,7 @@ import random
 import ./cloth { Cloth }
 import ./cuts { Spot, cuts_of }
 import ./geometry { Point }
-import ./layout { Layout, Placed }
+import ./layout { Layout, Placed, turned_in_place }
 import ./matching
 import ./packer { Draft, Shapes, Step, are_loose }
 import ./pattern { Pattern }
@@ -30,7 +30,12 @@ pub fn lay_out(
 
   wishes = cuts_of(pattern.pieces).map(cut => {
     pinned = earlier.first_where(it => it.cut == cut and it.is_pinned)
-    pinned else Placed { cut, spot: Spot { at: Point { across: 0, along: 0 } } }
+      else return Placed { cut, spot: Spot { at: Point { across: 0, along: 0 } } }
+    if cloth.is_one_way and pinned.spot.is_turned {
+      Placed { ..pinned, spot: turned_in_place(pattern, pinned) }
+    } else {
+      pinned
+    }
   })
 
   wished = Layout(cloth, pattern, wishes)
