@@ -1,6 +1,9 @@
 import ./cloth { Cloth }
 import ./helpers { at, laid_at, pattern_of, plaid, rectangle, seam, spot }
+import ./matching
+import ./moves
 import ./samples
+import ./search
 
 fn saved_pair() -> Text {
   pieces = [rectangle(100, 200, cutting: :pair), rectangle(100, 200, cutting: :on_fold)]
@@ -20,6 +23,21 @@ test "a project reads back as it was saved" {
   }
 
   expect read_file(saved_pair())?.has_own_pattern() == true
+}
+
+test "a file with a flagged seam opens at the length that it was saved with" {
+  // The first panel fills the width, so it can't follow the second to the selvage.
+  pieces = [rectangle(980, 200), rectangle(100, 200), rectangle(860, 200)]
+  pattern = pattern_of(pieces, seams: [seam(1, at(40, 0), 2, at(0, 0))])
+  var layout = search.lay_out(plaid(is_one_way: true), pattern)
+  layout = moves.put_down(layout, 1, spot(-490, 310))
+  layout = moves.put_down(layout, 0, spot(-490, 10))
+  layout = moves.put_down(layout, 2, spot(-370, 310))
+  expect layout.length() == 520 and matching.flag_count(layout) == 1
+
+  saved = Project { title: "Flagged", layout }
+  expect read_file(json.encode(saved))?.layout.length() == 520
+  expect read_file(json.encode(saved)) == saved
 }
 
 test "a file that breaks a rule isn't read" {
