@@ -1,5 +1,6 @@
 // Generated costumes, with curves, hollows, copies and any seams, on cloth that may be too narrow.
 // After each move, the layout is checked against slow measures of its own.
+import json
 import ./cloth { Cloth, Repeat, Shrinkage }
 import ./drafting
 import ./exact { millimetre }
@@ -10,6 +11,7 @@ import ./matching
 import ./moves
 import ./pattern { Allowance, Notch, Pattern, Seam, Stripes }
 import ./piece { Corner, Cutting, Piece }
+import ./project { Project }
 import ./purchase
 import ./search
 
@@ -233,4 +235,18 @@ test "on any other cloth, a lone pin keeps to the same stretch of it" (
   after = search.lay_out(other, before.pattern, earlier: before.placed)
   (was, now) = (before.bounds(before.placed[position]), after.bounds(after.placed[position]))
   expect after.placed[position].is_pinned and now.low.along == was.low.along
+}
+
+test "whatever the page saves opens just as it was, from the browser or a file" (
+  cloth: Cloth,
+  costume: Costume,
+  made: [Move; 4],
+) {
+  set_time_limit(120s)
+  var saved = Project { title: "Any", layout: search.lay_out(cloth, costume.pattern()) }
+  for move in made {
+    _ = make(edit saved.layout, move)
+    expect project.read_saved(json.encode(saved)) == saved
+    expect project.read_file(json.encode(saved)) == saved
+  }
 }
