@@ -37,8 +37,8 @@ It opens on a sample gown. **New** starts a blank costume.
 - **A paired point is inside its piece, or within 2 mm of the stitching line.** If a change or a saved
   costume leaves one further out, it's moved to the nearest place on that line.
 - **A pinned piece stays put** while others are moved or a shorter layout is sought, even if its seam is
-  flagged. It may shift when the cloth or the pattern changes, or as a costume is opened. If it's
-  turned, and the cloth becomes one-way, it's turned back where it lies.
+  flagged. It may shift when the cloth or the pattern changes. If it's turned,
+  and the cloth becomes one-way, it's turned back where it lies.
 - **Rounding alone never flags a seam whose pieces are free to move onto their stripes.** The layout,
   dragging, the arrow keys, the plaid that's drawn, the swatches and the cut list all go by the true
   repeat, however far down the cloth a piece lies. In inches, the cut list is to the nearest sixteenth.
@@ -57,6 +57,8 @@ It opens on a sample gown. **New** starts a blank costume.
   repeats for each costume, and one more, to find the first stripe in. It's rounded up to 10 cm or an
   eighth of a yard. All the costumes are one size, and they aren't nested into each other. There's no
   bias cutting.
+- **A saved costume opens just as it was,** from a file or from the browser, with any flags that it had.
+  There are two exceptions, which follow.
 - **A costume that was saved when repeats were whole millimetres** opens with the repeat that was saved,
   so enter one in inches again. From a file, its pieces move onto the true stripes. In the browser they
   stay put, and a seam that's off is flagged until a piece is moved or **Find a shorter layout** is pressed.

@@ -63,9 +63,10 @@ pub fn read_saved(text: Str) -> Project? {
   if has_stray_cut or overlap.has_overlap(laid) { project.settled() } else { project }
 }
 
-// A file's cuts are always moved onto their stripes, and clear of each other.
+// A file is read in the same way. But if it's from when repeats were whole millimetres, and so has
+// no version, its cuts are moved onto the true stripes.
 pub fn read_file(text: Str) -> Project? {
   claim if result is some(read) { read.layout.pattern.is_sound() }
 
-  (try decode(text)).settled()
+  if text.contains(`"stet_version"`) { read_saved(text) } else { (try decode(text)).settled() }
 }
