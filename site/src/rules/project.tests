@@ -40,6 +40,12 @@ test "a file with a flagged seam opens at the length that it was saved with" {
   expect read_file(json.encode(saved)) == saved
 }
 
+test "a costume still opens after a piece has been taken a kilometre down the cloth" {
+  layout = laid_at(plaid(), pattern_of([rectangle(100, 200)]), [spot(0, 10)])
+  saved = Project { title: "Far", layout: moves.put_down(layout, 0, spot(0, 1_000_001)) }
+  expect read_saved(json.encode(saved)) == saved
+}
+
 test "a file that breaks a rule isn't read" {
   expect read_edited(`"is_one_way":false`, `"is_one_way":true`) is none
   expect read_edited(`"across":0,"along":490`, `"across":5,"along":490`) is none
