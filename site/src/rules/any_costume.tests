@@ -250,3 +250,16 @@ test "whatever the page saves opens just as it was, from the browser or a file" 
     expect project.read_file(json.encode(saved)) == saved
   }
 }
+
+test "however far down the cloth its cuts are put, a costume opens again" (
+  cloth: Cloth,
+  costume: Costume,
+  drags: [(u8, u32); 3],
+) {
+  set_time_limit(120s)
+  var saved = Project { title: "Any", layout: search.lay_out(cloth, costume.pattern()) }
+  for (cut, along) in drags {
+    saved.layout = moves.put_down(saved.layout, cut % saved.layout.placed.size, spot(0, along))
+    expect project.read_saved(json.encode(saved)) == saved
+  }
+}
