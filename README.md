@@ -65,7 +65,8 @@ It opens on a sample gown. **New** starts a blank costume.
   If both of its pieces are pinned, one of them has to be moved or unpinned.
 - **A costume that's been edited by hand** has its pieces moved clear of each other and onto the cloth as
   it opens, from a file or from the browser.
-- **A costume can have** 24 pieces, 80 shapes to cut and 60 seams.
+- **A costume can have** 24 pieces, 80 shapes to cut and 60 seams. A piece can be taken 500 m down the
+  cloth.
 
 ## The rules that it keeps
 

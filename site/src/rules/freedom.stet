@@ -15,6 +15,9 @@ const search_step: Exact = 20
 // A cut goes this many stripes out of its way, at most, to close a loop of seams.
 pub const loop_reach = 8
 
+// A cut can be taken this far down the cloth, which is further than the largest costume reaches.
+pub const table_length = 500_000
+
 // Cuts are known by their positions in the layout.
 pub type Freedom {
   half_width: Int,
@@ -107,7 +110,7 @@ data Range { low: Int, high: Int, stops: Stops }
 
 fn Freedom.range_along(self, position: Size, is_turned: Bool) -> Range {
   low = -@bounds(position, is_turned).low.along
-  Range { low, high: Int.max_value(), stops: @stops_along(position, is_turned) }
+  Range { low, high: table_length, stops: @stops_along(position, is_turned) }
 }
 
 // There's always somewhere. A cut that can't reach its stripe between the selvages leaves the

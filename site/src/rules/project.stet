@@ -1,6 +1,7 @@
 // All that's kept about one costume.
 import json { Json }
 import ./drafting
+import ./freedom
 import ./layout { Layout }
 import ./overlap
 import ./packer
@@ -10,8 +11,8 @@ import ./sample_patterns
 import ./tartan { Tartan }
 import ./units { Units }
 
-// No cut is ever a kilometre from the start.
-const farthest_spot = 1_000_000
+// This leaves room for cuts that have piled up past the end of the table.
+const farthest_spot = 2 * freedom.table_length
 
 pub data Project {
   title: Text,
