@@ -1,3 +1,4 @@
+import ./cloth { Cloth }
 import ./helpers { at, laid_at, pattern_of, plaid, rectangle, seam, spot }
 import ./matching
 
@@ -33,4 +34,19 @@ test "a pin holds even if its partner was too wide to reach its stripe" {
 test "a turned cut stays in its place" {
   layout = laid_at(plaid(), pattern_of([rectangle(100, 200)]), [spot(50, 300)])
   expect turn(layout, 0).placed[0].spot == Spot { at: at(150, 500), is_turned: true }
+}
+
+test "an arrow takes a cut past a stripe that wouldn't close its loop" {
+  // The stripes are 70.2 mm apart, so the last two seams are 0.8 mm at odds.
+  cloth = Cloth { ..plaid(is_one_way: true), repeat_along: 72, shrinkage_along: 2.5 }
+  pattern = pattern_of(List.filled(3, rectangle(100, 400)), seams: [
+    seam(1, at(0, 0), 2, at(0, 0)),
+    seam(1, at(0, 0), 3, at(0, 211)),
+    seam(1, at(0, 0), 3, at(0, 140)),
+  ])
+  laid = laid_at(cloth, pattern, [spot(-400, 10), spot(-160, 431), spot(160, 150)])
+  layout = with_pins(laid, _ => true)
+  moved = nudge(layout, 2, at(0, 1), 10)
+  expect matching.flag_count(layout) == 0 and matching.flag_count(moved) == 0
+  expect moved.placed[2].spot.at.along > 150
 }
