@@ -1,5 +1,5 @@
-import ./cloth { Cloth }
-import ./helpers { at, laid_at, pattern_of, plaid, rectangle, seam, spot }
+import ./cloth { Cloth, Millimetres }
+import ./helpers { at, is_on_stripes, laid_at, pattern_of, plaid, rectangle, seam, spot }
 import ./matching
 
 // The panels fill the cloth's width. With their allowances, they're 12, 42 and 12 cm long.
@@ -49,4 +49,34 @@ test "an arrow takes a cut past a stripe that wouldn't close its loop" {
   moved = nudge(layout, 2, at(0, 1), 10)
   expect matching.flag_count(layout) == 0 and matching.flag_count(moved) == 0
   expect moved.placed[2].spot.at.along > 150
+}
+
+type Hundredths = Int where 1000 <= it <= 10_000
+type Repeats = Int where 1 <= it <= 9
+
+// Each seam asks for a shift of whole repeats, to the millimetre on one side or the other.
+test "an arrow takes a held cut further, if a stripe in reach that way suits all its seams" (
+  repeat: Hundredths,
+  shifts: (Repeats, Repeats),
+  is_forward: Bool,
+) {
+  cloth = Cloth { ..plaid(is_one_way: true), repeat_along: Millimetres.units(repeat * 1000) }
+  (short, long) = (cloth.true_along() * shifts.0, cloth.true_along() * shifts.1)
+  seams = [0, short.to_int(:floor), long.to_int(:ceiling)].map(
+    along => seam(1, at(0, 0), 2, at(0, along))
+  )
+  pattern = pattern_of(List.filled(2, rectangle(100, 900)), seams: seams)
+  start = with_pins(laid_at(cloth, pattern, [spot(-400, 2000), spot(160, 2000)]), _ => true)
+  if matching.flag_count(start) > 0 { return }
+
+  way = if is_forward { 1 } else { -1 }
+  var has_stripe_in_reach = false
+  for distance in 2..8 * repeat / 100 {
+    there = laid_at(cloth, pattern, [spot(-400, 2000), spot(160, 2000 + way * distance)])
+    has_stripe_in_reach = has_stripe_in_reach or seams.all(it => is_on_stripes(there, it))
+  }
+
+  moved = nudge(start, 1, at(0, way), 10)
+  expect seams.all(it => is_on_stripes(moved, it))
+  expect not has_stripe_in_reach or way * (moved.placed[1].spot.at.along - 2000) >= 2
 }
