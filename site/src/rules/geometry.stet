@@ -13,7 +13,7 @@ pub fn Point.minus(self, other: Point) -> Point {
   Point { across: @across - other.across, along: @along - other.along }
 }
 
-fn Point.dot(self, other: Point) -> Int { @across * other.across + @along * other.along }
+pub fn Point.dot(self, other: Point) -> Int { @across * other.across + @along * other.along }
 
 pub fn Point.distance_to(self, other: Point) -> F64 {
   F64(@across - other.across).hypot(F64(@along - other.along))

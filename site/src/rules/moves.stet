@@ -23,7 +23,7 @@ pub fn turn(layout: Layout, position: Size) -> Layout {
   put_down(layout, position, turned_in_place(layout.pattern, layout.placed[position]))
 }
 
-// Moves a cut by `distance` in `direction`, or by a whole repeat if it's held to a stripe that way.
+// Moves a cut by `distance` in `direction`, or by whole repeats if it's held to a stripe that way.
 pub fn nudge(layout: Layout, position: Size, direction: Point, distance: Int) -> Layout {
   claim result.is_of(layout.cloth, layout.pattern) and result.keeps_pins_of(layout, position)
 
@@ -36,7 +36,14 @@ pub fn nudge(layout: Layout, position: Size, direction: Point, distance: Int) ->
       * max(distance, left.stops_along(position, spot.is_turned).step.to_int(:half_up)),
   }
 
-  put_down(layout, position, Spot { ..spot, at: spot.at.plus(shift) })
+  // The next stripe may not close the cut's loops, and it would only snap back from there.
+  wishes = List.filled_by(freedom.loop_reach, i => Spot {
+    ..spot,
+    at: spot.at.plus(Point { across: shift.across * (i + 1), along: shift.along * (i + 1) }),
+  })
+
+  onward = wishes.first_where(it => left.snap(position, it).at.minus(spot.at).dot(direction) > 1)
+  put_down(layout, position, onward else wishes[0])
 }
 
 // Whether a pinned partner, however distant, holds this cut to certain stripes.
