@@ -96,3 +96,37 @@ test "an edge that's drawn nearly upright can go on the fold" {
   tab.type("Cut", "On the fold")
   expect corners(tab) == "M0,0 200,0 300,500 0,550Z" and tab.value("Cut") == "on_fold"
 }
+
+test "Undo in the middle of a sketch takes back a corner, and not the piece before" {
+  tab = open_piece("Back")
+  tab.click("Add a rectangle")
+  tab.click("Draw a piece")
+  sketch(tab, [(300, 200), (600, 300), (900, 900)])
+  tab.press("ctrl+z")
+  sketch(tab, [(450, 700)])
+  tab.click("Finish")
+  expect tab.count(css(".rack button")) == 4 and corners(tab) == "M0,0 300,100 150,500Z"
+}
+
+test "a sketch outlasts a look at another screen" {
+  tab = open_piece("Back")
+  tab.click("Draw a piece")
+  sketch(tab, [(300, 200), (600, 300), (450, 700)])
+  tab.click("Cutting table")
+  tab.click(role(:tab, "Pieces"))
+  expect tab.count(css(".sketch .corner")) == 3
+}
+
+test "the browser asks before a reload would lose a sketch, and only then" {
+  tab = open_piece("Back")
+  tab.click("Draw a piece")
+  sketch(tab, [(300, 200), (600, 300), (450, 700)])
+  tab.click("Finish")
+  tab.reload()
+  expect tab.browser_messages().is_empty()
+  tab.click(role(:tab, "Pieces"))
+  tab.click("Draw a piece")
+  sketch(tab, [(300, 200), (600, 300)])
+  tab.reload()
+  expect tab.browser_messages() == ["Leave site?"]
+}
