@@ -130,3 +130,41 @@ test "the browser asks before a reload would lose a sketch, and only then" {
   tab.reload()
   expect tab.browser_messages() == ["Leave site?"]
 }
+
+type Doing = corner | undo | redo | look_away
+
+test "nothing that's done during a sketch loses a corner, or touches the pieces" (
+  doings: [Doing; 6],
+) {
+  set_time_limit(120s)
+  tab = open_piece("Back")
+  tab.click("Add a rectangle")
+  tab.click("Draw a piece")
+  var drawn = 0, undone = 0
+  for doing in doings {
+    match doing {
+      :corner => {
+        sketch(tab, [(200 + 100 * drawn, 200)])
+        (drawn, undone) = (drawn + 1, 0)
+      }
+      :undo => {
+        tab.press("ctrl+z")
+        if drawn > 0 { (drawn, undone) = (drawn - 1, undone + 1) }
+      }
+      :redo => {
+        tab.press("ctrl+shift+z")
+        if undone > 0 { (drawn, undone) = (drawn + 1, undone - 1) }
+      }
+      :look_away => {
+        tab.click("Order")
+        tab.click(role(:tab, "Pieces"))
+      }
+    }
+
+    expect tab.count(css(".sketch")) == 1 and tab.count(css(".sketch .corner")) == drawn
+    expect tab.is_disabled("Undo") == (drawn == 0) and tab.is_disabled("Redo") == (undone == 0)
+  }
+
+  tab.click("Cancel")
+  expect tab.count(css(".rack button")) == 3
+}
