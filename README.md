@@ -14,6 +14,8 @@ It opens on a sample gown. **New** starts a blank costume.
 
 1. **Cloth.** Enter its width, repeat and shrinkage, in centimetres or inches, and say if it's one-way.
 2. **Pieces.** Draw each to its stitching line, and say whether it's cut singly, as a pair or on the fold.
+   While a new piece is being sketched, Undo and Redo work on its corners. The sketch waits if you look
+   at another screen, but it isn't saved until it's finished, so the browser asks before a reload.
 3. **Seams.** Click two points that are sewn together. A swatch shows how the plaid will meet there.
 4. **Cutting table.** The pieces are laid out for you. Drag one, and its partners follow it onto the
    same stripes. It's then pinned, and they only stop on those stripes. From the keyboard, the arrows

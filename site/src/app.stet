@@ -6,6 +6,7 @@ import widgets/tabs
 import widgets/toasts { ToastList }
 import widgets/tooltips { Tooltips }
 import ./screens
+import ./undoing
 import ./views/cloth_form { ClothForm, OrderForm }
 import ./views/costume_files { CostumeFiles }
 import ./views/cutting_table { CuttingTable }
@@ -35,8 +36,8 @@ view Page() {
   fn press(key: KeyEvent) {
     shortcut = @listener.press(key, commands) else return
     match shortcut {
-      :undo => workroom.step_back()
-      :redo => workroom.step_forward()
+      :undo => undoing.undo()
+      :redo => undoing.redo()
     }
   }
 

@@ -2,6 +2,7 @@
 import icons { Icon }
 import widgets/tabs
 import ../screens { Screen }
+import ../undoing
 import ../workroom
 
 pub view Masthead() {
@@ -37,8 +38,8 @@ pub view Masthead() {
         class="ghost icon"
         aria-label="Undo"
         data-tip="Undo"
-        disabled={not workroom.can_undo}
-        on.click={workroom.step_back()}
+        disabled={not undoing.can_undo}
+        on.click={undoing.undo()}
       >
         <Icon name={icons.undo_2}/>
       </button>
@@ -46,8 +47,8 @@ pub view Masthead() {
         class="ghost icon"
         aria-label="Redo"
         data-tip="Redo"
-        disabled={not workroom.can_redo}
-        on.click={workroom.step_forward()}
+        disabled={not undoing.can_redo}
+        on.click={undoing.redo()}
       >
         <Icon name={icons.redo_2}/>
       </button>

@@ -133,15 +133,15 @@ test "the browser asks before a reload would lose a sketch, and only then" {
 
 type Doing = corner | undo | redo | look_away
 
-test "nothing that's done during a sketch loses a corner, or touches the pieces" (
-  doings: [Doing; 6],
-) {
+// Each thing follows each other, all in one sketch, since a page takes seconds to open.
+test "nothing that's done during a sketch loses a corner, or touches the pieces" {
   set_time_limit(120s)
   tab = open_piece("Back")
   tab.click("Add a rectangle")
   tab.click("Draw a piece")
+  tab.press("ctrl+z")
   var drawn = 0, undone = 0
-  for doing in doings {
+  for doing in Doing.all.flat_map(first => Doing.all.flat_map(second => [first, second])) {
     match doing {
       :corner => {
         sketch(tab, [(200 + 100 * drawn, 200)])

@@ -4,6 +4,7 @@ import ../drawing_board
 import ../rules/cuts { PieceId }
 import ../rules/geometry { Point }
 import ../rules/piece { Corner, Piece }
+import ../sketchpad
 import ../workroom
 import ./drawing
 import ./outline_editor { OutlineEditor }
@@ -12,19 +13,17 @@ import ./sketch { Sketch }
 import ./words
 
 pub view PiecesScreen() {
-  var is_sketching = false
-
   <div class="tools">
     <p>"Draw each piece upright, to its stitching line. For a pair, draw the left one."</p>
-    <button class="small" disabled={@is_sketching} on.click={add_rectangle()}>
+    <button class="small" disabled={sketchpad.is_open} on.click={add_rectangle()}>
       <Icon name={icons.square}/>"Add a rectangle"
     </button>
-    <button class="small primary" disabled={@is_sketching} on.click={@is_sketching = true}>
+    <button class="small primary" disabled={sketchpad.is_open} on.click={sketchpad.open()}>
       <Icon name={icons.pencil}/>"Draw a piece"
     </button>
   </div>
-  if @is_sketching {
-    <Sketch on.close={@is_sketching = false}/>
+  if sketchpad.is_open {
+    <Sketch/>
   } else if drawing_board.selected is some(id) and workroom.pattern.pieces.get(id) is some(piece) {
     <div class="rack" role="group" aria-label="Pieces">
       for other_id, other in workroom.pattern.pieces key other_id {

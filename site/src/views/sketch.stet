@@ -2,6 +2,7 @@
 import ../drawing_board
 import ../rules/geometry { Point }
 import ../rules/piece { Corner }
+import ../sketchpad
 import ../workroom
 import ./drawing { Frame }
 import ./paper { Paper }
@@ -12,9 +13,10 @@ const sheet = Frame { x: 0, y: 0, width: 1600, height: 1200 }
 const reach = 22.0
 const alignment = 13
 
-pub view Sketch(on.close) {
-  var corners = List<Corner>()
+pub view Sketch() {
   var pointer: Point? = none
+
+  live corners = sketchpad.corners
 
   // An edge that's nearly upright or level is made exactly so, as a fold has to be.
   fn aim(pointer: PointerEvent) -> Point {
@@ -31,17 +33,17 @@ pub view Sketch(on.close) {
     if @corners.size >= 3 and @corners[0].at.distance_to(at) < reach { return finish() }
 
     // A double click makes one corner.
-    if @corners.last()?.at != at { @corners.push(Corner { at, is_curved: click.shift }) }
+    if @corners.last()?.at != at { sketchpad.add(Corner { at, is_curved: click.shift }) }
   }
 
   fn finish() {
     if drawing_board.add_outline(@corners) {
-      on.close()
+      sketchpad.close()
       Window.focus("piece-name")
     }
   }
 
-  <div class="drafting" on.keydown.escape={on.close()}>
+  <div class="drafting" on.keydown.escape={sketchpad.close()}>
     <svg
       id="paper"
       class="paper sketch"
@@ -83,10 +85,10 @@ pub view Sketch(on.close) {
           <button class="small primary" disabled={@corners.size < 3} on.click={finish()}>
             "Finish"
           </button>
-          <button class="small" disabled={@corners.is_empty()} on.click={@corners.pop()}>
+          <button class="small" disabled={@corners.is_empty()} on.click={sketchpad.step_back()}>
             "Back a corner"
           </button>
-          <button class="small" on.click={on.close()}>"Cancel"</button>
+          <button class="small" on.click={sketchpad.close()}>"Cancel"</button>
         </div>
       </section>
     </div>
