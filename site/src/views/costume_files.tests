@@ -68,3 +68,14 @@ test "damaged storage gives the sample, and says so" {
   tab.visit("/")
   expect tab.count(css(".cut")) == 11 and tab.has_text(role(:alert), "couldn't be read")
 }
+
+test "a sample doesn't replace the buyer's own cloth and chorus without a yes" {
+  tab = open_tab("/")
+  enter(tab, "Repeat along", "12.5")
+  enter(tab, "Costumes", "40")
+  tab.click("New")
+  tab.click("Sample waistcoat and trews")
+  expect tab.count(role(:dialog)) == 1
+  tab.press("escape")
+  expect tab.value("Repeat along") == "12.5" and tab.value("Costumes") == "40"
+}
