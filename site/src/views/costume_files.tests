@@ -79,3 +79,36 @@ test "a sample doesn't replace the buyer's own cloth and chorus without a yes" {
   tab.press("escape")
   expect tab.value("Repeat along") == "12.5" and tab.value("Costumes") == "40"
 }
+
+// A blank costume keeps the cloth and the chorus, so it has no need to ask about those.
+test "any entry is asked about before it's lost, and not if it's kept" {
+  set_time_limit(120s)
+  (field, is_kept_by_blank) = each(
+    ("Costume's name", false),
+    ("Usable width", true),
+    ("Seam allowance", true),
+    ("Repeat along", true),
+    ("Repeat across", true),
+    ("Shrinks along", true),
+    ("Shrinks across", true),
+    ("Costumes", true),
+    ("Price a metre", true),
+    ("One-way cloth", true),
+    ("Pin", false),
+  )
+  tab = open_tab("/")
+  match field {
+    "One-way cloth" => tab.click(field)
+    "Pin" => tab.press_in(css(".cut[aria-label=Pocket]"), "p")
+    "Usable width" => enter(tab, field, "140")
+    else => enter(tab, field, "5")
+  }
+
+  tab.click("New")
+  tab.click("Sample gown")
+  expect tab.count(role(:dialog)) == 1
+  tab.press("escape")
+  tab.click("New")
+  tab.click("Blank, on this cloth")
+  expect tab.count(role(:dialog)) == if is_kept_by_blank { 0 } else { 1 }
+}
