@@ -10,7 +10,8 @@ written in Stet, whose pages are experimental, and it has only been tried in Chr
 
 ## Using it
 
-It opens on a sample gown. **New** starts a blank costume.
+It opens on a sample gown. **New** starts a blank costume. It and **Open** ask first, if anything that
+you've drawn, entered or pinned would be lost.
 
 1. **Cloth.** Enter its width, repeat and shrinkage, in centimetres or inches, and say if it's one-way.
 2. **Pieces.** Draw each to its stitching line, and say whether it's cut singly, as a pair or on the fold.

@@ -65,10 +65,10 @@ action open(file: File) {
   }
 }
 
-// Undo is forgotten at a reload, so this asks before it replaces a pattern that somebody drew.
+// Undo is forgotten at a reload, so this asks before it replaces anything that somebody entered.
 fn replace_with(take next: Project) -> Bool {
-  if workroom.current.has_own_pattern() {
-    detail = "Its pieces and seams will go, unless you've saved it to a file."
+  if samples.would_lose_work(workroom.current, next) {
+    detail = "What you've entered will go, unless you've saved it to a file."
     if not await dialog.confirm("Replace this costume?", detail: detail, accept: "Replace") {
       return false
     }
