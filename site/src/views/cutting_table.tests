@@ -151,3 +151,11 @@ test "a pinned piece that's turned keeps its place when the cloth becomes one-wa
   expect figure(tab, "to-buy")[0] == "10.1 m"
   expect stitching_of(tab, "Panel") == "M10,300 10,0 910,0 910,300Z"
 }
+
+test "T and P work as capitals too" {
+  tab = open_on(waistcoat())
+  tab.press_in(css(back), "P")
+  expect tab.count(css(".pin")) == 1
+  tab.press("T")
+  expect tab.texts(css(".tag"))[0] == "← Back"
+}

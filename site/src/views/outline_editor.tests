@@ -168,3 +168,21 @@ test "nothing that's done during a sketch loses a corner, or touches the pieces"
   tab.click("Cancel")
   expect tab.count(css(".rack button")) == 3
 }
+
+// Presses Tab until a control has the focus.
+fn tab_to(tab: BrowserTab, control: Str) {
+  for _ in 0..20 {
+    if tab.is_focused(control) { return }
+    tab.press("tab")
+  }
+
+  panic("Tab doesn't reach the control")
+}
+
+test "a corner in the middle of an outline can be removed from the keyboard" {
+  tab = open_piece("Front")
+  tab.press_in("Corner 2", "enter")
+  tab_to(tab, "Remove")
+  tab.press("enter")
+  expect corners(tab) == "M0,0 150,300 0,300Z"
+}

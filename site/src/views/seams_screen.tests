@@ -1,6 +1,6 @@
 import test_tabs { BrowserTab, css, role }
 import ../bench { enter, figure, open_on, waistcoat }
-import ../rules/helpers { at, laid_at, pattern_of, plaid, rectangle, seam, spot }
+import ../rules/helpers { at, laid_at, pattern_of, plaid, polygon, rectangle, seam, spot }
 import ../rules/pattern { Seam }
 
 with test_tabs
@@ -116,4 +116,12 @@ test "a seam with no mirror image to join is flagged, and says why" {
   tab.click(css(".flagged .seam-card"))
   expect explanation(tab) == ["No mirror image to join. Both pieces are cut just as drawn."]
   expect figure(tab, "seam-count") == ["0 of 1", "1 flagged"]
+}
+
+test "the arrows go on round a piece that has two corners in one place" {
+  doubled = polygon([(0, 0), (150, 0), (150, 0), (150, 300), (0, 300)])
+  tab = open_on(laid_at(plaid(), pattern_of([doubled]), [spot(0, 10)]))
+  tab.click(role(:tab, "Seams"))
+  for _ in 0..2 { tab.press_in("Pick a point on Panel", "right") }
+  expect tab.texts(css("figcaption small")) == ["30 cm down"]
 }
