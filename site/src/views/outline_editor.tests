@@ -186,3 +186,16 @@ test "a corner in the middle of an outline can be removed from the keyboard" {
   tab.press("enter")
   expect corners(tab) == "M0,0 150,300 0,300Z"
 }
+
+test "the keyboard reaches every control of every corner" {
+  tab = open_piece("Front")
+  for number in 1..=4 {
+    for key in ["enter", "space"] {
+      tab.press_in("Corner {number}", key)
+      for control in ["From the left", "From the top", "Curved", "Add next", "Remove"] {
+        tab_to(tab, control)
+        expect tab.texts(css("[aria-label='This corner'] h2")) == ["Corner {number}"]
+      }
+    }
+  }
+}
