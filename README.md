@@ -15,6 +15,7 @@ you've drawn, entered or pinned would be lost.
 
 1. **Cloth.** Enter its width, repeat and shrinkage, in centimetres or inches, and say if it's one-way.
 2. **Pieces.** Draw each to its stitching line, and say whether it's cut singly, as a pair or on the fold.
+   From the keyboard, the arrows move a corner, and Enter goes to its form.
    While a new piece is being sketched, Undo and Redo work on its corners. The sketch waits if you look
    at another screen, but it isn't saved until it's finished, so the browser asks before a reload.
 3. **Seams.** Click two points that are sewn together. A swatch shows how the plaid will meet there.

@@ -88,9 +88,9 @@ fn press_key(cut: Cut, key: KeyEvent) {
   handling.select(cut)
   if drawing.arrow(key) is some((right, down)) {
     handling.nudge(Point { across: -down, along: right }, if key.shift { 100 } else { 10 })
-  } else if key.key == "t" {
+  } else if key.key.lower_ascii() == "t" {
     handling.turn()
-  } else if key.key == "p" {
+  } else if key.key.lower_ascii() == "p" {
     handling.toggle_pin()
   } else {
     return

@@ -44,6 +44,13 @@ pub view OutlineEditor(id: PieceId, piece: Piece) {
   }
 
   fn press_key(index: Size, key: KeyEvent) {
+    // Tab would choose each of the other corners on its way to the form.
+    if key.key == "Enter" or key.key == " " {
+      key.prevent_default()
+      @chosen = index
+      return Window.focus("corner-form")
+    }
+
     (right, down) = drawing.arrow(key) else return
     key.prevent_default()
     step = paper.snapped(if key.shift { 50 } else { 5 })

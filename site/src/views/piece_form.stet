@@ -100,7 +100,7 @@ pub view CornerForm(id: PieceId, piece: Piece, index: Size, on.choose: Size?) {
 
   corner = piece.corners.get(index) else return
 
-  <section aria-label="This corner">
+  <section id="corner-form" aria-label="This corner" tabindex="-1">
     <h2>"Corner {index + 1}"</h2>
     <div class="pairs">
       <LengthField
@@ -125,5 +125,6 @@ pub view CornerForm(id: PieceId, piece: Piece, index: Size, on.choose: Size?) {
       <button class="small" on.click={add()}>"Add next"</button>
       <button class="small" on.click={remove()}>"Remove"</button>
     </div>
+    <p class="hint">"On a corner, the arrows move it, and Enter comes here."</p>
   </section>
 }

@@ -42,7 +42,11 @@ pub view PointPicker(id: PieceId, piece: Piece, scale: F64) {
   }
 
   fn press_key(key: KeyEvent) {
-    corners = piece.corners.map(it => piece.nearest_point(it.at))
+    var corners = List<Point>()
+    for corner in piece.corners.map(it => piece.nearest_point(it.at)) {
+      if not corners.has(corner) { corners.push(corner) }
+    }
+
     index = corners.find(@aimed else corners[0]) else 0
     if drawing.arrow(key) is some((right, down)) {
       @aimed = corners[(index + right + down).floor_mod(corners.size)]
