@@ -199,3 +199,16 @@ test "the keyboard reaches every control of every corner" {
     }
   }
 }
+
+fn touch(tab: BrowserTab, x: Int, y: Int) {
+  tab.finger_down(css("#paper"), F64(x), F64(y))
+  tab.finger_up()
+}
+
+test "a corner's typed place is kept when a finger goes on to another corner" {
+  tab = open_piece("Front")
+  tab.click("Corner 3")
+  tab.type("From the left", "20")
+  touch(tab, 0, 300)
+  expect tab.is_visible("Corner 4") and corners(tab) == "M0,0 150,0 200,300 0,300Z"
+}
