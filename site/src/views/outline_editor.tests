@@ -212,3 +212,19 @@ test "a corner's typed place is kept when a finger goes on to another corner" {
   touch(tab, 0, 300)
   expect tab.is_visible("Corner 4") and corners(tab) == "M0,0 150,0 200,300 0,300Z"
 }
+
+test "an entry is kept, wherever on the paper a finger comes down next" {
+  set_time_limit(120s)
+  tab = open_piece("Front")
+
+  // These are another corner, a + and the bare paper.
+  for (x, y) in [(0, 300), (75, 0), (75, 150)] {
+    for (field, width) in [("From the left", "20"), ("Width", "20"), ("Name", "15")] {
+      tab.click("Corner 3")
+      tab.type(field, "20")
+      touch(tab, x, y)
+      expect tab.value("Width") == width and (field != "Name" or tab.value("Name") == "20")
+      while not tab.is_disabled("Undo") { tab.click("Undo") }
+    }
+  }
+}
