@@ -20,8 +20,10 @@ pub view OutlineEditor(id: PieceId, piece: Piece) {
   live current_drag: Drag? = if @drag?.from == piece { @drag } else { none }
   live shown: Piece = @current_drag?.draft else piece
 
+  // The focus chooses the corner, so that a field is left, and its entry kept, before its form
+  // goes.
   fn pick_up(draft: Piece, corner: Size) {
-    @chosen = corner
+    Window.focus("corner-{corner}")
     @drag = Drag { from: piece, draft, corner, grip: none }
   }
 
@@ -89,6 +91,7 @@ pub view OutlineEditor(id: PieceId, piece: Piece) {
       }
       for index, corner in @shown.corners key index {
         <circle
+          id="corner-{index}"
           class="corner"
           class.curved={corner.is_curved}
           cx={corner.at.across}
