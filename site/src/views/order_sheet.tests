@@ -36,3 +36,10 @@ test "there's no sheet while a piece is too wide" {
   enter(tab, "Usable width", "40")
   expect tab.count(css(".sheet")) == 0 and tab.has_text(role(:tabpanel), "There's no order")
 }
+
+test "the sheet says how far from the fold its selvage is, once shrunk" {
+  tab = open_on(waistcoat())
+  enter(tab, "Shrinks across", "4")
+  tab.click("Order")
+  expect tab.has_text(css(".sheet .hint"), "The top selvage is taken to be 48 cm from the fold.")
+}

@@ -1,6 +1,7 @@
 import test_tabs { BrowserTab, css, role }
 import ../bench { enter, figure, open_on, waistcoat }
 import ../rules/helpers { at, laid_at, pattern_of, plaid, polygon, rectangle, seam, spot }
+import ../rules/moves
 import ../rules/pattern { Seam }
 
 with test_tabs
@@ -124,4 +125,11 @@ test "the arrows go on round a piece that has two corners in one place" {
   tab.click(role(:tab, "Seams"))
   for _ in 0..2 { tab.press_in("Pick a point on Panel", "right") }
   expect tab.texts(css("figcaption small")) == ["30 cm down"]
+}
+
+test "a seam that two pins hold apart says that a pin may be why" {
+  spots = [spot(0, 10), spot(280, 60), spot(-280, 60)]
+  tab = open_on(moves.with_pins(laid_at(plaid(), waistcoat().pattern, spots), _ => true))
+  tab.click(css(".flagged .seam-card"))
+  expect explanation(tab)[0].contains("a pin")
 }
