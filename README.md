@@ -29,7 +29,7 @@ you've drawn, entered or pinned would be lost.
 - **The cloth is shown opened out, and is cut in one layer,** as plaid usually is. The fold runs down
   its middle, and a piece on the fold is drawn with both halves against it. The page assumes that the
   fold is on the middle of a main stripe. If it isn't, enter twice the distance from that stripe to the
-  nearer selvage as the width.
+  nearer selvage as the width. The order sheet says how far from the fold it takes the selvage to be.
 - **Cloth that isn't one-way is taken to look the same upside down.** A turned piece then meets the
   stripes in the opposite order, so "the same part of the repeat" is judged with each piece held upright.
 - **A seam matches both ways,** unless it's set to cross stripes or long stripes only. Pieces and their

@@ -43,7 +43,8 @@ view Sheet(order: Purchase) {
     <Sums order={order}/>
     <Diagram layout={workroom.layout} repeats={order.repeats}/>
     <p class="hint">
-      "Shrink the cloth first, and cut it in one layer, right side up. Put the fold down the middle of a main stripe, and measure from the middle of a main cross stripe. Distances are to the nearest edge of the seam allowance."
+      "Shrink the cloth first, and cut it in one layer, right side up. Put the fold down the middle of a main stripe, and measure from the middle of a main cross stripe. Distances are to the nearest edge of the seam allowance. "
+      "The top selvage is taken to be {workroom.units.short_text(workroom.cloth.half_width())} from the fold. If yours isn't, chalk a line there, and measure from that."
     </p>
     <CutList/>
     <SeamCards layout={workroom.layout}/>

@@ -25,7 +25,7 @@ pub view SeamForm(index: Size, seam: Seam) {
         :matched(_) => "Both points are on the same part of the repeat."
         :off(
           _, _,
-        ) => "An earlier seam, the fold, a selvage or the piece's own shape keeps these points apart. Move one, or match fewer stripes."
+        ) => "An earlier seam, the fold, a selvage, a pin or the piece's own shape keeps these points apart. Move one, unpin a piece, or match fewer stripes."
         :unjoined => "Both pieces are cut just as drawn."
       }
     </p>
