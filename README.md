@@ -8,6 +8,20 @@ written in Stet, whose pages are experimental, and it has only been tried in Chr
     stet prove && stet test
     stet release        # writes the site to site/dist
 
+## Questions for the owner
+
+- **Should a seam say that it only holds one of a pair?** A piece that's cut just as drawn has no right
+  side, so a seam from it to a pair holds one of the two. The other can lie on any stripe, and the card
+  says "Matched". That suits a pocket. But a whole back that's drawn as one piece needs a second seam, on
+  its other edge, and nothing asks for it. The card could say "left only".
+- **How far should a piece go to close a loop of seams?** It's 8 stripes now, so rounding alone can flag
+  a loop that's almost a millimetre at odds. Going further would match it, and take more cloth.
+- **Should an outline be refused if it crosses itself just at a corner?** Only a crossing between corners
+  is refused now. The order still covers such a piece. Refusing it would stop any costume that has one
+  from opening.
+- **Should a field be saved as it's typed?** It's saved at Enter, or when it's left, so a reload before
+  that loses the entry. Saving at each key would lay the cloth out for half-typed numbers.
+
 ## Using it
 
 It opens on a sample gown. **New** starts a blank costume. It and **Open** ask first, if anything that
@@ -41,8 +55,8 @@ you've drawn, entered or pinned would be lost.
 - **A paired point is inside its piece, or within 2 mm of the stitching line.** If a change or a saved
   costume leaves one further out, it's moved to the nearest place on that line.
 - **A pinned piece stays put** while others are moved or a shorter layout is sought, even if its seam is
-  flagged. It may shift when the cloth or the pattern changes. If it's turned,
-  and the cloth becomes one-way, it's turned back where it lies.
+  flagged. It may shift when the cloth or the pattern changes. If it's turned, and the cloth becomes
+  one-way, it's turned back where it lies.
 - **Rounding alone never flags a seam whose pieces are free to move onto their stripes.** The layout,
   dragging, the arrow keys, the plaid that's drawn, the swatches and the cut list all go by the true
   repeat, however far down the cloth a piece lies. In inches, the cut list is to the nearest sixteenth.
@@ -77,8 +91,9 @@ you've drawn, entered or pinned would be lost.
 These are proved, in site/src/rules, for every call that returns:
 
 - **Paired points land on the same part of the repeat, or the seam is flagged.** A seam is called
-  matched just when they're less than 1 mm from it on the true repeat, for every copy of its pieces, left
-  and right. The count of flags is the number of the others (matching.stet).
+  matched just when they're less than 1 mm from it on the true repeat, for every copy of its pieces, on
+  each side that the seam joins. A piece that's cut just as drawn has only a left. The count of flags is
+  the number of the others (matching.stet).
 - **A flag tells the truth.** Its distance each way is the most that any copy or side is from its stripe.
   The words are "Matched" just when the seam is, and otherwise give those distances to the nearest
   millimetre or sixteenth of an inch, or say that there's nothing to join (verdict_text.stet).
@@ -119,7 +134,9 @@ These are only tested:
   slow measures of the gaps and the seams.
 - Each field passes what it read to the right measurement, and that survives a reload. Generated repeats
   and shrinkages are typed into the page, and its order is checked in both units.
-- Older costumes open, from a file or from the browser.
+- A saved costume opens just as it was, and older ones open too, from a file or from the browser.
+- A pin keeps its place when the cloth changes, and an arrow takes a held piece on to another stripe.
+- New and Open ask before work is lost, and a sketch outlasts Undo and a change of screen.
 - The changes to a pattern, costs, files, undo, and how the repeat and other lengths are written.
 - All that the page shows. Page tests read back its figures, flags, outlines and cut list.
 

@@ -61,7 +61,10 @@ fn lawful_spot(cloth: Cloth, cut: Cut, spot: Spot) -> Spot {
 pub fn turned_in_place(pattern: Pattern, placed: Placed) -> Spot {
   outlines = cuts.outlines_at(pattern.piece(placed.cut.piece).outline(), placed.cut, placed.spot)
   bounds = Bounds.of(outlines.flat_map(outline => outline))
-  Spot { at: bounds.low.plus(bounds.high).minus(placed.spot.at), is_turned: not placed.spot.is_turned }
+  Spot {
+    at: bounds.low.plus(bounds.high).minus(placed.spot.at),
+    is_turned: not placed.spot.is_turned,
+  }
 }
 
 pub fn Layout.position_of(self, cut: Cut) -> Size? { @placed.find_where(it => it.cut == cut) }

@@ -49,7 +49,10 @@ pub fn would_lose_work(open: Project, next: Project) -> Bool {
   if open.has_own_pattern() or open.layout.placed.any(it => it.is_pinned) { return true }
   [womens_chorus(), mens_chorus()].all(sample => {
     is_lost(open.layout.cloth, sample.layout.cloth, next.layout.cloth)
-      or is_lost(open.layout.pattern.allowance, sample.layout.pattern.allowance, next.layout.pattern.allowance)
+      or is_lost(
+        open.layout.pattern.allowance, sample.layout.pattern.allowance,
+        next.layout.pattern.allowance,
+      )
       or is_lost(open.costumes, sample.costumes, next.costumes)
       or is_lost(open.price, sample.price, next.price)
       or (open.title != "" and is_lost(open.title, sample.title, next.title))

@@ -54,6 +54,9 @@ view Explanation() {
       "The layout puts both points of a pair on the same part of the repeat, on the left side and on the right. If it can't, the seam is flagged."
     </p>
     <p class="hint">
+      "A piece that's cut just as drawn meets only one of a pair at each seam. Pair its other edge too, if the other has to match."
+    </p>
+    <p class="hint">
       "Choose a swatch to change its seam. From the keyboard, the arrows go round a piece's corners, and Enter picks one."
     </p>
   </section>

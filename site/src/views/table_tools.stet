@@ -14,7 +14,12 @@ pub view TableTools() {
         <strong>"{words.cut_name(workroom.pattern, placed.cut)}. "</strong>
         {freedom_of(workroom.layout, position)}
       </p>
-      <button class="small" data-tip="Or press T on the piece" disabled={workroom.cloth.is_one_way} on.click={handling.turn()}>
+      <button
+        class="small"
+        data-tip="Or press T on the piece"
+        disabled={workroom.cloth.is_one_way}
+        on.click={handling.turn()}
+      >
         <Icon name={icons.rotate_cw}/>"Turn"
       </button>
       <button class="small" data-tip="Or press P on the piece" on.click={handling.toggle_pin()}>
