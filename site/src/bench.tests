@@ -1,10 +1,14 @@
 // What the page tests share: a small project whose figures can be worked out by hand.
 import json
 import test_tabs { BrowserTab, css, open_blank_tab }
+import ./rules/cloth { Cloth }
 import ./rules/helpers { at, laid_at, pattern_of, plaid, rectangle, seam, spot }
 import ./rules/layout { Layout }
+import ./rules/pattern { Seam }
 import ./rules/piece { Piece }
 import ./rules/project { Project }
+import ./rules/purchase { Costumes }
+import ./rules/search
 
 // The cloth is 100 cm wide, with a repeat of 10 cm along and 8 cm across, and 1 cm of allowance.
 // The back is on the fold. Its side seam, 5 cm down, meets each front 2 cm down.
@@ -15,10 +19,31 @@ pub fn waistcoat() -> Layout {
   laid_at(plaid(), pattern, [spot(0, 10), spot(280, 40), spot(-280, 40)])
 }
 
-// Opens the page on ten costumes of this layout.
-pub fn open_on(layout: Layout) -> BrowserTab {
+// A coat whose back is drawn whole, and so is cut just as drawn.
+pub fn coat_pieces() -> List<Piece> {
+  [
+    Piece { ..rectangle(570, 680), name: "Back" },
+    Piece { ..rectangle(470, 680, cutting: :pair), name: "Front" },
+    Piece { ..rectangle(400, 600, cutting: :pair), name: "Sleeve" },
+  ]
+}
+
+// The back's right edge meets the front's left edge, 30 cm down.
+pub fn side_seam() -> Seam {
+  Seam { ..seam(1, at(570, 300), 2, at(0, 300)), stripes: :cross }
+}
+
+// These pieces on one-way cloth, with no seam allowance.
+pub fn coat(pieces: [Piece] = coat_pieces(), seams: [Seam] = []) -> Layout {
+  wool = Cloth { width: 1500, repeat_along: 160, repeat_across: 100, is_one_way: true }
+  var pattern = pattern_of(pieces, seams: seams)
+  pattern.allowance = 0
+  search.lay_out(wool, pattern)
+}
+
+pub fn open_on(layout: Layout, costumes: Costumes = 10) -> BrowserTab {
   tab = open_blank_tab()
-  tab.store(:local, "project", json.encode(Project { title: "Test", layout, costumes: 10 }))
+  tab.store(:local, "project", json.encode(Project { title: "Test", layout, costumes }))
   tab.visit("/")
   tab
 }
@@ -26,6 +51,13 @@ pub fn open_on(layout: Layout) -> BrowserTab {
 pub fn enter(tab: BrowserTab, field: Str, text: Str) {
   tab.type(field, text)
   tab.press("enter")
+}
+
+// Clicks a point of a piece, on the Seams screen.
+pub fn pick(tab: BrowserTab, piece: Str, across: Int, along: Int) {
+  tab.point_at("Pick a point on {piece}", F64(across), F64(along))
+  tab.pointer_down()
+  tab.pointer_up()
 }
 
 pub fn figure(tab: BrowserTab, id: Str) -> List<Text> { tab.texts(css("#{id} dd")) }

@@ -1,5 +1,5 @@
 import test_tabs { BrowserTab, css, role }
-import ../bench { enter, figure, open_on, waistcoat }
+import ../bench { enter, figure, open_on, pick, waistcoat }
 import ../rules/helpers { at, laid_at, pattern_of, plaid, polygon, rectangle, seam, spot }
 import ../rules/moves
 import ../rules/pattern { Seam }
@@ -10,12 +10,6 @@ fn open_seams() -> BrowserTab {
   tab = open_on(waistcoat())
   tab.click(role(:tab, "Seams"))
   tab
-}
-
-fn pick(tab: BrowserTab, piece: Str, across: Int, along: Int) {
-  tab.point_at("Pick a point on {piece}", F64(across), F64(along))
-  tab.pointer_down()
-  tab.pointer_up()
 }
 
 fn field(point: Str, label: Str) -> Text {

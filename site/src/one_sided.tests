@@ -1,0 +1,113 @@
+// What the page says of a seam that holds only one side of a piece.
+import test_tabs { BrowserTab, css, open_tab, role, wait }
+import ./bench { coat, coat_pieces, enter, figure, open_on, pick, side_seam }
+import ./rules/helpers { at, laid_at, rectangle, seam, spot }
+import ./rules/pattern { Seam }
+import ./rules/piece { Piece }
+
+with test_tabs
+
+const mirror_image = "One side is the mirror image"
+
+fn open_seams(pieces: [Piece] = coat_pieces(), seams: [Seam] = []) -> BrowserTab {
+  tab = open_on(coat(pieces: pieces, seams: seams), costumes: 24)
+  tab.click(role(:tab, "Seams"))
+  tab
+}
+
+// Pairs two points on their cross stripes, and waits for the longer search.
+fn pair(
+  tab: BrowserTab,
+  first: (Str, Int, Int),
+  second: (Str, Int, Int),
+  is_mirrored: Bool = false,
+) {
+  for (piece, across, along) in [first, second] { pick(tab, piece, across, along) }
+  tab.type("Match", "Cross stripes only")
+  if tab.is_checked(mirror_image) != is_mirrored { tab.click(mirror_image) }
+  wait(2s)
+}
+
+fn names(tab: BrowserTab) -> List<Text> { tab.texts(css(".seam-card .names")) }
+fn verdicts(tab: BrowserTab) -> List<Text> { tab.texts(css(".seam-card .verdict")) }
+
+fn back_and_yoke() -> List<Piece> {
+  [coat_pieces()[0], Piece { ..rectangle(200, 300, cutting: :on_fold), name: "Yoke" }]
+}
+
+test "a whole back that's paired with the fronts holds only the left one" {
+  tab = open_seams()
+  pair(tab, ("Back", 570, 300), ("Front", 0, 300))
+  expect tab.texts(css(".panel h2")) == ["1. Back to Front (left only)"]
+  expect tab.texts(css("#verdict strong")) == ["Matched."]
+  for step in ["Seams", "Cutting table", "Order", "reload"] {
+    if step == "reload" { tab.reload() } else { tab.click(role(:tab, step)) }
+    expect names(tab) == ["Back to Front (left only)"] and verdicts(tab) == ["Matched"]
+    expect figure(tab, "to-buy")[0] == "34.8 m"
+    expect figure(tab, "seam-count") == ["1 of 1", "none flagged"]
+  }
+}
+
+test "a second seam, to the mirror image, holds the right one" {
+  tab = open_seams(seams: [side_seam()])
+  pair(tab, ("Back", 0, 300), ("Front", 0, 300), is_mirrored: true)
+  expect names(tab) == ["Back to Front (left only)", "Back to Front (right only)"]
+  expect verdicts(tab) == ["Matched", "Matched"] and figure(tab, "to-buy")[0] == "38.6 m"
+}
+
+test "the side follows the piece that has two, however many seams and copies there are" {
+  var pieces = coat_pieces()
+  pieces[1].copies = 2
+  tab = open_seams(pieces: pieces)
+  for down in [300, 500] { pair(tab, ("Front", 0, down), ("Back", 570, down)) }
+  expect names(tab) == ["Front (left only) to Back", "Front (left only) to Back"]
+}
+
+test "a point that's in from the edge holds one side too" {
+  tab = open_seams(seams: [side_seam()])
+  tab.click(css(".seam-card"))
+  for inset in ["0.2", "0.3"] {
+    enter(tab, css("[aria-label='Second point'] input[aria-label='From the left']"), inset)
+    expect names(tab) == ["Back to Front (left only)"]
+  }
+}
+
+test "a point on the fold belongs to both halves, and one on the outer edge doesn't" {
+  tab = open_seams(pieces: back_and_yoke())
+  pair(tab, ("Back", 285, 0), ("Yoke", 0, 0))
+  expect names(tab) == ["Back to Yoke"]
+  pair(tab, ("Back", 570, 100), ("Yoke", 200, 100))
+  expect names(tab) == ["Back to Yoke", "Back to Yoke (left only)"]
+}
+
+test "a point a millimetre from the fold is on one half" {
+  tab = open_seams(pieces: back_and_yoke(), seams: [seam(1, at(285, 0), 2, at(1, 150))])
+  expect names(tab) == ["Back to Yoke (left only)"]
+}
+
+test "a seam between two pairs, or two pieces that are cut as drawn, keeps its name" {
+  (piece, cutting) = each(("Back", "Left and right"), ("Front", "Just as drawn"))
+  tab = open_on(coat(seams: [side_seam()]))
+  tab.click(role(:tab, "Pieces"))
+  tab.click(role(:button, piece))
+  tab.type("Cut", cutting)
+  tab.click("Cutting table")
+  expect names(tab) == ["Back to Front"]
+}
+
+test "a flagged seam says which side it holds too" {
+  laid = coat(pieces: coat_pieces()[..2], seams: [side_seam()])
+  tab = open_on(laid_at(laid.cloth, laid.pattern, [spot(-750, 0), spot(0, 40), spot(0, 800)]))
+  expect names(tab) == ["Back to Front (left only)"] and verdicts(tab) == ["Off by 4 cm along"]
+}
+
+test "of the sample gown's seams, only the pocket's is one-sided" {
+  tab = open_tab("/")
+  expect names(tab) == [
+    "Bodice front to Skirt front", "Bodice front to Bodice back", "Bodice back, left to right",
+    "Bodice front to Sleeve", "Skirt front to Skirt side", "Skirt side to Skirt back",
+    "Pocket to Skirt side (left only)",
+  ]
+
+  expect figure(tab, "seam-count")[0] == "7 of 7" and figure(tab, "to-buy")[0] == "65.5 m"
+}
