@@ -4,11 +4,11 @@ import ../rules/geometry { Point }
 import ../rules/layout { Layout }
 import ../rules/matching
 import ../rules/pattern { Seam, Stripes }
+import ../rules/sides
 import ../rules/verdict_text
 import ../seam_board
 import ../workroom
 import ./drawing
-import ./words
 
 pub view SeamCards(layout: Layout, selected: Size? = none) {
   <ol class="seam-cards" aria-label="Seams as sewn">
@@ -22,7 +22,7 @@ pub view SeamCards(layout: Layout, selected: Size? = none) {
         >
           <Swatch layout={layout} seam={seam}/>
           <span class="number-badge">"{index + 1}"</span>
-          <span class="names">{words.seam_name(layout.pattern, seam)}</span>
+          <span class="names">{sides.seam_name(layout, seam)}</span>
           <span class="verdict">
             <Icon name={if is_matched { icons.check } else { icons.flag }}/>
             {verdict_text.describe(layout, seam, workroom.units)}

@@ -4,17 +4,17 @@ import ../rules/matching
 import ../rules/pairing
 import ../rules/pattern { Notch, Seam, Stripes }
 import ../rules/piece { max_side }
+import ../rules/sides
 import ../rules/verdict_text
 import ../seam_board
 import ../workroom
 import ./fields { LengthField }
-import ./words
 
 pub view SeamForm(index: Size, seam: Seam) {
   live verdict = matching.verdict(workroom.layout, seam)
 
   <section aria-label="This seam">
-    <h2>"{index + 1}. {words.seam_name(workroom.pattern, seam)}"</h2>
+    <h2>"{index + 1}. {sides.seam_name(workroom.layout, seam)}"</h2>
     <p
       id="verdict"
       role="status"
