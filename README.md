@@ -52,6 +52,11 @@ you've drawn, entered or pinned would be lost.
   it's flagged, with the most that any copy or side is off each way, and its swatch shows the worst.
   If two seams can't both match, the earlier one does. But one that can't match that way for all its
   copies and sides gives way to the later ones.
+- **A one-sided seam's name says which side it holds,** as in "Back to Front (left only)", whether it's
+  matched or flagged. A seam is one-sided if one of its pieces is cut just as drawn, and the other is a
+  pair or on the fold. It holds the left, or the right when one side is the mirror image. A seam whose
+  point is on the fold itself isn't one-sided, since that point belongs to both halves. **The other side
+  is only matched if you pair it.** The page adds no seam, since a pocket goes on one side only.
 - **A paired point is inside its piece, or within 2 mm of the stitching line.** If a change or a saved
   costume leaves one further out, it's moved to the nearest place on that line.
 - **A pinned piece stays put** while others are moved or a shorter layout is sought, even if its seam is
@@ -97,6 +102,9 @@ These are proved, in site/src/rules, for every call that returns:
 - **A flag tells the truth.** Its distance each way is the most that any copy or side is from its stripe.
   The words are "Matched" just when the seam is, and otherwise give those distances to the nearest
   millimetre or sixteenth of an inch, or say that there's nothing to join (verdict_text.stet).
+- **A one-sided seam says so, and names the side that it really holds.** In the name of a seam between
+  two pieces, "(left only)" or "(right only)" follows a piece just when it has two sides, the verdict
+  covers that one alone, and the point isn't on its fold (sides.stet).
 - **Each piece is cut exactly as many times as required,** with a left and a right for each pair. The
   left's outline is the drawn one, and the right's is its mirror image (cuts.stet, layout.stet).
 - **On one-way cloth, no piece is ever turned upside down** (layout.stet). On any cloth, the type has

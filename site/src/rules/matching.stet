@@ -14,7 +14,7 @@ pub data Half { position: Size, side: Side }
 // pieces have several copies, since any copy may be sewn to any other.
 pub data Join { first: Half, second: Half }
 
-spec fn has_notch(placed: [Placed], half: Half, notch: Notch) -> Bool {
+pub spec fn has_notch(placed: [Placed], half: Half, notch: Notch) -> Bool {
   it = placed.get(half.position) else return false
   lacking: Hand = if half.side == :left { :right } else { :left }
   it.cut.piece == notch.piece and it.cut.hand != lacking

@@ -1,8 +1,33 @@
 // Which sides of its pieces a seam holds, and how the page says so.
-import ./cuts { PieceId, Side }
+import ./cuts { Cut, PieceId, Side }
 import ./layout { Layout }
-import ./matching { Join, is_joined }
-import ./pattern { Notch, Seam }
+import ./matching { Half, Join, has_notch, is_joined }
+import ./pattern { Notch, Pattern, Seam }
+
+// What a one-sided seam does: it sews the `single` piece to `notch`, on one `side` of another.
+data Hold { single: PieceId, notch: Notch, side: Side }
+
+// A seam is one-sided if one piece is cut just as drawn and the other has two sides, unless its
+// point is on the fold.
+fn one_sided(pattern: Pattern, seam: Seam) -> Hold? {
+  is_first_single = pattern.piece(seam.first.piece).cutting == :single
+  (single, notch) = if is_first_single {
+    (seam.first, seam.second)
+  } else {
+    (seam.second, seam.first)
+  }
+
+  cutting = pattern.piece(notch.piece).cutting
+  if pattern.piece(single.piece).cutting != :single or cutting == :single { return none }
+  if cutting == :on_fold and notch.at.across == 0 { return none }
+
+  // A piece that's cut just as drawn is a left.
+  Hold { single: single.piece, notch, side: if seam.joins_opposites { :right } else { :left } }
+}
+
+spec fn opposite(side: Side) -> Side {
+  if side == :left { :right } else { :left }
+}
 
 // The verdict on this seam covers this side of the piece.
 spec fn is_held(layout: Layout, seam: Seam, id: PieceId, side: Side) -> Bool {
@@ -19,7 +44,7 @@ spec fn is_held_alone(layout: Layout, seam: Seam, notch: Notch, side: Side) -> B
   cutting != :single
     and not (cutting == :on_fold and notch.at.across == 0)
     and is_held(layout, seam, notch.piece, side)
-    and not is_held(layout, seam, notch.piece, if side == :left { :right } else { :left })
+    and not is_held(layout, seam, notch.piece, opposite(side))
 }
 
 spec fn true_name(layout: Layout, seam: Seam, notch: Notch) -> Str {
@@ -33,8 +58,71 @@ pub fn seam_name(layout: Layout, seam: Seam) -> Text {
     result == "{true_name(layout, seam, seam.first)} to {true_name(layout, seam, seam.second)}"
   }
 
-  pattern = layout.pattern
-  (first, second) = (pattern.piece(seam.first.piece).name, pattern.piece(seam.second.piece).name)
+  first = name_at(layout, seam, seam.first)
+  second = name_at(layout, seam, seam.second)
   if seam.first.piece != seam.second.piece { return "{first} to {second}" }
   if seam.joins_opposites { "{first}, left to right" } else { "{first} to itself" }
+}
+
+fn name_at(layout: Layout, seam: Seam, notch: Notch) -> Text {
+  proved require notch == seam.first or notch == seam.second
+  claim if seam.first.piece != seam.second.piece { result == true_name(layout, seam, notch) }
+
+  proof sides_held(layout, seam, :left)
+  proof sides_held(layout, seam, :right)
+  name = layout.pattern.piece(notch.piece).name
+  if one_sided(layout.pattern, seam) is some(hold) and hold.notch == notch {
+    "{name} ({hold.side.name} only)"
+  } else {
+    name
+  }
+}
+
+spec fn has_side(pattern: Pattern, notch: Notch, side: Side) -> Bool {
+  pattern.pieces.get(notch.piece) is some(it) and (side == :left or it.cutting != :single)
+}
+
+// A layout has just the sides that the pattern calls for.
+proof fn sides_cut(layout: Layout, notch: Notch, side: Side) {
+  claim has_side(layout.pattern, notch, side)
+    == any half: Half { half.side == side and has_notch(layout.placed, half, notch) }
+
+  if has_side(layout.pattern, notch, side) {
+    spec is_on_fold = layout.pattern.piece(notch.piece).cutting == :on_fold
+    spec cut = Cut {
+      piece: notch.piece,
+      hand: if is_on_fold { :both } else if side == :left { :left } else { :right },
+      number: 0,
+    }
+
+    prove cuts.cuts_of(layout.pattern.pieces).count(it => it == cut) == 1
+    prove any it in layout.placed { it.cut == cut }
+    spec position = layout.position_of(cut) else 0
+    prove has_notch(layout.placed, Half { position, side }, notch)
+  } else {
+    prove every it in layout.placed { cuts.is_required(layout.pattern.pieces, it.cut) }
+  }
+}
+
+// A seam holds a side just when the other piece has a side to meet it.
+proof fn sides_held(layout: Layout, seam: Seam, side: Side) {
+  spec other = if seam.joins_opposites { opposite(side) } else { side }
+  spec has_both =
+    has_side(layout.pattern, seam.first, side) and has_side(layout.pattern, seam.second, other)
+  claim is_held(layout, seam, seam.first.piece, side) == has_both
+  claim seam.first.piece == seam.second.piece
+    or is_held(layout, seam, seam.second.piece, other) == has_both
+
+  sides_cut(layout, seam.first, side)
+  sides_cut(layout, seam.second, other)
+  prove every first: Half {
+    every second: Half {
+      if first.side == side
+          and second.side == other
+          and has_notch(layout.placed, first, seam.first)
+          and has_notch(layout.placed, second, seam.second) {
+        is_joined(layout.placed, seam, Join { first, second })
+      }
+    }
+  }
 }
