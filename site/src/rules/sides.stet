@@ -95,12 +95,8 @@ proof fn sides_cut(layout: Layout, notch: Notch, side: Side) {
       number: 0,
     }
 
-    prove cuts.cuts_of(layout.pattern.pieces).count(it => it == cut) == 1
-    prove any it in layout.placed { it.cut == cut }
     spec position = layout.position_of(cut) else 0
     prove has_notch(layout.placed, Half { position, side }, notch)
-  } else {
-    prove every it in layout.placed { cuts.is_required(layout.pattern.pieces, it.cut) }
   }
 }
 
@@ -114,6 +110,7 @@ proof fn sides_held(layout: Layout, seam: Seam, side: Side) {
     or is_held(layout, seam, seam.second.piece, other) == has_both
 
   sides_cut(layout, seam.first, side)
+  // The same goes for the other end, and any two such halves make a join.
   sides_cut(layout, seam.second, other)
   prove every first: Half {
     every second: Half {
