@@ -8,6 +8,7 @@ import ./rules/piece { Piece }
 with test_tabs
 
 const mirror_image = "One side is the mirror image"
+const right_front = "The right side of Front isn't paired with Back."
 
 fn open_seams(pieces: [Piece] = coat_pieces(), seams: [Seam] = []) -> BrowserTab {
   tab = open_on(coat(pieces: pieces, seams: seams), costumes: 24)
@@ -30,6 +31,8 @@ fn pair(
 
 fn names(tab: BrowserTab) -> List<Text> { tab.texts(css(".seam-card .names")) }
 fn verdicts(tab: BrowserTab) -> List<Text> { tab.texts(css(".seam-card .verdict")) }
+fn reminders(tab: BrowserTab) -> List<Text> { tab.texts(css("main > .reminders li")) }
+fn sheet_reminders(tab: BrowserTab) -> List<Text> { tab.texts(css(".sheet .reminders li")) }
 
 fn back_and_yoke() -> List<Piece> {
   [coat_pieces()[0], Piece { ..rectangle(200, 300, cutting: :on_fold), name: "Yoke" }]
@@ -45,7 +48,17 @@ test "a whole back that's paired with the fronts holds only the left one" {
     expect names(tab) == ["Back to Front (left only)"] and verdicts(tab) == ["Matched"]
     expect figure(tab, "to-buy")[0] == "34.8 m"
     expect figure(tab, "seam-count") == ["1 of 1", "none flagged"]
+    expect reminders(tab) == [right_front]
   }
+}
+
+test "the sheet has the reminder above its sums, and prints it once" {
+  tab = open_on(coat(seams: [side_seam()]))
+  tab.click("Order")
+  expect sheet_reminders(tab) == [right_front]
+  tab.set_printing(true)
+  expect sheet_reminders(tab) == [right_front] and reminders(tab) == []
+  expect tab.bounding_box(css(".sheet .reminders")).y < tab.bounding_box(css(".sums")).y
 }
 
 test "a second seam, to the mirror image, holds the right one" {
@@ -53,6 +66,12 @@ test "a second seam, to the mirror image, holds the right one" {
   pair(tab, ("Back", 0, 300), ("Front", 0, 300), is_mirrored: true)
   expect names(tab) == ["Back to Front (left only)", "Back to Front (right only)"]
   expect verdicts(tab) == ["Matched", "Matched"] and figure(tab, "to-buy")[0] == "38.6 m"
+  expect reminders(tab) == []
+  tab.click(css(".seam-card", showing: "(left only)"))
+  tab.click("Unpair")
+  expect reminders(tab) == ["The left side of Front isn't paired with Back."]
+  tab.click("Undo")
+  expect reminders(tab) == []
 }
 
 test "the side follows the piece that has two, however many seams and copies there are" {
@@ -61,23 +80,26 @@ test "the side follows the piece that has two, however many seams and copies the
   tab = open_seams(pieces: pieces)
   for down in [300, 500] { pair(tab, ("Front", 0, down), ("Back", 570, down)) }
   expect names(tab) == ["Front (left only) to Back", "Front (left only) to Back"]
+  expect reminders(tab) == [right_front]
 }
 
-test "a point that's in from the edge holds one side too" {
+test "a point that's in from the edge holds one side too, and past 2 mm has no reminder" {
   tab = open_seams(seams: [side_seam()])
   tab.click(css(".seam-card"))
-  for inset in ["0.2", "0.3"] {
+  for (inset, count) in [("0.2", 1), ("0.3", 0)] {
     enter(tab, css("[aria-label='Second point'] input[aria-label='From the left']"), inset)
     expect names(tab) == ["Back to Front (left only)"]
+    expect reminders(tab) == List.filled(count, Text(right_front))
   }
 }
 
 test "a point on the fold belongs to both halves, and one on the outer edge doesn't" {
   tab = open_seams(pieces: back_and_yoke())
   pair(tab, ("Back", 285, 0), ("Yoke", 0, 0))
-  expect names(tab) == ["Back to Yoke"]
+  expect names(tab) == ["Back to Yoke"] and reminders(tab) == []
   pair(tab, ("Back", 570, 100), ("Yoke", 200, 100))
   expect names(tab) == ["Back to Yoke", "Back to Yoke (left only)"]
+  expect reminders(tab) == ["The right side of Yoke isn't paired with Back."]
 }
 
 test "a point a millimetre from the fold is on one half" {
@@ -92,13 +114,14 @@ test "a seam between two pairs, or two pieces that are cut as drawn, keeps its n
   tab.click(role(:button, piece))
   tab.type("Cut", cutting)
   tab.click("Cutting table")
-  expect names(tab) == ["Back to Front"]
+  expect names(tab) == ["Back to Front"] and reminders(tab) == []
 }
 
 test "a flagged seam says which side it holds too" {
   laid = coat(pieces: coat_pieces()[..2], seams: [side_seam()])
   tab = open_on(laid_at(laid.cloth, laid.pattern, [spot(-750, 0), spot(0, 40), spot(0, 800)]))
   expect names(tab) == ["Back to Front (left only)"] and verdicts(tab) == ["Off by 4 cm along"]
+  expect reminders(tab) == [right_front]
 }
 
 test "of the sample gown's seams, only the pocket's is one-sided" {
@@ -110,4 +133,11 @@ test "of the sample gown's seams, only the pocket's is one-sided" {
   ]
 
   expect figure(tab, "seam-count")[0] == "7 of 7" and figure(tab, "to-buy")[0] == "65.5 m"
+  expect reminders(tab) == []
+}
+
+test "the reminder stays while a piece is too wide for there to be an order" {
+  tab = open_on(coat(seams: [side_seam()]))
+  enter(tab, "Usable width", "50")
+  expect tab.count(css("#to-buy")) == 0 and reminders(tab) == [right_front]
 }
