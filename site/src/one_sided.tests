@@ -3,7 +3,7 @@ import test_tabs { BrowserTab, css, open_tab, role, wait }
 import ./bench { coat, coat_pieces, enter, figure, open_on, pick, side_seam }
 import ./rules/helpers { at, laid_at, rectangle, seam, spot }
 import ./rules/pattern { Seam }
-import ./rules/piece { Piece }
+import ./rules/piece { Cutting, Piece }
 
 with test_tabs
 
@@ -140,4 +140,69 @@ test "the reminder stays while a piece is too wide for there to be an order" {
   tab = open_on(coat(seams: [side_seam()]))
   enter(tab, "Usable width", "50")
   expect tab.count(css("#to-buy")) == 0 and reminders(tab) == [right_front]
+}
+
+// A point halfway down one of four pieces that are 20 cm wide, and up to 3 mm in from an edge.
+type PieceNumber = Int where 1 <= it <= 4
+type Inset = Int where 0 <= it <= 3
+type End { piece: PieceNumber, inset: Inset, is_right_edge: Bool }
+type Pairing { first: End, second: End, is_mirrored: Bool }
+
+fn End.across(self) -> Int {
+  if @is_right_edge { 200 - @inset } else { @inset }
+}
+
+// The slow and plain way, which tries every two pieces.
+fn reminders_due(pieces: [Piece], pairings: [Pairing]) -> List<Text> {
+  var due = List<Text>()
+  for i, single in pieces {
+    for j, other in pieces {
+      if single.cutting != :single or other.cutting == :single { continue }
+      var held = Set<Bool>(), has_edge = false
+      for it in pairings {
+        for (from, to) in [(it.first, it.second), (it.second, it.first)] {
+          if from.piece != i + 1 or to.piece != j + 1 { continue }
+          if other.cutting == :on_fold and to.across() == 0 { continue }
+          held.add(it.is_mirrored)
+          has_edge = has_edge or to.inset <= 2
+        }
+      }
+
+      if held.size != 1 or not has_edge { continue }
+      side = if held.has(true) { "left" } else { "right" }
+      due.push("The {side} side of {other.name} isn't paired with {single.name}.")
+    }
+  }
+
+  due.sorted()
+}
+
+test "for any pieces and seams, the figures and the sheet have just the reminders that are due" (
+  cuttings: (Cutting, Cutting),
+  pairings: [Pairing; 10],
+) {
+  set_time_limit(120s)
+
+  // Two of them have one name, and are still two pieces.
+  pieces = [
+    Piece { ..rectangle(200, 300), name: "Back" },
+    Piece { ..rectangle(200, 300, cutting: :pair), name: "Front", copies: 2 },
+    Piece { ..rectangle(200, 300, cutting: cuttings.0), name: "Panel" },
+    Piece { ..rectangle(200, 300, cutting: cuttings.1), name: "Panel" },
+  ]
+
+  seams = pairings.map(it => Seam {
+    ..seam(
+      it.first.piece,
+      at(it.first.across(), 150),
+      it.second.piece,
+      at(it.second.across(), 150),
+    ),
+    joins_opposites: it.is_mirrored,
+  })
+
+  tab = open_on(coat(pieces: pieces, seams: seams))
+  tab.click("Order")
+  expect reminders(tab).sorted() == reminders_due(pieces, pairings)
+  expect sheet_reminders(tab) == reminders(tab)
 }
