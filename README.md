@@ -57,6 +57,14 @@ you've drawn, entered or pinned would be lost.
   pair or on the fold. It holds the left, or the right when one side is the mirror image. A seam whose
   point is on the fold itself isn't one-sided, since that point belongs to both halves. **The other side
   is only matched if you pair it.** The page adds no seam, since a pocket goes on one side only.
+- **A reminder names the side that's left out,** as in "The right side of Front isn't paired with Back."
+  A piece that's cut just as drawn and a piece with two sides get one when the one-sided seams between
+  them all hold the same side, and at least one has its point on the two-sided piece's stitching line, or
+  within 2 mm of it. A point that's further in, as a pocket's is, isn't enough. The stitching line is the
+  whole outline that you drew, so a point 1 or 2 mm from the fold counts. It's given once for those two
+  pieces, with the figures and on the order sheet. With the figures, several scroll in a box of a few
+  lines, and they stay while a piece is too wide. A reminder isn't a flag, and changes no verdict, count
+  of matched seams, layout or order.
 - **A paired point is inside its piece, or within 2 mm of the stitching line.** If a change or a saved
   costume leaves one further out, it's moved to the nearest place on that line.
 - **A pinned piece stays put** while others are moved or a shorter layout is sought, even if its seam is
@@ -105,6 +113,8 @@ These are proved, in site/src/rules, for every call that returns:
 - **A one-sided seam says so, and names the side that it really holds.** In the name of a seam between
   two pieces, "(left only)" or "(right only)" follows a piece just when it has two sides, the verdict
   covers that one alone, and the point isn't on its fold (sides.stet).
+- **There's a reminder just when its rule calls for one,** and only one for those two pieces, with the side
+  that's left out (reminders.stet). Its wording and its place on the page are only tested.
 - **Each piece is cut exactly as many times as required,** with a left and a right for each pair. The
   left's outline is the drawn one, and the right's is its mirror image (cuts.stet, layout.stet).
 - **On one-way cloth, no piece is ever turned upside down** (layout.stet). On any cloth, the type has
@@ -146,7 +156,7 @@ These are only tested:
 - A pin keeps its place when the cloth changes, and an arrow takes a held piece on to another stripe.
 - New and Open ask before work is lost, and a sketch outlasts Undo and a change of screen.
 - The changes to a pattern, costs, files, undo, and how the repeat and other lengths are written.
-- All that the page shows. Page tests read back its figures, flags, outlines and cut list.
+- All that the page shows. Page tests read back its figures, flags, reminders, outlines and cut list.
 
 The search finds a short layout, which needn't be the shortest. **Find a shorter layout** may save more,
 and never gives a longer one unless more seams match. "Extra over plain cloth" comes from a second such

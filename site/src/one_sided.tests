@@ -1,6 +1,7 @@
 // What the page says of a seam that holds only one side of a piece.
 import test_tabs { BrowserTab, css, open_tab, role, wait }
 import ./bench { coat, coat_pieces, enter, figure, open_on, pick, side_seam }
+import ./rules/drafting
 import ./rules/helpers { at, laid_at, rectangle, seam, spot }
 import ./rules/pattern { Seam }
 import ./rules/piece { Cutting, Piece }
@@ -140,6 +141,29 @@ test "the reminder stays while a piece is too wide for there to be an order" {
   tab = open_on(coat(seams: [side_seam()]))
   enter(tab, "Usable width", "50")
   expect tab.count(css("#to-buy")) == 0 and reminders(tab) == [right_front]
+}
+
+test "as many reminders as there can be leave the table in sight, and are all printed" {
+  set_time_limit(120s)
+  pieces = List.filled_by(16, i => {
+    Piece { ..rectangle(100, 100, cutting: if i < 6 { :single } else { :pair }), name: "Panel {i}" }
+  })
+
+  seams =
+    List.filled_by(drafting.max_seams, i => seam(1 + i % 6, at(100, 50), 7 + i / 6, at(0, 50)))
+  tab = open_on(coat(pieces: pieces, seams: seams))
+  for (width, height) in [(375, 750), (1280, 800)] {
+    tab.resize(width, height)
+    table = tab.bounding_box(css("#table"))
+    expect table.y + table.height <= F64(height) and not tab.overflows_horizontally(css("html"))
+  }
+
+  expect reminders(tab).size == 60 and tab.is_visible("60 reminders")
+  tab.click("Order")
+  tab.set_printing(true)
+  lines = tab.bounding_boxes(css(".sheet .reminders li"))
+  sums = tab.bounding_box(css(".sums"))
+  expect lines.size == 60 and lines.all(it => it.y + it.height <= sums.y)
 }
 
 // A point halfway down one of four pieces that are 20 cm wide, and up to 3 mm in from an edge.

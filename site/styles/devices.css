@@ -25,6 +25,7 @@
   .figures > div { padding: 0.45rem 0.65rem }
   .figures dt, .figures dd { font-size: 0.78rem; line-height: 1.25 }
   .figures dt + dd { font-size: 1.5rem }
+  main > .reminders { max-height: calc(4.6lh + 0.35rem); padding-inline: 0.65rem; font-size: 0.8rem }
   .mat { height: clamp(16rem, 52vw, 80dvh) }
   .sheet { padding: 0.9rem }
 }
@@ -36,7 +37,8 @@
 @media print {
   body { background: none }
   .app { display: block }
-  .masthead, aside, .tools, .sheet > header button, main:has(.sheet) .figures { display: none }
+  .masthead, aside, .tools, .sheet > header button { display: none }
+  main:has(.sheet) > :is(.figures, .reminders) { display: none }
   main, .sheet { padding: 0; border: 0 }
   .mat, .diagram, .seam-card { print-color-adjust: exact; break-inside: avoid }
 

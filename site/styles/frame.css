@@ -116,3 +116,23 @@ aside header { display: flex; align-items: center; justify-content: space-betwee
 
 .figures .flagged { border-color: var(--destructive) }
 .figures .flagged dd { color: var(--destructive) }
+
+/* Reminders aren't flags, so they're not red. */
+
+.reminders {
+  padding: 0.35rem 0.9rem;
+  border: 1px solid light-dark(#d9b95c, #6b5620);
+  border-radius: var(--radius);
+  background: light-dark(#fdf3d3, #2b2310);
+  font-size: 0.9rem;
+  line-height: 1.4;
+}
+
+.reminders ul { display: flex; flex-wrap: wrap; gap: 0 1.25rem; margin: 0; padding: 0; list-style: none }
+.reminders li { display: flex; gap: 0.35rem; margin: 0; overflow-wrap: anywhere }
+.reminders svg { flex: none; height: 1lh }
+
+/* Above the table they scroll, and the half line shows that there's more. */
+@media screen {
+  main > .reminders { max-height: calc(3.6lh + 0.35rem); overflow-y: auto }
+}

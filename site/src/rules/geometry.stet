@@ -1,5 +1,6 @@
 // Points and outlines. Pieces and their places are in whole millimetres. Only the repeat, and
 // what's counted in repeats, is finer (exact.stet).
+import ./nearness
 
 // `along` runs with the grain, from the top of a garment toward its hem. `across` runs from selvage
 // to selvage.
@@ -95,12 +96,19 @@ pub spec fn Edge.is_within_at(self, share: Share, reach: Int, point: Point) -> B
 
 // Whether some place on the edge is no further than `reach` from the point.
 pub fn Edge.is_within(self, reach: Int, point: Point) -> Bool {
-  claim if result {
-    any share: Share { @is_within_at(share, reach, point) }
-  }
+  claim result == any share: Share { @is_within_at(share, reach, point) }
 
   (run, offset) = (@to.minus(@from), point.minus(@from))
   (progress, whole) = (offset.dot(run), run.dot(run))
+  prove every share: Share {
+    not @is_within_at(share, reach, point)
+      or nearness.comes_within(run.across, run.along, offset.across, offset.along, reach)
+  } by {
+    nearness.none_is_nearer(
+      run.across, run.along, offset.across, offset.along, reach, share.top, share.bottom,
+    )
+  }
+
   if progress <= 0 {
     prove @is_within_at(Share { top: 0, bottom: 1 }, reach, point)
       == (offset.dot(offset) <= reach * reach)

@@ -80,7 +80,12 @@ pub fn has_fold_edge(outline: [Point]) -> Bool {
 // The point is inside the outline, or within 2 mm of it.
 pub spec fn is_on_piece(outline: [Point], point: Point) -> Bool {
   opaque
-  geometry.encloses(outline, point) or any edge in geometry.edges(outline) {
+  geometry.encloses(outline, point) or is_on_line(outline, point)
+}
+
+// The point is within 2 mm of the outline, on either side of it.
+pub spec fn is_on_line(outline: [Point], point: Point) -> Bool {
+  any edge in geometry.edges(outline) {
     any share: Share { edge.is_within_at(share, 2, point) }
   }
 }
@@ -92,6 +97,8 @@ pub fn Piece.has_point(self, point: Point) -> Bool {
 }
 
 pub fn Piece.has_on_outline(self, point: Point) -> Bool {
+  claim result == is_on_line(@outline(), point)
+
   geometry.edges(@outline()).any(edge => edge.is_within(on_the_line, point))
 }
 

@@ -5,11 +5,11 @@ import ./matching { Half, Join, has_notch, is_joined }
 import ./pattern { Notch, Pattern, Seam }
 
 // What a one-sided seam does: it sews the `single` piece to `notch`, on one `side` of another.
-data Hold { single: PieceId, notch: Notch, side: Side }
+pub data Hold { single: PieceId, notch: Notch, side: Side }
 
 // A seam is one-sided if one piece is cut just as drawn and the other has two sides, unless its
 // point is on the fold.
-fn one_sided(pattern: Pattern, seam: Seam) -> Hold? {
+pub fn one_sided(pattern: Pattern, seam: Seam) -> Hold? {
   is_first_single = pattern.piece(seam.first.piece).cutting == :single
   (single, notch) = if is_first_single {
     (seam.first, seam.second)
@@ -25,12 +25,12 @@ fn one_sided(pattern: Pattern, seam: Seam) -> Hold? {
   Hold { single: single.piece, notch, side: if seam.joins_opposites { :right } else { :left } }
 }
 
-spec fn opposite(side: Side) -> Side {
+pub spec fn opposite(side: Side) -> Side {
   if side == :left { :right } else { :left }
 }
 
 // The verdict on this seam covers this side of the piece.
-spec fn is_held(layout: Layout, seam: Seam, id: PieceId, side: Side) -> Bool {
+pub spec fn is_held(layout: Layout, seam: Seam, id: PieceId, side: Side) -> Bool {
   any join: Join {
     is_joined(layout.placed, seam, join)
       and (if seam.first.piece == id { join.first.side } else { join.second.side }) == side
@@ -39,7 +39,7 @@ spec fn is_held(layout: Layout, seam: Seam, id: PieceId, side: Side) -> Bool {
 
 // The notch's piece has two sides, and the seam's verdict covers just this one. A point on the fold
 // belongs to both.
-spec fn is_held_alone(layout: Layout, seam: Seam, notch: Notch, side: Side) -> Bool {
+pub spec fn is_held_alone(layout: Layout, seam: Seam, notch: Notch, side: Side) -> Bool {
   cutting = layout.pattern.piece(notch.piece).cutting
   cutting != :single
     and not (cutting == :on_fold and notch.at.across == 0)
@@ -101,7 +101,7 @@ proof fn sides_cut(layout: Layout, notch: Notch, side: Side) {
 }
 
 // A seam holds a side just when the other piece has a side to meet it.
-proof fn sides_held(layout: Layout, seam: Seam, side: Side) {
+pub proof fn sides_held(layout: Layout, seam: Seam, side: Side) {
   spec other = if seam.joins_opposites { opposite(side) } else { side }
   spec has_both =
     has_side(layout.pattern, seam.first, side) and has_side(layout.pattern, seam.second, other)
@@ -110,6 +110,7 @@ proof fn sides_held(layout: Layout, seam: Seam, side: Side) {
     or is_held(layout, seam, seam.second.piece, other) == has_both
 
   sides_cut(layout, seam.first, side)
+
   // The same goes for the other end, and any two such halves make a join.
   sides_cut(layout, seam.second, other)
   prove every first: Half {

@@ -10,6 +10,7 @@ import ../rules/units
 import ../workroom
 import ./bolt
 import ./cut_shape { CutShape, CutTag }
+import ./reminder_list { ReminderList }
 import ./seam_cards { SeamCards }
 import ./seam_marks { SeamMarks }
 import ./words
@@ -40,6 +41,7 @@ view Sheet(order: Purchase) {
         "{flags.with_noun("seam is", "seams are")} flagged, and won't match if it's cut like this."
       </p>
     }
+    <ReminderList/>
     <Sums order={order}/>
     <Diagram layout={workroom.layout} repeats={order.repeats}/>
     <p class="hint">

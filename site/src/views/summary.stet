@@ -2,6 +2,7 @@
 import ../rules/matching
 import ../rules/purchase { Purchase }
 import ../workroom
+import ./reminder_list { ReminderList }
 
 pub view Summary() {
   if workroom.order is some(order) {
@@ -22,6 +23,7 @@ pub view Summary() {
   } else {
     <NoFit/>
   }
+  <ReminderList tabindex="0"/>
 }
 
 view ToBuy(order: Purchase) {
