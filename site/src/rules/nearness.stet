@@ -27,11 +27,11 @@ pub proof fn none_is_nearer(a: Int, b: Int, x: Int, y: Int, reach: Int, top: Int
   spec scale = bottom * bottom
   if not (0 <= top <= bottom and bottom > 0 and squared <= reach * reach * scale) { return }
   if progress <= 0 {
+    // The point is behind the edge's start.
     start_is_nearest(a, b, x, y, top, bottom)
-    scale_down(x * x + y * y, reach * reach, scale)
   } else if progress >= whole {
+    // It's past the end, which is the start of the same edge reversed.
     start_is_nearest(-a, -b, x - a, y - b, bottom - top, bottom)
-    scale_down((x - a) * (x - a) + (y - b) * (y - b), reach * reach, scale)
   } else {
     foot_is_nearest(aside, progress * bottom - whole * top, squared, whole, reach * reach, scale)
   }
@@ -50,13 +50,4 @@ proof fn foot_is_nearest(aside: Int, ahead: Int, squared: Int, whole: Int, limit
   require squared * whole == aside * aside * scale + ahead * ahead
   require scale > 0 and whole > 0 and squared <= limit * scale
   claim aside * aside <= limit * whole
-
-  prove squared * whole <= limit * scale * whole
-
-  scale_down(aside * aside, limit * whole, scale)
-}
-
-proof fn scale_down(less: Int, more: Int, scale: Int) {
-  require scale > 0 and less * scale <= more * scale
-  claim less <= more
 }
