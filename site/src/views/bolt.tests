@@ -1,6 +1,6 @@
 import test_tabs { BoundingBox, BrowserTab, css, role }
 import ../bench { coat, open_on, side_seam }
-import ../rules/cloth { Cloth }
+import ../rules/cloth { Cloth, Width }
 import ../rules/helpers { laid_at, pattern_of, rectangle, spot }
 
 with test_tabs
@@ -30,4 +30,41 @@ test "on a phone, the notes are clear of the zoom buttons" {
   for button in tab.bounding_boxes(css(".mat button")) {
     expect not button.overlaps(grain) and not button.overlaps(length)
   }
+}
+
+fn is_inside(inner: BoundingBox, outer: BoundingBox) -> Bool {
+  outer.x <= inner.x
+    and inner.x + inner.width <= outer.x + outer.width
+    and outer.y <= inner.y
+    and inner.y + inner.height <= outer.y + outer.height
+}
+
+// Each note is whole, in letters large enough to read, and has nothing over it.
+fn expect_readable(tab: BrowserTab, frame: Str) {
+  (grain, length) = notes(tab)
+  expect not grain.overlaps(length)
+  for note in [grain, length] {
+    expect is_inside(note, tab.bounding_box(css(frame))) and note.height >= 11.0
+    expect tab.bounding_boxes(css("main button")).all(it => not it.overlaps(note))
+  }
+}
+
+type WindowWidth = Int where 320 <= it <= 1920
+
+// The layout is about 2 cm long, doubled this many times, which comes to over 300 m.
+type Doublings = Int where 0 <= it <= 14
+
+test "the notes can be read at any length of layout, on any cloth, in any window" (
+  doublings: Doublings,
+  width: Width,
+  window: WindowWidth,
+) {
+  set_time_limit(120s)
+  end = 20 * 2.pow(doublings)
+  cloth = Cloth { ..coat().cloth, width }
+  tab = open_on(laid_at(cloth, pattern_of([rectangle(20, 20)]), [spot(0, end - 10)]))
+  tab.resize(window, 800)
+  expect_readable(tab, ".mat")
+  tab.click("Order")
+  expect_readable(tab, ".diagram")
 }
