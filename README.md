@@ -156,6 +156,8 @@ These are only tested:
 - A pin keeps its place when the cloth changes, and an arrow takes a held piece on to another stripe.
 - New and Open ask before work is lost, and a sketch outlasts Undo and a change of screen.
 - The changes to a pattern, costs, files, undo, and how the repeat and other lengths are written.
+- The two notes under the cloth can be read, clear of each other and of the zoom buttons, at any length of
+  layout and in any window.
 - All that the page shows. Page tests read back its figures, flags, reminders, outlines and cut list.
 
 The search finds a short layout, which needn't be the shortest. **Find a shorter layout** may save more,

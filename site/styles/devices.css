@@ -26,7 +26,7 @@
   .figures dt, .figures dd { font-size: 0.78rem; line-height: 1.25 }
   .figures dt + dd { font-size: 1.5rem }
   main > .reminders { max-height: calc(4.6lh + 0.35rem); padding-inline: 0.65rem; font-size: 0.8rem }
-  .mat { height: clamp(16rem, 52vw, 80dvh) }
+  .mat .zoomable { height: clamp(16rem, 52vw, 80dvh) }
   .sheet { padding: 0.9rem }
 }
 
@@ -47,6 +47,6 @@
   .diagram .offcut { fill: #fff; opacity: 0.82 }
   .diagram :is(.selvage, .fold, .tick, .stitching, .allowance) { stroke: var(--ink) }
   .diagram .allowance { opacity: 0.3 }
-  .diagram .note { fill: var(--ink) }
+  .diagram .note { color: var(--ink) }
   .diagram .pin { display: none }
 }

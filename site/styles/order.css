@@ -30,11 +30,5 @@
 .sums dd { white-space: nowrap; font-variant-numeric: tabular-nums }
 .sums .total { border-top: 2px solid var(--foreground); font-weight: 700 }
 
-.diagram {
-  display: block;
-  width: 100%;
-  height: auto;
-  border-radius: var(--radius);
-  background: var(--mat);
-  pointer-events: none;
-}
+.diagram { border-radius: var(--radius); background: var(--mat) }
+.diagram > svg { display: block; width: 100%; height: auto; pointer-events: none }

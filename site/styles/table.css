@@ -11,16 +11,15 @@
 
 .tools p { flex: 1 1 14rem; display: block; margin: 0; font-size: 0.9rem; line-height: 1.2 }
 
-.mat {
+.mat { border-radius: var(--radius); background: var(--mat); overflow: hidden }
+
+.mat .zoomable {
   position: relative;
   container-type: size;
+  width: 100%;
   height: clamp(16rem, 37vw, 70dvh);
-  border-radius: var(--radius);
-  background: var(--mat);
-  overflow: hidden;
 }
 
-.mat .zoomable { width: 100%; height: 100% }
 .mat .zoomable-frame { background: none }
 
 #table { display: block; width: 100cqw; height: 100cqh; user-select: none; touch-action: none }
@@ -32,9 +31,12 @@
 .selvage { stroke: #d9cfb8; stroke-width: 2 }
 .fold { stroke: var(--chalk); stroke-dasharray: 12 4 2 4; opacity: 0.75 }
 .tick { stroke: #a9b8b0 }
-.note { fill: #c5d1ca }
+.note { color: #c5d1ca; fill: currentColor }
 .end-line { stroke: var(--thread); stroke-width: 2; stroke-dasharray: 7 4 }
-.end-note { fill: var(--thread); font-weight: 600 }
+
+.notes { display: flex; flex-wrap: wrap; gap: 0.1rem 1.5rem; padding: 0 0.75rem 0.4rem }
+.notes p { margin: 0; font-size: 0.82rem; line-height: 1.25 }
+.end-note { color: var(--thread); font-weight: 600 }
 
 .allowance { fill: none; stroke: #efe5cd; stroke-linejoin: round; opacity: 0.62 }
 .stitching { stroke: var(--chalk); stroke-linejoin: round }

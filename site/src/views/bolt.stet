@@ -24,9 +24,6 @@ pub view Bolt(layout: Layout, frame: Frame, units: Units) {
   <rect class="offcut" y={-half} width={end} height={2 * half}/>
   <path class="selvage" d="M0,{-half}H{end}M0,{half}H{end}"/>
   <Ruler top={-half} frame={frame} units={units}/>
-  <text class="note" y={F64(half) + 2.0 * frame.hundredth()}>
-    if layout.cloth.is_one_way { "One-way cloth: every hem points right →" } else { "Grain ↔" }
-  </text>
 }
 
 pub view Fold(frame: Frame) {
@@ -56,19 +53,25 @@ view Ruler(top: Int, frame: Frame, units: Units) {
 }
 
 // Where the next costume begins, after this many repeats.
-pub view EndLine(layout: Layout, repeats: Int, frame: Frame, units: Units) {
+pub view EndLine(layout: Layout, repeats: Int, frame: Frame) {
   half = layout.cloth.half_width()
-  length = layout.cloth.true_along() * repeats
-  end = length.to_int(:half_up)
+  end = (layout.cloth.true_along() * repeats).to_int(:half_up)
 
   <rect class="beyond" x={end} y={-half} width={frame.x + frame.width - end} height={2 * half}/>
   <path class="end-line" d="M{end},{-half}V{F64(half) + 3.0 * frame.hundredth()}"/>
-  <text
-    class="end-note"
-    x={F64(end) - frame.hundredth()}
-    y={F64(half) + 2.0 * frame.hundredth()}
-    text-anchor="end"
-  >
-    "One costume: {repeats.with_noun("repeat", "repeats")}, {units.long_text(length)} once shrunk"
-  </text>
+}
+
+// These go under the drawing and not in it, so that they keep their size, and wrap if need be.
+pub view Notes(layout: Layout, repeats: Int?, units: Units) {
+  <div class="notes">
+    <p class="note">
+      if layout.cloth.is_one_way { "One-way cloth: every hem points right →" } else { "Grain ↔" }
+    </p>
+    if repeats is some(count) {
+      length = layout.cloth.true_along() * count
+      <p class="end-note">
+        "One costume: {count.with_noun("repeat", "repeats")}, {units.long_text(length)} once shrunk"
+      </p>
+    }
+  </div>
 }

@@ -4,7 +4,7 @@ import ../handling
 import ../rules/cuts { Cut }
 import ../rules/geometry { Point }
 import ../workroom
-import ./bolt { Bolt, EndLine, Fold }
+import ./bolt { Bolt, EndLine, Fold, Notes }
 import ./cut_shape { CutShape, CutTag }
 import ./drawing
 import ./seam_cards { SeamCards }
@@ -15,6 +15,7 @@ pub view CuttingTable() {
   <TableTools/>
   <div class="mat">
     <Zoomable label="Cutting table" fills><Marker/></Zoomable>
+    <Notes layout={workroom.layout} repeats={workroom.order?.repeats} units={workroom.units}/>
   </div>
   <SeamCards layout={handling.shown}/>
 }
@@ -48,12 +49,7 @@ view Marker() {
   >
     <Bolt layout={workroom.layout} frame={@frame} units={workroom.units}/>
     if workroom.order is some(order) {
-      <EndLine
-        layout={workroom.layout}
-        repeats={order.repeats}
-        frame={@frame}
-        units={workroom.units}
-      />
+      <EndLine layout={workroom.layout} repeats={order.repeats} frame={@frame}/>
     }
     if handling.selected is some(position) {
       <StripeGuides layout={@layout} selected={position} frame={@frame}/>

@@ -43,7 +43,10 @@ view Sheet(order: Purchase) {
     }
     <ReminderList/>
     <Sums order={order}/>
-    <Diagram layout={workroom.layout} repeats={order.repeats}/>
+    <div class="diagram">
+      <Diagram layout={workroom.layout} repeats={order.repeats}/>
+      <bolt.Notes layout={workroom.layout} repeats={order.repeats} units={workroom.units}/>
+    </div>
     <p class="hint">
       "Shrink the cloth first, and cut it in one layer, right side up. Put the fold down the middle of a main stripe, and measure from the middle of a main cross stripe. Distances are to the nearest edge of the seam allowance. "
       "The top selvage is taken to be {workroom.units.short_text(workroom.cloth.half_width())} from the fold. If yours isn't, chalk a line there, and measure from that."
@@ -100,14 +103,13 @@ view Diagram(layout: Layout, repeats: Int) {
   frame = bolt.frame_for(layout)
 
   <svg
-    class="diagram"
     viewBox={frame.view_box()}
     font-size={1.3 * frame.hundredth()}
     role="img"
     aria-label="Cutting layout"
   >
     <bolt.Bolt layout={layout} frame={frame} units={workroom.units}/>
-    <bolt.EndLine layout={layout} repeats={repeats} frame={frame} units={workroom.units}/>
+    <bolt.EndLine layout={layout} repeats={repeats} frame={frame}/>
     <bolt.Fold frame={frame}/>
     for placed in layout.placed key placed.cut { <CutShape layout={layout} placed={placed}/> }
     for placed in layout.placed key placed.cut {
