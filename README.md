@@ -8,19 +8,19 @@ written in Stet, whose pages are experimental, and it has only been tried in Chr
     stet prove && stet test
     stet release        # writes the site to site/dist
 
-## Questions for the owner
+## Limits
 
-- **Should a seam say that it only holds one of a pair?** A piece that's cut just as drawn has no right
-  side, so a seam from it to a pair holds one of the two. The other can lie on any stripe, and the card
-  says "Matched". That suits a pocket. But a whole back that's drawn as one piece needs a second seam, on
-  its other edge, and nothing asks for it. The card could say "left only".
-- **How far should a piece go to close a loop of seams?** It's 8 stripes now, so rounding alone can flag
-  a loop that's almost a millimetre at odds. Going further would match it, and take more cloth.
-- **Should an outline be refused if it crosses itself just at a corner?** Only a crossing between corners
-  is refused now. The order still covers such a piece. Refusing it would stop any costume that has one
-  from opening.
-- **Should a field be saved as it's typed?** It's saved at Enter, or when it's left, so a reload before
-  that loses the entry. Saving at each key would lay the cloth out for half-typed numbers.
+- **A piece goes 8 stripes at most to close a loop of seams.** Seams that make a loop may disagree by a
+  fraction of a millimetre, and then only some stripes suit them all. If there's none that near, as when
+  they disagree by almost a millimetre, the later seam is flagged.
+- **An outline that crosses itself exactly at a corner is accepted.** Only a crossing between corners is
+  refused. The order still covers such a piece.
+- **A field is saved at Enter, or when it's left.** A reload before that loses the entry.
+- **Shrinkage finer than a hundredth of a percent is refused,** and not rounded.
+- **In inches, the cut list is to the nearest sixteenth.**
+- **A paired point that's off its piece in a file is moved onto it,** at the nearest place on the stitching
+  line.
+- **A flagged seam between two pinned pieces stays flagged** until one is moved or unpinned.
 
 ## Using it
 
@@ -33,6 +33,7 @@ you've drawn, entered or pinned would be lost.
    While a new piece is being sketched, Undo and Redo work on its corners. The sketch waits if you look
    at another screen, but it isn't saved until it's finished, so the browser asks before a reload.
 3. **Seams.** Click two points that are sewn together. A swatch shows how the plaid will meet there.
+   If the seam holds only one side of a piece, its name says so. Pair the other side too, if it has to match.
 4. **Cutting table.** The pieces are laid out for you. Drag one, and its partners follow it onto the
    same stripes. It's then pinned, and they only stop on those stripes. From the keyboard, the arrows
    move a piece, T turns it and P pins it.
@@ -72,16 +73,13 @@ you've drawn, entered or pinned would be lost.
   one-way, it's turned back where it lies.
 - **Rounding alone never flags a seam whose pieces are free to move onto their stripes.** The layout,
   dragging, the arrow keys, the plaid that's drawn, the swatches and the cut list all go by the true
-  repeat, however far down the cloth a piece lies. In inches, the cut list is to the nearest sixteenth.
-- **Seams that make a loop may disagree by a fraction of a millimetre,** and then only some stripes suit
-  them all. A piece goes up to 8 stripes out of its way to reach one. If there's none that near, as when
-  they disagree by almost a millimetre, the later seam is flagged.
+  repeat, however far down the cloth a piece lies. This doesn't cover a loop whose seams disagree.
 - **The repeat is the one that you typed,** kept to the nearest 0.00001 mm. That's exact for any whole
   number of millimetres, any sixteenth or thirty-second of an inch, and inches to four decimals.
   Switching units, reloading, saving and opening never change it. It's shown exactly in centimetres, and
   in inches as a fraction or to four decimals, so 15.2 cm reads as 5.9843 in.
-- **Shrinkage is kept to a hundredth of a percent.** A finer entry is refused, and not rounded. Other
-  lengths, such as the width, are kept to the nearest millimetre.
+- **Shrinkage is kept to a hundredth of a percent.** Other lengths, such as the width, are kept to the
+  nearest millimetre.
 - **The cloth is shrunk before it's cut.** The *true repeat* is the typed one less its shrinkage, with no
   rounding. The shrunk width is rounded down to a millimetre on each side of the fold.
 - **Each costume takes the fewest true repeats that cover its layout.** The order is that many typed
@@ -89,11 +87,10 @@ you've drawn, entered or pinned would be lost.
   eighth of a yard. All the costumes are one size, and they aren't nested into each other. There's no
   bias cutting.
 - **A saved costume opens just as it was,** from a file or from the browser, with any flags that it had.
-  There are two exceptions, which follow.
+  The exceptions are a paired point that's off its piece, and the two that follow.
 - **A costume that was saved when repeats were whole millimetres** opens with the repeat that was saved,
   so enter one in inches again. From a file, its pieces move onto the true stripes. In the browser they
   stay put, and a seam that's off is flagged until a piece is moved or **Find a shorter layout** is pressed.
-  If both of its pieces are pinned, one of them has to be moved or unpinned.
 - **A costume that's been edited by hand** has its pieces moved clear of each other and onto the cloth as
   it opens, from a file or from the browser.
 - **A costume can have** 24 pieces, 80 shapes to cut and 60 seams. A piece can be taken 500 m down the
