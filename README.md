@@ -37,7 +37,34 @@ you've drawn, entered or pinned would be lost.
 4. **Cutting table.** The pieces are laid out for you. Drag one, and its partners follow it onto the
    same stripes. It's then pinned, and they only stop on those stripes. From the keyboard, the arrows
    move a piece, T turns it and P pins it.
-5. **Order.** Print the sums, the layout and the cut list.
+5. **Chorus.** Enter the number of costumes, and add a size for each that the chorus needs.
+6. **Order.** Print the sums, and each size's layout and cut list.
+
+## Sizes
+
+**Stretching is an estimate for buying, and doesn't replace grading the pattern.**
+
+- **A costume has one to six sizes.** Each has a name, a number of costumes, and a width and a length as
+  whole percentages of what's drawn, from 70 to 150. Names aren't blank, and differ by more than capitals.
+  Each size has at least one costume, with 500 at most in all. Anything else is refused with a reason. An
+  added size has a free name, one costume and 100% each way. Any size but the only one can be removed.
+  Samples and older saves have one size, "As drawn".
+- **Every size, shown or not, has the current pattern.** The Pieces and Seams screens edit it as drawn. In a
+  size, each corner's and paired point's place on the paper is multiplied by the percentages, and rounded to
+  the nearest millimetre, halves up. A point that leaves its piece is moved onto it. The seam allowance and
+  the plaid don't stretch. Nor does a piece that's marked **Same in every size**, or its paired points. The
+  limits on a piece's measurements apply only as drawn.
+- **Each size has its own layout, pins and verdicts.** The table, the cards and "Each costume" are those of
+  the size that's shown. Moving a piece, or **Find a shorter layout**, changes that size alone, and so do new
+  percentages. A change to the cloth or the pattern reaches every size, as one step to undo, and each gets
+  the same search. A new name or number of costumes moves nothing, and nor does showing another size.
+- **There's one order.** It's each size's repeats times its costumes, and one more repeat, rounded up once.
+  The cost and the total extra over plain cloth cover the whole chorus. If a piece can't be cut in some
+  size, there's no length to buy, and the message names the size and the piece.
+- **The figures count a seam as matched only if it's matched in every size,** and name each size that has a
+  flag. Seam names and reminders go by the pattern as drawn, and a reminder is given once.
+- **The order sheet has a row of sums for each size,** and then the total. Each size's layout, cut list and
+  cards follow under its name, and print from a new page.
 
 ## What the brief left open
 
@@ -84,8 +111,8 @@ you've drawn, entered or pinned would be lost.
   rounding. The shrunk width is rounded down to a millimetre on each side of the fold.
 - **Each costume takes the fewest true repeats that cover its layout.** The order is that many typed
   repeats for each costume, and one more, to find the first stripe in. It's rounded up to 10 cm or an
-  eighth of a yard. All the costumes are one size, and they aren't nested into each other. There's no
-  bias cutting.
+  eighth of a yard. Costumes aren't nested into each other, and nor are sizes. There's no bias cutting.
+- **A tag on the cloth numbers copies as the cut list does,** as in "Cuff 2 R".
 - **A saved costume opens just as it was,** from a file or from the browser, with any flags that it had.
   The exceptions are a paired point that's off its piece, and the two that follow.
 - **A costume that was saved when repeats were whole millimetres** opens with the repeat that was saved,
