@@ -21,12 +21,11 @@ pub view CutShape(layout: Layout, placed: Placed, ...g) {
 // height of its letters.
 pub view CutTag(layout: Layout, placed: Placed, size: F64) {
   bounds = layout.bounds(placed)
-  piece = layout.pattern.piece(placed.cut.piece)
-  hand = if piece.cutting != :pair { "" } else if placed.cut.hand == :left { " L" } else { " R" }
-  words = if placed.spot.is_turned { "← {piece.name}{hand}" } else { "{piece.name}{hand} →" }
+  name = words.tag_name(layout.pattern, placed.cut)
+  label = if placed.spot.is_turned { "← {name}" } else { "{name} →" }
 
   // The tag shrinks to fit a small cut.
-  letters = 0.54 * F64(words.char_count()) + 1.0
+  letters = 0.54 * F64(label.char_count()) + 1.0
   scale = min(size, F64(bounds.length()) / letters) / 10.0
 
   <g
@@ -35,7 +34,7 @@ pub view CutTag(layout: Layout, placed: Placed, size: F64) {
     style.scale="{scale}"
   >
     <rect x={-5.0 * letters} y="-8" width={10.0 * letters} height="16" rx="2"/>
-    <text>{words}</text>
+    <text>{label}</text>
     if placed.is_pinned {
       <g class="pin">
         <path d="M-3,-6l6,-9"/>

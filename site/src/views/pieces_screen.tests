@@ -24,8 +24,15 @@ test "each piece is cut as many times as its instruction says" {
   tab.type("Cut", "Just as drawn")
   enter(tab, "Name", " Belt ")
   expect tab.texts(css(".rack small")) == ["Cut 1 on the fold", "Cut 2 left, 2 right", "Cut 1"]
-  expect tags(tab) == ["Back", "Front L", "Front R", "Front L", "Front R", "Belt"]
+  expect tags(tab) == ["Back", "Front 1 L", "Front 1 R", "Front 2 L", "Front 2 R", "Belt"]
   expect figure(tab, "seam-count")[0] == "1 of 1"
+}
+
+test "copies that aren't in pairs are numbered on their tags too" {
+  tab = open_front()
+  tab.click("Back")
+  enter(tab, "Copies", "2")
+  expect tags(tab) == ["Back 1", "Back 2", "Front L", "Front R"]
 }
 
 test "a longer piece takes more cloth" {
