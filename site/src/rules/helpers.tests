@@ -1,10 +1,12 @@
 // Small pieces and cloths with round numbers, for answers that can be worked out by hand.
+import ./chorus { Chorus, Entry }
 import ./cloth { Cloth, Repeat, Shrinkage }
 import ./cuts { Side, Spot, cuts_of }
 import ./geometry { Point }
 import ./layout { Layout, Placed }
 import ./pattern { Notch, Pattern, Seam }
 import ./piece { Corner, Cutting, Piece }
+import ./stretching { Stretch }
 
 pub fn at(across: Int, along: Int) -> Point { Point { across, along } }
 
@@ -39,6 +41,17 @@ pub fn laid_at(cloth: Cloth, pattern: Pattern, spots: [Spot]) -> Layout {
     cut: required[i],
     spot: spots[i],
   }))
+}
+
+pub fn entry(name: Str, costumes: Int, width: Int = 100, length: Int = 100) -> Entry {
+  Entry { name, costumes, stretch: Stretch { width, length } }
+}
+
+// The sizes' ids count from 1. The first keeps this layout, unless it's stretched.
+pub fn chorus_of(layout: Layout, entries: [Entry]) -> Chorus {
+  var chorus = Chorus(layout)
+  for i, it in entries { chorus.enter(if i == 0 { 1 } else { chorus.add_size() }, it) }
+  chorus
 }
 
 pub fn seam(first: Int, first_at: Point, second: Int, second_at: Point) -> Seam {

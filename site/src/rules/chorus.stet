@@ -1,0 +1,139 @@
+// A costume in all its sizes. Only this file can make or change one, so no size anywhere is left
+// with an old cloth or pattern.
+import unicode
+import ./cloth { Cloth }
+import ./cuts { cuts_of }
+import ./layout { Layout, Placed }
+import ./pattern { Pattern }
+import ./purchase { Costumes, max_costumes }
+import ./search
+import ./stretching { Stretch, as_drawn, stretched }
+
+pub const max_sizes = 6
+
+pub type SizeId = Int
+
+// What the buyer enters for a size.
+pub data Entry { name: Text = "As drawn", costumes: Costumes = 1, stretch: Stretch = as_drawn }
+
+pub type CostumeSize { pub readonly entry: Entry, pub readonly layout: Layout }
+
+// `pattern` is the one that's drawn, which no size need have.
+pub type Chorus {
+  pub readonly cloth: Cloth,
+  pub readonly pattern: Pattern,
+  pub readonly sizes: Map<SizeId, CostumeSize>,
+}
+
+pub type Refusal = too_many_sizes | too_many_costumes | blank_name | name_taken | no_size
+
+pub fn Refusal.advice(self) -> Text {
+  match self {
+    :too_many_sizes => "A costume can have up to {max_sizes} sizes."
+    :too_many_costumes => "A chorus can have up to {max_costumes} costumes in all."
+    :blank_name => "A size needs a name."
+    :name_taken => "Another size has that name."
+    :no_size => "A costume needs at least one size."
+  }
+}
+
+fn check(sizes: Map<SizeId, CostumeSize>) {
+  if sizes.is_empty() { fail Refusal.no_size }
+  if sizes.size > max_sizes { fail Refusal.too_many_sizes }
+  if sizes.values().sum(it => it.entry.costumes) > max_costumes { fail Refusal.too_many_costumes }
+  for id, it in sizes {
+    if unicode.trim(it.entry.name).is_empty() { fail Refusal.blank_name }
+    if sizes.any((other_id, other) => other_id != id and other.is_called(it.entry.name)) {
+      fail Refusal.name_taken
+    }
+  }
+}
+
+fn CostumeSize.is_called(self, name: Str) -> Bool {
+  unicode.name_key(@entry.name) == unicode.name_key(name)
+}
+
+// It has one size, as drawn.
+pub fn Chorus.new(layout: Layout, costumes: Costumes = 1) -> Chorus {
+  var sizes = Map<SizeId, CostumeSize>()
+  sizes[1] = CostumeSize {
+    entry: Entry { costumes },
+    layout: Layout(layout.cloth, stretched(layout.pattern, as_drawn), layout.placed),
+  }
+
+  Chorus { cloth: layout.cloth, pattern: layout.pattern, sizes }
+}
+
+pub fn Chorus.size(self, id: SizeId) -> read CostumeSize {
+  @sizes.get(id) else panic("no size has this id")
+}
+
+pub fn Chorus.costumes(self) -> Int { @sizes.values().sum(it => it.entry.costumes) }
+
+// Lays out every size again, unless the change is nothing to it, as a piece's name is. It says
+// which it laid out.
+pub fn Chorus.revise(edit self, cloth: Cloth, pattern: Pattern) -> ignorable List<SizeId> {
+  var sizes = copy @sizes, laid_out = List<SizeId>()
+  for id, it in @sizes {
+    made = stretched(pattern, it.entry.stretch)
+    is_unmoved = cloth == @cloth and bare(made) == bare(it.layout.pattern)
+    layout = if is_unmoved {
+      Layout(cloth, made, it.layout.placed)
+    } else {
+      search.lay_out(cloth, made, earlier: it.layout.placed)
+    }
+
+    sizes[id] = CostumeSize { entry: it.entry, layout }
+    if not is_unmoved { laid_out.push(id) }
+  }
+
+  self = Chorus { cloth, pattern, sizes }
+  laid_out
+}
+
+// All that a layout depends on.
+fn bare(take pattern: Pattern) -> Pattern {
+  for _, edit it in pattern.pieces { (it.name, it.is_same_in_every_size) = ("", false) }
+  pattern
+}
+
+// Puts one size's cuts at these spots.
+pub fn Chorus.place(edit self, id: SizeId, placed: [Placed]) {
+  before = @size(id)
+  @sizes[id] = CostumeSize { ..before, layout: Layout(@cloth, before.layout.pattern, placed) }
+}
+
+// Only new percentages move anything.
+pub fn Chorus.enter(edit self, id: SizeId, entry: Entry) {
+  before = @size(id)
+  var sizes = copy @sizes
+  sizes[id] = if entry.stretch == before.entry.stretch {
+    CostumeSize { ..before, entry }
+  } else {
+    made = stretched(@pattern, entry.stretch)
+    CostumeSize { entry, layout: search.lay_out(@cloth, made, earlier: before.layout.placed) }
+  }
+
+  check(sizes)
+  @sizes = sizes
+}
+
+// The new size has the lowest id that's free.
+pub fn Chorus.add_size(edit self) -> SizeId {
+  var id = 1, number = @sizes.size + 1
+  while @sizes.has(id) { id += 1 }
+  while @sizes.any((_, it) => it.is_called("Size {number}")) { number += 1 }
+
+  var sizes = copy @sizes
+  layout = search.lay_out(@cloth, stretched(@pattern, as_drawn))
+  sizes[id] = CostumeSize { entry: Entry { name: "Size {number}" }, layout }
+  check(sizes)
+  @sizes = sizes
+  id
+}
+
+pub fn Chorus.remove_size(edit self, id: SizeId) {
+  sizes = @sizes.filter((other, _) => other != id)
+  check(sizes)
+  @sizes = sizes
+}
