@@ -3,6 +3,7 @@
 import storage
 import worker
 import extra/undo { History }
+import ./rules/chorus { Chorus }
 import ./rules/cloth { Cloth }
 import ./rules/drafting
 import ./rules/layout { Layout }
@@ -31,7 +32,9 @@ pub live layout = @current.layout
 pub live cloth = @layout.cloth
 pub live pattern = @layout.pattern
 pub live units = @current.units
-pub live order = purchase.purchase(@layout, @current.costumes, @units)
+live chorus = Chorus(@layout, @current.costumes)
+pub live each = @chorus.size(1).each
+pub live order = purchase.purchase(@chorus, @units)
 pub live is_unreadable = @store.is_unreadable
 pub live can_undo = @history.can_undo()
 pub live can_redo = @history.can_redo()

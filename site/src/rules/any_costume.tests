@@ -128,7 +128,7 @@ fn expect_can_be_cut(layout: Layout) {
   }
 
   does_fit = layout.placed.all(it => spare_width(layout, it) >= 0)
-  expect (purchase.purchase(layout, 1, :metric) is not none) == does_fit
+  expect (purchase.allotment(layout) is not none) == does_fit
 }
 
 // This only saves time. No two allowances come to 11 cm.

@@ -5,9 +5,9 @@ import ./cloth { Cloth }
 import ./cuts { cuts_of }
 import ./layout { Layout, Placed }
 import ./pattern { Pattern }
-import ./purchase { Costumes, max_costumes }
+import ./purchase { Allotment, Costumes, max_costumes }
 import ./search
-import ./stretching { Stretch, as_drawn, stretched }
+import ./stretching { Spoilt, Stretch, as_drawn, stretched }
 
 pub const max_sizes = 6
 
@@ -16,7 +16,20 @@ pub type SizeId = Int
 // What the buyer enters for a size.
 pub data Entry { name: Text = "As drawn", costumes: Costumes = 1, stretch: Stretch = as_drawn }
 
-pub type CostumeSize { pub readonly entry: Entry, pub readonly layout: Layout }
+// `spoilt` and `each` are slow to work out. They're kept so that a move in one size doesn't have to
+// measure the others.
+pub type CostumeSize {
+  pub readonly entry: Entry,
+  pub readonly layout: Layout,
+  pub readonly spoilt: Spoilt?,
+  pub readonly each: Allotment?,
+}
+
+// The pattern as drawn has been checked already.
+fn CostumeSize.new(take entry: Entry, take layout: Layout) -> CostumeSize {
+  spoilt = if entry.stretch == as_drawn { none } else { stretching.first_spoilt(layout.pattern) }
+  CostumeSize { entry, spoilt, each: purchase.allotment(layout), layout }
+}
 
 // `pattern` is the one that's drawn, which no size need have.
 pub type Chorus {
@@ -56,10 +69,10 @@ fn CostumeSize.is_called(self, name: Str) -> Bool {
 // It has one size, as drawn.
 pub fn Chorus.new(layout: Layout, costumes: Costumes = 1) -> Chorus {
   var sizes = Map<SizeId, CostumeSize>()
-  sizes[1] = CostumeSize {
-    entry: Entry { costumes },
-    layout: Layout(layout.cloth, stretched(layout.pattern, as_drawn), layout.placed),
-  }
+  sizes[1] = CostumeSize(
+    Entry { costumes },
+    Layout(layout.cloth, stretched(layout.pattern, as_drawn), layout.placed),
+  )
 
   Chorus { cloth: layout.cloth, pattern: layout.pattern, sizes }
 }
@@ -83,7 +96,7 @@ pub fn Chorus.revise(edit self, cloth: Cloth, pattern: Pattern) -> ignorable Lis
       search.lay_out(cloth, made, earlier: it.layout.placed)
     }
 
-    sizes[id] = CostumeSize { entry: it.entry, layout }
+    sizes[id] = CostumeSize(it.entry, layout)
     if not is_unmoved { laid_out.push(id) }
   }
 
@@ -100,7 +113,8 @@ fn bare(take pattern: Pattern) -> Pattern {
 // Puts one size's cuts at these spots.
 pub fn Chorus.place(edit self, id: SizeId, placed: [Placed]) {
   before = @size(id)
-  @sizes[id] = CostumeSize { ..before, layout: Layout(@cloth, before.layout.pattern, placed) }
+  layout = Layout(@cloth, before.layout.pattern, placed)
+  @sizes[id] = CostumeSize { ..before, each: purchase.allotment(layout), layout }
 }
 
 // Only new percentages move anything.
@@ -111,7 +125,7 @@ pub fn Chorus.enter(edit self, id: SizeId, entry: Entry) {
     CostumeSize { ..before, entry }
   } else {
     made = stretched(@pattern, entry.stretch)
-    CostumeSize { entry, layout: search.lay_out(@cloth, made, earlier: before.layout.placed) }
+    CostumeSize(entry, search.lay_out(@cloth, made, earlier: before.layout.placed))
   }
 
   check(sizes)
@@ -126,7 +140,7 @@ pub fn Chorus.add_size(edit self) -> SizeId {
 
   var sizes = copy @sizes
   layout = search.lay_out(@cloth, stretched(@pattern, as_drawn))
-  sizes[id] = CostumeSize { entry: Entry { name: "Size {number}" }, layout }
+  sizes[id] = CostumeSize(Entry { name: "Size {number}" }, layout)
   check(sizes)
   @sizes = sizes
   id

@@ -50,7 +50,10 @@ pub fn entry(name: Str, costumes: Int, width: Int = 100, length: Int = 100) -> E
 // The sizes' ids count from 1. The first keeps this layout, unless it's stretched.
 pub fn chorus_of(layout: Layout, entries: [Entry]) -> Chorus {
   var chorus = Chorus(layout)
-  for i, it in entries { chorus.enter(if i == 0 { 1 } else { chorus.add_size() }, it) }
+  for i, it in entries {
+    chorus.enter(if i == 0 { 1 } else { chorus.add_size() }, it)
+  }
+
   chorus
 }
 

@@ -25,7 +25,13 @@ pub data Corner { at: Point, is_curved: Bool = false }
 pub type Copies = Int where 1 <= it <= max_copies
 
 // `copies` counts pairs, for a piece that's cut as a pair.
-pub data Piece { name: Text, corners: List<Corner>, cutting: Cutting = :pair, copies: Copies = 1, is_same_in_every_size: Bool = false }
+pub data Piece {
+  name: Text,
+  corners: List<Corner>,
+  cutting: Cutting = :pair,
+  copies: Copies = 1,
+  is_same_in_every_size: Bool = false,
+}
 
 pub table Flaw     | advice: Str {
   too_few_corners  | "A piece needs at least three corners."

@@ -93,7 +93,7 @@ test "a costume in the browser is only moved if it can't be cut as it lies" {
 
 fn can_be_ordered(read: Project?) -> Bool {
   project = read else panic("it breaks no rule")
-  purchase.purchase(project.layout, 1, :metric) is not none
+  purchase.allotment(project.layout) is not none
 }
 
 test "the gown can be ordered, wherever its cuts were said to be" (

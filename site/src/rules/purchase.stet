@@ -1,5 +1,6 @@
 // How much cloth to buy.
-import ./cloth
+import ./chorus { Chorus, CostumeSize }
+import ./cloth { Cloth }
 import ./exact { Exact, count_to_cover, millimetre }
 import ./geometry { Point }
 import ./layout { Layout }
@@ -12,84 +13,96 @@ pub const max_cents = 100_000_000
 
 pub type Costumes = Int where 1 <= it <= max_costumes
 
-// These lengths are measured on the bolt, before it shrinks.
+// What one costume takes. That's whole repeats, so that the next starts on the same stripe,
+// whatever its size. The length is measured on the bolt, before it shrinks.
+pub data Allotment { repeats: Int, length: Exact }
+
+// There's no answer if there's nothing to cut, or if the layout can't be cut as it is.
+pub fn allotment(layout: Layout) -> Allotment? {
+  claim (result is none) == is_uncuttable(layout)
+  claim if result is some(each) { suits(each, layout) }
+
+  if layout.placed.is_empty() or layout.placed.any(it => layout.overhangs(it)) { return none }
+  if has_overlap(layout) { return none }
+  repeats = count_to_cover(Exact(layout.length()), layout.cloth.true_along())
+  Allotment { repeats, length: cloth.unshrunk(layout.cloth.repeat_along) * repeats }
+}
+
+// These lengths are measured on the bolt too.
 pub data Purchase {
-  // Each costume takes whole repeats, so that the next starts on the same stripe.
-  repeats: Int,
-  per_costume: Exact,
+  for_costumes: Exact,
   // The shop may cut anywhere in the plaid, so this has one more repeat, to find that stripe in.
   needed: Exact,
   // This is what's ordered, in the parts of a metre or a yard that cloth is sold in.
   parts: Int,
 }
 
-// There's no answer if there's nothing to cut, or if the layout can't be cut as it is.
-pub fn purchase(layout: Layout, costumes: Costumes, units: Units) -> Purchase? {
+// One order for every size. There's none unless they can all be cut.
+pub fn purchase(chorus: Chorus, units: Units) -> Purchase? {
   claim (result is none)
-    == (layout.placed.is_empty()
-      or layout.placed.any(it => layout.overhangs(it))
-      or has_overlap(layout))
+    == any _, it in chorus.sizes { it.spoilt is not none or is_uncuttable(it.layout) }
+
+  // The chorus is never short. Even after a repeat is lost at the start, there's enough for every
+  // costume of every size. And the order couldn't do with a part less.
+  spec wanted = typed_repeat(chorus.cloth) + chorus.sizes.values().sum(it => taken_by(it))
   claim if result is some(bought) {
-    covers(bought, layout, costumes, units) and is_thrifty(bought, layout, costumes, units)
+    (every _, it in chorus.sizes { it.each is some(each) and suits(each, it.layout) })
+      and ordered(bought.parts - 1, units) < wanted <= ordered(bought.parts, units)
   }
 
-  // No cloth is counted on for two cuts.
-  claim result is none or overlap.has_clear_cuts(layout)
-
-  // Every stitch, with its seam allowance, is on the cloth that's bought for its costume.
-  claim if result is some(bought) {
-    every it in layout.placed {
-      every point in layout.stitches(it) { is_on_bought_cloth(point, bought, layout) }
-    }
+  var for_costumes = Exact(0)
+  for _, it in chorus.sizes {
+    if it.spoilt is not none { return none }
+    for_costumes += (try it.each).length * it.entry.costumes
   }
 
-  if layout.placed.is_empty() or layout.placed.any(it => layout.overhangs(it)) { return none }
-  if has_overlap(layout) { return none }
-  repeat = cloth.unshrunk(layout.cloth.repeat_along)
-  repeats = count_to_cover(Exact(layout.length()), layout.cloth.true_along())
-  per_costume = repeat * repeats
-  needed = per_costume * costumes + repeat
-  Purchase { repeats, per_costume, needed, parts: count_to_cover(needed, units.part()) }
+  needed = for_costumes + cloth.unshrunk(chorus.cloth.repeat_along)
+  Purchase { for_costumes, needed, parts: count_to_cover(needed, units.part()) }
 }
 
 // The claims work from the cloth's own fields, in billionths of a millimetre, so that they'd notice
 // any rounding on the way to the order.
-spec fn typed_repeat(layout: Layout) -> Int { layout.cloth.repeat_along.units * 10_000 }
+spec fn typed_repeat(bolt: Cloth) -> Int { bolt.repeat_along.units * 10_000 }
 spec fn ordered(parts: Int, units: Units) -> Int { parts * units.part_size * (millimetre / 10) }
+
+spec fn taken_by(size: CostumeSize) -> Int {
+  if size.each is some(each) { size.entry.costumes * each.length.units } else { 0 }
+}
+
+pub spec fn is_uncuttable(layout: Layout) -> Bool {
+  layout.placed.is_empty() or layout.placed.any(it => layout.overhangs(it)) or has_overlap(layout)
+}
 
 // Whether this much cloth off the bolt is as long as the layout, once it has shrunk.
 spec fn is_enough(length: Int, layout: Layout) -> Bool {
   length * (10_000 - layout.cloth.shrinkage_along.units) >= layout.length() * millimetre * 10_000
 }
 
-// The chorus is never short. Even after a repeat is lost at the start and the rest has shrunk,
-// every costume has the length of the layout.
-spec fn covers(bought: Purchase, layout: Layout, costumes: Int, units: Units) -> Bool {
-  ordered(bought.parts, units) - typed_repeat(layout) >= costumes * bought.per_costume.units
-    and is_enough(bought.per_costume.units, layout)
+// The costume has the fewest whole repeats that cover its layout. No cloth is counted on for two
+// cuts, and every stitch, with its seam allowance, is on those repeats.
+pub spec fn suits(each: Allotment, layout: Layout) -> Bool {
+  each.length.units == each.repeats * typed_repeat(layout.cloth)
+    and is_enough(each.length.units, layout)
+    and not is_enough((each.repeats - 1) * typed_repeat(layout.cloth), layout)
+    and overlap.has_clear_cuts(layout)
+    and every it in layout.placed {
+      every point in layout.stitches(it) { is_on_bought_cloth(point, each, layout) }
+    }
 }
 
-spec fn is_on_bought_cloth(point: Point, bought: Purchase, layout: Layout) -> Bool {
-  shrunk_length = bought.per_costume.units * (10_000 - layout.cloth.shrinkage_along.units)
+spec fn is_on_bought_cloth(point: Point, each: Allotment, layout: Layout) -> Bool {
+  shrunk_length = each.length.units * (10_000 - layout.cloth.shrinkage_along.units)
   layout.has_room_round(point)
     and (point.along + layout.pattern.allowance) * millimetre * 10_000 <= shrunk_length
-}
-
-// No costume could do with a repeat less, and the order couldn't do with a part less.
-spec fn is_thrifty(bought: Purchase, layout: Layout, costumes: Int, units: Units) -> Bool {
-  not is_enough((bought.repeats - 1) * typed_repeat(layout), layout)
-    and bought.per_costume.units == bought.repeats * typed_repeat(layout)
-    and ordered(bought.parts - 1, units)
-      < costumes * bought.per_costume.units + typed_repeat(layout)
 }
 
 // How much more a costume takes off the bolt than it would in plain cloth that shrinks as much.
 // `unmatched` is the length of a layout that ignores the seams. Plain cloth could use this layout
 // too, if that search did worse.
-pub fn extra_for_matching(bought: Purchase, layout: Layout, unmatched: Int) -> Exact {
+pub fn extra_for_matching(each: Allotment, layout: Layout, unmatched: Int) -> Exact {
   plain = min(unmatched, layout.length())
   plain_on_bolt = (plain * 10_000).ceil_div(cloth.share_left(layout.cloth.shrinkage_along))
-  extra = bought.per_costume.to_int(:ceiling) - plain_on_bolt
+  extra = each.length.to_int(:ceiling) - plain_on_bolt
 
   // It's only an estimate, so it's given to the nearest centimetre.
   Exact((extra + 5) / 10 * 10)

@@ -1,5 +1,5 @@
 import ./cloth { Cloth, Shrinkage }
-import ./helpers { laid_at, pattern_of, plaid, rectangle, spot }
+import ./helpers { chorus_of, entry, laid_at, pattern_of, plaid, polygon, rectangle, spot }
 
 // One panel, in a layout of exactly this length.
 fn layout_of(length: Int, shrinkage: Shrinkage) -> Layout {
@@ -8,41 +8,61 @@ fn layout_of(length: Int, shrinkage: Shrinkage) -> Layout {
 }
 
 test "a costume takes whole repeats, and the order has one more" {
-  expect purchase(layout_of(1000, 0), 12, :metric)
-    == Purchase { repeats: 10, per_costume: 1000, needed: 12_100, parts: 121 }
-  expect purchase(layout_of(1001, 0), 12, :metric)?.per_costume == 1100
+  expect allotment(layout_of(1000, 0)) == Allotment { repeats: 10, length: 1000 }
+  expect purchase(Chorus(layout_of(1000, 0), 12), :metric)
+    == Purchase { for_costumes: 12_000, needed: 12_100, parts: 121 }
+  expect allotment(layout_of(1001, 0))?.length == 1100
 }
 
 test "cloth that shrinks by a tenth needs more than a tenth more" {
-  expect purchase(layout_of(1800, 10), 1, :metric)?.per_costume == 2000
+  expect allotment(layout_of(1800, 10))?.length == 2000
 }
 
 test "the extra for matching compares lengths on the bolt, and is never negative" {
-  bought = purchase(layout_of(1800, 10), 1, :metric) else panic("it fits")
-  expect extra_for_matching(bought, layout_of(1800, 10), 1350) == 2000 - 1500
-  expect extra_for_matching(bought, layout_of(1800, 10), 1900) == 0
+  each = allotment(layout_of(1800, 10)) else panic("it fits")
+  expect extra_for_matching(each, layout_of(1800, 10), 1350) == 2000 - 1500
+  expect extra_for_matching(each, layout_of(1800, 10), 1900) == 0
 }
 
 test "yards are rounded up to an eighth" {
   // 12.1 m is 13.23 yards.
-  expect purchase(layout_of(1000, 0), 12, :imperial)?.parts == 13 * 8 + 2
+  expect purchase(Chorus(layout_of(1000, 0), 12), :imperial)?.parts == 13 * 8 + 2
 }
 
 test "there's no length to buy for nothing, or for a piece that's too wide" {
-  expect purchase(laid_at(plaid(), pattern_of([]), []), 1, :metric) is none
+  expect purchase(Chorus(laid_at(plaid(), pattern_of([]), [])), :metric) is none
   too_wide = laid_at(plaid(), pattern_of([rectangle(981, 100)]), [spot(-490, 10)])
-  expect purchase(too_wide, 1, :metric) is none
+  expect purchase(Chorus(too_wide), :metric) is none
 }
 
 test "there's no length to buy for a piece that begins before the cut end" {
   early = laid_at(plaid(), pattern_of([rectangle(100, 900)]), [spot(0, -500)])
-  expect purchase(early, 1, :metric) is none
+  expect purchase(Chorus(early), :metric) is none
 }
 
 test "there's no length to buy while two cuts overlap" {
   pair = pattern_of([rectangle(100, 900, cutting: :pair)])
-  expect purchase(laid_at(plaid(), pair, [spot(10, 10), spot(-10, 10)]), 1, :metric) is not none
-  expect purchase(laid_at(plaid(), pair, [spot(10, 10), spot(-9, 10)]), 1, :metric) is none
+  expect purchase(Chorus(laid_at(plaid(), pair, [spot(10, 10), spot(-10, 10)])), :metric)
+    is not none
+  expect purchase(Chorus(laid_at(plaid(), pair, [spot(10, 10), spot(-9, 10)])), :metric) is none
+}
+
+test "the sizes share one spare repeat, and are rounded up once" {
+  cloth = Cloth { ..plaid(), repeat_along: 33 }
+  panel = laid_at(cloth, pattern_of([rectangle(100, 310)]), [spot(0, 10)])
+
+  // They take 10, 8 and 15 repeats.
+  chorus = chorus_of(panel, [entry("M", 1), entry("S", 2, 100, 70), entry("L", 3, 100, 150)])
+  expect purchase(chorus, :metric) == Purchase { for_costumes: 2343, needed: 2376, parts: 24 }
+}
+
+test "there's no length to buy while a piece can't be cut in one size" {
+  pointed = polygon([(0, 5), (400, 0), (400, 100), (0, 6)], cutting: :on_fold)
+  drawn = laid_at(plaid(), pattern_of([pointed]), [spot(0, 10)])
+  for (width, length, has_order) in [(122, 100, true), (123, 100, false), (100, 70, false)] {
+    chorus = chorus_of(drawn, [entry("M", 1), entry("Other", 1, width, length)])
+    expect (purchase(chorus, :metric) is not none) == has_order
+  }
 }
 
 test "a price is read to the nearest cent" {

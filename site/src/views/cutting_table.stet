@@ -15,7 +15,7 @@ pub view CuttingTable() {
   <TableTools/>
   <div class="mat">
     <Zoomable label="Cutting table" fills><Marker/></Zoomable>
-    <Notes layout={workroom.layout} repeats={workroom.order?.repeats} units={workroom.units}/>
+    <Notes layout={workroom.layout} repeats={workroom.each?.repeats} units={workroom.units}/>
   </div>
   <SeamCards layout={handling.shown}/>
 }
@@ -48,8 +48,8 @@ view Marker() {
     on.pointercancel={handling.cancel_drag()}
   >
     <Bolt layout={workroom.layout} frame={@frame} units={workroom.units}/>
-    if workroom.order is some(order) {
-      <EndLine layout={workroom.layout} repeats={order.repeats} frame={@frame}/>
+    if workroom.each is some(each) {
+      <EndLine layout={workroom.layout} repeats={each.repeats} frame={@frame}/>
     }
     if handling.selected is some(position) {
       <StripeGuides layout={@layout} selected={position} frame={@frame}/>

@@ -5,7 +5,7 @@ import extra/data_table
 import ../rules/exact { Exact }
 import ../rules/layout { Layout, Placed }
 import ../rules/matching
-import ../rules/purchase { Purchase }
+import ../rules/purchase { Allotment, Purchase }
 import ../rules/units
 import ../workroom
 import ./bolt
@@ -16,14 +16,14 @@ import ./seam_marks { SeamMarks }
 import ./words
 
 pub view OrderSheet() {
-  if workroom.order is some(order) {
-    <Sheet order={order}/>
+  if workroom.order is some(order) and workroom.each is some(each) {
+    <Sheet order={order} each={each}/>
   } else {
     <p class="empty">"There's no order until there are pieces, and they all fit the cloth."</p>
   }
 }
 
-view Sheet(order: Purchase) {
+view Sheet(order: Purchase, each: Allotment) {
   flags = matching.flag_count(workroom.layout)
 
   <article class="sheet">
@@ -42,10 +42,10 @@ view Sheet(order: Purchase) {
       </p>
     }
     <ReminderList/>
-    <Sums order={order}/>
+    <Sums order={order} each={each}/>
     <div class="diagram">
-      <Diagram layout={workroom.layout} repeats={order.repeats}/>
-      <bolt.Notes layout={workroom.layout} repeats={order.repeats} units={workroom.units}/>
+      <Diagram layout={workroom.layout} repeats={each.repeats}/>
+      <bolt.Notes layout={workroom.layout} repeats={each.repeats} units={workroom.units}/>
     </div>
     <p class="hint">
       "Shrink the cloth first, and cut it in one layer, right side up. Put the fold down the middle of a main stripe, and measure from the middle of a main cross stripe. Distances are to the nearest edge of the seam allowance. "
@@ -63,7 +63,7 @@ fn describe_cloth() -> Text {
   "{kind}, {shown.short_text(cloth.width)} wide, with a repeat of {repeat}."
 }
 
-view Sums(order: Purchase) {
+view Sums(order: Purchase, each: Allotment) {
   (cloth, shown, costumes) = (workroom.cloth, workroom.units, workroom.current.costumes)
 
   <dl class="sums">
@@ -72,16 +72,16 @@ view Sums(order: Purchase) {
       amount={shown.long_text(Exact(workroom.layout.length()))}
     />
     <Line
-      label="Up to {order.repeats.with_noun("whole repeat", "whole repeats")}, so that every costume is cut alike"
-      amount={shown.long_text(cloth.true_along() * order.repeats)}
+      label="Up to {each.repeats.with_noun("whole repeat", "whole repeats")}, so that every costume is cut alike"
+      amount={shown.long_text(cloth.true_along() * each.repeats)}
     />
     <Line
       label="The same repeats on the bolt, before {units.shrinkage_number(cloth.shrinkage_along)}% shrinkage"
-      amount={shown.long_text(order.per_costume)}
+      amount={shown.long_text(each.length)}
     />
     <Line
       label="For {costumes.with_noun("costume", "costumes")}"
-      amount={shown.long_text(order.per_costume * costumes)}
+      amount={shown.long_text(order.for_costumes)}
     />
     <Line
       label="With one more repeat, to find the first stripe"

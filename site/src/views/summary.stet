@@ -1,19 +1,19 @@
 // The figures that the buyer came for.
 import ../rules/matching
-import ../rules/purchase { Purchase }
+import ../rules/purchase { Allotment, Purchase }
 import ../workroom
 import ./reminder_list { ReminderList }
 
 pub view Summary() {
-  if workroom.order is some(order) {
+  if workroom.order is some(order) and workroom.each is some(each) {
     <dl class="figures">
       <ToBuy order={order}/>
       <div id="per-costume">
         <dt>"Each costume"</dt>
-        <dd>{workroom.units.long_text(order.per_costume)}</dd>
-        <dd>"{order.repeats.with_noun("repeat", "repeats")}, before shrinking"</dd>
+        <dd>{workroom.units.long_text(each.length)}</dd>
+        <dd>"{each.repeats.with_noun("repeat", "repeats")}, before shrinking"</dd>
       </div>
-      <MatchingCost order={order}/>
+      <MatchingCost each={each}/>
       <SeamCount/>
     </dl>
   } else if workroom.layout.placed.is_empty() {
@@ -39,11 +39,11 @@ view ToBuy(order: Purchase) {
   </div>
 }
 
-view MatchingCost(order: Purchase) {
+view MatchingCost(each: Allotment) {
   <div id="matching-cost">
     <dt>"Extra over plain cloth"</dt>
     if workroom.unmatched_length is some(unmatched) {
-      extra = purchase.extra_for_matching(order, workroom.layout, unmatched)
+      extra = purchase.extra_for_matching(each, workroom.layout, unmatched)
       <dd>"+{workroom.units.long_text(extra)}"</dd>
       <dd>"each, about {workroom.units.long_text(extra * workroom.current.costumes)} in all"</dd>
     } else {
