@@ -1,6 +1,7 @@
 // What the page tests share: a small project whose figures can be worked out by hand.
 import json
 import test_tabs { BrowserTab, css, open_blank_tab }
+import ./rules/chorus { Chorus }
 import ./rules/cloth { Cloth }
 import ./rules/helpers { at, laid_at, pattern_of, plaid, rectangle, seam, spot }
 import ./rules/layout { Layout }
@@ -42,8 +43,12 @@ pub fn coat(pieces: [Piece] = coat_pieces(), seams: [Seam] = []) -> Layout {
 }
 
 pub fn open_on(layout: Layout, costumes: Costumes = 10) -> BrowserTab {
+  open_chorus(Chorus(layout, costumes))
+}
+
+pub fn open_chorus(chorus: Chorus) -> BrowserTab {
   tab = open_blank_tab()
-  tab.store(:local, "project", json.encode(Project { title: "Test", layout, costumes }))
+  tab.store(:local, "project", json.encode(Project { title: "Test", chorus }.saved()))
   tab.visit("/")
   tab
 }

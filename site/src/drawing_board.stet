@@ -2,7 +2,6 @@
 import widgets/toasts
 import ./rules/cuts { PieceId }
 import ./rules/drafting { Refusal }
-import ./rules/layout { Layout }
 import ./rules/pattern { Pattern }
 import ./rules/piece { Corner, Piece }
 import ./workroom
@@ -49,7 +48,7 @@ pub fn rename(id: PieceId, name: Str) {
   if name.is_blank() { return }
   var renamed = copy workroom.pattern
   renamed.pieces[id] = Piece { ..renamed.piece(id), name: name.trim() }
-  workroom.change(it => it.layout = Layout(it.layout.cloth, renamed, it.layout.placed))
+  workroom.revise(workroom.cloth, renamed)
 }
 
 pub fn remove(id: PieceId) {

@@ -46,7 +46,7 @@ pub fn pull(pointer: Int, to: Point) {
   held = @current_drag else return
   if held.pointer != pointer { return }
   if held.wish is none and to.distance_to(held.grip) < click_slack { return }
-  workroom.refine.stop()
+  workroom.stop_refining(workroom.shown)
   spot = held.start.placed[held.position].spot
   @drag = Drag { ..held, wish: Spot { ..spot, at: spot.at.plus(to.minus(held.grip)) } }
 }
@@ -62,7 +62,7 @@ pub fn let_go(pointer: Int) {
 
 pub fn cancel_drag() { @drag = none }
 
-fn set_layout(layout: Layout) { workroom.change(it => it.layout = layout) }
+fn set_layout(layout: Layout) { workroom.set_layout(workroom.shown, layout) }
 
 pub fn nudge(direction: Point, distance: Int) {
   set_layout(moves.nudge(workroom.layout, @selected else return, direction, distance))
@@ -84,14 +84,17 @@ pub fn unpin_all() { set_layout(moves.with_pins(workroom.layout, _ => false)) }
 pub action shorten() {
   skip if running
 
-  workroom.refine.stop()
+  // Another size may be shown by the time that it ends.
+  id = workroom.shown
+  workroom.stop_refining(id)
   @searches += 1
   (start, seed) = (copy workroom.layout, 1 + @searches)
   found = await worker.run(() => search.tighten(start, seed))
     else search.tighten(start, seed, effort: :quick)
-  if workroom.layout != start or @is_dragging { return }
+  if workroom.chorus.sizes.get(id)?.layout != start { return }
+  if @is_dragging and workroom.shown == id { return }
 
-  set_layout(found)
+  workroom.set_layout(id, found)
   toasts.show(outcome(start, found))
 }
 

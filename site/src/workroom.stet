@@ -3,12 +3,12 @@
 import storage
 import worker
 import extra/undo { History }
-import ./rules/chorus { Chorus }
+import ./rules/chorus { SizeId }
 import ./rules/cloth { Cloth }
 import ./rules/drafting
 import ./rules/layout { Layout }
 import ./rules/pattern { Pattern }
-import ./rules/project { Project }
+import ./rules/project { Project, Saved }
 import ./rules/purchase
 import ./rules/samples
 import ./rules/search
@@ -20,20 +20,47 @@ const first_project = samples.womens_chorus()
 
 live store = storage.slot(
   "project",
-  first_project,
-  from_text: project.read_saved,
-  on.outside_change: @history.clear(),
+  first_project.saved(),
+  from_text: read_kept,
+  on.outside_change: start_over(),
 )
 
-var history = History<Project>.new(max_steps: 200)
+fn read_kept(text: Str) -> Saved? { project.read_saved(text)?.saved() }
 
-pub live current: Project = @store.value
-pub live layout = @current.layout
-pub live cloth = @layout.cloth
-pub live pattern = @layout.pattern
+// What this tab last saved. While that's what is kept, its sizes needn't be measured again.
+var latest = first_project
+
+// The sizes that have been laid out quickly, and are waiting for the long search.
+pub var unrefined = List<SizeId>()
+
+// Going back to a time when a size was waiting has it searched after all.
+data Step { project: Project, unrefined: List<SizeId> }
+
+var history = History<Step>.new(max_steps: 200)
+var chosen: SizeId? = none
+
+pub live current: Project = if @latest.saved() == @store.value {
+  @latest
+} else {
+  @store.value.opened() else panic("it opened when it was read")
+}
+
+pub live chorus = @current.chorus
+pub live cloth = @chorus.cloth
+
+// This is the pattern as drawn. The one in `layout` is stretched.
+pub live pattern = @chorus.pattern
+
+// If the chosen size has gone, the first takes its place.
+pub live shown: SizeId = if @chosen is some(id) and @chorus.sizes.has(id) {
+  id
+} else {
+  @chorus.sizes.key_at(0)
+}
+
+pub live size = @chorus.size(@shown)
+pub live layout = @size.layout
 pub live units = @current.units
-live chorus = Chorus(@layout, @current.costumes)
-pub live each = @chorus.size(1).each
 pub live order = purchase.purchase(@chorus, @units)
 pub live is_unreadable = @store.is_unreadable
 pub live can_undo = @history.can_undo()
@@ -41,32 +68,52 @@ pub live can_redo = @history.can_redo()
 
 // Nothing is saved any other way, so no slip in a view can leave an unsound pattern open.
 fn keep(changed: Project) {
-  claim changed.layout.pattern.is_sound()
+  claim changed.chorus.pattern.is_sound()
 
-  drafting.check_sound(changed.layout.pattern) catch _ {
+  drafting.check_sound(changed.chorus.pattern) catch _ {
     panic("a change left the pattern unsound")
   }
 
-  @store.set(changed)
+  @latest = changed
+  @store.set(changed.saved())
 }
+
+pub fn show(id: SizeId) { @chosen = id }
 
 // Makes a change as one step that can be undone.
 pub fn change(make_change: fn(edit Project)) {
   var changed = copy @current
   make_change(edit changed)
   if changed == @current { return }
-  @history.record(@current)
+  @history.record(Step { project: @current, unrefined: @unrefined })
   keep(changed)
 }
 
+pub fn replace(next: Project) {
+  change(it => it = copy next)
+  (@chosen, @unrefined) = (none, [])
+}
+
+// Another tab's work can't be undone from here, and that tab sees to its layouts.
+fn start_over() {
+  @history.clear()
+  @unrefined = []
+}
+
 pub fn step_back() {
-  var shown = copy @current
-  if @history.undo(edit shown) { keep(shown) }
+  var step = Step { project: @current, unrefined: @unrefined }
+  if @history.undo(edit step) { go_to(step) }
 }
 
 pub fn step_forward() {
-  var shown = copy @current
-  if @history.redo(edit shown) { keep(shown) }
+  var step = Step { project: @current, unrefined: @unrefined }
+  if @history.redo(edit step) { go_to(step) }
+}
+
+fn go_to(step: Step) {
+  keep(step.project)
+  @unrefined = []
+  refine(step.unrefined)
 }
 
 pub fn change_cloth(make_change: fn(edit Cloth)) {
@@ -78,19 +125,48 @@ pub fn change_cloth(make_change: fn(edit Cloth)) {
 // Lays out a changed cloth or pattern quickly, and then looks for something better at leisure.
 pub fn revise(new_cloth: Cloth, new_pattern: Pattern) {
   if new_cloth == @cloth and new_pattern == @pattern { return }
-  laid = search.lay_out(new_cloth, new_pattern, earlier: @layout.placed)
-  change(it => it.layout = laid)
-  refine()
+  var revised = copy @chorus
+  laid_out = revised.revise(new_cloth, new_pattern)
+  change(it => it.chorus = copy revised)
+  refine(laid_out)
+}
+
+// Takes a layout that the buyer has made or asked for, which the long search then leaves alone.
+pub fn set_layout(id: SizeId, laid: Layout) {
+  if laid == @chorus.size(id).layout { return }
+  change(it => it.chorus.place(id, laid.placed))
+  stop_refining(id)
+}
+
+pub fn refine(ids: [SizeId]) {
+  if ids.is_empty() { return }
+  @unrefined = @unrefined.filter(id => not ids.has(id)) + ids
+  search_at_leisure()
+}
+
+pub fn stop_refining(id: SizeId) {
+  if @unrefined.has(id) { @unrefined.retain(other => other != id) }
 }
 
 // What this finds is part of the edit that led to it, so it isn't a step of its own.
-pub action refine() {
+action search_at_leisure() {
   restart if running
 
-  start = @layout
   await sleep(pause)
-  found = await worker.run(() => search.tighten(start, 1)) else return
-  if @layout == start and found != start { keep(Project { ..@current, layout: found }) }
+  while not @unrefined.is_empty() {
+    id = if @unrefined.has(@shown) { @shown } else { @unrefined[0] }
+    start = copy @chorus.size(id).layout
+    found = await worker.run(() => search.tighten(start, 1)) else copy start
+
+    // A piece may have been renamed meanwhile, and then the search is made again.
+    if not @unrefined.has(id) or @chorus.size(id).layout != start { continue }
+    stop_refining(id)
+    if found != start {
+      var refined = copy @current
+      refined.chorus.place(id, found.placed)
+      keep(refined)
+    }
+  }
 }
 
 // How long the layout could be if no seam had to match. It's none while that's being worked out.

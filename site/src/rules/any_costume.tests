@@ -1,6 +1,7 @@
 // Generated costumes, with curves, hollows, copies and any seams, on cloth that may be too narrow.
 // After each move, the layout is checked against slow measures of its own.
 import json
+import ./chorus { Chorus }
 import ./cloth { Cloth, Repeat, Shrinkage }
 import ./drafting
 import ./exact { millimetre }
@@ -243,11 +244,12 @@ test "whatever the page saves opens just as it was, from the browser or a file" 
   made: [Move; 4],
 ) {
   set_time_limit(120s)
-  var saved = Project { title: "Any", layout: search.lay_out(cloth, costume.pattern()) }
+  var layout = search.lay_out(cloth, costume.pattern())
   for move in made {
-    _ = make(edit saved.layout, move)
-    expect project.read_saved(json.encode(saved)) == saved
-    expect project.read_file(json.encode(saved)) == saved
+    _ = make(edit layout, move)
+    kept = Project { title: "Any", chorus: Chorus(layout) }
+    expect project.read_saved(json.encode(kept.saved())) == kept
+    expect project.read_file(json.encode(kept.saved())) == kept
   }
 }
 
@@ -257,9 +259,10 @@ test "however far down the cloth its cuts are put, a costume opens again" (
   drags: [(u8, u32); 3],
 ) {
   set_time_limit(120s)
-  var saved = Project { title: "Any", layout: search.lay_out(cloth, costume.pattern()) }
+  var layout = search.lay_out(cloth, costume.pattern())
   for (cut, along) in drags {
-    saved.layout = moves.put_down(saved.layout, cut % saved.layout.placed.size, spot(0, along))
-    expect project.read_saved(json.encode(saved)) == saved
+    layout = moves.put_down(layout, cut % layout.placed.size, spot(0, along))
+    kept = Project { title: "Any", chorus: Chorus(layout) }
+    expect project.read_saved(json.encode(kept.saved())) == kept
   }
 }

@@ -77,10 +77,39 @@ pub fn Chorus.new(layout: Layout, costumes: Costumes = 1) -> Chorus {
   Chorus { cloth: layout.cloth, pattern: layout.pattern, sizes }
 }
 
+// A size as it's saved.
+pub data SavedSize { entry: Entry, placed: List<Placed> }
+
+pub fn Chorus.saved_sizes(self) -> Map<SizeId, SavedSize> {
+  Map.of_pairs(
+    @sizes.map((id, it) => (id, SavedSize { entry: it.entry, placed: it.layout.placed }))
+  )
+}
+
+// It's none if the sizes break a rule, or if a layout does.
+pub fn reopened(
+  take cloth: Cloth,
+  take pattern: Pattern,
+  saved: Map<SizeId, SavedSize>,
+) -> Chorus? {
+  if saved.size > max_sizes { return none }
+  var sizes = Map<SizeId, CostumeSize>()
+  for id, it in saved {
+    if it.placed.size != cuts_of(pattern.pieces).size { return none }
+    layout = Layout(cloth, stretched(pattern, it.entry.stretch), it.placed)
+    if layout.placed != it.placed { return none }
+    sizes[id] = CostumeSize(it.entry, layout)
+  }
+
+  check(sizes) catch _ { return none }
+  Chorus { cloth, pattern, sizes }
+}
+
 pub fn Chorus.size(self, id: SizeId) -> read CostumeSize {
   @sizes.get(id) else panic("no size has this id")
 }
 
+pub fn Chorus.entries(self) -> List<Entry> { @sizes.map((_, it) => it.entry) }
 pub fn Chorus.costumes(self) -> Int { @sizes.values().sum(it => it.entry.costumes) }
 
 // Lays out every size again, unless the change is nothing to it, as a piece's name is. It says

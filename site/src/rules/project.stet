@@ -1,8 +1,10 @@
 // All that's kept about one costume.
 import json { Json }
+import ./chorus { Chorus, CostumeSize, Entry, SavedSize, SizeId }
+import ./cloth { Cloth }
 import ./drafting
 import ./freedom
-import ./layout { Layout }
+import ./layout { Layout, Placed }
 import ./overlap
 import ./packer
 import ./pattern { Pattern }
@@ -16,6 +18,45 @@ const farthest_spot = 2 * freedom.table_length
 
 pub data Project {
   title: Text,
+  chorus: Chorus,
+  price: Price? = none,
+  units: Units = :metric,
+  tartan: Tartan = :lammermoor,
+}
+
+// Only the pattern as drawn is saved. It's stretched again as it opens, so no file can give a size
+// any other.
+pub data Saved {
+  title: Text,
+  cloth: Cloth,
+  pattern: Pattern,
+  sizes: Map<SizeId, SavedSize>,
+  price: Price? = none,
+  units: Units = :metric,
+  tartan: Tartan = :lammermoor,
+}
+
+pub Saved is Json {
+  is_saved = true
+  version = 2
+  fn upgrade(take old: SavedV1) -> Saved {
+    var sizes = Map<SizeId, SavedSize>()
+    sizes[1] = SavedSize { entry: Entry { costumes: old.costumes }, placed: old.layout.placed }
+    Saved {
+      title: old.title,
+      cloth: old.layout.cloth,
+      pattern: old.layout.pattern,
+      sizes,
+      price: old.price,
+      units: old.units,
+      tartan: old.tartan,
+    }
+  }
+}
+
+// Older costumes came in one size.
+data SavedV1 {
+  title: Text,
   layout: Layout,
   costumes: Costumes = 1,
   price: Price? = none,
@@ -23,51 +64,79 @@ pub data Project {
   tartan: Tartan = :lammermoor,
 }
 
-pub Project is Json { is_saved = true }
+pub SavedV1 is Json
+
+pub fn Project.saved(self) -> Saved {
+  Saved {
+    title: @title,
+    cloth: @chorus.cloth,
+    pattern: @chorus.pattern,
+    sizes: @chorus.saved_sizes(),
+    price: @price,
+    units: @units,
+    tartan: @tartan,
+  }
+}
+
+// It's none if the sizes or their layouts break a rule.
+pub fn Saved.opened(self) -> Project? {
+  claim if result is some(project) { identical(project.chorus.pattern, @pattern) }
+
+  reopened = try chorus.reopened(@cloth, @pattern, @sizes)
+  Project { title: @title, chorus: reopened, price: @price, units: @units, tartan: @tartan }
+}
 
 // The same cloth and chorus, with no pieces.
-pub fn Project.emptied(self) -> Project {
-  blank = Pattern { allowance: @layout.pattern.allowance }
-  Project { ..self, title: "", layout: Layout(@layout.cloth, blank, []) }
+pub fn Project.emptied(take self) -> Project {
+  @title = ""
+  @chorus.revise(copy @chorus.cloth, Pattern { allowance: @chorus.pattern.allowance })
+  self
 }
 
 // Whether it has pieces or seams that aren't just a sample's.
 pub fn Project.has_own_pattern(self) -> Bool {
-  own = @layout.pattern
+  own = @chorus.pattern
   [Pattern {}, sample_patterns.gown(), sample_patterns.waistcoat_and_trews()].all(sample => {
     own.pieces != sample.pieces or own.seams != sample.seams
   })
 }
 
-// It's none if the text is damaged or breaks a rule.
-fn decode(text: Str) -> Project? {
-  var project = try json.try_decode<Project>(text)
-  pattern = drafting.reopened(project.layout.pattern) catch _ { return none }
-  project.layout = Layout(project.layout.cloth, pattern, project.layout.placed)
-  are_spots_near = project.layout.placed.all(it => {
-    -farthest_spot <= it.spot.at.across <= farthest_spot
-      and -farthest_spot <= it.spot.at.along <= farthest_spot
-  })
+// It's none if the text is damaged or breaks a rule. Each size that `is_unsettled` has its cuts
+// moved onto their stripes, and clear of each other.
+fn decode(text: Str, is_unsettled: fn(CostumeSize) -> Bool) -> Project? {
+  var saved = try json.try_decode<Saved>(text)
+  saved.pattern = drafting.reopened(saved.pattern) catch _ { return none }
+  if not saved.sizes.all((_, size) => size.placed.all(is_near)) { return none }
 
-  if are_spots_near { project } else { none }
+  var project = try saved.opened()
+  for id, it in copy project.chorus.sizes {
+    if is_unsettled(it) { project.chorus.place(id, packer.settle(it.layout).placed) }
+  }
+
+  project
 }
 
-fn Project.settled(self) -> Project { Project { ..self, layout: packer.settle(@layout) } }
+fn is_near(placed: Placed) -> Bool {
+  -farthest_spot <= placed.spot.at.across <= farthest_spot
+    and -farthest_spot <= placed.spot.at.along <= farthest_spot
+}
 
 // Reads what the browser kept. Its cuts stay where they were, unless they couldn't be cut there.
 pub fn read_saved(text: Str) -> Project? {
-  claim if result is some(read) { read.layout.pattern.is_sound() }
+  claim if result is some(read) { read.chorus.pattern.is_sound() }
 
-  project = try decode(text)
-  laid = project.layout
-  has_stray_cut = laid.placed.any(it => laid.overhangs(it) and not laid.is_too_wide(it))
-  if has_stray_cut or overlap.has_overlap(laid) { project.settled() } else { project }
+  decode(text, size => {
+    if size.each is not none { return false }
+    laid = size.layout
+    has_stray_cut = laid.placed.any(it => laid.overhangs(it) and not laid.is_too_wide(it))
+    has_stray_cut or overlap.has_overlap(laid)
+  })
 }
 
 // A file is read in the same way. But if it's from when repeats were whole millimetres, and so has
 // no version, its cuts are moved onto the true stripes.
 pub fn read_file(text: Str) -> Project? {
-  claim if result is some(read) { read.layout.pattern.is_sound() }
+  claim if result is some(read) { read.chorus.pattern.is_sound() }
 
-  if text.contains(`"stet_version"`) { read_saved(text) } else { (try decode(text)).settled() }
+  if text.contains(`"stet_version"`) { read_saved(text) } else { decode(text, _ => true) }
 }

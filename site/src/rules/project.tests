@@ -1,5 +1,5 @@
 import ./cloth { Cloth }
-import ./helpers { at, laid_at, pattern_of, plaid, rectangle, seam, spot }
+import ./helpers { at, chorus_of, entry, laid_at, pattern_of, plaid, rectangle, seam, spot }
 import ./matching
 import ./moves
 import ./samples
@@ -9,7 +9,7 @@ fn saved_pair() -> Text {
   pieces = [rectangle(100, 200, cutting: :pair), rectangle(100, 200, cutting: :on_fold)]
   pattern = pattern_of(pieces, seams: [seam(1, at(0, 0), 2, at(100, 0))])
   spots = [spot(180, 10), spot(-180, 10), spot(0, 490, is_turned: true)]
-  json.encode(Project { title: "Pair", layout: laid_at(plaid(), pattern, spots) })
+  json.encode(Project { title: "Pair", chorus: Chorus(laid_at(plaid(), pattern, spots)) }.saved())
 }
 
 fn read_edited(from: Str, to: Str) -> Project? {
@@ -19,7 +19,7 @@ fn read_edited(from: Str, to: Str) -> Project? {
 
 test "a project reads back as it was saved" {
   for sample in [samples.womens_chorus(), samples.mens_chorus()] {
-    expect read_file(json.encode(sample)) == sample and not sample.has_own_pattern()
+    expect read_file(json.encode(sample.saved())) == sample and not sample.has_own_pattern()
   }
 
   expect read_file(saved_pair())?.has_own_pattern() == true
@@ -35,15 +35,15 @@ test "a file with a flagged seam opens at the length that it was saved with" {
   layout = moves.put_down(layout, 2, spot(-370, 310))
   expect layout.length() == 520 and matching.flag_count(layout) == 1
 
-  saved = Project { title: "Flagged", layout }
-  expect read_file(json.encode(saved))?.layout.length() == 520
-  expect read_file(json.encode(saved)) == saved
+  kept = Project { title: "Flagged", chorus: Chorus(layout) }
+  expect read_file(json.encode(kept.saved()))?.chorus.size(1).layout.length() == 520
+  expect read_file(json.encode(kept.saved())) == kept
 }
 
 test "a costume still opens after a piece has been taken a kilometre down the cloth" {
   layout = laid_at(plaid(), pattern_of([rectangle(100, 200)]), [spot(0, 10)])
-  saved = Project { title: "Far", layout: moves.put_down(layout, 0, spot(0, 1_000_001)) }
-  expect read_saved(json.encode(saved)) == saved
+  kept = Project { title: "Far", chorus: Chorus(moves.put_down(layout, 0, spot(0, 1_000_001))) }
+  expect read_saved(json.encode(kept.saved())) == kept
 }
 
 test "a file that breaks a rule isn't read" {
@@ -59,14 +59,14 @@ test "a file that breaks a rule isn't read" {
 
 test "cuts that overlap in a file are moved apart" {
   read = read_edited(`"along":490`, `"along":90`) else panic("it breaks no rule")
-  expect read.layout.placed[2].spot == spot(0, 290, is_turned: true)
+  expect read.chorus.size(1).layout.placed[2].spot == spot(0, 290, is_turned: true)
 }
 
 test "a paired point that was saved beside its piece is brought onto it" {
   (from, to) =
     (`"piece":2,"at":{"across":100,"along":0}`, `"piece":2,"at":{"across":900,"along":50}`)
   for read in [read_edited(from, to), read_saved(saved_pair().replace(from, to))] {
-    expect read?.layout.pattern.seams[0].second.at == at(100, 50)
+    expect read?.chorus.pattern.seams[0].second.at == at(100, 50)
   }
 }
 
@@ -85,7 +85,7 @@ test "a costume in the browser is only moved if it can't be cut as it lies" {
   }
 
   off_its_stripe = saved_pair().replace(`"along":490`, `"along":495`)
-  expect read_saved(off_its_stripe)?.layout.placed[2].spot.at.along == 495
+  expect read_saved(off_its_stripe)?.chorus.size(1).layout.placed[2].spot.at.along == 495
   too_wide =
     off_its_stripe.replace(`"width":1000`, `"width":600`).replace(`"across":100`, `"across":300`)
   expect read_saved(too_wide) is not none and not can_be_ordered(read_saved(too_wide))
@@ -93,22 +93,22 @@ test "a costume in the browser is only moved if it can't be cut as it lies" {
 
 fn can_be_ordered(read: Project?) -> Bool {
   project = read else panic("it breaks no rule")
-  purchase.allotment(project.layout) is not none
+  purchase.purchase(project.chorus, :metric) is not none
 }
 
 test "the gown can be ordered, wherever its cuts were said to be" (
   spots: [(i16, i16, Bool); 11],
   pins: u16,
 ) {
-  gown = samples.womens_chorus()
-  var placed = copy gown.layout.placed
+  var gown = samples.womens_chorus()
+  var placed = copy gown.chorus.size(1).layout.placed
   for i, (across, along, is_turned) in spots {
     placed[i].spot = spot(across, along, is_turned: is_turned)
     placed[i].is_pinned = (pins >> i) % 2 == 1
   }
 
-  text =
-    json.encode(Project { ..gown, layout: Layout(gown.layout.cloth, gown.layout.pattern, placed) })
+  gown.chorus.place(1, placed)
+  text = json.encode(gown.saved())
   expect can_be_ordered(read_saved(text)) and can_be_ordered(read_file(text))
 }
 
@@ -116,7 +116,7 @@ test "a cloth that was saved in whole millimetres and thousandths reads as it wa
   saved = `{"title":"Old","layout":{"cloth":{"width":1500,"repeat_along":152,"repeat_across":70,`
     + `"shrinkage_along":35,"shrinkage_across":300,"is_one_way":true},"pattern":{},"placed":[]}}`
   opened = read_saved(saved) else panic("it breaks no rule")
-  expect opened.layout.cloth == Cloth {
+  expect opened.chorus.cloth == Cloth {
     width: 1500,
     repeat_along: 152,
     repeat_across: 70,
@@ -125,5 +125,45 @@ test "a cloth that was saved in whole millimetres and thousandths reads as it wa
     is_one_way: true,
   }
 
-  expect read_saved(json.encode(opened)) == opened
+  expect read_saved(json.encode(opened.saved())) == opened
+}
+
+const gown_in_one_size: Str = embed "gown_saved_in_one_size.json"
+
+test "the gown as it was saved before there were sizes opens with one, as drawn" {
+  for read in [read_saved(gown_in_one_size), read_file(gown_in_one_size)] {
+    expect read == samples.womens_chorus() and read?.chorus.entries() == [entry("As drawn", 24)]
+  }
+}
+
+fn saved_sizes(count: Int) -> Text {
+  panel = laid_at(plaid(), pattern_of([rectangle(100, 200)]), [spot(0, 500)])
+  entries = List.filled_by(count, i => entry("S{i}", 1 + i, 100, 100 + i))
+  json.encode(Project { title: "Sizes", chorus: chorus_of(panel, entries) }.saved())
+}
+
+test "a file whose sizes break a rule isn't read" {
+  expect read_file(saved_sizes(6))?.chorus.costumes() == 21
+  for (from, to) in [
+    (`"S1"`, `"s0"`),
+    (`"S1"`, `" "`),
+    (`"costumes":2`, `"costumes":0`),
+    (`"costumes":2`, `"costumes":482`),
+    (`"length":101`, `"length":151`),
+    (`"sizes":[`, `"sizes":[],"others":[`),
+    (
+      `"sizes":[`,
+      `"sizes":[[7,{"entry":{},"placed":[{"cut":{"piece":1,"hand":"left","number":0},`
+        + `"spot":{"at":{"across":0,"along":10}}}]}],`,
+    ),
+  ] {
+    expect saved_sizes(6).contains(from) and read_file(saved_sizes(6).replace(from, to)) is none
+  }
+}
+
+test "a piece that's edited in a file is stretched for every size, and moved onto its cloth" {
+  edited =
+    saved_sizes(2).replace(`"across":100`, `"across":980`).replace(`"along":200`, `"along":300`)
+  read = read_file(edited) else panic("it breaks no rule")
+  expect read.chorus.sizes.map((_, it) => it.layout.length()) == [810, 323] and can_be_ordered(read)
 }

@@ -1,4 +1,5 @@
 // The sample costumes, with their cloth.
+import ./chorus { Chorus }
 import ./cloth { Cloth }
 import ./cuts { Spot }
 import ./geometry { Point }
@@ -19,8 +20,7 @@ const wool = Cloth {
 pub fn womens_chorus() -> Project {
   Project {
     title: "Lucia di Lammermoor, women's chorus",
-    layout: gown_layout(),
-    costumes: 24,
+    chorus: Chorus(gown_layout(), 24),
     price: Price { cents: 6800, per: :metric },
   }
 }
@@ -37,8 +37,7 @@ pub fn mens_chorus() -> Project {
 
   Project {
     title: "Lucia di Lammermoor, men's chorus",
-    layout: search.lay_out(cloth, sample_patterns.waistcoat_and_trews()),
-    costumes: 20,
+    chorus: Chorus(search.lay_out(cloth, sample_patterns.waistcoat_and_trews()), 20),
     price: Price { cents: 7400, per: :metric },
     tartan: :hunting,
   }
@@ -46,14 +45,15 @@ pub fn mens_chorus() -> Project {
 
 // Whether the open costume has anything that somebody entered, which the next would take away.
 pub fn would_lose_work(open: Project, next: Project) -> Bool {
-  if open.has_own_pattern() or open.layout.placed.any(it => it.is_pinned) { return true }
+  has_pin = open.chorus.sizes.any((_, size) => size.layout.placed.any(it => it.is_pinned))
+  if open.has_own_pattern() or has_pin { return true }
   [womens_chorus(), mens_chorus()].all(sample => {
-    is_lost(open.layout.cloth, sample.layout.cloth, next.layout.cloth)
+    is_lost(open.chorus.cloth, sample.chorus.cloth, next.chorus.cloth)
       or is_lost(
-        open.layout.pattern.allowance, sample.layout.pattern.allowance,
-        next.layout.pattern.allowance,
+        open.chorus.pattern.allowance, sample.chorus.pattern.allowance,
+        next.chorus.pattern.allowance,
       )
-      or is_lost(open.costumes, sample.costumes, next.costumes)
+      or is_lost(open.chorus.entries(), sample.chorus.entries(), next.chorus.entries())
       or is_lost(open.price, sample.price, next.price)
       or (open.title != "" and is_lost(open.title, sample.title, next.title))
   })

@@ -14,8 +14,8 @@ test "the first sample has no overlaps, and no flags" {
 }
 
 test "both samples are on the true stripes" {
-  expect_all_matched(womens_chorus().layout)
-  expect_all_matched(mens_chorus().layout)
+  expect_all_matched(womens_chorus().chorus.size(1).layout)
+  expect_all_matched(mens_chorus().chorus.size(1).layout)
 }
 
 test "the gown matches on other cloth, wherever a cut is dragged or turned" {

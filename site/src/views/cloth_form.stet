@@ -1,4 +1,5 @@
 // What the buyer knows about the cloth and the order.
+import ../rules/chorus { Entry }
 import ../rules/cloth { max_width, min_width }
 import ../rules/pattern { Pattern, max_allowance }
 import ../rules/purchase { Price, max_cents, max_costumes }
@@ -107,9 +108,18 @@ pub view OrderForm() {
     <div class="pairs">
       <CountField
         label="Costumes"
-        count={workroom.current.costumes}
+        count={workroom.chorus.costumes()}
         high={max_costumes}
-        on.enter={change(it => it.costumes = value)}
+        on.enter={
+          change(
+            it => it.chorus.enter(workroom.shown, Entry {
+              ..workroom.size.entry,
+              costumes: value,
+            }) catch _ {
+              panic("one size can have them all")
+            }
+          )
+        }
       />
       <MoneyField
         label="Price a {workroom.units.word}"

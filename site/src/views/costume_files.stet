@@ -51,7 +51,7 @@ action begin(take fresh: Project, screen: Screen) {
 
   if not await replace_with(Project { ..fresh, units: workroom.units }) { return }
   screens.show(screen)
-  workroom.refine()
+  workroom.refine(workroom.chorus.sizes.keys())
 }
 
 action open(file: File) {
@@ -75,11 +75,11 @@ fn replace_with(take next: Project) -> Bool {
   }
 
   handling.select(none)
-  workroom.change(it => it = copy next)
+  workroom.replace(next)
   true
 }
 
 fn save() {
   name = if workroom.current.title.is_blank() { "costume" } else { workroom.current.title }
-  Files.download(File([json.encode(workroom.current)], "{name}.json"))
+  Files.download(File([json.encode(workroom.current.saved())], "{name}.json"))
 }

@@ -51,7 +51,7 @@ test "a sample replaces a sample without asking, in the chosen units" {
 }
 
 test "a stored gown with every piece before the cut end is laid out, and then priced" {
-  gown = samples.womens_chorus().layout
+  gown = samples.womens_chorus().chorus.size(1).layout
   spots = gown.placed.map(it => spot(it.spot.at.across, -500))
   tab = open_on(laid_at(gown.cloth, gown.pattern, spots))
   enter(tab, "Costumes", "25")

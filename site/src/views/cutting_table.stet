@@ -15,7 +15,7 @@ pub view CuttingTable() {
   <TableTools/>
   <div class="mat">
     <Zoomable label="Cutting table" fills><Marker/></Zoomable>
-    <Notes layout={workroom.layout} repeats={workroom.each?.repeats} units={workroom.units}/>
+    <Notes layout={workroom.layout} repeats={workroom.size.each?.repeats} units={workroom.units}/>
   </div>
   <SeamCards layout={handling.shown}/>
 }
@@ -48,7 +48,7 @@ view Marker() {
     on.pointercancel={handling.cancel_drag()}
   >
     <Bolt layout={workroom.layout} frame={@frame} units={workroom.units}/>
-    if workroom.each is some(each) {
+    if workroom.size.each is some(each) {
       <EndLine layout={workroom.layout} repeats={each.repeats} frame={@frame}/>
     }
     if handling.selected is some(position) {

@@ -16,7 +16,7 @@ import ./seam_marks { SeamMarks }
 import ./words
 
 pub view OrderSheet() {
-  if workroom.order is some(order) and workroom.each is some(each) {
+  if workroom.order is some(order) and workroom.size.each is some(each) {
     <Sheet order={order} each={each}/>
   } else {
     <p class="empty">"There's no order until there are pieces, and they all fit the cloth."</p>
@@ -64,7 +64,7 @@ fn describe_cloth() -> Text {
 }
 
 view Sums(order: Purchase, each: Allotment) {
-  (cloth, shown, costumes) = (workroom.cloth, workroom.units, workroom.current.costumes)
+  (cloth, shown, costumes) = (workroom.cloth, workroom.units, workroom.chorus.costumes())
 
   <dl class="sums">
     <Line

@@ -5,7 +5,7 @@ import ../workroom
 import ./reminder_list { ReminderList }
 
 pub view Summary() {
-  if workroom.order is some(order) and workroom.each is some(each) {
+  if workroom.order is some(order) and workroom.size.each is some(each) {
     <dl class="figures">
       <ToBuy order={order}/>
       <div id="per-costume">
@@ -31,7 +31,7 @@ view ToBuy(order: Purchase) {
     <dt>"Length to buy"</dt>
     <dd>{workroom.units.order_text(order.parts)}</dd>
     <dd>
-      "for {workroom.current.costumes.with_noun("costume", "costumes")}"
+      "for {workroom.chorus.costumes().with_noun("costume", "costumes")}"
       if workroom.current.price is some(price) {
         ", costing {purchase.money_text(price.cost_of(order.parts, workroom.units))}"
       }
@@ -45,7 +45,7 @@ view MatchingCost(each: Allotment) {
     if workroom.unmatched_length is some(unmatched) {
       extra = purchase.extra_for_matching(each, workroom.layout, unmatched)
       <dd>"+{workroom.units.long_text(extra)}"</dd>
-      <dd>"each, about {workroom.units.long_text(extra * workroom.current.costumes)} in all"</dd>
+      <dd>"each, about {workroom.units.long_text(extra * workroom.chorus.costumes())} in all"</dd>
     } else {
       <dd>"…"</dd>
       <dd>"trying it unmatched"</dd>

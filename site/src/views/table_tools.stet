@@ -36,7 +36,7 @@ pub view TableTools() {
     }
     <button
       class="small primary"
-      aria-busy={handling.shorten.running or workroom.refine.running}
+      aria-busy={handling.shorten.running or workroom.unrefined.has(workroom.shown)}
       disabled={workroom.layout.placed.is_empty()}
       on.click={handling.shorten()}
     >
