@@ -4,6 +4,7 @@
 @import "./styles/seams.css";
 @import "./styles/pieces.css";
 @import "./styles/pairing.css";
+@import "./styles/sizes.css";
 @import "./styles/order.css";
 @import "./styles/devices.css";
 

@@ -15,6 +15,7 @@ import ./views/order_sheet { OrderSheet }
 import ./views/pieces_screen { PiecesScreen }
 import ./views/plaid { PlaidFills }
 import ./views/seams_screen { SeamsScreen }
+import ./views/size_form { SizeChoice }
 import ./views/summary { Summary }
 import ./workroom
 
@@ -51,6 +52,7 @@ view Page() {
         </p>
       }
       <Summary/>
+      <SizeChoice/>
       <tabs.Panel id="screens" class="screen">
         match screens.current {
           :cutting => <CuttingTable/>

@@ -3,7 +3,7 @@ import json
 import test_tabs { BrowserTab, css, open_blank_tab }
 import ./rules/chorus { Chorus }
 import ./rules/cloth { Cloth }
-import ./rules/helpers { at, laid_at, pattern_of, plaid, rectangle, seam, spot }
+import ./rules/helpers { at, chorus_of, entry, laid_at, pattern_of, plaid, rectangle, seam, spot }
 import ./rules/layout { Layout }
 import ./rules/pattern { Seam }
 import ./rules/piece { Piece }
@@ -42,6 +42,14 @@ pub fn coat(pieces: [Piece] = coat_pieces(), seams: [Seam] = []) -> Layout {
   search.lay_out(wool, pattern)
 }
 
+// One panel that's a metre wide, on the coat's cloth.
+pub fn panel(length: Int) -> Layout { coat(pieces: [rectangle(1000, length)]) }
+
+pub fn open_three_sizes() -> BrowserTab {
+  entries = [entry("As drawn", 12), entry("Small", 5, 90, 96), entry("Large", 7, 110, 108)]
+  open_chorus(chorus_of(panel(1500), entries))
+}
+
 pub fn open_on(layout: Layout, costumes: Costumes = 10) -> BrowserTab {
   open_chorus(Chorus(layout, costumes))
 }
@@ -58,6 +66,16 @@ pub fn enter(tab: BrowserTab, field: Str, text: Str) {
   tab.press("enter")
 }
 
+pub fn add_size(tab: BrowserTab, name: Str, costumes: Int, width: Int, length: Int) {
+  tab.click("Add a size")
+  enter(tab, "Size's name", name)
+  enter(tab, "Costumes", "{costumes}")
+  enter(tab, "Size's width", "{width}")
+  enter(tab, "Size's length", "{length}")
+}
+
+pub fn show(tab: BrowserTab, size: Str) { tab.type("Size shown", size) }
+
 // Clicks a point of a piece, on the Seams screen.
 pub fn pick(tab: BrowserTab, piece: Str, across: Int, along: Int) {
   tab.point_at("Pick a point on {piece}", F64(across), F64(along))
@@ -69,6 +87,18 @@ pub fn figure(tab: BrowserTab, id: Str) -> List<Text> { tab.texts(css("#{id} dd"
 
 pub fn stitching_of(tab: BrowserTab, cut: Str) -> Text {
   tab.attribute(css(".cut[aria-label='{cut}'] .stitching"), "d") else panic("a path has a d")
+}
+
+// Where a cut's stitching begins and ends along the table, in millimetres.
+pub fn cut_span(tab: BrowserTab, cut: Str) -> (Int, Int) {
+  corners = stitching_of(tab, cut).replace("M", "").split(' ').list()
+  places = corners.map(it => it.cut(',').0.to_int() else panic("it's a number")).sorted()
+  (places[0], places[places.size - 1])
+}
+
+pub fn cut_length(tab: BrowserTab, cut: Str) -> Int {
+  (from, to) = cut_span(tab, cut)
+  to - from
 }
 
 // Presses at one point of a drawing and pulls to another, without letting go.

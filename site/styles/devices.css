@@ -38,7 +38,7 @@
   body { background: none }
   .app { display: block }
   .masthead, aside, .tools, .sheet > header button { display: none }
-  main:has(.sheet) > :is(.figures, .reminders) { display: none }
+  main:has(.sheet) > :is(.figures, .reminders, .size-choice) { display: none }
   main, .sheet { padding: 0; border: 0 }
   .mat, .diagram, .seam-card { print-color-adjust: exact; break-inside: avoid }
 

@@ -112,6 +112,11 @@ pub fn Chorus.size(self, id: SizeId) -> read CostumeSize {
 pub fn Chorus.entries(self) -> List<Entry> { @sizes.map((_, it) => it.entry) }
 pub fn Chorus.costumes(self) -> Int { @sizes.values().sum(it => it.entry.costumes) }
 
+// It has one size, with nothing to say about it but its number of costumes.
+pub fn Chorus.is_just_as_drawn(self) -> Bool {
+  @entries().map(it => Entry { ..it, costumes: 1 }) == [Entry {}]
+}
+
 // Lays out every size again, unless the change is nothing to it, as a piece's name is. It says
 // which it laid out.
 pub fn Chorus.revise(edit self, cloth: Cloth, pattern: Pattern) -> ignorable List<SizeId> {
@@ -161,18 +166,23 @@ pub fn Chorus.enter(edit self, id: SizeId, entry: Entry) {
   @sizes = sizes
 }
 
-// The new size has the lowest id that's free.
-pub fn Chorus.add_size(edit self) -> SizeId {
-  var id = 1, number = @sizes.size + 1
+// The lowest id that's free.
+pub fn Chorus.next_id(self) -> SizeId {
+  var id = 1
   while @sizes.has(id) { id += 1 }
+  id
+}
+
+// The new size has the `next_id`.
+pub fn Chorus.add_size(edit self) {
+  var number = @sizes.size + 1
   while @sizes.any((_, it) => it.is_called("Size {number}")) { number += 1 }
 
   var sizes = copy @sizes
   layout = search.lay_out(@cloth, stretched(@pattern, as_drawn))
-  sizes[id] = CostumeSize(Entry { name: "Size {number}" }, layout)
+  sizes[@next_id()] = CostumeSize(Entry { name: "Size {number}" }, layout)
   check(sizes)
   @sizes = sizes
-  id
 }
 
 pub fn Chorus.remove_size(edit self, id: SizeId) {

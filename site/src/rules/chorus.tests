@@ -59,8 +59,9 @@ test "an added size has a free name and comes last, and there are one to six" {
   var chorus = three_sizes()
   chorus.enter(3, entry("size 3", 7))
   chorus.remove_size(1)
-  expect chorus.add_size() == 1 and chorus.size(1).entry == entry("Size 4", 1, 100, 100)
-  for _ in 0..3 { _ = chorus.add_size() }
+  chorus.add_size()
+  expect chorus.size(1).entry == entry("Size 4", 1, 100, 100)
+  for _ in 0..3 { chorus.add_size() }
   expect names(chorus) == ["Small", "size 3", "Size 4", "Size 5", "Size 6", "Size 7"]
   expect chorus.add_size() fails Refusal.too_many_sizes
   for id in 1..=5 { chorus.remove_size(id) }

@@ -51,7 +51,8 @@ pub fn entry(name: Str, costumes: Int, width: Int = 100, length: Int = 100) -> E
 pub fn chorus_of(layout: Layout, entries: [Entry]) -> Chorus {
   var chorus = Chorus(layout)
   for i, it in entries {
-    chorus.enter(if i == 0 { 1 } else { chorus.add_size() }, it)
+    if i > 0 { chorus.add_size() }
+    chorus.enter(i + 1, it)
   }
 
   chorus

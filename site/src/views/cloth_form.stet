@@ -1,13 +1,13 @@
 // What the buyer knows about the cloth and the order.
-import ../rules/chorus { Entry }
 import ../rules/cloth { max_width, min_width }
 import ../rules/pattern { Pattern, max_allowance }
-import ../rules/purchase { Price, max_cents, max_costumes }
+import ../rules/purchase { Price, max_cents }
 import ../rules/tartan { Tartan }
 import ../rules/units { Units }
 import ../workroom { change, change_cloth }
-import ./fields { CountField, LengthField, MoneyField, RepeatField, ShrinkageField }
+import ./fields { LengthField, MoneyField, RepeatField, ShrinkageField }
 import ./plaid { Weave }
+import ./size_form { SizeForm }
 
 pub view ClothForm() {
   live bolt = workroom.cloth
@@ -105,22 +105,8 @@ pub view OrderForm() {
 
   <section aria-label="Chorus">
     <h2>"Chorus"</h2>
+    <SizeForm/>
     <div class="pairs">
-      <CountField
-        label="Costumes"
-        count={workroom.chorus.costumes()}
-        high={max_costumes}
-        on.enter={
-          change(
-            it => it.chorus.enter(workroom.shown, Entry {
-              ..workroom.size.entry,
-              costumes: value,
-            }) catch _ {
-              panic("one size can have them all")
-            }
-          )
-        }
-      />
       <MoneyField
         label="Price a {workroom.units.word}"
         cents={workroom.current.price.map(it => it.cents_per(workroom.units)) else 0}

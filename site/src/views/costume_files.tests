@@ -92,6 +92,8 @@ test "any entry is asked about before it's lost, and not if it's kept" {
     ("Shrinks along", true),
     ("Shrinks across", true),
     ("Costumes", true),
+    ("Size's name", true),
+    ("Size's width", true),
     ("Price a metre", true),
     ("One-way cloth", true),
     ("Pin", false),
@@ -100,7 +102,7 @@ test "any entry is asked about before it's lost, and not if it's kept" {
   match field {
     "One-way cloth" => tab.click(field)
     "Pin" => tab.press_in(css(".cut[aria-label=Pocket]"), "p")
-    "Usable width" => enter(tab, field, "140")
+    "Usable width" | "Size's width" => enter(tab, field, "140")
     else => enter(tab, field, "5")
   }
 

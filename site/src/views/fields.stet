@@ -4,6 +4,7 @@ import widgets/toasts
 import ../rules/cloth { Repeat, Shrinkage, max_repeat, max_shrinkage, min_repeat }
 import ../rules/numbers { within }
 import ../rules/purchase { read_cents }
+import ../rules/stretching { Percentage, max_percentage, min_percentage }
 import ../rules/units
 import ../workroom
 
@@ -69,6 +70,17 @@ pub view ShrinkageField(label: Str, shrinkage: Shrinkage, on.enter: Shrinkage) {
     text={units.shrinkage_number(shrinkage)}
     advice="enter 0 to {max_shrinkage}%, with up to two decimals."
     read={typed => units.read_shrinkage(typed)}
+    on.enter={on.enter(value)}
+  />
+}
+
+pub view PercentageField(label: Str, percentage: Percentage, on.enter: Percentage) {
+  <Field
+    label={label}
+    unit="%"
+    text="{percentage}"
+    advice="enter a whole number from {min_percentage} to {max_percentage}."
+    read={typed => stretching.read_percentage(typed)}
     on.enter={on.enter(value)}
   />
 }
