@@ -50,6 +50,14 @@ pub fn open_three_sizes() -> BrowserTab {
   open_chorus(chorus_of(panel(1500), entries))
 }
 
+// A yoke on the fold, whose outer top corner meets its mirror image. That's 4 cm off in Large.
+pub fn open_yoke() -> BrowserTab {
+  yoke = Piece { ..rectangle(250, 500, cutting: :on_fold), name: "Yoke" }
+  corners = Seam { ..seam(1, at(250, 0), 1, at(250, 0)), joins_opposites: true }
+  entries = [entry("As drawn", 12), entry("Large", 12, 108, 100)]
+  open_chorus(chorus_of(coat(pieces: [yoke], seams: [corners]), entries))
+}
+
 pub fn open_on(layout: Layout, costumes: Costumes = 10) -> BrowserTab {
   open_chorus(Chorus(layout, costumes))
 }

@@ -12,6 +12,7 @@ import ./rules/project { Project, Saved }
 import ./rules/purchase
 import ./rules/samples
 import ./rules/search
+import ./rules/stretching { Stretch }
 
 // A long search waits this long after an edit, in case another follows.
 const pause = 400ms
@@ -169,17 +170,29 @@ action search_at_leisure() {
   }
 }
 
-// How long the layout could be if no seam had to match. It's none while that's being worked out.
-pub var unmatched_length: Int? = none
+// How long a size's layout could be if no seam had to match. One is missing while it's being worked
+// out.
+pub var unmatched_lengths = Map<Stretch, Int>()
+
+live seamless = Pattern { ..@pattern, seams: [] }
+live stretches = @chorus.entries().map(it => it.stretch)
+
+task forget_unmatched {
+  restart on @cloth, @seamless
+
+  @unmatched_lengths.clear()
+}
 
 task estimate_unmatched {
-  restart on @cloth, @pattern.pieces, @pattern.allowance
+  restart on @cloth, @seamless, @stretches
 
-  @unmatched_length = none
   await sleep(pause)
-  (same_cloth, seamless) = (@cloth, Pattern { ..@pattern, seams: [] })
-  found = await worker.run(() => search.lay_out(same_cloth, seamless, effort: :thorough))
+  for stretch in @stretches {
+    if @unmatched_lengths.has(stretch) { continue }
+    (same_cloth, made) = (copy @cloth, stretching.stretched(@seamless, stretch))
+    found = await worker.run(() => search.lay_out(same_cloth, made, effort: :thorough))
 
-  // If no worker could be started, a quick search here has to do.
-  @unmatched_length = (found else search.lay_out(same_cloth, seamless)).length()
+    // If no worker could be started, a quick search here has to do.
+    @unmatched_lengths[stretch] = (found else search.lay_out(same_cloth, made)).length()
+  }
 }

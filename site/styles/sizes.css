@@ -36,3 +36,20 @@
 
 .sizes span { overflow: hidden; text-overflow: ellipsis }
 .sizes small { font-weight: 400; color: var(--muted-foreground) }
+
+/* However long the names are, the figures and their message leave room for the table. */
+.size-name {
+  display: inline-block;
+  max-width: min(100%, 7em);
+  overflow: hidden;
+  text-overflow: ellipsis;
+  white-space: nowrap;
+  vertical-align: bottom;
+}
+
+.no-figures { overflow-wrap: anywhere }
+
+@media screen {
+  #seam-count dd + dd { max-height: 3.5lh; overflow-y: auto }
+  .no-figures { max-height: 11rem; overflow-y: auto; align-items: safe center; align-content: safe center }
+}

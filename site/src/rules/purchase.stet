@@ -6,6 +6,7 @@ import ./geometry { Point }
 import ./layout { Layout }
 import ./numbers
 import ./overlap { has_overlap }
+import ./stretching { Stretch }
 import ./units { Units }
 
 pub const max_costumes = 500
@@ -106,6 +107,17 @@ pub fn extra_for_matching(each: Allotment, layout: Layout, unmatched: Int) -> Ex
 
   // It's only an estimate, so it's given to the nearest centimetre.
   Exact((extra + 5) / 10 * 10)
+}
+
+// The same for every costume of every size. It's none until each size has its `unmatched` length.
+pub fn extra_for_chorus(chorus: Chorus, unmatched: Map<Stretch, Int>) -> Exact? {
+  var extra = Exact(0)
+  for _, it in chorus.sizes {
+    each = extra_for_matching(try it.each, it.layout, try unmatched.get(it.entry.stretch))
+    extra += each * it.entry.costumes
+  }
+
+  extra
 }
 
 pub type Cents = Int where 0 <= it <= max_cents

@@ -1,5 +1,6 @@
 // The figures that the buyer came for.
-import ../rules/matching
+import ../rules/chorus { CostumeSize }
+import ../rules/flags
 import ../rules/purchase { Allotment, Purchase }
 import ../workroom
 import ./reminder_list { ReminderList }
@@ -9,7 +10,7 @@ pub view Summary() {
     <dl class="figures">
       <ToBuy order={order}/>
       <div id="per-costume">
-        <dt>"Each costume"</dt>
+        <dt>"Each costume"<InSize/></dt>
         <dd>{workroom.units.long_text(each.length)}</dd>
         <dd>"{each.repeats.with_noun("repeat", "repeats")}, before shrinking"</dd>
       </div>
@@ -24,6 +25,14 @@ pub view Summary() {
     <NoFit/>
   }
   <ReminderList tabindex="0"/>
+}
+
+// The shown size, after a figure that's only for that one.
+view InSize() {
+  if not workroom.chorus.is_just_as_drawn() {
+    " in "
+    <span class="size-name">{workroom.size.entry.name}</span>
+  }
 }
 
 view ToBuy(order: Purchase) {
@@ -42,10 +51,11 @@ view ToBuy(order: Purchase) {
 view MatchingCost(each: Allotment) {
   <div id="matching-cost">
     <dt>"Extra over plain cloth"</dt>
-    if workroom.unmatched_length is some(unmatched) {
+    if workroom.unmatched_lengths.get(workroom.size.entry.stretch) is some(unmatched)
+        and purchase.extra_for_chorus(workroom.chorus, workroom.unmatched_lengths) is some(in_all) {
       extra = purchase.extra_for_matching(each, workroom.layout, unmatched)
       <dd>"+{workroom.units.long_text(extra)}"</dd>
-      <dd>"each, about {workroom.units.long_text(extra * workroom.chorus.costumes())} in all"</dd>
+      <dd>"each"<InSize/>", about {workroom.units.long_text(in_all)} in all"</dd>
     } else {
       <dd>"…"</dd>
       <dd>"trying it unmatched"</dd>
@@ -55,7 +65,7 @@ view MatchingCost(each: Allotment) {
 
 view SeamCount() {
   live count = workroom.pattern.seams.size
-  live flagged = matching.flag_count(workroom.layout)
+  live flagged = flags.flagged_seams(workroom.chorus)
 
   <div id="seam-count" class.flagged={@flagged > 0}>
     <dt>"Seams matched"</dt>
@@ -65,25 +75,51 @@ view SeamCount() {
         "no points are paired"
       } else if @flagged == 0 {
         "none flagged"
-      } else {
+      } else if workroom.chorus.is_just_as_drawn() {
         "{@flagged} flagged"
+      } else {
+        "{@flagged} flagged, in "
+        for i, name in flags.flagged_sizes(workroom.chorus) key i {
+          if i > 0 { ", " }
+          <span class="size-name">{name}</span>
+        }
       }
     </dd>
   </div>
 }
 
 view NoFit() {
-  live layout = workroom.layout
-  live widest = @layout.placed.max_by(it => @layout.bounds(it).width())
+  // The widest comes first, since it says what cloth would do for them all.
+  live stopped = workroom.chorus.sizes.values()
+    .filter(it => it.spoilt is not none or it.each is none)
+    .sorted_by(
+      it => -(it.layout.placed.map(placed => it.layout.bounds(placed).width()).max() else 0)
+    )
 
-  if @widest is some(placed) and @layout.is_too_wide(placed) {
-    <p class="alert danger no-figures" role="alert">
-      "{@layout.pattern.piece(placed.cut.piece).name} needs {workroom.units.short_text(@layout.bounds(placed).width())} with its seam allowance, and the cloth is {workroom.units.short_text(2 * @layout.cloth.half_width())} wide once shrunk. There's no length to buy until it fits."
-    </p>
-  } else {
-    // Only a fault in the packer could lead here.
-    <p class="alert danger no-figures" role="alert">
-      "Some pieces overlap, or are off the cloth. There's no length to buy until they're moved."
-    </p>
+  first = @stopped.first() else return
+
+  <p class="alert danger no-figures" role="alert">
+    <span>
+      if not workroom.chorus.is_just_as_drawn() { "In {first.entry.name}, " }
+      {obstacle(first)}
+      if @stopped.size > 1 {
+        " Other sizes that can't be cut: {@stopped[1..].map(it => it.entry.name).join(", ")}."
+      }
+    </span>
+  </p>
+}
+
+fn obstacle(size: CostumeSize) -> Text {
+  (layout, shown) = (size.layout, workroom.units)
+  widest = layout.placed.max_by(it => layout.bounds(it).width())
+  if widest is some(placed) and layout.is_too_wide(placed) {
+    return "{layout.pattern.piece(placed.cut.piece).name} needs {shown.short_text(layout.bounds(placed).width())} with its seam allowance, and the cloth is {shown.short_text(2 * layout.cloth.half_width())} wide once shrunk. There's no length to buy until it fits."
   }
+
+  if size.spoilt is some(spoilt) {
+    return "{layout.pattern.piece(spoilt.piece).name} can't be cut once it's stretched. {spoilt.flaw.advice} There's no length to buy until it can be."
+  }
+
+  // Only a fault in the packer could lead here.
+  "Some pieces overlap, or are off the cloth. There's no length to buy until they're moved."
 }
