@@ -51,6 +51,13 @@ pub fn rename(id: PieceId, name: Str) {
   workroom.revise(workroom.cloth, renamed)
 }
 
+// Only the sizes that would stretch the piece are laid out again.
+pub fn mark(id: PieceId, is_same_in_every_size: Bool) {
+  var marked = copy workroom.pattern
+  marked.pieces[id].is_same_in_every_size = is_same_in_every_size
+  workroom.revise(workroom.cloth, marked)
+}
+
 pub fn remove(id: PieceId) {
   name = copy workroom.pattern.piece(id).name
   apply(it => drafting.remove_piece(it, id))

@@ -21,7 +21,9 @@ pub fn enter(entry: Entry) {
   if apply(it => it.enter(id, entry)) and is_restretched { workroom.refine([id]) }
 }
 
-pub fn rename(name: Str) { enter(Entry { ..workroom.size.entry, name: unicode.trim(name) }) }
+pub fn rename(name: Str) {
+  enter(Entry { ..workroom.size.entry, name: unicode.trim(name) })
+}
 
 pub fn add() -> Bool {
   id = workroom.chorus.next_id()

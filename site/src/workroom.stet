@@ -61,6 +61,10 @@ pub live shown: SizeId = if @chosen is some(id) and @chorus.sizes.has(id) {
 
 pub live size = @chorus.size(@shown)
 pub live layout = @size.layout
+
+// Seams' names and reminders go by this. They take no notice of where its cuts are.
+pub live drawn = Layout(@cloth, @pattern, @layout.placed)
+
 pub live units = @current.units
 pub live order = purchase.purchase(@chorus, @units)
 pub live is_unreadable = @store.is_unreadable

@@ -57,6 +57,14 @@ pub view PieceForm(id: PieceId, piece: Piece) {
         on.enter={apply(it => drafting.resize(it, id, @bounds.width(), value))}
       />
     </div>
+    <label>
+      <input
+        type="checkbox"
+        checked={piece.is_same_in_every_size}
+        on.change={drawing_board.mark(id, checked)}
+      />
+      "Same in every size"
+    </label>
     <div class="row">
       <button
         class="small"

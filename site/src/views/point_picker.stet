@@ -19,7 +19,7 @@ fn marks_on(id: PieceId) -> List<Mark> {
   var marks = List<Mark>()
   for index, seam in workroom.pattern.seams {
     for notch in [seam.first, seam.second].filter(it => it.piece == id) {
-      is_flagged = matching.is_flagged(workroom.layout, seam)
+      is_flagged = matching.is_flagged(workroom.layout, workroom.layout.pattern.seams[index])
       marks.push(Mark { index, at: notch.at, is_flagged })
     }
   }

@@ -4,7 +4,7 @@ import ../rules/reminders
 import ../workroom
 
 pub view ReminderList(...section) {
-  live due = reminders.reminders_for(workroom.layout)
+  live due = reminders.reminders_for(workroom.drawn)
 
   if not @due.is_empty() {
     <section class="reminders" aria-label="Reminders" ...>

@@ -13,6 +13,7 @@ import ./drawing
 pub view SeamCards(layout: Layout, selected: Size? = none) {
   <ol class="seam-cards" aria-label="Seams as sewn">
     for index, seam in layout.pattern.seams key index {
+      drawn = workroom.pattern.seams.get(index) else continue
       is_matched = not matching.is_flagged(layout, seam)
       <li class.flagged={not is_matched}>
         <button
@@ -22,7 +23,7 @@ pub view SeamCards(layout: Layout, selected: Size? = none) {
         >
           <Swatch layout={layout} seam={seam}/>
           <span class="number-badge">"{index + 1}"</span>
-          <span class="names">{sides.seam_name(layout, seam)}</span>
+          <span class="names">{sides.seam_name(workroom.drawn, drawn)}</span>
           <span class="verdict">
             <Icon name={if is_matched { icons.check } else { icons.flag }}/>
             {verdict_text.describe(layout, seam, workroom.units)}

@@ -10,18 +10,16 @@ import ../seam_board
 import ../workroom
 import ./fields { LengthField }
 
+// `seam` is as it's drawn, and the verdict is the shown size's.
 pub view SeamForm(index: Size, seam: Seam) {
-  live verdict = matching.verdict(workroom.layout, seam)
+  stretched = workroom.layout.pattern.seams.get(index) else return
+  verdict = matching.verdict(workroom.layout, stretched)
 
   <section aria-label="This seam">
-    <h2>"{index + 1}. {sides.seam_name(workroom.layout, seam)}"</h2>
-    <p
-      id="verdict"
-      role="status"
-      class={if @verdict is :matched(_) { "success" } else { "danger" }}
-    >
-      <strong>"{verdict_text.describe(workroom.layout, seam, workroom.units)}. "</strong>
-      match @verdict {
+    <h2>"{index + 1}. {sides.seam_name(workroom.drawn, seam)}"</h2>
+    <p id="verdict" role="status" class={if verdict is :matched(_) { "success" } else { "danger" }}>
+      <strong>"{verdict_text.describe(workroom.layout, stretched, workroom.units)}. "</strong>
+      match verdict {
         :matched(_) => "Both points are on the same part of the repeat."
         :off(
           _, _,
