@@ -1,6 +1,9 @@
 // A costume in several sizes, across the screens.
-import test_tabs { BrowserTab, css, role }
-import ./bench { coat, coat_pieces, cut_length, cut_span, figure, open_chorus, open_yoke, show }
+import test_tabs { BrowserTab, css, open_blank_tab, open_tab, role, wait }
+import ./bench {
+  add_size, coat, coat_pieces, cut_length, cut_span, enter, figure, open_chorus, open_yoke, pull,
+  show,
+}
 import ./rules/helpers { at, chorus_of, entry, polygon, rectangle, seam }
 import ./rules/pattern { Seam }
 import ./rules/piece { Piece }
@@ -36,6 +39,84 @@ test "a paired point stretches with its piece, unless that's the same in every s
   expect figure(tab, "per-costume")[1] == "8 repeats, before shrinking" and is_b_after_a(tab, 495)
   mark_a(tab)
   expect cut_length(tab, "A") == 500 and cut_length(tab, "B") == 550 and is_b_after_a(tab, 450)
+}
+
+// `number` counts the sizes from 1.
+fn cut_list(tab: BrowserTab, number: Int) -> List<Text> {
+  tab.click("Order")
+  rows = tab.texts(css(".size-sheet:nth-of-type({number}) tbody tr:has(td + td)"))
+  expect not rows.is_empty()
+  tab.click("Cutting table")
+  rows
+}
+
+fn expect_b_pinned_in_tall(tab: BrowserTab, lists: [List<Text>]) {
+  expect [cut_list(tab, 1), cut_list(tab, 2)] == lists
+  show(tab, "As drawn")
+  expect tab.count(css(".pin")) == 0
+  show(tab, "Taller")
+  expect tab.texts(css(".tag:has(.pin)")) == ["B →"]
+  tab.click(role(:tab, "Pieces"))
+  expect tab.is_checked(mark)
+}
+
+test "a drag changes one size, which then outlasts a new name, a new count, a reload and a file" {
+  set_time_limit(120s)
+  tab = open_a_and_b()
+  as_drawn = cut_list(tab, 1)
+  show(tab, "Tall")
+  mark_a(tab)
+  start = cut_span(tab, "B").0
+  pull(tab, "#table", (start + 200, 0), (start + 1230, 0))
+  tab.pointer_up()
+  expect cut_span(tab, "B").0 == start + 1030 and is_b_after_a(tab, 450)
+  lists = [as_drawn, cut_list(tab, 2)]
+
+  for (field, typed) in [("Size's name", "Taller"), ("Costumes", "9")] {
+    enter(tab, field, typed)
+    wait(2s)
+    expect_b_pinned_in_tall(tab, lists)
+  }
+
+  tab.reload()
+  expect_b_pinned_in_tall(tab, lists)
+  tab.click("Save")
+  saved = tab.downloads()[0]
+  other = open_tab("/", browser: "cutter")
+  other.add_file(saved.name, "application/json", saved.body)
+  other.type("Open", saved.name)
+  wait(2s)
+  expect_b_pinned_in_tall(other, lists)
+}
+
+const gown_in_one_size: Str = embed "rules/gown_saved_in_one_size.json"
+
+test "the gown takes three more sizes, and the one that's drawn doesn't move" {
+  set_time_limit(240s)
+  tab = open_blank_tab()
+  tab.store(:local, "project", gown_in_one_size)
+  tab.visit("/")
+  expect tab.value("Size's name") == "As drawn" and tab.value("Costumes") == "24"
+  expect figure(tab, "to-buy")[0] == "65.5 m" and tab.count(css(".sizes")) == 0
+  as_drawn = cut_list(tab, 1)
+
+  enter(tab, "Costumes", "10")
+  add_size(tab, "Small", 4, 90, 96)
+  add_size(tab, "Large", 6, 110, 103)
+  add_size(tab, "Ample", 4, 125, 106)
+  wait(1s)
+  expect cut_list(tab, 1) == as_drawn and tab.count(css(".reminders")) == 0
+  expect figure(tab, "seam-count") == ["7 of 7", "none flagged"]
+
+  tab.click(role(:tab, "Pieces"))
+  tab.click(role(:button, "Sleeve"))
+  enter(tab, "Pairs", "2")
+  tab.click("Order")
+  for name in ["Sleeve 1 L", "Sleeve 1 R", "Sleeve 2 L", "Sleeve 2 R"] {
+    for number in 1..=4 {
+      expect tab.count(css(".size-sheet:nth-of-type({number}) .tag"), showing: name) == 1
+    }
+  }
 }
 
 test "the Seams screen edits a seam as drawn, and gives the shown size's verdict" {

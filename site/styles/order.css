@@ -16,6 +16,13 @@
 .sheet h2 small { display: block; font-size: 1rem; font-style: italic; font-weight: 400 }
 .sheet p { margin: 0 }
 
+.sheet .alert { overflow-wrap: anywhere }
+
+.size-sheet { display: grid; grid-template-columns: minmax(0, 1fr); gap: 0.9rem }
+.size-sheet.named { break-before: page }
+.size-sheet h3 { margin: 0.75rem 0 0; font-size: 1.3rem; overflow-wrap: anywhere }
+.size-sheet h3 small { display: block; font: 0.9rem var(--font-sans); color: var(--muted-foreground) }
+
 .sums { display: block; max-width: 40rem; margin: 0 }
 
 .sums div {

@@ -1,6 +1,18 @@
 /* Sizes */
 
-.size-choice { display: flex; align-items: center; gap: 0.6rem; margin-block: -0.25rem }
+.size-choice {
+  display: flex;
+  align-items: center;
+  gap: 0.6rem;
+  margin-block: -0.5rem;
+  padding-block: 0.25rem;
+}
+
+/* It stays in sight above the cards. On the sheet, each size has its own heading. */
+@media screen {
+  main:not(:has(.sheet)) .size-choice { position: sticky; top: 0; z-index: 2; background: var(--bench) }
+}
+
 .size-choice label { display: flex; align-items: center; gap: 0.5rem; min-width: 0; white-space: nowrap }
 .size-choice .hint { flex: 1 0 5.5rem; line-height: 1.15 }
 

@@ -17,7 +17,7 @@ pub view CuttingTable() {
     <Zoomable label="Cutting table" fills><Marker/></Zoomable>
     <Notes layout={workroom.layout} repeats={workroom.size.each?.repeats} units={workroom.units}/>
   </div>
-  <SeamCards layout={handling.shown}/>
+  <SeamCards size={workroom.shown} layout={handling.shown}/>
 }
 
 view Marker() {

@@ -1,11 +1,13 @@
-// The sheet that goes to the supplier and the cutter: the sums, the layout and the cut list.
+// The sheet that goes to the supplier and the cutter: the sums, and each size's layout and cut
+// list.
 import fields
 import icons { Icon }
 import extra/data_table
+import ../rules/chorus { CostumeSize, SizeId }
 import ../rules/exact { Exact }
+import ../rules/flags
 import ../rules/layout { Layout, Placed }
-import ../rules/matching
-import ../rules/purchase { Allotment, Purchase }
+import ../rules/purchase { Purchase }
 import ../rules/units
 import ../workroom
 import ./bolt
@@ -16,15 +18,16 @@ import ./seam_marks { SeamMarks }
 import ./words
 
 pub view OrderSheet() {
-  if workroom.order is some(order) and workroom.size.each is some(each) {
-    <Sheet order={order} each={each}/>
+  if workroom.order is some(order) {
+    <Sheet order={order}/>
   } else {
     <p class="empty">"There's no order until there are pieces, and they all fit the cloth."</p>
   }
 }
 
-view Sheet(order: Purchase, each: Allotment) {
-  flags = matching.flag_count(workroom.layout)
+view Sheet(order: Purchase) {
+  flagged = flags.flagged_seams(workroom.chorus)
+  has_sizes = not workroom.chorus.is_just_as_drawn()
 
   <article class="sheet">
     <header>
@@ -36,24 +39,48 @@ view Sheet(order: Purchase, each: Allotment) {
       </button>
     </header>
     <p id="cloth-ordered">{describe_cloth()}</p>
-    if flags > 0 {
+    if flagged > 0 {
+      place = if has_sizes { " in {flags.flagged_sizes(workroom.chorus).join(", ")}" } else { "" }
       <p class="alert danger">
-        "{flags.with_noun("seam is", "seams are")} flagged, and won't match if it's cut like this."
+        "{flagged.with_noun("seam is", "seams are")} flagged{place}, and won't match if it's cut like this."
       </p>
     }
     <ReminderList/>
-    <Sums order={order} each={each}/>
+    if has_sizes { <SizeSums/> }
+    <Sums order={order}/>
+    for id, size in workroom.chorus.sizes key id {
+      <SizeSheet id={id} size={size} is_named={has_sizes}/>
+    }
+  </article>
+}
+
+// What the cutter needs for one size.
+view SizeSheet(id: SizeId, size: CostumeSize, is_named: Bool) {
+  (each, stretch) = (size.each else return, size.entry.stretch)
+
+  <section class="size-sheet" class.named={is_named}>
+    if is_named {
+      <h3>
+        {size.entry.name}
+        <small>
+          "{size.entry.costumes.with_noun("costume", "costumes")}, {stretch.width}% wide and {stretch.length}% long"
+        </small>
+      </h3>
+    }
     <div class="diagram">
-      <Diagram layout={workroom.layout} repeats={each.repeats}/>
-      <bolt.Notes layout={workroom.layout} repeats={each.repeats} units={workroom.units}/>
+      <Diagram layout={size.layout} repeats={each.repeats}/>
+      <bolt.Notes layout={size.layout} repeats={each.repeats} units={workroom.units}/>
     </div>
     <p class="hint">
       "Shrink the cloth first, and cut it in one layer, right side up. Put the fold down the middle of a main stripe, and measure from the middle of a main cross stripe. Distances are to the nearest edge of the seam allowance. "
       "The top selvage is taken to be {workroom.units.short_text(workroom.cloth.half_width())} from the fold. If yours isn't, chalk a line there, and measure from that."
     </p>
-    <CutList/>
-    <SeamCards layout={workroom.layout}/>
-  </article>
+    <CutList
+      layout={size.layout}
+      label={if is_named { "Cut list for {size.entry.name}" } else { "Cut list" }}
+    />
+    <SeamCards size={id} layout={size.layout}/>
+  </section>
 }
 
 fn describe_cloth() -> Text {
@@ -63,22 +90,78 @@ fn describe_cloth() -> Text {
   "{kind}, {shown.short_text(cloth.width)} wide, with a repeat of {repeat}."
 }
 
-view Sums(order: Purchase, each: Allotment) {
+// `layout` is on shrunk cloth, and `on_bolt` is for all of the size's costumes.
+pub data SizeRow {
+  id: Int,
+  name: Text,
+  width: Int,
+  length: Int,
+  layout: Int,
+  repeats: Int,
+  costumes: Int,
+  on_bolt: Exact,
+}
+
+pub SizeRow is fields.Fields
+
+fn sums_for(id: SizeId, size: CostumeSize) -> SizeRow? {
+  (entry, each) = (size.entry, try size.each)
+  SizeRow {
+    id,
+    name: entry.name,
+    width: entry.stretch.width,
+    length: entry.stretch.length,
+    layout: size.layout.length(),
+    repeats: each.repeats,
+    costumes: entry.costumes,
+    on_bolt: each.length * entry.costumes,
+  }
+}
+
+view SizeSums() {
+  live rows = workroom.chorus.sizes.filter_map((id, size) => sums_for(id, size))
+  live columns = [
+    data_table.column("name", "Size"),
+    data_table.column("width", "Width"),
+    data_table.column("length", "Length"),
+    data_table.column("layout", "Layout"),
+    data_table.column("repeats", "Repeats"),
+    data_table.column("costumes", "Costumes"),
+    data_table.column("on_bolt", "On the bolt"),
+  ]
+
+  live list = data_table.table(@rows, row => "{row.id}", @columns, is_paged: false)
+
+  <data_table.Table table={@list} label="Sums for each size" class="size-sums">
+    view cell(row, field) {
+      match field {
+        "width" | "length" => "{@list.cell_text(row, field)}%"
+        "layout" => "{workroom.units.long_text(Exact(row.layout))}"
+        "on_bolt" => "{workroom.units.long_text(row.on_bolt)}"
+        else => "{@list.cell_text(row, field)}"
+      }
+    }
+  </data_table.Table>
+}
+
+view Sums(order: Purchase) {
   (cloth, shown, costumes) = (workroom.cloth, workroom.units, workroom.chorus.costumes())
 
   <dl class="sums">
-    <Line
-      label="The layout, on shrunk cloth"
-      amount={shown.long_text(Exact(workroom.layout.length()))}
-    />
-    <Line
-      label="Up to {each.repeats.with_noun("whole repeat", "whole repeats")}, so that every costume is cut alike"
-      amount={shown.long_text(cloth.true_along() * each.repeats)}
-    />
-    <Line
-      label="The same repeats on the bolt, before {units.shrinkage_number(cloth.shrinkage_along)}% shrinkage"
-      amount={shown.long_text(each.length)}
-    />
+    if workroom.chorus.is_just_as_drawn() and workroom.size.each is some(each) {
+      <Line
+        label="The layout, on shrunk cloth"
+        amount={shown.long_text(Exact(workroom.layout.length()))}
+      />
+      <Line
+        label="Up to {each.repeats.with_noun("whole repeat", "whole repeats")}, so that every costume is cut alike"
+        amount={shown.long_text(cloth.true_along() * each.repeats)}
+      />
+      <Line
+        label="The same repeats on the bolt, before {units.shrinkage_number(cloth.shrinkage_along)}% shrinkage"
+        amount={shown.long_text(each.length)}
+      />
+    }
     <Line
       label="For {costumes.with_noun("costume", "costumes")}"
       amount={shown.long_text(order.for_costumes)}
@@ -135,9 +218,8 @@ fn row_for(layout: Layout, id: Int, placed: Placed) -> CutRow {
   }
 }
 
-view CutList() {
-  live placed = workroom.layout.placed
-  live rows = List.filled_by(@placed.size, i => row_for(workroom.layout, i, @placed[i]))
+view CutList(layout: Layout, label: Str) {
+  live rows = List.filled_by(layout.placed.size, i => row_for(layout, i, layout.placed[i]))
   live columns = [
     data_table.column("name", "Cut"),
     data_table.column("lie", "Lies"),
@@ -147,7 +229,7 @@ view CutList() {
 
   live list = data_table.table(@rows, row => "{row.id}", @columns, is_paged: false)
 
-  <data_table.Table table={@list} label="Cut list">
+  <data_table.Table table={@list} label={label}>
     view cell(row, field) {
       match field {
         "from_end" => "{workroom.units.short_text(row.from_end)}"

@@ -1,5 +1,5 @@
-import test_tabs { css, open_tab, role }
-import ../bench { enter, open_on, waistcoat }
+import test_tabs { BrowserTab, css, open_tab, role }
+import ../bench { enter, open_on, open_three_sizes, open_yoke, waistcoat }
 import ../rules/helpers { laid_at, spot }
 
 with test_tabs
@@ -42,4 +42,42 @@ test "the sheet says how far from the fold its selvage is, once shrunk" {
   enter(tab, "Shrinks across", "4")
   tab.click("Order")
   expect tab.has_text(css(".sheet .hint"), "The top selvage is taken to be 48 cm from the fold.")
+}
+
+fn size_rows(tab: BrowserTab) -> List<Text> { tab.texts(css(".size-sums tbody tr:has(td + td)")) }
+
+test "the sheet has a row, a layout and a cut list for each size, and one total" {
+  tab = open_three_sizes()
+  tab.click("Order")
+  expect size_rows(tab) == [
+    "As drawn 100% 100% 1.50 m 10 12 19.20 m",
+    "Small 90% 96% 1.44 m 9 5 7.20 m",
+    "Large 110% 108% 1.62 m 11 7 12.32 m",
+  ]
+
+  expect tab.texts(css(".sums dd")) == ["38.72 m", "38.88 m", "38.9 m"]
+  expect tab.texts(css(".size-sheet .end-note")).map(it => Text(it.cut(',').0))
+    == ["One costume: 10 repeats", "One costume: 9 repeats", "One costume: 11 repeats"]
+  expect tab.texts(css(".size-sheet tbody tr:has(td + td)"))
+    == ["Panel Head first 0 cm 50 cm", "Panel Head first 0 cm 60 cm", "Panel Head first 0 cm 40 cm"]
+
+  enter(tab, "Seam allowance", "1.5")
+  enter(tab, "Shrinks along", "3")
+  expect size_rows(tab) == [
+    "As drawn 100% 100% 1.53 m 10 12 19.20 m",
+    "Small 90% 96% 1.47 m 10 5 8.00 m",
+    "Large 110% 108% 1.65 m 11 7 12.32 m",
+  ]
+
+  expect tab.texts(css(".sums .total dd")) == ["39.7 m"]
+}
+
+test "the sheet names a size that has a flag, and its card opens that size's seam" {
+  tab = open_yoke()
+  tab.click("Order")
+  expect tab.has_text(css(".sheet .alert"), "1 seam is flagged in Large, and won't match")
+  expect tab.texts(css(".size-sheet h3")).map(it => it.starts_with("Large")) == [false, true]
+  expect tab.texts(css(".size-sheet .verdict")) == ["Matched", "Off by 4 cm across"]
+  tab.click(css(".flagged .seam-card"))
+  expect tab.texts(css("#verdict strong")) == ["Off by 4 cm across."]
 }

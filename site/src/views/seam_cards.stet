@@ -1,5 +1,6 @@
 // A card for each seam, with a swatch of how it will look once it's sewn.
 import icons { Icon }
+import ../rules/chorus { SizeId }
 import ../rules/geometry { Point }
 import ../rules/layout { Layout }
 import ../rules/matching
@@ -10,7 +11,13 @@ import ../seam_board
 import ../workroom
 import ./drawing
 
-pub view SeamCards(layout: Layout, selected: Size? = none) {
+// The `size` needn't be the one that's shown, on the sheet.
+pub view SeamCards(size: SizeId, layout: Layout, selected: Size? = none) {
+  fn open(index: Size) {
+    workroom.show(size)
+    seam_board.select(index)
+  }
+
   <ol class="seam-cards" aria-label="Seams as sewn">
     for index, seam in layout.pattern.seams key index {
       drawn = workroom.pattern.seams.get(index) else continue
@@ -19,7 +26,7 @@ pub view SeamCards(layout: Layout, selected: Size? = none) {
         <button
           class="plain seam-card"
           aria-pressed={selected == index}
-          on.click={seam_board.select(index)}
+          on.click={open(index)}
         >
           <Swatch layout={layout} seam={seam}/>
           <span class="number-badge">"{index + 1}"</span>
