@@ -1,10 +1,10 @@
-import test_tabs { css, open_tab, role }
-import ./bench { enter, open_on, waistcoat }
+import test_tabs { css, open_tab, role, wait }
+import ./bench { coat, enter, open_chorus, open_on, open_yoke, side_seam, waistcoat }
 import ./rules/cloth { Cloth }
 import ./rules/drafting
 import ./rules/geometry
-import ./rules/helpers { at, pattern_of, plaid, seam }
-import ./rules/pattern { Pattern }
+import ./rules/helpers { at, chorus_of, entry, pattern_of, plaid, seam }
+import ./rules/pattern { Pattern, Seam }
 import ./rules/piece { Corner, Piece }
 import ./rules/search
 
@@ -26,6 +26,42 @@ test "every screen fits a phone" {
     tab.click(role(:tab, screen))
     expect not tab.overflows_horizontally(css("html"))
   }
+}
+
+test "six flagged sizes with long names, and a reminder, leave the table in sight" {
+  set_time_limit(120s)
+  unjoined = Seam { ..seam(1, at(0, 0), 1, at(0, 0)), joins_opposites: true }
+  entries = List.filled_by(6, i => entry("{"Mezzo".repeat(20)} {i}", 80, 100 + i, 100))
+  tab = open_chorus(chorus_of(coat(seams: [side_seam(), unjoined]), entries))
+  wait(1s)
+  for cloth_width in ["150", "50"] {
+    enter(tab, "Usable width", cloth_width)
+    for (width, height) in [(375, 750), (1280, 800)] {
+      tab.resize(width, height)
+      for screen in ["Pieces", "Seams", "Order", "Cutting table"] {
+        tab.click(role(:tab, screen))
+        expect not tab.overflows_horizontally(css("html"))
+      }
+
+      table = tab.bounding_box(css("#table"))
+      top = tab.bounding_box(css(".masthead")).y
+      expect table.y - top + table.height <= F64(height)
+    }
+  }
+}
+
+test "long names don't push the sums off the paper" {
+  tab = open_chorus(chorus_of(coat(), [entry("Mezzo".repeat(20), 80)]))
+  tab.click("Order")
+  tab.set_printing(true)
+  tab.resize(720, 1000)
+  cells = tab.bounding_boxes(css(".size-sums tbody tr:has(td + td) > *"))
+  expect cells.size == 7 and cells.all(it => it.x + it.width <= 720.0)
+}
+
+test "random clicks, keys and reloads never panic with several sizes" {
+  set_time_limit(120s)
+  open_yoke().run_random_steps(80)
 }
 
 test "random clicks, keys and reloads never panic" {

@@ -26,6 +26,8 @@
   .figures dt, .figures dd { font-size: 0.78rem; line-height: 1.25 }
   .figures dt + dd { font-size: 1.5rem }
   main > .reminders { max-height: calc(4.6lh + 0.35rem); padding-inline: 0.65rem; font-size: 0.8rem }
+  #seam-count dd + dd { max-height: 3.5lh }
+  .no-figures { max-height: 11rem }
   .mat .zoomable { height: clamp(16rem, 52vw, 80dvh) }
   .sheet { padding: 0.9rem }
 }

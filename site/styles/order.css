@@ -25,6 +25,8 @@
 
 .sums { display: block; max-width: 40rem; margin: 0 }
 
+.size-sums + .sums { max-width: none }
+
 .sums div {
   display: flex;
   justify-content: space-between;

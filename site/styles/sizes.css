@@ -20,7 +20,7 @@
   flex: 0 1 16rem;
   min-width: 0;
   min-height: 0;
-  height: 2rem;
+  height: 1.8rem;
   padding-block: 0;
   font-weight: 600;
   text-overflow: ellipsis;
@@ -46,22 +46,23 @@
   font-weight: 600;
 }
 
+.size-buttons { align-self: end }
 .sizes span { overflow: hidden; text-overflow: ellipsis }
 .sizes small { font-weight: 400; color: var(--muted-foreground) }
 
 /* However long the names are, the figures and their message leave room for the table. */
 .size-name {
   display: inline-block;
-  max-width: min(100%, 7em);
+  max-width: 7em;
   overflow: hidden;
   text-overflow: ellipsis;
   white-space: nowrap;
   vertical-align: bottom;
 }
 
-.no-figures { overflow-wrap: anywhere }
+.no-figures, #seam-count, .size-sums tbody tr > :first-child { overflow-wrap: anywhere }
 
 @media screen {
-  #seam-count dd + dd { max-height: 3.5lh; overflow-y: auto }
-  .no-figures { max-height: 11rem; overflow-y: auto; align-items: safe center; align-content: safe center }
+  #seam-count dd + dd { max-height: 2.5lh; overflow-y: auto }
+  .no-figures { max-height: 7.5rem; overflow-y: auto; align-items: safe center; align-content: safe center }
 }

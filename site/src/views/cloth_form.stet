@@ -7,7 +7,7 @@ import ../rules/units { Units }
 import ../workroom { change, change_cloth }
 import ./fields { LengthField, MoneyField, RepeatField, ShrinkageField }
 import ./plaid { Weave }
-import ./size_form { SizeForm }
+import ./size_form { SizeButtons, SizeForm }
 
 pub view ClothForm() {
   live bolt = workroom.cloth
@@ -107,6 +107,7 @@ pub view OrderForm() {
     <h2>"Chorus"</h2>
     <SizeForm/>
     <div class="pairs">
+      <SizeButtons/>
       <MoneyField
         label="Price a {workroom.units.word}"
         cents={workroom.current.price.map(it => it.cents_per(workroom.units)) else 0}

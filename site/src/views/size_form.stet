@@ -35,11 +35,10 @@ pub view SizeChoice() {
 
 pub view SizeForm() {
   live entry = workroom.size.entry
-  live has_several = workroom.chorus.sizes.size > 1
 
   fn stretch(to: Stretch) { size_board.enter(Entry { ..@entry, stretch: to }) }
 
-  if @has_several { <SizeList/> }
+  if workroom.chorus.sizes.size > 1 { <SizeList/> }
   <div class="pairs" key={workroom.shown}>
     <label class="field">
       "Size's name"
@@ -67,12 +66,17 @@ pub view SizeForm() {
       on.enter={stretch(Stretch { ..@entry.stretch, length: value })}
     />
   </div>
-  <div class="row">
+}
+
+pub view SizeButtons() {
+  <div class="row size-buttons">
     <button class="small" on.click={if size_board.add() { Window.focus("size-name") }}>
       <Icon name={icons.plus}/>"Add a size"
     </button>
-    if @has_several {
-      <button class="small" on.click={size_board.remove()}>"Remove this size"</button>
+    if workroom.chorus.sizes.size > 1 {
+      <button class="small" aria-label="Remove this size" on.click={size_board.remove()}>
+        <Icon name={icons.trash_2}/>"Remove"
+      </button>
     }
   </div>
 }

@@ -78,11 +78,7 @@ view SeamCount() {
       } else if workroom.chorus.is_just_as_drawn() {
         "{@flagged} flagged"
       } else {
-        "{@flagged} flagged, in "
-        for i, name in flags.flagged_sizes(workroom.chorus) key i {
-          if i > 0 { ", " }
-          <span class="size-name">{name}</span>
-        }
+        "{@flagged} flagged, in {flags.flagged_sizes(workroom.chorus).join(", ")}"
       }
     </dd>
   </div>
