@@ -95,7 +95,8 @@ pub action shorten() {
   if @is_dragging and workroom.shown == id { return }
 
   workroom.set_layout(id, found)
-  toasts.show(outcome(start, found))
+  size = if workroom.shown == id { "" } else { "{workroom.chorus.size(id).entry.name}: " }
+  toasts.show("{size}{outcome(start, found)}")
 }
 
 fn outcome(before: Layout, after: Layout) -> Text {

@@ -1,5 +1,8 @@
-import test_tabs { BrowserTab, css, open_tab, wait }
-import ./bench { enter }
+import test_tabs { BrowserTab, css, open_tab, role, wait }
+import ./bench { enter, open_chorus, panel, pull }
+import ./rules/helpers { chorus_of, entry, spot }
+import ./rules/moves
+import ./rules/samples
 
 with test_tabs
 
@@ -32,4 +35,69 @@ test "a long search is dropped if its edit has been undone" {
   tab.click("Undo")
   wait(1s)
   expect tab.value("Usable width") == "150" and layout_metres(tab) == 2.526
+}
+
+// Two sizes of the gown that are just alike, so the same search finds the same for each.
+fn open_twins_after_edit() -> BrowserTab {
+  gown = samples.womens_chorus().chorus.size(1).layout
+  tab = open_chorus(chorus_of(gown, [entry("First", 1), entry("Second", 1)]))
+  enter(tab, "Usable width", "140")
+  tab
+}
+
+fn layouts_metres(tab: BrowserTab) -> List<F64> {
+  tab.click("Order")
+  lengths = tab.texts(css(".size-sums tbody td:nth-last-child(4)"))
+  tab.click("Cutting table")
+  lengths.map(it => it.replace(" m", "").to_float() else panic("it's a length"))
+}
+
+test "a size that isn't shown gets the same long search, even if a piece is renamed meanwhile" {
+  set_time_limit(120s)
+  tab = open_twins_after_edit()
+  quick = layouts_metres(tab)
+  tab.click(role(:tab, "Pieces"))
+  wait(405ms)
+  enter(tab, "Name", "Stomacher")
+  wait(1s)
+  found = layouts_metres(tab)
+  expect found.size == 2 and found[0] == found[1] and found[0] < quick[0]
+}
+
+test "a move in one size doesn't stop another's search, and nor does undoing it" {
+  set_time_limit(120s)
+  tab = open_twins_after_edit()
+  quick = layouts_metres(tab)
+  tab.press_in(css(".cut[aria-label=Pocket]"), "p")
+  wait(1s)
+  found = layouts_metres(tab)
+  expect found[0] == quick[0] and found[1] < quick[1]
+  tab.click("Undo")
+  wait(1s)
+  expect layouts_metres(tab) == [found[1], found[1]]
+}
+
+test "a shorter layout goes to the size that it was asked for, while another is being dragged" {
+  var loose = chorus_of(panel(500), [entry("First", 1), entry("Second", 1)])
+  for id in 1..=2 {
+    far = moves.put_down(loose.size(id).layout, 0, spot(-500, 900))
+    loose.place(id, moves.with_pins(far, _ => false).placed)
+  }
+
+  tab = open_chorus(loose)
+  tab.click("Find a shorter layout")
+  bench.show(tab, "Second")
+  pull(tab, "#table", (1000, 0), (1200, 0))
+  wait(1s)
+  tab.pointer_up()
+  expect tab.is_visible("First: The layout is 90 cm shorter.") and layouts_metres(tab) == [0.5, 1.6]
+}
+
+test "another tab may remove the size that's shown here, and waiting for its search" {
+  tab = open_chorus(chorus_of(panel(500), [entry("First", 1), entry("Second", 1, 100, 150)]))
+  other = open_tab("/")
+  enter(tab, "Usable width", "140")
+  other.click("Remove this size")
+  wait(1s)
+  expect tab.value("Size's name") == "Second" and layouts_metres(tab) == [0.75]
 }

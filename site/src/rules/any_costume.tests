@@ -1,12 +1,13 @@
 // Generated costumes, with curves, hollows, copies and any seams, on cloth that may be too narrow.
 // After each move, the layout is checked against slow measures of its own.
 import json
-import ./chorus { Chorus }
+import ./chorus { Chorus, Entry }
 import ./cloth { Cloth, Repeat, Shrinkage }
 import ./drafting
 import ./exact { millimetre }
 import ./geometry { Bounds }
-import ./helpers { at, gap_between, places_of, spot }
+import ./flags
+import ./helpers { at, distance_outside, gap_between, places_of, spot }
 import ./layout { Layout, Placed }
 import ./matching
 import ./moves
@@ -15,6 +16,7 @@ import ./piece { Corner, Cutting, Piece }
 import ./project { Project }
 import ./purchase
 import ./search
+import ./stretching { Stretch }
 
 type Side = Int where 60 <= it <= 600
 type Copies = Int where 1 <= it <= 3
@@ -265,4 +267,125 @@ test "however far down the cloth its cuts are put, a costume opens again" (
     kept = Project { title: "Any", chorus: Chorus(layout) }
     expect project.read_saved(json.encode(kept.saved())) == kept
   }
+}
+
+type Few = Int where 1 <= it <= 80
+
+type Change =
+  | add(Stretch)
+  | remove(size: u8)
+  | stretch(size: u8, to: Stretch)
+  | count(size: u8, costumes: Few)
+  | move(size: u8, made: Move)
+  | recloth(Cloth)
+  | mark(piece: u8)
+
+// Makes the change, and says which size it was for, if it wasn't for all of them.
+fn apply(edit chorus: Chorus, change: Change) -> Int? {
+  ids = chorus.sizes.keys()
+  id = match change {
+    :add(_) => chorus.next_id()
+    :remove(size) | :stretch(size, _) | :count(size, _) | :move(size, _) => ids[size % ids.size]
+    :recloth(_) | :mark(_) => 0
+  }
+
+  match change {
+    :add(stretch) => {
+      chorus.add_size()
+      chorus.enter(id, Entry { ..chorus.size(id).entry, stretch })
+    }
+    :remove(_) => if ids.size > 1 { chorus.remove_size(id) }
+    :stretch(_, stretch) => chorus.enter(id, Entry { ..chorus.size(id).entry, stretch })
+    :count(_, costumes) => chorus.enter(id, Entry { ..chorus.size(id).entry, costumes })
+    :move(_, move) => {
+      var layout = copy chorus.size(id).layout
+      _ = make(edit layout, move)
+      chorus.place(id, layout.placed)
+    }
+    :recloth(cloth) => _ = chorus.revise(cloth, copy chorus.pattern)
+    :mark(piece) => {
+      var marked = copy chorus.pattern
+      marked.pieces[1 + Int(piece) % 3].is_same_in_every_size = true
+      _ = chorus.revise(copy chorus.cloth, marked)
+    }
+  }
+
+  if id == 0 { none } else { id }
+}
+
+// The slow and plain way to stretch a point, in hundredths of a millimetre.
+fn stretched_by_hand(drawn: Piece, point: geometry.Point, stretch: Stretch) -> geometry.Point {
+  if drawn.is_same_in_every_size { return point }
+  places = [point.across * stretch.width, point.along * stretch.length].map(
+    it => it / 100 + if it % 100 >= 50 { 1 } else { 0 }
+  )
+  at(places[0], places[1])
+}
+
+fn expect_stretched(made: Pattern, drawn: Pattern, stretch: Stretch) {
+  expect made.allowance == drawn.allowance and made.seams.size == drawn.seams.size
+  for id, it in drawn.pieces {
+    expect made.piece(id).corners == it.corners.map(corner => Corner {
+      ..corner,
+      at: stretched_by_hand(it, corner.at, stretch),
+    })
+  }
+
+  for i, seam in drawn.seams {
+    for (was, now) in [(seam.first, made.seams[i].first), (seam.second, made.seams[i].second)] {
+      wanted = stretched_by_hand(drawn.piece(was.piece), was.at, stretch)
+      outline = made.piece(was.piece).outline()
+      off = distance_outside(outline, wanted)
+      expect distance_outside(outline, now.at) <= 2.0
+      expect if off <= 2.0 { now.at == wanted } else { now.at.distance_to(wanted) < off + 1.0 }
+    }
+  }
+}
+
+// The order, in tenths of a metre, from counting each size's repeats off one at a time.
+fn order_by_hand(chorus: Chorus) -> Int? {
+  cloth = chorus.cloth
+  shrunk = cloth.repeat_along.units * (10_000 - cloth.shrinkage_along.units)
+  var repeats = 1
+  for _, size in chorus.sizes {
+    laid = size.layout
+    if laid.placed.any(it => spare_width(laid, it) < 0) { return none }
+    if laid.pattern.pieces.any((_, it) => geometry.crosses_itself(it.outline())) { return none }
+    var covered = 0
+    while covered < laid.length() * millimetre {
+      (covered, repeats) = (covered + shrunk, repeats + size.entry.costumes)
+    }
+  }
+
+  (repeats * cloth.repeat_along.units).ceil_div(100 * 100_000)
+}
+
+test "after any change, each size has the current pattern, and the order and the flags cover all" (
+  cloth: Cloth,
+  costume: Costume,
+  second: Stretch,
+  changes: [Change; 4],
+) {
+  set_time_limit(120s)
+  var chorus = Chorus(search.lay_out(cloth, costume.pattern()))
+  for change in [Change.add(second)] + changes[..] {
+    before = copy chorus
+    changed = apply(edit chorus, change)
+    for id, size in chorus.sizes {
+      expect changed is none or id == changed or size == before.size(id)
+      expect size.layout.cloth == chorus.cloth
+      expect_stretched(size.layout.pattern, chorus.pattern, size.entry.stretch)
+      if size != before.sizes.get(id) { expect_can_be_cut(size.layout) }
+    }
+
+    expect purchase.purchase(chorus, :metric)?.parts == order_by_hand(chorus)
+    off = [0, 1, 2].count(i => {
+      chorus.sizes.any((_, it) => worst_of(it.layout, it.layout.pattern.seams[i]) != (0, 0))
+    })
+
+    expect flags.flagged_seams(chorus) == off
+  }
+
+  kept = Project { title: "Any", chorus }
+  expect project.read_file(json.encode(kept.saved())) == kept
 }

@@ -33,3 +33,11 @@ test "the gown matches on other cloth, wherever a cut is dragged or turned" {
     }
   }
 }
+
+test "a pin in any size is work that a blank costume would lose" {
+  var open = womens_chorus()
+  open.chorus.add_size()
+  expect not would_lose_work(open, open.emptied())
+  open.chorus.place(2, moves.with_pins(open.chorus.size(2).layout, _ => true).placed)
+  expect would_lose_work(open, open.emptied())
+}

@@ -114,3 +114,13 @@ test "any entry is asked about before it's lost, and not if it's kept" {
   tab.click("Blank, on this cloth")
   expect tab.count(role(:dialog)) == if is_kept_by_blank { 0 } else { 1 }
 }
+
+test "a mark on a sample's piece is asked about before it's lost" {
+  tab = open_tab("/")
+  tab.click(role(:tab, "Pieces"))
+  tab.click("Same in every size")
+  expect figure(tab, "to-buy")[0] == "65.5 m"
+  tab.click("New")
+  tab.click("Blank, on this cloth")
+  expect tab.count(role(:dialog)) == 1
+}
