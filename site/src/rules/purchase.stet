@@ -15,8 +15,8 @@ pub const max_cents = 100_000_000
 pub type Costumes = Int where 1 <= it <= max_costumes
 
 // What one costume takes. That's whole repeats, so that the next starts on the same stripe,
-// whatever its size. The length is measured on the bolt, before it shrinks.
-pub data Allotment { repeats: Int, length: Exact }
+// whatever its size. `length` is theirs on the bolt, and `laid` is the layout's, on shrunk cloth.
+pub data Allotment { repeats: Int, length: Exact, laid: Int }
 
 // There's no answer if there's nothing to cut, or if the layout can't be cut as it is.
 pub fn allotment(layout: Layout) -> Allotment? {
@@ -25,8 +25,9 @@ pub fn allotment(layout: Layout) -> Allotment? {
 
   if layout.placed.is_empty() or layout.placed.any(it => layout.overhangs(it)) { return none }
   if has_overlap(layout) { return none }
-  repeats = count_to_cover(Exact(layout.length()), layout.cloth.true_along())
-  Allotment { repeats, length: cloth.unshrunk(layout.cloth.repeat_along) * repeats }
+  laid = layout.length()
+  repeats = count_to_cover(Exact(laid), layout.cloth.true_along())
+  Allotment { repeats, length: cloth.unshrunk(layout.cloth.repeat_along) * repeats, laid }
 }
 
 // These lengths are measured on the bolt too.
@@ -100,9 +101,9 @@ spec fn is_on_bought_cloth(point: Point, each: Allotment, layout: Layout) -> Boo
 // How much more a costume takes off the bolt than it would in plain cloth that shrinks as much.
 // `unmatched` is the length of a layout that ignores the seams. Plain cloth could use this layout
 // too, if that search did worse.
-pub fn extra_for_matching(each: Allotment, layout: Layout, unmatched: Int) -> Exact {
-  plain = min(unmatched, layout.length())
-  plain_on_bolt = (plain * 10_000).ceil_div(cloth.share_left(layout.cloth.shrinkage_along))
+pub fn extra_for_matching(each: Allotment, bolt: Cloth, unmatched: Int) -> Exact {
+  plain = min(unmatched, each.laid)
+  plain_on_bolt = (plain * 10_000).ceil_div(cloth.share_left(bolt.shrinkage_along))
   extra = each.length.to_int(:ceiling) - plain_on_bolt
 
   // It's only an estimate, so it's given to the nearest centimetre.
@@ -113,7 +114,7 @@ pub fn extra_for_matching(each: Allotment, layout: Layout, unmatched: Int) -> Ex
 pub fn extra_for_chorus(chorus: Chorus, unmatched: Map<Stretch, Int>) -> Exact? {
   var extra = Exact(0)
   for _, it in chorus.sizes {
-    each = extra_for_matching(try it.each, it.layout, try unmatched.get(it.entry.stretch))
+    each = extra_for_matching(try it.each, chorus.cloth, try unmatched.get(it.entry.stretch))
     extra += each * it.entry.costumes
   }
 

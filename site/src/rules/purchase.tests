@@ -8,7 +8,7 @@ fn layout_of(length: Int, shrinkage: Shrinkage) -> Layout {
 }
 
 test "a costume takes whole repeats, and the order has one more" {
-  expect allotment(layout_of(1000, 0)) == Allotment { repeats: 10, length: 1000 }
+  expect allotment(layout_of(1000, 0)) == Allotment { repeats: 10, length: 1000, laid: 1000 }
   expect purchase(Chorus(layout_of(1000, 0), 12), :metric)
     == Purchase { for_costumes: 12_000, needed: 12_100, parts: 121 }
   expect allotment(layout_of(1001, 0))?.length == 1100
@@ -20,8 +20,8 @@ test "cloth that shrinks by a tenth needs more than a tenth more" {
 
 test "the extra for matching compares lengths on the bolt, and is never negative" {
   each = allotment(layout_of(1800, 10)) else panic("it fits")
-  expect extra_for_matching(each, layout_of(1800, 10), 1350) == 2000 - 1500
-  expect extra_for_matching(each, layout_of(1800, 10), 1900) == 0
+  expect extra_for_matching(each, layout_of(1800, 10).cloth, 1350) == 2000 - 1500
+  expect extra_for_matching(each, layout_of(1800, 10).cloth, 1900) == 0
 }
 
 test "yards are rounded up to an eighth" {

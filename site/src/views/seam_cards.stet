@@ -23,11 +23,7 @@ pub view SeamCards(size: SizeId, layout: Layout, selected: Size? = none) {
       drawn = workroom.pattern.seams.get(index) else continue
       is_matched = not matching.is_flagged(layout, seam)
       <li class.flagged={not is_matched}>
-        <button
-          class="plain seam-card"
-          aria-pressed={selected == index}
-          on.click={open(index)}
-        >
+        <button class="plain seam-card" aria-pressed={selected == index} on.click={open(index)}>
           <Swatch layout={layout} seam={seam}/>
           <span class="number-badge">"{index + 1}"</span>
           <span class="names">{sides.seam_name(workroom.drawn, drawn)}</span>

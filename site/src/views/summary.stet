@@ -53,7 +53,7 @@ view MatchingCost(each: Allotment) {
     <dt>"Extra over plain cloth"</dt>
     if workroom.unmatched_lengths.get(workroom.size.entry.stretch) is some(unmatched)
         and purchase.extra_for_chorus(workroom.chorus, workroom.unmatched_lengths) is some(in_all) {
-      extra = purchase.extra_for_matching(each, workroom.layout, unmatched)
+      extra = purchase.extra_for_matching(each, workroom.cloth, unmatched)
       <dd>"+{workroom.units.long_text(extra)}"</dd>
       <dd>"each"<InSize/>", about {workroom.units.long_text(in_all)} in all"</dd>
     } else {
