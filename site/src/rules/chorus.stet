@@ -24,6 +24,14 @@ pub type CostumeSize {
   pub readonly spoilt: Spoilt?,
   pub readonly each: Allotment?,
 }
+  claim if @each is some(each) {
+    purchase.suits(each, @layout)
+  } else {
+    purchase.is_uncuttable(@layout)
+  }
+  claim @each == purchase.allotment(@layout)
+  claim @spoilt
+    == if @entry.stretch == as_drawn { none } else { stretching.first_spoilt(@layout.pattern) }
 
 // The pattern as drawn has been checked already.
 fn CostumeSize.new(take entry: Entry, take layout: Layout) -> CostumeSize {
@@ -36,6 +44,32 @@ pub type Chorus {
   pub readonly cloth: Cloth,
   pub readonly pattern: Pattern,
   pub readonly sizes: Map<SizeId, CostumeSize>,
+}
+  // Every size is laid out on this cloth, and has this pattern, stretched by its own percentages.
+  claim every _, it in @sizes { it.has(@cloth, @pattern) }
+  claim are_allowed(@sizes)
+
+pub spec fn CostumeSize.has(self, cloth: Cloth, drawn: Pattern) -> Bool {
+  @layout.cloth == cloth
+    and stretching.is_stretched(@layout.pattern, drawn, @entry.stretch)
+    and @layout.pattern.seams.size == drawn.seams.size
+}
+
+spec fn are_allowed(sizes: Map<SizeId, CostumeSize>) -> Bool {
+  1 <= sizes.size <= 6
+    and sizes.values().sum(it => it.entry.costumes) <= 500
+    and every id, it in sizes {
+      not unicode.trim(it.entry.name).is_empty() and every other_id, other in sizes {
+        other_id == id or unicode.name_key(other.entry.name) != unicode.name_key(it.entry.name)
+      }
+    }
+}
+
+// Every size but this one is just as it was.
+spec fn Chorus.changes_only(self, id: SizeId, before: Chorus) -> Bool {
+  @cloth == before.cloth and identical(@pattern, before.pattern) and every other: SizeId {
+    other == id or identical(@sizes.get(other), before.sizes.get(other))
+  }
 }
 
 pub type Refusal = too_many_sizes | too_many_costumes | blank_name | name_taken | no_size
@@ -51,6 +85,8 @@ pub fn Refusal.advice(self) -> Text {
 }
 
 fn check(sizes: Map<SizeId, CostumeSize>) {
+  claim succeeds == are_allowed(sizes)
+
   if sizes.is_empty() { fail Refusal.no_size }
   if sizes.size > max_sizes { fail Refusal.too_many_sizes }
   if sizes.values().sum(it => it.entry.costumes) > max_costumes { fail Refusal.too_many_costumes }
@@ -120,8 +156,16 @@ pub fn Chorus.is_just_as_drawn(self) -> Bool {
 // Lays out every size again, unless the change is nothing to it, as a piece's name is. It says
 // which it laid out.
 pub fn Chorus.revise(edit self, cloth: Cloth, pattern: Pattern) -> ignorable List<SizeId> {
+  claim @cloth == cloth and identical(@pattern, pattern)
+
   var sizes = copy @sizes, laid_out = List<SizeId>()
   for id, it in @sizes {
+    invariant sizes.size == @sizes.size
+      and sizes.values().sum(now => now.entry.costumes)
+        == @sizes.values().sum(was => was.entry.costumes)
+    invariant every other: SizeId { sizes.get(other)?.entry == @sizes.get(other)?.entry }
+    invariant every other, now in sizes { _rest.has(other) or now.has(cloth, pattern) }
+
     made = stretched(pattern, it.entry.stretch)
     is_unmoved = cloth == @cloth and bare(made) == bare(it.layout.pattern)
     layout = if is_unmoved {
@@ -146,6 +190,13 @@ fn bare(take pattern: Pattern) -> Pattern {
 
 // Puts one size's cuts at these spots.
 pub fn Chorus.place(edit self, id: SizeId, placed: [Placed]) {
+  claim @changes_only(id, old self)
+  claim every laid: Layout {
+    if laid.placed == placed and laid.is_of(@cloth, @size(id).layout.pattern) {
+      @size(id).layout.placed == placed
+    }
+  }
+
   before = @size(id)
   layout = Layout(@cloth, before.layout.pattern, placed)
   @sizes[id] = CostumeSize { ..before, each: purchase.allotment(layout), layout }
@@ -153,6 +204,12 @@ pub fn Chorus.place(edit self, id: SizeId, placed: [Placed]) {
 
 // Only new percentages move anything.
 pub fn Chorus.enter(edit self, id: SizeId, entry: Entry) {
+  claim if fails { identical(self, old self) } else { @size(id).entry == entry }
+  claim @changes_only(id, old self)
+  claim if entry.stretch == (old self).size(id).entry.stretch {
+    identical(@size(id).layout, (old self).size(id).layout)
+  }
+
   before = @size(id)
   var sizes = copy @sizes
   sizes[id] = if entry.stretch == before.entry.stretch {
@@ -168,6 +225,8 @@ pub fn Chorus.enter(edit self, id: SizeId, entry: Entry) {
 
 // The lowest id that's free.
 pub fn Chorus.next_id(self) -> SizeId {
+  claim not @sizes.has(result)
+
   var id = 1
   while @sizes.has(id) { id += 1 }
   id
@@ -175,6 +234,9 @@ pub fn Chorus.next_id(self) -> SizeId {
 
 // The new size has the `next_id`.
 pub fn Chorus.add_size(edit self) {
+  claim @sizes.size == (old @sizes.size) + if fails { 0 } else { 1 }
+  claim every id, it in old @sizes { identical(@sizes.get(id), some(it)) }
+
   var number = @sizes.size + 1
   while @sizes.any((_, it) => it.is_called("Size {number}")) { number += 1 }
 
@@ -186,6 +248,8 @@ pub fn Chorus.add_size(edit self) {
 }
 
 pub fn Chorus.remove_size(edit self, id: SizeId) {
+  claim @changes_only(id, old self) and (fails or not @sizes.has(id))
+
   sizes = @sizes.filter((other, _) => other != id)
   check(sizes)
   @sizes = sizes

@@ -9,7 +9,9 @@ spec fn is_all_matched(layout: Layout) -> Bool {
 }
 
 spec fn is_matched_in_every_size(chorus: Chorus, index: Int) -> Bool {
-  every _, size in chorus.sizes { is_matched(size.layout, size.layout.pattern.seams[index]) }
+  every _, size in chorus.sizes {
+    size.layout.pattern.seams.get(index) is some(seam) and is_matched(size.layout, seam)
+  }
 }
 
 // A seam that's flagged in several sizes counts once.
@@ -20,6 +22,10 @@ pub fn flagged_seams(chorus: Chorus) -> Int {
 
   var count = 0
   for i, _ in chorus.pattern.seams {
+    invariant count == range_list(0, i).count(done => not is_matched_in_every_size(chorus, done))
+    invariant count >= 0
+      and (count == 0) == every done in 0..i { is_matched_in_every_size(chorus, done) }
+
     if chorus.sizes.any((_, it) => matching.is_flagged(it.layout, it.layout.pattern.seams[i])) {
       count += 1
     }

@@ -53,7 +53,11 @@ pub fn purchase(chorus: Chorus, units: Units) -> Purchase? {
   }
 
   var for_costumes = Exact(0)
-  for _, it in chorus.sizes {
+  sizes = chorus.sizes.values()
+  for i, it in sizes {
+    invariant for_costumes.units == sizes[..i].sum(done => taken_by(done))
+    invariant every done in sizes[..i] { done.spoilt is none and done.each is not none }
+
     if it.spoilt is not none { return none }
     for_costumes += (try it.each).length * it.entry.costumes
   }

@@ -24,6 +24,58 @@ pub fn read_percentage(text: Str) -> Percentage? {
   Percentage.of(try (try numbers.read_in("%", text)).exactly(1))
 }
 
+// It's the nearest whole millimetre to that percentage of the drawn length, and a half goes up.
+spec fn is_scaled(made: Int, drawn: Int, percentage: Int) -> Bool {
+  100 * made - 50 <= drawn * percentage < 100 * made + 50
+}
+
+spec fn Stretch.takes(self, piece: Piece, drawn: Point, made: Point) -> Bool {
+  if piece.is_same_in_every_size { return made == drawn }
+  is_scaled(made.across, drawn.across, @width) and is_scaled(made.along, drawn.along, @length)
+}
+
+// Nothing about the piece changes but where its corners are.
+spec fn Stretch.takes_piece(self, drawn: Piece, made: Piece) -> Bool {
+  made == Piece { ..drawn, corners: made.corners }
+    and made.corners.size == drawn.corners.size
+    and every i, it in drawn.corners {
+      made.corners[i].is_curved == it.is_curved and @takes(drawn, it.at, made.corners[i].at)
+    }
+}
+
+// The notch stretches with its piece. It only goes elsewhere if that's off the piece.
+spec fn Stretch.takes_notch(
+  self,
+  drawn: Pattern,
+  made: Map<PieceId, Piece>,
+  was: Notch,
+  now: Notch,
+) -> Bool {
+  opaque
+  original = drawn.pieces.get(was.piece) else return false
+  grown = made.get(was.piece) else return false
+  now.piece == was.piece and any at: Point {
+    @takes(original, was.at, at) and (now.at == at or not grown.has_point(at))
+  }
+}
+
+// The rule. `made` has just the drawn pieces and seams, stretched, and the same allowance.
+pub spec fn is_stretched(made: Pattern, drawn: Pattern, stretch: Stretch) -> Bool {
+  opaque
+  made.allowance == drawn.allowance
+    and made.pieces.keys() == drawn.pieces.keys()
+    and (every id, it in drawn.pieces {
+      made.pieces.get(id) is some(now) and stretch.takes_piece(it, now)
+    })
+    and made.seams.size == drawn.seams.size
+    and every i, was in drawn.seams {
+      now = made.seams[i]
+      now == Seam { ..was, first: now.first, second: now.second }
+        and stretch.takes_notch(drawn, made.pieces, was.first, now.first)
+        and stretch.takes_notch(drawn, made.pieces, was.second, now.second)
+    }
+}
+
 fn scaled(length: Int, percentage: Percentage) -> Int { (length * percentage + 50).floor_div(100) }
 
 // Where a point of this piece goes on the paper.
@@ -37,9 +89,12 @@ fn Stretch.piece(self, drawn: Piece) -> Piece {
 }
 
 // Rounding may take a notch off its piece, and then it's brought back to the outline.
-fn Stretch.notch(self, drawn: Pattern, notch: Notch) -> Notch {
-  original = drawn.piece(notch.piece)
-  (made, at) = (@piece(original), @place(original, notch.at))
+fn Stretch.notch(self, drawn: Pattern, pieces: Map<PieceId, Piece>, notch: Notch) -> Notch {
+  claim @takes_notch(drawn, pieces, notch, result)
+
+  (original, made) = (drawn.piece(notch.piece), pieces[notch.piece])
+  at = @place(original, notch.at)
+  prove @takes(original, notch.at, at)
   Notch {
     ..notch,
     at: if made.has_point(at) { at } else { geometry.nearest_on(made.outline(), at) },
@@ -47,12 +102,14 @@ fn Stretch.notch(self, drawn: Pattern, notch: Notch) -> Notch {
 }
 
 pub fn stretched(drawn: Pattern, stretch: Stretch) -> Pattern {
+  claim is_stretched(result, drawn, stretch) and result.seams.size == drawn.seams.size
+
   var pieces = copy drawn.pieces
   for id, it in drawn.pieces { pieces[id] = stretch.piece(it) }
   seams = drawn.seams.map(it => Seam {
     ..it,
-    first: stretch.notch(drawn, it.first),
-    second: stretch.notch(drawn, it.second),
+    first: stretch.notch(drawn, pieces, it.first),
+    second: stretch.notch(drawn, pieces, it.second),
   })
 
   Pattern { ..drawn, pieces, seams }
@@ -63,6 +120,8 @@ pub data Spoilt { piece: PieceId, flaw: Flaw }
 
 // The limits on a piece's measurements don't apply here.
 pub fn first_spoilt(made: Pattern) -> Spoilt? {
+  claim if result is none { made.is_sound() }
+
   for id, it in made.pieces {
     outline = it.outline()
     if geometry.crosses_itself(outline) { return Spoilt { piece: id, flaw: :crossed } }
@@ -71,5 +130,17 @@ pub fn first_spoilt(made: Pattern) -> Spoilt? {
     }
   }
 
+  for seam in made.seams {
+    if not has_notch(made, seam.first) or not has_notch(made, seam.second) {
+      panic("stretching left a notch off its piece")
+    }
+  }
+
   none
+}
+
+fn has_notch(made: Pattern, notch: Notch) -> Bool {
+  claim if result { pattern.is_on_its_piece(made.pieces, notch) }
+
+  made.piece(notch.piece).has_point(notch.at)
 }
