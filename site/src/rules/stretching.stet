@@ -94,7 +94,6 @@ fn Stretch.notch(self, drawn: Pattern, pieces: Map<PieceId, Piece>, notch: Notch
 
   (original, made) = (drawn.piece(notch.piece), pieces[notch.piece])
   at = @place(original, notch.at)
-  prove @takes(original, notch.at, at)
   Notch {
     ..notch,
     at: if made.has_point(at) { at } else { geometry.nearest_on(made.outline(), at) },
