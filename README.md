@@ -20,6 +20,9 @@ written in Stet, whose pages are experimental, and it has only been tried in Chr
 - **In inches, the cut list is to the nearest sixteenth.**
 - **A paired point that's off its piece in a file is moved onto it,** at the nearest place on the stitching
   line.
+- **An edit takes longer with more sizes,** since each is laid out. With the largest costume in six sizes,
+  that's about a second and a half, and the long searches go on for a while after. A reload ends them, and
+  **Find a shorter layout** makes up for it. Moving a piece isn't slowed.
 - **A flagged seam between two pinned pieces stays flagged** until one is moved or unpinned.
 
 ## Using it
@@ -60,11 +63,19 @@ you've drawn, entered or pinned would be lost.
   the same search. A new name or number of costumes moves nothing, and nor does showing another size.
 - **There's one order.** It's each size's repeats times its costumes, and one more repeat, rounded up once.
   The cost and the total extra over plain cloth cover the whole chorus. If a piece can't be cut in some
-  size, there's no length to buy, and the message names the size and the piece.
+  size, there's no length to buy, and the message names the size and the piece. It may be too wide, or
+  rounding may have made its outline cross itself, or taken away its edge on the fold. If several sizes
+  can't be cut, the message is about the widest, and lists the others.
 - **The figures count a seam as matched only if it's matched in every size,** and name each size that has a
   flag. Seam names and reminders go by the pattern as drawn, and a reminder is given once.
 - **The order sheet has a row of sums for each size,** and then the total. Each size's layout, cut list and
-  cards follow under its name, and print from a new page.
+  cards follow under its name, and print from a new page. While the only size is "As drawn", at 100% each
+  way, the sheet gives the sums step by step instead, and neither it nor the figures name the size.
+- **The size that's shown is named above the table, and is the one that the Chorus form changes.** Choosing
+  it isn't a step to undo, and isn't saved, so a costume opens on its first size. On the Pieces and Seams
+  screens, the plaid behind a piece starts where that size cuts it, though the outline is as drawn.
+- **Sizes are saved, undone and asked about like other work.** A blank costume keeps them, as it keeps the
+  cloth.
 
 ## What the brief left open
 
@@ -129,8 +140,7 @@ These are proved, in site/src/rules, for every call that returns:
 
 - **Paired points land on the same part of the repeat, or the seam is flagged.** A seam is called
   matched just when they're less than 1 mm from it on the true repeat, for every copy of its pieces, on
-  each side that the seam joins. A piece that's cut just as drawn has only a left. The count of flags is
-  the number of the others (matching.stet).
+  each side that the seam joins. A piece that's cut just as drawn has only a left (matching.stet).
 - **A flag tells the truth.** Its distance each way is the most that any copy or side is from its stripe.
   The words are "Matched" just when the seam is, and otherwise give those distances to the nearest
   millimetre or sixteenth of an inch, or say that there's nothing to join (verdict_text.stet).
@@ -143,25 +153,35 @@ These are proved, in site/src/rules, for every call that returns:
   left's outline is the drawn one, and the right's is its mirror image (cuts.stet, layout.stet).
 - **On one-way cloth, no piece is ever turned upside down** (layout.stet). On any cloth, the type has
   no way to put a piece off the grain.
-- **The order is never short.** After a repeat is lost at the start and the rest has shrunk, every
-  costume has the length of the layout, which ends where its last seam allowance does. Nor could it do
-  with a repeat less, or with a tenth of a metre or an eighth of a yard less (purchase.stet). The figure
-  that's written for it is that same length (units.stet).
+- **The order is never short, for any costume of any size.** After a repeat is lost at the start and the
+  rest has shrunk, every costume has the length of its size's layout, which ends where its last seam
+  allowance does. Nor could one do with a repeat less, or the order with a tenth of a metre or an eighth of a
+  yard less (purchase.stet). The figure that's written for it is that same length (units.stet).
+- **Every size has the current cloth and pattern, stretched by its own percentages,** with each corner and
+  paired point rounded as above, unless its piece is the same in every size (chorus.stet, stretching.stet).
+  That a point which leaves its piece goes to the nearest place on it is only tested.
+- **The sizes keep to their limits,** on their number, names, costumes and percentages. Moving, entering,
+  adding or removing one changes no other, and a new name or number of costumes leaves its own layout as it
+  was (chorus.stet). That the page passes each change to the right size is only tested.
+- **The count of flags is the number of seams that are off in any size,** so it's 0 only if every seam is
+  matched in every size, and the sizes that are named are just those with a flag (flags.stet). The words
+  round them, such as "none flagged", are only tested.
 - **What's typed is what's read:** a length to the nearest millimetre, a repeat to the nearest 0.00001 mm,
-  a price to the nearest cent, and a shrinkage exactly. numbers.stet says what counts as a number, and
-  units.stet and purchase.stet have the claims. Laying out and moving pieces never change the cloth or
-  the pattern.
+  a price to the nearest cent, and a shrinkage or a size's percentage exactly. numbers.stet says what counts
+  as a number, and units.stet, purchase.stet and stretching.stet have the claims. Laying out and moving
+  pieces never change the cloth or the pattern.
 - **Dragging, turning or nudging a piece moves no other that's pinned,** and a search for a shorter layout
   moves none (moves.stet, search.stet).
 
 These are checked as the page runs, and it's proved that the check lets nothing wrong through:
 
 - **No length is given while a piece overlaps another, overhangs a selvage or begins before the cut
-  end,** counting seam allowances (purchase.stet). squares.stet says what it means for two pieces to be
+  end,** in any size, counting seam allowances (purchase.stet). squares.stet says what it means for two pieces to be
   clear, and overlap.stet checks that for each layout.
 - **A piece on the fold has an edge on the fold, and each paired point is on its piece.** That's checked
   whenever a costume is opened or saved, and the compiler allows no other way to save (drafting.stet,
-  workroom.stet). Given that, both halves of such a piece are proved to meet along the cloth's fold.
+  workroom.stet). It's checked again in each size that's stretched (stretching.stet).
+  Given that, both halves of such a piece are proved to meet along the cloth's fold.
 
 Those proofs take two things as they come: the straight edges that a curve is drawn with, and whether a
 point is inside an outline. Both are tested against plain formulas, on generated pieces.
@@ -169,11 +189,15 @@ point is inside an outline. Both are tested against plain formulas, on generated
 These are only tested:
 
 - The checks above don't refuse good work. Every layout that the page makes or opens gets a length, unless
-  a piece is too wide, and no change to a piece is refused on account of a paired point.
+  a piece is too wide or stretching has spoilt it, and no change to a piece is refused on account of a paired point.
 - Partners follow onto their stripes, with no flag from rounding. A seam is only off where a loop of seams,
   a second piece on the fold or the cloth's width explains it. Generated costumes have curves, hollows,
   copies and left-to-right seams, on cloth that may be too narrow. After each move they're checked against
   slow measures of the gaps and the seams.
+- Generated costumes are given sizes, and changed at random. After each change, every size's pattern, the
+  order and the count of flags are checked against a slow model.
+- A size that isn't shown gets the same long search, whatever is done to the others meanwhile. Six sizes
+  with long names leave the table in sight, on a phone too.
 - Each field passes what it read to the right measurement, and that survives a reload. Generated repeats
   and shrinkages are typed into the page, and its order is checked in both units.
 - A saved costume opens just as it was, and older ones open too, from a file or from the browser.
@@ -193,10 +217,11 @@ own cloth's repeat.
 
 - site/src/rules has the types and plain functions. The search (search, packer, freedom, alignment
   and silhouette) only proposes spots. layout.stet decides what's allowed, and matching.stet and
-  overlap.stet judge the result.
+  overlap.stet judge the result. chorus.stet keeps a layout for each size.
 - The other files in site/src hold the state, and site/src/views draws it.
 
 It uses Stet's look, tabs, menus, dialog, toasts, tooltips, shortcuts, uploads, icons, undo, zoomable and
 data_table. It leaves out extra/sortable, since all that matters of the seams' order is which wins, and
 **Match this first** says that more plainly. It leaves out extra/panes, since the sidebar is a short form
-of fixed width. The drafting paper doesn't use zoomable, because it already fits itself to the piece.
+of fixed width. A size is chosen from a plain select and not from tabs, which six names wouldn't fit on a
+phone. The drafting paper doesn't use zoomable, because it already fits itself to the piece.
