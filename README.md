@@ -176,8 +176,8 @@ These are proved, in site/src/rules, for every call that returns:
 These are checked as the page runs, and it's proved that the check lets nothing wrong through:
 
 - **No length is given while a piece overlaps another, overhangs a selvage or begins before the cut
-  end,** in any size, counting seam allowances (purchase.stet). squares.stet says what it means for two pieces to be
-  clear, and overlap.stet checks that for each layout.
+  end,** in any size, counting seam allowances (purchase.stet). squares.stet says what it means for
+  two pieces to be clear, and overlap.stet checks that for each layout.
 - **A piece on the fold has an edge on the fold, and each paired point is on its piece.** That's checked
   whenever a costume is opened or saved, and the compiler allows no other way to save (drafting.stet,
   workroom.stet). It's checked again in each size that's stretched (stretching.stet).
@@ -189,7 +189,8 @@ point is inside an outline. Both are tested against plain formulas, on generated
 These are only tested:
 
 - The checks above don't refuse good work. Every layout that the page makes or opens gets a length, unless
-  a piece is too wide or stretching has spoilt it, and no change to a piece is refused on account of a paired point.
+  a piece is too wide or stretching has spoilt it, and no change to a piece is refused on account of a
+  paired point.
 - Partners follow onto their stripes, with no flag from rounding. A seam is only off where a loop of seams,
   a second piece on the fold or the cloth's width explains it. Generated costumes have curves, hollows,
   copies and left-to-right seams, on cloth that may be too narrow. After each move they're checked against
