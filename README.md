@@ -40,7 +40,8 @@ you've drawn, entered or pinned would be lost.
 4. **Cutting table.** The pieces are laid out for you. Drag one, and its partners follow it onto the
    same stripes. It's then pinned, and they only stop on those stripes. From the keyboard, the arrows
    move a piece, T turns it and P pins it.
-5. **Chorus.** Enter the number of costumes, and add a size for each that the chorus needs.
+5. **Chorus.** Enter the number of costumes, and add a size for each that the chorus needs. If you have
+   some of this plaid already, enter it as **Cloth in stock**.
 6. **Order.** Print the sums, and each size's layout and cut list.
 
 ## Sizes
@@ -76,6 +77,27 @@ you've drawn, entered or pinned would be lost.
   screens, the plaid behind a piece starts where that size cuts it, though the outline is as drawn.
 - **Sizes are saved, undone and asked about like other work.** A blank costume keeps them, as it keeps the
   cloth.
+
+## Cloth in stock
+
+**The stock makes whole costumes, so it can save less than its own length.** It and the cloth that you buy
+are two lengths, and a layout can't run from one onto the other. With costumes of 1.52 m, 4.6 m in stock
+makes three, 4.5 m makes two, and 1.5 m saves nothing.
+
+- **It's one length of the same plaid, as it came off the bolt,** not yet shrunk, for the whole chorus. It's
+  typed in metres or yards, from 0 to 1,000 m, and blank means none. Anything else is refused with a reason.
+  It's kept to the nearest tenth of a millimetre, so eighths of a yard are exact, and switching units never
+  changes it.
+- **It needs one more repeat of its own,** to find the first stripe in, since it may have been cut anywhere in
+  the plaid.
+- **It goes to the costumes that leave the least to buy,** in any mix of sizes. The order sheet says how many
+  of each size those are. Cut just those from it, or the order may not cover the rest.
+- **"Length to buy" and the cost are for the other costumes.** They're added up as above, with one more
+  repeat, and rounded up once. The figures give the stock beside the order, and the sheet's sums take off the
+  costumes that it makes. If it makes them all, both say "Nothing to buy", and give no cost.
+- **It changes nothing else:** no layout, verdict or cut list, and neither "Each costume" nor "Extra over plain
+  cloth". A piece that can't be cut gets the same message, however much is in stock.
+- **It's saved, undone and asked about like other work.** Samples, blank costumes and older saves have none.
 
 ## What the brief left open
 
