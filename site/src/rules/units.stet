@@ -2,6 +2,7 @@
 import ./cloth { Millimetres, Percent, Repeat, Shrinkage }
 import ./exact { Exact, millimetre }
 import ./numbers { fraction, tenths, value_in, value_of }
+import ./stock { Metres, Stock }
 
 // Cloth is sold in parts of a metre or a yard. A part's size is in tenths of a millimetre, since an
 // eighth of a yard isn't a whole number of millimetres.
@@ -82,6 +83,51 @@ pub fn Units.order_text(self, parts: Int) -> Text {
 
   if self == :metric { "{tenths(parts)} m" } else { "{fraction(parts, 8)} yd" }
 }
+
+// A metre or a yard, in tenths of a millimetre.
+fn Units.long_size(self) -> Size {
+  claim result == long_unit_size(self)
+
+  @parts * @part_size
+}
+
+spec fn long_unit_size(units: Units) -> Int {
+  match units {
+    :metric => 10_000
+    :imperial => 9144
+  }
+}
+
+// Reads metres or yards, to the nearest tenth of a millimetre. A blank is no stock.
+pub fn Units.read_stock(self, text: Str) -> Stock? {
+  // It gives a stock just when that's the nearest to what was typed.
+  claim every kept: Stock {
+    (result == kept)
+      == if text.is_blank() {
+        kept == 0
+      } else {
+        value_in(@long, text) is some(typed)
+          and typed.rounds_to(kept.units, long_unit_size(self), 1)
+      }
+  }
+
+  if text.is_blank() { return 0 }
+  Stock.of(Metres.units((try numbers.read_in(@long, text)).rounded(@long_size())))
+}
+
+// Whole eighths of a yard are a fraction. Any other stock has the fewest decimals that read back as
+// it, so 3.33 yd isn't shown as 3.3301.
+pub fn Units.stock_number(self, stock: Stock) -> Text {
+  if self == :imperial and stock.units % @part_size == 0 {
+    return fraction(stock.units / @part_size, @parts)
+  }
+
+  length = F64(stock.units) / F64(@long_size())
+  List.filled_by(5, places => length.to_fixed(places)).first_where(it => @read_stock(it) == stock)
+    else panic("four decimals of a metre or a yard tell any two stocks apart")
+}
+
+pub fn Units.stock_text(self, stock: Stock) -> Text { "{@stock_number(stock)} {@long}" }
 
 // A centimetre or an inch, in tenths of a millimetre.
 fn Units.size(self) -> Size {

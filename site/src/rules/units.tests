@@ -72,3 +72,34 @@ test "the longest numbers are read without overflow" {
   expect (Units.imperial.read(text) is none) == (bottom == ".00000001")
   _ = (Units.imperial.read_repeat(text), read_shrinkage(text))
 }
+
+test "a stock is read in metres or yards, and keeps to its limits" {
+  expect ["4.6", "4,6", " 4.6 m", "4 3/5"].all(it => Units.metric.read_stock(it) == 4.6)
+  expect ["3 3/8", "3.375 yd"].all(it => Units.imperial.read_stock(it) == 3.0861)
+  expect ["", "  ", "0"].all(it => Units.metric.read_stock(it) == 0)
+  expect Units.metric.read_stock("1000") == 1000 and Units.imperial.read_stock("1093.6133") == 1000
+  expect Units.imperial.read_stock("1093 5/8") is none
+  for text in ["-1", "plenty", "1000.01", "1000.0001", "1,000", "m", "460 cm", "5 yd"] {
+    expect Units.metric.read_stock(text) is none
+  }
+}
+
+fn stock_in(shown: Units, typed: Str, units: Units) -> Text? {
+  units.read_stock(typed).map(it => shown.stock_number(it))
+}
+
+test "a stock in eighths or hundredths of a yard is shown as it was typed" {
+  for count in 0..=800 {
+    expect Units.imperial.read_stock(fraction(count, 8))?.units == count * 1143
+    expect stock_in(:imperial, fraction(count, 8), :imperial) == fraction(count, 8)
+    decimal = "{count / 100}.{(count % 100).zero_pad(2)}".without_trailing_zeros()
+    expect count % 25 == 0 or stock_in(:imperial, decimal, :imperial) == decimal
+  }
+
+  expect stock_in(:metric, "3 3/8", :imperial) == "3.0861"
+  expect ["4.6", "1000"].map(it => stock_in(:imperial, it, :metric)) == ["5.0306", "1093.6133"]
+}
+
+test "any stock reads back as it's shown" (stock: Stock, units: Units) {
+  expect units.read_stock(units.stock_text(stock)) == stock
+}
