@@ -16,6 +16,7 @@ import ./piece { Corner, Cutting, Piece }
 import ./project { Project }
 import ./purchase
 import ./search
+import ./stock { Stock }
 import ./stretching { Stretch }
 
 type Side = Int where 60 <= it <= 600
@@ -342,22 +343,31 @@ fn expect_stretched(made: Pattern, drawn: Pattern, stretch: Stretch) {
   }
 }
 
-// The order, in tenths of a metre, from counting each size's repeats off one at a time.
-fn order_by_hand(chorus: Chorus) -> Int? {
+// The order, in tenths of a metre, from counting each size's repeats off one at a time, and trying
+// every costume on the stock and off it.
+fn order_by_hand(chorus: Chorus, stock: Stock) -> Int? {
   cloth = chorus.cloth
   shrunk = cloth.repeat_along.units * (10_000 - cloth.shrinkage_along.units)
-  var repeats = 1
+  var in_all = 0, on_stock = Set.of([0])
   for _, size in chorus.sizes {
     laid = size.layout
     if laid.placed.any(it => spare_width(laid, it) < 0) { return none }
     if laid.pattern.pieces.any((_, it) => geometry.crosses_itself(it.outline())) { return none }
-    var covered = 0
-    while covered < laid.length() * millimetre {
-      (covered, repeats) = (covered + shrunk, repeats + size.entry.costumes)
+    var repeats = 0
+    while repeats * shrunk < laid.length() * millimetre { repeats += 1 }
+    for _ in 0..size.entry.costumes {
+      in_all += repeats
+      for used in copy on_stock {
+        if (1 + used + repeats) * cloth.repeat_along.units <= stock.units * 10_000 {
+          _ = on_stock.add(used + repeats)
+        }
+      }
     }
   }
 
-  (repeats * cloth.repeat_along.units).ceil_div(100 * 100_000)
+  var left = in_all
+  for used in on_stock { left = min(left, in_all - used) }
+  if left == 0 { 0 } else { ((1 + left) * cloth.repeat_along.units).ceil_div(100 * 100_000) }
 }
 
 test "after any change, each size has the current pattern, and the order and the flags cover all" (
@@ -365,6 +375,7 @@ test "after any change, each size has the current pattern, and the order and the
   costume: Costume,
   second: Stretch,
   changes: [Change; 4],
+  extra: u8,
 ) {
   set_time_limit(120s)
   var chorus = Chorus(search.lay_out(cloth, costume.pattern()))
@@ -378,7 +389,11 @@ test "after any change, each size has the current pattern, and the order and the
       if size != before.sizes.get(id) { expect_can_be_cut(size.layout) }
     }
 
-    expect purchase.purchase(chorus, :metric)?.parts == order_by_hand(chorus)
+    for metres in [0, 1, 3, 8, 20, 60] {
+      stock = Stock.units(metres * (10_000 + 37 * Int(extra)))
+      expect purchase.purchase(chorus, :metric, stock: stock)?.parts == order_by_hand(chorus, stock)
+    }
+
     off = [0, 1, 2].count(i => {
       chorus.sizes.any((_, it) => worst_of(it.layout, it.layout.pattern.seams[i]) != (0, 0))
     })

@@ -6,6 +6,7 @@ import ./geometry { Point }
 import ./layout { Layout }
 import ./numbers
 import ./overlap { has_overlap }
+import ./stock { Lot, Stock, fullest }
 import ./stretching { Stretch }
 import ./units { Units }
 
@@ -33,37 +34,68 @@ pub fn allotment(layout: Layout) -> Allotment? {
 // These lengths are measured on the bolt too.
 pub data Purchase {
   for_costumes: Exact,
+  // How many costumes of each size are cut from the stock, and what the others take.
+  from_stock: List<Int>,
+  for_others: Exact,
   // The shop may cut anywhere in the plaid, so this has one more repeat, to find that stripe in.
   needed: Exact,
-  // This is what's ordered, in the parts of a metre or a yard that cloth is sold in.
+  // This is what's ordered, in the parts of a metre or a yard that cloth is sold in. It's 0 if the
+  // stock is enough.
   parts: Int,
 }
 
 // One order for every size. There's none unless they can all be cut.
-pub fn purchase(chorus: Chorus, units: Units) -> Purchase? {
+pub fn purchase(chorus: Chorus, units: Units, stock: Stock = 0) -> Purchase? {
   claim (result is none)
     == any _, it in chorus.sizes { it.spoilt is not none or is_uncuttable(it.layout) }
 
-  // The chorus is never short. Even after a repeat is lost at the start, there's enough for every
-  // costume of every size. And the order couldn't do with a part less.
-  spec wanted = typed_repeat(chorus.cloth) + chorus.sizes.values().sum(it => taken_by(it))
+  // The chorus is never short. Even after a repeat is lost at the start of the stock, and another
+  // at the start of the order, every costume of every size fits whole on one of them.
   claim if result is some(bought) {
     (every _, it in chorus.sizes { it.each is some(each) and suits(each, it.layout) })
-      and ordered(bought.parts - 1, units) < wanted <= ordered(bought.parts, units)
+      and fits_stock(bought.from_stock, chorus, stock)
+      and wanted(bought.from_stock, chorus) <= ordered(bought.parts, units)
   }
 
-  var for_costumes = Exact(0)
+  // The order couldn't do with a part less, whichever costumes were cut from the stock.
+  claim if result is some(bought) {
+    every counts: List<Int> {
+      if fits_stock(counts, chorus, stock) {
+        ordered(bought.parts - 1, units) < wanted(counts, chorus)
+      }
+    }
+  }
+
+  // With no stock, it's for every costume and one more repeat.
+  spec in_all = typed_repeat(chorus.cloth) + chorus.sizes.values().sum(it => taken_by(it))
+  claim if stock == 0 and result is some(bought) {
+    ordered(bought.parts - 1, units) < in_all <= ordered(bought.parts, units)
+  }
+
+  var for_costumes = Exact(0), lots = List<Lot>()
   sizes = chorus.sizes.values()
   for i, it in sizes {
     invariant for_costumes.units == sizes[..i].sum(done => taken_by(done))
     invariant every done in sizes[..i] { done.spoilt is none and done.each is not none }
 
     if it.spoilt is not none { return none }
-    for_costumes += (try it.each).length * it.entry.costumes
+    each = try it.each
+    for_costumes += each.length * it.entry.costumes
+    lots.push(Lot { costumes: it.entry.costumes, repeats: each.repeats })
   }
 
-  needed = for_costumes + cloth.unshrunk(chorus.cloth.repeat_along)
-  Purchase { for_costumes, needed, parts: count_to_cover(needed, units.part()) }
+  // The stock is a length of its own. So no costume runs off its end, and it loses a repeat too.
+  repeat = cloth.unshrunk(chorus.cloth.repeat_along)
+  stocked = fullest(lots, max(stock.units * (millimetre / 10) / repeat.units - 1, 0))
+  for_others = for_costumes - repeat * stocked.end
+  needed = if for_others == 0 { for_others } else { for_others + repeat }
+  Purchase {
+    for_costumes,
+    from_stock: stocked.counts,
+    for_others,
+    needed,
+    parts: count_to_cover(needed, units.part()),
+  }
 }
 
 // The claims work from the cloth's own fields, in billionths of a millimetre, so that they'd notice
@@ -73,6 +105,33 @@ spec fn ordered(parts: Int, units: Units) -> Int { parts * units.part_size * (mi
 
 spec fn taken_by(size: CostumeSize) -> Int {
   if size.each is some(each) { size.entry.costumes * each.length.units } else { 0 }
+}
+
+spec fn one_of(size: CostumeSize) -> Int { size.each?.length.units else 0 }
+
+// What this many costumes of each size take.
+spec fn length_of(counts: [Int], sizes: [CostumeSize]) -> Int {
+  if counts.is_empty() or sizes.is_empty() { return 0 }
+  counts[0] * one_of(sizes[0]) + length_of(counts[1..], sizes[1..])
+}
+
+// A length that anything is cut from loses a repeat at its start.
+spec fn with_spare(length: Int, bolt: Cloth) -> Int {
+  if length == 0 { 0 } else { length + typed_repeat(bolt) }
+}
+
+// The chorus has this many costumes of each size, and they can all be cut from the stock.
+spec fn fits_stock(counts: [Int], chorus: Chorus, stock: Stock) -> Bool {
+  sizes = chorus.sizes.values()
+  counts.size == sizes.size
+    and (every i, count in counts { 0 <= count <= sizes[i].entry.costumes })
+    and with_spare(length_of(counts, sizes), chorus.cloth) <= stock.units * (millimetre / 10)
+}
+
+// The cloth that all the other costumes need.
+spec fn wanted(counts: [Int], chorus: Chorus) -> Int {
+  sizes = chorus.sizes.values()
+  with_spare(sizes.sum(it => taken_by(it)) - length_of(counts, sizes), chorus.cloth)
 }
 
 pub spec fn is_uncuttable(layout: Layout) -> Bool {
