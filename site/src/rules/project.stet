@@ -10,6 +10,7 @@ import ./packer
 import ./pattern { Pattern }
 import ./purchase { Costumes, Price }
 import ./sample_patterns
+import ./stock { Stock }
 import ./tartan { Tartan }
 import ./units { Units }
 
@@ -19,6 +20,7 @@ const farthest_spot = 2 * freedom.table_length
 pub data Project {
   title: Text,
   chorus: Chorus,
+  stock: Stock = 0,
   price: Price? = none,
   units: Units = :metric,
   tartan: Tartan = :lammermoor,
@@ -31,6 +33,7 @@ pub data Saved {
   cloth: Cloth,
   pattern: Pattern,
   sizes: Map<SizeId, SavedSize>,
+  stock: Stock = 0,
   price: Price? = none,
   units: Units = :metric,
   tartan: Tartan = :lammermoor,
@@ -72,6 +75,7 @@ pub fn Project.saved(self) -> Saved {
     cloth: @chorus.cloth,
     pattern: @chorus.pattern,
     sizes: @chorus.saved_sizes(),
+    stock: @stock,
     price: @price,
     units: @units,
     tartan: @tartan,
@@ -83,12 +87,19 @@ pub fn Saved.opened(self) -> Project? {
   claim if result is some(project) { identical(project.chorus.pattern, @pattern) }
 
   reopened = try chorus.reopened(@cloth, @pattern, @sizes)
-  Project { title: @title, chorus: reopened, price: @price, units: @units, tartan: @tartan }
+  Project {
+    title: @title,
+    chorus: reopened,
+    stock: @stock,
+    price: @price,
+    units: @units,
+    tartan: @tartan,
+  }
 }
 
-// The same cloth and chorus, with no pieces.
+// The same cloth and chorus, with no pieces and no stock.
 pub fn Project.emptied(take self) -> Project {
-  @title = ""
+  (@title, @stock) = ("", 0)
   @chorus.revise(copy @chorus.cloth, Pattern { allowance: @chorus.pattern.allowance })
   self
 }

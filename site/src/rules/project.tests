@@ -136,6 +136,24 @@ test "the gown as it was saved before there were sizes opens with one, as drawn"
   }
 }
 
+const gown_before_stock: Str = embed "gown_saved_before_stock.json"
+
+test "the gown as it was saved before there was a stock opens with none" {
+  for read in [read_saved(gown_before_stock), read_file(gown_before_stock)] {
+    expect read == samples.womens_chorus() and read?.stock == 0
+  }
+}
+
+test "a stock is saved exactly, and a blank costume has none" (stock: Stock) {
+  kept = Project { title: "Stocked", chorus: Chorus(laid_at(plaid(), pattern_of([]), [])), stock }
+  expect read_file(json.encode(kept.saved())) == kept and kept.emptied().stock == 0
+}
+
+test "a file whose stock is past its limits isn't read" {
+  expect read_edited(`"stock":0.0000`, `"stock":1000`)?.stock == 1000
+  expect ["-1", "1000.0001"].all(it => read_edited(`"stock":0.0000`, `"stock":` + it) is none)
+}
+
 fn saved_sizes(count: Int) -> Text {
   panel = laid_at(plaid(), pattern_of([rectangle(100, 200)]), [spot(0, 500)])
   entries = List.filled_by(count, i => entry("S{i}", 1 + i, 100, 100 + i))

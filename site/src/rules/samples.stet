@@ -54,6 +54,7 @@ pub fn would_lose_work(open: Project, next: Project) -> Bool {
         next.chorus.pattern.allowance,
       )
       or is_lost(open.chorus.entries(), sample.chorus.entries(), next.chorus.entries())
+      or is_lost(open.stock, sample.stock, next.stock)
       or is_lost(open.price, sample.price, next.price)
       or (open.title != "" and is_lost(open.title, sample.title, next.title))
   })

@@ -41,3 +41,12 @@ test "a pin in any size is work that a blank costume would lose" {
   open.chorus.place(2, moves.with_pins(open.chorus.size(2).layout, _ => true).placed)
   expect would_lose_work(open, open.emptied())
 }
+
+test "a stock is work, unless the next costume has the same" {
+  open = Project { ..womens_chorus(), stock: 4.6 }
+  for next in [open.emptied(), womens_chorus(), mens_chorus(), Project { ..open, stock: 4.7 }] {
+    expect would_lose_work(open, next)
+  }
+
+  expect not would_lose_work(open, open) and not would_lose_work(womens_chorus(), open)
+}
