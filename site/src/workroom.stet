@@ -66,7 +66,8 @@ pub live layout = @size.layout
 pub live drawn = Layout(@cloth, @pattern, @layout.placed)
 
 pub live units = @current.units
-pub live order = purchase.purchase(@chorus, @units)
+pub live stock = @current.stock
+pub live order = purchase.purchase(@chorus, @units, stock: @stock)
 pub live is_unreadable = @store.is_unreadable
 pub live can_undo = @history.can_undo()
 pub live can_redo = @history.can_redo()

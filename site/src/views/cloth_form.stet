@@ -5,7 +5,7 @@ import ../rules/purchase { Price, max_cents }
 import ../rules/tartan { Tartan }
 import ../rules/units { Units }
 import ../workroom { change, change_cloth }
-import ./fields { LengthField, MoneyField, RepeatField, ShrinkageField }
+import ./fields { LengthField, MoneyField, RepeatField, ShrinkageField, StockField }
 import ./plaid { Weave }
 import ./size_form { SizeButtons, SizeForm }
 
@@ -115,5 +115,7 @@ pub view OrderForm() {
         on.enter={set_price(value)}
       />
     </div>
+    <StockField label="Cloth in stock" stock={workroom.stock} on.enter={change(it => it.stock = value)}/>
+    <p class="hint">"One length for the whole chorus, not yet shrunk. It only makes whole costumes."</p>
   </section>
 }

@@ -95,6 +95,7 @@ test "any entry is asked about before it's lost, and not if it's kept" {
     ("Size's name", true),
     ("Size's width", true),
     ("Price a metre", true),
+    ("Cloth in stock", false),
     ("One-way cloth", true),
     ("Pin", false),
   )

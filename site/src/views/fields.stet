@@ -4,6 +4,7 @@ import widgets/toasts
 import ../rules/cloth { Repeat, Shrinkage, max_repeat, max_shrinkage, min_repeat }
 import ../rules/numbers { within }
 import ../rules/purchase { read_cents }
+import ../rules/stock { Stock, max_stock }
 import ../rules/stretching { Percentage, max_percentage, min_percentage }
 import ../rules/units
 import ../workroom
@@ -70,6 +71,19 @@ pub view ShrinkageField(label: Str, shrinkage: Shrinkage, on.enter: Shrinkage) {
     text={units.shrinkage_number(shrinkage)}
     advice="enter 0 to {max_shrinkage}%, with up to two decimals."
     read={typed => units.read_shrinkage(typed)}
+    on.enter={on.enter(value)}
+  />
+}
+
+pub view StockField(label: Str, stock: Stock, on.enter: Stock) {
+  live shown = workroom.units
+
+  <Field
+    label={label}
+    unit={@shown.long}
+    text={if stock == 0 { "" } else { @shown.stock_number(stock) }}
+    advice="enter 0 to {@shown.stock_text(max_stock)}, or leave it blank."
+    read={typed => @shown.read_stock(typed)}
     on.enter={on.enter(value)}
   />
 }

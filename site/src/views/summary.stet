@@ -36,15 +36,33 @@ view InSize() {
 }
 
 view ToBuy(order: Purchase) {
+  (costumes, stocked) = (workroom.chorus.costumes(), order.from_stock.sum())
+
   <div id="to-buy" class="lead">
     <dt>"Length to buy"</dt>
-    <dd>{workroom.units.order_text(order.parts)}</dd>
     <dd>
-      "for {workroom.chorus.costumes().with_noun("costume", "costumes")}"
-      if workroom.current.price is some(price) {
+      if order.parts == 0 { "Nothing to buy" } else { {workroom.units.order_text(order.parts)} }
+    </dd>
+    <dd>
+      "for "
+      if 0 < stocked < costumes { "{costumes - stocked} of " }
+      {costumes.with_noun("costume", "costumes")}
+      if order.parts > 0 and workroom.current.price is some(price) {
         ", costing {purchase.money_text(price.cost_of(order.parts, workroom.units))}"
       }
     </dd>
+    if workroom.stock > 0 {
+      <dd>
+        "{workroom.units.stock_text(workroom.stock)} in stock "
+        if order.parts == 0 {
+          "is enough"
+        } else if stocked == 0 {
+          "is too short for one"
+        } else {
+          "makes the other {stocked}"
+        }
+      </dd>
+    }
   </div>
 }
 
