@@ -34,8 +34,13 @@ test "six flagged sizes with long names, and a reminder, leave the table in sigh
   entries = List.filled_by(6, i => entry("{"Mezzo".repeat(20)} {i}", 80, 100 + i, 100))
   tab = open_chorus(chorus_of(coat(seams: [side_seam(), unjoined]), entries))
   wait(1s)
-  for cloth_width in ["150", "50"] {
-    enter(tab, "Usable width", cloth_width)
+  for (field, typed) in [
+    ("Price a metre", "68"),
+    ("Cloth in stock", "123.45"),
+    ("Cloth in stock", "1000"),
+    ("Usable width", "50"),
+  ] {
+    enter(tab, field, typed)
     for (width, height) in [(375, 750), (1280, 800)] {
       tab.resize(width, height)
       for screen in ["Pieces", "Seams", "Order", "Cutting table"] {

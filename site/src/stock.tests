@@ -1,6 +1,6 @@
 // Cloth in stock, across the screens.
-import test_tabs { BrowserTab, css, open_blank_tab, open_tab, role, wait }
-import ./bench { add_size, enter, figure, open_on, panel, show, stitching_of }
+import test_tabs { BrowserTab, css, open_blank_tab, open_tab, wait }
+import ./bench { add_size, enter, figure, open_on, open_three_sizes, show, stitching_of }
 import ./rules/helpers { rectangle }
 
 with test_tabs
@@ -26,7 +26,7 @@ fn all_but_the_order(tab: BrowserTab) -> List<Text> {
 fn expect_three_from_stock(tab: BrowserTab) {
   expect tab.value(field) == "4.6"
   expect figure(tab, "to-buy")
-    == ["10.7 m", "for 7 of 10 costumes, costing 727.60", "4.6 m in stock makes the other 3"]
+    == ["10.7 m", "for 7 costumes, costing 727.60", "4.6 m in stock makes 3 more"]
 }
 
 test "the stock comes off the order and the cost, and changes nothing else" {
@@ -92,7 +92,7 @@ test "a stock that stops short of a whole costume and a spare repeat doesn't cou
 
   enter(tab, field, "1.5")
   expect figure(tab, "to-buy")
-    == ["15.3 m", "for 10 costumes, costing 1,040.40", "1.5 m in stock is too short for one"]
+    == ["15.3 m", "for 10 costumes, costing 1,040.40", "1.5 m in stock makes none"]
 }
 
 test "the stock hasn't been shrunk yet" {
@@ -131,7 +131,7 @@ test "a stock in yards outlasts a change of units" {
   expect tab.value(field) == "3.0861"
   tab.click("in")
   expect tab.value(field) == "3 3/8" and to_buy(tab) == "13 3/8 yd"
-  expect figure(tab, "to-buy")[2] == "3 3/8 yd in stock makes the other 2"
+  expect figure(tab, "to-buy")[2] == "3 3/8 yd in stock makes 2 more"
 }
 
 test "a stock that isn't from 0 to 1000 m is refused with a reason" {
@@ -159,4 +159,78 @@ test "the gown opens with no stock, and New asks before it takes one away" {
   tab.click(next)
   tab.click("Replace")
   expect tab.value(field) == ""
+}
+
+// The sheet's sums, from the line for the whole chorus on.
+fn sums(tab: BrowserTab) -> List<(Text, Text)> {
+  tab.click("Order")
+  (labels, amounts) = (tab.texts(css(".sums dt")), tab.texts(css(".sums dd")))
+  first = labels.find_where(it => it.starts_with("For ")) else panic("there's such a line")
+  List.filled_by(labels.size - first, i => (labels[first + i], amounts[first + i]))
+}
+
+fn cut_list(tab: BrowserTab) -> List<Text> { tab.texts(css(".size-sheet tbody tr:has(td + td)")) }
+
+const spare = "a repeat to find its first stripe"
+
+test "the sheet's sums take off the costumes that the stock makes" {
+  tab = open_panels()
+  tab.click("Order")
+  expect cut_list(tab) == ["Panel Head first 0 cm 50 cm"]
+    and not tab.has_text(css(".sheet"), "stock")
+  enter(tab, field, "4.6")
+  expect sums(tab) == [
+    ("For 10 costumes", "15.20 m"),
+    ("Less 3 costumes cut from the 4.6 m in stock, after {spare}", "−4.56 m"),
+    ("For the other 7 costumes", "10.64 m"),
+    ("With one more repeat, to find the first stripe", "10.66 m"),
+    ("To buy, rounded up", "10.7 m"),
+    ("At 68.00 a metre", "727.60"),
+  ]
+
+  expect tab.has_text(css(".sheet h2"), "Order 10.7 m")
+  expect cut_list(tab) == ["Panel Head first 0 cm 50 cm"]
+
+  enter(tab, field, "1.53")
+  expect sums(tab)[1..3] == [
+    ("The 1.53 m in stock is too short for a costume and {spare}", "−0.00 m"),
+    ("With one more repeat, to find the first stripe", "15.22 m"),
+  ]
+}
+
+test "with enough in stock, the sheet has no cost, but still has the layout and the cut list" {
+  typed = each("15.22", "40")
+  tab = open_panels()
+  enter(tab, field, typed)
+  expect sums(tab) == [
+    ("For 10 costumes", "15.20 m"),
+    ("Less 10 costumes cut from the {typed} m in stock, after {spare}", "−15.20 m"),
+    ("Nothing to buy", "0 m"),
+  ]
+
+  expect tab.has_text(css(".sheet h2"), "Nothing to buy") and tab.count(css(".diagram .cut")) == 1
+  expect cut_list(tab) == ["Panel Head first 0 cm 50 cm"]
+  enter(tab, "Usable width", "90")
+  expect not tab.screen().contains("Nothing to buy")
+}
+
+test "the sums add up in yards, though each line is rounded" {
+  tab = open_in_inches()
+  enter(tab, field, "3 3/8")
+  expect sums(tab).map(it => it.1)[..5]
+    == ["16.67 yd", "−3.33 yd", "13.34 yd", "13.37 yd", "13 3/8 yd"]
+}
+
+test "the sheet says which sizes to cut from the stock" {
+  // As drawn, Small and Large take 10, 9 and 11 repeats of 16 cm, and the chorus takes 242.
+  tab = open_three_sizes()
+  for (typed, costumes, order) in [
+    ("1.92", "1 costume (1 in Large)", "37.2 m"),
+    ("3.04", "2 costumes (2 in Small)", "36 m"),
+    ("3.2", "2 costumes (1 in As drawn, 1 in Small)", "35.9 m"),
+  ] {
+    enter(tab, field, typed)
+    expect sums(tab)[1].0 == "Less {costumes} cut from the {typed} m in stock, after {spare}"
+    expect to_buy(tab) == order
+  }
 }

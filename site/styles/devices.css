@@ -25,6 +25,7 @@
   .figures > div { padding: 0.45rem 0.65rem }
   .figures dt, .figures dd { font-size: 0.78rem; line-height: 1.25 }
   .figures dt + dd { font-size: 1.5rem }
+  .figures .enough dt + dd { font-size: 1.15rem; line-height: 1.8rem }
   main > .reminders { max-height: calc(4.6lh + 0.35rem); padding-inline: 0.65rem; font-size: 0.8rem }
   #seam-count dd + dd { max-height: 3.5lh }
   .no-figures { max-height: 11rem }

@@ -111,6 +111,7 @@ aside header { display: flex; align-items: center; justify-content: space-betwee
 
 .figures .lead { border-color: transparent; background: #8a1f2b }
 .figures .lead :is(dt, dd) { color: var(--chalk) }
+.figures .stocked dd + dd { line-height: 1.15 }
 /* This is as tall as the figures, so that nothing jumps when it takes their place. */
 .no-figures { min-height: 6.05rem; margin: 0; align-items: center; align-content: center }
 

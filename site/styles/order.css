@@ -36,6 +36,7 @@
 }
 
 .sums :is(dt, dd) { margin: 0; color: inherit; font: inherit }
+.sums dt { overflow-wrap: anywhere }
 .sums dd { white-space: nowrap; font-variant-numeric: tabular-nums }
 .sums .total { border-top: 2px solid var(--foreground); font-weight: 700 }
 

@@ -72,6 +72,12 @@ pub fn Units.long_text(self, length: Exact) -> Text {
   "{hundredths / 100}.{(hundredths % 100).zero_pad(2)} {@long}"
 }
 
+// The difference between two lengths as `long_text` gives them, so that a column of them adds up.
+pub fn Units.difference_text(self, from: Exact, to: Exact) -> Text {
+  step: Exact = if self == :metric { 1 } else { 9.144 }
+  @long_text(step * (exact.count_to_cover(from, step) - exact.count_to_cover(to, step)))
+}
+
 // A length as it's ordered, given a number of parts.
 pub fn Units.order_text(self, parts: Int) -> Text {
   // It's a number of metres or yards that comes to just that many parts.

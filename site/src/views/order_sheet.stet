@@ -32,7 +32,12 @@ view Sheet(order: Purchase) {
   <article class="sheet">
     <header>
       <h2>
-        "Order {workroom.units.order_text(order.parts)}"<small>{workroom.current.title}</small>
+        if order.parts == 0 {
+          "Nothing to buy"
+        } else {
+          "Order {workroom.units.order_text(order.parts)}"
+        }
+        <small>{workroom.current.title}</small>
       </h2>
       <button class="small primary" on.click={Window.print()}>
         <Icon name={icons.printer}/>"Print"
@@ -166,18 +171,59 @@ view Sums(order: Purchase) {
       label="For {costumes.with_noun("costume", "costumes")}"
       amount={shown.long_text(order.for_costumes)}
     />
-    <Line
-      label="With one more repeat, to find the first stripe"
-      amount={shown.long_text(order.needed)}
-    />
-    <Line class="total" label="To buy, rounded up" amount={shown.order_text(order.parts)}/>
-    if workroom.current.price is some(price) {
+    if workroom.stock > 0 { <StockLines order={order}/> }
+    if order.parts == 0 {
+      <Line class="total" label="Nothing to buy" amount={shown.order_text(0)}/>
+    } else {
       <Line
-        label="At {purchase.money_text(price.cents_per(shown))} a {shown.word}"
-        amount={purchase.money_text(price.cost_of(order.parts, shown))}
+        label="With one more repeat, to find the first stripe"
+        amount={shown.long_text(order.needed)}
       />
+      <Line class="total" label="To buy, rounded up" amount={shown.order_text(order.parts)}/>
+      if workroom.current.price is some(price) {
+        <Line
+          label="At {purchase.money_text(price.cents_per(shown))} a {shown.word}"
+          amount={purchase.money_text(price.cost_of(order.parts, shown))}
+        />
+      }
     }
   </dl>
+}
+
+view StockLines(order: Purchase) {
+  (shown, stocked) = (workroom.units, order.from_stock.sum())
+  (stock, others) = (shown.stock_text(workroom.stock), workroom.chorus.costumes() - stocked)
+
+  if stocked == 0 {
+    <Line
+      label="The {stock} in stock is too short for a costume and a repeat to find its first stripe"
+      amount="−{shown.long_text(0)}"
+    />
+    return
+  }
+
+  <Line
+    label="Less {describe_costumes(order.from_stock)} cut from the {stock} in stock, after a repeat to find its first stripe"
+    amount="−{shown.difference_text(order.for_costumes, order.for_others)}"
+  />
+  if others > 0 {
+    <Line
+      label="For the other {others.with_noun("costume", "costumes")}"
+      amount={shown.long_text(order.for_others)}
+    />
+  }
+}
+
+// For example, "3 costumes (2 in Small, 1 in Large)". `counts` has a number for each size.
+fn describe_costumes(counts: [Int]) -> Text {
+  in_all = counts.sum().with_noun("costume", "costumes")
+  if workroom.chorus.is_just_as_drawn() { return in_all }
+  var by_size = List<Text>()
+  for i, entry in workroom.chorus.entries() {
+    if counts[i] > 0 { by_size.push("{counts[i]} in {entry.name}") }
+  }
+
+  "{in_all} ({by_size.join(", ")})"
 }
 
 view Line(label: Str, amount: Str, ...div) {<div ...><dt>{label}</dt><dd>{amount}</dd></div>}

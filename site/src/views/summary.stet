@@ -37,16 +37,15 @@ view InSize() {
 
 view ToBuy(order: Purchase) {
   (costumes, stocked) = (workroom.chorus.costumes(), order.from_stock.sum())
+  covered = if order.parts == 0 { costumes } else { costumes - stocked }
 
-  <div id="to-buy" class="lead">
+  <div id="to-buy" class="lead" class.stocked={workroom.stock > 0} class.enough={order.parts == 0}>
     <dt>"Length to buy"</dt>
     <dd>
       if order.parts == 0 { "Nothing to buy" } else { {workroom.units.order_text(order.parts)} }
     </dd>
     <dd>
-      "for "
-      if 0 < stocked < costumes { "{costumes - stocked} of " }
-      {costumes.with_noun("costume", "costumes")}
+      "for {covered.with_noun("costume", "costumes")}"
       if order.parts > 0 and workroom.current.price is some(price) {
         ", costing {purchase.money_text(price.cost_of(order.parts, workroom.units))}"
       }
@@ -57,9 +56,9 @@ view ToBuy(order: Purchase) {
         if order.parts == 0 {
           "is enough"
         } else if stocked == 0 {
-          "is too short for one"
+          "makes none"
         } else {
-          "makes the other {stocked}"
+          "makes {stocked} more"
         }
       </dd>
     }
