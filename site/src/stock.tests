@@ -1,7 +1,9 @@
 // Cloth in stock, across the screens.
 import test_tabs { BrowserTab, css, open_blank_tab, open_tab, wait }
-import ./bench { add_size, enter, figure, open_on, open_three_sizes, show, stitching_of }
-import ./rules/helpers { rectangle }
+import ./bench {
+  add_size, enter, figure, open_chorus, open_on, open_three_sizes, panel, show, stitching_of,
+}
+import ./rules/helpers { chorus_of, entry, rectangle }
 
 with test_tabs
 
@@ -233,4 +235,16 @@ test "the sheet says which sizes to cut from the stock" {
     expect sums(tab)[1].0 == "Less {costumes} cut from the {typed} m in stock, after {spare}"
     expect to_buy(tab) == order
   }
+}
+
+test "the most stock, on the finest repeat, is shared out among the largest chorus" {
+  set_time_limit(120s)
+
+  // They take 221, 243, 265, 287, 309 and 331 repeats, and the stock has 105,263.
+  entries = List.filled_by(6, i => entry("S{i}", if i == 0 { 85 } else { 83 }, 100, 100 + 10 * i))
+  tab = open_chorus(chorus_of(panel(2095), entries))
+  enter(tab, "Repeat along", "0.95")
+  expect to_buy(tab) == "1310 m"
+  enter(tab, field, "1000")
+  expect to_buy(tab) == "310 m"
 }
