@@ -367,7 +367,11 @@ fn order_by_hand(chorus: Chorus, stock: Stock) -> Int? {
 
   var left = in_all
   for used in on_stock { left = min(left, in_all - used) }
-  if left == 0 { 0 } else { ((1 + left) * cloth.repeat_along.units).ceil_div(100 * 100_000) }
+  if left == 0 {
+    0
+  } else {
+    ((1 + left) * cloth.repeat_along.units).ceil_div(100 * 100_000)
+  }
 }
 
 test "after any change, each size has the current pattern, and the order and the flags cover all" (

@@ -6,7 +6,7 @@ import ./geometry { Point }
 import ./layout { Layout }
 import ./numbers
 import ./overlap { has_overlap }
-import ./stock { Lot, Stock, fullest }
+import ./stock { Filling, Lot, Stock, fullest, is_choice, repeats_of }
 import ./stretching { Stretch }
 import ./units { Units }
 
@@ -54,7 +54,8 @@ pub fn purchase(chorus: Chorus, units: Units, stock: Stock = 0) -> Purchase? {
   claim if result is some(bought) {
     (every _, it in chorus.sizes { it.each is some(each) and suits(each, it.layout) })
       and fits_stock(bought.from_stock, chorus, stock)
-      and wanted(bought.from_stock, chorus) <= ordered(bought.parts, units)
+      and bought.needed.units == wanted(bought.from_stock, chorus)
+      and 0 <= wanted(bought.from_stock, chorus) <= ordered(bought.parts, units)
   }
 
   // The order couldn't do with a part less, whichever costumes were cut from the stock.
@@ -72,21 +73,18 @@ pub fn purchase(chorus: Chorus, units: Units, stock: Stock = 0) -> Purchase? {
     ordered(bought.parts - 1, units) < in_all <= ordered(bought.parts, units)
   }
 
-  var for_costumes = Exact(0), lots = List<Lot>()
+  var for_costumes = Exact(0)
   sizes = chorus.sizes.values()
   for i, it in sizes {
     invariant for_costumes.units == sizes[..i].sum(done => taken_by(done))
     invariant every done in sizes[..i] { done.spoilt is none and done.each is not none }
 
     if it.spoilt is not none { return none }
-    each = try it.each
-    for_costumes += each.length * it.entry.costumes
-    lots.push(Lot { costumes: it.entry.costumes, repeats: each.repeats })
+    for_costumes += (try it.each).length * it.entry.costumes
   }
 
-  // The stock is a length of its own. So no costume runs off its end, and it loses a repeat too.
   repeat = cloth.unshrunk(chorus.cloth.repeat_along)
-  stocked = fullest(lots, max(stock.units * (millimetre / 10) / repeat.units - 1, 0))
+  stocked = cut_from_stock(chorus, stock)
   for_others = for_costumes - repeat * stocked.end
   needed = if for_others == 0 { for_others } else { for_others + repeat }
   Purchase {
@@ -95,6 +93,65 @@ pub fn purchase(chorus: Chorus, units: Units, stock: Stock = 0) -> Purchase? {
     for_others,
     needed,
     parts: count_to_cover(needed, units.part()),
+  }
+}
+
+// The costumes that use the most of the stock. It's a length of its own, so no costume runs off its
+// end, and it loses a repeat at its start.
+fn cut_from_stock(chorus: Chorus, stock: Stock) -> Filling {
+  spec sizes = chorus.sizes.values()
+  proved require every it in sizes { it.each is not none }
+  claim fits_stock(result.counts, chorus, stock)
+  claim length_of(result.counts, sizes) == result.end * typed_repeat(chorus.cloth)
+  claim every counts: List<Int> {
+    if fits_stock(counts, chorus, stock) {
+      length_of(counts, sizes) <= length_of(result.counts, sizes)
+    }
+  }
+
+  claim 0 <= length_of(result.counts, sizes) <= sizes.sum(it => taken_by(it))
+  claim sizes.sum(it => taken_by(it)) > 0
+
+  lots = chorus.sizes.values().map(it => Lot {
+    costumes: it.entry.costumes,
+    repeats: it.each?.repeats else panic("every size can be cut"),
+  })
+
+  prove every counts: List<Int> {
+    if is_choice(counts, lots) {
+      length_of(counts, sizes) == repeats_of(counts, lots) * typed_repeat(chorus.cloth)
+        and length_of(counts, sizes) <= sizes.sum(it => taken_by(it))
+    }
+  } by {
+    if is_choice(counts, lots) {
+      lengths_are_repeats(counts, sizes, lots, typed_repeat(chorus.cloth))
+    }
+  }
+
+  repeats = stock.units * (millimetre / 10) / cloth.unshrunk(chorus.cloth.repeat_along).units
+  fullest(lots, max(repeats - 1, 0))
+}
+
+proof fn lengths_are_repeats(counts: [Int], sizes: [CostumeSize], lots: [Lot], repeat: Int) {
+  require is_choice(counts, lots) and sizes.size == lots.size and repeat > 0
+  require every i, it in sizes {
+    it.entry.costumes == lots[i].costumes and one_of(it) == lots[i].repeats * repeat
+  }
+
+  claim length_of(counts, sizes) == repeats_of(counts, lots) * repeat
+  claim length_of(counts, sizes) <= sizes.sum(it => taken_by(it))
+
+  if not sizes.is_empty() {
+    lengths_are_repeats(counts[1..], sizes[1..], lots[1..], repeat)
+  }
+}
+
+// More stock never means more to buy.
+pub proof fn more_stock_buys_no_more(chorus: Chorus, units: Units, less: Stock, more: Stock) {
+  claim if less <= more
+      and purchase(chorus, units, stock: less) is some(before)
+      and purchase(chorus, units, stock: more) is some(after) {
+    after.parts <= before.parts
   }
 }
 

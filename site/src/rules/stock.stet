@@ -17,6 +17,8 @@ pub spec fn is_choice(counts: [Int], lots: [Lot]) -> Bool {
 }
 
 pub spec fn repeats_of(counts: [Int], lots: [Lot]) -> Int {
+  claim if is_choice(counts, lots) { result >= 0 }
+
   if counts.is_empty() or lots.is_empty() { return 0 }
   counts[0] * lots[0].repeats + repeats_of(counts[1..], lots[1..])
 }
@@ -40,6 +42,18 @@ pub fn fullest(lots: [Lot], room: Size) -> Filling {
 // `reached` has an entry for each place in the room, which is none unless earlier lots can end just
 // there. These lots go on from one of those places, as far as they can.
 fn fill(lots: [Lot], reached: [Int?]) -> Filling {
+  claim is_choice(result.counts, lots) and is_reached(reached, result.start)
+  claim result.end == result.start + repeats_of(result.counts, lots) < reached.size
+  claim every start: Int {
+    every other: List<Int> {
+      if is_reached(reached, start)
+          and is_choice(other, lots)
+          and start + repeats_of(other, lots) < reached.size {
+        start + repeats_of(other, lots) <= result.end
+      }
+    }
+  }
+
   if lots.is_empty() {
     end = reached.find_last_where(it => it is not none) else panic("0 is always reached")
     return Filling { counts: [], start: end, end }
@@ -47,6 +61,24 @@ fn fill(lots: [Lot], reached: [Int?]) -> Filling {
 
   fewest = fewest_to_reach(lots[0], reached)
   later = fill(lots[1..], fewest)
+  prove every start: Int {
+    every other: List<Int> {
+      if is_reached(reached, start)
+          and is_choice(other, lots)
+          and start + repeats_of(other, lots) < reached.size {
+        start + repeats_of(other, lots) <= later.end
+      }
+    }
+  } by {
+    if is_reached(reached, start)
+        and is_choice(other, lots)
+        and start + repeats_of(other, lots) < reached.size {
+      prove is_choice(other[1..], lots[1..])
+      prove leads_to(start + other[0] * lots[0].repeats, other[0], lots[0], reached)
+      prove is_reached(fewest, start + other[0] * lots[0].repeats)
+    }
+  }
+
   count = fewest[later.start] else panic("they start at a place that's reached")
   Filling {
     counts: [count] + later.counts,
@@ -57,8 +89,21 @@ fn fill(lots: [Lot], reached: [Int?]) -> Filling {
 
 // For each place, the fewest of the lot's costumes that lead there from one that's `reached`.
 fn fewest_to_reach(lot: Lot, reached: [Int?]) -> List<Int?> {
+  claim result.size == reached.size and are_fewest(result, lot, reached)
+
   var fewest = List<Int?>()
   for place, earlier in reached {
+    invariant fewest.size == place and are_fewest(fewest, lot, reached)
+
+    prove every count: Int {
+      if count > 0 and leads_to(place, count, lot, reached) {
+        leads_to(place - lot.repeats, count - 1, lot, reached)
+          and place >= lot.repeats
+          and fewest[place - lot.repeats] is some(least)
+          and least < count
+      }
+    }
+
     if earlier is not none {
       fewest.push(0)
     } else if place >= lot.repeats
@@ -71,4 +116,20 @@ fn fewest_to_reach(lot: Lot, reached: [Int?]) -> List<Int?> {
   }
 
   fewest
+}
+
+spec fn is_reached(reached: [Int?], place: Int) -> Bool {
+  0 <= place < reached.size and reached[place] is not none
+}
+
+spec fn leads_to(place: Int, count: Int, lot: Lot, reached: [Int?]) -> Bool {
+  0 <= count <= lot.costumes and is_reached(reached, place - count * lot.repeats)
+}
+
+spec fn are_fewest(fewest: [Int?], lot: Lot, reached: [Int?]) -> Bool {
+  every place, entry in fewest {
+    (if entry is some(count) { leads_to(place, count, lot, reached) }) and every other: Int {
+      if leads_to(place, other, lot, reached) { entry is some(count) and count <= other }
+    }
+  }
 }

@@ -115,7 +115,13 @@ pub view OrderForm() {
         on.enter={set_price(value)}
       />
     </div>
-    <StockField label="Cloth in stock" stock={workroom.stock} on.enter={change(it => it.stock = value)}/>
-    <p class="hint">"One length for the whole chorus, not yet shrunk. It only makes whole costumes."</p>
+    <StockField
+      label="Cloth in stock"
+      stock={workroom.stock}
+      on.enter={change(it => it.stock = value)}
+    />
+    <p class="hint">
+      "One length for the whole chorus, not yet shrunk. It only makes whole costumes."
+    </p>
   </section>
 }
