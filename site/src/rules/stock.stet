@@ -61,6 +61,8 @@ fn fill(lots: [Lot], reached: [Int?]) -> Filling {
 
   fewest = fewest_to_reach(lots[0], reached)
   later = fill(lots[1..], fewest)
+
+  // Any other choice reaches a place after this lot, from which `later` does at least as well.
   prove every start: Int {
     every other: List<Int> {
       if is_reached(reached, start)
@@ -73,9 +75,7 @@ fn fill(lots: [Lot], reached: [Int?]) -> Filling {
     if is_reached(reached, start)
         and is_choice(other, lots)
         and start + repeats_of(other, lots) < reached.size {
-      prove is_choice(other[1..], lots[1..])
       prove leads_to(start + other[0] * lots[0].repeats, other[0], lots[0], reached)
-      prove is_reached(fewest, start + other[0] * lots[0].repeats)
     }
   }
 
@@ -95,6 +95,7 @@ fn fewest_to_reach(lot: Lot, reached: [Int?]) -> List<Int?> {
   for place, earlier in reached {
     invariant fewest.size == place and are_fewest(fewest, lot, reached)
 
+    // A way here with some costumes is a way to the place before, with one fewer.
     prove every count: Int {
       if count > 0 and leads_to(place, count, lot, reached) {
         leads_to(place - lot.repeats, count - 1, lot, reached)
