@@ -94,7 +94,8 @@ makes three, 4.5 m makes two, and 1.5 m saves nothing.
   of each size those are. Cut just those from it, or the order may not cover the rest.
 - **"Length to buy" and the cost are for the other costumes.** They're added up as above, with one more
   repeat, and rounded up once. The figures give the stock beside the order, and the sheet's sums take off the
-  costumes that it makes. If it makes them all, both say "Nothing to buy", and give no cost.
+  costumes that it makes. That line is rounded so that the column adds up. If the stock makes them all, the
+  figures and the sheet say "Nothing to buy", and give no cost.
 - **It changes nothing else:** no layout, verdict or cut list, and neither "Each costume" nor "Extra over plain
   cloth". A piece that can't be cut gets the same message, however much is in stock.
 - **It's saved, undone and asked about like other work.** Samples, blank costumes and older saves have none.
@@ -138,13 +139,14 @@ makes three, 4.5 m makes two, and 1.5 m saves nothing.
   number of millimetres, any sixteenth or thirty-second of an inch, and inches to four decimals.
   Switching units, reloading, saving and opening never change it. It's shown exactly in centimetres, and
   in inches as a fraction or to four decimals, so 15.2 cm reads as 5.9843 in.
-- **Shrinkage is kept to a hundredth of a percent.** Other lengths, such as the width, are kept to the
-  nearest millimetre.
+- **Shrinkage is kept to a hundredth of a percent.** Other lengths but the stock, such as the width, are
+  kept to the nearest millimetre.
 - **The cloth is shrunk before it's cut.** The *true repeat* is the typed one less its shrinkage, with no
   rounding. The shrunk width is rounded down to a millimetre on each side of the fold.
 - **Each costume takes the fewest true repeats that cover its layout.** The order is that many typed
-  repeats for each costume, and one more, to find the first stripe in. It's rounded up to 10 cm or an
-  eighth of a yard. Costumes aren't nested into each other, and nor are sizes. There's no bias cutting.
+  repeats for each costume that isn't cut from the stock, and one more, to find the first stripe in. It's
+  rounded up to 10 cm or an eighth of a yard. Costumes aren't nested into each other, and nor are sizes.
+  There's no bias cutting.
 - **A tag on the cloth numbers copies as the cut list does,** as in "Cuff 2 R".
 - **A saved costume opens just as it was,** from a file or from the browser, with any flags that it had.
   The exceptions are a paired point that's off its piece, and the two that follow.
@@ -175,10 +177,15 @@ These are proved, in site/src/rules, for every call that returns:
   left's outline is the drawn one, and the right's is its mirror image (cuts.stet, layout.stet).
 - **On one-way cloth, no piece is ever turned upside down** (layout.stet). On any cloth, the type has
   no way to put a piece off the grain.
-- **The order is never short, for any costume of any size.** After a repeat is lost at the start and the
-  rest has shrunk, every costume has the length of its size's layout, which ends where its last seam
-  allowance does. Nor could one do with a repeat less, or the order with a tenth of a metre or an eighth of a
-  yard less (purchase.stet). The figure that's written for it is that same length (units.stet).
+- **The order is never short, for any costume of any size.** After a repeat is lost at the start of the
+  order, and another at the start of the stock, and the rest has shrunk, every costume has the length of its
+  size's layout, all on one of the two. The layout ends where its last seam allowance does. Nor could a
+  costume do with a repeat less, or the order with a tenth of a metre or an eighth of a yard less, whichever
+  costumes were cut from the stock (purchase.stet, stock.stet). The figure that's written for it is that same
+  length (units.stet).
+- **More stock never means more to buy.** With none, the order is for every costume and one more repeat, and
+  no stock changes whether there's an order (purchase.stet). That entering one moves no piece and changes no
+  verdict is only tested, though a layout has no way to read it.
 - **Every size has the current cloth and pattern, stretched by its own percentages,** with each corner and
   paired point rounded as above, unless its piece is the same in every size (chorus.stet, stretching.stet).
   That a point which leaves its piece goes to the nearest place on it is only tested.
@@ -189,9 +196,9 @@ These are proved, in site/src/rules, for every call that returns:
   matched in every size, and the sizes that are named are just those with a flag (flags.stet). The words
   round them, such as "none flagged", are only tested.
 - **What's typed is what's read:** a length to the nearest millimetre, a repeat to the nearest 0.00001 mm,
-  a price to the nearest cent, and a shrinkage or a size's percentage exactly. numbers.stet says what counts
-  as a number, and units.stet, purchase.stet and stretching.stet have the claims. Laying out and moving
-  pieces never change the cloth or the pattern.
+  a stock to the nearest 0.1 mm, a price to the nearest cent, and a shrinkage or a size's percentage exactly.
+  numbers.stet says what counts as a number, and units.stet, purchase.stet and stretching.stet have the
+  claims. Laying out and moving pieces never change the cloth or the pattern.
 - **Dragging, turning or nudging a piece moves no other that's pinned,** and a search for a shorter layout
   moves none (moves.stet, search.stet).
 
@@ -218,7 +225,9 @@ These are only tested:
   copies and left-to-right seams, on cloth that may be too narrow. After each move they're checked against
   slow measures of the gaps and the seams.
 - Generated costumes are given sizes, and changed at random. After each change, every size's pattern, the
-  order and the count of flags are checked against a slow model.
+  order with several stocks, and the count of flags are checked against a slow model.
+- A stock reads back as it's shown, in either unit. The sheet's sums name the costumes that it makes, and
+  "Nothing to buy" comes with no cost.
 - A size that isn't shown gets the same long search, whatever is done to the others meanwhile. Six sizes
   with long names leave the table in sight, on a phone too.
 - Each field passes what it read to the right measurement, and that survives a reload. Generated repeats
@@ -240,7 +249,8 @@ own cloth's repeat.
 
 - site/src/rules has the types and plain functions. The search (search, packer, freedom, alignment
   and silhouette) only proposes spots. layout.stet decides what's allowed, and matching.stet and
-  overlap.stet judge the result. chorus.stet keeps a layout for each size.
+  overlap.stet judge the result. chorus.stet keeps a layout for each size, and stock.stet chooses the
+  costumes to cut from the stock.
 - The other files in site/src hold the state, and site/src/views draws it.
 
 It uses Stet's look, tabs, menus, dialog, toasts, tooltips, shortcuts, uploads, icons, undo, zoomable and
