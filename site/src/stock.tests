@@ -237,6 +237,23 @@ test "the sheet says which sizes to cut from the stock" {
   }
 }
 
+test "the stock is shared out again as sizes come and go, with the sheet open" {
+  tab = open_panels()
+  enter(tab, field, "2.5")
+  alone = sums(tab)
+  tab.click("Add a size")
+  enter(tab, "Size's length", "80")
+  enter(tab, "Size's name", "Short")
+  tab.type(css("input[aria-label=Costumes]"), "3")
+  tab.press("enter")
+  expect sums(tab)[1]
+    == ("Less 2 costumes (2 in Short) cut from the 2.5 m in stock, after {spare}", "−2.44 m")
+  tab.click("Remove this size")
+  expect sums(tab) == alone
+  tab.click("Undo")
+  expect sums(tab)[1].1 == "−2.44 m"
+}
+
 test "the most stock, on the finest repeat, is shared out among the largest chorus" {
   set_time_limit(120s)
 
