@@ -160,11 +160,13 @@ makes three, 4.5 m makes two, and 1.5 m saves nothing.
 
 ## The rules that it keeps
 
-These are proved, in site/src/rules, for every call that returns:
+These are proved, in site/src/rules, unless the page stops with an error:
 
 - **Paired points land on the same part of the repeat, or the seam is flagged.** A seam is called
-  matched just when they're less than 1 mm from it on the true repeat, for every copy of its pieces, on
-  each side that the seam joins. A piece that's cut just as drawn has only a left (matching.stet).
+  matched just when they're less than 1 mm from it on the true repeat, in each direction that it's set to
+  match. That goes for every copy of its pieces, on each side that the seam joins. A piece that's cut just as
+  drawn has only a left (matching.stet). It isn't proved that a seam is matched whenever it could be, or that
+  the earlier of two seams wins.
 - **A flag tells the truth.** Its distance each way is the most that any copy or side is from its stripe.
   The words are "Matched" just when the seam is, and otherwise give those distances to the nearest
   millimetre or sixteenth of an inch, or say that there's nothing to join (verdict_text.stet).
@@ -177,21 +179,23 @@ These are proved, in site/src/rules, for every call that returns:
   left's outline is the drawn one, and the right's is its mirror image (cuts.stet, layout.stet).
 - **On one-way cloth, no piece is ever turned upside down** (layout.stet). On any cloth, the type has
   no way to put a piece off the grain.
-- **The order is never short, for any costume of any size.** After a repeat is lost at the start of the
-  order, and another at the start of the stock, and the rest has shrunk, every costume has the length of its
-  size's layout, all on one of the two. The layout ends where its last seam allowance does. Nor could a
-  costume do with a repeat less, or the order with a tenth of a metre or an eighth of a yard less, whichever
-  costumes were cut from the stock (purchase.stet, stock.stet). The figure that's written for it is that same
-  length (units.stet).
-- **More stock never means more to buy.** With none, the order is for every costume and one more repeat, and
-  no stock changes whether there's an order (purchase.stet). That entering one moves no piece and changes no
-  verdict is only tested, though a layout has no way to read it.
+- **The order is never short, for any costume of any size,** if the stock goes to the costumes that the page
+  chooses. Each costume fits whole on the stock or on the new cloth, with its seam allowances. That allows for
+  shrinkage, and for a repeat lost at the start of each length (purchase.stet). The order is written as just
+  that length (units.stet). The sheet's other lines, including which costumes to cut from the stock, are only
+  tested.
+- **The order is the least that gives every costume whole repeats, in these layouts.** No other choice of
+  costumes for the stock would leave less to buy (purchase.stet, stock.stet). Less cloth might still do: there
+  may be a shorter layout, and the last costume on a length may not use all of its last repeat.
+- **More stock never means more to buy.** Without stock, the order is for every costume and one more repeat.
+  If a piece can't be cut, there's no order, however much is in stock (purchase.stet). It's only tested that
+  entering stock moves no piece and changes no verdict.
 - **Every size has the current cloth and pattern, stretched by its own percentages,** with each corner and
   paired point rounded as above, unless its piece is the same in every size (chorus.stet, stretching.stet).
   That a point which leaves its piece goes to the nearest place on it is only tested.
-- **The sizes keep to their limits,** on their number, names, costumes and percentages. Moving, entering,
-  adding or removing one changes no other, and a new name or number of costumes leaves its own layout as it
-  was (chorus.stet). That the page passes each change to the right size is only tested.
+- **The sizes keep to their limits,** on their number, names, costumes and percentages. Adding, changing or
+  removing a size, or moving its pieces, changes no other size. A new name or number of costumes moves nothing
+  (chorus.stet). That the page passes each change to the right size is only tested.
 - **The count of flags is the number of seams that are off in any size,** so it's 0 only if every seam is
   matched in every size, and the sizes that are named are just those with a flag (flags.stet). The words
   round them, such as "none flagged", are only tested.
@@ -200,30 +204,34 @@ These are proved, in site/src/rules, for every call that returns:
   numbers.stet says what counts as a number, and units.stet, purchase.stet and stretching.stet have the
   claims. Laying out and moving pieces never change the cloth or the pattern.
 - **Dragging, turning or nudging a piece moves no other that's pinned,** and a search for a shorter layout
-  moves none (moves.stet, search.stet).
+  moves no pinned piece (moves.stet, search.stet).
 
 These are checked as the page runs, and it's proved that the check lets nothing wrong through:
 
 - **No length is given while a piece overlaps another, overhangs a selvage or begins before the cut
   end,** in any size, counting seam allowances (purchase.stet). squares.stet says what it means for
-  two pieces to be clear, and overlap.stet checks that for each layout.
+  two pieces to be clear, and overlap.stet checks that for each layout. It may also refuse two pieces that
+  are only close.
 - **A piece on the fold has an edge on the fold, and each paired point is on its piece.** That's checked
   whenever a costume is opened or saved, and the compiler allows no other way to save (drafting.stet,
   workroom.stet). It's checked again in each size that's stretched (stretching.stet).
   Given that, both halves of such a piece are proved to meet along the cloth's fold.
 
 Those proofs take two things as they come: the straight edges that a curve is drawn with, and whether a
-point is inside an outline. Both are tested against plain formulas, on generated pieces.
+point is inside an outline. Both are tested against plain formulas, on generated pieces. They also take it
+that your cloth's fold is on the middle of a main stripe, and that it looks the same upside down unless it's
+one-way.
 
 These are only tested:
 
-- The checks above don't refuse good work. Every layout that the page makes or opens gets a length, unless
-  a piece is too wide or stretching has spoilt it, and no change to a piece is refused on account of a
-  paired point.
+- The checks above don't refuse good work. The tests cover the page's own layouts: each gets a length, unless
+  a piece is too wide or stretching has spoilt it. No change to a piece is refused on account of a paired
+  point. But pieces that only just fit side by side can be kept apart, which lengthens the order (REVIEWS.md).
 - Partners follow onto their stripes, with no flag from rounding. A seam is only off where a loop of seams,
   a second piece on the fold or the cloth's width explains it. Generated costumes have curves, hollows,
   copies and left-to-right seams, on cloth that may be too narrow. After each move they're checked against
-  slow measures of the gaps and the seams.
+  slow measures of the gaps and the seams. If a piece is within a repeat of the cloth's width, they allow any
+  seam to be off across, and one that could match sometimes is (REVIEWS.md).
 - Generated costumes are given sizes, and changed at random. After each change, every size's pattern, the
   order with several stocks, and the count of flags are checked against a slow model.
 - A stock reads back as it's shown, in either unit. The sheet's sums name the costumes that it makes, and
