@@ -31,6 +31,18 @@ pub fn pattern_of(pieces: [Piece], seams: [Seam] = []) -> Pattern {
   pattern
 }
 
+// It's one-way, 150 cm wide and doesn't shrink.
+pub fn wool(along: Repeat = 160, across: Repeat = 140) -> Cloth {
+  Cloth { width: 1500, repeat_along: along, repeat_across: across, is_one_way: true }
+}
+
+// The same as `pattern_of`, with 15 mm of seam allowance.
+pub fn costume_of(pieces: [Piece], seams: [Seam] = []) -> Pattern {
+  Pattern { ..pattern_of(pieces, seams: seams), allowance: 15 }
+}
+
+pub fn named(name: Str, take piece: Piece) -> Piece { Piece { ..piece, name } }
+
 pub fn spot(across: Int, along: Int, is_turned: Bool = false) -> Spot {
   Spot { at: at(across, along), is_turned }
 }

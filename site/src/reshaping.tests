@@ -1,0 +1,91 @@
+// What becomes of paired points when their piece is reshaped.
+import test_tabs { BrowserTab, css, open_tab, role }
+import ./bench { cut_span, enter, figure, open_on, pull }
+import ./rules/geometry { Point }
+import ./rules/helpers { at, costume_of, named, rectangle, seam, wool }
+import ./rules/pattern { Seam }
+import ./rules/project
+import ./rules/search
+
+with test_tabs
+
+// Front and Back are each 30 by 40 cm. This point of Front is paired with Back's left edge.
+fn open_front(point: Point) -> BrowserTab {
+  pieces = ["Front", "Back"].map(name => named(name, rectangle(300, 400, cutting: :pair)))
+  side = Seam { ..seam(1, point, 2, at(0, point.along)), stripes: :cross }
+  tab = open_on(search.lay_out(wool(), costume_of(pieces, seams: [side])))
+  tab.click(role(:tab, "Pieces"))
+  tab
+}
+
+fn first_point(tab: BrowserTab, of_seam: Size = 1) -> Point {
+  kept = project.read_saved(tab.stored(:local, "project") else "") else panic("it was saved")
+  kept.chorus.pattern.seams[of_seam - 1].first.at
+}
+
+fn messages(tab: BrowserTab) -> List<Text> { tab.texts(css("[data-kind]")) }
+
+fn type_corner(tab: BrowserTab, corner: Int, field: Str, text: Str) {
+  tab.press_in("Corner {corner}", "enter")
+  enter(tab, field, text)
+}
+
+type Means = dragging | typing | arrows
+
+// Takes one of Front's right corners out to 40 cm.
+fn widen(tab: BrowserTab, corner: Int, means: Means) {
+  along = if corner == 2 { 0 } else { 400 }
+  match means {
+    :dragging => {
+      pull(tab, "#paper", (300, along), (400, along))
+      tab.pointer_up()
+    }
+    :typing => type_corner(tab, corner, "From the left", "40")
+    :arrows => {
+      for _ in 0..10 { tab.press_in("Corner {corner}", "right") }
+      tab.press_in("Corner {corner}", "shift+right")
+    }
+  }
+}
+
+test "a point on a side seam only moves sideways, however the piece is widened" {
+  set_time_limit(120s)
+  (down, halfway) = each((50, 387), (200, 350))
+  means = each(Means.dragging, :typing, :arrows)
+  tab = open_front(at(300, down))
+  widen(tab, 2, means)
+  expect first_point(tab) == at(halfway, down)
+  widen(tab, 3, means)
+  expect first_point(tab) == at(400, down) and messages(tab).is_empty()
+  expect figure(tab, "seam-count")[0] == "1 of 1"
+  tab.click("Cutting table")
+  expect (cut_span(tab, "Front, left").0 - cut_span(tab, "Back, left").0) % 160 == 0
+}
+
+test "a point on the gown's skirt goes out with its edge, and comes back" {
+  set_time_limit(120s)
+  tab = open_tab("/")
+  tab.click(role(:tab, "Pieces"))
+  tab.click("Skirt front")
+  type_corner(tab, 3, "From the left", "53")
+  expect first_point(tab, of_seam: 5) == at(360, 495)
+  enter(tab, "From the left", "33")
+  expect first_point(tab, of_seam: 5) == at(260, 495) and messages(tab).is_empty()
+}
+
+test "a point stays put if its edge only grows longer, or if it's inside the piece" {
+  set_time_limit(120s)
+  (point, corners, field, text) = each(
+    (at(300, 200), [3, 4], "From the top", "50"),
+    (at(250, 200), [2, 3], "From the left", "40"),
+  )
+  tab = open_front(point)
+  for corner in corners { type_corner(tab, corner, field, text) }
+  expect first_point(tab) == point and messages(tab).is_empty()
+}
+
+test "a point on the top edge only moves down" {
+  tab = open_front(at(100, 0))
+  type_corner(tab, 2, "From the top", "6")
+  expect first_point(tab) == at(100, 20) and messages(tab).is_empty()
+}
