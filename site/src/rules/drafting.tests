@@ -135,3 +135,52 @@ test "any changes keep each notch on its piece, and none is refused for a notch"
     expect notches(pattern).all(it => distance_outside(outline, it) <= 2.000001)
   }
 }
+
+// Its corners are on spokes round its middle, so it may be hollow but never crosses itself.
+type Spoke { is_short: Bool, is_curved: Bool }
+
+fn starred(spokes: [Spoke; 6]) -> Piece {
+  var drawn = polygon([(0, 0), (150, 60), (300, 0), (300, 400), (150, 340), (0, 400)])
+  for i, spoke in spokes {
+    if spoke.is_short {
+      drawn.corners[i].at = drawn.corners[i].at.toward(at(150, 200), 0.6)
+    }
+
+    drawn.corners[i].is_curved = spoke.is_curved
+  }
+
+  drawn.move_corners(it => it.plus(at(200, 200)))
+  drawn
+}
+
+// How far down a point is, or else how far across.
+fn level(point: Point, is_down: Bool) -> Int {
+  if is_down { point.along } else { point.across }
+}
+
+test "wherever a corner goes, a point on any edge keeps its level" (
+  spokes: [Spoke; 6],
+  corner: u8,
+  shift: (i8, i8),
+) {
+  before = starred(spokes)
+  after =
+    before.with_corner_at(corner % 6, before.corners[corner % 6].at.plus(at(shift.0, shift.1)))
+  if after.flaw() is not none { return }
+
+  // There's a point in the middle of each straight line that the outline is drawn with.
+  lines = geometry.edges(before.outline())
+  seams = lines.map(it => seam(1, it.from.toward(it.to, 0.5), 2, at(0, 0)))
+  reshaped = replace_piece(pattern_of([before, rectangle(50, 50)], seams: seams), 1, after)
+  for i, now in geometry.edges(after.outline()) {
+    run = lines[i].to.minus(lines[i].from)
+    if run.dot(run) < 100 { continue }
+    is_down = run.along.abs() > run.across.abs()
+    was = seams[i].first.at
+    (from, to) = (level(now.from, is_down), level(now.to, is_down))
+    point = reshaped.seams[i].first.at.plus(after.margin())
+    if min(from, to) < level(was, is_down) < max(from, to) {
+      expect level(point, is_down) == level(was, is_down) and now.is_within(2, point)
+    }
+  }
+}
