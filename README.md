@@ -129,6 +129,13 @@ makes three, 4.5 m makes two, and 1.5 m saves nothing.
   of matched seams, layout or order.
 - **A paired point is inside its piece, or within 2 mm of the stitching line.** If a change or a saved
   costume leaves one further out, it's moved to the nearest place on that line.
+- **When a corner is moved, a point on the stitching line stays on its own edge.** It moves only sideways if
+  the edge ran more down than across there, and otherwise only up or down. An edge runs from one sharp corner
+  to the next, and a point doesn't cross a curve's turn, such as the top of a sleeve's cap. Dragging a + counts
+  as moving a corner. A point on a corner goes with it, even if an arrow has only just brought the corner
+  there, and one inside the piece stays put. Typing Width or Length stretches the points with the piece.
+- **If a change of outline can't keep a point so,** or leaves it off its line or its piece, it goes to the
+  nearest place on the stitching line, and a message names its seam. One Undo takes back both.
 - **A pinned piece stays put** while others are moved or a shorter layout is sought, even if its seam is
   flagged. It may shift when the cloth or the pattern changes. If it's turned, and the cloth becomes
   one-way, it's turned back where it lies.

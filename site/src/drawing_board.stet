@@ -1,9 +1,10 @@
 // The piece that's being worked on, and the changes that can be made to it.
 import widgets/toasts
 import ./rules/cuts { PieceId }
-import ./rules/drafting { Refusal }
+import ./rules/drafting { Refusal, Reshaped }
 import ./rules/pattern { Pattern }
 import ./rules/piece { Corner, Piece }
+import ./rules/sides
 import ./workroom
 
 var chosen: PieceId? = none
@@ -28,6 +29,31 @@ pub fn apply(changed: fn(Pattern) -> Pattern fails Refusal) -> ignorable Bool {
   true
 }
 
+// The same for a change of outline, which also says if it has taken a paired point from its place.
+pub fn reshape(changed: fn(Pattern) -> Reshaped fails Refusal) -> ignorable Bool {
+  var strayed = List<Size>()
+  is_applied = apply(it => {
+    made = changed(it)
+    strayed = made.strayed
+    made.pattern
+  })
+
+  if not strayed.is_empty() { warn_of(strayed) }
+  is_applied
+}
+
+// Nothing else on the page shows that a point has moved, so this stays longer than other notices.
+fn warn_of(strayed: [Size]) {
+  names = strayed.map(
+    it => "seam {it + 1}, {sides.seam_name(workroom.drawn, workroom.pattern.seams[it])}"
+  )
+  toasts.show(
+    "A paired point couldn't keep its place, so it has gone to the nearest on the stitching line. Check {names.join("; ")}.",
+    kind: :warning,
+    duration: 15s,
+  )
+}
+
 pub fn add(added: Piece) -> ignorable Bool {
   id = drafting.next_id(workroom.pattern)
   is_added = apply(it => drafting.add_piece(it, added))
@@ -40,7 +66,7 @@ pub fn add_outline(corners: [Corner]) -> ignorable Bool {
 }
 
 pub fn replace(id: PieceId, changed: Piece) -> ignorable Bool {
-  apply(it => drafting.replace_piece(it, id, changed))
+  reshape(it => drafting.replace_piece(it, id, changed))
 }
 
 // A new name moves nothing on the table. A blank one is ignored.

@@ -23,7 +23,9 @@ fn first_point(tab: BrowserTab, of_seam: Size = 1) -> Point {
   kept.chorus.pattern.seams[of_seam - 1].first.at
 }
 
-fn messages(tab: BrowserTab) -> List<Text> { tab.texts(css("[data-kind]")) }
+fn messages(tab: BrowserTab) -> List<Text> {
+  tab.texts(css("[data-kind]")).map(it => it.replace(" ×", ""))
+}
 
 fn type_corner(tab: BrowserTab, corner: Int, field: Str, text: Str) {
   tab.press_in("Corner {corner}", "enter")
@@ -88,4 +90,31 @@ test "a point on the top edge only moves down" {
   tab = open_front(at(100, 0))
   type_corner(tab, 2, "From the top", "6")
   expect first_point(tab) == at(100, 20) and messages(tab).is_empty()
+}
+
+test "a point that its edge no longer reaches goes to the nearest place, and the page says so" {
+  tab = open_front(at(300, 350))
+  type_corner(tab, 3, "From the top", "30")
+  expect first_point(tab) == at(285, 305)
+  expect messages(tab) == [
+    "A paired point couldn't keep its place, so it has gone to the nearest on the stitching line. Check seam 1, Front to Back.",
+  ]
+
+  tab.click("Undo")
+  expect first_point(tab) == at(300, 350) and tab.value("From the top") == "40"
+  expect tab.is_disabled("Undo")
+}
+
+test "the page says so too if a corner is curved or removed from under a point" {
+  tab = open_front(at(300, 350))
+  tab.press_in("Corner 3", "enter")
+  tab.click(each("Curved", "Remove"))
+  expect first_point(tab) != at(300, 350) and tab.has_text(css("[data-kind]"), "Front to Back")
+}
+
+test "a point keeps its level when its edge is pulled out by the +" {
+  tab = open_front(at(300, 200))
+  pull(tab, "#paper", (300, 200), (350, 250))
+  tab.pointer_up()
+  expect first_point(tab) == at(340, 200) and messages(tab).is_empty()
 }

@@ -1,8 +1,9 @@
 // Changes to a pattern. Each keeps every notch on its piece, or fails and says why.
 import ./cuts { PieceId, cuts_of }
 import ./geometry { Point }
+import ./notches { kept }
 import ./pattern { Notch, Pattern, is_on_its_piece }
-import ./piece { Corner, Flaw, Piece }
+import ./piece { Flaw, Piece }
 
 // Past these, a search would keep the page waiting.
 pub const max_pieces = 24
@@ -127,39 +128,54 @@ pub fn remove_piece(take pattern: Pattern, id: PieceId) -> Pattern {
   pattern
 }
 
-// A notch on a corner goes where the corner does, and one on an edge stays on the outline.
-pub fn replace_piece(take pattern: Pattern, id: PieceId, changed: Piece) -> Pattern {
-  before = copy pattern.piece(id)
-  pattern.pieces[id] = changed
-  move_notches(edit pattern, id, at => carried(at, before, changed))
-  checked(squared_up(pattern, id))
-}
+// A pattern in which a piece's outline has changed. `strayed` has the positions of the seams with a
+// notch that couldn't be kept in its place, and went to the nearest on the stitching line.
+pub data Reshaped { pattern: Pattern, strayed: List<Size> }
 
-fn carried(notch: Point, before: Piece, after: Piece) -> Point {
-  corner = before.corners.find(Corner { at: notch })
-  if corner is some(index) and before.corners.size == after.corners.size {
-    return after.nearest_point(after.corners[index].at)
+// `lost` has the seams that have strayed already. The check may move a notch too.
+fn reshaped(pattern: Pattern, lost: [Size] = []) -> Reshaped {
+  sound = checked(pattern)
+  var strayed = List<Size>()
+  for i, seam in pattern.seams {
+    if lost.has(i) or sound.seams[i] != seam { strayed.push(i) }
   }
 
-  if after.has_on_outline(notch) { return notch }
-  if before.has_on_outline(notch) { return geometry.nearest_on(after.outline(), notch) }
-  after.nearest_point(notch)
+  Reshaped { pattern: sound, strayed }
+}
+
+pub fn replace_piece(take pattern: Pattern, id: PieceId, changed: Piece) -> Reshaped {
+  before = copy pattern.piece(id)
+  var lost = List<Size>()
+  for i, seam in pattern.seams {
+    if [seam.first, seam.second].any(
+      it => it.piece == id and kept(it.at, before, changed) is none
+    ) {
+      lost.push(i)
+    }
+  }
+
+  pattern.pieces[id] = changed
+  move_notches(edit pattern, id, at => {
+    kept(at, before, changed) else geometry.nearest_on(changed.outline(), at)
+  })
+
+  reshaped(squared_up(pattern, id), lost: lost)
 }
 
 // Stretches a piece, with its notches, to a new size.
-pub fn resize(take pattern: Pattern, id: PieceId, width: Int, length: Int) -> Pattern {
+pub fn resize(take pattern: Pattern, id: PieceId, width: Int, length: Int) -> Reshaped {
   bounds = pattern.piece(id).bounds()
   transform(edit pattern, id, at => Point {
     across: geometry.rounded(F64(at.across * width) / F64(bounds.width())),
     along: geometry.rounded(F64(at.along * length) / F64(bounds.length())),
   })
 
-  checked(pattern)
+  reshaped(pattern)
 }
 
 // Swaps a piece's left and right. Each of its seams to another piece swaps sides too, so that the
 // same edges are still sewn together.
-pub fn flip(take pattern: Pattern, id: PieceId) -> Pattern {
+pub fn flip(take pattern: Pattern, id: PieceId) -> Reshaped {
   transform(edit pattern, id, at => cuts.on_side(at, :right))
   for edit seam in pattern.seams {
     if (seam.first.piece == id) != (seam.second.piece == id) {
@@ -167,7 +183,7 @@ pub fn flip(take pattern: Pattern, id: PieceId) -> Pattern {
     }
   }
 
-  checked(squared_up(pattern, id))
+  reshaped(squared_up(pattern, id))
 }
 
 // Pushes a piece into the top left corner of its paper.

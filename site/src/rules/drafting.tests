@@ -11,11 +11,11 @@ fn notched() -> Pattern {
 fn notches(pattern: Pattern) -> List<Point> { pattern.seams.map(it => it.first.at) }
 
 fn with_corner_moved(index: Size, to: Point) -> Pattern {
-  replace_piece(notched(), 1, notched().piece(1).with_corner_at(index, to))
+  replace_piece(notched(), 1, notched().piece(1).with_corner_at(index, to)).pattern
 }
 
 test "notches follow a corner, stay on an edge, and are left alone in the middle" {
-  expect notches(with_corner_moved(1, at(140, 0))) == [at(140, 0), at(119, 104), at(50, 100)]
+  expect notches(with_corner_moved(1, at(140, 0))) == [at(140, 0), at(120, 100), at(50, 100)]
 }
 
 test "a piece that grows up and to the left is squared up, with its notches" {
@@ -26,13 +26,13 @@ test "a piece that grows up and to the left is squared up, with its notches" {
 }
 
 test "resizing stretches the notches too" {
-  expect notches(resize(notched(), 1, 200, 100)) == [at(200, 0), at(200, 50), at(100, 50)]
+  expect notches(resize(notched(), 1, 200, 100).pattern) == [at(200, 0), at(200, 50), at(100, 50)]
 }
 
 test "flipping a piece keeps the same edges sewn together" {
-  flipped = flip(notched(), 1)
+  flipped = flip(notched(), 1).pattern
   expect notches(flipped) == [at(0, 0), at(0, 100), at(50, 100)]
-  expect flipped.seams.all(it => it.joins_opposites) and flip(flipped, 1) == notched()
+  expect flipped.seams.all(it => it.joins_opposites) and flip(flipped, 1).pattern == notched()
 }
 
 test "a corner on the fold slides along it, and no other can cross it" {
@@ -61,12 +61,13 @@ test "a change that can't be cut is refused" {
 test "a notch that's left a millimetre outside its piece doesn't stop the change" {
   pattern = pattern_of([rectangle(100, 200)], seams: [seam(1, at(0, 100), 1, at(100, 100))])
   narrower = replace_piece(pattern, 1, polygon([(1, 0), (100, 0), (100, 200), (1, 200)]))
-  expect notches(narrower) == [at(0, 100)]
+  expect notches(narrower.pattern) == [at(0, 100)]
 }
 
 test "stretching a piece doesn't take a notch off it" {
   pattern = pattern_of([rectangle(20, 200)], seams: [seam(1, at(22, 100), 1, at(0, 100))])
-  expect notches(resize(pattern, 1, 1000, 200)) == [at(1000, 100)]
+  wider = resize(pattern, 1, 1000, 200)
+  expect notches(wider.pattern) == [at(1000, 100)] and wider.strayed == [0]
 }
 
 test "a notch has to be on its piece, and not just on the paper" {
@@ -104,8 +105,8 @@ fn changed(take pattern: Pattern, change: Change) -> Pattern {
     :add_corner(i) => drawn = drawn.with_corner_after(i % count)
     :remove_corner(i) => _ = drawn.corners.remove(i % count)
     :cut_as(cutting) => drawn.cutting = cutting
-    :stretch(width, length) => return resize(pattern, 1, width, length)
-    :mirror => return flip(pattern, 1)
+    :stretch(width, length) => return resize(pattern, 1, width, length).pattern
+    :mirror => return flip(pattern, 1).pattern
     :pair_at(across, along) => {
       near = at(bounds.width() * across / 200, bounds.length() * along / 200)
       notch = Notch { piece: 1, at: pairing.aim(drawn, [], near, 10.0) }
@@ -118,7 +119,7 @@ fn changed(take pattern: Pattern, change: Change) -> Pattern {
     }
   }
 
-  replace_piece(pattern, 1, drawn)
+  replace_piece(pattern, 1, drawn).pattern
 }
 
 test "any changes keep each notch on its piece, and none is refused for a notch" (
@@ -158,7 +159,7 @@ fn level(point: Point, is_down: Bool) -> Int {
   if is_down { point.along } else { point.across }
 }
 
-test "wherever a corner goes, a point on any edge keeps its level" (
+test "wherever a corner goes, a point on any edge keeps its level, or its seam is named" (
   spokes: [Spoke; 6],
   corner: u8,
   shift: (i8, i8),
@@ -178,9 +179,16 @@ test "wherever a corner goes, a point on any edge keeps its level" (
     is_down = run.along.abs() > run.across.abs()
     was = seams[i].first.at
     (from, to) = (level(now.from, is_down), level(now.to, is_down))
-    point = reshaped.seams[i].first.at.plus(after.margin())
+    point = reshaped.pattern.seams[i].first.at.plus(after.margin())
     if min(from, to) < level(was, is_down) < max(from, to) {
-      expect level(point, is_down) == level(was, is_down) and now.is_within(2, point)
+      expect now.is_within(2, point) and not reshaped.strayed.has(i)
+    }
+
+    expect after.has_on_outline(point)
+    if reshaped.strayed.has(i) {
+      expect point == geometry.nearest_on(after.outline(), was)
+    } else {
+      expect level(point, is_down) == level(was, is_down)
     }
   }
 }

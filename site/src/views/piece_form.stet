@@ -1,6 +1,6 @@
 // A piece's name, how it's cut, and its size.
 import icons { Icon }
-import ../drawing_board { apply }
+import ../drawing_board { reshape }
 import ../rules/cuts { PieceId }
 import ../rules/drafting
 import ../rules/geometry { Point }
@@ -47,14 +47,14 @@ pub view PieceForm(id: PieceId, piece: Piece) {
         length={@bounds.width()}
         low={min_side}
         high={max_side}
-        on.enter={apply(it => drafting.resize(it, id, value, @bounds.length()))}
+        on.enter={reshape(it => drafting.resize(it, id, value, @bounds.length()))}
       />
       <LengthField
         label="Length"
         length={@bounds.length()}
         low={min_side}
         high={max_side}
-        on.enter={apply(it => drafting.resize(it, id, @bounds.width(), value))}
+        on.enter={reshape(it => drafting.resize(it, id, @bounds.width(), value))}
       />
     </div>
     <label>
@@ -69,7 +69,7 @@ pub view PieceForm(id: PieceId, piece: Piece) {
       <button
         class="small"
         disabled={piece.cutting == :on_fold}
-        on.click={apply(it => drafting.flip(it, id))}
+        on.click={reshape(it => drafting.flip(it, id))}
       >
         <Icon name={icons.arrow_left_right}/>"Flip"
       </button>
