@@ -104,6 +104,13 @@ pub fn cut_span(tab: BrowserTab, cut: Str) -> (Int, Int) {
   (places[0], places[places.size - 1])
 }
 
+// Halfway between a cut's first and third corners, on the table.
+pub fn cut_middle(tab: BrowserTab, cut: Str) -> (Int, Int) {
+  corners = stitching_of(tab, cut).replace("M", "").replace(",", " ").split(' ').list()
+  places = corners[..6].map(it => it.to_int() else panic("it's a number"))
+  ((places[0] + places[4]) / 2, (places[1] + places[5]) / 2)
+}
+
 pub fn cut_length(tab: BrowserTab, cut: Str) -> Int {
   (from, to) = cut_span(tab, cut)
   to - from
