@@ -113,7 +113,9 @@ makes three, 4.5 m makes two, and 1.5 m saves nothing.
   part of the true repeat, for every copy and side, in each direction that it matches. At 1 mm or more
   it's flagged, with the most that any copy or side is off each way, and its swatch shows the worst.
   If two seams can't both match, the earlier one does. But one that can't match that way for all its
-  copies and sides gives way to the later ones.
+  copies and sides gives way to the later ones. That's so too when it's the cloth's width that stops it.
+- **A piece only goes where its partners can follow.** One that's nearly as wide as the cloth can't reach every
+  long stripe, so its partners skip the places that it couldn't match, whether they're dragged or laid out.
 - **A one-sided seam's name says which side it holds,** as in "Back to Front (left only)", whether it's
   matched or flagged. A seam is one-sided if one of its pieces is cut just as drawn, and the other is a
   pair or on the fold. It holds the left, or the right when one side is the mirror image. A seam whose
@@ -237,8 +239,9 @@ These are only tested:
 - Partners follow onto their stripes, with no flag from rounding. A seam is only off where a loop of seams,
   a second piece on the fold or the cloth's width explains it. Generated costumes have curves, hollows,
   copies and left-to-right seams, on cloth that may be too narrow. After each move they're checked against
-  slow measures of the gaps and the seams. If a piece is within a repeat of the cloth's width, they allow any
-  seam to be off across, and one that could match sometimes is (REVIEWS.md).
+  slow measures of the gaps and the seams.
+- With pieces that are nearly as wide as the cloth, a seam matches across just if the width and the earlier
+  seams let it. That's checked after each move, against a model that tries every place for four pieces.
 - Generated costumes are given sizes, and changed at random. After each change, every size's pattern, the
   order with several stocks, and the count of flags are checked against a slow model.
 - A stock reads back as it's shown, in either unit. The sheet's sums name the costumes that it makes, and

@@ -65,6 +65,6 @@ test "of two seams that the width keeps from both matching, the earlier does" {
   expect verdicts(tab) == ["Matched", "Off across"]
   tab.click(css(".verdict", text: tab.texts(css(".verdict"))[1]))
   tab.click("Match this first")
-  expect tab.texts(css("[aria-label='This seam'] h2")) == ["1. Bodice (left only) to Pocket"]
+  expect tab.texts(css("[aria-label='This seam'] h2")) == ["1. Bodice to Pocket"]
   expect verdicts(tab) == ["Matched", "Off across"]
 }

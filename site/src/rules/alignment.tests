@@ -1,6 +1,6 @@
 // Which seams match across the cloth, when pieces are nearly as wide as it is.
-import ./cloth { Cloth }
-import ./helpers { at, is_on_stripes, pattern_of, rectangle, seam, spot }
+import ./cloth { Cloth, Millimetres }
+import ./helpers { at, is_on_stripes, laid_at, pattern_of, rectangle, seam, spot }
 import ./layout { Layout }
 import ./moves
 import ./pattern { Pattern, Seam }
@@ -85,4 +85,56 @@ test "a seam matches across just if the width and the earlier seams let it, afte
     layout = after(layout, move)
     expect matched(layout) == due
   }
+}
+
+type Hundredths = Int where 1000 <= it <= 2000
+
+// Two wide pieces match if any two of their places do.
+test "wide pieces reach each other's stripes if they can, when the repeat isn't whole millimetres" (
+  repeat: Hundredths,
+  plays: (Play, Play),
+  across: Play,
+  made: [Move; 4],
+) {
+  set_time_limit(120s)
+  cloth = Cloth { width: 300, repeat_along: 10, repeat_across: Millimetres.units(repeat * 1000) }
+  panels = [Panel.wide(plays.0), :wide(plays.1), :narrow, :narrow]
+  wide = Seam { ..seam(1, at(100 + across, 0), 2, at(0, 0)), stripes: :long }
+  var pattern = costume(panels, [Pairing { first: 3, second: 2, across }])
+  pattern.seams.insert(0, wide)
+  var can_match = false
+  for apart in -plays.1..=plays.0 {
+    spots = [spot(apart, 10), spot(0, 10), spot(0, 10), spot(0, 10)]
+    can_match = can_match or is_on_stripes(laid_at(cloth, pattern, spots), wide)
+  }
+
+  var layout = search.lay_out(cloth, pattern)
+  expect matched(layout) == [can_match, true]
+  for move in made {
+    layout = after(layout, move)
+    expect matched(layout) == [can_match, true]
+  }
+}
+
+test "a seam that a saved pin keeps out of reach gives way to a later one" {
+  pairings = [
+    Pairing { first: 1, second: 2, across: 0 },
+    Pairing { first: 2, second: 3, across: 3 },
+  ]
+  cloth = Cloth { width: 300, repeat_along: 10, repeat_across: 10 }
+  spots = [spot(5, 10), spot(-140, 80), spot(0, 150)]
+  saved = laid_at(cloth, costume([:narrow, :wide(0), :narrow], pairings), spots)
+  pinned = moves.with_pins(saved, it => it.cut.piece == 1)
+  expect matched(search.tighten(pinned, 1, effort: :quick)) == [false, true]
+  expect matched(moves.put_down(pinned, 2, spot(50, 150))) == [false, true]
+  expect matched(moves.put_down(pinned, 0, spot(5, 10))) == [true, true]
+}
+
+test "an arrow takes a cut over the places that its wide partner can't follow it to" {
+  cloth = Cloth { width: 1500, repeat_along: 100, repeat_across: 500 }
+  pattern =
+    pattern_of([rectangle(1470, 50), rectangle(50, 50)], seams: [seam(1, at(400, 0), 2, at(0, 0))])
+  layout = laid_at(cloth, pattern, [spot(-730, 10), spot(-330, 110)])
+  moved = moves.nudge(layout, 1, at(1, 0), 10)
+  expect moved.placed[1].spot == spot(160, 110) and matched(moved) == [true]
 }

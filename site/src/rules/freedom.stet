@@ -7,7 +7,7 @@ import ./geometry { Bounds, Point }
 import ./layout { Layout, Placed }
 import ./matching { Join }
 import ./pattern { Seam }
-import ./stops { Stops }
+import ./stops { Room, Stops }
 
 // A cut that may go anywhere across the cloth is tried at steps of this size.
 const search_step: Exact = 20
@@ -28,8 +28,8 @@ pub type Freedom {
   across: Alignment,
 }
 
-// This ignores where the layout's cuts are now.
-pub fn Freedom.new(layout: Layout) -> Freedom {
+// This ignores where the layout's cuts are now, but for those that are to be `kept` there.
+pub fn Freedom.new(layout: Layout, kept: [Size] = []) -> Freedom {
   origin = Spot { at: Point { across: 0, along: 0 } }
   var freedom = Freedom {
     half_width: layout.cloth.half_width(),
@@ -43,6 +43,15 @@ pub fn Freedom.new(layout: Layout) -> Freedom {
   var on_fold = List<Size>()
   for position, it in layout.placed {
     if it.cut.hand == :both { on_fold.push(position) }
+    place = turned_if(it.spot.at, it.spot.is_turned).across
+    freedom.across.confine(
+      position,
+      if kept.has(position) {
+        Room { low: place, high: place }
+      } else {
+        freedom.room_across(position, false)
+      },
+    )
   }
 
   for position in on_fold { freedom.across.tie(on_fold[0], position, 0) }
@@ -113,20 +122,18 @@ fn Freedom.range_along(self, position: Size, is_turned: Bool) -> Range {
   Range { low, high: table_length, stops: @stops_along(position, is_turned) }
 }
 
-// There's always somewhere. A cut that can't reach its stripe between the selvages leaves the
-// stripe, and one that's too wide goes in the middle.
-fn Freedom.range_across(self, position: Size, is_turned: Bool) -> Range {
-  if @is_on_fold[position] { return Range { low: 0, high: 0, stops: stops.anywhere } }
+// There's always somewhere, since a cut that's too wide goes in the middle.
+fn Freedom.room_across(self, position: Size, is_turned: Bool) -> Room {
+  if @is_on_fold[position] { return Room { low: 0, high: 0 } }
   bounds = @bounds(position, is_turned)
   (low, high) = (-@half_width - bounds.low.across, @half_width - bounds.high.across)
   middle = (low + high) / 2
-  if low > high {
-    return Range { low: middle, high: middle, stops: stops.anywhere }
-  }
+  if low > high { Room { low: middle, high: middle } } else { Room { low, high } }
+}
 
-  stripes = @stops_across(position, is_turned)
-  can_reach = stripes.nearest(low, low, high) is not none
-  Range { low, high, stops: if can_reach { stripes } else { stops.anywhere } }
+fn Freedom.range_across(self, position: Size, is_turned: Bool) -> Range {
+  Room { low, high } = @room_across(position, is_turned)
+  Range { low, high, stops: @stops_across(position, is_turned) }
 }
 
 fn Range.nearest(self, position: Int) -> Int {
@@ -151,24 +158,41 @@ fn Range.nearest_closing(self, position: Int, closes_loops: fn(Int) -> Bool) -> 
   @closing(around, closes_loops).min_by(it => (it - position).abs()) else nearest
 }
 
+// The furthest places that a wide partner can follow the cut to, each way, on every repeat.
+fn Freedom.limits_across(self, position: Size, is_turned: Bool) -> List<Int> {
+  range = @range_across(position, is_turned)
+  limits =
+    @across.limits(position, is_turned).flat_map(it => it.between(range.low - 1, range.high + 1))
+  range.closing(limits, it => @across.can_be_followed(position, is_turned, it))
+}
+
 // The places across the cloth that are worth trying, in order.
 pub fn Freedom.choices_across(self, position: Size, is_turned: Bool) -> List<Int> {
   range = @range_across(position, is_turned)
-  if range.stops != stops.anywhere or range.low == range.high {
+  if range.stops != stops.anywhere {
     best = range.stops.between(range.nearest(range.low), range.high)
     closing = range.closing(best, it => @across.closes_loops(position, is_turned, it))
     return if closing.is_empty() { best } else { closing }
   }
 
   steps = Stops { through: 0, step: search_step }
-  [range.low] + steps.between(range.low + 1, range.high - 1) + [range.high]
+  spaced = [range.low] + steps.between(range.low + 1, range.high - 1) + [range.high]
+  followed = spaced.filter(it => @across.can_be_followed(position, is_turned, it))
+  (followed + @limits_across(position, is_turned)).sorted()
+}
+
+fn Freedom.snap_across(self, position: Size, is_turned: Bool, wish: Int) -> Int {
+  nearest = @range_across(position, is_turned)
+    .nearest_closing(wish, it => @across.closes_loops(position, is_turned, it))
+  if @across.can_be_followed(position, is_turned, nearest) { return nearest }
+  @limits_across(position, is_turned).min_by(it => (it - wish).abs())
+    else panic("cuts are only tied if they can all reach their stripes")
 }
 
 // The nearest spot to `wish` that the cut may take, whether or not another is in the way.
 pub fn Freedom.snap(self, position: Size, wish: Spot) -> Spot {
   is_turned = wish.is_turned and not @is_one_way
-  across = @range_across(position, is_turned)
-    .nearest_closing(wish.at.across, it => @across.closes_loops(position, is_turned, it))
+  across = @snap_across(position, is_turned, wish.at.across)
   along = @range_along(position, is_turned)
     .nearest_closing(wish.at.along, it => @closes_loops_along(position, is_turned, it))
   Spot { at: Point { across, along }, is_turned }
@@ -178,13 +202,21 @@ pub fn Freedom.closes_loops_along(self, position: Size, is_turned: Bool, along: 
   @along.closes_loops(position, is_turned, along)
 }
 
-// The freedom that's left to one cut by the others that are pinned.
-pub fn among_pins(layout: Layout, position: Size) -> Freedom {
-  var freedom = Freedom(layout)
-  for other, it in layout.placed {
-    if it.is_pinned and other != position { freedom.fix(other, it.spot) }
+// The positions of the pinned cuts, but for the one in hand.
+pub fn pins_of(layout: Layout, in_hand: Size?) -> List<Size> {
+  var pins = List<Size>()
+  for position, it in layout.placed {
+    if it.is_pinned and position != in_hand { pins.push(position) }
   }
 
+  pins
+}
+
+// The freedom that's left to one cut by the others that are pinned.
+pub fn among_pins(layout: Layout, position: Size) -> Freedom {
+  pins = pins_of(layout, position)
+  var freedom = Freedom(layout, kept: pins)
+  for other in pins { freedom.fix(other, layout.placed[other].spot) }
   freedom
 }
 

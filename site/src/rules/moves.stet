@@ -37,10 +37,14 @@ pub fn nudge(layout: Layout, position: Size, direction: Point, distance: Int) ->
   }
 
   // The next stripe may not close the cut's loops, and it would only snap back from there.
-  wishes = List.filled_by(freedom.loop_reach, i => Spot {
+  var wishes = List.filled_by(freedom.loop_reach, i => Spot {
     ..spot,
     at: spot.at.plus(Point { across: shift.across * (i + 1), along: shift.along * (i + 1) }),
   })
+
+  // So it would from up to half a repeat away, if a wide partner can't follow it any further.
+  leap = direction.across * (layout.cloth.true_across().to_int(:ceiling) / 2 + 1)
+  wishes.push(Spot { ..spot, at: spot.at.plus(Point { across: leap, along: 0 }) })
 
   onward = wishes.first_where(it => left.snap(position, it).at.minus(spot.at).dot(direction) > 1)
   put_down(layout, position, onward else wishes[0])

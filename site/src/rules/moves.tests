@@ -23,8 +23,8 @@ test "a pin holds even if its partner was too wide to reach its stripe" {
   pattern = pattern_of([rectangle(970, 200), rectangle(100, 200), rectangle(100, 200)], seams: [
     seam(1, at(0, 0), 2, at(0, 0)),
   ])
-  var layout = laid_at(plaid(), pattern, [spot(-485, 10), spot(-485, 310), spot(300, 310)])
-  layout = put_down(put_down(layout, 1, spot(35, 310)), 0, spot(-485, 10))
+  saved = laid_at(plaid(), pattern, [spot(-485, 10), spot(35, 310), spot(300, 310)])
+  layout = with_pins(saved, it => it.cut.piece != 3)
   expect matching.flag_count(layout) == 1
   for after in [put_down(layout, 2, spot(300, 400)), search.tighten(layout, 1, effort: :quick)] {
     expect after.placed[..2] == layout.placed[..2]

@@ -76,7 +76,7 @@ pub spec fn Draft.has_added(self, before: Draft, position: Size) -> Bool {
 pub fn Draft.of_pins(layout: Layout, shapes: Shapes, in_hand: Size? = none) -> Draft {
   claim result.keeps_pins_of(layout, in_hand)
 
-  var draft = Draft { freedom: Freedom(layout) }
+  var draft = Draft { freedom: Freedom(layout, kept: freedom.pins_of(layout, in_hand)) }
   for position, it in layout.placed {
     invariant draft.keeps_pins_of(layout, in_hand)
 

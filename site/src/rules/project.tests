@@ -29,10 +29,8 @@ test "a file with a flagged seam opens at the length that it was saved with" {
   // The first panel fills the width, so it can't follow the second to the selvage.
   pieces = [rectangle(980, 200), rectangle(100, 200), rectangle(860, 200)]
   pattern = pattern_of(pieces, seams: [seam(1, at(40, 0), 2, at(0, 0))])
-  var layout = search.lay_out(plaid(is_one_way: true), pattern)
-  layout = moves.put_down(layout, 1, spot(-490, 310))
-  layout = moves.put_down(layout, 0, spot(-490, 10))
-  layout = moves.put_down(layout, 2, spot(-370, 310))
+  spots = [spot(-490, 10), spot(-490, 310), spot(-370, 310)]
+  layout = moves.with_pins(laid_at(plaid(is_one_way: true), pattern, spots), _ => true)
   expect layout.length() == 520 and matching.flag_count(layout) == 1
 
   kept = Project { title: "Flagged", chorus: Chorus(layout) }

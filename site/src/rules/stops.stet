@@ -77,6 +77,27 @@ pub fn Stops.between(self, low: Int, high: Int) -> List<Int> {
   }
 }
 
+// The places that a cut can take, from `low` to `high`.
+pub data Room { low: Int, high: Int }
+
+// Stripes that have a stop in each of these rooms, if there are any. They still do after any cut
+// has taken one of its stops.
+pub fn reached_from(rooms: [Room], step: Exact) -> Stops? {
+  // Any such stripes can be moved on until one is at the end of a room, so only those are tried.
+  for room in rooms {
+    var slack = Exact(1)
+    for other in rooms {
+      past = remainder(Exact(other.high - room.high), step)
+      slack = min(slack, Exact(other.high - other.low + 1) - past)
+      if slack <= 0 { break }
+    }
+
+    if slack > 0 { return Stops { through: Exact(room.high), spread: 1 - slack, step } }
+  }
+
+  none
+}
+
 test "stops run both ways from the one that's given" {
   stops = Stops { through: 230, step: 100 }
   expect stops.between(-170, 130) == [-170, -70, 30, 130] and stops.between(31, 129).is_empty()
