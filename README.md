@@ -138,6 +138,8 @@ makes three, 4.5 m makes two, and 1.5 m saves nothing.
   there, and one inside the piece stays put. Typing Width or Length stretches the points with the piece.
 - **If a change of outline can't keep a point so,** or leaves it off its line or its piece, it goes to the
   nearest place on the stitching line, and a message names its seam. One Undo takes back both.
+- **Upright edges can lie with their allowances just touching,** and so can level ones, whether you place them
+  or the page does. Sloping and curved edges may be kept a little further apart.
 - **A pinned piece stays put** while others are moved or a shorter layout is sought, even if its seam is
   flagged. It may shift when the cloth or the pattern changes. If it's turned, and the cloth becomes
   one-way, it's turned back where it lies.
@@ -219,8 +221,8 @@ These are checked as the page runs, and it's proved that the check lets nothing 
 
 - **No length is given while a piece overlaps another, overhangs a selvage or begins before the cut
   end,** in any size, counting seam allowances (purchase.stet). squares.stet says what it means for
-  two pieces to be clear, and overlap.stet checks that for each layout. It may also refuse two pieces that
-  are only close.
+  two pieces to be clear, and overlap.stet checks that for each layout. It may also refuse two pieces whose
+  sloping or curved edges are only close.
 - **A piece on the fold has an edge on the fold, and each paired point is on its piece.** That's checked
   whenever a costume is opened or saved, and the compiler allows no other way to save (drafting.stet,
   workroom.stet). It's checked again in each size that's stretched (stretching.stet).
@@ -235,7 +237,8 @@ These are only tested:
 
 - The checks above don't refuse good work. The tests cover the page's own layouts: each gets a length, unless
   a piece is too wide or stretching has spoilt it. No change to a piece is refused on account of a paired
-  point. But pieces that only just fit side by side can be kept apart, which lengthens the order (REVIEWS.md).
+  point. Generated pieces with only upright and level edges may lie just where a slow model says that there's
+  room, to the millimetre.
 - Partners follow onto their stripes, with no flag from rounding. A seam is only off where a loop of seams,
   a second piece on the fold or the cloth's width explains it. Generated costumes have curves, hollows,
   copies and left-to-right seams, on cloth that may be too narrow. After each move they're checked against
@@ -266,7 +269,7 @@ own cloth's repeat.
 ## The code
 
 - site/src/rules has the types and plain functions. The search (search, packer, freedom, alignment
-  and silhouette) only proposes spots. layout.stet decides what's allowed, and matching.stet and
+  and clearance) only proposes spots. layout.stet decides what's allowed, and matching.stet and
   overlap.stet judge the result. chorus.stet keeps a layout for each size, and stock.stet chooses the
   costumes to cut from the stock.
 - The other files in site/src hold the state, and site/src/views draws it.

@@ -166,19 +166,28 @@ fn Freedom.limits_across(self, position: Size, is_turned: Bool) -> List<Int> {
   range.closing(limits, it => @across.can_be_followed(position, is_turned, it))
 }
 
-// The places across the cloth that are worth trying, in order.
-pub fn Freedom.choices_across(self, position: Size, is_turned: Bool) -> List<Int> {
+// The places across the cloth that are worth trying, in order. They have any of the `wanted` ones
+// that the cut may take.
+pub fn Freedom.choices_across(self, position: Size, is_turned: Bool, wanted: [Int]) -> List<Int> {
   range = @range_across(position, is_turned)
+  allowed = wanted.filter(it => range.low <= it <= range.high and range.stops.has(it))
   if range.stops != stops.anywhere {
-    best = range.stops.between(range.nearest(range.low), range.high)
+    best = range.stops.between(range.nearest(range.low), range.high) + allowed
     closing = range.closing(best, it => @across.closes_loops(position, is_turned, it))
-    return if closing.is_empty() { best } else { closing }
+    return in_order(if closing.is_empty() { best } else { closing })
   }
 
   steps = Stops { through: 0, step: search_step }
   spaced = [range.low] + steps.between(range.low + 1, range.high - 1) + [range.high]
-  followed = spaced.filter(it => @across.can_be_followed(position, is_turned, it))
-  (followed + @limits_across(position, is_turned)).sorted()
+  followed = (spaced + allowed).filter(it => @across.can_be_followed(position, is_turned, it))
+  in_order(followed + @limits_across(position, is_turned))
+}
+
+// Each place is given once.
+fn in_order(take places: List<Int>) -> List<Int> {
+  places.sort()
+  places.dedup()
+  places
 }
 
 fn Freedom.snap_across(self, position: Size, is_turned: Bool, wish: Int) -> Int {

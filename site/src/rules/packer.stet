@@ -1,13 +1,20 @@
 // Lays cuts on the cloth one at a time, each on its stripes and clear of those before it.
+import ./clearance { Clearances }
 import ./cuts { Hand, PieceId, Spot }
 import ./freedom { Freedom }
 import ./geometry { Point }
 import ./layout { Layout, Placed }
-import ./silhouette { Clearance, Silhouette, Span }
+import ./piece
+import ./silhouette { Silhouette, Span }
 import ./stops { Stops }
 
+// A search can't afford to try a cut against every upright edge. It tries the latest few cuts, and
+// the outermost few edges on each side of them.
+const recent_cuts = 8
+const outer_walls = 2
+
 // How each cut of a layout clears each other, either way up. Copies share a shape.
-pub type Shapes { shape_of: List<Size>, count: Size, clearances: List<Clearance> }
+pub type Shapes { shape_of: List<Size>, clearances: Clearances }
 
 pub fn Shapes.new(layout: Layout) -> Shapes {
   var known = Map<(PieceId, Hand), Size>()
@@ -26,8 +33,7 @@ pub fn Shapes.new(layout: Layout) -> Shapes {
     shape_of.push(known.get(shape) else panic("it was just added"))
   }
 
-  clearances = silhouettes.flat_map(fixed => silhouettes.map(moving => Clearance(fixed, moving)))
-  Shapes { shape_of, count: silhouettes.size, clearances }
+  Shapes { shape_of, clearances: Clearances(silhouettes) }
 }
 
 fn Shapes.index(self, position: Size, is_turned: Bool) -> Size {
@@ -73,7 +79,7 @@ pub spec fn Draft.has_added(self, before: Draft, position: Size) -> Bool {
 
 // Begins with the layout's pinned cuts just where they are, even one that couldn't reach its
 // stripes. The one `in_hand` gives way to the others.
-pub fn Draft.of_pins(layout: Layout, shapes: Shapes, in_hand: Size? = none) -> Draft {
+pub fn Draft.of_pins(layout: Layout, edit shapes: Shapes, in_hand: Size? = none) -> Draft {
   claim result.keeps_pins_of(layout, in_hand)
 
   var draft = Draft { freedom: Freedom(layout, kept: freedom.pins_of(layout, in_hand)) }
@@ -84,17 +90,17 @@ pub fn Draft.of_pins(layout: Layout, shapes: Shapes, in_hand: Size? = none) -> D
   }
 
   if in_hand is some(position) {
-    draft.lay_near(shapes, position, layout.placed[position].spot)
+    draft.lay_near(edit shapes, position, layout.placed[position].spot)
   }
 
   draft
 }
 
 // The same for pins that were put in another cloth or pattern. Each goes as near as it can.
-pub fn Draft.near_pins(layout: Layout, shapes: Shapes) -> Draft {
+pub fn Draft.near_pins(layout: Layout, edit shapes: Shapes) -> Draft {
   var draft = Draft { freedom: Freedom(layout) }
   for position, it in layout.placed {
-    if it.is_pinned { draft.lay_near(shapes, position, it.spot) }
+    if it.is_pinned { draft.lay_near(edit shapes, position, it.spot) }
   }
 
   draft
@@ -112,12 +118,30 @@ fn Draft.end_of(self, position: Size, spot: Spot) -> Int {
   spot.at.along + @freedom.bounds(position, spot.is_turned).high.along
 }
 
-// The stretches of one line down the cloth where this cut's spot can't be.
-fn Draft.blocked(self, shapes: Shapes, position: Size, is_turned: Bool, across: Int) -> List<Span> {
+// For each of some lines down the cloth, the stretches where this cut's spot can't be.
+fn Draft.blocked(
+  self,
+  edit shapes: Shapes,
+  position: Size,
+  is_turned: Bool,
+  lines: [Int],
+) -> List<List<Span>> {
   moving = shapes.index(position, is_turned)
-  @laid.filter_map(it => {
+  var blocked = List.filled_by(lines.size, _ => List<Span>())
+  for it in @laid {
     fixed = shapes.index(it.position, it.spot.is_turned)
-    shapes.clearances[fixed * shapes.count + moving].blocked(it.spot.at, across)
+    shapes.clearances.add_blocked(edit blocked, fixed, it.spot.at, moving, lines)
+  }
+
+  blocked
+}
+
+// The places across the cloth where a cut would lie right against an upright edge of these.
+fn Shapes.contacts(self, laid: [Laid], position: Size, is_turned: Bool, depth: Size) -> List<Int> {
+  moving = @index(position, is_turned)
+  laid.flat_map(it => {
+    fixed = @index(it.position, it.spot.is_turned)
+    @clearances.contacts(fixed, moving, depth).map(offset => it.spot.at.across + offset)
   })
 }
 
@@ -161,25 +185,26 @@ fn first_closing(blocked: [Span], stops: Stops, from: Int, closes_loops: fn(Int)
 }
 
 // Lays a cut as near to the cut end as it will go.
-pub fn Draft.lay_first(edit self, shapes: Shapes, step: Step) {
+pub fn Draft.lay_first(edit self, edit shapes: Shapes, step: Step) {
   claim @has_added(old self, step.position)
 
   (position, is_turned) = (step.position, step.is_turned and @freedom.allows_turning())
   stops = @freedom.stops_along(position, is_turned)
   start = @freedom.first_along(position, is_turned)
-  var choices = @freedom.choices_across(position, is_turned)
+  recent = @laid[max(0, @laid.size - recent_cuts)..]
+  contacts = shapes.contacts(recent, position, is_turned, outer_walls)
+  var choices = @freedom.choices_across(position, is_turned, contacts)
   if step.prefers_far_side { choices.reverse() }
 
   var best = Point { across: choices[0], along: Int.max_value() }
-  for across in choices {
-    blocked = @blocked(shapes, position, is_turned, across)
+  for i, blocked in @blocked(edit shapes, position, is_turned, choices) {
     along = first_closing(
       blocked,
       stops,
       start,
       it => @freedom.closes_loops_along(position, is_turned, it),
     )
-    if along < best.along { best = Point { across, along } }
+    if along < best.along { best = Point { across: choices[i], along } }
     if along == start { break }
   }
 
@@ -187,15 +212,17 @@ pub fn Draft.lay_first(edit self, shapes: Shapes, step: Step) {
 }
 
 // Lays a cut at the nearest clear spot to `wish`.
-fn Draft.lay_near(edit self, shapes: Shapes, position: Size, wish: Spot) {
+fn Draft.lay_near(edit self, edit shapes: Shapes, position: Size, wish: Spot) {
   claim @has_added(old self, position)
 
-  if @lay_if_clear(shapes, position, wish) { return }
+  if @lay_if_clear(edit shapes, position, wish) { return }
   Spot { at: aim, is_turned } = @freedom.snap(position, wish)
   stops = @freedom.stops_along(position, is_turned)
+  contacts = shapes.contacts(@laid, position, is_turned, piece.max_corners)
+  choices = [aim.across] + @freedom.choices_across(position, is_turned, contacts)
   var clear = List<Point>()
-  for across in [aim.across] + @freedom.choices_across(position, is_turned) {
-    blocked = @blocked(shapes, position, is_turned, across)
+  for i, blocked in @blocked(edit shapes, position, is_turned, choices) {
+    across = choices[i]
     before = last_clear(blocked, stops, aim.along)
     if before >= @freedom.first_along(position, is_turned)
         and @freedom.closes_loops_along(position, is_turned, before) {
@@ -216,12 +243,12 @@ fn Draft.lay_near(edit self, shapes: Shapes, position: Size, wish: Spot) {
 }
 
 // Lays a cut on its nearest stripes to `wish`, unless something is in the way there.
-fn Draft.lay_if_clear(edit self, shapes: Shapes, position: Size, wish: Spot) -> Bool {
+fn Draft.lay_if_clear(edit self, edit shapes: Shapes, position: Size, wish: Spot) -> Bool {
   claim if result { @has_added(old self, position) } else { @laid == old @laid }
 
   spot = @freedom.snap(position, wish)
-  blocked = @blocked(shapes, position, spot.is_turned, spot.at.across)
-  if blocked.any(span => span.holds(spot.at.along)) { return false }
+  blocked = @blocked(edit shapes, position, spot.is_turned, [spot.at.across])
+  if blocked[0].any(span => span.holds(spot.at.along)) { return false }
   @lay(position, spot)
   true
 }
@@ -253,11 +280,11 @@ pub fn settle(layout: Layout, moved: Size? = none) -> Layout {
   claim result.is_of(layout.cloth, layout.pattern)
   claim moved is none or result.keeps_pins_of(layout, moved)
 
-  shapes = Shapes(layout)
+  var shapes = Shapes(layout)
   var draft = if moved is none {
-    Draft.near_pins(layout, shapes)
+    Draft.near_pins(layout, edit shapes)
   } else {
-    Draft.of_pins(layout, shapes, in_hand: moved)
+    Draft.of_pins(layout, edit shapes, in_hand: moved)
   }
 
   var displaced = List<Step>()
@@ -265,7 +292,7 @@ pub fn settle(layout: Layout, moved: Size? = none) -> Layout {
     invariant are_loose(displaced, layout) and (moved is none or draft.keeps_pins_of(layout, moved))
 
     if it.is_pinned or position == moved { continue }
-    if not draft.lay_if_clear(shapes, position, it.spot) {
+    if not draft.lay_if_clear(edit shapes, position, it.spot) {
       displaced.push(Step { position, is_turned: it.spot.is_turned })
     }
   }
@@ -273,7 +300,7 @@ pub fn settle(layout: Layout, moved: Size? = none) -> Layout {
   for step in displaced {
     invariant moved is none or draft.keeps_pins_of(layout, moved)
 
-    draft.lay_first(shapes, step)
+    draft.lay_first(edit shapes, step)
   }
 
   draft.applied_to(layout)

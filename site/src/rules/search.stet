@@ -39,8 +39,9 @@ pub fn lay_out(
   })
 
   wished = Layout(cloth, pattern, wishes)
-  shapes = Shapes(wished)
-  arrange(wished, shapes, Draft.near_pins(wished, shapes), effort, 0)
+  var shapes = Shapes(wished)
+  start = Draft.near_pins(wished, edit shapes)
+  arrange(wished, edit shapes, start, effort, 0)
 }
 
 // Rearranges the loose cuts, if that gives a better layout than this one.
@@ -52,8 +53,9 @@ pub fn tighten(layout: Layout, seed: Int, effort: Effort = :thorough) -> Layout 
     result.length() <= layout.length()
   }
 
-  shapes = Shapes(layout)
-  found = arrange(layout, shapes, Draft.of_pins(layout, shapes), effort, seed)
+  var shapes = Shapes(layout)
+  start = Draft.of_pins(layout, edit shapes)
+  found = arrange(layout, edit shapes, start, effort, seed)
   (flags_now, flags_found) = (matching.flag_count(layout), matching.flag_count(found))
   is_better =
     flags_found < flags_now or (flags_found == flags_now and found.length() < layout.length())
@@ -61,12 +63,12 @@ pub fn tighten(layout: Layout, seed: Int, effort: Effort = :thorough) -> Layout 
 }
 
 // `start` has the pinned cuts.
-fn arrange(layout: Layout, shapes: Shapes, start: Draft, effort: Effort, seed: Int) -> Layout {
+fn arrange(layout: Layout, edit shapes: Shapes, start: Draft, effort: Effort, seed: Int) -> Layout {
   claim result.is_of(layout.cloth, layout.pattern)
   claim if start.keeps_pins_of(layout, none) { result.keeps_pins_of(layout, none) }
 
   var steps = largest_first(layout), rng = random.new(seed)
-  var current = follow(start, shapes, steps)
+  var current = follow(start, edit shapes, steps)
   var best = current
   if steps.is_empty() { return best.applied_to(layout) }
 
@@ -77,7 +79,7 @@ fn arrange(layout: Layout, shapes: Shapes, start: Draft, effort: Effort, seed: I
     invariant if start.keeps_pins_of(layout, none) { best.keeps_pins_of(layout, none) }
 
     changed = vary(steps, edit rng)
-    draft = follow(start, shapes, changed)
+    draft = follow(start, edit shapes, changed)
     if (draft.misses, draft.length) < (best.misses, best.length) { best = draft }
 
     // Early on it accepts a slightly worse order, so as not to be stuck with its first good one.
@@ -104,7 +106,7 @@ fn largest_first(layout: Layout) -> List<Step> {
   })
 }
 
-fn follow(start: Draft, shapes: Shapes, steps: [Step]) -> Draft {
+fn follow(start: Draft, edit shapes: Shapes, steps: [Step]) -> Draft {
   claim every layout: Layout {
     if start.keeps_pins_of(layout, none) and are_loose(steps, layout) {
       result.keeps_pins_of(layout, none)
@@ -112,7 +114,7 @@ fn follow(start: Draft, shapes: Shapes, steps: [Step]) -> Draft {
   }
 
   var draft = start
-  for step in steps { draft.lay_first(shapes, step) }
+  for step in steps { draft.lay_first(edit shapes, step) }
   draft
 }
 

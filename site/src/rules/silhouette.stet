@@ -14,19 +14,35 @@ pub data Span { from: Int, to: Int }
 
 pub fn Span.holds(self, along: Int) -> Bool { @from < along < @to }
 
+fn Span.overlaps(self, other: Span) -> Bool { @from < other.to and other.from < @to }
+
 fn Span.joined(self, other: Span) -> Span {
   Span { from: min(@from, other.from), to: max(@to, other.to) }
 }
 
 fn widen(span: Span?, more: Span) -> Span { span.map(it => it.joined(more)) else more }
 
-// Lane 0 begins at the cut's spot.
-pub type Silhouette { first_lane: Int, lanes: List<Span> }
+// A strip of the cloth from `low` up to `high` across, and the stretch of it that a cut fills.
+pub data Lane { low: Int, high: Int, span: Span }
 
-// Whether it fills this square millimetre, which is counted from the cut's spot.
+spec fn Lane.fills(self, across: Int, along: Int) -> Bool {
+  @low <= across < @high and @span.from <= along < @span.to
+}
+
+// The lanes are in order, from `low` to `high`. A wall is the outside of an upright edge's seam
+// allowance, and those that face each selvage are listed from the outermost in. All is measured
+// from the cut's spot.
+pub type Silhouette {
+  pub readonly low: Int,
+  pub readonly high: Int,
+  pub readonly lanes: List<Lane>,
+  pub readonly low_walls: List<Int>,
+  pub readonly high_walls: List<Int>,
+}
+
+// Whether it fills this square millimetre.
 pub spec fn Silhouette.fills(self, across: Int, along: Int) -> Bool {
-  lane = across.floor_div(lane_width) - @first_lane
-  0 <= lane < @lanes.size and @lanes[lane].from <= along < @lanes[lane].to
+  @low <= across < @high and any lane in @lanes { lane.fills(across, along) }
 }
 
 // It fills every square that's within `reach` of this one.
@@ -44,26 +60,66 @@ pub fn Silhouette.new(edges: [Edge], allowance: Int) -> Silhouette {
   }
 
   bounds = Bounds.of(edges.map(edge => edge.from) + edges.map(edge => edge.to))
-  first_lane = (bounds.low.across - allowance).floor_div(lane_width)
-  end_lane = (bounds.high.across + allowance).ceil_div(lane_width)
-  lanes = List.filled_by(end_lane - first_lane, i => lane_of(edges, first_lane + i, allowance))
-  Silhouette { first_lane, lanes }
+  (low, high) = (bounds.low.across - allowance, bounds.high.across + allowance)
+
+  // A lane also ends with an upright edge's allowance, so that another cut can lie right against
+  // it.
+  uprights = edges.filter(it => it.from.across == it.to.across and it.from != it.to)
+  ends = uprights.flat_map(it => [it.from.across - allowance, it.from.across + allowance])
+  var lanes = List<Lane>(), start = low
+  while start < high {
+    var end = min(high, start - start.floor_mod(lane_width) + lane_width)
+    for it in ends {
+      if start < it < end { end = it }
+    }
+
+    extend(edit lanes, lane_of(edges, start, end, allowance))
+    start = end
+  }
+
+  low_walls = walls_of(uprights, lanes, allowance, -1)
+  high_walls = walls_of(uprights, lanes, allowance, 1)
+  Silhouette { low, high, lanes, low_walls, high_walls }
 }
 
-spec fn Span.is_lane_of(self, edges: [Edge], lane: Int, allowance: Int) -> Bool {
+// A lane that's just like the last makes that one wider.
+fn extend(edit lanes: List<Lane>, lane: Lane) {
+  if lanes.last() is some(last) and last.high == lane.low and last.span == lane.span {
+    lanes[lanes.size - 1].high = lane.high
+  } else {
+    lanes.push(lane)
+  }
+}
+
+// The walls that face one way, which is -1 or 1.
+fn walls_of(uprights: [Edge], lanes: [Lane], allowance: Int, way: Int) -> List<Int> {
+  var walls = List<Int>()
+  for edge in uprights {
+    wall = edge.from.across + way * allowance
+    beyond = if way > 0 { wall } else { wall - 1 }
+    (from, to) = (min(edge.from.along, edge.to.along), max(edge.from.along, edge.to.along))
+    is_buried =
+      lanes.any(it => it.low <= beyond < it.high and it.span.from <= from and to <= it.span.to)
+    if not is_buried and not walls.has(wall) { walls.push(wall) }
+  }
+
+  walls.sorted_by(it => -way * it)
+}
+
+spec fn Lane.takes_in(self, edges: [Edge], allowance: Int) -> Bool {
   every square: Square {
-    is_near = lane * lane_width - allowance <= square.across < (lane + 1) * lane_width + allowance
+    is_near = @low - allowance <= square.across < @high + allowance
     if is_near and covers(edges, square.across, square.along) {
-      @from + allowance <= square.along < @to - allowance
+      @span.from + allowance <= square.along < @span.to - allowance
     }
   }
 }
 
-fn lane_of(edges: [Edge], lane: Int, allowance: Int) -> Span {
-  claim result.is_lane_of(edges, lane, allowance)
+fn lane_of(edges: [Edge], low: Int, high: Int, allowance: Int) -> Lane {
+  claim result.low == low and result.high == high and result.takes_in(edges, allowance)
 
-  span = span_within(edges, lane * lane_width - allowance, (lane + 1) * lane_width + allowance)
-  Span { from: span.from - allowance, to: span.to + allowance }
+  span = span_within(edges, low - allowance, high + allowance)
+  Lane { low, high, span: Span { from: span.from - allowance, to: span.to + allowance } }
 }
 
 // The edge stays within the span, where it's this far across.
@@ -101,7 +157,7 @@ fn span_within(edges: [Edge], low: Int, high: Int) -> Span {
   span else panic("an outline has no gap, so it passes through each of its lanes")
 }
 
-// It's none if the edge is all to one side of those lines.
+// It's none if no part of the edge is strictly between those lines.
 fn span_of(edge: Edge, low: Int, high: Int) -> Span? {
   claim if result is some(span) {
     span.takes_in(edge, low, high)
@@ -111,7 +167,7 @@ fn span_of(edge: Edge, low: Int, high: Int) -> Span? {
 
   start = max(low, min(edge.from.across, edge.to.across))
   end = min(high, max(edge.from.across, edge.to.across))
-  if start > end { return none }
+  if start >= high or end <= low { return none }
   (first, last) = (span_at(edge, start), span_at(edge, end))
   span = first.joined(last)
   proof falls_with_distance(edge, start, span.from, first.from)
@@ -166,46 +222,14 @@ pub fn Silhouette.meets(self, other: Silhouette, offset: Point) -> Bool {
       and other.fills(square.across - offset.across, square.along - offset.along))
   }
 
-  for lane, span in other.lanes {
-    start = offset.across + (other.first_lane + lane) * lane_width
-    beside = Span { from: span.from + offset.along, to: span.to + offset.along }
-    if @reaches(start, beside) or @reaches(start + lane_width - 1, beside) { return true }
+  for theirs in other.lanes {
+    (low, high) = (theirs.low + offset.across, theirs.high + offset.across)
+    if high <= @low or @high <= low { continue }
+    beside = Span { from: theirs.span.from + offset.along, to: theirs.span.to + offset.along }
+    if @lanes.any(it => it.low < high and low < it.high and it.span.overlaps(beside)) {
+      return true
+    }
   }
 
   false
-}
-
-fn Silhouette.reaches(self, across: Int, span: Span) -> Bool {
-  own = @lanes.get(across.floor_div(lane_width) - @first_lane) else return false
-  own.from < span.to and span.from < own.to
-}
-
-// For each number of lanes by which one cut may be shifted past another, the distances along the
-// cloth at which they'd collide. It's worked out once, and then looked up all through a search.
-pub type Clearance { first_shift: Int, collisions: List<Span> }
-
-pub fn Clearance.new(fixed: Silhouette, moving: Silhouette) -> Clearance {
-  (fixed_count, moving_count) = (fixed.lanes.size, moving.lanes.size)
-  collisions = List.filled_by(fixed_count + moving_count - 1, step => {
-    shift = step - (moving_count - 1)
-    var from = Int.max_value(), to = Int.min_value()
-    for lane in max(0, -shift)..min(moving_count, fixed_count - shift) {
-      from = min(from, fixed.lanes[lane + shift].from - moving.lanes[lane].to)
-      to = max(to, fixed.lanes[lane + shift].to - moving.lanes[lane].from)
-    }
-
-    Span { from, to }
-  })
-
-  Clearance { first_shift: fixed.first_lane - moving.first_lane - (moving_count - 1), collisions }
-}
-
-// Where the moving cut's spot can't be, along the cloth, if it's at `across` and the fixed cut's
-// spot is at `fixed`. It's none if they pass each other by.
-pub fn Clearance.blocked(self, fixed: Point, across: Int) -> Span? {
-  // A cut that's between two shifts has to clear both.
-  near = @collisions.get((across - fixed.across).floor_div(lane_width) - @first_shift)
-  far = @collisions.get((across - fixed.across).ceil_div(lane_width) - @first_shift)
-  span = if near is some(found) { widen(far, found) } else { try far }
-  Span { from: fixed.along + span.from, to: fixed.along + span.to }
 }
