@@ -1,8 +1,8 @@
 // Pieces lie wherever there's room for them and their allowances.
-import test_tabs { BrowserTab, css }
+import test_tabs { BrowserTab, css, wait }
 import ./bench { cut_middle, enter, figure, open_on, pull, stitching_of }
-import ./rules/helpers { costume_of, laid_at, rectangle, spot, wool }
-import ./rules/piece { Piece }
+import ./rules/helpers { costume_of, laid_at, named, polygon, rectangle, spot, wool }
+import ./rules/piece { Cutting, Piece }
 import ./rules/search
 
 with test_tabs
@@ -48,4 +48,58 @@ test "a piece can be dragged into a gap that it just fits, beside one that's pin
   tab.pointer_up()
   expect stitching_of(tab, "Panel, right") == "M15,-727 15,-11 1015,-11 1015,-727Z"
   expect order(tab) == "10.5 m"
+}
+
+// It's 140 cm each way, with a hole 40 cm square if it's on the fold, or else a hollow in its side.
+fn cape(cutting: Cutting) -> Piece {
+  (width, depth) = if cutting == :on_fold { (700, 200) } else { (1400, 400) }
+  points = [
+    (0, 0),
+    (width, 0),
+    (width, 1400),
+    (0, 1400),
+    (0, 900),
+    (depth, 900),
+    (depth, 500),
+    (0, 500),
+  ]
+  named("Cape", polygon(points, cutting: cutting))
+}
+
+fn pocket(side: Int) -> Piece { named("Pocket", rectangle(side, side)) }
+
+fn open_with_pocket_past_cape() -> BrowserTab {
+  pattern = costume_of([cape(:on_fold), pocket(150)])
+  open_on(laid_at(wool(along: 20, across: 100), pattern, [spot(0, 15), spot(-735, 1445)]))
+}
+
+test "a pocket stays where it's dropped in a cape's hole, also after a reload" {
+  set_time_limit(120s)
+  tab = open_with_pocket_past_cape()
+  enter(tab, "Price a metre", "68")
+  expect order(tab) == "16.3 m"
+  pull(tab, "#table", cut_middle(tab, "Pocket"), (715, 0))
+  tab.pointer_up()
+  for _ in 0..2 {
+    expect cut_middle(tab, "Pocket") == (715, 0) and stitching_of(tab, "Cape").starts_with("M15,0")
+    expect order(tab) == "14.5 m" and tab.has_text(css("#to-buy"), "986.00")
+    tab.reload()
+  }
+}
+
+test "a shorter layout puts the pocket in the hole" {
+  tab = open_with_pocket_past_cape()
+  tab.click("Find a shorter layout")
+  wait(1s)
+  expect order(tab) == "14.5 m"
+}
+
+test "a pocket is laid in a hole or a hollow, if there's room for it and both allowances" {
+  set_time_limit(120s)
+  (cutting, side, length) = each(
+    (Cutting.on_fold, 340, "14.5 m"),
+    (Cutting.on_fold, 350, "18.3 m"),
+    (Cutting.single, 150, "14.5 m"),
+  )
+  expect order(open_priced([cape(cutting), pocket(side)])) == length
 }
