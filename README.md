@@ -140,6 +140,8 @@ makes three, 4.5 m makes two, and 1.5 m saves nothing.
   nearest place on the stitching line, and a message names its seam. One Undo takes back both.
 - **Upright edges can lie with their allowances just touching,** and so can level ones, whether you place them
   or the page does. Sloping and curved edges may be kept a little further apart.
+- **A piece can lie in any hole or hollow that has room for it and both allowances,** and the search tries such
+  places too. Two edges that each have a row of teeth, more than about four, aren't meshed into each other.
 - **A pinned piece stays put** while others are moved or a shorter layout is sought, even if its seam is
   flagged. It may shift when the cloth or the pattern changes. If it's turned, and the cloth becomes
   one-way, it's turned back where it lies.
@@ -237,8 +239,8 @@ These are only tested:
 
 - The checks above don't refuse good work. The tests cover the page's own layouts: each gets a length, unless
   a piece is too wide or stretching has spoilt it. No change to a piece is refused on account of a paired
-  point. Generated pieces with only upright and level edges may lie just where a slow model says that there's
-  room, to the millimetre.
+  point. Generated pieces with only upright and level edges, holes and hollows may lie just where a slow model
+  says that there's room, to the millimetre.
 - Partners follow onto their stripes, with no flag from rounding. A seam is only off where a loop of seams,
   a second piece on the fold or the cloth's width explains it. Generated costumes have curves, hollows,
   copies and left-to-right seams, on cloth that may be too narrow. After each move they're checked against

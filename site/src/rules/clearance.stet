@@ -1,9 +1,13 @@
 // Where one cut's spot can't be, given another's.
 import ./geometry { Point }
-import ./silhouette { Silhouette, Span }
+import ./silhouette { Lane, Silhouette, Span }
 
 // Offsets across the cloth are worked out this many at a time.
 const band_width = 10
+
+// Two rows of teeth can mesh in too many ways to try. Past this many, the shorter row is taken to
+// be solid, which still lets it lie in any hollow of the longer.
+const most_meshings = 16
 
 // Two cuts collide if one's spot is from `first` to `last` across from the other's, and within the
 // span along.
@@ -79,7 +83,7 @@ fn band_of(fixed: Silhouette, moving: Silhouette, start: Int) -> List<Block> {
       first = max(start, other.low - lane.high + 1)
       if first >= end { break }
       last = min(end, other.high - lane.low) - 1
-      add(edit blocks, first, last, other.span.from - lane.span.to, other.span.to - lane.span.from)
+      add_lanes(edit blocks, first, last, other.spans, lane.spans)
     }
   }
 
@@ -91,6 +95,22 @@ fn band_of(fixed: Silhouette, moving: Silhouette, start: Int) -> List<Block> {
 
   few
 }
+
+fn add_lanes(edit blocks: List<Block>, first: Int, last: Int, fixed: [Span], moving: [Span]) {
+  if fixed.size > 1 and moving.size > 1 and fixed.size * moving.size > most_meshings {
+    (one, other) = (whole(fixed), whole(moving))
+    if one.length() < other.length() { return add_lanes(edit blocks, first, last, [one], moving) }
+    return add_lanes(edit blocks, first, last, fixed, [other])
+  }
+
+  for own in moving {
+    for it in fixed {
+      add(edit blocks, first, last, it.from - own.to, it.to - own.from)
+    }
+  }
+}
+
+fn whole(spans: [Span]) -> Span { Span { from: spans[0].from, to: spans[spans.size - 1].to } }
 
 // Most blocks overlap, so a band needs only a few.
 fn add(edit blocks: List<Block>, first: Int, last: Int, from: Int, to: Int) {

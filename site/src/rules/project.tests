@@ -3,7 +3,6 @@ import ./helpers { at, chorus_of, entry, laid_at, pattern_of, plaid, rectangle, 
 import ./matching
 import ./moves
 import ./samples
-import ./search
 
 fn saved_pair() -> Text {
   pieces = [rectangle(100, 200, cutting: :pair), rectangle(100, 200, cutting: :on_fold)]

@@ -1,10 +1,11 @@
 // A quick test of whether two cuts would overlap. Each is sliced into narrow lanes that run with
-// the grain, and is taken to fill each lane from its first point there to its last. That can only
-// overstate a cut, so two that it keeps apart really are.
+// the grain, and is taken to fill each lane from its first point there to its last, but for any
+// hollow that goes right across the lane. That can only overstate a cut, so two that it keeps apart
+// really are.
 import ./geometry { Bounds, Edge, Point }
 import ./squares {
   Square, covers, crosses_strip, excess, falls_with_distance, is_straight, passes_after,
-  passes_before,
+  passes_before, is_outside, passes_through, winding,
 }
 
 const lane_width = 10
@@ -14,19 +15,17 @@ pub data Span { from: Int, to: Int }
 
 pub fn Span.holds(self, along: Int) -> Bool { @from < along < @to }
 
-fn Span.overlaps(self, other: Span) -> Bool { @from < other.to and other.from < @to }
+pub fn Span.length(self) -> Int { @to - @from }
 
 fn Span.joined(self, other: Span) -> Span {
   Span { from: min(@from, other.from), to: max(@to, other.to) }
 }
 
-fn widen(span: Span?, more: Span) -> Span { span.map(it => it.joined(more)) else more }
-
-// A strip of the cloth from `low` up to `high` across, and the stretch of it that a cut fills.
-pub data Lane { low: Int, high: Int, span: Span }
+// A strip of the cloth from `low` up to `high` across, and the stretches of it that a cut fills.
+pub data Lane { low: Int, high: Int, spans: List<Span> }
 
 spec fn Lane.fills(self, across: Int, along: Int) -> Bool {
-  @low <= across < @high and @span.from <= along < @span.to
+  @low <= across < @high and any span in @spans { span.from <= along < span.to }
 }
 
 // The lanes are in order, from `low` to `high`. A wall is the outside of an upright edge's seam
@@ -84,7 +83,7 @@ pub fn Silhouette.new(edges: [Edge], allowance: Int) -> Silhouette {
 
 // A lane that's just like the last makes that one wider.
 fn extend(edit lanes: List<Lane>, lane: Lane) {
-  if lanes.last() is some(last) and last.high == lane.low and last.span == lane.span {
+  if lanes.last() is some(last) and last.high == lane.low and last.spans == lane.spans {
     lanes[lanes.size - 1].high = lane.high
   } else {
     lanes.push(lane)
@@ -98,8 +97,9 @@ fn walls_of(uprights: [Edge], lanes: [Lane], allowance: Int, way: Int) -> List<I
     wall = edge.from.across + way * allowance
     beyond = if way > 0 { wall } else { wall - 1 }
     (from, to) = (min(edge.from.along, edge.to.along), max(edge.from.along, edge.to.along))
-    is_buried =
-      lanes.any(it => it.low <= beyond < it.high and it.span.from <= from and to <= it.span.to)
+    is_buried = lanes.any(
+      it => it.low <= beyond < it.high and it.spans.any(span => span.from <= from and to <= span.to)
+    )
     if not is_buried and not walls.has(wall) { walls.push(wall) }
   }
 
@@ -110,7 +110,7 @@ spec fn Lane.takes_in(self, edges: [Edge], allowance: Int) -> Bool {
   every square: Square {
     is_near = @low - allowance <= square.across < @high + allowance
     if is_near and covers(edges, square.across, square.along) {
-      @span.from + allowance <= square.along < @span.to - allowance
+      any span in @spans { span.from + allowance <= square.along < span.to - allowance }
     }
   }
 }
@@ -118,8 +118,59 @@ spec fn Lane.takes_in(self, edges: [Edge], allowance: Int) -> Bool {
 fn lane_of(edges: [Edge], low: Int, high: Int, allowance: Int) -> Lane {
   claim result.low == low and result.high == high and result.takes_in(edges, allowance)
 
-  span = span_within(edges, low - allowance, high + allowance)
-  Lane { low, high, span: Span { from: span.from - allowance, to: span.to + allowance } }
+  spans = spans_within(edges, low - allowance, high + allowance, 2 * allowance)
+  Lane {
+    low,
+    high,
+    spans: spans.map(it => Span { from: it.from - allowance, to: it.to + allowance }),
+  }
+}
+
+// What a shape covers between two lines that run with the grain. A hollow is only left out if it's
+// longer than `least`.
+fn spans_within(edges: [Edge], low: Int, high: Int, least: Int) -> List<Span> {
+  claim every square: Square {
+    if low <= square.across < high and covers(edges, square.across, square.along) {
+      any span in result { span.from <= square.along < span.to }
+    }
+  }
+
+  passes = passes_within(edges, low, high).sorted_by(it => it.span.from)
+  var spans = List<Span>(), current = passes.first()?.span else return []
+
+  // There's one for each millimetre across, which counts the edges so far.
+  var windings = List.filled(high - low, 0)
+  for it in passes {
+    if it.span.from - current.to > least and windings.all(count => count == 0) {
+      spans.push(current)
+      current = it.span
+    }
+
+    current.to = max(current.to, it.span.to)
+    wind(edit windings, low, it.edge)
+  }
+
+  spans.push(current)
+  spans
+}
+
+fn wind(edit windings: List<Int>, low: Int, edge: Edge) {
+  (from, to) = (edge.from.across - low, edge.to.across - low)
+  for i in max(0, min(from, to))..min(windings.size, max(from, to)) {
+    windings[i] += if from < to { 1 } else { -1 }
+  }
+}
+
+// An edge that comes between those lines, and how far it reaches along the cloth there.
+data Pass { edge: Edge, span: Span }
+
+fn passes_within(edges: [Edge], low: Int, high: Int) -> List<Pass> {
+  var passes = List<Pass>()
+  for edge in edges {
+    if span_of(edge, low, high) is some(span) { passes.push(Pass { edge, span }) }
+  }
+
+  passes
 }
 
 // The edge stays within the span, where it's this far across.
@@ -135,26 +186,6 @@ spec fn Span.takes_in(self, edge: Edge, low: Int, high: Int) -> Bool {
         and (square.along < @to or not passes_after(edge, square.across, square.along))
     }
   }
-}
-
-// How far the edges reach along the cloth, between two lines that run with the grain.
-fn span_within(edges: [Edge], low: Int, high: Int) -> Span {
-  claim every edge in edges { result.takes_in(edge, low, high) }
-
-  var span: Span? = none
-  for i, edge in edges {
-    invariant every done in edges[..i] {
-      if span is some(it) {
-        it.takes_in(done, low, high)
-      } else {
-        every across in low..high { not crosses_strip(done, across) }
-      }
-    }
-
-    if span_of(edge, low, high) is some(more) { span = widen(span, more) }
-  }
-
-  span else panic("an outline has no gap, so it passes through each of its lanes")
 }
 
 // It's none if no part of the edge is strictly between those lines.
@@ -225,11 +256,14 @@ pub fn Silhouette.meets(self, other: Silhouette, offset: Point) -> Bool {
   for theirs in other.lanes {
     (low, high) = (theirs.low + offset.across, theirs.high + offset.across)
     if high <= @low or @high <= low { continue }
-    beside = Span { from: theirs.span.from + offset.along, to: theirs.span.to + offset.along }
-    if @lanes.any(it => it.low < high and low < it.high and it.span.overlaps(beside)) {
+    if @lanes.any(it => it.low < high and low < it.high and it.meets(theirs, offset.along)) {
       return true
     }
   }
 
   false
+}
+
+fn Lane.meets(self, other: Lane, shift: Int) -> Bool {
+  @spans.any(own => other.spans.any(it => own.from < it.to + shift and it.from + shift < own.to))
 }

@@ -28,11 +28,28 @@ pub spec fn passes_after(edge: Edge, across: Int, along: Int) -> Bool {
     and max(excess(edge, across, along), excess(edge, across + 1, along)) > 0
 }
 
-// A shape covers each square of a strip from its first edge there to its last. That takes in every
-// square that has any of the shape in it.
+pub spec fn passes_through(edge: Edge, across: Int, along: Int) -> Bool {
+  passes_before(edge, across, along + 1) and passes_after(edge, across, along)
+}
+
+// An edge that crosses a strip before it gets to a square counts 1 one way, and -1 the other.
+pub spec fn winding(edge: Edge, across: Int, along: Int) -> Int {
+  if not crosses_strip(edge, across) or passes_after(edge, across, along) { return 0 }
+  if edge.from.across < edge.to.across { 1 } else { -1 }
+}
+
+// No edge passes through the square, and the outline doesn't wind round it.
+pub spec fn is_outside(edges: [Edge], across: Int, along: Int) -> Bool {
+  (every edge in edges { not passes_through(edge, across, along) })
+    and edges.sum(edge => winding(edge, across, along)) == 0
+}
+
+// A shape covers each square of a strip from its first edge there to its last, but for those in a
+// hole or a hollow. That takes in every square that has any of the shape in it.
 pub spec fn covers(edges: [Edge], across: Int, along: Int) -> Bool {
   (any edge in edges { passes_before(edge, across, along + 1) })
     and (any edge in edges { passes_after(edge, across, along) })
+    and not is_outside(edges, across, along)
 }
 
 // A check on `covers` itself: this triangle covers just the squares that have some of it in them.

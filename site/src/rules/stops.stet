@@ -92,7 +92,9 @@ pub fn reached_from(rooms: [Room], step: Exact) -> Stops? {
       if slack <= 0 { break }
     }
 
-    if slack > 0 { return Stops { through: Exact(room.high), spread: 1 - slack, step } }
+    if slack > 0 {
+      return Stops { through: Exact(room.high), spread: 1 - slack, step }
+    }
   }
 
   none
