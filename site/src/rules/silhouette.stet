@@ -4,8 +4,8 @@
 // really are.
 import ./geometry { Bounds, Edge, Point }
 import ./squares {
-  Square, covers, crosses_strip, excess, falls_with_distance, is_straight, passes_after,
-  passes_before, is_outside, passes_through, winding,
+  Square, covers, crosses_strip, crossing, excess, falls_with_distance, is_outside, is_straight,
+  passes_after, passes_before, winding,
 }
 
 const lane_width = 10
@@ -41,7 +41,11 @@ pub type Silhouette {
 
 // Whether it fills this square millimetre.
 pub spec fn Silhouette.fills(self, across: Int, along: Int) -> Bool {
-  @low <= across < @high and any lane in @lanes { lane.fills(across, along) }
+  @low <= across < @high and is_filled(@lanes, across, along)
+}
+
+spec fn is_filled(lanes: [Lane], across: Int, along: Int) -> Bool {
+  any lane in lanes { lane.fills(across, along) }
 }
 
 // It fills every square that's within `reach` of this one.
@@ -67,6 +71,16 @@ pub fn Silhouette.new(edges: [Edge], allowance: Int) -> Silhouette {
   ends = uprights.flat_map(it => [it.from.across - allowance, it.from.across + allowance])
   var lanes = List<Lane>(), start = low
   while start < high {
+    invariant every square: Square {
+      if covers(edges, square.across, square.along) {
+        every near in square.across - allowance..=square.across + allowance {
+          every level in square.along - allowance..=square.along + allowance {
+            near < low or near >= start or is_filled(lanes, near, level)
+          }
+        }
+      }
+    }
+
     var end = min(high, start - start.floor_mod(lane_width) + lane_width)
     for it in ends {
       if start < it < end { end = it }
@@ -78,11 +92,27 @@ pub fn Silhouette.new(edges: [Edge], allowance: Int) -> Silhouette {
 
   low_walls = walls_of(uprights, lanes, allowance, -1)
   high_walls = walls_of(uprights, lanes, allowance, 1)
-  Silhouette { low, high, lanes, low_walls, high_walls }
+  made = Silhouette { low, high, lanes, low_walls, high_walls }
+  prove every square: Square {
+    if covers(edges, square.across, square.along) {
+      bounds.low.across <= square.across < bounds.high.across
+    }
+  }
+
+  made
 }
 
 // A lane that's just like the last makes that one wider.
 fn extend(edit lanes: List<Lane>, lane: Lane) {
+  require lane.low < lane.high and every it in lanes { it.low < it.high }
+  claim every it in lanes { it.low < it.high }
+  claim every square: Square {
+    if is_filled(old lanes, square.across, square.along)
+        or lane.fills(square.across, square.along) {
+      is_filled(lanes, square.across, square.along)
+    }
+  }
+
   if lanes.last() is some(last) and last.high == lane.low and last.spans == lane.spans {
     lanes[lanes.size - 1].high = lane.high
   } else {
@@ -135,15 +165,38 @@ fn spans_within(edges: [Edge], low: Int, high: Int, least: Int) -> List<Span> {
     }
   }
 
-  passes = passes_within(edges, low, high).sorted_by(it => it.span.from)
+  passes = passes_within(edges, low, high)
   var spans = List<Span>(), current = passes.first()?.span else return []
 
   // There's one for each millimetre across, which counts the edges so far.
   var windings = List.filled(high - low, 0)
-  for it in passes {
+  for i, it in passes {
+    invariant windings.size == high - low
+    invariant every across in low..high {
+      windings[across - low] == passes[..i].sum(done => crossing(done.edge, across))
+    }
+
+    invariant every done in passes[..i] { done.span.to <= current.to }
+    invariant every square: Square {
+      is_passed = low <= square.across < high and square.along < current.from
+      if is_passed and covers(edges, square.across, square.along) {
+        any span in spans { span.from <= square.along < span.to }
+      }
+    }
+
     if it.span.from - current.to > least and windings.all(count => count == 0) {
+      prove every square: Square {
+        if low <= square.across < high and current.to <= square.along < it.span.from {
+          is_outside(edges, square.across, square.along)
+        }
+      } by {
+        if low <= square.across < high and current.to <= square.along < it.span.from {
+          gap_is_outside(passes, edges, low, high, i, square)
+        }
+      }
+
       spans.push(current)
-      current = it.span
+      current.from = it.span.from
     }
 
     current.to = max(current.to, it.span.to)
@@ -155,6 +208,9 @@ fn spans_within(edges: [Edge], low: Int, high: Int, least: Int) -> List<Span> {
 }
 
 fn wind(edit windings: List<Int>, low: Int, edge: Edge) {
+  claim windings.size == old windings.size
+  claim every i, count in windings { count == old windings[i] + crossing(edge, low + i) }
+
   (from, to) = (edge.from.across - low, edge.to.across - low)
   for i in max(0, min(from, to))..min(windings.size, max(from, to)) {
     windings[i] += if from < to { 1 } else { -1 }
@@ -164,13 +220,75 @@ fn wind(edit windings: List<Int>, low: Int, edge: Edge) {
 // An edge that comes between those lines, and how far it reaches along the cloth there.
 data Pass { edge: Edge, span: Span }
 
+// They have every edge that crosses a strip from `low` to `high`, and no more often than the shape.
+spec fn are_passes_of(passes: [Pass], edges: [Edge], low: Int, high: Int) -> Bool {
+  (every it in passes { it.span.takes_in(it.edge, low, high) })
+    and (every edge in edges {
+      (any it in passes { it.edge == edge })
+        or every across in low..high { not crosses_strip(edge, across) }
+    })
+    and every square: Square {
+      if low <= square.across < high {
+        passes.sum(it => winding(it.edge, square.across, square.along))
+          == edges.sum(edge => winding(edge, square.across, square.along))
+      }
+    }
+}
+
+// They're in order from the cut end.
 fn passes_within(edges: [Edge], low: Int, high: Int) -> List<Pass> {
+  claim are_passes_of(result, edges, low, high)
+  claim every later in 0..result.size {
+    every earlier in 0..later { result[earlier].span.from <= result[later].span.from }
+  }
+
   var passes = List<Pass>()
-  for edge in edges {
+  for i, edge in edges {
+    invariant are_passes_of(passes, edges[..i], low, high)
+
     if span_of(edge, low, high) is some(span) { passes.push(Pass { edge, span }) }
   }
 
-  passes
+  passes.sorted_by(it => it.span.from)
+}
+
+// The first `count` passes are before the square and cancel out, and the rest are after it.
+proof fn gap_is_outside(
+  passes: [Pass],
+  edges: [Edge],
+  low: Int,
+  high: Int,
+  count: Size,
+  square: Square,
+) {
+  require are_passes_of(passes, edges, low, high) and low <= square.across < high
+  require count <= passes.size and passes[..count].sum(it => crossing(it.edge, square.across)) == 0
+  require every i, it in passes {
+    if i < count { it.span.to <= square.along } else { square.along < it.span.from }
+  }
+
+  claim is_outside(edges, square.across, square.along)
+
+  prove every i, it in passes {
+    winding(it.edge, square.across, square.along)
+      == if i < count { crossing(it.edge, square.across) } else { 0 }
+  }
+
+  only_earlier_passes_wind(passes, count, square)
+}
+
+proof fn only_earlier_passes_wind(passes: [Pass], count: Size, square: Square) {
+  require count <= passes.size and every i, it in passes {
+    winding(it.edge, square.across, square.along)
+      == if i < count { crossing(it.edge, square.across) } else { 0 }
+  }
+
+  claim passes.sum(it => winding(it.edge, square.across, square.along))
+    == passes[..count].sum(it => crossing(it.edge, square.across))
+
+  if not passes.is_empty() {
+    only_earlier_passes_wind(passes[1..], max(count - 1, 0), square)
+  }
 }
 
 // The edge stays within the span, where it's this far across.

@@ -32,10 +32,15 @@ pub spec fn passes_through(edge: Edge, across: Int, along: Int) -> Bool {
   passes_before(edge, across, along + 1) and passes_after(edge, across, along)
 }
 
-// An edge that crosses a strip before it gets to a square counts 1 one way, and -1 the other.
-pub spec fn winding(edge: Edge, across: Int, along: Int) -> Int {
-  if not crosses_strip(edge, across) or passes_after(edge, across, along) { return 0 }
+// An edge that crosses a strip counts 1 if it goes one way, and -1 if it goes the other.
+pub spec fn crossing(edge: Edge, across: Int) -> Int {
+  if not crosses_strip(edge, across) { return 0 }
   if edge.from.across < edge.to.across { 1 } else { -1 }
+}
+
+// Only the edges that cross before a square count toward winding round it.
+pub spec fn winding(edge: Edge, across: Int, along: Int) -> Int {
+  if passes_after(edge, across, along) { 0 } else { crossing(edge, across) }
 }
 
 // No edge passes through the square, and the outline doesn't wind round it.
