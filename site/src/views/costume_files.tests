@@ -1,4 +1,4 @@
-import test_tabs { css, open_blank_tab, open_tab, role }
+import test_tabs { BrowserTab, css, open_blank_tab, open_tab, role, wait }
 import ../bench { enter, figure, open_on, stitching_of, waistcoat }
 import ../rules/helpers { laid_at, spot }
 import ../rules/samples
@@ -124,4 +124,22 @@ test "a mark on a sample's piece is asked about before it's lost" {
   tab.click("New")
   tab.click("Blank, on this cloth")
   expect tab.count(role(:dialog)) == 1
+}
+
+fn open_file(text: Str) -> BrowserTab {
+  tab = open_tab("/")
+  tab.add_file("costume.json", "application/json", text.bytes)
+  tab.type("Open", "costume.json")
+  tab
+}
+
+const old_gown: Str = embed "../gown_saved_in_whole_millimetres.json"
+
+test "an old gown that has a piece pushed to the far end as it opens gets a shorter layout" {
+  set_time_limit(120s)
+  tab = open_file(old_gown)
+  wait(3s)
+  expect figure(tab, "to-buy")[0] == "68.2 m" and figure(tab, "seam-count")[0] == "7 of 7"
+  tab.click("Undo")
+  expect figure(tab, "to-buy")[0] == "65.5 m" and tab.is_disabled("Undo")
 }
