@@ -1,6 +1,8 @@
+import json
 import test_tabs { BrowserTab, css, open_blank_tab, open_tab, role, wait }
-import ../bench { enter, figure, open_on, stitching_of, waistcoat }
-import ../rules/helpers { laid_at, spot }
+import ../bench { enter, figure, open_on, show, stitching_of, cut_span, waistcoat }
+import ../rules/helpers { chorus_of, entry, laid_at, pattern_of, plaid, rectangle, spot }
+import ../rules/project { Project }
 import ../rules/samples
 
 with test_tabs
@@ -142,4 +144,37 @@ test "an old gown that has a piece pushed to the far end as it opens gets a shor
   expect figure(tab, "to-buy")[0] == "68.2 m" and figure(tab, "seam-count")[0] == "7 of 7"
   tab.click("Undo")
   expect figure(tab, "to-buy")[0] == "65.5 m" and tab.is_disabled("Undo")
+}
+
+// What may be amiss with the first of two panels, in one size of a file.
+table Fault      | across: Int | along: Int {
+  nothing        | -490        | 10
+  overlapping    | -490        | 2900
+  before_the_end | -490        | -50
+  past_a_selvage | -400        | 10
+}
+
+// The second panel is loose, and 3 m down the cloth, where no search would leave it.
+test "just the sizes that a file had to have pieces moved in are searched, whatever the reason" {
+  set_time_limit(120s)
+  (first, second) = each(
+    (Fault.nothing, Fault.nothing),
+    (Fault.overlapping, Fault.nothing),
+    (Fault.nothing, Fault.before_the_end),
+    (Fault.past_a_selvage, Fault.overlapping),
+  )
+  pattern = pattern_of(["Top", "Hem"].map(name => helpers.named(name, rectangle(980, 200))))
+  layouts = [first, second].map(it => laid_at(plaid(), pattern, [
+    spot(it.across, it.along),
+    spot(-490, 3000),
+  ]))
+  var chorus = chorus_of(layouts[0], [entry("First", 1), entry("Second", 1)])
+  chorus.place(2, layouts[1].placed)
+  tab = open_file(json.encode(Project { title: "Panels", chorus }.saved()))
+  wait(3s)
+  for (size, fault) in [("First", first), ("Second", second)] {
+    show(tab, size)
+    end = max(cut_span(tab, "Top").1, cut_span(tab, "Hem").1)
+    expect end == if fault == :nothing { 3200 } else { 430 }
+  }
 }
