@@ -168,6 +168,8 @@ makes three, 4.5 m makes two, and 1.5 m saves nothing.
   stay put, and a seam that's off is flagged until a piece is moved or **Find a shorter layout** is pressed.
 - **A costume that's been edited by hand** has its pieces moved clear of each other and onto the cloth as
   it opens, from a file or from the browser.
+- **If opening a file has to move pieces, the page then looks for a shorter layout,** as after an edit, in
+  just the sizes where they moved.
 - **A costume can have** 24 pieces, 80 shapes to cut and 60 seams. A piece can be taken 500 m down the
   cloth.
 

@@ -151,3 +151,9 @@ pub fn read_file(text: Str) -> Project? {
 
   if text.contains(`"stet_version"`) { read_saved(text) } else { decode(text, _ => true) }
 }
+
+// The sizes whose cuts aren't where the file had them, once it has been read as `opened`.
+pub fn moved_sizes(text: Str, opened: Project) -> List<SizeId> {
+  saved = json.try_decode<Saved>(text) else panic("the file has been read")
+  saved.sizes.filter((id, it) => it.placed != opened.chorus.size(id).layout.placed).keys()
+}
