@@ -50,7 +50,7 @@ fn warn_of(strayed: [Size]) {
   toasts.show(
     "A paired point couldn't keep its place, so it has gone to the nearest on the stitching line. Check {names.join("; ")}.",
     kind: :warning,
-    duration: 15s,
+    duration: 10s,
   )
 }
 

@@ -103,3 +103,10 @@ test "a pocket is laid in a hole or a hollow, if there's room for it and both al
   )
   expect order(open_priced([cape(cutting), pocket(side)])) == length
 }
+
+test "a cape's tag is on the cape, and not on the pocket in its hole" {
+  pattern = costume_of([cape(:on_fold), pocket(150)])
+  tab = open_on(laid_at(wool(), pattern, [spot(0, 15), spot(-75, 640)]))
+  places = ["Cape →", "Pocket →"].map(it => tab.attribute(css(".tag", text: it), "style") else "")
+  expect places[0].contains("translate: 265px") and places[1].contains("translate: 715px")
+}

@@ -1,5 +1,7 @@
 // One cut as it lies on the table.
+import ../rules/geometry { Point }
 import ../rules/layout { Layout, Placed }
+import ../rules/silhouette { Silhouette }
 import ./drawing { table_x, table_y }
 import ./words
 
@@ -21,6 +23,7 @@ pub view CutShape(layout: Layout, placed: Placed, ...g) {
 // height of its letters.
 pub view CutTag(layout: Layout, placed: Placed, size: F64) {
   bounds = layout.bounds(placed)
+  at = tag_place(layout, placed)
   name = words.tag_name(layout.pattern, placed.cut)
   label = if placed.spot.is_turned { "← {name}" } else { "{name} →" }
 
@@ -30,7 +33,7 @@ pub view CutTag(layout: Layout, placed: Placed, size: F64) {
 
   <g
     class="tag"
-    style.translate="{table_x(bounds.middle())}px {table_y(bounds.middle())}px"
+    style.translate="{table_x(at)}px {table_y(at)}px"
     style.scale="{scale}"
   >
     <rect x={-5.0 * letters} y="-8" width={10.0 * letters} height="16" rx="2"/>
@@ -42,4 +45,15 @@ pub view CutTag(layout: Layout, placed: Placed, size: F64) {
       </g>
     }
   </g>
+}
+
+// A tag goes in the middle of its cut, unless that's in a hollow, where another cut may lie. Then it
+// slides along the grain, to the longest stretch of its own.
+fn tag_place(layout: Layout, placed: Placed) -> Point {
+  middle = layout.bounds(placed).middle()
+  if layout.outlines(placed).any(it => geometry.encloses(it, middle)) { return middle }
+  lanes = Silhouette(layout.edges(placed), 0).lanes
+  lane = lanes.first_where(it => middle.across < it.high) else return middle
+  longest = lane.spans.max_by(it => it.length()) else return middle
+  Point { ..middle, along: (longest.from + longest.to) / 2 }
 }
