@@ -116,8 +116,8 @@ fn Alignment.stripes_set_by(self, cut: Size, place: Int) -> Stops? {
 
 // Whether the cut's partners could all follow it here. Once it's held, any of its stops will do.
 pub fn Alignment.can_be_followed(self, cut: Size, is_turned: Bool, at: Int) -> Bool {
-  @rooms.is_empty()
-    or @is_held(cut)
+  @is_held(cut)
+    or not @rooms.any(((other, _)) => @ties.knot(other).group == @ties.knot(cut).group)
     or @stripes_set_by(cut, if is_turned { -at } else { at }) is not none
 }
 

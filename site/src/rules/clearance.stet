@@ -1,6 +1,6 @@
 // Where one cut's spot can't be, given another's.
 import ./geometry { Point }
-import ./silhouette { Lane, Silhouette, Span }
+import ./silhouette { Silhouette, Span }
 
 // Offsets across the cloth are worked out this many at a time.
 const band_width = 10
@@ -21,8 +21,8 @@ pub fn Clearances.new(take shapes: List<Silhouette>) -> Clearances {
   Clearances { bands: List.filled_by(shapes.size * shapes.size, _ => List()), shapes }
 }
 
-// For each of some places across the cloth, adds the stretches of its length where
-// the moving shape's spot can't be, if the fixed shape's spot is `at`.
+// For each of some places across the cloth, adds the stretches of its length where the moving
+// shape's spot can't be, if the fixed shape's spot is `at`.
 pub fn Clearances.add_blocked(
   edit self,
   edit blocked: List<List<Span>>,
@@ -87,7 +87,7 @@ fn band_of(fixed: Silhouette, moving: Silhouette, start: Int) -> List<Block> {
     }
   }
 
-  // The narrower ones have mostly been covered by now.
+  // Widest first, since those that only hold for part of the band are mostly inside them.
   var few = List<Block>()
   for it in blocks.sorted_by(block => block.first - block.last) {
     add(edit few, it.first, it.last, it.span.from, it.span.to)

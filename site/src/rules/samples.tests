@@ -50,3 +50,9 @@ test "a stock is work, unless the next costume has the same" {
 
   expect not would_lose_work(open, open) and not would_lose_work(womens_chorus(), open)
 }
+
+test "the gown takes 65.5 m at most, and the waistcoat and trews 48.2 m" {
+  for (sample, tenths) in [(womens_chorus(), 655), (mens_chorus(), 482)] {
+    expect purchase.purchase(sample.chorus, :metric) is some(order) and order.parts <= tenths
+  }
+}

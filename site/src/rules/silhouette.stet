@@ -65,8 +65,7 @@ pub fn Silhouette.new(edges: [Edge], allowance: Int) -> Silhouette {
   bounds = Bounds.of(edges.map(edge => edge.from) + edges.map(edge => edge.to))
   (low, high) = (bounds.low.across - allowance, bounds.high.across + allowance)
 
-  // A lane also ends with an upright edge's allowance, so that another cut can lie right against
-  // it.
+  // A lane also ends with an upright edge's allowance, so that another cut can lie against it.
   uprights = edges.filter(it => it.from.across == it.to.across and it.from != it.to)
   ends = uprights.flat_map(it => [it.from.across - allowance, it.from.across + allowance])
   var lanes = List<Lane>(), start = low
@@ -168,7 +167,8 @@ fn spans_within(edges: [Edge], low: Int, high: Int, least: Int) -> List<Span> {
   passes = passes_within(edges, low, high)
   var spans = List<Span>(), current = passes.first()?.span else return []
 
-  // There's one for each millimetre across, which counts the edges so far.
+  // For each millimetre across, the edges so far that go one way, less those that go the other.
+  // Where they all cancel out, the cloth up to the next edge is outside the shape.
   var windings = List.filled(high - low, 0)
   for i, it in passes {
     invariant windings.size == high - low

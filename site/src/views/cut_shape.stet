@@ -31,11 +31,7 @@ pub view CutTag(layout: Layout, placed: Placed, size: F64) {
   letters = 0.54 * F64(label.char_count()) + 1.0
   scale = min(size, F64(bounds.length()) / letters) / 10.0
 
-  <g
-    class="tag"
-    style.translate="{table_x(at)}px {table_y(at)}px"
-    style.scale="{scale}"
-  >
+  <g class="tag" style.translate="{table_x(at)}px {table_y(at)}px" style.scale="{scale}">
     <rect x={-5.0 * letters} y="-8" width={10.0 * letters} height="16" rx="2"/>
     <text>{label}</text>
     if placed.is_pinned {
@@ -47,8 +43,8 @@ pub view CutTag(layout: Layout, placed: Placed, size: F64) {
   </g>
 }
 
-// A tag goes in the middle of its cut, unless that's in a hollow, where another cut may lie. Then it
-// slides along the grain, to the longest stretch of its own.
+// A tag goes in the middle of its cut, unless that's in a hollow, where another cut may lie. Then
+// it slides along the grain, to the longest stretch of its own.
 fn tag_place(layout: Layout, placed: Placed) -> Point {
   middle = layout.bounds(placed).middle()
   if layout.outlines(placed).any(it => geometry.encloses(it, middle)) { return middle }
