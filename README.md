@@ -18,6 +18,14 @@ written in Stet, whose pages are experimental, and it has only been tried in Chr
 - **A field is saved at Enter, or when it's left.** A reload before that loses the entry.
 - **Shrinkage finer than a hundredth of a percent is refused,** and not rounded.
 - **In inches, the cut list is to the nearest sixteenth.**
+- **Inch lengths are kept to a millimetre,** so an exact fit can cost a repeat, or be too wide.
+- **Stretching can flag a seam that's paired at two points,** since each is rounded by itself.
+- **Copies that are sewn edge to edge are also judged against themselves,** so their seam is flagged unless the
+  piece is whole repeats wide.
+- **Typing a paired point's "From the top" takes it along its edge,** which can change its "From the left".
+- **Very large round pieces make an edit take many seconds,** and more with each size.
+- **Two edges that each have more than four teeth or so aren't meshed into each other.** Another piece can still
+  lie between any two of the teeth.
 - **A paired point that's off its piece in a file is moved onto it,** at the nearest place on the stitching
   line.
 - **An edit takes longer with more sizes,** since each is laid out. With the largest costume in six sizes,
@@ -140,8 +148,9 @@ makes three, 4.5 m makes two, and 1.5 m saves nothing.
   nearest place on the stitching line, and a message names its seam. One Undo takes back both.
 - **Upright edges can lie with their allowances just touching,** and so can level ones, whether you place them
   or the page does. Sloping and curved edges may be kept a little further apart.
-- **A piece can lie in any hole or hollow that has room for it and both allowances,** and the search tries such
-  places too. Two edges that each have a row of teeth, more than about four, aren't meshed into each other.
+- **A piece can lie in any hole or hollow that has room for it and both allowances,** and the search tries
+  such places too. It tries places 2 cm apart across the cloth, and against nearby upright edges, so it can
+  miss a tight one that you can drag the piece into.
 - **A pinned piece stays put** while others are moved or a shorter layout is sought, even if its seam is
   flagged. It may shift when the cloth or the pattern changes. If it's turned, and the cloth becomes
   one-way, it's turned back where it lies.
@@ -160,7 +169,8 @@ makes three, 4.5 m makes two, and 1.5 m saves nothing.
   repeats for each costume that isn't cut from the stock, and one more, to find the first stripe in. It's
   rounded up to 10 cm or an eighth of a yard. Costumes aren't nested into each other, and nor are sizes.
   There's no bias cutting.
-- **A tag on the cloth numbers copies as the cut list does,** as in "Cuff 2 R".
+- **A tag on the cloth numbers copies as the cut list does,** as in "Cuff 2 R". If the middle of its piece is in
+  a hole or a hollow, it slides along the grain onto the piece.
 - **A saved costume opens just as it was,** from a file or from the browser, with any flags that it had.
   The exceptions are a paired point that's off its piece, and the two that follow.
 - **A costume that was saved when repeats were whole millimetres** opens with the repeat that was saved,
@@ -218,15 +228,19 @@ These are proved, in site/src/rules, unless the page stops with an error:
   a stock to the nearest 0.1 mm, a price to the nearest cent, and a shrinkage or a size's percentage exactly.
   numbers.stet says what counts as a number, and units.stet, purchase.stet and stretching.stet have the
   claims. Laying out and moving pieces never change the cloth or the pattern.
+- **When a change of outline keeps a paired point, it moves only sideways or only up or down,** unless it's on a
+  corner, and one that's inside the piece doesn't move (notches.stet). That's before the piece is pushed back
+  into the corner of its paper, and leaves out Width, Length and Flip. Which of the two ways it moves, that it's
+  kept whenever it can be, and that the page names the seam when it isn't, are only tested.
 - **Dragging, turning or nudging a piece moves no other that's pinned,** and a search for a shorter layout
   moves no pinned piece (moves.stet, search.stet).
 
 These are checked as the page runs, and it's proved that the check lets nothing wrong through:
 
-- **No length is given while a piece overlaps another, overhangs a selvage or begins before the cut
-  end,** in any size, counting seam allowances (purchase.stet). squares.stet says what it means for
-  two pieces to be clear, and overlap.stet checks that for each layout. It may also refuse two pieces whose
-  sloping or curved edges are only close.
+- **No length is given while a piece overlaps another, overhangs a selvage or begins before the cut end,** in
+  any size, counting seam allowances (purchase.stet). squares.stet says what it means for two pieces to be
+  clear, in a hollow or anywhere else, and overlap.stet checks that for each layout. It may also refuse two
+  pieces whose sloping or curved edges are only close.
 - **A piece on the fold has an edge on the fold, and each paired point is on its piece.** That's checked
   whenever a costume is opened or saved, and the compiler allows no other way to save (drafting.stet,
   workroom.stet). It's checked again in each size that's stretched (stretching.stet).
@@ -249,6 +263,8 @@ These are only tested:
   slow measures of the gaps and the seams.
 - With pieces that are nearly as wide as the cloth, a seam matches across just if the width and the earlier
   seams let it. That's checked after each move, against a model that tries every place for four pieces.
+- A corner of a generated piece is moved, with a point on every line of its outline. Each keeps its level, or
+  goes to the nearest place and has its seam named.
 - Generated costumes are given sizes, and changed at random. After each change, every size's pattern, the
   order with several stocks, and the count of flags are checked against a slow model.
 - A stock reads back as it's shown, in either unit. The sheet's sums name the costumes that it makes, and
@@ -257,7 +273,8 @@ These are only tested:
   with long names leave the table in sight, on a phone too.
 - Each field passes what it read to the right measurement, and that survives a reload. Generated repeats
   and shrinkages are typed into the page, and its order is checked in both units.
-- A saved costume opens just as it was, and older ones open too, from a file or from the browser.
+- A saved costume opens just as it was, and older ones open too, from a file or from the browser. Just the sizes
+  that a file had to have pieces moved in are searched.
 - A pin keeps its place when the cloth changes, and an arrow takes a held piece on to another stripe.
 - New and Open ask before work is lost, and a sketch outlasts Undo and a change of screen.
 - The changes to a pattern, costs, files, undo, and how the repeat and other lengths are written.
@@ -275,7 +292,7 @@ own cloth's repeat.
 - site/src/rules has the types and plain functions. The search (search, packer, freedom, alignment
   and clearance) only proposes spots. layout.stet decides what's allowed, and matching.stet and
   overlap.stet judge the result. chorus.stet keeps a layout for each size, and stock.stet chooses the
-  costumes to cut from the stock.
+  costumes to cut from the stock. notches.stet says where a paired point goes when its piece is reshaped.
 - The other files in site/src hold the state, and site/src/views draws it.
 
 It uses Stet's look, tabs, menus, dialog, toasts, tooltips, shortcuts, uploads, icons, undo, zoomable and
