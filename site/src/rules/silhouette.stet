@@ -171,7 +171,6 @@ fn spans_within(edges: [Edge], low: Int, high: Int, least: Int) -> List<Span> {
   // Where they all cancel out, the cloth up to the next edge is outside the shape.
   var windings = List.filled(high - low, 0)
   for i, it in passes {
-    invariant windings.size == high - low
     invariant every across in low..high {
       windings[across - low] == passes[..i].sum(done => crossing(done.edge, across))
     }
@@ -268,11 +267,6 @@ proof fn gap_is_outside(
   }
 
   claim is_outside(edges, square.across, square.along)
-
-  prove every i, it in passes {
-    winding(it.edge, square.across, square.along)
-      == if i < count { crossing(it.edge, square.across) } else { 0 }
-  }
 
   only_earlier_passes_wind(passes, count, square)
 }
