@@ -1,6 +1,6 @@
 // Pieces lie wherever there's room for them and their allowances.
-import test_tabs { BrowserTab, css, wait }
-import ./bench { cut_middle, enter, figure, open_on, pull, stitching_of }
+import test_tabs { BrowserTab, css, role, wait }
+import ./bench { add_size, cut_middle, cut_span, enter, figure, open_on, pull, show, stitching_of }
 import ./rules/helpers { costume_of, laid_at, named, polygon, rectangle, spot, wool }
 import ./rules/piece { Cutting, Piece }
 import ./rules/search
@@ -109,4 +109,29 @@ test "a cape's tag is on the cape, and not on the pocket in its hole" {
   tab = open_on(laid_at(wool(), pattern, [spot(0, 15), spot(-75, 640)]))
   places = ["Cape →", "Pocket →"].map(it => tab.attribute(css(".tag", text: it), "style") else "")
   expect places[0].contains("translate: 265px") and places[1].contains("translate: 715px")
+}
+
+fn is_pocket_in_hole(tab: BrowserTab) -> Bool {
+  (cape_start, cape_end) = cut_span(tab, "Cape")
+  cape_start < cut_middle(tab, "Pocket").0 < cape_end
+}
+
+test "a pocket lies in the hole in each size, unless it doesn't get smaller with the cape" {
+  set_time_limit(120s)
+  tab = open_priced([cape(:on_fold), pocket(330)])
+  add_size(tab, "Small", 5, 90, 90)
+  wait(1s)
+  for size in ["As drawn", "Small"] {
+    show(tab, size)
+    expect is_pocket_in_hole(tab)
+  }
+
+  expect figure(tab, "per-costume")[1] == "65 repeats, before shrinking" and order(tab) == "21 m"
+  tab.click(role(:tab, "Pieces"))
+  tab.click("Pocket")
+  tab.click("Same in every size")
+  wait(1s)
+  tab.click("Cutting table")
+  expect not is_pocket_in_hole(tab)
+  expect figure(tab, "per-costume")[1] == "83 repeats, before shrinking" and order(tab) == "22.8 m"
 }

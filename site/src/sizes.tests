@@ -1,12 +1,13 @@
 // A costume in several sizes, across the screens.
 import test_tabs { BrowserTab, css, open_blank_tab, open_tab, role, wait }
 import ./bench {
-  add_size, coat, coat_pieces, cut_length, cut_span, enter, figure, open_chorus, open_yoke, pull,
-  show,
+  add_size, coat, coat_pieces, cut_length, cut_span, enter, figure, open_chorus, open_on, open_yoke,
+  pull, show,
 }
-import ./rules/helpers { at, chorus_of, entry, polygon, rectangle, seam }
+import ./rules/helpers { at, chorus_of, costume_of, entry, named, polygon, rectangle, seam, wool }
 import ./rules/pattern { Seam }
 import ./rules/piece { Piece }
+import ./rules/search
 
 with test_tabs
 
@@ -146,4 +147,14 @@ test "names and reminders go by the pattern as drawn, and a reminder is given on
   expect tab.texts(css(".reminders li")) == ["The right side of Front isn't paired with Back."]
   tab.click(css(".seam-card", showing: "Yoke"))
   expect tab.texts(css(".panel h2")) == ["2. Back to Yoke"]
+}
+
+test "stretching can flag a seam that's paired at two points, since each is rounded by itself" {
+  pieces = ["A", "B"].map(name => named(name, rectangle(300, 500)))
+  seams = [200, 385].map(it => Seam { ..seam(1, at(300, it), 2, at(0, it + 30)), stripes: :cross })
+  tab = open_on(search.lay_out(wool(), costume_of(pieces, seams: seams)))
+  expect tab.texts(css(".verdict")) == ["Matched", "Matched"]
+  enter(tab, "Size's length", "102")
+  wait(1s)
+  expect tab.texts(css(".verdict")) == ["Matched", "Off by 0.1 cm along"]
 }

@@ -1,6 +1,9 @@
 import test_tabs { BrowserTab, css, open_tab, wait }
 import ../bench { enter, figure, open_on, pull, stitching_of, waistcoat }
-import ../rules/helpers { laid_at, pattern_of, plaid, rectangle, spot }
+import ../rules/helpers {
+  at, costume_of, laid_at, named, pattern_of, plaid, rectangle, seam, spot, wool,
+}
+import ../rules/pattern { Seam }
 
 with test_tabs
 
@@ -113,6 +116,22 @@ test "a shorter layout is found, and leaves pinned pieces where they are" {
   tab.click("Find a shorter layout")
   wait(1s)
   expect tab.is_visible("Nothing shorter was found round the pinned pieces.")
+}
+
+test "a search that only matches more seams says so" {
+  pieces = [named("A", rectangle(300, 500)), named("B", rectangle(300, 400))]
+  tops = Seam { ..seam(1, at(300, 0), 2, at(0, 0)), stripes: :cross }
+  tab = open_on(laid_at(wool(), costume_of(pieces, seams: [tops]), [
+    spot(-735, 15), spot(-405, 55),
+  ]))
+  expect tab.texts(css(".verdict")) == ["Off by 4 cm along"]
+  tab.click("Find a shorter layout")
+  wait(1s)
+  expect tab.texts(css(".verdict")) == ["Matched"] and figure(tab, "to-buy")[0] == "6.6 m"
+  expect tab.is_visible("More of the seams match now.")
+  tab.click("Find a shorter layout")
+  wait(1s)
+  expect tab.is_visible("Nothing shorter was found this time.")
 }
 
 test "a search that began before a move doesn't overwrite it" {

@@ -1,6 +1,8 @@
-import test_tabs { css }
-import ../bench { figure, open_on, waistcoat }
-import ../rules/helpers { laid_at, spot }
+import test_tabs { css, role }
+import ../bench { enter, figure, open_on, waistcoat }
+import ../rules/helpers { at, costume_of, laid_at, rectangle, seam, spot, wool }
+import ../rules/piece { Piece }
+import ../rules/search
 
 with test_tabs
 
@@ -45,4 +47,15 @@ test "selecting a piece shows its thread, and every stripe that its point could 
   expect tab.attribute(css(".thread"), "d") == "M60,-200L60,-280"
   expect (tab.attribute(css(".guide.cross"), "d") else "").starts_with("M60,-500V500M160,-500V500")
   expect (tab.attribute(css(".guide.long"), "d") else "").contains("M0,-200H2250M0,-280H2250")
+}
+
+test "copies that are sewn edge to edge only match if the piece is whole repeats wide" {
+  panels = Piece { ..rectangle(450, 900), copies: 3 }
+  edges = seam(1, at(450, 0), 1, at(0, 0))
+  tab = open_on(search.lay_out(wool(), costume_of([panels], seams: [edges])))
+  expect tab.texts(css(".flagged .verdict")) == ["Off by 6 cm across"]
+  tab.click(role(:tab, "Pieces"))
+  enter(tab, "Width", "42")
+  tab.click("Cutting table")
+  expect tab.texts(css(".verdict")) == ["Matched"]
 }

@@ -1,7 +1,10 @@
 import test_tabs { BrowserTab, css, wait }
-import ../bench { coat, enter, figure, open_chorus, open_three_sizes, open_yoke, show }
-import ../rules/helpers { at, chorus_of, entry, polygon, rectangle, seam }
+import ../bench {
+  add_size, coat, enter, figure, open_chorus, open_on, open_three_sizes, open_yoke, show,
+}
+import ../rules/helpers { at, chorus_of, costume_of, entry, polygon, rectangle, seam, wool }
 import ../rules/pattern { Seam }
+import ../rules/search
 
 with test_tabs
 
@@ -39,6 +42,21 @@ test "a piece that rounding has spoilt stops the order, and is named" {
     "In Short, Panel can't be cut once it's stretched. A piece on the fold needs a straight, "
       + "upright edge on its left. There's no length to buy until it can be.",
   ]
+}
+
+test "an outline that rounding has made cross itself stops the order, and is named" {
+  slashed = polygon([(0, 0), (100, 8), (100, 100), (74, 6), (0, 100)])
+  tab = open_on(search.lay_out(wool(), costume_of([slashed])))
+  add_size(tab, "Short", 1, 100, 70)
+  for _ in 0..2 {
+    expect tab.count(css("#to-buy")) == 0
+      and message(tab) == [
+        "In Short, Panel can't be cut once it's stretched. The outline can't cross itself. "
+          + "There's no length to buy until it can be.",
+      ]
+
+    tab.reload()
+  }
 }
 
 test "a seam only counts as matched if it is in every size" {
