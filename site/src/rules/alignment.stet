@@ -1,7 +1,17 @@
 // Where each cut has to be in the plaid, in one direction, given the cuts that are fixed so far.
+//
+// Once one cut of a group is fixed, the others are held to their stripes, and prefer the stops that
+// close their loops of seams. Until then a cut is free, and may go wherever its wide partners can
+// follow it.
 import ./exact { Exact }
-import ./stops { Room, Stops, reached_from }
+import ./stops { Room, Stops, on_same_stripe, reached_from }
 import ./ties { Ties }
+
+// A cut goes this many stripes out of its way, at most, to close a loop of seams.
+pub const loop_reach = 8
+
+// A cut that isn't held to stripes is tried at steps of this size.
+const search_step: Exact = 20
 
 // A tie that closes a loop, and agrees with the earlier ones only to under a millimetre. Its cut
 // has to be `gap` past `partner`.
@@ -27,6 +37,12 @@ pub fn Alignment.new(repeat: Exact, count: Size) -> Alignment {
     origins: List.filled_by<Stops?>(count, _ => none),
     places: List.filled_by<Int?>(count, _ => none),
   }
+}
+
+// A turned cut meets the stripes in the opposite order, so its place in the plaid is its place on
+// the cloth counted backward. The same goes the other way round.
+fn counted(place: Int, is_turned: Bool) -> Int {
+  if is_turned { -place } else { place }
 }
 
 fn Alignment.stripes_through(self, place: Int) -> Stops {
@@ -93,44 +109,10 @@ pub fn Alignment.tie(edit self, from: Size, to: Size, gap: Int) {
   }
 }
 
-pub fn Alignment.is_held(self, cut: Size) -> Bool { @origins[@ties.knot(cut).group] is not none }
-
-// A turned cut's place in the plaid is counted backward.
-pub fn Alignment.stops(self, cut: Size, is_turned: Bool) -> Stops {
-  knot = @ties.knot(cut)
-  upright = (@origins[knot.group] else return stops.anywhere).shifted(knot.offset)
-  if is_turned { upright.reversed() } else { upright }
-}
-
-// Whether a cut that's here matches the fixed cuts round its loops, as only some stops do.
-pub fn Alignment.closes_loops(self, cut: Size, is_turned: Bool, at: Int) -> Bool {
-  loops = @loops.get(cut) else return true
-  place = if is_turned { -at } else { at }
-  loops.all(it => @stripes_through((@places[it.partner] else return true) + it.gap).has(place))
-}
-
-// The stripes that the first cut of a group would set, if all the others could reach them.
-fn Alignment.stripes_set_by(self, cut: Size, place: Int) -> Stops? {
-  reached_from([Room { low: place, high: place }] + @rooms_for(cut, @ties), @repeat)
-}
-
-// Whether the cut's partners could all follow it here. Once it's held, any of its stops will do.
-pub fn Alignment.can_be_followed(self, cut: Size, is_turned: Bool, at: Int) -> Bool {
-  @is_held(cut)
-    or not @rooms.any(((other, _)) => @ties.knot(other).group == @ties.knot(cut).group)
-    or @stripes_set_by(cut, if is_turned { -at } else { at }) is not none
-}
-
-// The stripes on which a cut takes one of its partners to the end of its room.
-pub fn Alignment.limits(self, cut: Size, is_turned: Bool) -> List<Stops> {
-  ends = @rooms_for(cut, @ties).flat_map(room => [room.low, room.high])
-  ends.map(place => @stripes_through(if is_turned { -place } else { place }))
-}
-
 // Says whether the cut is on its stripes. If it isn't, its partners take no notice of it.
 pub fn Alignment.fix(edit self, cut: Size, is_turned: Bool, at: Int) -> ignorable Bool {
   knot = @ties.knot(cut)
-  place = if is_turned { -at } else { at }
+  place = counted(at, is_turned)
   origin = place - knot.offset
   allowed =
     @origins[knot.group] else @stripes_set_by(cut, place)?.shifted(-knot.offset) else return false
@@ -138,4 +120,83 @@ pub fn Alignment.fix(edit self, cut: Size, is_turned: Bool, at: Int) -> ignorabl
   @origins[knot.group] = allowed.agreeing_with(origin)
   @places[cut] = place
   @closes_loops(cut, is_turned, at)
+}
+
+// The stripes that the first cut of a group would set, if all the others could reach them.
+fn Alignment.stripes_set_by(self, cut: Size, place: Int) -> Stops? {
+  reached_from([Room.around(place)] + @rooms_for(cut, @ties), @repeat)
+}
+
+pub fn Alignment.is_held(self, cut: Size) -> Bool { @origins[@ties.knot(cut).group] is not none }
+
+pub fn Alignment.stops(self, cut: Size, is_turned: Bool) -> Stops {
+  knot = @ties.knot(cut)
+  upright = (@origins[knot.group] else return stops.anywhere).shifted(knot.offset)
+  if is_turned { upright.reversed() } else { upright }
+}
+
+// The nearest place to `wish` that the cut may take in the room. A held cut settles for the nearest
+// stop, if none in reach closes its loops.
+pub fn Alignment.snap(self, cut: Size, is_turned: Bool, room: Room, wish: Int) -> Int {
+  own = @stops(cut, is_turned)
+  nearest = own.nearest(wish, room) else panic("a room has a stop")
+  if @is_held(cut) {
+    if @closes_loops(cut, is_turned, nearest) { return nearest }
+    around = own.within(Room.around(nearest, reach: (@repeat * loop_reach).to_int(:ceiling)))
+    return @closing(cut, is_turned, room, around).min_by(it => (it - wish).abs()) else nearest
+  }
+
+  if @can_be_followed(cut, is_turned, nearest) { return nearest }
+  @furthest_followed(cut, is_turned, room).min_by(it => (it - wish).abs())
+    else panic("cuts are only tied if they can all reach their stripes")
+}
+
+// The places in the room that are worth trying. They have any `wanted` ones that the cut may take.
+pub fn Alignment.choices(self, cut: Size, is_turned: Bool, room: Room, wanted: [Int]) -> List<Int> {
+  own = @stops(cut, is_turned)
+  allowed = wanted.filter(it => room.has(it) and own.has(it))
+  if @is_held(cut) {
+    first = own.nearest(room.low, room) else panic("a room has a stop")
+    all = own.within(Room { ..room, low: first }) + allowed
+    closing = @closing(cut, is_turned, room, all)
+    return if closing.is_empty() { all } else { closing }
+  }
+
+  steps = Stops { through: 0, step: search_step }
+  spaced = [room.low] + steps.within(room) + [room.high]
+  followed = (spaced + allowed).filter(it => @can_be_followed(cut, is_turned, it))
+  followed + @furthest_followed(cut, is_turned, room)
+}
+
+// Whether a cut that's here matches the fixed cuts round its loops, as only some stops do.
+pub fn Alignment.closes_loops(self, cut: Size, is_turned: Bool, at: Int) -> Bool {
+  loops = @loops.get(cut) else return true
+  place = counted(at, is_turned)
+  loops.all(it => @stripes_through((@places[it.partner] else return true) + it.gap).has(place))
+}
+
+// For each of these stops, the one on its stripe that closes a held cut's loops, if there is one.
+fn Alignment.closing(self, cut: Size, is_turned: Bool, room: Room, tried: [Int]) -> List<Int> {
+  own = @stops(cut, is_turned)
+  tried.filter_map(stop => {
+    on_same_stripe(stop, it => room.has(it) and own.has(it) and @closes_loops(cut, is_turned, it))
+  })
+}
+
+// Whether a free cut's wide partners could all reach their stripes, if it were here.
+fn Alignment.can_be_followed(self, cut: Size, is_turned: Bool, at: Int) -> Bool {
+  not @rooms.any(((other, _)) => @ties.knot(other).group == @ties.knot(cut).group)
+    or @stripes_set_by(cut, counted(at, is_turned)) is not none
+}
+
+// The furthest places that a free cut can be followed to, each way, on every repeat. They take one
+// of its partners to the end of its own room.
+fn Alignment.furthest_followed(self, cut: Size, is_turned: Bool, room: Room) -> List<Int> {
+  ends = @rooms_for(cut, @ties).flat_map(it => [it.low, it.high])
+
+  // A stop that's just outside the room may have its stripe's other stop inside.
+  wider = Room { low: room.low - 1, high: room.high + 1 }
+  ends.flat_map(end => @stripes_through(counted(end, is_turned)).within(wider)).filter_map(stop => {
+    on_same_stripe(stop, it => room.has(it) and @can_be_followed(cut, is_turned, it))
+  })
 }

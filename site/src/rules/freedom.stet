@@ -2,18 +2,11 @@
 // its partners, and theirs in turn, are held to the spots where their seams match.
 import ./alignment { Alignment, Link }
 import ./cuts { Spot, on_side, turned_if }
-import ./exact { Exact }
 import ./geometry { Bounds, Point }
 import ./layout { Layout, Placed }
 import ./matching { Join }
 import ./pattern { Seam }
 import ./stops { Room, Stops }
-
-// A cut that may go anywhere across the cloth is tried at steps of this size.
-const search_step: Exact = 20
-
-// A cut goes this many stripes out of its way, at most, to close a loop of seams.
-pub const loop_reach = 8
 
 // A cut can be taken this far down the cloth, which is further than the largest costume reaches.
 pub const table_length = 500_000
@@ -44,14 +37,13 @@ pub fn Freedom.new(layout: Layout, kept: [Size] = []) -> Freedom {
   for position, it in layout.placed {
     if it.cut.hand == :both { on_fold.push(position) }
     place = turned_if(it.spot.at, it.spot.is_turned).across
-    freedom.across.confine(
-      position,
-      if kept.has(position) {
-        Room { low: place, high: place }
-      } else {
-        freedom.room_across(position, false)
-      },
-    )
+    room = if kept.has(position) {
+      Room.around(place)
+    } else {
+      freedom.room_across(position, false)
+    }
+
+    freedom.across.confine(position, room)
   }
 
   for position in on_fold { freedom.across.tie(on_fold[0], position, 0) }
@@ -95,7 +87,7 @@ pub fn Freedom.stops_across(self, position: Size, is_turned: Bool) -> Stops {
 }
 
 // Whether the cut is held to stripes along the cloth, and whether it is across.
-pub fn Freedom.is_tied(self, position: Size) -> (Bool, Bool) {
+pub fn Freedom.is_held(self, position: Size) -> (Bool, Bool) {
   (@along.is_held(position), @across.is_held(position))
 }
 
@@ -110,100 +102,35 @@ pub fn Freedom.bounds(self, position: Size, is_turned: Bool) -> Bounds {
 
 // The first place along the cloth where the cut is on its stripes, and clear of the cut end.
 pub fn Freedom.first_along(self, position: Size, is_turned: Bool) -> Int {
-  range = @range_along(position, is_turned)
-  range.stops.at_or_after(range.low)
+  @stops_along(position, is_turned).at_or_after(@room_along(position, is_turned).low)
 }
 
-// The places in one direction where a cut may go, which are its stops from `low` to `high`.
-data Range { low: Int, high: Int, stops: Stops }
-
-fn Freedom.range_along(self, position: Size, is_turned: Bool) -> Range {
-  low = -@bounds(position, is_turned).low.along
-  Range { low, high: table_length, stops: @stops_along(position, is_turned) }
+fn Freedom.room_along(self, position: Size, is_turned: Bool) -> Room {
+  Room { low: -@bounds(position, is_turned).low.along, high: table_length }
 }
 
 // There's always somewhere, since a cut that's too wide goes in the middle.
 fn Freedom.room_across(self, position: Size, is_turned: Bool) -> Room {
-  if @is_on_fold[position] { return Room { low: 0, high: 0 } }
+  if @is_on_fold[position] { return Room.around(0) }
   bounds = @bounds(position, is_turned)
   (low, high) = (-@half_width - bounds.low.across, @half_width - bounds.high.across)
-  middle = (low + high) / 2
-  if low > high { Room { low: middle, high: middle } } else { Room { low, high } }
+  if low > high { Room.around((low + high) / 2) } else { Room { low, high } }
 }
 
-fn Freedom.range_across(self, position: Size, is_turned: Bool) -> Range {
-  Room { low, high } = @room_across(position, is_turned)
-  Range { low, high, stops: @stops_across(position, is_turned) }
-}
-
-fn Range.nearest(self, position: Int) -> Int {
-  @stops.nearest(position, @low, @high) else panic("a range has a stop")
-}
-
-// The stops on the same stripes as `best` that close the cut's loops of seams.
-fn Range.closing(self, best: [Int], closes_loops: fn(Int) -> Bool) -> List<Int> {
-  best.filter_map(stop => {
-    [stop, stop + 1, stop - 1].first_where(
-      it => @low <= it <= @high and @stops.has(it) and closes_loops(it)
-    )
-  })
-}
-
-// The nearest stop that closes the cut's loops, or just the nearest if there's none in reach.
-fn Range.nearest_closing(self, position: Int, closes_loops: fn(Int) -> Bool) -> Int {
-  nearest = @nearest(position)
-  if closes_loops(nearest) { return nearest }
-  reach = (@stops.step * loop_reach).to_int(:ceiling)
-  around = @stops.between(nearest - reach, nearest + reach)
-  @closing(around, closes_loops).min_by(it => (it - position).abs()) else nearest
-}
-
-// The furthest places that a wide partner can follow the cut to, each way, on every repeat.
-fn Freedom.limits_across(self, position: Size, is_turned: Bool) -> List<Int> {
-  range = @range_across(position, is_turned)
-  limits =
-    @across.limits(position, is_turned).flat_map(it => it.between(range.low - 1, range.high + 1))
-  range.closing(limits, it => @across.can_be_followed(position, is_turned, it))
-}
-
-// The places across the cloth that are worth trying, in order. They have any of the `wanted` ones
-// that the cut may take.
+// The places across the cloth that are worth trying, in order and once each. They have any of the
+// `wanted` ones that the cut may take.
 pub fn Freedom.choices_across(self, position: Size, is_turned: Bool, wanted: [Int]) -> List<Int> {
-  range = @range_across(position, is_turned)
-  allowed = wanted.filter(it => range.low <= it <= range.high and range.stops.has(it))
-  if range.stops != stops.anywhere {
-    best = range.stops.between(range.nearest(range.low), range.high) + allowed
-    closing = range.closing(best, it => @across.closes_loops(position, is_turned, it))
-    return in_order(if closing.is_empty() { best } else { closing })
-  }
-
-  steps = Stops { through: 0, step: search_step }
-  spaced = [range.low] + steps.between(range.low + 1, range.high - 1) + [range.high]
-  followed = (spaced + allowed).filter(it => @across.can_be_followed(position, is_turned, it))
-  in_order(followed + @limits_across(position, is_turned))
-}
-
-// Each place is given once.
-fn in_order(take places: List<Int>) -> List<Int> {
+  var places = @across.choices(position, is_turned, @room_across(position, is_turned), wanted)
   places.sort()
   places.dedup()
   places
 }
 
-fn Freedom.snap_across(self, position: Size, is_turned: Bool, wish: Int) -> Int {
-  nearest = @range_across(position, is_turned)
-    .nearest_closing(wish, it => @across.closes_loops(position, is_turned, it))
-  if @across.can_be_followed(position, is_turned, nearest) { return nearest }
-  @limits_across(position, is_turned).min_by(it => (it - wish).abs())
-    else panic("cuts are only tied if they can all reach their stripes")
-}
-
 // The nearest spot to `wish` that the cut may take, whether or not another is in the way.
 pub fn Freedom.snap(self, position: Size, wish: Spot) -> Spot {
   is_turned = wish.is_turned and not @is_one_way
-  across = @snap_across(position, is_turned, wish.at.across)
-  along = @range_along(position, is_turned)
-    .nearest_closing(wish.at.along, it => @closes_loops_along(position, is_turned, it))
+  across = @across.snap(position, is_turned, @room_across(position, is_turned), wish.at.across)
+  along = @along.snap(position, is_turned, @room_along(position, is_turned), wish.at.along)
   Spot { at: Point { across, along }, is_turned }
 }
 

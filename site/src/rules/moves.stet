@@ -1,4 +1,5 @@
 // What can be done to a cut by hand. Each move pins it, and leaves a layout with no overlaps.
+import ./alignment
 import ./cuts { Spot }
 import ./freedom
 import ./geometry { Point }
@@ -37,7 +38,7 @@ pub fn nudge(layout: Layout, position: Size, direction: Point, distance: Int) ->
   }
 
   // The next stripe may not close the cut's loops, and it would only snap back from there.
-  var wishes = List.filled_by(freedom.loop_reach, i => Spot {
+  var wishes = List.filled_by(alignment.loop_reach, i => Spot {
     ..spot,
     at: spot.at.plus(Point { across: shift.across * (i + 1), along: shift.along * (i + 1) }),
   })
@@ -53,7 +54,7 @@ pub fn nudge(layout: Layout, position: Size, direction: Point, distance: Int) ->
 // Whether a pinned partner, however distant, holds this cut to certain stripes.
 pub fn is_held_by_pin(layout: Layout, position: Size) -> Bool {
   left = freedom.among_pins(layout, position)
-  left.is_tied(position) != freedom.Freedom(layout).is_tied(position)
+  left.is_held(position) != freedom.Freedom(layout).is_held(position)
 }
 
 pub fn with_pins(layout: Layout, is_pinned: fn(Placed) -> Bool) -> Layout {

@@ -1,4 +1,5 @@
 // Lays cuts on the cloth one at a time, each on its stripes and clear of those before it.
+import ./alignment { loop_reach }
 import ./clearance { Clearances }
 import ./cuts { Hand, PieceId, Spot }
 import ./freedom { Freedom }
@@ -6,7 +7,7 @@ import ./geometry { Point }
 import ./layout { Layout, Placed }
 import ./piece
 import ./silhouette { Silhouette, Span }
-import ./stops { Stops }
+import ./stops { Stops, on_same_stripe }
 
 // A search can't afford to try a cut against every upright edge. It tries the latest few cuts, and
 // the outermost few edges on each side of them.
@@ -173,11 +174,14 @@ fn first_closing(blocked: [Span], stops: Stops, from: Int, closes_loops: fn(Int)
   first = first_clear(blocked, stops, from)
   if closes_loops(first) { return first }
   var along = first
-  for _ in 0..=freedom.loop_reach {
-    closing = [along, along + 1, along - 1].first_where(
-      it => it >= from and first_clear(blocked, stops, it) == it and closes_loops(it)
+  for _ in 0..=loop_reach {
+    closing = on_same_stripe(
+      along,
+      it => it >= from and first_clear(blocked, stops, it) == it and closes_loops(it),
     )
     if closing is some(found) { return found }
+
+    // Two millimetres on is past both of this stripe's stops.
     along = first_clear(blocked, stops, along + 2)
   }
 

@@ -4,7 +4,7 @@ import ../rules/geometry { Point }
 import ../rules/layout { Layout }
 import ../rules/matching { Join }
 import ../rules/pattern { Seam }
-import ../rules/stops { Stops }
+import ../rules/stops { Room, Stops }
 import ./drawing { Frame, table_x, table_y }
 
 // On a long layout the dots stop growing at this size, or they'd hide the cuts.
@@ -73,13 +73,13 @@ pub view StripeGuides(layout: Layout, selected: Size, frame: Frame) {
   end = frame.x + frame.width
 
   if first_ends(layout, selected, seam => seam.stripes.matches_along) is some((from, to)) {
-    lines =
-      stripes(from.along, to.along, cloth.true_along(), 0, end).map(x => "M{x},{-half}V{half}")
+    room = Room { low: 0, high: end }
+    lines = stripes(from.along, to.along, cloth.true_along(), room).map(x => "M{x},{-half}V{half}")
     <path class="guide cross" d={lines.join("")}/>
   }
   if first_ends(layout, selected, seam => seam.stripes.matches_across) is some((from, to)) {
-    lines =
-      stripes(from.across, to.across, cloth.true_across(), -half, half).map(y => "M0,{-y}H{end}")
+    room = Room.around(0, reach: half)
+    lines = stripes(from.across, to.across, cloth.true_across(), room).map(y => "M0,{-y}H{end}")
     <path class="guide long" d={lines.join("")}/>
   }
 }
@@ -95,8 +95,8 @@ fn first_ends(layout: Layout, cut: Size, is_wanted: fn(Seam) -> Bool) -> (Point,
 }
 
 // A partner that's turned the other way is on the stripe's twin, so both ends get their lines.
-fn stripes(first: Int, second: Int, repeat: Exact, low: Int, high: Int) -> List<Int> {
+fn stripes(first: Int, second: Int, repeat: Exact, room: Room) -> List<Int> {
   stops = Stops { through: Exact(first), step: repeat }
-  if stops.has(second) { return stops.between(low, high) }
-  stops.between(low, high) + Stops { through: Exact(second), step: repeat }.between(low, high)
+  if stops.has(second) { return stops.within(room) }
+  stops.within(room) + Stops { through: Exact(second), step: repeat }.within(room)
 }
