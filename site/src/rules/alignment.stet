@@ -168,6 +168,18 @@ pub fn Alignment.choices(self, cut: Size, is_turned: Bool, room: Room, wanted: [
   followed + @furthest_followed(cut, is_turned, room)
 }
 
+// A cut that's stepped to a place that it may not take is snapped to the nearest that it may, and
+// that can be where it came from. These are the lengths of step to try, until one gets it further.
+pub fn Alignment.strides(self, cut: Size, distance: Int) -> List<Int> {
+  // A held cut goes by whole repeats, and may have to pass some that don't close its loops.
+  stride = if @is_held(cut) { max(distance, @repeat.to_int(:half_up)) } else { distance }
+
+  // Each stretch that a free cut can't be followed to is shorter than a repeat. So from one end,
+  // just over half a repeat is past its middle, and the cut is snapped on to the other end.
+  past_the_middle = @repeat.to_int(:ceiling) / 2 + 1
+  List.filled_by(loop_reach, i => stride * (i + 1)) + [past_the_middle]
+}
+
 // Whether a cut that's here matches the fixed cuts round its loops, as only some stops do.
 pub fn Alignment.closes_loops(self, cut: Size, is_turned: Bool, at: Int) -> Bool {
   loops = @loops.get(cut) else return true

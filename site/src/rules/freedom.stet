@@ -82,10 +82,6 @@ pub fn Freedom.stops_along(self, position: Size, is_turned: Bool) -> Stops {
   @along.stops(position, is_turned)
 }
 
-pub fn Freedom.stops_across(self, position: Size, is_turned: Bool) -> Stops {
-  @across.stops(position, is_turned)
-}
-
 // Whether the cut is held to stripes along the cloth, and whether it is across.
 pub fn Freedom.is_held(self, position: Size) -> (Bool, Bool) {
   (@along.is_held(position), @across.is_held(position))
@@ -132,6 +128,25 @@ pub fn Freedom.snap(self, position: Size, wish: Spot) -> Spot {
   across = @across.snap(position, is_turned, @room_across(position, is_turned), wish.at.across)
   along = @along.snap(position, is_turned, @room_along(position, is_turned), wish.at.along)
   Spot { at: Point { across, along }, is_turned }
+}
+
+// Where to put a cut down, for it to go on from `spot` by `distance` or more. The `direction` is
+// a millimetre along the cloth or across it.
+pub fn Freedom.step_from(
+  self,
+  position: Size,
+  spot: Spot,
+  direction: Point,
+  distance: Int,
+) -> Spot {
+  way = if direction.across == 0 { @along } else { @across }
+  wishes = way.strides(position, distance).map(it => Spot {
+    ..spot,
+    at: spot.at.plus(Point { across: direction.across * it, along: direction.along * it }),
+  })
+
+  // A single millimetre may only be the other stop on the same stripe.
+  wishes.first_where(it => @snap(position, it).at.minus(spot.at).dot(direction) > 1) else wishes[0]
 }
 
 pub fn Freedom.closes_loops_along(self, position: Size, is_turned: Bool, along: Int) -> Bool {

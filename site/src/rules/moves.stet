@@ -1,5 +1,4 @@
 // What can be done to a cut by hand. Each move pins it, and leaves a layout with no overlaps.
-import ./alignment
 import ./cuts { Spot }
 import ./freedom
 import ./geometry { Point }
@@ -28,27 +27,9 @@ pub fn turn(layout: Layout, position: Size) -> Layout {
 pub fn nudge(layout: Layout, position: Size, direction: Point, distance: Int) -> Layout {
   claim result.is_of(layout.cloth, layout.pattern) and result.keeps_pins_of(layout, position)
 
-  spot = layout.placed[position].spot
   left = freedom.among_pins(layout, position)
-  shift = Point {
-    across: direction.across
-      * max(distance, left.stops_across(position, spot.is_turned).step.to_int(:half_up)),
-    along: direction.along
-      * max(distance, left.stops_along(position, spot.is_turned).step.to_int(:half_up)),
-  }
-
-  // The next stripe may not close the cut's loops, and it would only snap back from there.
-  var wishes = List.filled_by(alignment.loop_reach, i => Spot {
-    ..spot,
-    at: spot.at.plus(Point { across: shift.across * (i + 1), along: shift.along * (i + 1) }),
-  })
-
-  // So it would from up to half a repeat away, if a wide partner can't follow it any further.
-  leap = direction.across * (layout.cloth.true_across().to_int(:ceiling) / 2 + 1)
-  wishes.push(Spot { ..spot, at: spot.at.plus(Point { across: leap, along: 0 }) })
-
-  onward = wishes.first_where(it => left.snap(position, it).at.minus(spot.at).dot(direction) > 1)
-  put_down(layout, position, onward else wishes[0])
+  wish = left.step_from(position, layout.placed[position].spot, direction, distance)
+  put_down(layout, position, wish)
 }
 
 // Whether a pinned partner, however distant, holds this cut to certain stripes.

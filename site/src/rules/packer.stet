@@ -52,14 +52,12 @@ pub spec fn are_loose(steps: [Step], layout: Layout) -> Bool {
 
 data Laid { position: Size, spot: Spot }
 
-// A layout that's partly made. `misses` counts the cuts that couldn't reach their stripes, and
-// `sprawl` adds up how far along each cut ends.
+// A layout that's partly made. `misses` counts the cuts that couldn't reach their stripes.
 pub type Draft {
   freedom: Freedom,
   laid: List<Laid> = [],
   pub readonly misses: Int = 0,
   pub readonly length: Int = 0,
-  pub readonly sprawl: Int = 0,
 }
 
 // It has laid no pinned cut but where it already is, unless that's the one in hand.
@@ -109,14 +107,8 @@ pub fn Draft.near_pins(layout: Layout, edit shapes: Shapes) -> Draft {
 
 fn Draft.lay(edit self, position: Size, spot: Spot) {
   if not @freedom.fix(position, spot) { @misses += 1 }
-  end = @end_of(position, spot)
-  @length = max(@length, end)
-  @sprawl += end
+  @length = max(@length, spot.at.along + @freedom.bounds(position, spot.is_turned).high.along)
   @laid.push(Laid { position, spot })
-}
-
-fn Draft.end_of(self, position: Size, spot: Spot) -> Int {
-  spot.at.along + @freedom.bounds(position, spot.is_turned).high.along
 }
 
 // For each of some lines down the cloth, the stretches where this cut's spot can't be.
