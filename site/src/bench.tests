@@ -1,6 +1,6 @@
 // What the page tests share: a small project whose figures can be worked out by hand.
 import json
-import test_tabs { BrowserTab, css, open_blank_tab }
+import test_tabs { BrowserTab, css, open_blank_tab, open_tab }
 import ./rules/chorus { Chorus }
 import ./rules/cloth { Cloth }
 import ./rules/helpers { at, chorus_of, entry, laid_at, pattern_of, plaid, rectangle, seam, spot }
@@ -63,10 +63,29 @@ pub fn open_on(layout: Layout, costumes: Costumes = 10) -> BrowserTab {
 }
 
 pub fn open_chorus(chorus: Chorus) -> BrowserTab {
+  open_stored(json.encode(Project { title: "Test", chorus }.saved()))
+}
+
+// Opens the page in a browser that has kept this text.
+pub fn open_stored(text: Str) -> BrowserTab {
   tab = open_blank_tab()
-  tab.store(:local, "project", json.encode(Project { title: "Test", chorus }.saved()))
+  tab.store(:local, "project", text)
   tab.visit("/")
   tab
+}
+
+// Another browser, which has kept nothing.
+pub fn open_elsewhere() -> BrowserTab { open_tab("/", browser: "cutter") }
+
+// Presses Save, and gives the file.
+pub fn save_file(tab: BrowserTab) -> List<u8> {
+  tab.click("Save")
+  tab.downloads()[0].body
+}
+
+pub fn open_file(tab: BrowserTab, contents: [u8]) {
+  tab.add_file("costume.json", "application/json", contents)
+  tab.type("Open", "costume.json")
 }
 
 pub fn enter(tab: BrowserTab, field: Str, text: Str) {
@@ -92,6 +111,19 @@ pub fn pick(tab: BrowserTab, piece: Str, across: Int, along: Int) {
 }
 
 pub fn figure(tab: BrowserTab, id: Str) -> List<Text> { tab.texts(css("#{id} dd")) }
+
+pub fn to_buy(tab: BrowserTab) -> Text { figure(tab, "to-buy")[0] }
+pub fn verdicts(tab: BrowserTab) -> List<Text> { tab.texts(css(".seam-card .verdict")) }
+
+// Goes to the order sheet, and reads the rows of each size's cut list.
+pub fn cut_lists(tab: BrowserTab) -> List<List<Text>> {
+  tab.click("Order")
+  List.filled_by(tab.count(css(".size-sheet")), i => {
+    rows = tab.texts(css(".size-sheet:nth-of-type({i + 1}) tbody tr:has(td + td)"))
+    expect not rows.is_empty()
+    rows
+  })
+}
 
 pub fn stitching_of(tab: BrowserTab, cut: Str) -> Text {
   tab.attribute(css(".cut[aria-label='{cut}'] .stitching"), "d") else panic("a path has a d")

@@ -1,6 +1,8 @@
 // Pieces lie wherever there's room for them and their allowances.
 import test_tabs { BrowserTab, css, role, wait }
-import ./bench { add_size, cut_middle, cut_span, enter, figure, open_on, pull, show, stitching_of }
+import ./bench {
+  add_size, cut_middle, cut_span, enter, figure, open_on, pull, show, stitching_of, to_buy,
+}
 import ./rules/helpers { costume_of, laid_at, named, polygon, rectangle, spot, wool }
 import ./rules/piece { Cutting, Piece }
 import ./rules/search
@@ -14,29 +16,27 @@ fn open_priced(pieces: [Piece]) -> BrowserTab {
   tab
 }
 
-fn order(tab: BrowserTab) -> Text { figure(tab, "to-buy")[0] }
-
 test "a pair that just fits lies side by side, also after a reload" {
   set_time_limit(120s)
   tab = open_priced([rectangle(716, 1000, cutting: :pair)])
-  expect order(tab) == "10.5 m" and tab.has_text(css("#to-buy"), "714.00")
+  expect to_buy(tab) == "10.5 m" and tab.has_text(css("#to-buy"), "714.00")
   tab.reload()
-  expect order(tab) == "10.5 m"
+  expect to_buy(tab) == "10.5 m"
   tab.click("Pieces")
   for (width, length) in [("72", "10.5 m"), ("72.1", "20.7 m")] {
     enter(tab, "Width", width)
-    expect order(tab) == length
+    expect to_buy(tab) == length
   }
 }
 
 test "three panels that just fit lie in one row" {
   set_time_limit(120s)
   tab = open_priced([Piece { ..rectangle(465, 1000), copies: 3 }])
-  expect order(tab) == "10.5 m"
+  expect to_buy(tab) == "10.5 m"
   tab.click("Pieces")
   for (width, length) in [("47", "10.5 m"), ("47.1", "20.7 m")] {
     enter(tab, "Width", width)
-    expect order(tab) == length
+    expect to_buy(tab) == length
   }
 }
 
@@ -47,7 +47,7 @@ test "a piece can be dragged into a gap that it just fits, beside one that's pin
   pull(tab, "#table", cut_middle(tab, "Panel, right"), (515, -355))
   tab.pointer_up()
   expect stitching_of(tab, "Panel, right") == "M15,-727 15,-11 1015,-11 1015,-727Z"
-  expect order(tab) == "10.5 m"
+  expect to_buy(tab) == "10.5 m"
 }
 
 // It's 140 cm each way, with a hole 40 cm square if it's on the fold, or else a hollow in its side.
@@ -77,12 +77,12 @@ test "a pocket stays where it's dropped in a cape's hole, also after a reload" {
   set_time_limit(120s)
   tab = open_with_pocket_past_cape()
   enter(tab, "Price a metre", "68")
-  expect order(tab) == "16.3 m"
+  expect to_buy(tab) == "16.3 m"
   pull(tab, "#table", cut_middle(tab, "Pocket"), (715, 0))
   tab.pointer_up()
   for _ in 0..2 {
     expect cut_middle(tab, "Pocket") == (715, 0) and stitching_of(tab, "Cape").starts_with("M15,0")
-    expect order(tab) == "14.5 m" and tab.has_text(css("#to-buy"), "986.00")
+    expect to_buy(tab) == "14.5 m" and tab.has_text(css("#to-buy"), "986.00")
     tab.reload()
   }
 }
@@ -91,7 +91,7 @@ test "a shorter layout puts the pocket in the hole" {
   tab = open_with_pocket_past_cape()
   tab.click("Find a shorter layout")
   wait(1s)
-  expect order(tab) == "14.5 m"
+  expect to_buy(tab) == "14.5 m"
 }
 
 test "a pocket is laid in a hole or a hollow, if there's room for it and both allowances" {
@@ -101,7 +101,7 @@ test "a pocket is laid in a hole or a hollow, if there's room for it and both al
     (Cutting.on_fold, 350, "18.3 m"),
     (Cutting.single, 150, "14.5 m"),
   )
-  expect order(open_priced([cape(cutting), pocket(side)])) == length
+  expect to_buy(open_priced([cape(cutting), pocket(side)])) == length
 }
 
 test "a cape's tag is on the cape, and not on the pocket in its hole" {
@@ -126,12 +126,12 @@ test "a pocket lies in the hole in each size, unless it doesn't get smaller with
     expect is_pocket_in_hole(tab)
   }
 
-  expect figure(tab, "per-costume")[1] == "65 repeats, before shrinking" and order(tab) == "21 m"
+  expect figure(tab, "per-costume")[1] == "65 repeats, before shrinking" and to_buy(tab) == "21 m"
   tab.click(role(:tab, "Pieces"))
   tab.click("Pocket")
   tab.click("Same in every size")
   wait(1s)
   tab.click("Cutting table")
   expect not is_pocket_in_hole(tab)
-  expect figure(tab, "per-costume")[1] == "83 repeats, before shrinking" and order(tab) == "22.8 m"
+  expect figure(tab, "per-costume")[1] == "83 repeats, before shrinking" and to_buy(tab) == "22.8 m"
 }

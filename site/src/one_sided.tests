@@ -1,6 +1,6 @@
 // What the page says of a seam that holds only one side of a piece.
 import test_tabs { BrowserTab, css, open_tab, role, wait }
-import ./bench { coat, coat_pieces, enter, figure, open_on, pick, side_seam }
+import ./bench { coat, coat_pieces, enter, figure, open_on, pick, side_seam, to_buy, verdicts }
 import ./rules/drafting
 import ./rules/helpers { at, laid_at, rectangle, seam, spot }
 import ./rules/pattern { Seam }
@@ -31,7 +31,6 @@ fn pair(
 }
 
 fn names(tab: BrowserTab) -> List<Text> { tab.texts(css(".seam-card .names")) }
-fn verdicts(tab: BrowserTab) -> List<Text> { tab.texts(css(".seam-card .verdict")) }
 fn reminders(tab: BrowserTab) -> List<Text> { tab.texts(css("main > .reminders li")) }
 fn sheet_reminders(tab: BrowserTab) -> List<Text> { tab.texts(css(".sheet .reminders li")) }
 
@@ -47,7 +46,7 @@ test "a whole back that's paired with the fronts holds only the left one" {
   for step in ["Seams", "Cutting table", "Order", "reload"] {
     if step == "reload" { tab.reload() } else { tab.click(role(:tab, step)) }
     expect names(tab) == ["Back to Front (left only)"] and verdicts(tab) == ["Matched"]
-    expect figure(tab, "to-buy")[0] == "34.8 m"
+    expect to_buy(tab) == "34.8 m"
     expect figure(tab, "seam-count") == ["1 of 1", "none flagged"]
     expect reminders(tab) == [right_front]
   }
@@ -66,7 +65,7 @@ test "a second seam, to the mirror image, holds the right one" {
   tab = open_seams(seams: [side_seam()])
   pair(tab, ("Back", 0, 300), ("Front", 0, 300), is_mirrored: true)
   expect names(tab) == ["Back to Front (left only)", "Back to Front (right only)"]
-  expect verdicts(tab) == ["Matched", "Matched"] and figure(tab, "to-buy")[0] == "38.6 m"
+  expect verdicts(tab) == ["Matched", "Matched"] and to_buy(tab) == "38.6 m"
   expect reminders(tab) == []
   tab.click(css(".seam-card", showing: "(left only)"))
   tab.click("Unpair")
@@ -133,7 +132,7 @@ test "of the sample gown's seams, only the pocket's is one-sided" {
     "Pocket to Skirt side (left only)",
   ]
 
-  expect figure(tab, "seam-count")[0] == "7 of 7" and figure(tab, "to-buy")[0] == "65.5 m"
+  expect figure(tab, "seam-count")[0] == "7 of 7" and to_buy(tab) == "65.5 m"
   expect reminders(tab) == []
 }
 

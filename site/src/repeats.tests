@@ -1,7 +1,9 @@
 // The page against the repeat and the shrinkage as they're typed. Nothing here asks the program
 // what the repeat is.
 import test_tabs { BrowserTab, css, open_blank_tab, open_tab, wait }
-import ./bench { enter, figure, open_on }
+import ./bench {
+  enter, figure, open_elsewhere, open_file, open_on, open_stored, save_file, to_buy, verdicts,
+}
 import ./rules/cloth { Cloth }
 import ./rules/helpers { at, pattern_of, rectangle, seam }
 import ./rules/pattern { Pattern, Seam }
@@ -34,7 +36,7 @@ fn open_six_inch_check() -> BrowserTab {
 }
 
 fn repeat_and_order(tab: BrowserTab) -> List<Text> {
-  [tab.value("Repeat along"), tab.value("Repeat across"), figure(tab, "to-buy")[0]]
+  [tab.value("Repeat along"), tab.value("Repeat across"), to_buy(tab)]
 }
 
 test "an order in inches has every repeat in full" {
@@ -54,11 +56,8 @@ test "a repeat is the same after switching units, reloading, saving and opening"
   tab.reload()
   expect repeat_and_order(tab) == ["6", "6", "180 1/4 yd"]
 
-  tab.click("Save")
-  saved = tab.downloads()[0]
-  other = open_tab("/", browser: "cutter")
-  other.add_file(saved.name, "application/json", saved.body)
-  other.type("Open", saved.name)
+  other = open_elsewhere()
+  open_file(other, save_file(tab))
   expect repeat_and_order(other) == ["6", "6", "180 1/4 yd"]
 }
 
@@ -67,7 +66,7 @@ test "a costume takes the fewest shrunk repeats that cover it" {
     tab = open_with([rectangle(500, length)])
     enter_along(tab, "7", "3")
     expect figure(tab, "per-costume")[1] == "{repeats} repeats, before shrinking"
-    expect figure(tab, "to-buy")[0] == order
+    expect to_buy(tab) == order
     tab.close()
   }
 }
@@ -76,10 +75,8 @@ test "shrinkage isn't rounded in the cloth's favour" {
   // Two repeats of a metre come to 195.52 cm. They'd be 195.6 cm at 2.2%.
   tab = open_with([rectangle(500, 1956)])
   enter_along(tab, "100", "2.24")
-  expect figure(tab, "to-buy")[0] == "31 m" and tab.value("Shrinks along") == "2.24"
+  expect to_buy(tab) == "31 m" and tab.value("Shrinks along") == "2.24"
 }
-
-fn verdicts(tab: BrowserTab) -> List<Text> { tab.texts(css(".verdict")) }
 
 // The cut list's distances from the end, in any order that the pieces lie.
 fn from_the_end(tab: BrowserTab) -> Set<Text> {
@@ -100,7 +97,7 @@ test "a partner far down the cloth is on the true stripe" {
   tab = open_two_panels()
   expect from_the_end(tab) == Set.of(["0 cm", "203.7 cm"]) and verdicts(tab) == ["Matched"]
   expect figure(tab, "per-costume")[1] == "60 repeats, before shrinking"
-  expect figure(tab, "to-buy")[0] == "4.3 m"
+  expect to_buy(tab) == "4.3 m"
 }
 
 test "the plaid, the guides and the arrow keys go by the true repeat" {
@@ -141,9 +138,7 @@ test "a seam is matched under a millimetre, and flagged at one" {
 const first_version: Str = embed "saved_by_version_1.json"
 
 test "an older costume in the browser is flagged, until a search puts it right" {
-  tab = open_blank_tab()
-  tab.store(:local, "project", first_version)
-  tab.visit("/")
+  tab = open_stored(first_version)
   expect tab.value("Repeat along") == "7" and tab.value("Shrinks along") == "3"
   expect verdicts(tab) == ["Off by 2.7 cm along"]
   tab.click("Find a shorter layout")
@@ -153,8 +148,7 @@ test "an older costume in the browser is flagged, until a search puts it right" 
 
 test "an older costume in a file moves onto the true stripes" {
   tab = open_tab("/")
-  tab.add_file("panels.json", "application/json", first_version.bytes)
-  tab.type("Open", "panels.json")
+  open_file(tab, first_version)
   expect tab.value("Repeat along") == "7" and tab.value("Shrinks along") == "3"
   expect verdicts(tab) == ["Matched"] and from_the_end(tab) == Set.of(["0 cm", "203.7 cm"])
 }
@@ -208,6 +202,6 @@ test "the order is just what the typed cloth calls for, in both units" (
   needed = (repeats * costumes + 1) * typed.on_bolt()
   for (units, part) in [(Units.metric, 100 * millimetre), (:imperial, 1143 * millimetre / 10)] {
     tab.click(units.short)
-    expect figure(tab, "to-buy")[0] == units.order_text(needed.ceil_div(part))
+    expect to_buy(tab) == units.order_text(needed.ceil_div(part))
   }
 }

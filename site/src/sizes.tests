@@ -1,8 +1,9 @@
 // A costume in several sizes, across the screens.
 import test_tabs { BrowserTab, css, open_blank_tab, open_tab, role, wait }
 import ./bench {
-  add_size, coat, coat_pieces, cut_length, cut_span, enter, figure, open_chorus, open_on, open_yoke,
-  pull, show,
+  add_size, coat, coat_pieces, cut_length, cut_lists, cut_span, enter, figure, open_chorus,
+  open_elsewhere, open_file, open_on, open_stored, open_yoke, pull, save_file, show, to_buy,
+  verdicts,
 }
 import ./rules/helpers { at, chorus_of, costume_of, entry, named, polygon, rectangle, seam, wool }
 import ./rules/pattern { Seam }
@@ -34,7 +35,7 @@ fn mark_a(tab: BrowserTab) {
 
 test "a paired point stretches with its piece, unless that's the same in every size" {
   tab = open_a_and_b()
-  expect figure(tab, "to-buy")[0] == "21.3 m" and figure(tab, "seam-count")[0] == "1 of 1"
+  expect to_buy(tab) == "21.3 m" and figure(tab, "seam-count")[0] == "1 of 1"
   expect figure(tab, "per-costume")[1] == "7 repeats, before shrinking" and is_b_after_a(tab, 450)
   show(tab, "Tall")
   expect figure(tab, "per-costume")[1] == "8 repeats, before shrinking" and is_b_after_a(tab, 495)
@@ -42,17 +43,9 @@ test "a paired point stretches with its piece, unless that's the same in every s
   expect cut_length(tab, "A") == 500 and cut_length(tab, "B") == 550 and is_b_after_a(tab, 450)
 }
 
-// `number` counts the sizes from 1.
-fn cut_list(tab: BrowserTab, number: Int) -> List<Text> {
-  tab.click("Order")
-  rows = tab.texts(css(".size-sheet:nth-of-type({number}) tbody tr:has(td + td)"))
-  expect not rows.is_empty()
-  tab.click("Cutting table")
-  rows
-}
-
 fn expect_b_pinned_in_tall(tab: BrowserTab, lists: [List<Text>]) {
-  expect [cut_list(tab, 1), cut_list(tab, 2)] == lists
+  expect cut_lists(tab) == lists
+  tab.click("Cutting table")
   show(tab, "As drawn")
   expect tab.count(css(".pin")) == 0
   show(tab, "Taller")
@@ -64,14 +57,14 @@ fn expect_b_pinned_in_tall(tab: BrowserTab, lists: [List<Text>]) {
 test "a drag changes one size, which then outlasts a new name, a new count, a reload and a file" {
   set_time_limit(120s)
   tab = open_a_and_b()
-  as_drawn = cut_list(tab, 1)
+  as_drawn = cut_lists(tab)[0]
   show(tab, "Tall")
   mark_a(tab)
   start = cut_span(tab, "B").0
   pull(tab, "#table", (start + 200, 0), (start + 1230, 0))
   tab.pointer_up()
   expect cut_span(tab, "B").0 == start + 1030 and is_b_after_a(tab, 450)
-  lists = [as_drawn, cut_list(tab, 2)]
+  lists = [as_drawn, cut_lists(tab)[1]]
 
   for (field, typed) in [("Size's name", "Taller"), ("Costumes", "9")] {
     enter(tab, field, typed)
@@ -81,11 +74,8 @@ test "a drag changes one size, which then outlasts a new name, a new count, a re
 
   tab.reload()
   expect_b_pinned_in_tall(tab, lists)
-  tab.click("Save")
-  saved = tab.downloads()[0]
-  other = open_tab("/", browser: "cutter")
-  other.add_file(saved.name, "application/json", saved.body)
-  other.type("Open", saved.name)
+  other = open_elsewhere()
+  open_file(other, save_file(tab))
   wait(2s)
   expect_b_pinned_in_tall(other, lists)
 }
@@ -94,19 +84,18 @@ const gown_in_one_size: Str = embed "rules/gown_saved_in_one_size.json"
 
 test "the gown takes three more sizes, and the one that's drawn doesn't move" {
   set_time_limit(240s)
-  tab = open_blank_tab()
-  tab.store(:local, "project", gown_in_one_size)
-  tab.visit("/")
+  tab = open_stored(gown_in_one_size)
   expect tab.value("Size's name") == "As drawn" and tab.value("Costumes") == "24"
-  expect figure(tab, "to-buy")[0] == "65.5 m" and tab.count(css(".sizes")) == 0
-  as_drawn = cut_list(tab, 1)
+  expect to_buy(tab) == "65.5 m" and tab.count(css(".sizes")) == 0
+  as_drawn = cut_lists(tab)[0]
+  tab.click("Cutting table")
 
   enter(tab, "Costumes", "10")
   add_size(tab, "Small", 4, 90, 96)
   add_size(tab, "Large", 6, 110, 103)
   add_size(tab, "Ample", 4, 125, 106)
   wait(1s)
-  expect cut_list(tab, 1) == as_drawn and tab.count(css(".reminders")) == 0
+  expect cut_lists(tab)[0] == as_drawn and tab.count(css(".reminders")) == 0
   expect figure(tab, "seam-count") == ["7 of 7", "none flagged"]
 
   tab.click(role(:tab, "Pieces"))
@@ -153,8 +142,8 @@ test "stretching can flag a seam that's paired at two points, since each is roun
   pieces = ["A", "B"].map(name => named(name, rectangle(300, 500)))
   seams = [200, 385].map(it => Seam { ..seam(1, at(300, it), 2, at(0, it + 30)), stripes: :cross })
   tab = open_on(search.lay_out(wool(), costume_of(pieces, seams: seams)))
-  expect tab.texts(css(".verdict")) == ["Matched", "Matched"]
+  expect verdicts(tab) == ["Matched", "Matched"]
   enter(tab, "Size's length", "102")
   wait(1s)
-  expect tab.texts(css(".verdict")) == ["Matched", "Off by 0.1 cm along"]
+  expect verdicts(tab) == ["Matched", "Off by 0.1 cm along"]
 }

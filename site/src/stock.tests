@@ -1,7 +1,8 @@
 // Cloth in stock, across the screens.
 import test_tabs { BrowserTab, css, open_blank_tab, open_tab, wait }
 import ./bench {
-  add_size, enter, figure, open_chorus, open_on, open_three_sizes, panel, show, stitching_of,
+  add_size, cut_lists, enter, figure, open_chorus, open_elsewhere, open_file, open_on, open_stored,
+  open_three_sizes, panel, save_file, show, stitching_of, to_buy,
 }
 import ./rules/helpers { chorus_of, entry, rectangle }
 
@@ -17,8 +18,6 @@ fn open_panels(width: Int = 1000, length: Int = 1520) -> BrowserTab {
   wait(1s)
   tab
 }
-
-fn to_buy(tab: BrowserTab) -> Text { figure(tab, "to-buy")[0] }
 
 // Everything on the cutting table's screen that the stock has to leave alone.
 fn all_but_the_order(tab: BrowserTab) -> List<Text> {
@@ -59,12 +58,9 @@ test "a stock outlasts a reload and a file, and Open asks before it's lost" {
   enter(tab, field, "4.6")
   tab.reload()
   expect_three_from_stock(tab)
-  tab.click("Save")
-  saved = tab.downloads()[0]
-  other = open_tab("/", browser: "cutter")
+  other = open_elsewhere()
   enter(other, field, "9")
-  other.add_file(saved.name, "application/json", saved.body)
-  other.type("Open", saved.name)
+  open_file(other, save_file(tab))
   other.click("Replace")
   expect_three_from_stock(other)
 }
@@ -151,9 +147,7 @@ const gown_before_stock: Str = embed "rules/gown_saved_before_stock.json"
 
 test "the gown opens with no stock, and New asks before it takes one away" {
   (is_kept, next) = each((false, "Blank, on this cloth"), (true, "Sample gown"))
-  tab = open_blank_tab()
-  if is_kept { tab.store(:local, "project", gown_before_stock) }
-  tab.visit("/")
+  tab = if is_kept { open_stored(gown_before_stock) } else { open_tab("/") }
   expect tab.value(field) == "" and to_buy(tab) == "65.5 m"
   enter(tab, field, "65.5")
   expect to_buy(tab) == "Nothing to buy" and figure(tab, "seam-count")[0] == "7 of 7"
@@ -171,14 +165,11 @@ fn sums(tab: BrowserTab) -> List<(Text, Text)> {
   List.filled_by(labels.size - first, i => (labels[first + i], amounts[first + i]))
 }
 
-fn cut_list(tab: BrowserTab) -> List<Text> { tab.texts(css(".size-sheet tbody tr:has(td + td)")) }
-
 const spare = "a repeat to find its first stripe"
 
 test "the sheet's sums take off the costumes that the stock makes" {
   tab = open_panels()
-  tab.click("Order")
-  expect cut_list(tab) == ["Panel Head first 0 cm 50 cm"]
+  expect cut_lists(tab) == [["Panel Head first 0 cm 50 cm"]]
     and not tab.has_text(css(".sheet"), "stock")
   enter(tab, field, "4.6")
   expect sums(tab) == [
@@ -191,7 +182,7 @@ test "the sheet's sums take off the costumes that the stock makes" {
   ]
 
   expect tab.has_text(css(".sheet h2"), "Order 10.7 m")
-  expect cut_list(tab) == ["Panel Head first 0 cm 50 cm"]
+  expect cut_lists(tab) == [["Panel Head first 0 cm 50 cm"]]
 
   enter(tab, field, "1.53")
   expect sums(tab)[1..3] == [
@@ -211,7 +202,7 @@ test "with enough in stock, the sheet has no cost, but still has the layout and 
   ]
 
   expect tab.has_text(css(".sheet h2"), "Nothing to buy") and tab.count(css(".diagram .cut")) == 1
-  expect cut_list(tab) == ["Panel Head first 0 cm 50 cm"]
+  expect cut_lists(tab) == [["Panel Head first 0 cm 50 cm"]]
   enter(tab, "Usable width", "90")
   expect not tab.screen().contains("Nothing to buy")
 }

@@ -1,6 +1,6 @@
 // Seams that the cloth's width keeps from matching.
 import test_tabs { BrowserTab, css, role, wait }
-import ./bench { cut_middle, figure, open_on, pull }
+import ./bench { cut_middle, figure, open_on, pull, to_buy, verdicts }
 import ./rules/helpers { at, costume_of, named, rectangle, seam, wool }
 import ./rules/pattern { Seam }
 import ./rules/search
@@ -23,8 +23,8 @@ fn open_with_skirt_out_of_reach() -> BrowserTab {
 }
 
 // Each verdict, without its distance.
-fn verdicts(tab: BrowserTab) -> List<Text> {
-  tab.texts(css(".verdict")).map(it => {
+fn brief_verdicts(tab: BrowserTab) -> List<Text> {
+  verdicts(tab).map(it => {
     if it.starts_with("Off by") and not it.contains("along") { "Off across" } else { it }
   })
 }
@@ -32,11 +32,11 @@ fn verdicts(tab: BrowserTab) -> List<Text> {
 test "a seam that a wide piece can't reach gives way to a later one" {
   set_time_limit(120s)
   tab = open_with_skirt_out_of_reach()
-  expect verdicts(tab) == ["Off across", "Matched"]
-  expect figure(tab, "to-buy")[0] == "16.2 m"
+  expect brief_verdicts(tab) == ["Off across", "Matched"]
+  expect to_buy(tab) == "16.2 m"
   tab.click("Find a shorter layout")
   wait(1s)
-  expect verdicts(tab) == ["Off across", "Matched"]
+  expect brief_verdicts(tab) == ["Off across", "Matched"]
 }
 
 test "the later seam still matches after either of its pieces is moved" {
@@ -47,12 +47,12 @@ test "the later seam still matches after either of its pieces is moved" {
       (x, y) = cut_middle(tab, cut)
       pull(tab, "#table", (x, y), (x + 50, y + distance))
       tab.pointer_up()
-      expect tab.count(css(".pin")) == 1 and verdicts(tab) == ["Off across", "Matched"]
+      expect tab.count(css(".pin")) == 1 and brief_verdicts(tab) == ["Off across", "Matched"]
     }
 
     for key in ["up", "shift+down", "right"] {
       tab.press_in(css(".cut[aria-label={cut}]"), key)
-      expect verdicts(tab) == ["Off across", "Matched"]
+      expect brief_verdicts(tab) == ["Off across", "Matched"]
     }
 
     tab.click("Unpin all")
@@ -62,9 +62,9 @@ test "the later seam still matches after either of its pieces is moved" {
 test "of two seams that the width keeps from both matching, the earlier does" {
   set_time_limit(120s)
   tab = open_gown([seam(3, at(0, 0), 2, at(210, 300)), seam(1, at(0, 400), 3, at(0, 0))])
-  expect verdicts(tab) == ["Matched", "Off across"]
-  tab.click(css(".verdict", text: tab.texts(css(".verdict"))[1]))
+  expect brief_verdicts(tab) == ["Matched", "Off across"]
+  tab.click(css(".verdict", text: verdicts(tab)[1]))
   tab.click("Match this first")
   expect tab.texts(css("[aria-label='This seam'] h2")) == ["1. Bodice to Pocket"]
-  expect verdicts(tab) == ["Matched", "Off across"]
+  expect brief_verdicts(tab) == ["Matched", "Off across"]
 }

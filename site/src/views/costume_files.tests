@@ -1,6 +1,9 @@
 import json
 import test_tabs { BrowserTab, css, open_blank_tab, open_tab, role, wait }
-import ../bench { enter, figure, open_on, show, stitching_of, cut_span, waistcoat }
+import ../bench {
+  cut_span, enter, figure, open_elsewhere, open_file, open_on, open_stored, save_file, show,
+  stitching_of, to_buy, waistcoat,
+}
 import ../rules/helpers { chorus_of, entry, laid_at, pattern_of, plaid, rectangle, spot }
 import ../rules/project { Project }
 import ../rules/samples
@@ -10,13 +13,11 @@ with test_tabs
 test "a saved file opens as it was, in another browser" {
   tab = open_on(waistcoat())
   enter(tab, "Costume's name", "Guards")
-  tab.click("Save")
-  saved = tab.downloads()[0]
-  expect saved.name == "Guards.json"
+  saved = save_file(tab)
+  expect tab.downloads()[0].name == "Guards.json"
 
-  other = open_tab("/", browser: "cutter")
-  other.add_file(saved.name, "application/json", saved.body)
-  other.type("Open", saved.name)
+  other = open_elsewhere()
+  open_file(other, saved)
   expect other.value("Costume's name") == "Guards"
     and figure(other, "to-buy") == figure(tab, "to-buy")
   expect stitching_of(other, "Front, right") == stitching_of(tab, "Front, right")
@@ -24,8 +25,7 @@ test "a saved file opens as it was, in another browser" {
 
 test "a file that isn't a costume changes nothing" {
   tab = open_on(waistcoat())
-  tab.add_file("notes.json", "application/json", "[1, 2]".bytes)
-  tab.type("Open", "notes.json")
+  open_file(tab, "[1, 2]")
   expect tab.is_visible("That file isn't a costume from this page, so nothing has changed.")
   expect tab.count(css(".cut")) == 3
 }
@@ -59,15 +59,13 @@ test "a stored gown with every piece before the cut end is laid out, and then pr
   enter(tab, "Costumes", "25")
 
   // As it was stored, it came to 16.2 m. Settled, each costume takes 19 repeats of 16 cm.
-  expect figure(tab, "to-buy")[0] == "76.2 m" and figure(tab, "seam-count")[0] == "7 of 7"
+  expect to_buy(tab) == "76.2 m" and figure(tab, "seam-count")[0] == "7 of 7"
   tab.click("Order")
   expect tab.texts(css("tbody td:nth-last-child(2)")).all(it => not it.starts_with("-"))
 }
 
 test "damaged storage gives the sample, and says so" {
-  tab = open_blank_tab()
-  tab.store(:local, "project", `{"title": "Guards"`)
-  tab.visit("/")
+  tab = open_stored(`{"title": "Guards"`)
   expect tab.count(css(".cut")) == 11 and tab.has_text(role(:alert), "couldn't be read")
 }
 
@@ -122,28 +120,22 @@ test "a mark on a sample's piece is asked about before it's lost" {
   tab = open_tab("/")
   tab.click(role(:tab, "Pieces"))
   tab.click("Same in every size")
-  expect figure(tab, "to-buy")[0] == "65.5 m"
+  expect to_buy(tab) == "65.5 m"
   tab.click("New")
   tab.click("Blank, on this cloth")
   expect tab.count(role(:dialog)) == 1
-}
-
-fn open_file(text: Str) -> BrowserTab {
-  tab = open_tab("/")
-  tab.add_file("costume.json", "application/json", text.bytes)
-  tab.type("Open", "costume.json")
-  tab
 }
 
 const old_gown: Str = embed "../gown_saved_in_whole_millimetres.json"
 
 test "an old gown that has a piece pushed to the far end as it opens gets a shorter layout" {
   set_time_limit(120s)
-  tab = open_file(old_gown)
+  tab = open_tab("/")
+  open_file(tab, old_gown)
   wait(3s)
-  expect figure(tab, "to-buy")[0] == "68.2 m" and figure(tab, "seam-count")[0] == "7 of 7"
+  expect to_buy(tab) == "68.2 m" and figure(tab, "seam-count")[0] == "7 of 7"
   tab.click("Undo")
-  expect figure(tab, "to-buy")[0] == "65.5 m" and tab.is_disabled("Undo")
+  expect to_buy(tab) == "65.5 m" and tab.is_disabled("Undo")
 }
 
 // What may be amiss with the first of two panels, in one size of a file.
@@ -170,7 +162,8 @@ test "just the sizes that a file had to have pieces moved in are searched, whate
   ]))
   var chorus = chorus_of(layouts[0], [entry("First", 1), entry("Second", 1)])
   chorus.place(2, layouts[1].placed)
-  tab = open_file(json.encode(Project { title: "Panels", chorus }.saved()))
+  tab = open_tab("/")
+  open_file(tab, json.encode(Project { title: "Panels", chorus }.saved()))
   wait(3s)
   for (size, fault) in [("First", first), ("Second", second)] {
     show(tab, size)

@@ -1,5 +1,5 @@
 import test_tabs { BrowserTab, css, open_tab, wait }
-import ../bench { enter, figure, open_on, pull, stitching_of, waistcoat }
+import ../bench { enter, figure, open_on, pull, stitching_of, to_buy, verdicts, waistcoat }
 import ../rules/helpers {
   at, costume_of, laid_at, named, pattern_of, plaid, rectangle, seam, spot, wool,
 }
@@ -124,10 +124,10 @@ test "a search that only matches more seams says so" {
   tab = open_on(laid_at(wool(), costume_of(pieces, seams: [tops]), [
     spot(-735, 15), spot(-405, 55),
   ]))
-  expect tab.texts(css(".verdict")) == ["Off by 4 cm along"]
+  expect verdicts(tab) == ["Off by 4 cm along"]
   tab.click("Find a shorter layout")
   wait(1s)
-  expect tab.texts(css(".verdict")) == ["Matched"] and figure(tab, "to-buy")[0] == "6.6 m"
+  expect verdicts(tab) == ["Matched"] and to_buy(tab) == "6.6 m"
   expect tab.is_visible("More of the seams match now.")
   tab.click("Find a shorter layout")
   wait(1s)
@@ -165,9 +165,9 @@ test "a pinned piece that's turned keeps its place when the cloth becomes one-wa
   panel = pattern_of([rectangle(300, 900)])
   tab = open_on(laid_at(plaid(), panel, [spot(0, 910, is_turned: true)]))
   tab.press_in(css(".cut"), "p")
-  expect figure(tab, "to-buy")[0] == "10.1 m"
+  expect to_buy(tab) == "10.1 m"
   tab.click("One-way cloth")
-  expect figure(tab, "to-buy")[0] == "10.1 m"
+  expect to_buy(tab) == "10.1 m"
   expect stitching_of(tab, "Panel") == "M10,300 10,0 910,0 910,300Z"
 }
 

@@ -1,5 +1,5 @@
 import test_tabs { BrowserTab, css, open_tab, role }
-import ../bench { enter, open_on, open_three_sizes, open_yoke, waistcoat }
+import ../bench { cut_lists, enter, open_on, open_three_sizes, open_yoke, waistcoat }
 import ../rules/helpers { laid_at, spot }
 
 with test_tabs
@@ -58,8 +58,11 @@ test "the sheet has a row, a layout and a cut list for each size, and one total"
   expect tab.texts(css(".sums dd")) == ["38.72 m", "38.88 m", "38.9 m"]
   expect tab.texts(css(".size-sheet .end-note")).map(it => Text(it.cut(',').0))
     == ["One costume: 10 repeats", "One costume: 9 repeats", "One costume: 11 repeats"]
-  expect tab.texts(css(".size-sheet tbody tr:has(td + td)"))
-    == ["Panel Head first 0 cm 50 cm", "Panel Head first 0 cm 60 cm", "Panel Head first 0 cm 40 cm"]
+  expect cut_lists(tab) == [
+    ["Panel Head first 0 cm 50 cm"],
+    ["Panel Head first 0 cm 60 cm"],
+    ["Panel Head first 0 cm 40 cm"],
+  ]
 
   enter(tab, "Seam allowance", "1.5")
   enter(tab, "Shrinks along", "3")

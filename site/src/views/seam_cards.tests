@@ -1,5 +1,5 @@
 import test_tabs { css, role }
-import ../bench { enter, figure, open_on, waistcoat }
+import ../bench { enter, figure, open_on, verdicts, waistcoat }
 import ../rules/helpers { at, costume_of, laid_at, rectangle, seam, spot, wool }
 import ../rules/piece { Piece }
 import ../rules/search
@@ -36,7 +36,7 @@ test "a flagged seam's swatch is cut from the side that's off" {
 test "where both sides are off, the card and its swatch give the worse" {
   spots = [spot(0, 10), spot(280, 50), spot(-280, 80)]
   tab = open_on(laid_at(waistcoat().cloth, waistcoat().pattern, spots))
-  expect tab.texts(css(".verdict")) == ["Off by 4 cm along"]
+  expect verdicts(tab) == ["Off by 4 cm along"]
   expect tab.attribute(css(".swatch path:nth-child(2)"), "transform") == "translate(280 -100)"
 }
 
@@ -57,5 +57,5 @@ test "copies that are sewn edge to edge only match if the piece is whole repeats
   tab.click(role(:tab, "Pieces"))
   enter(tab, "Width", "42")
   tab.click("Cutting table")
-  expect tab.texts(css(".verdict")) == ["Matched"]
+  expect verdicts(tab) == ["Matched"]
 }

@@ -1,5 +1,5 @@
 import test_tabs { BrowserTab, css, role }
-import ../bench { enter, figure, open_on, pick, waistcoat }
+import ../bench { enter, figure, open_on, pick, verdicts, waistcoat }
 import ../rules/helpers { at, laid_at, pattern_of, plaid, polygon, rectangle, seam, spot }
 import ../rules/moves
 import ../rules/pattern { Seam }
@@ -15,8 +15,6 @@ fn open_seams() -> BrowserTab {
 fn field(point: Str, label: Str) -> Text {
   css("[aria-label='{point} point'] input[aria-label='{label}']")
 }
-
-fn verdicts(tab: BrowserTab) -> List<Text> { tab.texts(css(".verdict")) }
 
 // The waistcoat's own seam holds the front 3 cm lower than the back, and this asks for 5 cm.
 fn pair_in_conflict(tab: BrowserTab) {

@@ -1,5 +1,7 @@
 import test_tabs { BrowserTab, css, open_tab, role, wait }
-import ../bench { add_size, cut_length, enter, figure, open_on, open_three_sizes, panel, show }
+import ../bench {
+  add_size, cut_length, enter, figure, open_on, open_three_sizes, panel, show, to_buy,
+}
 
 with test_tabs
 
@@ -19,7 +21,7 @@ test "three sizes make one order, whichever is shown" {
   }
 
   tab.click("in")
-  expect figure(tab, "to-buy")[0] == "42 5/8 yd"
+  expect to_buy(tab) == "42 5/8 yd"
 }
 
 test "a piece is edited as drawn, and the change reaches every size as one step" {
@@ -28,10 +30,10 @@ test "a piece is edited as drawn, and the change reaches every size as one step"
   tab.click(role(:tab, "Pieces"))
   expect tab.value("Width") == "100" and tab.value("Length") == "150"
   enter(tab, "Length", "300")
-  expect figure(tab, "to-buy")[0] == "74.6 m" and figure(tab, "per-costume")[0] == "2.88 m"
+  expect to_buy(tab) == "74.6 m" and figure(tab, "per-costume")[0] == "2.88 m"
   wait(2s)
   tab.click("Undo")
-  expect figure(tab, "to-buy")[0] == "38.9 m" and tab.is_disabled("Undo")
+  expect to_buy(tab) == "38.9 m" and tab.is_disabled("Undo")
   tab.click("Redo")
   show(tab, "Large")
   tab.click("Cutting table")
@@ -42,7 +44,7 @@ test "the only size can be stretched, and can't be removed" {
   for (drawn, cut, repeats, order) in [(1455, 1601, 11, "17.8 m"), (1454, 1599, 10, "16.2 m")] {
     tab = open_on(panel(drawn))
     enter(tab, "Size's length", "110")
-    expect cut_length(tab, "Panel") == cut and figure(tab, "to-buy")[0] == order
+    expect cut_length(tab, "Panel") == cut and to_buy(tab) == order
     expect figure(tab, "per-costume")[1] == "{repeats} repeats, before shrinking"
     expect tab.is_visible("100% wide, 110% long") and not tab.is_visible("Remove this size")
     tab.close()
@@ -64,7 +66,7 @@ test "an entry that breaks a rule is refused with a reason, and nothing changes"
   ] {
     enter(tab, field, typed)
     expect tab.texts(css(".toast")) == ["{reason} ×"] and tab.value(field) == kept
-    expect figure(tab, "to-buy")[0] == "38.9 m" and tab.is_disabled("Undo")
+    expect to_buy(tab) == "38.9 m" and tab.is_disabled("Undo")
     wait(6s)
   }
 }

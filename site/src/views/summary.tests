@@ -1,6 +1,7 @@
 import test_tabs { BrowserTab, css, wait }
 import ../bench {
-  add_size, coat, enter, figure, open_chorus, open_on, open_three_sizes, open_yoke, show,
+  add_size, coat, enter, figure, open_chorus, open_on, open_three_sizes, open_yoke, show, to_buy,
+  verdicts,
 }
 import ../rules/helpers { at, chorus_of, costume_of, entry, polygon, rectangle, seam, wool }
 import ../rules/pattern { Seam }
@@ -9,7 +10,6 @@ import ../rules/search
 with test_tabs
 
 fn message(tab: BrowserTab) -> List<Text> { tab.texts(css(".no-figures")) }
-fn verdicts(tab: BrowserTab) -> List<Text> { tab.texts(css(".verdict")) }
 
 test "a piece that's too wide in a size that isn't shown stops the order, and is named" {
   tab = open_three_sizes()
@@ -61,7 +61,7 @@ test "an outline that rounding has made cross itself stops the order, and is nam
 
 test "a seam only counts as matched if it is in every size" {
   tab = open_yoke()
-  expect verdicts(tab) == ["Matched"] and figure(tab, "to-buy")[0] == "15.6 m"
+  expect verdicts(tab) == ["Matched"] and to_buy(tab) == "15.6 m"
   expect figure(tab, "seam-count") == ["0 of 1", "1 flagged, in Large"]
   show(tab, "Large")
   expect verdicts(tab) == ["Off by 4 cm across"]
