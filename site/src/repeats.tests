@@ -1,6 +1,6 @@
 // The page against the repeat and the shrinkage as they're typed. Nothing here asks the program
 // what the repeat is.
-import test_tabs { BrowserTab, css, open_blank_tab, open_tab, wait }
+import test_tabs { BrowserTab, css, open_tab, wait }
 import ./bench {
   enter, figure, open_elsewhere, open_file, open_on, open_stored, save_file, to_buy, verdicts,
 }

@@ -1,5 +1,5 @@
 // A costume in several sizes, across the screens.
-import test_tabs { BrowserTab, css, open_blank_tab, open_tab, role, wait }
+import test_tabs { BrowserTab, css, role, wait }
 import ./bench {
   add_size, coat, coat_pieces, cut_length, cut_lists, cut_span, enter, figure, open_chorus,
   open_elsewhere, open_file, open_on, open_stored, open_yoke, pull, save_file, show, to_buy,

@@ -1,5 +1,5 @@
 // Cloth in stock, across the screens.
-import test_tabs { BrowserTab, css, open_blank_tab, open_tab, wait }
+import test_tabs { BrowserTab, css, open_tab, wait }
 import ./bench {
   add_size, cut_lists, enter, figure, open_chorus, open_elsewhere, open_file, open_on, open_stored,
   open_three_sizes, panel, save_file, show, stitching_of, to_buy,

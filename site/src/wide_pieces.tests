@@ -1,6 +1,6 @@
 // Seams that the cloth's width keeps from matching.
-import test_tabs { BrowserTab, css, role, wait }
-import ./bench { cut_middle, figure, open_on, pull, to_buy, verdicts }
+import test_tabs { BrowserTab, css, wait }
+import ./bench { cut_middle, open_on, pull, to_buy, verdicts }
 import ./rules/helpers { at, costume_of, named, rectangle, seam, wool }
 import ./rules/pattern { Seam }
 import ./rules/search

@@ -1,7 +1,8 @@
 // Which seams match across the cloth, when pieces are nearly as wide as it is.
 import ./cloth { Cloth, Millimetres }
-import ./helpers { at, is_on_stripes, laid_at, pattern_of, rectangle, seam, spot }
+import ./helpers { at, laid_at, pattern_of, rectangle, seam, spot }
 import ./layout { Layout }
+import ./measures { is_on_stripes }
 import ./moves
 import ./pattern { Pattern, Seam }
 import ./piece { Piece }

@@ -5,11 +5,12 @@ import ./chorus { Chorus, Entry }
 import ./cloth { Cloth, Repeat, Shrinkage }
 import ./drafting
 import ./exact { millimetre }
-import ./geometry { Bounds }
+import ./geometry
 import ./flags
-import ./helpers { at, distance_outside, gap_between, places_of, spot }
-import ./layout { Layout, Placed }
+import ./helpers { Spoke, at, spot, starred }
+import ./layout { Layout }
 import ./matching
+import ./measures { distance_outside, expect_can_be_cut, places_of, spare_width }
 import ./moves
 import ./pattern { Allowance, Notch, Pattern, Seam, Stripes }
 import ./piece { Corner, Cutting, Piece }
@@ -22,26 +23,10 @@ import ./stretching { Stretch }
 type Side = Int where 60 <= it <= 600
 type Copies = Int where 1 <= it <= 3
 
-// Its corners are on spokes round its middle, so it may be hollow but never crosses itself.
-type Spoke { is_short: Bool, is_curved: Bool }
 type Shape { width: Side, length: Side, spokes: [Spoke; 6], cutting: Cutting, copies: Copies }
 
 fn Shape.piece(self) -> Piece {
-  var corners = List<Corner>()
-  for i, (right, down) in [(0, 0), (3, 1), (6, 0), (6, 6), (3, 5), (0, 6)] {
-    (spoke, far) = (@spokes[i], at(@width * right / 6, @length * down / 6))
-    is_on_fold = @cutting == :on_fold and right == 0
-    corners.push(Corner {
-      at: if spoke.is_short and not is_on_fold {
-        far.toward(at(@width / 2, @length / 2), 0.6)
-      } else {
-        far
-      },
-      is_curved: spoke.is_curved and not is_on_fold,
-    })
-  }
-
-  Piece { name: "Panel", corners, cutting: @cutting, copies: @copies }
+  Piece { ..starred(@width, @length, @spokes, cutting: @cutting), copies: @copies }
 }
 
 // Each end of a seam is one of the pieces, and one of the points of its outline.
@@ -111,36 +96,6 @@ fn make(edit layout: Layout, move: Move) -> Size? {
   }
 }
 
-// How much of the cloth's width a cut leaves, which is negative if it's too wide.
-fn spare_width(layout: Layout, placed: Placed) -> Int {
-  drawn = layout.pattern.piece(placed.cut.piece).bounds()
-  width = if placed.cut.hand == :both { 2 * drawn.high.across } else { drawn.width() }
-  2 * layout.cloth.half_width() - width - 2 * layout.pattern.allowance
-}
-
-fn expect_can_be_cut(layout: Layout) {
-  allowance = layout.pattern.allowance
-  for i, it in layout.placed {
-    for outline in layout.outlines(it) {
-      expect outline.all(point => point.along >= allowance)
-      expect spare_width(layout, it) < 0
-        or outline.all(point => point.across.abs() + allowance <= layout.cloth.half_width())
-      for other in layout.placed[..i].flat_map(earlier => layout.outlines(earlier)) {
-        expect are_far_apart(outline, other) or gap_between(outline, other) >= F64(2 * allowance)
-      }
-    }
-  }
-
-  does_fit = layout.placed.all(it => spare_width(layout, it) >= 0)
-  expect (purchase.allotment(layout) is not none) == does_fit
-}
-
-// This only saves time. No two allowances come to 11 cm.
-fn are_far_apart(one: [geometry.Point], other: [geometry.Point]) -> Bool {
-  (a, b) = (Bounds.of(one), Bounds.of(other))
-  max(a.low.along - b.high.along, b.low.along - a.high.along) > 110
-}
-
 // How far a distance is from a stripe, found by stepping toward it, in billionths of a millimetre.
 fn off_by(distance: Int, repeat: Repeat, shrinkage: Shrinkage) -> Int {
   step = repeat.units * (10_000 - shrinkage.units)
@@ -203,12 +158,12 @@ fn expect_fair_verdicts(layout: Layout) {
 
 fn expect_moves_hold(cloth: Cloth, pattern: Pattern, made: [Move]) {
   var layout = search.lay_out(cloth, pattern)
-  expect_can_be_cut(layout)
+  expect_can_be_cut(layout, may_be_too_wide: true)
   expect_fair_verdicts(layout)
   for move in made {
     before = copy layout
     in_hand = make(edit layout, move)
-    expect_can_be_cut(layout)
+    expect_can_be_cut(layout, may_be_too_wide: true)
     expect_fair_verdicts(layout)
     for i, it in before.placed {
       expect i == in_hand or not it.is_pinned or layout.placed[i] == it
@@ -390,7 +345,7 @@ test "after any change, each size has the current pattern, and the order and the
       expect changed is none or id == changed or size == before.size(id)
       expect size.layout.cloth == chorus.cloth
       expect_stretched(size.layout.pattern, chorus.pattern, size.entry.stretch)
-      if size != before.sizes.get(id) { expect_can_be_cut(size.layout) }
+      if size != before.sizes.get(id) { expect_can_be_cut(size.layout, may_be_too_wide: true) }
     }
 
     for metres in [0, 1, 3, 8, 20, 60] {

@@ -1,4 +1,5 @@
-import ./helpers { at, distance_outside, pattern_of, polygon, rectangle, seam }
+import ./helpers { Spoke, at, pattern_of, polygon, rectangle, seam, starred }
+import ./measures { distance_outside }
 import ./pairing
 import ./piece { Cutting }
 
@@ -137,23 +138,6 @@ test "any changes keep each notch on its piece, and none is refused for a notch"
   }
 }
 
-// Its corners are on spokes round its middle, so it may be hollow but never crosses itself.
-type Spoke { is_short: Bool, is_curved: Bool }
-
-fn starred(spokes: [Spoke; 6]) -> Piece {
-  var drawn = polygon([(0, 0), (150, 60), (300, 0), (300, 400), (150, 340), (0, 400)])
-  for i, spoke in spokes {
-    if spoke.is_short {
-      drawn.corners[i].at = drawn.corners[i].at.toward(at(150, 200), 0.6)
-    }
-
-    drawn.corners[i].is_curved = spoke.is_curved
-  }
-
-  drawn.move_corners(it => it.plus(at(200, 200)))
-  drawn
-}
-
 // How far down a point is, or else how far across.
 fn level(point: Point, is_down: Bool) -> Int {
   if is_down { point.along } else { point.across }
@@ -164,7 +148,8 @@ test "wherever a corner goes, a point on any edge keeps its level, or its seam i
   corner: u8,
   shift: (i8, i8),
 ) {
-  before = starred(spokes)
+  var before = starred(300, 400, spokes)
+  before.move_corners(it => it.plus(at(200, 200)))
   after =
     before.with_corner_at(corner % 6, before.corners[corner % 6].at.plus(at(shift.0, shift.1)))
   if after.flaw() is not none { return }

@@ -1,7 +1,7 @@
 // Small pieces and cloths with round numbers, for answers that can be worked out by hand.
 import ./chorus { Chorus, Entry }
-import ./cloth { Cloth, Repeat, Shrinkage }
-import ./cuts { Side, Spot, cuts_of }
+import ./cloth { Cloth, Repeat }
+import ./cuts { Spot, cuts_of }
 import ./geometry { Point }
 import ./layout { Layout, Placed }
 import ./pattern { Notch, Pattern, Seam }
@@ -17,6 +17,25 @@ pub fn polygon(points: [(Int, Int)], cutting: Cutting = :single) -> Piece {
 
 pub fn rectangle(width: Int, length: Int, cutting: Cutting = :single) -> Piece {
   polygon([(0, 0), (width, 0), (width, length), (0, length)], cutting: cutting)
+}
+
+pub data Spoke { is_short: Bool, is_curved: Bool }
+
+// Its corners are on spokes round its middle, so it may be hollow but never crosses itself.
+pub fn starred(width: Int, length: Int, spokes: [Spoke; 6], cutting: Cutting = :single) -> Piece {
+  var corners = List<Corner>()
+  for i, (right, down) in [(0, 0), (3, 1), (6, 0), (6, 6), (3, 5), (0, 6)] {
+    (spoke, far) = (spokes[i], at(width * right / 6, length * down / 6))
+    if cutting == :on_fold and right == 0 {
+      corners.push(Corner { at: far })
+      continue
+    }
+
+    end = if spoke.is_short { far.toward(at(width / 2, length / 2), 0.6) } else { far }
+    corners.push(Corner { at: end, is_curved: spoke.is_curved })
+  }
+
+  Piece { name: "Panel", corners, cutting }
 }
 
 // It's a metre wide and doesn't shrink. Its repeat is 100 mm along and 80 mm across.
@@ -75,71 +94,4 @@ pub fn seam(first: Int, first_at: Point, second: Int, second_at: Point) -> Seam 
     first: Notch { piece: first, at: first_at },
     second: Notch { piece: second, at: second_at },
   }
-}
-
-// The slow and plain way to find how far apart two outlines are. It's 0 if they overlap.
-pub fn gap_between(first: [Point], second: [Point]) -> F64 {
-  if geometry.encloses(first, second[0]) or geometry.encloses(second, first[0]) { return 0.0 }
-  var gap = F64.infinity()
-  for a in geometry.edges(first) {
-    for b in geometry.edges(second) {
-      if a.crosses(b) { return 0.0 }
-      gap = min(gap, min(distance_from(a, b.from), distance_from(b, a.from)))
-    }
-  }
-
-  gap
-}
-
-// How far a point is from a piece, which is 0 if the outline winds round it an odd number of times.
-pub fn distance_outside(outline: [Point], point: Point) -> F64 {
-  var angle = 0.0, distance = F64.infinity()
-  for edge in geometry.edges(outline) {
-    (a, b) = (edge.from.minus(point), edge.to.minus(point))
-    angle += F64(a.across * b.along - a.along * b.across)
-      .atan2(F64(a.across * b.across + a.along * b.along))
-    distance = min(distance, distance_from(edge, point))
-  }
-
-  if geometry.rounded(angle.to_degrees() / 360.0) % 2 == 0 { distance } else { 0.0 }
-}
-
-fn distance_from(edge: geometry.Edge, point: Point) -> F64 {
-  (run, reach) = (edge.to.minus(edge.from), point.minus(edge.from))
-  (x, y) = (F64(run.across), F64(run.along))
-  share = ((F64(reach.across) * x + F64(reach.along) * y) / max(x * x + y * y, 1.0)).clamp(0.0, 1.0)
-  (F64(reach.across) - share * x).hypot(F64(reach.along) - share * y)
-}
-
-// Whether every copy and side of a seam is under a millimetre from the same part of the repeat.
-// This is the slow and plain way, which goes by the cloth's own fields.
-pub fn is_on_stripes(layout: Layout, joined: Seam) -> Bool {
-  cloth = layout.cloth
-  for (first, first_side) in places_of(layout, joined.first) {
-    for (second, second_side) in places_of(layout, joined.second) {
-      if (first_side != second_side) != joined.joins_opposites { continue }
-      apart = first.minus(second)
-      along = is_whole_repeats(apart.along, cloth.repeat_along, cloth.shrinkage_along)
-      across = is_whole_repeats(apart.across, cloth.repeat_across, cloth.shrinkage_across)
-      if (joined.stripes != :long and not along) or (joined.stripes != :cross and not across) {
-        return false
-      }
-    }
-  }
-
-  true
-}
-
-pub fn places_of(layout: Layout, notch: Notch) -> List<(Point, Side)> {
-  layout.placed.filter(it => it.cut.piece == notch.piece).flat_map(it => {
-    it.cut.sides()
-      .map(side => (cuts.turned_if(it.spot.locate(notch.at, side), it.spot.is_turned), side))
-  })
-}
-
-fn is_whole_repeats(distance: Int, repeat: Repeat, shrinkage: Shrinkage) -> Bool {
-  (step, millimetre) = (repeat.units * (10_000 - shrinkage.units), 1_000_000_000)
-  var rest = distance.abs() * millimetre
-  while rest >= millimetre { rest -= step }
-  rest > -millimetre
 }

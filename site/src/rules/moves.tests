@@ -1,6 +1,7 @@
 import ./cloth { Cloth, Millimetres }
-import ./helpers { at, is_on_stripes, laid_at, pattern_of, plaid, rectangle, seam, spot }
+import ./helpers { at, laid_at, pattern_of, plaid, rectangle, seam, spot }
 import ./matching
+import ./measures { is_on_stripes }
 
 // The panels fill the cloth's width. With their allowances, they're 12, 42 and 12 cm long.
 fn row_of_three() -> Layout {

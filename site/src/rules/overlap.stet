@@ -1,7 +1,7 @@
 // Whether any two cuts want the same cloth. This judges a finished layout, wherever it came from.
 import ./cuts { Spot }
 import ./geometry { Edge, Point }
-import ./layout { Layout, Placed }
+import ./layout { Layout }
 import ./silhouette { Silhouette }
 import ./squares { Square, are_clear, covers }
 

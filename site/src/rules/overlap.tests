@@ -1,4 +1,5 @@
-import ./helpers { gap_between, laid_at, pattern_of, plaid, polygon, rectangle, spot }
+import ./helpers { laid_at, pattern_of, plaid, polygon, rectangle, spot }
+import ./measures { gap_between }
 import ./packer
 import ./pattern { Allowance, Pattern }
 import ./piece { Piece }

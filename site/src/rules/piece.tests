@@ -1,4 +1,5 @@
-import ./helpers { at, distance_outside, polygon, rectangle }
+import ./helpers { at, polygon, rectangle }
+import ./measures { distance_outside }
 
 test "a curve bends toward its corner, and ends at the next" {
   var piece = rectangle(400, 400)

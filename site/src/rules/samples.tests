@@ -1,35 +1,30 @@
 import ./cloth { Repeat, Shrinkage }
-import ./helpers { is_on_stripes }
 import ./matching
+import ./measures { expect_matched }
 import ./moves
 import ./packer
-
-fn expect_all_matched(layout: Layout) {
-  expect matching.flag_count(layout) == 0
-  expect layout.pattern.seams.all(it => is_on_stripes(layout, it))
-}
 
 test "the first sample has no overlaps, and no flags" {
   expect packer.settle(gown_layout()) == gown_layout() and matching.flag_count(gown_layout()) == 0
 }
 
 test "both samples are on the true stripes" {
-  expect_all_matched(womens_chorus().chorus.size(1).layout)
-  expect_all_matched(mens_chorus().chorus.size(1).layout)
+  expect_matched(womens_chorus().chorus.size(1).layout)
+  expect_matched(mens_chorus().chorus.size(1).layout)
 }
 
 test "the gown matches on other cloth, wherever a cut is dragged or turned" {
   for (repeat, shrinkage) in [(Repeat(125), Shrinkage(2.5)), (70, 3)] {
     cloth = Cloth { ..wool, repeat_along: repeat, shrinkage_along: shrinkage }
     var layout = search.lay_out(cloth, sample_patterns.gown())
-    expect_all_matched(layout)
+    expect_matched(layout)
     for position in 0..layout.placed.size {
       spot = layout.placed[position].spot
       far_end = Point { ..spot.at, along: layout.length() + 350 }
       layout = moves.put_down(layout, position, Spot { ..spot, at: far_end })
-      expect_all_matched(layout)
+      expect_matched(layout)
       layout = moves.turn(layout, position)
-      expect_all_matched(layout)
+      expect_matched(layout)
     }
   }
 }

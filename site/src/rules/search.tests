@@ -1,23 +1,10 @@
 import ./cloth { Millimetres, Percent }
-import ./helpers { at, gap_between, is_on_stripes, pattern_of, plaid, polygon, rectangle, seam }
+import ./helpers { at, pattern_of, plaid, polygon, rectangle, seam }
+import ./measures { expect_can_be_cut, expect_matched }
 import ./moves
 import ./pattern { Seam, Stripes }
 import ./piece { Cutting, Piece }
 import ./sample_patterns
-
-// Checks the layout against its outlines, with none of the packer's shortcuts.
-fn expect_can_be_cut(layout: Layout) {
-  allowance = layout.pattern.allowance
-  for i, it in layout.placed {
-    for outline in layout.outlines(it) {
-      expect outline.all(point => point.along >= allowance)
-      expect outline.all(point => point.across.abs() + allowance <= layout.cloth.half_width())
-      for other in layout.placed[..i].flat_map(earlier => layout.outlines(earlier)) {
-        expect gap_between(outline, other) >= F64(2 * allowance)
-      }
-    }
-  }
-}
 
 test "matching pushes the second of two panels on to the next repeat" {
   panels = [rectangle(980, 200), rectangle(980, 200)]
@@ -142,11 +129,6 @@ fn cloth_of(along: Way, across: Way) -> Cloth {
     shrinkage_along: Percent.units(along.shrinkage else 0),
     shrinkage_across: Percent.units(across.shrinkage else 0),
   }
-}
-
-fn expect_matched(layout: Layout) {
-  expect matching.flag_count(layout) == 0
-  expect layout.pattern.seams.all(it => is_on_stripes(layout, it))
 }
 
 fn expect_drags_hold(cloth: Cloth, pattern: Pattern, drags: [Drag]) {

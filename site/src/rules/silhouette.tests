@@ -1,6 +1,7 @@
 import ./clearance { Clearances }
 import ./geometry { edges }
-import ./helpers { at, gap_between, polygon, rectangle }
+import ./helpers { at, polygon, rectangle }
+import ./measures { gap_between }
 
 // All the stretches where the moving outline's spot can't be.
 fn blocked(fixed: [Point], at: Point, moving: [Point], across: Int, allowance: Int) -> List<Span> {

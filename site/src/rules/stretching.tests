@@ -1,5 +1,6 @@
 import ./drafting
-import ./helpers { at, distance_outside, pattern_of, polygon, rectangle, seam }
+import ./helpers { at, pattern_of, polygon, rectangle, seam }
+import ./measures { distance_outside }
 import ./sample_patterns
 
 fn corners_of(pattern: Pattern, id: PieceId) -> List<Point> {

@@ -1,5 +1,5 @@
 import json
-import test_tabs { BrowserTab, css, open_blank_tab, open_tab, role, wait }
+import test_tabs { css, open_tab, role, wait }
 import ../bench {
   cut_span, enter, figure, open_elsewhere, open_file, open_on, open_stored, save_file, show,
   stitching_of, to_buy, waistcoat,

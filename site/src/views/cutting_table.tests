@@ -1,4 +1,4 @@
-import test_tabs { BrowserTab, css, open_tab, wait }
+import test_tabs { BrowserTab, css, wait }
 import ../bench { enter, figure, open_on, pull, stitching_of, to_buy, verdicts, waistcoat }
 import ../rules/helpers {
   at, costume_of, laid_at, named, pattern_of, plaid, rectangle, seam, spot, wool,
