@@ -1,9 +1,11 @@
 import test_tabs { css, open_tab, role, wait }
-import ./bench { coat, enter, open_chorus, open_on, open_yoke, side_seam, waistcoat }
+import ./bench {
+  coat_pieces, enter, laid_on, open_chorus, open_on, open_yoke, side_seam, waistcoat,
+}
 import ./rules/cloth { Cloth }
 import ./rules/drafting
 import ./rules/geometry
-import ./rules/helpers { at, chorus_of, entry, pattern_of, plaid, seam }
+import ./rules/helpers { at, chorus_of, entry, pattern_of, plaid, seam, wool }
 import ./rules/pattern { Pattern, Seam }
 import ./rules/piece { Corner, Piece }
 import ./rules/search
@@ -32,7 +34,9 @@ test "six flagged sizes with long names, and a reminder, leave the table in sigh
   set_time_limit(120s)
   unjoined = Seam { ..seam(1, at(0, 0), 1, at(0, 0)), joins_opposites: true }
   entries = List.filled_by(6, i => entry("{"Mezzo".repeat(20)} {i}", 80, 100 + i, 100))
-  tab = open_chorus(chorus_of(coat(seams: [side_seam(), unjoined]), entries))
+  seams = [side_seam(), unjoined]
+  coat = laid_on(wool(along: 160, across: 100), coat_pieces(), allowance: 0, seams: seams)
+  tab = open_chorus(chorus_of(coat, entries))
   wait(1s)
   for (field, typed) in [
     ("Price a metre", "68"),
@@ -56,7 +60,8 @@ test "six flagged sizes with long names, and a reminder, leave the table in sigh
 }
 
 test "long names don't push the sums off the paper" {
-  tab = open_chorus(chorus_of(coat(), [entry("Mezzo".repeat(20), 80)]))
+  coat = laid_on(wool(along: 160, across: 100), coat_pieces(), allowance: 0)
+  tab = open_chorus(chorus_of(coat, [entry("Mezzo".repeat(20), 80)]))
   tab.click("Order")
   tab.set_printing(true)
   tab.resize(720, 1000)
@@ -103,5 +108,5 @@ fn largest_pattern() -> Pattern {
     drafting.max_seams,
     i => seam(1 + i % 24, at(100, 300 + i), 1 + (i + 1) % 24, at(100, 400)),
   )
-  pattern_of(pieces, seams: seams)
+  pattern_of(pieces, allowance: 10, seams: seams)
 }

@@ -1,22 +1,25 @@
-// What the page tests share: a small project whose figures can be worked out by hand.
+// What the page tests share: small costumes whose figures can be worked out by hand, and ways to
+// work the page and read it.
 import json
 import test_tabs { BrowserTab, css, open_blank_tab, open_tab }
 import ./rules/chorus { Chorus }
 import ./rules/cloth { Cloth }
-import ./rules/helpers { at, chorus_of, entry, laid_at, pattern_of, plaid, rectangle, seam, spot }
+import ./rules/helpers {
+  at, chorus_of, entry, laid_at, pattern_of, plaid, rectangle, seam, spot, wool,
+}
 import ./rules/layout { Layout }
-import ./rules/pattern { Seam }
+import ./rules/pattern { Allowance, Seam }
 import ./rules/piece { Piece }
 import ./rules/project { Project }
 import ./rules/purchase { Costumes }
 import ./rules/search
 
-// The cloth is 100 cm wide, with a repeat of 10 cm along and 8 cm across, and 1 cm of allowance.
-// The back is on the fold. Its side seam, 5 cm down, meets each front 2 cm down.
+// The cloth is 100 cm wide, with a repeat of 10 cm along and 8 cm across. The back is on the fold.
+// Its side seam, 5 cm down, meets each front 2 cm down.
 pub fn waistcoat() -> Layout {
   back = Piece { ..rectangle(200, 400, cutting: :on_fold), name: "Back" }
   front = Piece { ..rectangle(150, 300, cutting: :pair), name: "Front" }
-  pattern = pattern_of([back, front], seams: [seam(1, at(200, 50), 2, at(0, 20))])
+  pattern = pattern_of([back, front], allowance: 10, seams: [seam(1, at(200, 50), 2, at(0, 20))])
   laid_at(plaid(), pattern, [spot(0, 10), spot(280, 40), spot(-280, 40)])
 }
 
@@ -34,20 +37,15 @@ pub fn side_seam() -> Seam {
   Seam { ..seam(1, at(570, 300), 2, at(0, 300)), stripes: :cross }
 }
 
-// These pieces on one-way cloth, with no seam allowance.
-pub fn coat(pieces: [Piece] = coat_pieces(), seams: [Seam] = []) -> Layout {
-  wool = Cloth { width: 1500, repeat_along: 160, repeat_across: 100, is_one_way: true }
-  var pattern = pattern_of(pieces, seams: seams)
-  pattern.allowance = 0
-  search.lay_out(wool, pattern)
+// The layout that the page's quick search gives these pieces.
+pub fn laid_on(cloth: Cloth, pieces: [Piece], allowance: Allowance, seams: [Seam] = []) -> Layout {
+  search.lay_out(cloth, pattern_of(pieces, allowance: allowance, seams: seams))
 }
-
-// One panel that's a metre wide, on the coat's cloth.
-pub fn panel(length: Int) -> Layout { coat(pieces: [rectangle(1000, length)]) }
 
 pub fn open_three_sizes() -> BrowserTab {
   entries = [entry("As drawn", 12), entry("Small", 5, 90, 96), entry("Large", 7, 110, 108)]
-  open_chorus(chorus_of(panel(1500), entries))
+  panel = laid_on(wool(along: 160, across: 100), [rectangle(1000, 1500)], allowance: 0)
+  open_chorus(chorus_of(panel, entries))
 }
 
 // A yoke on the fold, whose outer top corner meets its mirror image. That's 4 cm off in Large.
@@ -55,7 +53,8 @@ pub fn open_yoke() -> BrowserTab {
   yoke = Piece { ..rectangle(250, 500, cutting: :on_fold), name: "Yoke" }
   corners = Seam { ..seam(1, at(250, 0), 1, at(250, 0)), joins_opposites: true }
   entries = [entry("As drawn", 12), entry("Large", 12, 108, 100)]
-  open_chorus(chorus_of(coat(pieces: [yoke], seams: [corners]), entries))
+  drawn = laid_on(wool(along: 160, across: 100), [yoke], allowance: 0, seams: [corners])
+  open_chorus(chorus_of(drawn, entries))
 }
 
 pub fn open_on(layout: Layout, costumes: Costumes = 10) -> BrowserTab {

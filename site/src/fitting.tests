@@ -1,17 +1,16 @@
 // Pieces lie wherever there's room for them and their allowances.
 import test_tabs { BrowserTab, css, role, wait }
 import ./bench {
-  add_size, cut_middle, cut_span, enter, figure, open_on, pull, show, stitching_of, to_buy,
+  add_size, cut_middle, cut_span, enter, figure, laid_on, open_on, pull, show, stitching_of, to_buy,
 }
-import ./rules/helpers { costume_of, laid_at, named, polygon, rectangle, spot, wool }
+import ./rules/helpers { laid_at, named, pattern_of, polygon, rectangle, spot, wool }
 import ./rules/piece { Cutting, Piece }
-import ./rules/search
 
 with test_tabs
 
 // There are 10 costumes, on a repeat of 2 cm along.
 fn open_priced(pieces: [Piece]) -> BrowserTab {
-  tab = open_on(search.lay_out(wool(along: 20, across: 100), costume_of(pieces)))
+  tab = open_on(laid_on(wool(along: 20, across: 100), pieces, allowance: 15))
   enter(tab, "Price a metre", "68")
   tab
 }
@@ -41,7 +40,7 @@ test "three panels that just fit lie in one row" {
 }
 
 test "a piece can be dragged into a gap that it just fits, beside one that's pinned" {
-  pattern = costume_of([rectangle(716, 1000, cutting: :pair)])
+  pattern = pattern_of([rectangle(716, 1000, cutting: :pair)], allowance: 15)
   tab = open_on(laid_at(wool(along: 20, across: 100), pattern, [spot(-735, 15), spot(0, 1045)]))
   tab.press_in(css(".cut[aria-label='Panel, left']"), "p")
   pull(tab, "#table", cut_middle(tab, "Panel, right"), (515, -355))
@@ -69,7 +68,7 @@ fn cape(cutting: Cutting) -> Piece {
 fn pocket(side: Int) -> Piece { named("Pocket", rectangle(side, side)) }
 
 fn open_with_pocket_past_cape() -> BrowserTab {
-  pattern = costume_of([cape(:on_fold), pocket(150)])
+  pattern = pattern_of([cape(:on_fold), pocket(150)], allowance: 15)
   open_on(laid_at(wool(along: 20, across: 100), pattern, [spot(0, 15), spot(-735, 1445)]))
 }
 
@@ -105,8 +104,8 @@ test "a pocket is laid in a hole or a hollow, if there's room for it and both al
 }
 
 test "a cape's tag is on the cape, and not on the pocket in its hole" {
-  pattern = costume_of([cape(:on_fold), pocket(150)])
-  tab = open_on(laid_at(wool(), pattern, [spot(0, 15), spot(-75, 640)]))
+  pattern = pattern_of([cape(:on_fold), pocket(150)], allowance: 15)
+  tab = open_on(laid_at(wool(along: 160, across: 140), pattern, [spot(0, 15), spot(-75, 640)]))
   places = ["Cape →", "Pocket →"].map(it => tab.attribute(css(".tag", text: it), "style") else "")
   expect places[0].contains("translate: 265px") and places[1].contains("translate: 715px")
 }

@@ -1,8 +1,8 @@
 // What the page says of a seam that holds only one side of a piece.
 import test_tabs { BrowserTab, css, open_tab, role, wait }
-import ./bench { coat, coat_pieces, enter, figure, open_on, pick, side_seam, to_buy, verdicts }
+import ./bench { coat_pieces, enter, figure, laid_on, open_on, pick, side_seam, to_buy, verdicts }
 import ./rules/drafting
-import ./rules/helpers { at, laid_at, rectangle, seam, spot }
+import ./rules/helpers { at, laid_at, rectangle, seam, spot, wool }
 import ./rules/pattern { Seam }
 import ./rules/piece { Cutting, Piece }
 
@@ -12,7 +12,8 @@ const mirror_image = "One side is the mirror image"
 const right_front = "The right side of Front isn't paired with Back."
 
 fn open_seams(pieces: [Piece] = coat_pieces(), seams: [Seam] = []) -> BrowserTab {
-  tab = open_on(coat(pieces: pieces, seams: seams), costumes: 24)
+  drawn = laid_on(wool(along: 160, across: 100), pieces, allowance: 0, seams: seams)
+  tab = open_on(drawn, costumes: 24)
   tab.click(role(:tab, "Seams"))
   tab
 }
@@ -53,7 +54,8 @@ test "a whole back that's paired with the fronts holds only the left one" {
 }
 
 test "the sheet has the reminder above its sums, and prints it once" {
-  tab = open_on(coat(seams: [side_seam()]))
+  coat = laid_on(wool(along: 160, across: 100), coat_pieces(), allowance: 0, seams: [side_seam()])
+  tab = open_on(coat)
   tab.click("Order")
   expect sheet_reminders(tab) == [right_front]
   tab.set_printing(true)
@@ -109,7 +111,8 @@ test "a point a millimetre from the fold is on one half" {
 
 test "a seam between two pairs, or two pieces that are cut as drawn, keeps its name" {
   (piece, cutting) = each(("Back", "Left and right"), ("Front", "Just as drawn"))
-  tab = open_on(coat(seams: [side_seam()]))
+  coat = laid_on(wool(along: 160, across: 100), coat_pieces(), allowance: 0, seams: [side_seam()])
+  tab = open_on(coat)
   tab.click(role(:tab, "Pieces"))
   tab.click(role(:button, piece))
   tab.type("Cut", cutting)
@@ -118,7 +121,8 @@ test "a seam between two pairs, or two pieces that are cut as drawn, keeps its n
 }
 
 test "a flagged seam says which side it holds too" {
-  laid = coat(pieces: coat_pieces()[..2], seams: [side_seam()])
+  laid =
+    laid_on(wool(along: 160, across: 100), coat_pieces()[..2], allowance: 0, seams: [side_seam()])
   tab = open_on(laid_at(laid.cloth, laid.pattern, [spot(-750, 0), spot(0, 40), spot(0, 800)]))
   expect names(tab) == ["Back to Front (left only)"] and verdicts(tab) == ["Off by 4 cm along"]
   expect reminders(tab) == [right_front]
@@ -137,7 +141,8 @@ test "of the sample gown's seams, only the pocket's is one-sided" {
 }
 
 test "the reminder stays while a piece is too wide for there to be an order" {
-  tab = open_on(coat(seams: [side_seam()]))
+  coat = laid_on(wool(along: 160, across: 100), coat_pieces(), allowance: 0, seams: [side_seam()])
+  tab = open_on(coat)
   enter(tab, "Usable width", "50")
   expect tab.count(css("#to-buy")) == 0 and reminders(tab) == [right_front]
 }
@@ -150,7 +155,7 @@ test "as many reminders as there can be leave the table in sight, and are all pr
 
   seams =
     List.filled_by(drafting.max_seams, i => seam(1 + i % 6, at(100, 50), 7 + i / 6, at(0, 50)))
-  tab = open_on(coat(pieces: pieces, seams: seams))
+  tab = open_on(laid_on(wool(along: 160, across: 100), pieces, allowance: 0, seams: seams))
   for (width, height) in [(375, 750), (1280, 800)] {
     tab.resize(width, height)
     table = tab.bounding_box(css("#table"))
@@ -224,7 +229,7 @@ test "for any pieces and seams, the figures and the sheet have just the reminder
     joins_opposites: it.is_mirrored,
   })
 
-  tab = open_on(coat(pieces: pieces, seams: seams))
+  tab = open_on(laid_on(wool(along: 160, across: 100), pieces, allowance: 0, seams: seams))
   tab.click("Order")
   expect reminders(tab).sorted() == reminders_due(pieces, pairings)
   expect sheet_reminders(tab) == reminders(tab)

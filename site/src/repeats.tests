@@ -2,23 +2,15 @@
 // what the repeat is.
 import test_tabs { BrowserTab, css, open_tab, wait }
 import ./bench {
-  enter, figure, open_elsewhere, open_file, open_on, open_stored, save_file, to_buy, verdicts,
+  enter, figure, laid_on, open_elsewhere, open_file, open_on, open_stored, save_file, to_buy,
+  verdicts,
 }
-import ./rules/cloth { Cloth }
-import ./rules/helpers { at, pattern_of, rectangle, seam }
-import ./rules/pattern { Pattern, Seam }
-import ./rules/piece { Piece }
+import ./rules/helpers { at, rectangle, seam, wool }
+import ./rules/pattern { Seam }
 import ./rules/purchase { Costumes }
-import ./rules/search
 import ./rules/units { Units }
 
 with test_tabs
-
-// Ten costumes, with no seam allowance, on one-way cloth that's 150 cm wide.
-fn open_with(pieces: [Piece], seams: [Seam] = []) -> BrowserTab {
-  cloth = Cloth { width: 1500, repeat_along: 100, repeat_across: 100, is_one_way: true }
-  open_on(search.lay_out(cloth, Pattern { ..pattern_of(pieces, seams: seams), allowance: 0 }))
-}
 
 fn enter_along(tab: BrowserTab, repeat: Str, shrinkage: Str) {
   enter(tab, "Repeat along", repeat)
@@ -27,7 +19,7 @@ fn enter_along(tab: BrowserTab, repeat: Str, shrinkage: Str) {
 
 // The panel is 20 by 105 inches.
 fn open_six_inch_check() -> BrowserTab {
-  tab = open_with([rectangle(508, 2667)])
+  tab = open_on(laid_on(wool(along: 100, across: 100), [rectangle(508, 2667)], allowance: 0))
   tab.click("in")
   enter(tab, "Repeat along", "6")
   enter(tab, "Repeat across", "6")
@@ -63,7 +55,7 @@ test "a repeat is the same after switching units, reloading, saving and opening"
 
 test "a costume takes the fewest shrunk repeats that cover it" {
   for (length, repeats, order) in [(2716, 40, "28.1 m"), (2717, 41, "28.8 m")] {
-    tab = open_with([rectangle(500, length)])
+    tab = open_on(laid_on(wool(along: 100, across: 100), [rectangle(500, length)], allowance: 0))
     enter_along(tab, "7", "3")
     expect figure(tab, "per-costume")[1] == "{repeats} repeats, before shrinking"
     expect to_buy(tab) == order
@@ -73,7 +65,7 @@ test "a costume takes the fewest shrunk repeats that cover it" {
 
 test "shrinkage isn't rounded in the cloth's favour" {
   // Two repeats of a metre come to 195.52 cm. They'd be 195.6 cm at 2.2%.
-  tab = open_with([rectangle(500, 1956)])
+  tab = open_on(laid_on(wool(along: 100, across: 100), [rectangle(500, 1956)], allowance: 0))
   enter_along(tab, "100", "2.24")
   expect to_buy(tab) == "31 m" and tab.value("Shrinks along") == "2.24"
 }
@@ -87,7 +79,9 @@ fn from_the_end(tab: BrowserTab) -> Set<Text> {
 // The stripes are 6.79 cm apart, and the panels can only go end to end.
 fn open_two_panels() -> BrowserTab {
   tops = Seam { ..seam(1, at(0, 0), 2, at(0, 0)), stripes: :cross }
-  tab = open_with([rectangle(800, 2000), rectangle(800, 2000)], seams: [tops])
+  panels = [rectangle(800, 2000), rectangle(800, 2000)]
+  drawn = laid_on(wool(along: 100, across: 100), panels, allowance: 0, seams: [tops])
+  tab = open_on(drawn)
   enter(tab, "Costumes", "1")
   enter_along(tab, "7", "3")
   tab
@@ -115,7 +109,9 @@ test "the plaid, the guides and the arrow keys go by the true repeat" {
 // A piece on the fold, whose top right corner meets its own mirror image.
 fn verdict_on_fold(width: Int, unit: Str, repeat: Str, shrinkage: Str) -> Text {
   corners = Seam { ..seam(1, at(width, 0), 1, at(width, 0)), joins_opposites: true }
-  tab = open_with([rectangle(width, 300, cutting: :on_fold)], seams: [corners])
+  yoke = rectangle(width, 300, cutting: :on_fold)
+  drawn = laid_on(wool(along: 100, across: 100), [yoke], allowance: 0, seams: [corners])
+  tab = open_on(drawn)
   tab.click(unit)
   enter(tab, "Repeat across", repeat)
   enter(tab, "Shrinks across", shrinkage)
@@ -193,7 +189,7 @@ test "the order is just what the typed cloth calls for, in both units" (
   costumes: Costumes,
 ) {
   set_time_limit(120s)
-  tab = open_with([rectangle(500, length)])
+  tab = open_on(laid_on(wool(along: 100, across: 100), [rectangle(500, length)], allowance: 0))
   typed.enter_in(tab, "along")
   enter(tab, "Costumes", "{costumes}")
   tab.reload()

@@ -1,11 +1,10 @@
 // What becomes of paired points when their piece is reshaped.
 import test_tabs { BrowserTab, css, open_tab, role }
-import ./bench { cut_span, enter, figure, open_on, pull }
+import ./bench { cut_span, enter, figure, laid_on, open_on, pull }
 import ./rules/geometry { Point }
-import ./rules/helpers { at, costume_of, named, rectangle, seam, wool }
+import ./rules/helpers { at, named, rectangle, seam, wool }
 import ./rules/pattern { Seam }
 import ./rules/project
-import ./rules/search
 
 with test_tabs
 
@@ -14,7 +13,7 @@ with test_tabs
 fn open_front(points: [Point]) -> BrowserTab {
   pieces = ["Front", "Back"].map(name => named(name, rectangle(300, 400, cutting: :pair)))
   seams = points.map(it => Seam { ..seam(1, it, 2, at(0, it.along)), stripes: :cross })
-  tab = open_on(search.lay_out(wool(), costume_of(pieces, seams: seams)))
+  tab = open_on(laid_on(wool(along: 160, across: 140), pieces, allowance: 15, seams: seams))
   tab.click(role(:tab, "Pieces"))
   tab
 }

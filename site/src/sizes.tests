@@ -1,14 +1,13 @@
 // A costume in several sizes, across the screens.
 import test_tabs { BrowserTab, css, role, wait }
 import ./bench {
-  add_size, coat, coat_pieces, cut_length, cut_lists, cut_span, enter, figure, open_chorus,
+  add_size, coat_pieces, cut_length, cut_lists, cut_span, enter, figure, laid_on, open_chorus,
   open_elsewhere, open_file, open_on, open_stored, open_yoke, pull, save_file, show, to_buy,
   verdicts,
 }
-import ./rules/helpers { at, chorus_of, costume_of, entry, named, polygon, rectangle, seam, wool }
+import ./rules/helpers { at, chorus_of, entry, named, polygon, rectangle, seam, wool }
 import ./rules/pattern { Seam }
 import ./rules/piece { Piece }
-import ./rules/search
 
 with test_tabs
 
@@ -19,7 +18,8 @@ fn open_a_and_b() -> BrowserTab {
   pieces = ["A", "B"].map(name => Piece { ..rectangle(1000, 500), name })
   seams = [Seam { ..seam(1, at(0, 450), 2, at(0, 0)), stripes: :cross }]
   entries = [entry("As drawn", 12), entry("Tall", 6, 100, 110)]
-  open_chorus(chorus_of(coat(pieces: pieces, seams: seams), entries))
+  drawn = laid_on(wool(along: 160, across: 100), pieces, allowance: 0, seams: seams)
+  open_chorus(chorus_of(drawn, entries))
 }
 
 // Whether B starts this far after A, give or take whole repeats.
@@ -130,7 +130,8 @@ test "names and reminders go by the pattern as drawn, and a reminder is given on
   }
 
   seams = [seam(1, at(570, 300), 2, at(2, 300)), seam(1, at(285, 0), 3, at(0, 102))]
-  drawn = coat(pieces: coat_pieces()[..2] + [yoke], seams: seams)
+  drawn =
+    laid_on(wool(along: 160, across: 100), coat_pieces()[..2] + [yoke], allowance: 0, seams: seams)
   tab = open_chorus(chorus_of(drawn, [entry("Huge", 1, 150, 150), entry("As drawn", 1)]))
   expect tab.texts(css(".names")) == ["Back to Front (left only)", "Back to Yoke"]
   expect tab.texts(css(".reminders li")) == ["The right side of Front isn't paired with Back."]
@@ -141,7 +142,7 @@ test "names and reminders go by the pattern as drawn, and a reminder is given on
 test "stretching can flag a seam that's paired at two points, since each is rounded by itself" {
   pieces = ["A", "B"].map(name => named(name, rectangle(300, 500)))
   seams = [200, 385].map(it => Seam { ..seam(1, at(300, it), 2, at(0, it + 30)), stripes: :cross })
-  tab = open_on(search.lay_out(wool(), costume_of(pieces, seams: seams)))
+  tab = open_on(laid_on(wool(along: 160, across: 140), pieces, allowance: 15, seams: seams))
   expect verdicts(tab) == ["Matched", "Matched"]
   enter(tab, "Size's length", "102")
   wait(1s)

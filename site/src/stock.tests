@@ -1,10 +1,10 @@
 // Cloth in stock, across the screens.
 import test_tabs { BrowserTab, css, open_tab, wait }
 import ./bench {
-  add_size, cut_lists, enter, figure, open_chorus, open_elsewhere, open_file, open_on, open_stored,
-  open_three_sizes, panel, save_file, show, stitching_of, to_buy,
+  add_size, cut_lists, enter, figure, laid_on, open_chorus, open_elsewhere, open_file, open_on,
+  open_stored, open_three_sizes, save_file, show, stitching_of, to_buy,
 }
-import ./rules/helpers { chorus_of, entry, rectangle }
+import ./rules/helpers { chorus_of, entry, rectangle, wool }
 
 with test_tabs
 
@@ -12,7 +12,7 @@ const field = "Cloth in stock"
 
 // Ten costumes of 76 repeats, unless the panel is given other measurements.
 fn open_panels(width: Int = 1000, length: Int = 1520) -> BrowserTab {
-  tab = open_on(bench.coat(pieces: [rectangle(width, length)]))
+  tab = open_on(laid_on(wool(along: 160, across: 100), [rectangle(width, length)], allowance: 0))
   enter(tab, "Repeat along", "2")
   enter(tab, "Price a metre", "68")
   wait(1s)
@@ -250,7 +250,8 @@ test "the most stock, on the finest repeat, is shared out among the largest chor
 
   // They take 221, 243, 265, 287, 309 and 331 repeats, and the stock has 105,263.
   entries = List.filled_by(6, i => entry("S{i}", if i == 0 { 85 } else { 83 }, 100, 100 + 10 * i))
-  tab = open_chorus(chorus_of(panel(2095), entries))
+  panel = laid_on(wool(along: 160, across: 100), [rectangle(1000, 2095)], allowance: 0)
+  tab = open_chorus(chorus_of(panel, entries))
   enter(tab, "Repeat along", "0.95")
   expect to_buy(tab) == "1310 m"
   enter(tab, field, "1000")

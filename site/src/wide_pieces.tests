@@ -1,9 +1,8 @@
 // Seams that the cloth's width keeps from matching.
 import test_tabs { BrowserTab, css, wait }
-import ./bench { cut_middle, open_on, pull, to_buy, verdicts }
-import ./rules/helpers { at, costume_of, named, rectangle, seam, wool }
+import ./bench { cut_middle, laid_on, open_on, pull, to_buy, verdicts }
+import ./rules/helpers { at, named, rectangle, seam, wool }
 import ./rules/pattern { Seam }
-import ./rules/search
 
 with test_tabs
 
@@ -15,7 +14,7 @@ fn open_gown(seams: [Seam]) -> BrowserTab {
     named("Pocket", rectangle(150, 150)),
   ]
 
-  open_on(search.lay_out(wool(), costume_of(pieces, seams: seams)))
+  open_on(laid_on(wool(along: 160, across: 140), pieces, allowance: 15, seams: seams))
 }
 
 fn open_with_skirt_out_of_reach() -> BrowserTab {

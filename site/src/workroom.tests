@@ -1,6 +1,6 @@
 import test_tabs { BrowserTab, css, open_tab, role, wait }
-import ./bench { enter, open_chorus, panel, pull }
-import ./rules/helpers { chorus_of, entry, spot }
+import ./bench { enter, laid_on, open_chorus, pull }
+import ./rules/helpers { chorus_of, entry, rectangle, spot, wool }
 import ./rules/moves
 import ./rules/samples
 
@@ -78,7 +78,8 @@ test "a move in one size doesn't stop another's search, and nor does undoing it"
 }
 
 test "a shorter layout goes to the size that it was asked for, while another is being dragged" {
-  var loose = chorus_of(panel(500), [entry("First", 1), entry("Second", 1)])
+  panel = laid_on(wool(along: 160, across: 100), [rectangle(1000, 500)], allowance: 0)
+  var loose = chorus_of(panel, [entry("First", 1), entry("Second", 1)])
   for id in 1..=2 {
     far = moves.put_down(loose.size(id).layout, 0, spot(-500, 900))
     loose.place(id, moves.with_pins(far, _ => false).placed)
@@ -94,7 +95,8 @@ test "a shorter layout goes to the size that it was asked for, while another is 
 }
 
 test "another tab may remove the size that's shown here, and waiting for its search" {
-  tab = open_chorus(chorus_of(panel(500), [entry("First", 1), entry("Second", 1, 100, 150)]))
+  panel = laid_on(wool(along: 160, across: 100), [rectangle(1000, 500)], allowance: 0)
+  tab = open_chorus(chorus_of(panel, [entry("First", 1), entry("Second", 1, 100, 150)]))
   other = open_tab("/")
   enter(tab, "Usable width", "140")
   other.click("Remove this size")

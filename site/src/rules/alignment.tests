@@ -28,7 +28,7 @@ fn Pairing.seam(self) -> Seam {
 }
 
 fn costume(panels: [Panel], pairings: [Pairing]) -> Pattern {
-  pattern_of(panels.map(it => it.piece()), seams: pairings.map(it => it.seam()))
+  pattern_of(panels.map(it => it.piece()), allowance: 10, seams: pairings.map(it => it.seam()))
 }
 
 // The slow and plain way, for a repeat of 10 mm on 30 cm cloth. It lists every way to put the
@@ -133,8 +133,9 @@ test "a seam that a saved pin keeps out of reach gives way to a later one" {
 
 test "an arrow takes a cut over the places that its wide partner can't follow it to" {
   cloth = Cloth { width: 1500, repeat_along: 100, repeat_across: 500 }
-  pattern =
-    pattern_of([rectangle(1470, 50), rectangle(50, 50)], seams: [seam(1, at(400, 0), 2, at(0, 0))])
+  pattern = pattern_of([rectangle(1470, 50), rectangle(50, 50)], allowance: 10, seams: [
+    seam(1, at(400, 0), 2, at(0, 0)),
+  ])
   layout = laid_at(cloth, pattern, [spot(-730, 10), spot(-330, 110)])
   moved = moves.nudge(layout, 1, at(1, 0), 10)
   expect moved.placed[1].spot == spot(160, 110) and matched(moved) == [true]

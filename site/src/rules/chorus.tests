@@ -3,7 +3,7 @@ import ./moves
 
 // The panel is loosely laid as drawn, so that it would move if it were laid out again.
 fn three_sizes() -> Chorus {
-  loose = laid_at(plaid(), pattern_of([rectangle(500, 1000)]), [spot(0, 700)])
+  loose = laid_at(plaid(), pattern_of([rectangle(500, 1000)], allowance: 10), [spot(0, 700)])
   chorus_of(loose, [entry("As drawn", 12), entry("Small", 5, 90, 96), entry("Large", 7, 110, 108)])
 }
 
@@ -13,7 +13,7 @@ fn names(chorus: Chorus) -> List<Text> { chorus.sizes.map((_, it) => it.entry.na
 test "a change to the cloth or the pattern reaches every size" {
   var chorus = three_sizes()
   expect lengths(chorus) == [1710, 980, 1100]
-  expect chorus.revise(plaid(), pattern_of([rectangle(500, 3000)])) == [1, 2, 3]
+  expect chorus.revise(plaid(), pattern_of([rectangle(500, 3000)], allowance: 10)) == [1, 2, 3]
   expect lengths(chorus) == [3020, 2900, 3260]
   expect chorus.revise(plaid(is_one_way: true), copy chorus.pattern) == [1, 2, 3]
   expect chorus.sizes.all((_, it) => it.layout.cloth.is_one_way)

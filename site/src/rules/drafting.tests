@@ -6,7 +6,7 @@ import ./piece { Cutting }
 // The first panel has a notch on a corner, one on an edge, and one in its middle.
 fn notched() -> Pattern {
   seams = [at(100, 0), at(100, 100), at(50, 100)].map(notch => seam(1, notch, 2, at(0, 0)))
-  pattern_of([rectangle(100, 200), rectangle(100, 200)], seams: seams)
+  pattern_of([rectangle(100, 200), rectangle(100, 200)], allowance: 10, seams: seams)
 }
 
 fn notches(pattern: Pattern) -> List<Point> { pattern.seams.map(it => it.first.at) }
@@ -53,20 +53,23 @@ test "a change that can't be cut is refused" {
   diamond = polygon([(0, 50), (50, 0), (100, 50), (50, 100)], cutting: :on_fold)
   expect replace_piece(notched(), 1, diamond) fails Refusal.flawed(:no_fold_edge)
 
-  full = pattern_of(List.filled(max_pieces, rectangle(50, 50)))
+  full = pattern_of(List.filled(max_pieces, rectangle(50, 50)), allowance: 10)
   expect add_piece(full, rectangle(50, 50)) fails Refusal.too_many_pieces
   dozen = Piece { ..rectangle(50, 50, cutting: :pair), copies: 6 }
-  expect add_piece(pattern_of(List.filled(6, dozen)), dozen) fails Refusal.too_many_cuts
+  crowded = pattern_of(List.filled(6, dozen), allowance: 10)
+  expect add_piece(crowded, dozen) fails Refusal.too_many_cuts
 }
 
 test "a notch that's left a millimetre outside its piece doesn't stop the change" {
-  pattern = pattern_of([rectangle(100, 200)], seams: [seam(1, at(0, 100), 1, at(100, 100))])
+  pattern =
+    pattern_of([rectangle(100, 200)], allowance: 10, seams: [seam(1, at(0, 100), 1, at(100, 100))])
   narrower = replace_piece(pattern, 1, polygon([(1, 0), (100, 0), (100, 200), (1, 200)]))
   expect notches(narrower.pattern) == [at(0, 100)]
 }
 
 test "stretching a piece doesn't take a notch off it" {
-  pattern = pattern_of([rectangle(20, 200)], seams: [seam(1, at(22, 100), 1, at(0, 100))])
+  pattern =
+    pattern_of([rectangle(20, 200)], allowance: 10, seams: [seam(1, at(22, 100), 1, at(0, 100))])
   wider = resize(pattern, 1, 1000, 200)
   expect notches(wider.pattern) == [at(1000, 100)] and wider.strayed == [0]
 }
@@ -76,9 +79,9 @@ test "a notch has to be on its piece, and not just on the paper" {
   notch = each(at(25, 25), at(52, 25), at(53, 25), at(101, 101), at(102, 102), at(2000, 2000))
   for joined in [seam(1, notch, 1, at(0, 0)), seam(1, at(0, 0), 1, notch)] {
     if [at(25, 25), at(52, 25), at(101, 101)].has(notch) {
-      expect check(pattern_of([hollow], seams: [joined])) succeeds
+      expect check(pattern_of([hollow], allowance: 10, seams: [joined])) succeeds
     } else {
-      expect check(pattern_of([hollow], seams: [joined])) fails Refusal.stray_notch
+      expect check(pattern_of([hollow], allowance: 10, seams: [joined])) fails Refusal.stray_notch
     }
   }
 }
@@ -157,7 +160,8 @@ test "wherever a corner goes, a point on any edge keeps its level, or its seam i
   // There's a point in the middle of each straight line that the outline is drawn with.
   lines = geometry.edges(before.outline())
   seams = lines.map(it => seam(1, it.from.toward(it.to, 0.5), 2, at(0, 0)))
-  reshaped = replace_piece(pattern_of([before, rectangle(50, 50)], seams: seams), 1, after)
+  reshaped =
+    replace_piece(pattern_of([before, rectangle(50, 50)], allowance: 10, seams: seams), 1, after)
   for i, now in geometry.edges(after.outline()) {
     run = lines[i].to.minus(lines[i].from)
     if run.dot(run) < 100 { continue }

@@ -4,7 +4,7 @@ import ./cloth { Cloth, Repeat }
 import ./cuts { Spot, cuts_of }
 import ./geometry { Point }
 import ./layout { Layout, Placed }
-import ./pattern { Notch, Pattern, Seam }
+import ./pattern { Allowance, Notch, Pattern, Seam }
 import ./piece { Corner, Cutting, Piece }
 import ./stretching { Stretch }
 
@@ -43,21 +43,16 @@ pub fn plaid(is_one_way: Bool = false) -> Cloth {
   Cloth { width: 1000, repeat_along: 100, repeat_across: 80, is_one_way }
 }
 
-// The pieces' ids count from 1, and there's 10 mm of seam allowance.
-pub fn pattern_of(pieces: [Piece], seams: [Seam] = []) -> Pattern {
-  var pattern = Pattern { seams, allowance: 10 }
-  for i, piece in pieces { pattern.pieces[i + 1] = piece }
-  pattern
-}
-
 // It's one-way, 150 cm wide and doesn't shrink.
-pub fn wool(along: Repeat = 160, across: Repeat = 140) -> Cloth {
+pub fn wool(along: Repeat, across: Repeat) -> Cloth {
   Cloth { width: 1500, repeat_along: along, repeat_across: across, is_one_way: true }
 }
 
-// The same as `pattern_of`, with 15 mm of seam allowance.
-pub fn costume_of(pieces: [Piece], seams: [Seam] = []) -> Pattern {
-  Pattern { ..pattern_of(pieces, seams: seams), allowance: 15 }
+// The pieces' ids count from 1.
+pub fn pattern_of(pieces: [Piece], allowance: Allowance, seams: [Seam] = []) -> Pattern {
+  var pattern = Pattern { seams, allowance }
+  for i, piece in pieces { pattern.pieces[i + 1] = piece }
+  pattern
 }
 
 pub fn named(name: Str, take piece: Piece) -> Piece { Piece { ..piece, name } }

@@ -3,7 +3,7 @@ import ./piece { Piece }
 
 // The seam's jump, which is none if it matches.
 fn jump(pieces: [Piece], joined: Seam, spots: [Spot]) -> Jump? {
-  layout = laid_at(plaid(), pattern_of(pieces, seams: [joined]), spots)
+  layout = laid_at(plaid(), pattern_of(pieces, allowance: 10, seams: [joined]), spots)
   match verdict(layout, joined) {
     :matched(_) => none
     :off(_, worst) => worst
@@ -52,6 +52,7 @@ test "a centre seam joins a piece to its mirror image, which a single piece hasn
   expect jump(pair, centre, [spot(40, 10), spot(-40, 110)]) is none
   expect jump(pair, centre, [spot(30, 10), spot(-30, 110)]) == off(20, 0)
 
-  lone = laid_at(plaid(), pattern_of([rectangle(100, 200)], seams: [centre]), [spot(0, 10)])
+  pattern = pattern_of([rectangle(100, 200)], allowance: 10, seams: [centre])
+  lone = laid_at(plaid(), pattern, [spot(0, 10)])
   expect verdict(lone, centre) == :unjoined and flag_count(lone) == 1
 }

@@ -5,7 +5,8 @@ import ./measures { is_on_stripes }
 
 // The panels fill the cloth's width. With their allowances, they're 12, 42 and 12 cm long.
 fn row_of_three() -> Layout {
-  pattern = pattern_of([rectangle(980, 100), rectangle(980, 400), rectangle(980, 100)])
+  pattern =
+    pattern_of([rectangle(980, 100), rectangle(980, 400), rectangle(980, 100)], allowance: 10)
   laid_at(plaid(is_one_way: true), pattern, [spot(-490, 10), spot(-490, 130), spot(-490, 550)])
 }
 
@@ -21,9 +22,11 @@ test "a cut that's taken to the far end leaves the others where they were" {
 }
 
 test "a pin holds even if its partner was too wide to reach its stripe" {
-  pattern = pattern_of([rectangle(970, 200), rectangle(100, 200), rectangle(100, 200)], seams: [
-    seam(1, at(0, 0), 2, at(0, 0)),
-  ])
+  pattern = pattern_of(
+    [rectangle(970, 200), rectangle(100, 200), rectangle(100, 200)],
+    allowance: 10,
+    seams: [seam(1, at(0, 0), 2, at(0, 0))],
+  )
   saved = laid_at(plaid(), pattern, [spot(-485, 10), spot(35, 310), spot(300, 310)])
   layout = with_pins(saved, it => it.cut.piece != 3)
   expect matching.flag_count(layout) == 1
@@ -33,14 +36,14 @@ test "a pin holds even if its partner was too wide to reach its stripe" {
 }
 
 test "a turned cut stays in its place" {
-  layout = laid_at(plaid(), pattern_of([rectangle(100, 200)]), [spot(50, 300)])
+  layout = laid_at(plaid(), pattern_of([rectangle(100, 200)], allowance: 10), [spot(50, 300)])
   expect turn(layout, 0).placed[0].spot == Spot { at: at(150, 500), is_turned: true }
 }
 
 test "an arrow takes a cut past a stripe that wouldn't close its loop" {
   // The stripes are 70.2 mm apart, so the last two seams are 0.8 mm at odds.
   cloth = Cloth { ..plaid(is_one_way: true), repeat_along: 72, shrinkage_along: 2.5 }
-  pattern = pattern_of(List.filled(3, rectangle(100, 400)), seams: [
+  pattern = pattern_of(List.filled(3, rectangle(100, 400)), allowance: 10, seams: [
     seam(1, at(0, 0), 2, at(0, 0)),
     seam(1, at(0, 0), 3, at(0, 211)),
     seam(1, at(0, 0), 3, at(0, 140)),
@@ -66,7 +69,7 @@ test "an arrow takes a held cut further, if a stripe in reach that way suits all
   seams = [0, short.to_int(:floor), long.to_int(:ceiling)].map(
     along => seam(1, at(0, 0), 2, at(0, along))
   )
-  pattern = pattern_of(List.filled(2, rectangle(100, 900)), seams: seams)
+  pattern = pattern_of(List.filled(2, rectangle(100, 900)), allowance: 10, seams: seams)
   start = with_pins(laid_at(cloth, pattern, [spot(-400, 2000), spot(160, 2000)]), _ => true)
   if matching.flag_count(start) > 0 { return }
 

@@ -1,11 +1,11 @@
 import ./helpers { laid_at, pattern_of, plaid, polygon, rectangle, spot }
 import ./measures { gap_between }
 import ./packer
-import ./pattern { Allowance, Pattern }
+import ./pattern { Allowance }
 import ./piece { Piece }
 
 fn overlap_at(pieces: [Piece], spots: [Spot]) -> Bool {
-  has_overlap(laid_at(plaid(), pattern_of(pieces), spots))
+  has_overlap(laid_at(plaid(), pattern_of(pieces, allowance: 10), spots))
 }
 
 test "seam allowances may touch, end to end or side by side, but not overlap" {
@@ -51,7 +51,7 @@ test "what it lets through is clear, and it lets through what the packer has set
   gores: [Gore; 3],
   allowance: Allowance,
 ) {
-  pattern = Pattern { ..pattern_of(gores.map(it => it.piece())), allowance }
+  pattern = pattern_of(gores.map(it => it.piece()), allowance: allowance)
   spots = gores.map(it => spot(3 * Int(it.at.0), 3 * Int(it.at.1), is_turned: it.is_turned))
   scattered = laid_at(plaid(), pattern, spots)
   settled = packer.settle(scattered)

@@ -4,7 +4,7 @@ import ./matching
 // Each panel fills the cloth's width, so they can only go end to end.
 fn wide_panels(spots: [Spot]) -> Layout {
   panel = rectangle(980, 200)
-  laid_at(plaid(is_one_way: true), pattern_of([panel, panel, panel]), spots)
+  laid_at(plaid(is_one_way: true), pattern_of([panel, panel, panel], allowance: 10), spots)
 }
 
 fn put_down(layout: Layout, position: Size, along: Int) -> Layout {
@@ -31,7 +31,7 @@ test "a cut that's put down on a pinned one goes to the nearer side of it" {
 
 test "a partner that's pushed aside stays on its stripe" {
   panel = rectangle(980, 200)
-  pattern = pattern_of([panel, panel], seams: [seam(1, at(0, 50), 2, at(0, 20))])
+  pattern = pattern_of([panel, panel], allowance: 10, seams: [seam(1, at(0, 50), 2, at(0, 20))])
   layout = laid_at(plaid(is_one_way: true), pattern, [spot(-490, 10), spot(-490, 240)])
   moved = put_down(layout, 0, 155)
   expect alongs(moved) == [155, 385] and matching.flag_count(moved) == 0

@@ -17,7 +17,7 @@ test "a notch slides along its slanted edge, and stops at the hem" {
 }
 
 fn joins_opposites(first: Point, second: Point) -> Bool {
-  pattern = pattern_of(List.filled(2, rectangle(100, 200, cutting: :pair)))
+  pattern = pattern_of(List.filled(2, rectangle(100, 200, cutting: :pair)), allowance: 10)
   seam_between(
     pattern,
     Notch { piece: 1, at: first },
@@ -34,7 +34,7 @@ test "edges that face the same way are joined left to right" {
 
 test "a single piece can't meet its mirror image, and two points are only paired once" {
   (a, b) = (Notch { piece: 1, at: at(0, 50) }, Notch { piece: 1, at: at(100, 50) })
-  tube = add_seam(pattern_of([rectangle(100, 200)]), a, b)
+  tube = add_seam(pattern_of([rectangle(100, 200)], allowance: 10), a, b)
   expect add_seam(tube, a, a) fails Refusal.no_mirror_image
   expect add_seam(tube, b, a) fails Refusal.already_paired
 }

@@ -6,7 +6,7 @@ import ./samples
 
 fn saved_pair() -> Text {
   pieces = [rectangle(100, 200, cutting: :pair), rectangle(100, 200, cutting: :on_fold)]
-  pattern = pattern_of(pieces, seams: [seam(1, at(0, 0), 2, at(100, 0))])
+  pattern = pattern_of(pieces, allowance: 10, seams: [seam(1, at(0, 0), 2, at(100, 0))])
   spots = [spot(180, 10), spot(-180, 10), spot(0, 490, is_turned: true)]
   json.encode(Project { title: "Pair", chorus: Chorus(laid_at(plaid(), pattern, spots)) }.saved())
 }
@@ -27,7 +27,7 @@ test "a project reads back as it was saved" {
 test "a file with a flagged seam opens at the length that it was saved with" {
   // The first panel fills the width, so it can't follow the second to the selvage.
   pieces = [rectangle(980, 200), rectangle(100, 200), rectangle(860, 200)]
-  pattern = pattern_of(pieces, seams: [seam(1, at(40, 0), 2, at(0, 0))])
+  pattern = pattern_of(pieces, allowance: 10, seams: [seam(1, at(40, 0), 2, at(0, 0))])
   spots = [spot(-490, 10), spot(-490, 310), spot(-370, 310)]
   layout = moves.with_pins(laid_at(plaid(is_one_way: true), pattern, spots), _ => true)
   expect layout.length() == 520 and matching.flag_count(layout) == 1
@@ -38,7 +38,7 @@ test "a file with a flagged seam opens at the length that it was saved with" {
 }
 
 test "a costume still opens after a piece has been taken a kilometre down the cloth" {
-  layout = laid_at(plaid(), pattern_of([rectangle(100, 200)]), [spot(0, 10)])
+  layout = laid_at(plaid(), pattern_of([rectangle(100, 200)], allowance: 10), [spot(0, 10)])
   kept = Project { title: "Far", chorus: Chorus(moves.put_down(layout, 0, spot(0, 1_000_001))) }
   expect read_saved(json.encode(kept.saved())) == kept
 }
@@ -142,7 +142,8 @@ test "the gown as it was saved before there was a stock opens with none" {
 }
 
 test "a stock is saved exactly, and a blank costume has none" (stock: Stock) {
-  kept = Project { title: "Stocked", chorus: Chorus(laid_at(plaid(), pattern_of([]), [])), stock }
+  bare = laid_at(plaid(), pattern_of([], allowance: 10), [])
+  kept = Project { title: "Stocked", chorus: Chorus(bare), stock }
   expect read_file(json.encode(kept.saved())) == kept and kept.emptied().stock == 0
 }
 
@@ -152,7 +153,7 @@ test "a file whose stock is past its limits isn't read" {
 }
 
 fn saved_sizes(count: Int) -> Text {
-  panel = laid_at(plaid(), pattern_of([rectangle(100, 200)]), [spot(0, 500)])
+  panel = laid_at(plaid(), pattern_of([rectangle(100, 200)], allowance: 10), [spot(0, 500)])
   entries = List.filled_by(count, i => entry("S{i}", 1 + i, 100, 100 + i))
   json.encode(Project { title: "Sizes", chorus: chorus_of(panel, entries) }.saved())
 }

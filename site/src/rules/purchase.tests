@@ -4,7 +4,7 @@ import ./helpers { chorus_of, entry, laid_at, pattern_of, plaid, polygon, rectan
 // One panel, in a layout of exactly this length.
 fn layout_of(length: Int, shrinkage: Shrinkage) -> Layout {
   cloth = Cloth { ..plaid(), shrinkage_along: shrinkage }
-  laid_at(cloth, pattern_of([rectangle(100, length - 20)]), [spot(0, 10)])
+  laid_at(cloth, pattern_of([rectangle(100, length - 20)], allowance: 10), [spot(0, 10)])
 }
 
 test "a costume takes whole repeats, and the order has one more" {
@@ -36,18 +36,18 @@ test "yards are rounded up to an eighth" {
 }
 
 test "there's no length to buy for nothing, or for a piece that's too wide" {
-  expect purchase(Chorus(laid_at(plaid(), pattern_of([]), [])), :metric) is none
-  too_wide = laid_at(plaid(), pattern_of([rectangle(981, 100)]), [spot(-490, 10)])
+  expect purchase(Chorus(laid_at(plaid(), pattern_of([], allowance: 10), [])), :metric) is none
+  too_wide = laid_at(plaid(), pattern_of([rectangle(981, 100)], allowance: 10), [spot(-490, 10)])
   expect purchase(Chorus(too_wide), :metric) is none
 }
 
 test "there's no length to buy for a piece that begins before the cut end" {
-  early = laid_at(plaid(), pattern_of([rectangle(100, 900)]), [spot(0, -500)])
+  early = laid_at(plaid(), pattern_of([rectangle(100, 900)], allowance: 10), [spot(0, -500)])
   expect purchase(Chorus(early), :metric) is none
 }
 
 test "there's no length to buy while two cuts overlap" {
-  pair = pattern_of([rectangle(100, 900, cutting: :pair)])
+  pair = pattern_of([rectangle(100, 900, cutting: :pair)], allowance: 10)
   expect purchase(Chorus(laid_at(plaid(), pair, [spot(10, 10), spot(-10, 10)])), :metric)
     is not none
   expect purchase(Chorus(laid_at(plaid(), pair, [spot(10, 10), spot(-9, 10)])), :metric) is none
@@ -55,7 +55,7 @@ test "there's no length to buy while two cuts overlap" {
 
 test "the sizes share one spare repeat, and are rounded up once" {
   cloth = Cloth { ..plaid(), repeat_along: 33 }
-  panel = laid_at(cloth, pattern_of([rectangle(100, 310)]), [spot(0, 10)])
+  panel = laid_at(cloth, pattern_of([rectangle(100, 310)], allowance: 10), [spot(0, 10)])
 
   // They take 10, 8 and 15 repeats.
   chorus = chorus_of(panel, [entry("M", 1), entry("S", 2, 100, 70), entry("L", 3, 100, 150)])
@@ -70,7 +70,7 @@ test "the sizes share one spare repeat, and are rounded up once" {
 
 test "there's no length to buy while a piece can't be cut in one size" {
   pointed = polygon([(0, 5), (400, 0), (400, 100), (0, 6)], cutting: :on_fold)
-  drawn = laid_at(plaid(), pattern_of([pointed]), [spot(0, 10)])
+  drawn = laid_at(plaid(), pattern_of([pointed], allowance: 10), [spot(0, 10)])
   for (width, length, has_order) in [(122, 100, true), (123, 100, false), (100, 70, false)] {
     chorus = chorus_of(drawn, [entry("M", 1), entry("Other", 1, width, length)])
     expect (purchase(chorus, :metric) is not none) == has_order

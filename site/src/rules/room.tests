@@ -5,7 +5,7 @@ import ./geometry { Bounds, Point }
 import ./helpers { at, laid_at, pattern_of, polygon, rectangle, spot }
 import ./moves
 import ./overlap
-import ./pattern { Allowance, Pattern }
+import ./pattern { Allowance }
 import ./piece { Piece }
 import ./search
 
@@ -83,7 +83,7 @@ test "a cut stays where it's put, and gets an order there, just if the allowance
   }
 
   (ones, others) = (fixed.boxes(), moving.boxes())
-  pattern = Pattern { ..pattern_of([fixed.piece(), moving.piece()]), allowance }
+  pattern = pattern_of([fixed.piece(), moving.piece()], allowance: allowance)
   apart = moves.with_pins(laid_at(broad, pattern, [spot(0, 1000), spot(0, 5000)]), _ => true)
   for beside in near_misses(ones[choices[0] % ones.size], others[choices[1] % 3], allowance) {
     for past in near_misses(ones[choices[2] % ones.size], others[choices[3] % 3], allowance) {
@@ -104,7 +104,7 @@ test "panels that take just the cloth's width are laid in one row" (
   widths: [Width; 4],
   allowance: Allowance,
 ) {
-  pattern = Pattern { ..pattern_of(widths.map(it => rectangle(it, 500))), allowance }
+  pattern = pattern_of(widths.map(it => rectangle(it, 500)), allowance: allowance)
   needed = widths.sum() + 8 * allowance
   cloth = Cloth { ..broad, width: needed + needed % 2 }
   expect search.lay_out(cloth, pattern).length() == 500 + 2 * allowance

@@ -10,20 +10,21 @@ test "matching pushes the second of two panels on to the next repeat" {
   panels = [rectangle(980, 200), rectangle(980, 200)]
   hems = Seam { ..seam(1, at(0, 200), 2, at(0, 200)), stripes: :cross }
   cloth = plaid(is_one_way: true)
-  expect lay_out(cloth, pattern_of(panels)).length() == 440
-  expect lay_out(cloth, pattern_of(panels, seams: [hems])).length() == 520
+  expect lay_out(cloth, pattern_of(panels, allowance: 10)).length() == 440
+  expect lay_out(cloth, pattern_of(panels, allowance: 10, seams: [hems])).length() == 520
 }
 
 test "gores are laid head to foot, unless the cloth is one-way" {
   gore = polygon([(230, 0), (330, 0), (560, 500), (0, 500)])
-  pattern = pattern_of([gore, gore])
+  pattern = pattern_of([gore, gore], allowance: 10)
   expect lay_out(plaid(), pattern).length() == 520
   expect lay_out(plaid(is_one_way: true), pattern).length() > 700
 }
 
 test "of two seams that can't both match, the later is flagged" {
   seams = [seam(1, at(100, 50), 2, at(0, 50)), seam(1, at(100, 150), 2, at(0, 120))]
-  layout = lay_out(plaid(), pattern_of([rectangle(100, 200), rectangle(100, 200)], seams: seams))
+  pattern = pattern_of([rectangle(100, 200), rectangle(100, 200)], allowance: 10, seams: seams)
+  layout = lay_out(plaid(), pattern)
   expect seams.map(it => matching.verdict(layout, it) is :matched(_)) == [true, false]
 }
 
@@ -32,13 +33,14 @@ test "a seam that can't match anyway doesn't spoil a later one that can" {
   crossover = Seam { ..seam(1, at(0, 50), 1, at(0, 80)), stripes: :cross, joins_opposites: true }
   side = Seam { ..seam(1, at(100, 50), 2, at(100, 50)), stripes: :cross }
   pieces = [rectangle(100, 200, cutting: :pair), rectangle(100, 200, cutting: :on_fold)]
-  layout = lay_out(plaid(), pattern_of(pieces, seams: [crossover, side]))
+  layout = lay_out(plaid(), pattern_of(pieces, allowance: 10, seams: [crossover, side]))
   expect [crossover, side].map(it => matching.is_flagged(layout, it)) == [true, false]
 }
 
 test "a seam that can't match on both sides still matches on one" {
   crossover = Seam { ..seam(1, at(0, 50), 1, at(0, 80)), stripes: :cross, joins_opposites: true }
-  layout = lay_out(plaid(), pattern_of([rectangle(100, 200, cutting: :pair)], seams: [crossover]))
+  pattern = pattern_of([rectangle(100, 200, cutting: :pair)], allowance: 10, seams: [crossover])
+  layout = lay_out(plaid(), pattern)
   jumps = matching.joins(layout.placed, crossover)
     .map(it => matching.jump_at(layout, crossover, it).along)
   expect jumps.sorted() == [0, 40]
@@ -72,7 +74,7 @@ fn chain_of(panels: [Panel]) -> Pattern {
     Seam { ..joined, stripes: if has_fold { :cross } else { panel.stripes } }
   })
 
-  pattern_of(panels.map(panel => panel.piece()), seams: seams)
+  pattern_of(panels.map(panel => panel.piece()), allowance: 10, seams: seams)
 }
 
 test "after any drags, the layout can be cut, its seams match, and pins hold" (
@@ -156,7 +158,8 @@ fn expect_drags_hold(cloth: Cloth, pattern: Pattern, drags: [Drag]) {
 test "two seams that are half a millimetre apart on the repeat both match" {
   cloth = Cloth { ..plaid(is_one_way: true), repeat_along: 62.5 }
   seams = [seam(1, at(0, 0), 2, at(0, 0)), seam(1, at(0, 0), 2, at(0, 63))]
-  layout = lay_out(cloth, pattern_of([rectangle(100, 200), rectangle(100, 200)], seams: seams))
+  pattern = pattern_of([rectangle(100, 200), rectangle(100, 200)], allowance: 10, seams: seams)
+  layout = lay_out(cloth, pattern)
   for along in 500..700 {
     expect_matched(moves.put_down(moves.with_pins(layout, it => it.cut.piece == 1), 1, Spot {
       at: at(0, along),

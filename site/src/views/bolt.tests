@@ -1,7 +1,7 @@
 import test_tabs { BoundingBox, BrowserTab, css, role }
-import ../bench { coat, open_on, side_seam }
+import ../bench { coat_pieces, laid_on, open_on, side_seam }
 import ../rules/cloth { Cloth, Width }
-import ../rules/helpers { laid_at, pattern_of, rectangle, spot }
+import ../rules/helpers { laid_at, pattern_of, rectangle, spot, wool }
 
 with test_tabs
 
@@ -13,7 +13,8 @@ fn notes(tab: BrowserTab) -> (BoundingBox, BoundingBox) {
 }
 
 test "the two notes under the coat's cloth don't overlap, on the table or the sheet" {
-  tab = open_on(coat(seams: [side_seam()]))
+  coat = laid_on(wool(along: 160, across: 100), coat_pieces(), allowance: 0, seams: [side_seam()])
+  tab = open_on(coat)
   for screen in ["Cutting table", "Order"] {
     tab.click(role(:tab, screen))
     expect tab.texts(css(".end-note")) == ["One costume: 9 repeats, 1.44 m once shrunk"]
@@ -23,8 +24,8 @@ test "the two notes under the coat's cloth don't overlap, on the table or the sh
 }
 
 test "on a phone, the notes are clear of the zoom buttons" {
-  wide = Cloth { ..coat().cloth, width: 3000 }
-  tab = open_on(laid_at(wide, pattern_of([rectangle(500, 500)]), [spot(0, 5000)]))
+  wide = Cloth { ..wool(along: 160, across: 100), width: 3000 }
+  tab = open_on(laid_at(wide, pattern_of([rectangle(500, 500)], allowance: 10), [spot(0, 5000)]))
   tab.resize(430, 800)
   (grain, length) = notes(tab)
   for button in tab.bounding_boxes(css(".mat button")) {
@@ -61,8 +62,8 @@ test "the notes can be read at any length of layout, on any cloth, in any window
 ) {
   set_time_limit(120s)
   end = 20 * 2.pow(doublings)
-  cloth = Cloth { ..coat().cloth, width }
-  tab = open_on(laid_at(cloth, pattern_of([rectangle(20, 20)]), [spot(0, end - 10)]))
+  cloth = Cloth { ..wool(along: 160, across: 100), width }
+  tab = open_on(laid_at(cloth, pattern_of([rectangle(20, 20)], allowance: 10), [spot(0, end - 10)]))
   tab.resize(window, 800)
   expect_readable(tab, ".mat")
   tab.click("Order")

@@ -34,7 +34,7 @@ test "each field sets its own measurement" {
 
 test "the page says how much more the plaid takes than plain cloth" {
   hems = seam(1, at(0, 200), 2, at(0, 200))
-  pattern = pattern_of([rectangle(980, 200), rectangle(980, 200)], seams: [hems])
+  pattern = pattern_of([rectangle(980, 200), rectangle(980, 200)], allowance: 10, seams: [hems])
   tab = open_on(laid_at(plaid(), pattern, [spot(-490, 10), spot(-490, 310)]))
   expect figure(tab, "matching-cost")[0] == "…"
   wait(1s)

@@ -155,7 +155,8 @@ test "just the sizes that a file had to have pieces moved in are searched, whate
     (Fault.nothing, Fault.before_the_end),
     (Fault.past_a_selvage, Fault.overlapping),
   )
-  pattern = pattern_of(["Top", "Hem"].map(name => helpers.named(name, rectangle(980, 200))))
+  pattern =
+    pattern_of(["Top", "Hem"].map(name => helpers.named(name, rectangle(980, 200))), allowance: 10)
   layouts = [first, second].map(it => laid_at(plaid(), pattern, [
     spot(it.across, it.along),
     spot(-490, 3000),

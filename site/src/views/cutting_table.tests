@@ -1,8 +1,6 @@
 import test_tabs { BrowserTab, css, wait }
 import ../bench { enter, figure, open_on, pull, stitching_of, to_buy, verdicts, waistcoat }
-import ../rules/helpers {
-  at, costume_of, laid_at, named, pattern_of, plaid, rectangle, seam, spot, wool,
-}
+import ../rules/helpers { at, laid_at, named, pattern_of, plaid, rectangle, seam, spot, wool }
 import ../rules/pattern { Seam }
 
 with test_tabs
@@ -106,7 +104,7 @@ test "a piece can be turned, but not on one-way cloth" {
 }
 
 test "a shorter layout is found, and leaves pinned pieces where they are" {
-  pattern = pattern_of([rectangle(980, 200), rectangle(980, 200)])
+  pattern = pattern_of([rectangle(980, 200), rectangle(980, 200)], allowance: 10)
   tab = open_on(laid_at(plaid(), pattern, [spot(-490, 300), spot(-490, 900)]))
   tab.press_in(css(".cut:nth-of-type(1)"), "p")
   tab.click("Find a shorter layout")
@@ -121,9 +119,8 @@ test "a shorter layout is found, and leaves pinned pieces where they are" {
 test "a search that only matches more seams says so" {
   pieces = [named("A", rectangle(300, 500)), named("B", rectangle(300, 400))]
   tops = Seam { ..seam(1, at(300, 0), 2, at(0, 0)), stripes: :cross }
-  tab = open_on(laid_at(wool(), costume_of(pieces, seams: [tops]), [
-    spot(-735, 15), spot(-405, 55),
-  ]))
+  pattern = pattern_of(pieces, allowance: 15, seams: [tops])
+  tab = open_on(laid_at(wool(along: 160, across: 140), pattern, [spot(-735, 15), spot(-405, 55)]))
   expect verdicts(tab) == ["Off by 4 cm along"]
   tab.click("Find a shorter layout")
   wait(1s)
@@ -162,7 +159,7 @@ test "a pinned piece stays put when the cloth is changed" {
 }
 
 test "a pinned piece that's turned keeps its place when the cloth becomes one-way" {
-  panel = pattern_of([rectangle(300, 900)])
+  panel = pattern_of([rectangle(300, 900)], allowance: 10)
   tab = open_on(laid_at(plaid(), panel, [spot(0, 910, is_turned: true)]))
   tab.press_in(css(".cut"), "p")
   expect to_buy(tab) == "10.1 m"

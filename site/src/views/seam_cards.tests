@@ -1,8 +1,7 @@
 import test_tabs { css, role }
-import ../bench { enter, figure, open_on, verdicts, waistcoat }
-import ../rules/helpers { at, costume_of, laid_at, rectangle, seam, spot, wool }
+import ../bench { enter, figure, laid_on, open_on, verdicts, waistcoat }
+import ../rules/helpers { at, laid_at, rectangle, seam, spot, wool }
 import ../rules/piece { Piece }
-import ../rules/search
 
 with test_tabs
 
@@ -52,7 +51,7 @@ test "selecting a piece shows its thread, and every stripe that its point could 
 test "copies that are sewn edge to edge only match if the piece is whole repeats wide" {
   panels = Piece { ..rectangle(450, 900), copies: 3 }
   edges = seam(1, at(450, 0), 1, at(0, 0))
-  tab = open_on(search.lay_out(wool(), costume_of([panels], seams: [edges])))
+  tab = open_on(laid_on(wool(along: 160, across: 140), [panels], allowance: 15, seams: [edges]))
   expect tab.texts(css(".flagged .verdict")) == ["Off by 6 cm across"]
   tab.click(role(:tab, "Pieces"))
   enter(tab, "Width", "42")

@@ -105,7 +105,8 @@ test "a seam's form explains the verdict that it has" {
 
 test "a seam with no mirror image to join is flagged, and says why" {
   centre = Seam { ..seam(1, at(0, 50), 1, at(0, 50)), joins_opposites: true }
-  tab = open_on(laid_at(plaid(), pattern_of([rectangle(100, 200)], seams: [centre]), [spot(0, 10)]))
+  pattern = pattern_of([rectangle(100, 200)], allowance: 10, seams: [centre])
+  tab = open_on(laid_at(plaid(), pattern, [spot(0, 10)]))
   tab.click(css(".flagged .seam-card"))
   expect explanation(tab) == ["No mirror image to join. Both pieces are cut just as drawn."]
   expect figure(tab, "seam-count") == ["0 of 1", "1 flagged"]
@@ -113,7 +114,7 @@ test "a seam with no mirror image to join is flagged, and says why" {
 
 test "the arrows go on round a piece that has two corners in one place" {
   doubled = polygon([(0, 0), (150, 0), (150, 0), (150, 300), (0, 300)])
-  tab = open_on(laid_at(plaid(), pattern_of([doubled]), [spot(0, 10)]))
+  tab = open_on(laid_at(plaid(), pattern_of([doubled], allowance: 10), [spot(0, 10)]))
   tab.click(role(:tab, "Seams"))
   for _ in 0..2 { tab.press_in("Pick a point on Panel", "right") }
   expect tab.texts(css("figcaption small")) == ["30 cm down"]

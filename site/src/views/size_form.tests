@@ -1,14 +1,16 @@
 import test_tabs { BrowserTab, css, open_tab, role, wait }
 import ../bench {
-  add_size, cut_length, enter, figure, open_on, open_three_sizes, panel, show, to_buy,
+  add_size, cut_length, enter, figure, laid_on, open_on, open_three_sizes, show, to_buy,
 }
+import ../rules/helpers { rectangle, wool }
 
 with test_tabs
 
 fn sizes(tab: BrowserTab) -> List<Text> { tab.texts(css(".sizes button > *")) }
 
 test "three sizes make one order, whichever is shown" {
-  tab = open_on(panel(1500), costumes: 12)
+  panel = laid_on(wool(along: 160, across: 100), [rectangle(1000, 1500)], allowance: 0)
+  tab = open_on(panel, costumes: 12)
   expect tab.count(css(".size-choice")) == 0 and tab.value("Size's name") == "As drawn"
   add_size(tab, "Small", 5, 90, 96)
   add_size(tab, "Large", 7, 110, 108)
@@ -42,7 +44,7 @@ test "a piece is edited as drawn, and the change reaches every size as one step"
 
 test "the only size can be stretched, and can't be removed" {
   for (drawn, cut, repeats, order) in [(1455, 1601, 11, "17.8 m"), (1454, 1599, 10, "16.2 m")] {
-    tab = open_on(panel(drawn))
+    tab = open_on(laid_on(wool(along: 160, across: 100), [rectangle(1000, drawn)], allowance: 0))
     enter(tab, "Size's length", "110")
     expect cut_length(tab, "Panel") == cut and to_buy(tab) == order
     expect figure(tab, "per-costume")[1] == "{repeats} repeats, before shrinking"

@@ -1,11 +1,10 @@
 import test_tabs { BrowserTab, css, wait }
 import ../bench {
-  add_size, coat, enter, figure, open_chorus, open_on, open_three_sizes, open_yoke, show, to_buy,
+  add_size, enter, figure, laid_on, open_chorus, open_on, open_three_sizes, open_yoke, show, to_buy,
   verdicts,
 }
-import ../rules/helpers { at, chorus_of, costume_of, entry, polygon, rectangle, seam, wool }
+import ../rules/helpers { at, chorus_of, entry, polygon, rectangle, seam, wool }
 import ../rules/pattern { Seam }
-import ../rules/search
 
 with test_tabs
 
@@ -34,7 +33,8 @@ test "of several sizes that are too wide, the message begins with the widest" {
 
 test "a piece that rounding has spoilt stops the order, and is named" {
   pointed = polygon([(0, 5), (100, 0), (100, 100), (0, 6)], cutting: :on_fold)
-  tab = open_chorus(chorus_of(coat(pieces: [pointed]), [entry("M", 1), entry("Short", 1)]))
+  drawn = laid_on(wool(along: 160, across: 100), [pointed], allowance: 0)
+  tab = open_chorus(chorus_of(drawn, [entry("M", 1), entry("Short", 1)]))
   show(tab, "Short")
   enter(tab, "Size's length", "70")
   tab.reload()
@@ -46,7 +46,7 @@ test "a piece that rounding has spoilt stops the order, and is named" {
 
 test "an outline that rounding has made cross itself stops the order, and is named" {
   slashed = polygon([(0, 0), (100, 8), (100, 100), (74, 6), (0, 100)])
-  tab = open_on(search.lay_out(wool(), costume_of([slashed])))
+  tab = open_on(laid_on(wool(along: 160, across: 140), [slashed], allowance: 15))
   add_size(tab, "Short", 1, 100, 70)
   for _ in 0..2 {
     expect tab.count(css("#to-buy")) == 0
@@ -72,9 +72,10 @@ test "a seam only counts as matched if it is in every size" {
 test "a seam that's flagged in two sizes counts once, and each size with a flag is named" {
   // Across the fold the first is 50 cm and the second 40 cm, and a repeat is 10 cm.
   seams = [250, 200].map(it => Seam { ..seam(1, at(it, 0), 1, at(it, 0)), joins_opposites: true })
-  yoke = coat(pieces: [rectangle(250, 500, cutting: :on_fold)], seams: seams)
+  yoke = rectangle(250, 500, cutting: :on_fold)
+  drawn = laid_on(wool(along: 160, across: 100), [yoke], allowance: 0, seams: seams)
   sizes = [entry("M", 1), entry("L", 1, 120, 100), entry("XL", 1, 140, 100)]
-  tab = open_chorus(chorus_of(yoke, sizes))
+  tab = open_chorus(chorus_of(drawn, sizes))
   expect figure(tab, "seam-count") == ["1 of 2", "1 flagged, in L, XL"]
   show(tab, "L")
   enter(tab, "Size's width", "125")
