@@ -6,6 +6,7 @@ import ./bench {
   verdicts,
 }
 import ./rules/helpers { at, rectangle, seam, wool }
+import ./rules/old_saves { panels_before_exact_repeats }
 import ./rules/pattern { Seam }
 import ./rules/purchase { Costumes }
 import ./rules/units { Units }
@@ -130,11 +131,8 @@ test "a seam is matched under a millimetre, and flagged at one" {
   expect verdict_on_fold(340, "cm", "7", "3") == "Off by 0.1 cm across"
 }
 
-// Two panels at 0 and 201 cm on a 7 cm repeat that shrinks 3%, as the first version saved them.
-const first_version: Str = embed "saved_by_version_1.json"
-
 test "an older costume in the browser is flagged, until a search puts it right" {
-  tab = open_stored(first_version)
+  tab = open_stored(panels_before_exact_repeats)
   expect tab.value("Repeat along") == "7" and tab.value("Shrinks along") == "3"
   expect verdicts(tab) == ["Off by 2.7 cm along"]
   tab.click("Find a shorter layout")
@@ -144,7 +142,7 @@ test "an older costume in the browser is flagged, until a search puts it right" 
 
 test "an older costume in a file moves onto the true stripes" {
   tab = open_tab("/")
-  open_file(tab, first_version)
+  open_file(tab, panels_before_exact_repeats)
   expect tab.value("Repeat along") == "7" and tab.value("Shrinks along") == "3"
   expect verdicts(tab) == ["Matched"] and from_the_end(tab) == Set.of(["0 cm", "203.7 cm"])
 }

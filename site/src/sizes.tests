@@ -6,6 +6,7 @@ import ./bench {
   verdicts,
 }
 import ./rules/helpers { at, chorus_of, entry, named, polygon, rectangle, seam, wool }
+import ./rules/old_saves { gown_before_sizes }
 import ./rules/pattern { Seam }
 import ./rules/piece { Piece }
 
@@ -80,11 +81,9 @@ test "a drag changes one size, which then outlasts a new name, a new count, a re
   expect_b_pinned_in_tall(other, lists)
 }
 
-const gown_in_one_size: Str = embed "rules/gown_saved_in_one_size.json"
-
 test "the gown takes three more sizes, and the one that's drawn doesn't move" {
   set_time_limit(240s)
-  tab = open_stored(gown_in_one_size)
+  tab = open_stored(gown_before_sizes)
   expect tab.value("Size's name") == "As drawn" and tab.value("Costumes") == "24"
   expect to_buy(tab) == "65.5 m" and tab.count(css(".sizes")) == 0
   as_drawn = cut_lists(tab)[0]

@@ -5,6 +5,7 @@ import ./bench {
   open_stored, open_three_sizes, save_file, show, stitching_of, to_buy,
 }
 import ./rules/helpers { chorus_of, entry, rectangle, wool }
+import ./rules/old_saves { gown_before_stock }
 
 with test_tabs
 
@@ -142,8 +143,6 @@ test "a stock that isn't from 0 to 1000 m is refused with a reason" {
   enter(tab, field, "1000")
   expect tab.value(field) == "1000" and to_buy(tab) == "Nothing to buy"
 }
-
-const gown_before_stock: Str = embed "rules/gown_saved_before_stock.json"
 
 test "the gown opens with no stock, and New asks before it takes one away" {
   (is_kept, next) = each((false, "Blank, on this cloth"), (true, "Sample gown"))

@@ -2,6 +2,7 @@ import ./cloth { Cloth }
 import ./helpers { at, chorus_of, entry, laid_at, pattern_of, plaid, rectangle, seam, spot }
 import ./matching
 import ./moves
+import ./old_saves { gown_before_sizes, gown_before_stock }
 import ./samples
 
 fn saved_pair() -> Text {
@@ -125,15 +126,11 @@ test "a cloth that was saved in whole millimetres and thousandths reads as it wa
   expect read_saved(json.encode(opened.saved())) == opened
 }
 
-const gown_in_one_size: Str = embed "gown_saved_in_one_size.json"
-
 test "the gown as it was saved before there were sizes opens with one, as drawn" {
-  for read in [read_saved(gown_in_one_size), read_file(gown_in_one_size)] {
+  for read in [read_saved(gown_before_sizes), read_file(gown_before_sizes)] {
     expect read == samples.womens_chorus() and read?.chorus.entries() == [entry("As drawn", 24)]
   }
 }
-
-const gown_before_stock: Str = embed "gown_saved_before_stock.json"
 
 test "the gown as it was saved before there was a stock opens with none" {
   for read in [read_saved(gown_before_stock), read_file(gown_before_stock)] {

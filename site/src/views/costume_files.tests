@@ -5,6 +5,7 @@ import ../bench {
   stitching_of, to_buy, waistcoat,
 }
 import ../rules/helpers { chorus_of, entry, laid_at, pattern_of, plaid, rectangle, spot }
+import ../rules/old_saves { gown_before_exact_repeats }
 import ../rules/project { Project }
 import ../rules/samples
 
@@ -126,12 +127,10 @@ test "a mark on a sample's piece is asked about before it's lost" {
   expect tab.count(role(:dialog)) == 1
 }
 
-const old_gown: Str = embed "../gown_saved_in_whole_millimetres.json"
-
 test "an old gown that has a piece pushed to the far end as it opens gets a shorter layout" {
   set_time_limit(120s)
   tab = open_tab("/")
-  open_file(tab, old_gown)
+  open_file(tab, gown_before_exact_repeats)
   wait(3s)
   expect to_buy(tab) == "68.2 m" and figure(tab, "seam-count")[0] == "7 of 7"
   tab.click("Undo")
