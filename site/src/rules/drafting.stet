@@ -2,8 +2,8 @@
 import ./cuts { PieceId, cuts_of }
 import ./geometry { Point }
 import ./notches { kept }
-import ./pattern { Notch, Pattern, is_on_its_piece }
-import ./piece { Flaw, Piece }
+import ./pattern { Pattern }
+import ./piece { Flaw, Piece, is_on_paper, on_the_line }
 
 // Past these, a search would keep the page waiting.
 pub const max_pieces = 24
@@ -52,25 +52,15 @@ fn check_pieces(pattern: Pattern) {
 pub fn check_sound(pattern: Pattern) {
   claim if succeeds { pattern.is_sound() }
 
-  for _, it in pattern.pieces {
-    if it.cutting == :on_fold and not piece.has_fold_edge(it.outline()) {
-      fail Refusal.flawed(:no_fold_edge)
-    }
-  }
-
-  for seam in pattern.seams {
-    if not has_notch(pattern, seam.first) or not has_notch(pattern, seam.second) {
-      fail Refusal.stray_notch
-    }
-  }
+  if pattern.pieces.any((_, it) => it.lacks_fold_edge()) { fail Refusal.flawed(:no_fold_edge) }
+  check_on_paper(pattern)
+  if pattern.has_stray_notch() { fail Refusal.stray_notch }
 }
 
-fn has_notch(pattern: Pattern, notch: Notch) -> Bool {
-  claim if result { is_on_its_piece(pattern.pieces, notch) }
-
-  pattern.pieces.get(notch.piece) is some(it)
-    and piece.is_on_paper(notch.at)
-    and it.has_point(notch.at)
+fn check_on_paper(pattern: Pattern) {
+  if not pattern.seams.all(it => is_on_paper(it.first.at) and is_on_paper(it.second.at)) {
+    fail Refusal.stray_notch
+  }
 }
 
 // A notch may be a hair outside its outline, which a stretch can turn into a long way. So any that
@@ -98,13 +88,14 @@ fn checked(take pattern: Pattern) -> Pattern {
 pub fn reopened(take pattern: Pattern) -> Pattern {
   claim if succeeds { result.is_sound() }
 
-  if not pattern.seams.all(
-    it => piece.is_on_paper(it.first.at) and piece.is_on_paper(it.second.at)
-  ) {
-    fail Refusal.stray_notch
+  check_pieces(pattern)
+  check_on_paper(pattern)
+  for id, it in copy pattern.pieces {
+    move_notches(edit pattern, id, at => it.nearest_point(at, leeway: on_the_line))
   }
 
-  checked(pattern)
+  check_sound(pattern)
+  pattern
 }
 
 // The lowest id that's free.

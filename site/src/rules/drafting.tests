@@ -1,6 +1,7 @@
 import ./helpers { Spoke, at, pattern_of, polygon, rectangle, seam, starred }
 import ./measures { distance_outside }
 import ./pairing
+import ./pattern { Notch }
 import ./piece { Cutting }
 
 // The first panel has a notch on a corner, one on an edge, and one in its middle.

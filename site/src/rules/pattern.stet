@@ -50,3 +50,17 @@ pub spec fn Pattern.is_sound(self) -> Bool {
 pub spec fn is_on_its_piece(pieces: Map<PieceId, Piece>, notch: Notch) -> Bool {
   pieces.get(notch.piece) is some(it) and piece.is_on_piece(it.outline(), notch.at)
 }
+
+pub fn Pattern.has_stray_notch(self) -> Bool {
+  claim result or every seam in @seams {
+    is_on_its_piece(@pieces, seam.first) and is_on_its_piece(@pieces, seam.second)
+  }
+
+  @seams.any(it => not @has_notch(it.first) or not @has_notch(it.second))
+}
+
+fn Pattern.has_notch(self, notch: Notch) -> Bool {
+  claim if result { is_on_its_piece(@pieces, notch) }
+
+  @pieces.get(notch.piece) is some(it) and it.has_point(notch.at)
+}

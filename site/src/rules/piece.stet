@@ -11,7 +11,7 @@ pub const max_copies = 6
 const curve_steps = 8
 
 // A point that's this many millimetres from an outline, or nearer, is on it.
-const on_the_line = 2
+pub const on_the_line = 2
 
 pub table Cutting | label: Str {
   single          | "Just as drawn"
@@ -55,7 +55,7 @@ pub fn Piece.flaw(self) -> Flaw? {
   if geometry.crosses_itself(outline) { return :crossed }
   if min(bounds.width(), bounds.length()) < min_side { return :too_small }
   if geometry.area(outline) < min_side * min_side / 2 { return :too_small }
-  if @cutting == :on_fold and not has_fold_edge(outline) { return :no_fold_edge }
+  if @lacks_fold_edge() { return :no_fold_edge }
   none
 }
 
@@ -75,7 +75,11 @@ pub spec fn has_edge_on_fold(outline: [Point]) -> Bool {
   }
 }
 
-pub fn has_fold_edge(outline: [Point]) -> Bool {
+pub fn Piece.lacks_fold_edge(self) -> Bool {
+  @cutting == :on_fold and not has_fold_edge(@outline())
+}
+
+fn has_fold_edge(outline: [Point]) -> Bool {
   claim result == lies_against_fold(outline)
 
   outline.all(point => point.across >= 0) and geometry.edges(outline).any(edge => {
@@ -147,10 +151,13 @@ pub fn Piece.move_corners(edit self, to: fn(Point) -> Point) {
   for edit corner in @corners { corner.at = to(corner.at) }
 }
 
-// The point itself if it's on the piece, and otherwise the nearest that is.
-pub fn Piece.nearest_point(self, point: Point) -> Point {
+// Brings a point onto the piece, at the nearest place on its outline. It stays where it is if it's
+// inside, or no more than `leeway` outside.
+pub fn Piece.nearest_point(self, point: Point, leeway: Int = 0) -> Point {
   outline = @outline()
-  if geometry.encloses(outline, point) { point } else { geometry.nearest_on(outline, point) }
+  can_stay = geometry.encloses(outline, point)
+    or geometry.edges(outline).any(edge => edge.is_within(leeway, point))
+  if can_stay { point } else { geometry.nearest_on(outline, point) }
 }
 
 // A piece on the fold can't cross it, and keeps an edge against it.

@@ -61,6 +61,13 @@ test "a point beside a piece is brought onto it" {
   expect rectangle(100, 200).nearest_point(at(30, 80)) == at(30, 80)
 }
 
+test "a point that's just outside a piece only stays there if it's given leeway" {
+  panel = rectangle(100, 200)
+  expect panel.nearest_point(at(101, 80)) == at(100, 80)
+  expect panel.nearest_point(at(102, 80), leeway: on_the_line) == at(102, 80)
+  expect panel.nearest_point(at(103, 80), leeway: on_the_line) == at(100, 80)
+}
+
 test "a piece has the points that are inside it or within 2 mm, and no others" (
   corners: [(u8, u8, Bool); 5],
   near: (u8, u8),

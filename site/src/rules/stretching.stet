@@ -3,7 +3,7 @@ import ./cuts { PieceId }
 import ./geometry { Point }
 import ./numbers { value_in }
 import ./pattern { Notch, Pattern, Seam }
-import ./piece { Corner, Flaw, Piece }
+import ./piece { Corner, Flaw, Piece, on_the_line }
 
 pub const min_percentage = 70
 pub const max_percentage = 150
@@ -93,11 +93,7 @@ fn Stretch.notch(self, drawn: Pattern, pieces: Map<PieceId, Piece>, notch: Notch
   claim @takes_notch(drawn, pieces, notch, result)
 
   (original, made) = (drawn.piece(notch.piece), pieces[notch.piece])
-  at = @place(original, notch.at)
-  Notch {
-    ..notch,
-    at: if made.has_point(at) { at } else { geometry.nearest_on(made.outline(), at) },
-  }
+  Notch { ..notch, at: made.nearest_point(@place(original, notch.at), leeway: on_the_line) }
 }
 
 pub fn stretched(drawn: Pattern, stretch: Stretch) -> Pattern {
@@ -122,24 +118,10 @@ pub fn first_spoilt(made: Pattern) -> Spoilt? {
   claim if result is none { made.is_sound() }
 
   for id, it in made.pieces {
-    outline = it.outline()
-    if geometry.crosses_itself(outline) { return Spoilt { piece: id, flaw: :crossed } }
-    if it.cutting == :on_fold and not piece.has_fold_edge(outline) {
-      return Spoilt { piece: id, flaw: :no_fold_edge }
-    }
+    if geometry.crosses_itself(it.outline()) { return Spoilt { piece: id, flaw: :crossed } }
+    if it.lacks_fold_edge() { return Spoilt { piece: id, flaw: :no_fold_edge } }
   }
 
-  for seam in made.seams {
-    if not has_notch(made, seam.first) or not has_notch(made, seam.second) {
-      panic("stretching left a notch off its piece")
-    }
-  }
-
+  if made.has_stray_notch() { panic("stretching left a notch off its piece") }
   none
-}
-
-fn has_notch(made: Pattern, notch: Notch) -> Bool {
-  claim if result { pattern.is_on_its_piece(made.pieces, notch) }
-
-  made.piece(notch.piece).has_point(notch.at)
 }
