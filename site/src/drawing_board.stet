@@ -18,28 +18,22 @@ pub live selected: PieceId? = if @chosen is some(id) and workroom.pattern.pieces
 
 pub fn select(id: PieceId) { @chosen = id }
 
-// Lays out the changed pattern, or says why it's refused and returns false.
-pub fn apply(changed: fn(Pattern) -> Pattern fails Refusal) -> ignorable Bool {
-  new_pattern = changed(workroom.pattern) catch refusal {
+// Lays out the changed pattern, and says if a paired point has strayed. If the change is refused,
+// it says why and returns false.
+pub fn reshape(changed: fn(Pattern) -> Reshaped fails Refusal) -> ignorable Bool {
+  made = changed(workroom.pattern) catch refusal {
     toasts.show(refusal.advice(), kind: :warning)
     return false
   }
 
-  workroom.revise(workroom.cloth, new_pattern)
+  workroom.revise(workroom.cloth, made.pattern)
+  if not made.strayed.is_empty() { warn_of(made.strayed) }
   true
 }
 
-// The same for a change of outline, which also says if it has taken a paired point from its place.
-pub fn reshape(changed: fn(Pattern) -> Reshaped fails Refusal) -> ignorable Bool {
-  var strayed = List<Size>()
-  is_applied = apply(it => {
-    made = changed(it)
-    strayed = made.strayed
-    made.pattern
-  })
-
-  if not strayed.is_empty() { warn_of(strayed) }
-  is_applied
+// The same for a change that moves no paired point.
+pub fn apply(changed: fn(Pattern) -> Pattern fails Refusal) -> ignorable Bool {
+  reshape(it => Reshaped { pattern: changed(it), strayed: [] })
 }
 
 // Nothing else on the page shows that a point has moved, so this stays longer than other notices.

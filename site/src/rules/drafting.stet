@@ -1,8 +1,8 @@
 // Changes to a pattern. Each keeps every notch on its piece, or fails and says why.
-import ./cuts { PieceId, cuts_of }
+import ./cuts { PieceId, cuts_of, on_side }
 import ./geometry { Point }
-import ./notches { kept }
-import ./pattern { Pattern }
+import ./notches { Landing }
+import ./pattern { Notch, Pattern }
 import ./piece { Flaw, Piece, is_on_paper, on_the_line }
 
 // Past these, a search would keep the page waiting.
@@ -31,7 +31,7 @@ pub fn Refusal.advice(self) -> Text {
   }
 }
 
-// Fails unless the pattern is one that can be laid out.
+// Fails unless the pattern is one that can be laid out. It moves nothing.
 pub fn check(pattern: Pattern) {
   claim if succeeds { pattern.is_sound() }
 
@@ -63,39 +63,25 @@ fn check_on_paper(pattern: Pattern) {
   }
 }
 
-// A notch may be a hair outside its outline, which a stretch can turn into a long way. So any that
-// has left its piece, or the paper, is brought back to the outline.
-fn checked(take pattern: Pattern) -> Pattern {
+// A pattern that was saved. Earlier versions could leave a notch beside its piece, so that's put
+// right, and not refused.
+pub fn mended(take pattern: Pattern) -> Pattern {
   claim if succeeds { result.is_sound() }
 
   check_pieces(pattern)
-  for id, it in copy pattern.pieces {
-    move_notches(edit pattern, id, at => {
-      if piece.is_on_paper(at) and it.has_point(at) {
-        at
-      } else {
-        geometry.nearest_on(it.outline(), at)
-      }
-    })
+  check_on_paper(pattern)
+  for edit seam in pattern.seams {
+    (seam.first.at, seam.second.at) =
+      (brought_back(pattern.pieces, seam.first), brought_back(pattern.pieces, seam.second))
   }
 
   check_sound(pattern)
   pattern
 }
 
-// A pattern that was saved. Earlier versions could leave a notch beside its piece, so that's put
-// right, and not refused.
-pub fn reopened(take pattern: Pattern) -> Pattern {
-  claim if succeeds { result.is_sound() }
-
-  check_pieces(pattern)
-  check_on_paper(pattern)
-  for id, it in copy pattern.pieces {
-    move_notches(edit pattern, id, at => it.nearest_point(at, leeway: on_the_line))
-  }
-
-  check_sound(pattern)
-  pattern
+fn brought_back(pieces: Map<PieceId, Piece>, notch: Notch) -> Point {
+  own = pieces.get(notch.piece) else fail Refusal.stray_notch
+  own.nearest_point(notch.at, leeway: on_the_line)
 }
 
 // The lowest id that's free.
@@ -105,11 +91,14 @@ pub fn next_id(pattern: Pattern) -> PieceId {
   id
 }
 
-// The new piece has the `next_id`.
-pub fn add_piece(take pattern: Pattern, take added: Piece) -> Pattern {
-  id = next_id(pattern)
-  pattern.pieces[id] = added
-  checked(squared_up(pattern, id))
+// The new piece has the `next_id`, and is pushed into the top left corner of its paper.
+pub fn add_piece(take pattern: Pattern, added: Piece) -> Pattern {
+  claim if succeeds { result.is_sound() }
+
+  (id, margin) = (next_id(pattern), added.margin())
+  pattern.pieces[id] = added.moved(at => at.minus(margin))
+  check(pattern)
+  pattern
 }
 
 // The piece's seams go with it.
@@ -120,78 +109,63 @@ pub fn remove_piece(take pattern: Pattern, id: PieceId) -> Pattern {
 }
 
 // A pattern in which a piece's outline has changed. `strayed` has the positions of the seams with a
-// notch that couldn't be kept in its place, and went to the nearest on the stitching line.
+// notch that has strayed.
 pub data Reshaped { pattern: Pattern, strayed: List<Size> }
 
-// `lost` has the seams that have strayed already. The check may move a notch too.
-fn reshaped(pattern: Pattern, lost: [Size] = []) -> Reshaped {
-  sound = checked(pattern)
+// Every change of outline comes here. The piece is `redrawn`, and then `to` moves it over the
+// paper, with its notches.
+fn reshaped(
+  take pattern: Pattern,
+  id: PieceId,
+  redrawn: Piece,
+  to: fn(Point) -> Point,
+) -> Reshaped {
+  claim if succeeds { result.pattern.is_sound() }
+
+  before = copy pattern.piece(id)
+  pattern.pieces[id] = redrawn.moved(to)
+  check_pieces(pattern)
+
   var strayed = List<Size>()
-  for i, seam in pattern.seams {
-    if lost.has(i) or sound.seams[i] != seam { strayed.push(i) }
+  for i, edit seam in pattern.seams {
+    ends = [seam.first, seam.second].map(it => {
+      if it.piece == id { notches.land(it.at, before, redrawn, to) } else { Landing { at: it.at } }
+    })
+
+    (seam.first.at, seam.second.at) = (ends[0].at, ends[1].at)
+    if ends.any(it => it.has_strayed) { strayed.push(i) }
   }
 
-  Reshaped { pattern: sound, strayed }
+  check_sound(pattern)
+  Reshaped { pattern, strayed }
 }
 
+// The piece is pushed back into the top left corner of its paper.
 pub fn replace_piece(take pattern: Pattern, id: PieceId, changed: Piece) -> Reshaped {
-  before = copy pattern.piece(id)
-  var lost = List<Size>()
-  for i, seam in pattern.seams {
-    if [seam.first, seam.second].any(
-      it => it.piece == id and kept(it.at, before, changed) is none
-    ) {
-      lost.push(i)
-    }
-  }
-
-  pattern.pieces[id] = changed
-  move_notches(edit pattern, id, at => {
-    kept(at, before, changed) else geometry.nearest_on(changed.outline(), at)
-  })
-
-  reshaped(squared_up(pattern, id), lost: lost)
+  margin = changed.margin()
+  reshaped(pattern, id, changed, at => at.minus(margin))
 }
 
 // Stretches a piece, with its notches, to a new size.
 pub fn resize(take pattern: Pattern, id: PieceId, width: Int, length: Int) -> Reshaped {
-  bounds = pattern.piece(id).bounds()
-  transform(edit pattern, id, at => Point {
+  drawn = copy pattern.piece(id)
+  bounds = drawn.bounds()
+  reshaped(pattern, id, drawn, at => Point {
     across: geometry.rounded(F64(at.across * width) / F64(bounds.width())),
     along: geometry.rounded(F64(at.along * length) / F64(bounds.length())),
   })
-
-  reshaped(pattern)
 }
 
 // Swaps a piece's left and right. Each of its seams to another piece swaps sides too, so that the
 // same edges are still sewn together.
 pub fn flip(take pattern: Pattern, id: PieceId) -> Reshaped {
-  transform(edit pattern, id, at => cuts.on_side(at, :right))
   for edit seam in pattern.seams {
     if (seam.first.piece == id) != (seam.second.piece == id) {
       seam.joins_opposites = not seam.joins_opposites
     }
   }
 
-  reshaped(squared_up(pattern, id))
-}
-
-// Pushes a piece into the top left corner of its paper.
-fn squared_up(take pattern: Pattern, id: PieceId) -> Pattern {
-  margin = pattern.piece(id).margin()
-  transform(edit pattern, id, at => at.minus(margin))
-  pattern
-}
-
-fn transform(edit pattern: Pattern, id: PieceId, to: fn(Point) -> Point) {
-  if edit pattern.pieces.get(id) is some(moved) { moved.move_corners(to) }
-  move_notches(edit pattern, id, to)
-}
-
-fn move_notches(edit pattern: Pattern, id: PieceId, to: fn(Point) -> Point) {
-  for edit seam in pattern.seams {
-    if seam.first.piece == id { seam.first.at = to(seam.first.at) }
-    if seam.second.piece == id { seam.second.at = to(seam.second.at) }
-  }
+  drawn = copy pattern.piece(id)
+  margin = drawn.moved(at => on_side(at, :right)).margin()
+  reshaped(pattern, id, drawn, at => on_side(at, :right).minus(margin))
 }

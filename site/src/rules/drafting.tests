@@ -1,7 +1,6 @@
 import ./helpers { Spoke, at, pattern_of, polygon, rectangle, seam, starred }
 import ./measures { distance_outside }
 import ./pairing
-import ./pattern { Notch }
 import ./piece { Cutting }
 
 // The first panel has a notch on a corner, one on an edge, and one in its middle.
@@ -152,8 +151,7 @@ test "wherever a corner goes, a point on any edge keeps its level, or its seam i
   corner: u8,
   shift: (i8, i8),
 ) {
-  var before = starred(300, 400, spokes)
-  before.move_corners(it => it.plus(at(200, 200)))
+  before = starred(300, 400, spokes).moved(it => it.plus(at(200, 200)))
   after =
     before.with_corner_at(corner % 6, before.corners[corner % 6].at.plus(at(shift.0, shift.1)))
   if after.flaw() is not none { return }

@@ -2,8 +2,22 @@
 import ./geometry { Edge, Point, edges }
 import ./piece { Corner, Piece }
 
+// A notch that `has_strayed` couldn't keep its place, and is at the nearest on the stitching line.
+pub data Landing { at: Point, has_strayed: Bool = false }
+
+// All that becomes of a notch when the piece is redrawn, and then `to` moves it over the paper.
+pub fn land(notch: Point, before: Piece, redrawn: Piece, to: fn(Point) -> Point) -> Landing {
+  place = kept(notch, before, redrawn)
+  (after, at) = (redrawn.moved(to), to(place else notch))
+
+  // A notch may be a hair outside its outline. A stretch can turn that into a long way, and the
+  // paper may end at the outline.
+  if place is not none and piece.is_on_paper(at) and after.has_point(at) { return Landing { at } }
+  Landing { at: geometry.nearest_on(after.outline(), at), has_strayed: true }
+}
+
 // It's none if the notch can't be kept in its place on the piece.
-pub fn kept(notch: Point, before: Piece, after: Piece) -> Point? {
+fn kept(notch: Point, before: Piece, after: Piece) -> Point? {
   // Only a corner takes a notch both sideways and up or down.
   claim if result is some(now) and not before.corners.has(Corner { at: notch }) {
     now.along == notch.along or now.across == notch.across

@@ -147,8 +147,9 @@ fn curve_end(corner: Corner, neighbor: Corner) -> Point {
 // How far the piece is from the top left corner of its paper.
 pub fn Piece.margin(self) -> Point { Bounds.of(@corners.map(corner => corner.at)).low }
 
-pub fn Piece.move_corners(edit self, to: fn(Point) -> Point) {
+pub fn Piece.moved(take self, to: fn(Point) -> Point) -> Piece {
   for edit corner in @corners { corner.at = to(corner.at) }
+  self
 }
 
 // Brings a point onto the piece, at the nearest place on its outline. It stays where it is if it's

@@ -116,7 +116,7 @@ pub fn Project.has_own_pattern(self) -> Bool {
 // moved onto their stripes, and clear of each other.
 fn decode(text: Str, is_unsettled: fn(CostumeSize) -> Bool) -> Project? {
   var saved = try json.try_decode<Saved>(text)
-  saved.pattern = drafting.reopened(saved.pattern) catch _ { return none }
+  saved.pattern = drafting.mended(saved.pattern) catch _ { return none }
   if not saved.sizes.all((_, size) => size.placed.all(is_near)) { return none }
 
   var project = try saved.opened()
