@@ -14,7 +14,7 @@ import ./measures { distance_outside, expect_can_be_cut, places_of, spare_width 
 import ./moves
 import ./pattern { Allowance, Notch, Pattern, Seam, Stripes }
 import ./piece { Corner, Cutting, Piece }
-import ./project { Project }
+import ./project { Opened, Project }
 import ./purchase
 import ./search
 import ./stock { Stock }
@@ -207,7 +207,7 @@ test "whatever the page saves opens just as it was, from the browser or a file" 
     _ = make(edit layout, move)
     kept = Project { title: "Any", chorus: Chorus(layout) }
     expect project.read_saved(json.encode(kept.saved())) == kept
-    expect project.read_file(json.encode(kept.saved())) == kept
+    expect project.read_file(json.encode(kept.saved())) == Opened { project: kept, moved: [] }
   }
 }
 
@@ -361,5 +361,5 @@ test "after any change, each size has the current pattern, and the order and the
   }
 
   kept = Project { title: "Any", chorus }
-  expect project.read_file(json.encode(kept.saved())) == kept
+  expect project.read_file(json.encode(kept.saved())) == Opened { project: kept, moved: [] }
 }

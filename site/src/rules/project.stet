@@ -112,19 +112,26 @@ pub fn Project.has_own_pattern(self) -> Bool {
   })
 }
 
+// `moved` has the sizes whose cuts aren't where they were saved.
+pub data Opened { project: Project, moved: List<SizeId> }
+
 // It's none if the text is damaged or breaks a rule. Each size that `is_unsettled` has its cuts
 // moved onto their stripes, and clear of each other.
-fn decode(text: Str, is_unsettled: fn(CostumeSize) -> Bool) -> Project? {
+fn decode(text: Str, is_unsettled: fn(CostumeSize) -> Bool) -> Opened? {
   var saved = try json.try_decode<Saved>(text)
   saved.pattern = drafting.mended(saved.pattern) catch _ { return none }
   if not saved.sizes.all((_, size) => size.placed.all(is_near)) { return none }
 
-  var project = try saved.opened()
+  var project = try saved.opened(), moved = List<SizeId>()
   for id, it in copy project.chorus.sizes {
-    if is_unsettled(it) { project.chorus.place(id, packer.settle(it.layout).placed) }
+    if not is_unsettled(it) { continue }
+    settled = packer.settle(it.layout).placed
+    if settled == it.layout.placed { continue }
+    project.chorus.place(id, settled)
+    moved.push(id)
   }
 
-  project
+  Opened { project, moved }
 }
 
 fn is_near(placed: Placed) -> Bool {
@@ -132,28 +139,37 @@ fn is_near(placed: Placed) -> Bool {
     and -farthest_spot <= placed.spot.at.along <= farthest_spot
 }
 
+// A cut that's too wide overhangs wherever it's put, so moving it wouldn't help.
+fn has_misplaced_cut(size: CostumeSize) -> Bool {
+  if size.each is not none { return false }
+  laid = size.layout
+  laid.placed.any(it => laid.overhangs(it) and not laid.is_too_wide(it))
+    or overlap.has_overlap(laid)
+}
+
 // Reads what the browser kept. Its cuts stay where they were, unless they couldn't be cut there.
 pub fn read_saved(text: Str) -> Project? {
   claim if result is some(read) { read.chorus.pattern.is_sound() }
 
-  decode(text, size => {
-    if size.each is not none { return false }
-    laid = size.layout
-    has_stray_cut = laid.placed.any(it => laid.overhangs(it) and not laid.is_too_wide(it))
-    has_stray_cut or overlap.has_overlap(laid)
-  })
+  decode(text, has_misplaced_cut)?.project
 }
 
-// A file is read in the same way. But if it's from when repeats were whole millimetres, and so has
-// no version, its cuts are moved onto the true stripes.
-pub fn read_file(text: Str) -> Project? {
-  claim if result is some(read) { read.chorus.pattern.is_sound() }
+// A file is read in the same way. But if it's from when repeats were whole millimetres, its cuts
+// are moved onto the true stripes.
+pub fn read_file(text: Str) -> Opened? {
+  claim if result is some(read) { read.project.chorus.pattern.is_sound() }
 
-  if text.contains(`"stet_version"`) { read_saved(text) } else { decode(text, _ => true) }
+  is_before_exact_repeats = json.try_decode<Versions>(text) is some(it) and it.is_unversioned()
+  decode(text, size => is_before_exact_repeats or has_misplaced_cut(size))
 }
 
-// The sizes whose cuts aren't where the file had them, once it has been read as `opened`.
-pub fn moved_sizes(text: Str, opened: Project) -> List<SizeId> {
-  saved = json.try_decode<Saved>(text) else panic("the file has been read")
-  saved.sizes.filter((id, it) => it.placed != opened.chorus.size(id).layout.placed).keys()
-}
+// Decoding upgrades a costume without a trace, so its versions are read by themselves. The cloth
+// was the first part to have one, and until there were sizes it was inside the layout.
+data Versions { version: Int? = none, layout: LayoutVersions? = none }
+data LayoutVersions { cloth: ClothVersion }
+data ClothVersion { version: Int? = none }
+
+Versions is Json { version as "stet_version" }
+ClothVersion is Json { version as "stet_version" }
+
+fn Versions.is_unversioned(self) -> Bool { @version is none and @layout?.cloth.version is none }

@@ -2,7 +2,7 @@ import ./cloth { Cloth }
 import ./helpers { at, chorus_of, entry, laid_at, pattern_of, plaid, rectangle, seam, spot }
 import ./matching
 import ./moves
-import ./old_saves { gown_before_sizes, gown_before_stock }
+import ./old_saves { gown_before_sizes, gown_before_stock, panels_before_exact_repeats }
 import ./samples
 
 fn saved_pair() -> Text {
@@ -12,17 +12,19 @@ fn saved_pair() -> Text {
   json.encode(Project { title: "Pair", chorus: Chorus(laid_at(plaid(), pattern, spots)) }.saved())
 }
 
+fn from_file(text: Str) -> Project? { read_file(text)?.project }
+
 fn read_edited(from: Str, to: Str) -> Project? {
   expect saved_pair().contains(from)
-  read_file(saved_pair().replace(from, to))
+  from_file(saved_pair().replace(from, to))
 }
 
 test "a project reads back as it was saved" {
   for sample in [samples.womens_chorus(), samples.mens_chorus()] {
-    expect read_file(json.encode(sample.saved())) == sample and not sample.has_own_pattern()
+    expect from_file(json.encode(sample.saved())) == sample and not sample.has_own_pattern()
   }
 
-  expect read_file(saved_pair())?.has_own_pattern() == true
+  expect from_file(saved_pair())?.has_own_pattern() == true
 }
 
 test "a file with a flagged seam opens at the length that it was saved with" {
@@ -34,8 +36,8 @@ test "a file with a flagged seam opens at the length that it was saved with" {
   expect layout.length() == 520 and matching.flag_count(layout) == 1
 
   kept = Project { title: "Flagged", chorus: Chorus(layout) }
-  expect read_file(json.encode(kept.saved()))?.chorus.size(1).layout.length() == 520
-  expect read_file(json.encode(kept.saved())) == kept
+  expect from_file(json.encode(kept.saved()))?.chorus.size(1).layout.length() == 520
+  expect from_file(json.encode(kept.saved())) == kept
 }
 
 test "a costume still opens after a piece has been taken a kilometre down the cloth" {
@@ -107,7 +109,7 @@ test "the gown can be ordered, wherever its cuts were said to be" (
 
   gown.chorus.place(1, placed)
   text = json.encode(gown.saved())
-  expect can_be_ordered(read_saved(text)) and can_be_ordered(read_file(text))
+  expect can_be_ordered(read_saved(text)) and can_be_ordered(from_file(text))
 }
 
 test "a cloth that was saved in whole millimetres and thousandths reads as it was" {
@@ -126,14 +128,27 @@ test "a cloth that was saved in whole millimetres and thousandths reads as it wa
   expect read_saved(json.encode(opened.saved())) == opened
 }
 
+test "a file's cuts only move onto the true stripes if its repeats were whole millimetres" {
+  for title in [`"Panels"`, `"stet_version"`] {
+    expect read_file(panels_before_exact_repeats.replace(`"Panels"`, title))?.moved == [1]
+  }
+
+  // The pocket is half a centimetre off its stripe, in each later form.
+  for later in [gown_before_sizes, gown_before_stock] {
+    opened =
+      read_file(later.replace(`"along":2056`, `"along":2051`)) else panic("it breaks no rule")
+    expect opened.moved == [] and matching.flag_count(opened.project.chorus.size(1).layout) == 1
+  }
+}
+
 test "the gown as it was saved before there were sizes opens with one, as drawn" {
-  for read in [read_saved(gown_before_sizes), read_file(gown_before_sizes)] {
+  for read in [read_saved(gown_before_sizes), from_file(gown_before_sizes)] {
     expect read == samples.womens_chorus() and read?.chorus.entries() == [entry("As drawn", 24)]
   }
 }
 
 test "the gown as it was saved before there was a stock opens with none" {
-  for read in [read_saved(gown_before_stock), read_file(gown_before_stock)] {
+  for read in [read_saved(gown_before_stock), from_file(gown_before_stock)] {
     expect read == samples.womens_chorus() and read?.stock == 0
   }
 }
@@ -141,7 +156,7 @@ test "the gown as it was saved before there was a stock opens with none" {
 test "a stock is saved exactly, and a blank costume has none" (stock: Stock) {
   bare = laid_at(plaid(), pattern_of([], allowance: 10), [])
   kept = Project { title: "Stocked", chorus: Chorus(bare), stock }
-  expect read_file(json.encode(kept.saved())) == kept and kept.emptied().stock == 0
+  expect from_file(json.encode(kept.saved())) == kept and kept.emptied().stock == 0
 }
 
 test "a file whose stock is past its limits isn't read" {
@@ -156,7 +171,7 @@ fn saved_sizes(count: Int) -> Text {
 }
 
 test "a file whose sizes break a rule isn't read" {
-  expect read_file(saved_sizes(6))?.chorus.costumes() == 21
+  expect from_file(saved_sizes(6))?.chorus.costumes() == 21
   for (from, to) in [
     (`"S1"`, `"s0"`),
     (`"S1"`, `" "`),
@@ -170,13 +185,13 @@ test "a file whose sizes break a rule isn't read" {
         + `"spot":{"at":{"across":0,"along":10}}}]}],`,
     ),
   ] {
-    expect saved_sizes(6).contains(from) and read_file(saved_sizes(6).replace(from, to)) is none
+    expect saved_sizes(6).contains(from) and from_file(saved_sizes(6).replace(from, to)) is none
   }
 }
 
 test "a piece that's edited in a file is stretched for every size, and moved onto its cloth" {
   edited =
     saved_sizes(2).replace(`"across":100`, `"across":980`).replace(`"along":200`, `"along":300`)
-  read = read_file(edited) else panic("it breaks no rule")
+  read = from_file(edited) else panic("it breaks no rule")
   expect read.chorus.sizes.map((_, it) => it.layout.length()) == [810, 323] and can_be_ordered(read)
 }

@@ -59,12 +59,11 @@ action open(file: File) {
 
   text: Text? = if Files.size(file) <= max_file_size { await Files.read_text(file) } else { none }
   if text is some(contents) and project.read_file(contents) is some(opened) {
-    moved = project.moved_sizes(contents, opened)
-    if not await replace_with(opened) { return }
+    if not await replace_with(opened.project) { return }
     screens.show(:cutting)
 
     // Cuts that were in each other's way have only been put wherever there was room.
-    workroom.refine(moved)
+    workroom.refine(opened.moved)
   } else {
     toasts.show("That file isn't a costume from this page, so nothing has changed.", kind: :error)
   }
