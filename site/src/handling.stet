@@ -1,6 +1,7 @@
 // The cut that's in hand on the table: which is selected, and where it's being dragged.
 import worker
 import widgets/toasts
+import ./long_search
 import ./rules/cuts { Cut, Spot }
 import ./rules/freedom
 import ./rules/geometry { Point }
@@ -46,7 +47,7 @@ pub fn pull(pointer: Int, to: Point) {
   held = @current_drag else return
   if held.pointer != pointer { return }
   if held.wish is none and to.distance_to(held.grip) < click_slack { return }
-  workroom.stop_refining(workroom.shown)
+  long_search.cancel(workroom.shown)
   spot = held.start.placed[held.position].spot
   @drag = Drag { ..held, wish: Spot { ..spot, at: spot.at.plus(to.minus(held.grip)) } }
 }
@@ -86,7 +87,7 @@ pub action shorten() {
 
   // Another size may be shown by the time that it ends.
   id = workroom.shown
-  workroom.stop_refining(id)
+  long_search.cancel(id)
   @searches += 1
   (start, seed) = (copy workroom.layout, 1 + @searches)
   found = await worker.run(() => search.tighten(start, seed))

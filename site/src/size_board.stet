@@ -1,6 +1,7 @@
 // The changes that can be made to the sizes. Each is to the one that's shown.
 import unicode
 import widgets/toasts
+import ./long_search
 import ./rules/chorus { Chorus, Entry, Refusal }
 import ./workroom
 
@@ -18,7 +19,7 @@ fn apply(make_change: fn(edit Chorus) fails Refusal) -> ignorable Bool {
 
 pub fn enter(entry: Entry) {
   (id, is_restretched) = (workroom.shown, entry.stretch != workroom.size.entry.stretch)
-  if apply(it => it.enter(id, entry)) and is_restretched { workroom.refine([id]) }
+  if apply(it => it.enter(id, entry)) and is_restretched { long_search.request([id]) }
 }
 
 pub fn rename(name: Str) {
@@ -29,13 +30,13 @@ pub fn add() -> Bool {
   id = workroom.chorus.next_id()
   if not apply(it => it.add_size()) { return false }
   workroom.show(id)
-  workroom.refine([id])
+  long_search.request([id])
   true
 }
 
 pub fn remove() {
   (id, name) = (workroom.shown, copy workroom.size.entry.name)
   if not apply(it => it.remove_size(id)) { return }
-  workroom.stop_refining(id)
+  long_search.cancel(id)
   toasts.show("Removed {name}. Undo brings it back.")
 }

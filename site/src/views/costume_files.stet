@@ -7,6 +7,7 @@ import widgets/dialog
 import widgets/menus { Menu, MenuItem }
 import widgets/toasts
 import ../handling
+import ../long_search
 import ../rules/project { Project }
 import ../rules/samples
 import ../screens { Screen }
@@ -51,7 +52,7 @@ action begin(take fresh: Project, screen: Screen) {
 
   if not await replace_with(Project { ..fresh, units: workroom.units }) { return }
   screens.show(screen)
-  workroom.refine(workroom.chorus.sizes.keys())
+  long_search.request(workroom.chorus.sizes.keys())
 }
 
 action open(file: File) {
@@ -63,7 +64,7 @@ action open(file: File) {
     screens.show(:cutting)
 
     // Cuts that were in each other's way have only been put wherever there was room.
-    workroom.refine(opened.moved)
+    long_search.request(opened.moved)
   } else {
     toasts.show("That file isn't a costume from this page, so nothing has changed.", kind: :error)
   }

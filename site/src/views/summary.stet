@@ -2,6 +2,7 @@
 import ../rules/chorus { CostumeSize }
 import ../rules/flags
 import ../rules/purchase { Allotment, Purchase }
+import ../unmatched
 import ../workroom
 import ./reminder_list { ReminderList }
 
@@ -68,9 +69,9 @@ view ToBuy(order: Purchase) {
 view MatchingCost(each: Allotment) {
   <div id="matching-cost">
     <dt>"Extra over plain cloth"</dt>
-    if workroom.unmatched_lengths.get(workroom.size.entry.stretch) is some(unmatched)
-        and purchase.extra_for_chorus(workroom.chorus, workroom.unmatched_lengths) is some(in_all) {
-      extra = purchase.extra_for_matching(each, workroom.cloth, unmatched)
+    if unmatched.lengths.get(workroom.size.entry.stretch) is some(length)
+        and purchase.extra_for_chorus(workroom.chorus, unmatched.lengths) is some(in_all) {
+      extra = purchase.extra_for_matching(each, workroom.cloth, length)
       <dd>"+{workroom.units.long_text(extra)}"</dd>
       <dd>"each"<InSize/>", about {workroom.units.long_text(in_all)} in all"</dd>
     } else {

@@ -1,6 +1,7 @@
 // The line above the table, which says what the selected cut may do, and has its buttons.
 import icons { Icon }
 import ../handling
+import ../long_search
 import ../rules/layout { Layout }
 import ../rules/moves
 import ../workroom
@@ -36,7 +37,7 @@ pub view TableTools() {
     }
     <button
       class="small primary"
-      aria-busy={handling.shorten.running or workroom.unrefined.has(workroom.shown)}
+      aria-busy={handling.shorten.running or long_search.waiting.has(workroom.shown)}
       disabled={workroom.layout.placed.is_empty()}
       on.click={handling.shorten()}
     >
