@@ -5,10 +5,11 @@ import ./cloth { Cloth }
 import ./drafting
 import ./freedom
 import ./layout { Layout, Placed }
+import ./money { Price }
 import ./overlap
 import ./packer
 import ./pattern { Pattern }
-import ./purchase { Costumes, Price }
+import ./purchase { Costumes }
 import ./sample_patterns
 import ./stock { Stock }
 import ./tartan { Tartan }

@@ -4,14 +4,11 @@ import ./cloth { Cloth }
 import ./exact { Exact, count_to_cover, millimetre }
 import ./geometry { Point }
 import ./layout { Layout }
-import ./numbers
 import ./overlap { has_overlap }
 import ./stock { Filling, Lot, Stock, fullest, is_choice, repeats_of }
-import ./stretching { Stretch }
 import ./units { Units }
 
 pub const max_costumes = 500
-pub const max_cents = 100_000_000
 
 pub type Costumes = Int where 1 <= it <= max_costumes
 
@@ -216,55 +213,4 @@ spec fn is_on_bought_cloth(point: Point, each: Allotment, layout: Layout) -> Boo
   shrunk_length = each.length.units * (10_000 - layout.cloth.shrinkage_along.units)
   layout.has_room_round(point)
     and (point.along + layout.pattern.allowance) * millimetre * 10_000 <= shrunk_length
-}
-
-// How much more a costume takes off the bolt than it would in plain cloth that shrinks as much.
-// `unmatched` is the length of a layout that ignores the seams. Plain cloth could use this layout
-// too, if that search did worse.
-pub fn extra_for_matching(each: Allotment, bolt: Cloth, unmatched: Int) -> Exact {
-  plain = min(unmatched, each.laid)
-  plain_on_bolt = (plain * 10_000).ceil_div(cloth.share_left(bolt.shrinkage_along))
-  extra = each.length.to_int(:ceiling) - plain_on_bolt
-
-  // It's only an estimate, so it's given to the nearest centimetre.
-  Exact((extra + 5) / 10 * 10)
-}
-
-// The same for every costume of every size. It's none until each size has its `unmatched` length.
-pub fn extra_for_chorus(chorus: Chorus, unmatched: Map<Stretch, Int>) -> Exact? {
-  var extra = Exact(0)
-  for _, it in chorus.sizes {
-    each = extra_for_matching(try it.each, chorus.cloth, try unmatched.get(it.entry.stretch))
-    extra += each * it.entry.costumes
-  }
-
-  extra
-}
-
-pub type Cents = Int where 0 <= it <= max_cents
-
-// Reads an amount of money, to the nearest cent.
-pub fn read_cents(text: Str) -> Int? {
-  claim if numbers.value_of(text) is some(typed) {
-    result is some(cents) and typed.rounds_to(cents, 100, 1)
-  } else {
-    result is none
-  }
-
-  (try numbers.read(text)).rounded(100)
-}
-
-// A price keeps the unit that it was given in, so that switching units and back doesn't change it.
-pub data Price { cents: Cents, per: Units }
-
-pub fn Price.cents_per(self, units: Units) -> Int { @cost_of(units.parts, units) }
-
-// The cost is to the nearest cent.
-pub fn Price.cost_of(self, parts: Int, units: Units) -> Int {
-  priced_length = @per.parts * @per.part_size
-  (@cents * parts * units.part_size + priced_length / 2) / priced_length
-}
-
-pub fn money_text(cents: Int) -> Text {
-  "{(cents / 100).with_commas()}.{(cents % 100).zero_pad(2)}"
 }

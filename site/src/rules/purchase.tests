@@ -24,12 +24,6 @@ test "cloth that shrinks by a tenth needs more than a tenth more" {
   expect allotment(layout_of(1800, 10))?.length == 2000
 }
 
-test "the extra for matching compares lengths on the bolt, and is never negative" {
-  each = allotment(layout_of(1800, 10)) else panic("it fits")
-  expect extra_for_matching(each, layout_of(1800, 10).cloth, 1350) == 2000 - 1500
-  expect extra_for_matching(each, layout_of(1800, 10).cloth, 1900) == 0
-}
-
 test "yards are rounded up to an eighth" {
   // 12.1 m is 13.23 yards.
   expect purchase(Chorus(layout_of(1000, 0), 12), :imperial)?.parts == 13 * 8 + 2
@@ -102,15 +96,4 @@ test "the stock goes to the sizes that leave the least to buy" {
     needed: 4200,
     parts: 42,
   }
-}
-
-test "a price is read to the nearest cent" {
-  expect ["48.50", "48,5", "1.005", "1,200"].map(it => read_cents(it)) == [4850, 4850, 101, none]
-}
-
-test "a price follows the units" {
-  price = Price { cents: 5000, per: :metric }
-  expect price.cents_per(:metric) == 5000 and price.cents_per(:imperial) == 4572
-  expect money_text(price.cost_of(655, :metric)) == "3,275.00"
-  expect money_text(price.cost_of(20, :imperial)) == "114.30"
 }

@@ -4,8 +4,8 @@ import ./cloth { Cloth }
 import ./cuts { Spot }
 import ./geometry { Point }
 import ./layout { Layout, Placed }
+import ./money { Price }
 import ./project { Project }
-import ./purchase { Price }
 import ./sample_patterns
 import ./search
 

@@ -3,6 +3,7 @@ import ./matching
 import ./measures { expect_matched }
 import ./moves
 import ./packer
+import ./purchase
 
 test "the first sample has no overlaps, and no flags" {
   expect packer.settle(gown_layout()) == gown_layout() and matching.flag_count(gown_layout()) == 0

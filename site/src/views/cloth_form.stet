@@ -1,7 +1,7 @@
 // What the buyer knows about the cloth and the order.
 import ../rules/cloth { max_width, min_width }
+import ../rules/money { Price, max_cents }
 import ../rules/pattern { Pattern, max_allowance }
-import ../rules/purchase { Price, max_cents }
 import ../rules/tartan { Tartan }
 import ../rules/units { Units }
 import ../workroom { change, change_cloth }

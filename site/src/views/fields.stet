@@ -2,8 +2,8 @@
 // entry, it goes back to what it had and says why.
 import widgets/toasts
 import ../rules/cloth { Repeat, Shrinkage, max_repeat, max_shrinkage, min_repeat }
+import ../rules/money { read_cents }
 import ../rules/numbers { within }
-import ../rules/purchase { read_cents }
 import ../rules/stock { Stock, max_stock }
 import ../rules/stretching { Percentage, max_percentage, min_percentage }
 import ../rules/units

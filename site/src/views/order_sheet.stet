@@ -7,6 +7,7 @@ import ../rules/chorus { CostumeSize, SizeId }
 import ../rules/exact { Exact }
 import ../rules/flags
 import ../rules/layout { Layout, Placed }
+import ../rules/money { money_text }
 import ../rules/purchase { Purchase }
 import ../rules/units
 import ../workroom
@@ -182,8 +183,8 @@ view Sums(order: Purchase) {
       <Line class="total" label="To buy, rounded up" amount={shown.order_text(order.parts)}/>
       if workroom.current.price is some(price) {
         <Line
-          label="At {purchase.money_text(price.cents_per(shown))} a {shown.word}"
-          amount={purchase.money_text(price.cost_of(order.parts, shown))}
+          label="At {money_text(price.cents_per(shown))} a {shown.word}"
+          amount={money_text(price.cost_of(order.parts, shown))}
         />
       }
     }

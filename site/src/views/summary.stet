@@ -1,6 +1,8 @@
 // The figures that the buyer came for.
 import ../rules/chorus { CostumeSize }
 import ../rules/flags
+import ../rules/money { money_text }
+import ../rules/plain_cloth
 import ../rules/purchase { Allotment, Purchase }
 import ../unmatched
 import ../workroom
@@ -48,7 +50,7 @@ view ToBuy(order: Purchase) {
     <dd>
       "for {covered.with_noun("costume", "costumes")}"
       if order.parts > 0 and workroom.current.price is some(price) {
-        ", costing {purchase.money_text(price.cost_of(order.parts, workroom.units))}"
+        ", costing {money_text(price.cost_of(order.parts, workroom.units))}"
       }
     </dd>
     if workroom.stock > 0 {
@@ -70,8 +72,8 @@ view MatchingCost(each: Allotment) {
   <div id="matching-cost">
     <dt>"Extra over plain cloth"</dt>
     if unmatched.lengths.get(workroom.size.entry.stretch) is some(length)
-        and purchase.extra_for_chorus(workroom.chorus, unmatched.lengths) is some(in_all) {
-      extra = purchase.extra_for_matching(each, workroom.cloth, length)
+        and plain_cloth.extra_for_chorus(workroom.chorus, unmatched.lengths) is some(in_all) {
+      extra = plain_cloth.extra_for_matching(each, workroom.cloth, length)
       <dd>"+{workroom.units.long_text(extra)}"</dd>
       <dd>"each"<InSize/>", about {workroom.units.long_text(in_all)} in all"</dd>
     } else {
