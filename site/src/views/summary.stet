@@ -1,7 +1,7 @@
 // The figures that the buyer came for.
-import ../rules/chorus { CostumeSize }
 import ../rules/flags
 import ../rules/money { money_text }
+import ../rules/obstacles { Obstacle, Stoppage }
 import ../rules/plain_cloth
 import ../rules/purchase { Allotment, Purchase }
 import ../unmatched
@@ -105,37 +105,23 @@ view SeamCount() {
 }
 
 view NoFit() {
-  // The widest comes first, since it says what cloth would do for them all.
-  live stopped = workroom.chorus.sizes.values()
-    .filter(it => it.spoilt is not none or it.each is none)
-    .sorted_by(
-      it => -(it.layout.placed.map(placed => it.layout.bounds(placed).width()).max() else 0)
-    )
-
-  first = @stopped.first() else return
+  Stoppage { size, obstacle, other_sizes } = obstacles.stoppage(workroom.chorus) else return
 
   <p class="alert danger no-figures" role="alert">
     <span>
-      if not workroom.chorus.is_just_as_drawn() { "In {first.entry.name}, " }
-      {obstacle(first)}
-      if @stopped.size > 1 {
-        " Other sizes that can't be cut: {@stopped[1..].map(it => it.entry.name).join(", ")}."
-      }
+      if not workroom.chorus.is_just_as_drawn() { "In {size}, " }
+      {describe(obstacle)}
+      if not other_sizes.is_empty() { " Other sizes that can't be cut: {other_sizes.join(", ")}." }
     </span>
   </p>
 }
 
-fn obstacle(size: CostumeSize) -> Text {
-  (layout, shown) = (size.layout, workroom.units)
-  widest = layout.placed.max_by(it => layout.bounds(it).width())
-  if widest is some(placed) and layout.is_too_wide(placed) {
-    return "{layout.pattern.piece(placed.cut.piece).name} needs {shown.short_text(layout.bounds(placed).width())} with its seam allowance, and the cloth is {shown.short_text(2 * layout.cloth.half_width())} wide once shrunk. There's no length to buy until it fits."
+fn describe(obstacle: Obstacle) -> Text {
+  (units, cloth_width) = (workroom.units, 2 * workroom.cloth.half_width())
+  match obstacle {
+    :too_wide(piece, width) => "{piece} needs {units.short_text(width)} with its seam allowance, and the cloth is {units.short_text(cloth_width)} wide once shrunk. There's no length to buy until it fits."
+    :spoilt(piece, flaw) => "{piece} can't be cut once it's stretched. {flaw.advice} There's no length to buy until it can be."
+    :misplaced =>
+      "Some pieces overlap, or are off the cloth. There's no length to buy until they're moved."
   }
-
-  if size.spoilt is some(spoilt) {
-    return "{layout.pattern.piece(spoilt.piece).name} can't be cut once it's stretched. {spoilt.flaw.advice} There's no length to buy until it can be."
-  }
-
-  // Only a fault in the packer could lead here.
-  "Some pieces overlap, or are off the cloth. There's no length to buy until they're moved."
 }
