@@ -1,4 +1,3 @@
-import ./clearance { Clearances }
 import ./geometry { edges }
 import ./helpers { at, polygon, rectangle }
 import ./measures { gap_between }
