@@ -7,7 +7,8 @@ import widgets/toasts { ToastList }
 import widgets/tooltips { Tooltips }
 import ./screens
 import ./undoing
-import ./views/cloth_form { ClothForm, OrderForm }
+import ./views/chorus_form { ChorusForm }
+import ./views/cloth_form { ClothForm }
 import ./views/costume_files { CostumeFiles }
 import ./views/cutting_table { CuttingTable }
 import ./views/masthead { Masthead }
@@ -64,7 +65,7 @@ view Page() {
     </main>
     <aside>
       <ClothForm/>
-      <OrderForm/>
+      <ChorusForm/>
       <CostumeFiles/>
     </aside>
     <ConfirmDialog/>

@@ -28,8 +28,8 @@ live current_drag: Drag? = if @drag?.start == workroom.layout { @drag } else { n
 
 pub live is_dragging = @current_drag?.wish is not none
 
-// The layout to draw. During a drag that's a preview, which isn't saved or measured.
-pub live shown: Layout = if @current_drag is some(held) and held.wish is some(wish) {
+// The layout with any drag in it, which is drawn but isn't saved or measured.
+pub live preview: Layout = if @current_drag is some(held) and held.wish is some(wish) {
   freedom.slide(held.start, held.position, wish)
 } else {
   workroom.layout
@@ -47,7 +47,7 @@ pub fn pull(pointer: Int, to: Point) {
   held = @current_drag else return
   if held.pointer != pointer { return }
   if held.wish is none and to.distance_to(held.grip) < click_slack { return }
-  long_search.cancel(workroom.shown)
+  long_search.cancel(workroom.size_id)
   spot = held.start.placed[held.position].spot
   @drag = Drag { ..held, wish: Spot { ..spot, at: spot.at.plus(to.minus(held.grip)) } }
 }
@@ -63,7 +63,7 @@ pub fn let_go(pointer: Int) {
 
 pub fn cancel_drag() { @drag = none }
 
-fn set_layout(layout: Layout) { workroom.set_layout(workroom.shown, layout) }
+fn set_layout(layout: Layout) { workroom.set_layout(workroom.size_id, layout) }
 
 pub fn nudge(direction: Point, distance: Int) {
   set_layout(moves.nudge(workroom.layout, @selected else return, direction, distance))
@@ -86,17 +86,17 @@ pub action shorten() {
   skip if running
 
   // Another size may be shown by the time that it ends.
-  id = workroom.shown
+  id = workroom.size_id
   long_search.cancel(id)
   @searches += 1
   (start, seed) = (copy workroom.layout, 1 + @searches)
   found = await worker.run(() => search.tighten(start, seed))
     else search.tighten(start, seed, effort: :quick)
   if workroom.chorus.sizes.get(id)?.layout != start { return }
-  if @is_dragging and workroom.shown == id { return }
+  if @is_dragging and workroom.size_id == id { return }
 
   workroom.set_layout(id, found)
-  size = if workroom.shown == id { "" } else { "{workroom.chorus.size(id).entry.name}: " }
+  size = if workroom.size_id == id { "" } else { "{workroom.chorus.size(id).entry.name}: " }
   toasts.show("{size}{outcome(start, found)}")
 }
 

@@ -28,7 +28,7 @@ action search_waiting() {
 
   await sleep(pause)
   while not @waiting.is_empty() {
-    id = if @waiting.has(workroom.shown) { workroom.shown } else { @waiting[0] }
+    id = if @waiting.has(workroom.size_id) { workroom.size_id } else { @waiting[0] }
     start = copy workroom.chorus.size(id).layout
     found = await worker.run(() => search.tighten(start, 1)) else copy start
 

@@ -18,7 +18,7 @@ fn apply(make_change: fn(edit Chorus) fails Refusal) -> ignorable Bool {
 }
 
 pub fn enter(entry: Entry) {
-  (id, is_restretched) = (workroom.shown, entry.stretch != workroom.size.entry.stretch)
+  (id, is_restretched) = (workroom.size_id, entry.stretch != workroom.size.entry.stretch)
   if apply(it => it.enter(id, entry)) and is_restretched { long_search.request([id]) }
 }
 
@@ -29,13 +29,13 @@ pub fn rename(name: Str) {
 pub fn add() -> Bool {
   id = workroom.chorus.next_id()
   if not apply(it => it.add_size()) { return false }
-  workroom.show(id)
+  workroom.show_size(id)
   long_search.request([id])
   true
 }
 
 pub fn remove() {
-  (id, name) = (workroom.shown, copy workroom.size.entry.name)
+  (id, name) = (workroom.size_id, copy workroom.size.entry.name)
   if not apply(it => it.remove_size(id)) { return }
   long_search.cancel(id)
   toasts.show("Removed {name}. Undo brings it back.")

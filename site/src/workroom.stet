@@ -40,14 +40,14 @@ pub live cloth = @chorus.cloth
 // This is the pattern as drawn. The one in `layout` is stretched.
 pub live pattern = @chorus.pattern
 
-// If the chosen size has gone, the first takes its place.
-pub live shown: SizeId = if @chosen is some(id) and @chorus.sizes.has(id) {
+// The size that's shown. If the chosen one has gone, the first takes its place.
+pub live size_id: SizeId = if @chosen is some(id) and @chorus.sizes.has(id) {
   id
 } else {
   @chorus.sizes.key_at(0)
 }
 
-pub live size = @chorus.size(@shown)
+pub live size = @chorus.size(@size_id)
 pub live layout = @size.layout
 
 // Seams' names and reminders go by this. They take no notice of where its cuts are.
@@ -71,7 +71,7 @@ pub fn keep(changed: Project) {
   @store.set(changed.saved())
 }
 
-pub fn show(id: SizeId) { @chosen = id }
+pub fn show_size(id: SizeId) { @chosen = id }
 
 // Makes a change as one step that can be undone.
 pub fn change(make_change: fn(edit Project)) {

@@ -3,7 +3,7 @@ import ./cuts { PieceId, Side }
 import ./layout { Layout }
 import ./pattern { Notch, Pattern, Seam }
 import ./piece { is_on_line }
-import ./sides { Hold, is_held_alone, opposite }
+import ./sides { Hold, covers_only, opposite }
 
 // The `missing` side of `piece` isn't paired with `single`, which is cut just as drawn.
 pub data Reminder { single: PieceId, piece: PieceId, missing: Side }
@@ -23,7 +23,7 @@ spec fn Reminder.notch_of(self, seam: Seam) -> Notch {
 }
 
 spec fn Reminder.has_only(self, side: Side, layout: Layout, seam: Seam) -> Bool {
-  @is_about(seam) and is_held_alone(layout, seam, @notch_of(seam), side)
+  @is_about(seam) and covers_only(layout, seam, @notch_of(seam), side)
 }
 
 // The one-sided seams between the two pieces all hold the other side, and one of them is on the
@@ -47,7 +47,7 @@ pub fn reminders_for(layout: Layout) -> List<Reminder> {
   claim every reminder in result {
     every seam in layout.pattern.seams {
       not (reminder.is_about(seam)
-          and sides.is_held(layout, seam, reminder.piece, reminder.missing))
+          and sides.covers_side(layout, seam, reminder.piece, reminder.missing))
         or (layout.pattern.piece(reminder.piece).cutting == :on_fold
           and reminder.notch_of(seam).at.across == 0)
     }
@@ -102,6 +102,6 @@ proof fn holds_are_true(layout: Layout, seam: Seam) {
     and layout.pattern.pieces.has(seam.second.piece)
   claim is_read_truly(layout, seam)
 
-  sides.sides_held(layout, seam, :left)
-  sides.sides_held(layout, seam, :right)
+  sides.sides_covered(layout, seam, :left)
+  sides.sides_covered(layout, seam, :right)
 }

@@ -30,7 +30,7 @@ pub spec fn opposite(side: Side) -> Side {
 }
 
 // The verdict on this seam covers this side of the piece.
-pub spec fn is_held(layout: Layout, seam: Seam, id: PieceId, side: Side) -> Bool {
+pub spec fn covers_side(layout: Layout, seam: Seam, id: PieceId, side: Side) -> Bool {
   any join: Join {
     is_joined(layout.placed, seam, join)
       and (if seam.first.piece == id { join.first.side } else { join.second.side }) == side
@@ -39,18 +39,18 @@ pub spec fn is_held(layout: Layout, seam: Seam, id: PieceId, side: Side) -> Bool
 
 // The notch's piece has two sides, and the seam's verdict covers just this one. A point on the fold
 // belongs to both.
-pub spec fn is_held_alone(layout: Layout, seam: Seam, notch: Notch, side: Side) -> Bool {
+pub spec fn covers_only(layout: Layout, seam: Seam, notch: Notch, side: Side) -> Bool {
   cutting = layout.pattern.piece(notch.piece).cutting
   cutting != :single
     and not (cutting == :on_fold and notch.at.across == 0)
-    and is_held(layout, seam, notch.piece, side)
-    and not is_held(layout, seam, notch.piece, opposite(side))
+    and covers_side(layout, seam, notch.piece, side)
+    and not covers_side(layout, seam, notch.piece, opposite(side))
 }
 
 spec fn true_name(layout: Layout, seam: Seam, notch: Notch) -> Str {
   name = layout.pattern.piece(notch.piece).name
-  if is_held_alone(layout, seam, notch, :left) { return "{name} (left only)" }
-  if is_held_alone(layout, seam, notch, :right) { "{name} (right only)" } else { name }
+  if covers_only(layout, seam, notch, :left) { return "{name} (left only)" }
+  if covers_only(layout, seam, notch, :right) { "{name} (right only)" } else { name }
 }
 
 pub fn seam_name(layout: Layout, seam: Seam) -> Text {
@@ -68,8 +68,8 @@ fn name_at(layout: Layout, seam: Seam, notch: Notch) -> Text {
   proved require notch == seam.first or notch == seam.second
   claim if seam.first.piece != seam.second.piece { result == true_name(layout, seam, notch) }
 
-  proof sides_held(layout, seam, :left)
-  proof sides_held(layout, seam, :right)
+  proof sides_covered(layout, seam, :left)
+  proof sides_covered(layout, seam, :right)
   name = layout.pattern.piece(notch.piece).name
   if one_sided(layout.pattern, seam) is some(hold) and hold.notch == notch {
     "{name} ({hold.side.name} only)"
@@ -101,13 +101,13 @@ proof fn sides_cut(layout: Layout, notch: Notch, side: Side) {
 }
 
 // A seam holds a side just when the other piece has a side to meet it.
-pub proof fn sides_held(layout: Layout, seam: Seam, side: Side) {
+pub proof fn sides_covered(layout: Layout, seam: Seam, side: Side) {
   spec other = if seam.joins_opposites { opposite(side) } else { side }
   spec has_both =
     has_side(layout.pattern, seam.first, side) and has_side(layout.pattern, seam.second, other)
-  claim is_held(layout, seam, seam.first.piece, side) == has_both
+  claim covers_side(layout, seam, seam.first.piece, side) == has_both
   claim seam.first.piece == seam.second.piece
-    or is_held(layout, seam, seam.second.piece, other) == has_both
+    or covers_side(layout, seam, seam.second.piece, other) == has_both
 
   sides_cut(layout, seam.first, side)
 

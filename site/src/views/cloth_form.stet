@@ -1,13 +1,11 @@
-// What the buyer knows about the cloth and the order.
+// What the buyer knows about the cloth.
 import ../rules/cloth { max_width, min_width }
-import ../rules/money { Price, max_cents }
 import ../rules/pattern { Pattern, max_allowance }
 import ../rules/tartan { Tartan }
 import ../rules/units { Units }
 import ../workroom { change, change_cloth }
-import ./fields { LengthField, MoneyField, RepeatField, ShrinkageField, StockField }
+import ./fields { LengthField, RepeatField, ShrinkageField }
 import ./plaid { Weave }
-import ./size_form { SizeButtons, SizeForm }
 
 pub view ClothForm() {
   live bolt = workroom.cloth
@@ -95,33 +93,4 @@ view TartanChoice() {
       </button>
     }
   </div>
-}
-
-pub view OrderForm() {
-  fn set_price(cents: Int) {
-    price: Price? = if cents == 0 { none } else { Price { cents, per: workroom.units } }
-    change(it => it.price = price)
-  }
-
-  <section aria-label="Chorus">
-    <h2>"Chorus"</h2>
-    <SizeForm/>
-    <div class="pairs">
-      <SizeButtons/>
-      <MoneyField
-        label="Price a {workroom.units.word}"
-        cents={workroom.current.price.map(it => it.cents_per(workroom.units)) else 0}
-        high={max_cents}
-        on.enter={set_price(value)}
-      />
-    </div>
-    <StockField
-      label="Cloth in stock"
-      stock={workroom.stock}
-      on.enter={change(it => it.stock = value)}
-    />
-    <p class="hint">
-      "One length for the whole chorus, not yet shrunk. It only makes whole costumes."
-    </p>
-  </section>
 }

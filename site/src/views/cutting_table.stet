@@ -17,13 +17,13 @@ pub view CuttingTable() {
     <Zoomable label="Cutting table" fills><Marker/></Zoomable>
     <Notes layout={workroom.layout} repeats={workroom.size.each?.repeats} units={workroom.units}/>
   </div>
-  <SeamCards size={workroom.shown} layout={handling.shown}/>
+  <SeamCards size={workroom.size_id} layout={handling.preview}/>
 }
 
 view Marker() {
   // The frame ignores a drag's preview, or the table would change scale under the pointer.
   live frame = bolt.frame_for(workroom.layout)
-  live layout = handling.shown
+  live layout = handling.preview
 
   // A cut hears a press first, but only the drawing as a whole can tell where that was.
   var pressed: Cut? = none

@@ -6,7 +6,7 @@ import ../rules/money { read_cents }
 import ../rules/numbers { within }
 import ../rules/stock { Stock, max_stock }
 import ../rules/stretching { Percentage, max_percentage, min_percentage }
-import ../rules/units
+import ../rules/units { read_shrinkage, shrinkage_number }
 import ../workroom
 
 pub view Field<T: Copy + Owned>(
@@ -39,27 +39,27 @@ pub view Field<T: Copy + Owned>(
 }
 
 pub view LengthField(label: Str, length: Int, low: Int, high: Int, on.enter: Int) {
-  live shown = workroom.units
+  live units = workroom.units
 
   <Field
     label={label}
-    unit={@shown.short}
-    text={@shown.number(length)}
-    advice="enter {@shown.number(low)} to {@shown.short_text(high)}."
-    read={typed => within(@shown.read(typed), low, high)}
+    unit={@units.short}
+    text={@units.number(length)}
+    advice="enter {@units.number(low)} to {@units.short_text(high)}."
+    read={typed => within(@units.read(typed), low, high)}
     on.enter={on.enter(value)}
   />
 }
 
 pub view RepeatField(label: Str, repeat: Repeat, on.enter: Repeat) {
-  live shown = workroom.units
+  live units = workroom.units
 
   <Field
     label={label}
-    unit={@shown.short}
-    text={@shown.repeat_number(repeat)}
-    advice="enter {@shown.number(min_repeat)} to {@shown.short_text(max_repeat)}."
-    read={typed => @shown.read_repeat(typed)}
+    unit={@units.short}
+    text={@units.repeat_number(repeat)}
+    advice="enter {@units.number(min_repeat)} to {@units.short_text(max_repeat)}."
+    read={typed => @units.read_repeat(typed)}
     on.enter={on.enter(value)}
   />
 }
@@ -68,22 +68,22 @@ pub view ShrinkageField(label: Str, shrinkage: Shrinkage, on.enter: Shrinkage) {
   <Field
     label={label}
     unit="%"
-    text={units.shrinkage_number(shrinkage)}
+    text={shrinkage_number(shrinkage)}
     advice="enter 0 to {max_shrinkage}%, with up to two decimals."
-    read={typed => units.read_shrinkage(typed)}
+    read={typed => read_shrinkage(typed)}
     on.enter={on.enter(value)}
   />
 }
 
 pub view StockField(label: Str, stock: Stock, on.enter: Stock) {
-  live shown = workroom.units
+  live units = workroom.units
 
   <Field
     label={label}
-    unit={@shown.long}
-    text={if stock == 0 { "" } else { @shown.stock_number(stock) }}
-    advice="enter 0 to {@shown.stock_text(max_stock)}, or leave it blank."
-    read={typed => @shown.read_stock(typed)}
+    unit={@units.long}
+    text={if stock == 0 { "" } else { @units.stock_number(stock) }}
+    advice="enter 0 to {@units.stock_text(max_stock)}, or leave it blank."
+    read={typed => @units.read_stock(typed)}
     on.enter={on.enter(value)}
   />
 }

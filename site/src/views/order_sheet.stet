@@ -81,8 +81,8 @@ view SizeSheet(id: SizeId, size: CostumeSize, is_named: Bool) {
 }
 
 fn describe_cloth() -> Text {
-  (cloth, shown) = (workroom.cloth, workroom.units)
+  (cloth, units) = (workroom.cloth, workroom.units)
   kind = if cloth.is_one_way { "One-way plaid" } else { "Two-way plaid" }
-  repeat = "{shown.repeat_text(cloth.repeat_along)} along and {shown.repeat_text(cloth.repeat_across)} across"
-  "{kind}, {shown.short_text(cloth.width)} wide, with a repeat of {repeat}."
+  repeat = "{units.repeat_text(cloth.repeat_along)} along and {units.repeat_text(cloth.repeat_across)} across"
+  "{kind}, {units.short_text(cloth.width)} wide, with a repeat of {repeat}."
 }

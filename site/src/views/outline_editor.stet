@@ -18,7 +18,7 @@ pub view OutlineEditor(id: PieceId, piece: Piece) {
 
   live frame = frame_for(piece)
   live current_drag: Drag? = if @drag?.from == piece { @drag } else { none }
-  live shown: Piece = @current_drag?.draft else piece
+  live reshaped: Piece = @current_drag?.draft else piece
 
   // The focus chooses the corner, so that a field is left, and its entry kept, before its form
   // goes.
@@ -75,12 +75,12 @@ pub view OutlineEditor(id: PieceId, piece: Piece) {
       on.keydown.escape={@drag = none}
     >
       <Paper frame={@frame}/>
-      <PieceShape id={id} outline={@shown.outline()}/>
+      <PieceShape id={id} outline={@reshaped.outline()}/>
       if piece.cutting == :on_fold { <FoldLine frame={@frame}/> }
-      <path class="guide-lines" d={drawing.upright_path(@shown.corners.map(it => it.at))}/>
-      for index, _ in @shown.corners key index {
+      <path class="guide-lines" d={drawing.upright_path(@reshaped.corners.map(it => it.at))}/>
+      for index, _ in @reshaped.corners key index {
         <AddHandle
-          at={@shown.midpoint_after(index)}
+          at={@reshaped.midpoint_after(index)}
           size={@frame.hundredth()}
           on.pointerdown={
             if event.button == 0 and @current_drag is none {
@@ -89,7 +89,7 @@ pub view OutlineEditor(id: PieceId, piece: Piece) {
           }
         />
       }
-      for index, corner in @shown.corners key index {
+      for index, corner in @reshaped.corners key index {
         <circle
           id="corner-{index}"
           class="corner"

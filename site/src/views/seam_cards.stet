@@ -14,7 +14,7 @@ import ./drawing
 // The `size` needn't be the one that's shown, on the sheet.
 pub view SeamCards(size: SizeId, layout: Layout, selected: Size? = none) {
   fn open(index: Size) {
-    workroom.show(size)
+    workroom.show_size(size)
     seam_board.select(index)
   }
 

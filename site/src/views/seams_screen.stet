@@ -36,7 +36,7 @@ pub view SeamsScreen() {
     }
   </div>
   <div class="drafting">
-    <SeamCards size={workroom.shown} layout={workroom.layout} selected={seam_board.selected}/>
+    <SeamCards size={workroom.size_id} layout={workroom.layout} selected={seam_board.selected}/>
     <div class="panel">
       if seam_board.selected is some(index) and workroom.pattern.seams.get(index) is some(seam) {
         <SeamForm key={index} index={index} seam={seam}/>

@@ -17,7 +17,11 @@ pub view SizeChoice() {
   <div class="size-choice">
     <label>
       "Size shown"
-      <select aria-label="Size shown" value={workroom.shown} on.change={workroom.show(value)}>
+      <select
+        aria-label="Size shown"
+        value={workroom.size_id}
+        on.change={workroom.show_size(value)}
+      >
         for id, size in workroom.chorus.sizes key id {
           <option value="{id}">{size.entry.name}</option>
         }
@@ -39,7 +43,7 @@ pub view SizeForm() {
   fn stretch(to: Stretch) { size_board.enter(Entry { ..@entry, stretch: to }) }
 
   if workroom.chorus.sizes.size > 1 { <SizeList/> }
-  <div class="pairs" key={workroom.shown}>
+  <div class="pairs" key={workroom.size_id}>
     <label class="field">
       "Size's name"
       <input
@@ -85,7 +89,7 @@ view SizeList() {
   <div class="sizes" role="group" aria-label="Sizes">
     for id, size in workroom.chorus.sizes key id {
       Entry { name, costumes, stretch } = size.entry
-      <button class="plain" aria-pressed={workroom.shown == id} on.click={workroom.show(id)}>
+      <button class="plain" aria-pressed={workroom.size_id == id} on.click={workroom.show_size(id)}>
         <span>{name}</span>
         <small>"{costumes} at {stretch.width}% × {stretch.length}%"</small>
       </button>

@@ -2,44 +2,44 @@
 import ../rules/exact { Exact }
 import ../rules/money { money_text }
 import ../rules/purchase { Purchase }
-import ../rules/units
+import ../rules/units { shrinkage_number }
 import ../workroom
 
 pub view Sums(order: Purchase) {
-  (cloth, shown, costumes) = (workroom.cloth, workroom.units, workroom.chorus.costumes())
+  (cloth, units, costumes) = (workroom.cloth, workroom.units, workroom.chorus.costumes())
 
   <dl class="sums">
     if workroom.chorus.is_just_as_drawn() and workroom.size.each is some(each) {
       <Line
         label="The layout, on shrunk cloth"
-        amount={shown.long_text(Exact(workroom.layout.length()))}
+        amount={units.long_text(Exact(workroom.layout.length()))}
       />
       <Line
         label="Up to {each.repeats.with_noun("whole repeat", "whole repeats")}, so that every costume is cut alike"
-        amount={shown.long_text(cloth.true_along() * each.repeats)}
+        amount={units.long_text(cloth.true_along() * each.repeats)}
       />
       <Line
-        label="The same repeats on the bolt, before {units.shrinkage_number(cloth.shrinkage_along)}% shrinkage"
-        amount={shown.long_text(each.length)}
+        label="The same repeats on the bolt, before {shrinkage_number(cloth.shrinkage_along)}% shrinkage"
+        amount={units.long_text(each.length)}
       />
     }
     <Line
       label="For {costumes.with_noun("costume", "costumes")}"
-      amount={shown.long_text(order.for_costumes)}
+      amount={units.long_text(order.for_costumes)}
     />
     if workroom.stock > 0 { <StockLines order={order}/> }
     if order.parts == 0 {
-      <Line class="total" label="Nothing to buy" amount={shown.order_text(0)}/>
+      <Line class="total" label="Nothing to buy" amount={units.order_text(0)}/>
     } else {
       <Line
         label="With one more repeat, to find the first stripe"
-        amount={shown.long_text(order.needed)}
+        amount={units.long_text(order.needed)}
       />
-      <Line class="total" label="To buy, rounded up" amount={shown.order_text(order.parts)}/>
+      <Line class="total" label="To buy, rounded up" amount={units.order_text(order.parts)}/>
       if workroom.current.price is some(price) {
         <Line
-          label="At {money_text(price.cents_per(shown))} a {shown.word}"
-          amount={money_text(price.cost_of(order.parts, shown))}
+          label="At {money_text(price.cents_per(units))} a {units.word}"
+          amount={money_text(price.cost_of(order.parts, units))}
         />
       }
     }
@@ -47,25 +47,25 @@ pub view Sums(order: Purchase) {
 }
 
 view StockLines(order: Purchase) {
-  (shown, stocked) = (workroom.units, order.from_stock.sum())
-  (stock, others) = (shown.stock_text(workroom.stock), workroom.chorus.costumes() - stocked)
+  (units, stocked) = (workroom.units, order.from_stock.sum())
+  (stock, others) = (units.stock_text(workroom.stock), workroom.chorus.costumes() - stocked)
 
   if stocked == 0 {
     <Line
       label="The {stock} in stock is too short for a costume and a repeat to find its first stripe"
-      amount="−{shown.long_text(0)}"
+      amount="−{units.long_text(0)}"
     />
     return
   }
 
   <Line
     label="Less {describe_costumes(order.from_stock)} cut from the {stock} in stock, after a repeat to find its first stripe"
-    amount="−{shown.difference_text(order.for_costumes, order.for_others)}"
+    amount="−{units.difference_text(order.for_costumes, order.for_others)}"
   />
   if others > 0 {
     <Line
       label="For the other {others.with_noun("costume", "costumes")}"
-      amount={shown.long_text(order.for_others)}
+      amount={units.long_text(order.for_others)}
     />
   }
 }

@@ -37,7 +37,7 @@ pub view TableTools() {
     }
     <button
       class="small primary"
-      aria-busy={handling.shorten.running or long_search.waiting.has(workroom.shown)}
+      aria-busy={handling.shorten.running or long_search.waiting.has(workroom.size_id)}
       disabled={workroom.layout.placed.is_empty()}
       on.click={handling.shorten()}
     >
