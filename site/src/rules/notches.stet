@@ -26,6 +26,9 @@ fn kept(notch: Point, before: Piece, after: Piece) -> Point? {
   // One that's inside the piece stays put.
   claim if result is some(now) and not before.has_on_outline(notch) { now == notch }
 
+  // Width, Length and Flip move the whole piece over the paper, and redraw nothing.
+  if after == before { return notch }
+
   if not before.has_on_outline(notch) {
     return if after.has_point(notch) { notch } else { none }
   }
