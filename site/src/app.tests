@@ -1,6 +1,7 @@
 import test_tabs { css, open_tab, role, wait }
 import ./bench {
-  coat_pieces, enter, laid_on, open_chorus, open_on, open_yoke, side_seam, waistcoat,
+  coat_pieces, enter, figure, laid_on, open_chorus, open_on, open_yoke, pick, side_seam, verdicts,
+  waistcoat,
 }
 import ./rules/cloth { Cloth }
 import ./rules/drafting
@@ -19,6 +20,44 @@ test "the first visit shows a sample costume, laid out and costed" {
 
   // That's 24 × 2.72 m, and one more repeat of 16 cm, rounded up, at 68.00 a metre.
   expect tab.texts(css("#to-buy dd")) == ["65.5 m", "for 24 costumes, costing 4,454.00"]
+}
+
+test "the example in README.md gives the figures that it says" {
+  set_time_limit(120s)
+  tab = open_tab("/")
+  tab.click("New")
+  tab.click("Blank, on this cloth")
+  for (field, text) in [
+    ("Usable width", "140"), ("Seam allowance", "1.5"), ("Repeat along", "20"),
+    ("Repeat across", "14"), ("Shrinks along", "5"), ("Shrinks across", "2"),
+  ] {
+    enter(tab, field, text)
+  }
+
+  tab.click("One-way cloth")
+  for name in ["Front", "Back"] {
+    tab.click("Add a rectangle")
+    for (field, text) in [("Name", name), ("Width", "50"), ("Length", "65")] {
+      enter(tab, field, text)
+    }
+  }
+
+  tab.click(role(:tab, "Seams"))
+  pick(tab, "Front", 500, 650)
+  pick(tab, "Back", 0, 650)
+  tab.type("Match", "Cross stripes only")
+  enter(tab, "Costumes", "10")
+  enter(tab, "Price a metre", "68")
+  tab.click("Cutting table")
+  wait(1s)
+  expect verdicts(tab) == ["Matched"] and tab.count(css(".cut")) == 4
+  expect figure(tab, "to-buy") == ["16.2 m", "for 10 costumes, costing 1,101.60"]
+  expect figure(tab, "per-costume") == ["1.60 m", "8 repeats, before shrinking"]
+  expect figure(tab, "matching-cost") == ["+0.17 m", "each, about 1.70 m in all"]
+  expect figure(tab, "seam-count") == ["1 of 1", "none flagged"]
+  tab.click("Order")
+  expect tab.texts(css(".sums dd"))
+    == ["1.36 m", "1.52 m", "1.60 m", "16.00 m", "16.20 m", "16.2 m", "1,101.60"]
 }
 
 test "every screen fits a phone" {
